@@ -1,0 +1,1 @@
+// Finds telephone keypad tones in live audio, hands over their digits, and beeps them out.

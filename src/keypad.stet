@@ -1,0 +1,12 @@
+// The keypad of ITU-T Q.23. A key sounds the tone of its row and the tone of its column.
+
+// The index of one of the eight tones.
+pub type Tone = Int where 0 <= it < 8
+pub type LowTone = Int where 0 <= it < 4
+pub type HighTone = Int where 4 <= it < 8
+
+pub const tone_hz: [F32; 8] = [697.0, 770.0, 852.0, 941.0, 1209.0, 1336.0, 1477.0, 1633.0]
+
+pub data Key { low: LowTone, high: HighTone }
+
+pub fn Key.symbol(self) -> Char { Char("123A456B789C*0#D"[4 * @low + @high - 4]) }

@@ -1,0 +1,66 @@
+// Measures the strength and the exact frequency of the keypad's tones, once for each block.
+
+import math { tau }
+import ./keypad { HighTone, Key, LowTone, Tone, tone_hz }
+import ./rate { Rate, blocks_per_second }
+import ./window { Phasors, Window, window_blocks }
+
+// The powers in one window.
+pub data Reading {
+  tones: [F32; 8] = [0.0; 8],
+  total: F32 = 0.0,
+  blocks: [F32; window_blocks] = [0.0; window_blocks],  // The oldest is first.
+}
+
+// Returns the key of the strongest low tone and the strongest high one.
+pub fn Reading.strongest_key(self) -> Key {
+  var low: LowTone = 0, high: HighTone = 4
+  for i in 1..4 {
+    if @tones[i] > @tones[low] { low = i }
+    if @tones[4 + i] > @tones[high] { high = 4 + i }
+  }
+
+  Key { low, high }
+}
+
+// A tone as it really sounds, which may be some way from its nominal frequency.
+pub data Peak { hz: F32, power: F32 }
+
+pub type Meter {
+  pub readonly window: Window,
+  pub readonly reading: Reading = Reading {},
+  phasors: Phasors = Phasors {},
+  previous: Phasors = Phasors {},
+}
+
+pub fn Meter.new() -> Meter { Meter { window: Window.new() } }
+
+pub fn Meter.measure(edit self, block: [i16], rate: Rate) {
+  require block.size == rate.block_size()
+
+  @window.slide(block, rate)
+  @previous = replace(edit @phasors, @window.phasors())
+  for tone in 0..8 {
+    (re, im) = (@phasors.re[tone], @phasors.im[tone])
+    @reading.tones[tone] = 2.0 * (re * re + im * im)
+  }
+
+  @reading.total = @window.power()
+  @reading.blocks.copy_items(1, 0, window_blocks - 1)
+  @reading.blocks[window_blocks - 1] = @window.newest_block_power()
+}
+
+// Finds a tone's frequency from how far its phase has turned since the last block. That can tell
+// apart any within 100 Hz of the nominal one.
+pub fn Meter.peak(self, tone: Tone) -> Peak {
+  (re, im) = (@phasors.re[tone], @phasors.im[tone])
+  (last_re, last_im) = (@previous.re[tone], @previous.im[tone])
+  turns = (im * last_re - re * last_im).atan2(re * last_re + im * last_im) / F32(tau)
+  extra_turns = turns - tone_hz[tone] / F32(blocks_per_second)
+  offset_hz = (extra_turns - extra_turns.round()) * F32(blocks_per_second)
+  Peak { hz: tone_hz[tone] + offset_hz, power: @reading.tones[tone] / response(offset_hz) }
+}
+
+// Returns the part of a tone's power that's measured from this far away. It's a Gaussian fit to the
+// window's main lobe.
+fn response(offset_hz: F32) -> F32 { (-0.00052 * offset_hz * offset_hz).exp() }

@@ -1,0 +1,59 @@
+// Makes audio for the tests. It has its own table of the keypad, and shares nothing with the code.
+
+import math { tau }
+import random
+
+pub const symbols = "123A456B789C*0#D"
+
+// Levels are in dBm0, where a full-scale sine is +3.14.
+pub data Tones { low_hz: F64, high_hz: F64, low_db: F64 = -10.0, high_db: F64 = -10.0 }
+
+pub fn tones_of(symbol: Char, db: F64 = -10.0) -> Tones {
+  index = symbols.char_list().find(symbol) else panic("no such key")
+  low_hz = [697.0, 770.0, 852.0, 941.0][index / 4]
+  high_hz = [1209.0, 1336.0, 1477.0, 1633.0][index % 4]
+  Tones { low_hz, high_hz, low_db: db, high_db: db }
+}
+
+pub fn Tones.detuned(self, low_percent: F64, high_percent: F64) -> Tones {
+  low_hz = @low_hz * (1.0 + low_percent / 100.0)
+  high_hz = @high_hz * (1.0 + high_percent / 100.0)
+  Tones { ..self, low_hz, high_hz }
+}
+
+pub fn amplitude(db: F64) -> F64 { 32767.0 * F64(10).pow((db - 3.14) / 20.0) }
+
+// Audio that starts silent, and has sounds mixed into it. Positions are in samples.
+pub data Mix { hz: Int, values: List<F64> }
+
+pub fn Mix.new(size: Size, hz: Int = 8000) -> Mix { Mix { hz, values: List.filled(size, 0.0) } }
+
+pub fn Mix.add_sine(edit self, from: Int, to: Int, hz: F64, db: F64) {
+  peak = amplitude(db)
+  for i in from..to {
+    @values[i] += peak * (tau * hz * F64(i - from) / F64(@hz)).sin()
+  }
+}
+
+pub fn Mix.add_tones(edit self, from: Int, to: Int, tones: Tones) {
+  @add_sine(from, to, tones.low_hz, tones.low_db)
+  @add_sine(from, to, tones.high_hz, tones.high_db)
+}
+
+pub fn Mix.add_noise(edit self, db: F64, seed: Int = 0) {
+  var rng = random.new(seed)
+  deviation = amplitude(db) / F64(2).sqrt()
+  for edit value in @values { value += deviation * rng.normal() }
+}
+
+// Clips, as a real line does.
+pub fn Mix.samples(self) -> List<i16> {
+  @values.map(value => i16(value.round().to_int_clamped(-32768, 32767)))
+}
+
+// Returns 50 ms of steady tones.
+pub fn steady(tones: Tones, hz: Int = 8000) -> Mix {
+  var mix = Mix.new(hz / 20, hz)
+  mix.add_tones(0, hz / 20, tones)
+  mix
+}

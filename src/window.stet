@@ -1,0 +1,113 @@
+// The last 20 ms of audio, at 8 kHz, and what can be measured in it. A power is a mean of squared
+// samples, so a tone of amplitude a has the power a² / 2.
+
+import math { tau }
+import ./keypad { tone_hz }
+import ./rate { Rate, blocks_per_second }
+
+// Every keypad tone fits in narrowband audio, so other rates are brought down to it.
+pub const window_hz = 8000
+pub const window_blocks = 4
+
+const step = window_hz / blocks_per_second
+const window_size = window_blocks * step
+const half = window_size / 2
+
+// A Hann window whose weights add up to 1.
+const weights = hann_weights()
+
+fn hann_weights() -> [F32; window_size] {
+  var all = [F32(0); window_size]
+  for i in 0..window_size {
+    all[i] = F32((1.0 - (tau * (F64(i) + 0.5) / F64(window_size)).cos()) / F64(window_size))
+  }
+
+  all
+}
+
+// A complex number for each of the keypad's tones.
+pub data Phasors { re: [F32; 8] = [0.0; 8], im: [F32; 8] = [0.0; 8] }
+
+// The weighted Fourier terms, from the window's middle outward.
+const kernel = fourier_kernel()
+
+fn fourier_kernel() -> [Phasors; half] {
+  var rows = [Phasors {}; half]
+  for i in 0..half {
+    for tone, hz in tone_hz {
+      angle = tau * F64(hz) * (F64(i) + 0.5) / F64(window_hz)
+      rows[i].re[tone] = weights[half + i] * F32(angle.cos())
+      rows[i].im[tone] = -weights[half + i] * F32(angle.sin())
+    }
+  }
+
+  rows
+}
+
+// The oldest sample is first.
+pub type Window { samples: [F32; window_size] }
+
+pub fn Window.new() -> Window { Window { samples: [0.0; window_size] } }
+
+// Moves the window on by one block.
+pub simd fn Window.slide(edit self, block: [i16], rate: Rate) {
+  require block.size == rate.block_size()
+
+  @samples.copy_items(step, 0, window_size - step)
+  edit newest = @samples[window_size - step..]
+
+  // Each rate gets a loop of its own, with a constant count.
+  match rate {
+    :khz8 => average<1>(block, edit newest)
+    :khz16 => average<2>(block, edit newest)
+    :khz24 => average<3>(block, edit newest)
+    :khz32 => average<4>(block, edit newest)
+    :khz48 => average<6>(block, edit newest)
+  }
+}
+
+// Averages each run of n samples. That's filter enough, since the result is only measured.
+inline fn average<n>(block: [i16], edit means: [F32]) {
+  require block.size == n * step, means.size == step
+
+  for i in 0..step {
+    var sum = F32(0)
+    for k in 0..n { sum += F32(block[n * i + k]) }
+    means[i] = sum / F32(n)
+  }
+}
+
+// Returns the amplitude and phase of all eight tones, at the window's middle.
+pub simd fn Window.phasors(self) -> Phasors {
+  // The kernel is symmetric, so each row serves two samples. Four sums run side by side, so that an
+  // addition needn't wait for the last.
+  var re = [[F32(0); 8]; 4], im = [[F32(0); 8]; 4]
+  for group in 0..half / 4 {
+    for k in 0..4 {
+      i = 4 * group + k
+      (later, earlier) = (@samples[half + i], @samples[half - 1 - i])
+      for tone in 0..8 { re[k][tone] += (later + earlier) * kernel[i].re[tone] }
+      for tone in 0..8 { im[k][tone] += (later - earlier) * kernel[i].im[tone] }
+    }
+  }
+
+  var sums = Phasors {}
+  for k in 0..4 {
+    for tone in 0..8 { sums.re[tone] += re[k][tone] }
+    for tone in 0..8 { sums.im[tone] += im[k][tone] }
+  }
+
+  sums
+}
+
+// Returns the power at all frequencies, apart from a constant offset.
+pub simd fn Window.power(self) -> F32 {
+  mean = math.dot(weights, @samples)
+  mean_square = math.sum_of_pairs(weights, @samples, (weight, x) => weight * x * x)
+  mean_square - mean * mean
+}
+
+pub fn Window.newest_block_power(self) -> F32 {
+  newest = @samples[window_size - step..]
+  math.dot(newest, newest) / F32(step)
+}

@@ -1,0 +1,54 @@
+// Judges whether one window holds a key's tones. The limits leave a margin around ITU-T Q.24's.
+
+import ./keypad { Key, Tone, tone_hz }
+import ./meter { Meter, Peak, Reading }
+
+// Tones are doubtful when there's much else with them. They then have to last longer to be a press.
+pub type Grade = clear | doubtful
+
+pub data Sighting { key: Key, grade: Grade }
+
+const min_power: F32 = 8200.0  // -45 dBm0
+
+// How much stronger one tone may be than the other. Lines weaken the high one more.
+const max_low_twist: F32 = 10.0  // 10 dB
+const max_high_twist: F32 = 6.3  // 8 dB
+
+// A tone has to be 6 dB above the others in its group.
+const min_lead: F32 = 4.0
+
+// The part of all the power that the tones need, and how far out of tune they may be.
+const clear_share: F32 = 0.85
+const clear_detuning: F32 = 0.025
+const doubtful_share: F32 = 0.3
+const doubtful_detuning: F32 = 0.01
+
+pub fn sight(meter: Meter) -> Sighting? {
+  reading = meter.reading
+  key = reading.strongest_key()
+  if not stands_out(reading, key.low) or not stands_out(reading, key.high) { return none }
+
+  (low, high) = (meter.peak(key.low), meter.peak(key.high))
+  if not are_levels_valid(low.power, high.power) { return none }
+
+  share = (low.power + high.power) / reading.total
+  worst_detuning = max(detuning(low, key.low), detuning(high, key.high))
+  if share >= clear_share and worst_detuning <= clear_detuning {
+    Sighting { key, grade: :clear }
+  } else if share >= doubtful_share and worst_detuning <= doubtful_detuning {
+    Sighting { key, grade: :doubtful }
+  } else {
+    none
+  }
+}
+
+fn stands_out(reading: Reading, tone: Tone) -> Bool {
+  group = if tone < 4 { reading.tones[..4] } else { reading.tones[4..] }
+  group.count(power => power * min_lead < reading.tones[tone]) == 3
+}
+
+fn are_levels_valid(low: F32, high: F32) -> Bool {
+  min(low, high) >= min_power and low <= high * max_low_twist and high <= low * max_high_twist
+}
+
+fn detuning(peak: Peak, tone: Tone) -> F32 { (peak.hz / tone_hz[tone] - 1.0).abs() }

@@ -1,0 +1,84 @@
+// Which digits a call gives. At 8 kHz, a millisecond is 8 samples and a block is 40.
+
+import /src/rate { Rate }
+import /src/signals { Mix, Tones, symbols, tones_of }
+import ./calls { run }
+
+fn typed(mix: Mix) -> Text { run(mix.samples()).typed() }
+
+// Sounds the tones in each span of milliseconds, at each of several offsets from the blocks.
+fn bursts(tones: Tones, spans: [(Int, Int)]) -> Mix {
+  offset = 80 + each(0, 9, 18, 27, 36)
+  var mix = Mix.new(8 * spans[spans.size - 1].1 + 400)
+  for (from, to) in spans { mix.add_tones(offset + 8 * from, offset + 8 * to, tones) }
+  mix
+}
+
+test "fast dialing gives every digit in order, with or without pauses" {
+  rate = each(Rate.all)
+  (length, period) = (rate.hz * 40 / 1000, rate.hz * each(40, 80) / 1000)
+  var mix = Mix.new(16 * period, rate.hz)
+  for i, symbol in symbols.char_list() {
+    mix.add_tones(i * period, i * period + length, tones_of(symbol))
+  }
+
+  outcome = run(mix.samples(), rate)
+  expect outcome.typed() == symbols
+  for i, digit in outcome.digits { expect 0 <= digit.position - i * period < length }
+}
+
+test "40 ms is a press even when it's uneven, out of tune and noisy" {
+  symbol = each(symbols.char_list())
+  percent = each(-1.5, 1.5)
+  tones = Tones { ..tones_of(symbol).detuned(percent, -percent), high_db: each(-18.0, -6.0) }
+  var mix = bursts(tones, [(0, 40)])
+  mix.add_noise(-25.0)
+  expect typed(mix) == "{symbol}"
+}
+
+test "20 ms is no press, however often it comes" {
+  tones = tones_of(each(symbols.char_list()))
+  expect typed(bursts(tones, [(0, 20), (80, 100), (160, 180)])) == ""
+}
+
+test "tones that are 3.5% out of tune are no press, even at their edges" {
+  (low, high) = each((-3.5, 0.0), (3.5, 0.0), (0.0, -3.5), (0.0, 3.5))
+  tones = tones_of(each(symbols.char_list())).detuned(low, high)
+  expect typed(bursts(tones, [(0, 50), (70, 120)])) == ""
+}
+
+test "a key that's held for 10 s gives one digit" {
+  var mix = Mix.new(80_000)
+  mix.add_tones(0, 80_000, tones_of('7'))
+  expect typed(mix) == "7"
+}
+
+test "dropouts of up to 20 ms are bridged" {
+  symbol = each(symbols.char_list())
+  gap = each(3, 10, 20)
+  expect typed(bursts(tones_of(symbol), [(0, 50), (50 + gap, 120), (120 + gap, 190)])) == "{symbol}"
+}
+
+test "two halves that are each too short make one press" {
+  symbol = each(symbols.char_list())
+  expect typed(bursts(tones_of(symbol), [(0, 22), (42, 64)])) == "{symbol}"
+}
+
+test "a pause of 40 ms separates two presses of one key" {
+  symbol = each(symbols.char_list())
+  var mix = bursts(tones_of(symbol), [(0, 40), (80, 120)])
+  mix.add_noise(each(-200.0, -22.0))
+  expect typed(mix) == "{symbol}{symbol}"
+}
+
+test "a held key gives one digit though its level dips" {
+  var mix = Mix.new(2400)
+  for i, db in [-10.0, -25.0, -10.0] { mix.add_tones(800 * i, 800 * (i + 1), tones_of('4', db)) }
+  expect typed(mix) == "4"
+}
+
+test "a held key gives one digit though a loud sound drowns it for a while" {
+  var mix = bursts(tones_of('4', -25.0), [(0, 600)])
+  mix.add_sine(800, 4000, 500.0, -5.0)
+  expect typed(mix) == "4"
+}

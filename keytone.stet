@@ -1,5 +1,6 @@
 // Finds telephone keypad tones in live audio, hands over their digits, and beeps them out.
 
+import ./src/beep { Beep }
 import ./src/delay_line { DelayLine }
 import ./src/detector { Detector }
 import ./src/rate { Rate }
@@ -7,18 +8,18 @@ import ./src/rate { Rate }
 // One press of a key.
 pub data Digit {
   symbol: Char,    // One of 0 to 9, *, # and A to D.
-  position: Size,  // The number of the sample at which it was recognized, counted from 0.
+  position: Size,  // The sample at which it was recognized, counted from 0. It's inside the beep.
 }
 
 // The buffer for a flush needs room for `needed` samples.
 pub data BufferTooSmall { needed: Size }
 
 // Removes the tones from one direction of one call.
-pub type Remover { rate: Rate, line: DelayLine, detector: Detector }
+pub type Remover { rate: Rate, beep: Beep, line: DelayLine, detector: Detector }
 
 // Makes a remover for mono 16-bit linear audio at this rate.
 export fn Remover.new(rate: Rate) -> Remover {
-  Remover { rate, line: DelayLine.new(), detector: Detector.new(rate) }
+  Remover { rate, beep: Beep.new(rate), line: DelayLine.new(), detector: Detector.new(rate) }
 }
 
 // Takes in any number of samples, overwrites them with the delayed output, and returns how many
@@ -30,7 +31,9 @@ export fn Remover.push(edit self, edit audio: [i16], on_digit: fn(Digit)) -> Siz
   while taken < audio.size {
     end = min(audio.size, taken + @detector.room())
     @line.receive(audio[taken..end])
-    if @detector.listen(audio[taken..end]) is some(key) {
+    verdict = @detector.listen(audio[taken..end])
+    @line.beep_from(@line.received - verdict.reach * @rate.block_size(), @beep)
+    if verdict.pressed is some(key) {
       on_digit(Digit { symbol: key.symbol(), position: @line.received - 1 })
     }
 

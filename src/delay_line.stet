@@ -1,6 +1,7 @@
 // Holds the samples that have come in and haven't yet gone out. A sample's position is its number
 // in the whole stream, counted from 0.
 
+import ./beep { Beep }
 import ./rate { max_block_size, max_delay }
 
 // A block comes in before the one that it displaces goes out.
@@ -24,6 +25,11 @@ pub fn DelayLine.receive(edit self, audio: [i16]) {
   @ring[start..start + before_wrap].copy_from(audio[..before_wrap])
   @ring[..audio.size - before_wrap].copy_from(audio[before_wrap..])
   @received = Size.of(@received + audio.size) else stream_is_too_long()
+}
+
+// Replaces every held sample whose position is `from` or later.
+pub fn DelayLine.beep_from(edit self, from: Int, beep: Beep) {
+  for position in max(from, @released)..@received { @ring[position % capacity] = beep.at(position) }
 }
 
 // Fills `output` with the oldest samples.

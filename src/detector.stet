@@ -1,10 +1,14 @@
-// Gathers audio into blocks, and passes each through the meter to the tracker.
+// Gathers audio into blocks, and says of each what was pressed and what to beep out.
 
+import ./edges { Edges, Reach }
 import ./keypad { Key }
 import ./meter { Meter }
 import ./presses { Tracker }
 import ./rate { Rate, max_block_size }
 import ./sighting { sight }
+
+// The key of a new press, and how many of the newest blocks to beep out.
+pub data Verdict { pressed: Key? = none, reach: Reach = 0 }
 
 pub type Detector {
   rate: Rate,
@@ -12,6 +16,7 @@ pub type Detector {
   filled: Size,
   meter: Meter,
   tracker: Tracker,
+  edges: Edges,
 } where filled < rate.block_size()
 
 pub fn Detector.new(rate: Rate) -> Detector {
@@ -21,24 +26,26 @@ pub fn Detector.new(rate: Rate) -> Detector {
     filled: 0,
     meter: Meter.new(),
     tracker: Tracker.new(),
+    edges: Edges.new(),
   }
 }
 
 // Returns how many samples would complete the block.
 pub fn Detector.room(self) -> Size { @rate.block_size() - @filled }
 
-// Returns the key, if the audio completes a block that confirms a new press.
-pub fn Detector.listen(edit self, audio: [i16]) -> Key? {
+// The verdict is empty unless the audio completes a block.
+pub fn Detector.listen(edit self, audio: [i16]) -> Verdict {
   require audio.size <= @room()
 
   end = @filled + audio.size
   @block[@filled..end].copy_from(audio)
   if end < @rate.block_size() {
     @filled = end
-    return none
+    return Verdict {}
   }
 
   @filled = 0
   @meter.measure(@block[..end], @rate)
-  @tracker.step(@meter.reading, sight(@meter))
+  pressed = @tracker.step(@meter.reading, sight(@meter))
+  Verdict { pressed, reach: @edges.step(@meter.reading, @tracker.sound(), pressed is not none) }
 }

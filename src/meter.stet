@@ -23,6 +23,15 @@ pub fn Reading.strongest_key(self) -> Key {
   Key { low, high }
 }
 
+// Returns whether a block has only the line's hiss: it's 30 dB below the whole window, and within
+// 6 dB of the quietest block. The second test catches even one small sample of a tone.
+pub fn Reading.is_quiet(self, block: Int) -> Bool {
+  require 0 <= block < window_blocks
+
+  power = @blocks[block]
+  power < 0.001 * @total and @blocks.all(other => power <= 4.0 * other)
+}
+
 // A tone as it really sounds, which may be some way from its nominal frequency.
 pub data Peak { hz: F32, power: F32 }
 

@@ -3,6 +3,7 @@
 import ./keypad { Key }
 import ./meter { Reading }
 import ./sighting { Grade, Sighting }
+import ./sound { Presence, Sound, max_gap }
 
 // A press takes four clear sightings, which is under 30 ms of tone, or eight doubtful ones.
 const press_evidence = 8
@@ -15,37 +16,12 @@ table evidence_of(grade: Grade) -> Int {
 // A dropout of 20 ms spoils this many sightings, since each needs nearly a whole window of tone.
 const max_unseen = 8
 
-// A dropout of 20 ms silences up to four readings, and a pause of 40 ms at least six.
-pub const max_gap = 5
-
 // A press is taken to go on under a louder sound for up to 500 ms.
 const max_drowned = 100
 
 // A key that has been sighted, but not yet for long enough.
 type Candidate { key: Key, evidence: Size = 0, unseen: Size = 0 }
   where evidence < press_evidence and unseen <= max_unseen
-
-// A key, and the power of each of its tones.
-data Sound { key: Key, low: F32, high: F32 }
-
-fn Sound.of(key: Key, reading: Reading) -> Sound {
-  Sound { key, low: reading.tones[key.low], high: reading.tones[key.high] }
-}
-
-// How a sound shows in a reading. If it's drowned, something louder may be hiding it.
-type Presence = sounding | drowned | absent
-
-// This asks much less than a sighting does, since the key is already known.
-fn Sound.presence(self, reading: Reading) -> Presence {
-  now = Sound.of(@key, reading)
-  strength = min(now.low / @low, now.high / @high)
-  share = (now.low + now.high) / reading.total
-  is_pair =
-    reading.strongest_key() == @key and 32.0 * min(now.low, now.high) > max(now.low, now.high)
-
-  if is_pair and share >= 0.25 and strength >= 1.0 / 64.0 { return :sounding }
-  if strength >= 1.0 / 8.0 { :drowned } else { :absent }
-}
 
 // The counts are of blocks since it last sounded.
 type Press { sound: Sound, gap: Size = 0, drowned: Size = 0 }
@@ -74,6 +50,9 @@ pub fn Tracker.step(edit self, reading: Reading, sighting: Sighting?) -> Key? {
   @press = Press { sound: Sound.of(key, reading) }
   key
 }
+
+// Returns the sound of the press that's under way.
+pub fn Tracker.sound(self) -> Sound? { (try @press).sound }
 
 fn Tracker.held_key(self) -> Key? { (try @press).sound.key }
 

@@ -1,7 +1,9 @@
 // Passes whole calls through the library, as a daemon would.
 
+import math { tau }
 import /keytone { Digit, Remover }
 import /src/rate { Rate, max_delay }
+import /src/signals { Mix, Tones }
 
 pub type PacketSize = Int where 1 <= it <= 6000
 
@@ -26,4 +28,31 @@ pub fn run_on(edit remover: Remover, input: [i16], packet_size: PacketSize = 160
   count = remover.flush(edit rest)
   outcome.audio.extend(rest[..count])
   outcome
+}
+
+// Sounds the tones in each span of milliseconds, at each of several offsets from the blocks.
+pub fn bursts(tones: Tones, spans: [(Int, Int)]) -> Mix {
+  offset = 400 + each(0, 9, 18, 27, 36)
+  var mix = Mix.new(8 * spans[spans.size - 1].1 + 800)
+  for (from, to) in spans { mix.add_tones(offset + 8 * from, offset + 8 * to, tones) }
+  mix
+}
+
+// Returns the sample that a beep should have here: 400 Hz, in step with the start of the stream.
+pub fn beep_sample(position: Int, hz: Int = 8000) -> i16 {
+  wave = 4000.0 * (tau * F64(400 * position % hz) / F64(hz)).sin()
+  i16(wave.round().to_int() else panic("a sine is finite"))
+}
+
+// Expects one unbroken beep over all of `press`, and the input itself beyond `margin_ms` from that.
+pub fn expect_beeped(press: Mix, input: [i16], output: [i16], margin_ms: Int = 15) {
+  first = press.values.find_where(value => value != 0.0) else panic("there's no press")
+  last = press.values.find_last_where(value => value != 0.0) else panic("there's no press")
+  margin = margin_ms * press.hz / 1000
+
+  expect output.size == input.size
+  for i, sample in output {
+    if first <= i <= last { expect (i, sample) == (i, beep_sample(i, press.hz)) }
+    if i < first - margin or i > last + margin { expect (i, sample) == (i, input[i]) }
+  }
 }

@@ -2,17 +2,9 @@
 
 import /src/rate { Rate }
 import /src/signals { Mix, Tones, symbols, tones_of }
-import ./calls { run }
+import ./calls { bursts, run }
 
 fn typed(mix: Mix) -> Text { run(mix.samples()).typed() }
-
-// Sounds the tones in each span of milliseconds, at each of several offsets from the blocks.
-fn bursts(tones: Tones, spans: [(Int, Int)]) -> Mix {
-  offset = 80 + each(0, 9, 18, 27, 36)
-  var mix = Mix.new(8 * spans[spans.size - 1].1 + 400)
-  for (from, to) in spans { mix.add_tones(offset + 8 * from, offset + 8 * to, tones) }
-  mix
-}
 
 test "fast dialing gives every digit in order, with or without pauses" {
   rate = each(Rate.all)

@@ -1,0 +1,30 @@
+// Looks for the tones of a key that's already known, before and after it was recognized.
+
+import ./keypad { Key }
+import ./meter { Reading }
+
+// The most readings that a sound may be missing from in one press. A dropout of 20 ms silences up
+// to four, and a pause of 40 ms at least six.
+pub const max_gap = 5
+
+// A key, and the power of each of its tones.
+pub data Sound { key: Key, low: F32, high: F32 }
+
+pub fn Sound.of(key: Key, reading: Reading) -> Sound {
+  Sound { key, low: reading.tones[key.low], high: reading.tones[key.high] }
+}
+
+// How a sound shows in a reading. If it's drowned, something louder may be hiding it.
+pub type Presence = sounding | drowned | absent
+
+// This asks much less than a sighting does, since the key is already known.
+pub fn Sound.presence(self, reading: Reading) -> Presence {
+  now = Sound.of(@key, reading)
+  strength = min(now.low / @low, now.high / @high)
+  share = (now.low + now.high) / reading.total
+  is_pair =
+    reading.strongest_key() == @key and 32.0 * min(now.low, now.high) > max(now.low, now.high)
+
+  if is_pair and share >= 0.25 and strength >= 1.0 / 64.0 { return :sounding }
+  if strength >= 1.0 / 8.0 { :drowned } else { :absent }
+}

@@ -1,0 +1,75 @@
+// What a recording has in place of a press.
+
+import /src/rate { Rate }
+import /src/signals { Mix, Tones, symbols, tones_of }
+import ./calls { bursts, expect_beeped, run }
+
+// Expects a press to give one digit and be beeped out, on a silent line and on a noisy one.
+fn expect_removed(press: Mix, symbol: Char, rate: Rate = :khz8) {
+  var line = copy press
+  line.add_noise(each(-200.0, -30.0))
+  input = line.samples()
+  outcome = run(input, rate)
+  expect outcome.typed() == "{symbol}"
+  expect_beeped(press, input, outcome.audio)
+}
+
+test "a press is beeped from edge to edge at each rate, and the rest is unchanged" {
+  rate = each(Rate.all)
+  symbol = each('1', '0', 'D')
+  var press = Mix.new(rate.hz / 2, rate.hz)
+  press.add_tones(rate.hz / 7, rate.hz / 3, tones_of(symbol))
+  expect_removed(press, symbol, rate)
+}
+
+test "a short press that's uneven and out of tune is beeped" {
+  symbol = each(symbols.char_list())
+  tones = Tones { ..tones_of(symbol).detuned(1.5, -1.5), high_db: each(-18.0, -6.0) }
+  expect_removed(bursts(tones, [(0, 40)]), symbol)
+}
+
+test "a press is beeped across its dropouts, with the scraps beyond them" {
+  symbol = each(symbols.char_list())
+  expect_removed(bursts(tones_of(symbol), [(0, 10), (30, 80), (100, 150), (170, 180)]), symbol)
+}
+
+test "a press that fades in and out is beeped" {
+  symbol = each(symbols.char_list())
+  (from, to) = each((400, 1200), (415, 1230))
+  var press = Mix.new(1600)
+  press.add_tones(from, to, tones_of(symbol))
+  for i in from..to {
+    press.values[i] *= min(1.0, F64(min(i - from, to - i)) / 80.0)
+  }
+
+  expect_removed(press, symbol)
+}
+
+test "a press at the very start of a call is beeped" {
+  var press = Mix.new(1200)
+  press.add_tones(0, 400, tones_of('9'))
+  expect_removed(press, '9')
+}
+
+fn recording(tones: Tones, from: Int) -> List<i16> {
+  var mix = Mix.new(800)
+  mix.add_tones(from, from + 400, tones)
+  run(mix.samples()).audio
+}
+
+test "on a silent line every key leaves the same recording, at any level" {
+  from = each(160..200)
+  expected = recording(tones_of('1'), from)
+  for symbol in symbols.chars {
+    for db in [-4.0, -30.0] {
+      is_same = recording(tones_of(symbol, db), from) == expected
+      expect (symbol, db, is_same) == (symbol, db, true)
+    }
+  }
+}
+
+test "a recording has no digits left to find" {
+  recorded = recording(tones_of(each(symbols.char_list())), 170)
+  again = run(recorded)
+  expect again.typed() == "" and again.audio == recorded
+}

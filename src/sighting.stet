@@ -2,6 +2,7 @@
 
 import ./keypad { Key, Tone, tone_hz }
 import ./meter { Meter, Peak, Reading }
+import ./voice { is_voice }
 
 // Tones are doubtful when there's much else with them. They then have to last longer to be a press.
 pub type Grade = clear | doubtful
@@ -23,6 +24,10 @@ const clear_detuning: F32 = 0.025
 const doubtful_share: F32 = 0.3
 const doubtful_detuning: F32 = 0.01
 
+// Two harmonics hardly ever have more of a voice's power than this. A distorted key can look like a
+// voice, so above it such tones are doubted and not refused.
+const max_voice_share: F32 = 0.9
+
 pub fn sight(meter: Meter) -> Sighting? {
   reading = meter.reading
   key = reading.strongest_key()
@@ -33,13 +38,17 @@ pub fn sight(meter: Meter) -> Sighting? {
 
   share = (low.power + high.power) / reading.total
   worst_detuning = max(detuning(low, key.low), detuning(high, key.high))
-  if share >= clear_share and worst_detuning <= clear_detuning {
-    Sighting { key, grade: :clear }
-  } else if share >= doubtful_share and worst_detuning <= doubtful_detuning {
-    Sighting { key, grade: :doubtful }
-  } else {
-    none
-  }
+  grade = try grade_of(share, worst_detuning)
+  if not is_voice(meter.window, reading.total, low, high) { return Sighting { key, grade } }
+
+  may_be_distorted_key = share > max_voice_share and worst_detuning <= doubtful_detuning
+  if may_be_distorted_key { Sighting { key, grade: :doubtful } } else { none }
+}
+
+fn grade_of(share: F32, worst_detuning: F32) -> Grade? {
+  if share >= clear_share and worst_detuning <= clear_detuning { return :clear }
+  if share >= doubtful_share and worst_detuning <= doubtful_detuning { return :doubtful }
+  none
 }
 
 fn stands_out(reading: Reading, tone: Tone) -> Bool {

@@ -26,5 +26,10 @@ pub fn Sound.presence(self, reading: Reading) -> Presence {
     reading.strongest_key() == @key and 32.0 * min(now.low, now.high) > max(now.low, now.high)
 
   if is_pair and share >= 0.25 and strength >= 1.0 / 64.0 { return :sounding }
-  if strength >= 1.0 / 8.0 { :drowned } else { :absent }
+
+  // A voice can cancel one tone for a while, and a keypad may start or stop its two apart.
+  is_one_steady = is_steady(now.low, @low) or is_steady(now.high, @high)
+  if strength >= 1.0 / 8.0 or is_one_steady { :drowned } else { :absent }
 }
+
+fn is_steady(power: F32, expected: F32) -> Bool { power.is_near(expected, 0.4 * expected) }

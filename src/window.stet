@@ -6,7 +6,7 @@ import ./keypad { tone_hz }
 import ./rate { Rate, blocks_per_second }
 
 // Every keypad tone fits in narrowband audio, so other rates are brought down to it.
-pub const window_hz = 8000
+const window_hz = 8000
 pub const window_blocks = 4
 
 const step = window_hz / blocks_per_second
@@ -98,6 +98,32 @@ pub simd fn Window.phasors(self) -> Phasors {
   }
 
   sums
+}
+
+// Returns the power at 1 to 16 times a pitch, by Goertzel's method. Any that are too high for the
+// window's rate get 0.
+pub simd fn Window.harmonic_powers(self, pitch_hz: F32) -> [F32; 16] {
+  var feedback = [F32(0); 16]
+  for k in 0..16 {
+    feedback[k] = 2.0 * (F32(tau) * F32(k + 1) * pitch_hz / F32(window_hz)).cos()
+  }
+
+  var last = [F32(0); 16], before_last = [F32(0); 16]
+  for i in 0..window_size {
+    x = weights[i] * @samples[i]
+    for k in 0..16 {
+      (last[k], before_last[k]) = (x - before_last[k] + feedback[k] * last[k], last[k])
+    }
+  }
+
+  var powers = [F32(0); 16]
+  for k in 0..16 {
+    (a, b) = (last[k], before_last[k])
+    is_in_band = F32(k + 1) * pitch_hz < F32(window_hz / 2)
+    powers[k] = if is_in_band { 2.0 * (a * a + b * b - feedback[k] * a * b) } else { 0.0 }
+  }
+
+  powers
 }
 
 // Returns the power at all frequencies, apart from a constant offset.

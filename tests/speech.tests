@@ -1,0 +1,134 @@
+// Talking, alone and around presses. The voices are synthetic, and are all vowels, since those are
+// what can pass for a key.
+
+import math { pi, tau }
+import random
+import /src/signals { Mix, amplitude, symbols, tones_of }
+import ./calls { expect_beeped, run }
+
+// The first three formants of some vowels, as men, women and children say them.
+const first_formants = [730, 850, 1030, 640, 760, 850, 660, 570, 530, 270, 300, 490]
+const second_formants = [1090, 1220, 1370, 1190, 1400, 1590, 1720, 840, 1840, 2290, 870, 1350]
+const third_formants = [2440, 2810, 3170, 2390, 2780, 3300, 2410, 2410, 2480, 3010, 2240, 1690]
+
+fn between(edit rng: random.Rng, low: F64, high: F64) -> F64 { low + (high - low) * rng.float() }
+
+// A buzz whose pitch glides and jitters, with a little breath.
+fn buzz(edit rng: random.Rng, size: Size) -> List<F64> {
+  pitch = 85.0 * F64(4.5).pow(rng.float())
+  (glide, softness) = (between(edit rng, -0.2, 0.2), between(edit rng, 0.6, 0.95))
+  terms = 2.0 * (3300.0 / pitch).floor() + 1.0
+  var values = List<F64>(), phase = 0.0, jitter = 1.0, value = 0.0
+  for i in 0..size {
+    phase += pitch * (1.0 + glide * F64(i) / F64(size)) * jitter / 8000.0
+    if phase > 1.0 {
+      (phase, jitter) = (phase - 1.0, between(edit rng, 0.992, 1.008))
+    }
+
+    pulse = ((terms * pi * phase).sin() / (pi * phase).sin() - 1.0) / 2.0
+    value = pulse + between(edit rng, -0.2, 0.2) + softness * value
+    values.push(value)
+  }
+
+  values
+}
+
+fn resonate(edit values: [F64], hz: F64, bandwidth: F64) {
+  radius = (-pi * bandwidth / 8000.0).exp()
+  feedback = 2.0 * radius * (tau * hz / 8000.0).cos()
+  var last = 0.0, before_last = 0.0
+  for edit value in values {
+    value += feedback * last - radius * radius * before_last
+    (last, before_last) = (value, last)
+  }
+}
+
+// Adds syllables of 80 to 400 ms, each at the given level, with pauses of up to 100 ms.
+fn add_speech(edit mix: Mix, from: Int, to: Int, db: F64, seed: Int) {
+  var rng = random.new(seed), at = from
+  while at + 640 <= to {
+    size = min(640 + rng.below(2560), to - at)
+    var syllable = buzz(edit rng, size)
+    scale = between(edit rng, 0.92, 1.08)
+    vowel = rng.below(first_formants.size)
+    for i, hz in [first_formants[vowel], second_formants[vowel], third_formants[vowel]] {
+      resonate(edit syllable, F64(hz) * scale, between(edit rng, 60.0, 130.0) + 25.0 * F64(i))
+    }
+
+    gain = amplitude(db) / (2.0 * math.dot(syllable, syllable) / F64(size)).sqrt()
+    for i, value in syllable {
+      mix.values[at + i] += value * gain * min(1.0, F64(min(i, size - i)) / 160.0)
+    }
+
+    at += size + rng.below(800)
+  }
+}
+
+test "a minute of talk gives no digit, and comes out unchanged" {
+  var mix = Mix.new(80_000)
+  add_speech(edit mix, 0, 80_000, -18.0, each(0..6))
+  input = mix.samples()
+  outcome = run(input)
+  expect outcome.typed() == ""
+  expect outcome.audio == input
+}
+
+test "a sung note isn't a key, though its two strongest harmonics are a key's tones" {
+  (pitch, low, high) = each((173.5, 4, 7), (191.5, 4, 7), (212.0, 4, 7), (234.0, 4, 7))
+  var mix = Mix.new(2400)
+  for number in [low, high] { mix.add_sine(400, 2000, pitch * F64(number), -15.0) }
+  expect run(mix.samples()).digits.size == 1
+
+  for number in 1..=10 {
+    if number != low and number != high { mix.add_sine(400, 2000, pitch * F64(number), -29.0) }
+  }
+
+  expect run(mix.samples()).typed() == ""
+}
+
+test "talk just before and after a press is kept" {
+  seed = each(0..32)
+  symbol = symbols.char_list()[seed % 16]
+  var press = Mix.new(4000)
+  press.add_tones(1610, 2410, tones_of(symbol))
+  var line = copy press
+  add_speech(edit line, 0, 1610, -20.0, seed)
+  add_speech(edit line, 2410, 4000, -20.0, seed + 100)
+  input = line.samples()
+  outcome = run(input)
+  expect outcome.typed() == "{symbol}"
+  expect_beeped(press, input, outcome.audio)
+}
+
+test "a press is found and beeped under quieter talk" {
+  seed = each(0..32)
+  symbol = symbols.char_list()[seed % 16]
+  var press = Mix.new(2400)
+  press.add_tones(810, 1610, tones_of(symbol))
+  var line = copy press
+  add_speech(edit line, 0, 2400, -22.0, seed)
+  input = line.samples()
+  outcome = run(input)
+  expect outcome.typed() == "{symbol}"
+  expect_beeped(press, input, outcome.audio)
+}
+
+test "talk as loud as a held key neither repeats its digit nor breaks its beep" {
+  seed = each(0..16)
+  symbol = symbols.char_list()[seed]
+  var press = Mix.new(12_000)
+  press.add_tones(410, 11_000, tones_of(symbol, -20.0))
+  var line = copy press
+  add_speech(edit line, 1000, 10_500, -17.0, seed)
+  input = line.samples()
+  outcome = run(input)
+  expect outcome.typed() == "{symbol}"
+  expect_beeped(press, input, outcome.audio)
+}
+
+test "the distortion of a clipped press isn't taken for a voice" {
+  symbol = each(symbols.char_list())
+  var press = Mix.new(1200)
+  press.add_tones(210, 690, tones_of(symbol, each(0.0, 3.0)))
+  expect run(press.samples()).typed() == "{symbol}"
+}

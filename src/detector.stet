@@ -46,6 +46,7 @@ pub fn Detector.listen(edit self, audio: [i16]) -> Verdict {
 
   @filled = 0
   @meter.measure(@block[..end], @rate)
-  pressed = @tracker.step(@meter.reading, sight(@meter))
-  Verdict { pressed, reach: @edges.step(@meter.reading, @tracker.sound(), pressed is not none) }
+  finding = @tracker.step(@meter.reading, sight(@meter))
+  pressed = if finding is :pressed(sound) { sound.key } else { none }
+  Verdict { pressed, reach: @edges.step(@meter.reading, finding) }
 }

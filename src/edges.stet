@@ -5,6 +5,7 @@
 // margin is exactly one block.
 
 import ./meter { Reading }
+import ./presses { Finding }
 import ./rate { delay_blocks }
 import ./sound { Sound, max_gap }
 import ./window { window_blocks }
@@ -20,22 +21,24 @@ pub type Edges {
 
 pub fn Edges.new() -> Edges { Edges { readings: [Reading {}; delay_blocks] } }
 
-// Takes the next block's reading, and returns how many blocks to beep out now. `sound` is that of
-// the press that's under way, and `is_new` says that it has only just been recognized.
-pub fn Edges.step(edit self, reading: Reading, sound: Sound?, is_new: Bool) -> Reach {
+// Takes the next block's reading and what was found in it, and returns how many blocks to beep out.
+pub fn Edges.step(edit self, reading: Reading, finding: Finding) -> Reach {
   @newest = (@newest + 1) % delay_blocks
   @readings[@newest] = reading
   @unbeeped = min(@unbeeped + 1, delay_blocks)
 
-  known = sound else return 0
-  reach = if is_new { @since_start(known) } else if goes_on(known, reading) { @unbeeped } else { 0 }
-  if reach > 0 { @unbeeped = 0 }
+  reach = match finding {
+    :pressed(sound) => @since_start(sound)
+    :continued if not is_past_margin(reading) => @unbeeped
+    :continued | :nothing => return 0
+  }
+
+  @unbeeped = 0
   reach
 }
 
-fn goes_on(sound: Sound, reading: Reading) -> Bool {
-  is_past_margin = reading.is_quiet(window_blocks - 2) and reading.is_quiet(window_blocks - 1)
-  sound.presence(reading) is not :absent and not is_past_margin
+fn is_past_margin(reading: Reading) -> Bool {
+  reading.is_quiet(window_blocks - 2) and reading.is_quiet(window_blocks - 1)
 }
 
 // Follows a sound back, across any dropouts, to the first window that it shows in.

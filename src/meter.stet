@@ -32,6 +32,9 @@ pub fn Reading.is_quiet(self, block: Int) -> Bool {
   power < 0.001 * @total and @blocks.all(other => power <= 4.0 * other)
 }
 
+// Returns whether nearly all of the window's sound is in its two middle blocks.
+pub fn Reading.is_blip(self) -> Bool { max(@blocks[0], @blocks[window_blocks - 1]) < 0.1 * @total }
+
 // A tone as it really sounds, which may be some way from its nominal frequency.
 pub data Peak { hz: F32, power: F32 }
 

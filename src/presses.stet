@@ -16,45 +16,54 @@ table evidence_of(grade: Grade) -> Int {
 // A dropout of 20 ms spoils this many sightings, since each needs nearly a whole window of tone.
 const max_unseen = 8
 
-// A press is taken to go on under a louder sound for up to 500 ms.
-const max_drowned = 100
+// A key is taken to be held for up to 500 ms while that's only possible, as under a louder sound.
+const max_unsure = 100
 
 // A key that has been sighted, but not yet for long enough.
 type Candidate { key: Key, evidence: Size = 0, unseen: Size = 0 }
   where evidence < press_evidence and unseen <= max_unseen
 
-// The counts are of blocks since it last sounded.
-type Press { sound: Sound, gap: Size = 0, drowned: Size = 0 }
-  where gap <= max_gap and drowned <= max_drowned
+// The latest press. Once its key is let go, it's followed for as long as it echoes. The counts are
+// of blocks since it was last heard.
+type Press { sound: Sound, is_held: Bool, gap: Size = 0, unsure: Size = 0 }
+  where gap <= max_gap and unsure <= max_unsure
 
-// Returns the press one block later, or none if it's over.
+// Returns the press one block later, or none if it has died away.
 fn Press.after(self, presence: Presence) -> Press? {
+  released = Press { sound: @sound, is_held: false }
   match presence {
-    :sounding => Press { sound: @sound }
-    :drowned if @drowned < max_drowned => Press { ..self, drowned: @drowned + 1 }
-    :absent if @gap < max_gap => Press { ..self, gap: @gap + 1 }
-    :drowned | :absent => none
+    :sounding if @is_held => Press { sound: @sound, is_held: true }
+    :possible if @is_held and @unsure < max_unsure => Press { ..self, unsure: @unsure + 1 }
+    :echo if not @is_held => released
+    _ if @gap < max_gap => Press { ..self, gap: @gap + 1 }
+    _ if @is_held => released
+    else => none
   }
 }
+
+// What a block holds: a new press, more of the latest one, or neither.
+pub type Finding = pressed(Sound) | continued | nothing
 
 pub type Tracker { candidate: Candidate? = none, press: Press? = none }
 
 pub fn Tracker.new() -> Tracker { Tracker {} }
 
-// Takes the next block's measurements, and returns the key if they confirm a new press.
-pub fn Tracker.step(edit self, reading: Reading, sighting: Sighting?) -> Key? {
-  if @press is some(press) { @press = press.after(press.sound.presence(reading)) }
+// Takes the next block's measurements.
+pub fn Tracker.step(edit self, reading: Reading, sighting: Sighting?) -> Finding {
+  var finding = Finding.nothing, news = sighting
+  if @press is some(press) {
+    presence = press.sound.presence(reading)
+    is_same_press = press.is_held or presence is :echo
+    if is_same_press and presence is not :absent { finding = :continued }
+    if is_same_press and sighting?.key == press.sound.key { news = none }
+    @press = press.after(presence)
+  }
 
-  is_held = sighting is some(seen) and @held_key() == seen.key
-  key = try weigh(edit @candidate, if is_held { none } else { sighting })
-  @press = Press { sound: Sound.of(key, reading) }
-  key
+  key = weigh(edit @candidate, news) else return finding
+  sound = Sound.of(key, reading)
+  @press = Press { sound, is_held: true }
+  :pressed(sound)
 }
-
-// Returns the sound of the press that's under way.
-pub fn Tracker.sound(self) -> Sound? { (try @press).sound }
-
-fn Tracker.held_key(self) -> Key? { (try @press).sound.key }
 
 // Adds a block to the evidence, and returns the key once there's enough.
 fn weigh(edit candidate: Candidate?, sighting: Sighting?) -> Key? {

@@ -14,8 +14,12 @@ pub fn Sound.of(key: Key, reading: Reading) -> Sound {
   Sound { key, low: reading.tones[key.low], high: reading.tones[key.high] }
 }
 
-// How a sound shows in a reading. If it's drowned, something louder may be hiding it.
-pub type Presence = sounding | drowned | absent
+// How a sound shows in a reading.
+pub type Presence =
+  | sounding
+  | possible  // It can't be made out, but it can't be ruled out either.
+  | echo      // It's there, but over 18 dB weaker.
+  | absent
 
 // This asks much less than a sighting does, since the key is already known.
 pub fn Sound.presence(self, reading: Reading) -> Presence {
@@ -26,10 +30,17 @@ pub fn Sound.presence(self, reading: Reading) -> Presence {
     reading.strongest_key() == @key and 32.0 * min(now.low, now.high) > max(now.low, now.high)
 
   if is_pair and share >= 0.25 and strength >= 1.0 / 64.0 { return :sounding }
+  if is_pair and share >= 0.5 { return :echo }
+
+  is_drowned = strength >= 1.0 / 8.0
 
   // A voice can cancel one tone for a while, and a keypad may start or stop its two apart.
   is_one_steady = is_steady(now.low, @low) or is_steady(now.high, @high)
-  if strength >= 1.0 / 8.0 or is_one_steady { :drowned } else { :absent }
+
+  // A dropout can cut off a scrap that's too short to measure, but not too short to give a key
+  // away.
+  is_scrap = reading.is_blip() and strength >= 1.0 / 4000.0
+  if is_drowned or is_one_steady or is_scrap { :possible } else { :absent }
 }
 
 fn is_steady(power: F32, expected: F32) -> Bool { power.is_near(expected, 0.4 * expected) }

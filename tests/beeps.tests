@@ -33,6 +33,24 @@ test "a press is beeped across its dropouts, with the scraps beyond them" {
   expect_removed(bursts(tones_of(symbol), [(0, 10), (30, 80), (100, 150), (170, 180)]), symbol)
 }
 
+test "a scrap of a millisecond or two beyond a dropout is beeped" {
+  symbol = each(symbols.char_list())
+  scrap = each(1, 2, 4)
+  spans = [(5 - scrap, 5), (25, 80), (100, 100 + scrap)]
+  expect_removed(bursts(tones_of(symbol, -4.0), spans), symbol)
+}
+
+test "a press's echo is beeped, and isn't a second digit" {
+  symbol = each(symbols.char_list())
+  var press = Mix.new(2800)
+  press.add_tones(410, 1210, tones_of(symbol))
+  press.add_tones(1205, 2005, tones_of(symbol, each(-22.0, -35.0, -55.0)))
+  input = press.samples()
+  outcome = run(input)
+  expect outcome.typed() == "{symbol}"
+  expect_beeped(press, input, outcome.audio)
+}
+
 test "a press that fades in and out is beeped" {
   symbol = each(symbols.char_list())
   (from, to) = each((400, 1200), (415, 1230))

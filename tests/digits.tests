@@ -74,3 +74,9 @@ test "a held key gives one digit though a loud sound drowns it for a while" {
   mix.add_sine(800, 4000, 500.0, -5.0)
   expect typed(mix) == "4"
 }
+
+test "an echo in the pause doesn't join two presses of one key" {
+  var mix = Mix.new(2400)
+  for i, db in [-10.0, -35.0, -10.0] { mix.add_tones(800 * i, 800 * (i + 1), tones_of('4', db)) }
+  expect typed(mix) == "44"
+}

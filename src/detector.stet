@@ -50,3 +50,9 @@ pub fn Detector.listen(edit self, audio: [i16]) -> Verdict {
   pressed = if finding is :pressed(sound) { sound.key } else { none }
   Verdict { pressed, reach: @edges.step(@meter.reading, finding) }
 }
+
+// Returns how far back to beep for tones that were sighted within this many blocks, but stopped
+// before they could count as a press.
+pub fn Detector.unconfirmed_reach(self, blocks: Size) -> Reach {
+  if @tracker.unconfirmed(blocks) is some(sound) { @edges.since_start(sound) } else { 0 }
+}

@@ -42,7 +42,7 @@ fn is_past_margin(reading: Reading) -> Bool {
 }
 
 // Follows a sound back, across any dropouts, to the first window that it shows in.
-fn Edges.since_start(self, sound: Sound) -> Reach {
+pub fn Edges.since_start(self, sound: Sound) -> Reach {
   var first_age = 0
   for age in 1..delay_blocks {
     if age - first_age > max_gap { break }

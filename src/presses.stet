@@ -1,6 +1,5 @@
 // Follows a press from block to block, and gives its key once.
 
-import ./keypad { Key }
 import ./meter { Reading }
 import ./sighting { Grade, Sighting }
 import ./sound { Presence, Sound, max_gap }
@@ -20,7 +19,7 @@ const max_unseen = 8
 const max_unsure = 100
 
 // A key that has been sighted, but not yet for long enough.
-type Candidate { key: Key, evidence: Size = 0, unseen: Size = 0 }
+type Candidate { sound: Sound, was_clear: Bool, evidence: Size = 0, unseen: Size = 0 }
   where evidence < press_evidence and unseen <= max_unseen
 
 // The latest press. Once its key is let go, it's followed for as long as it echoes. The counts are
@@ -59,14 +58,20 @@ pub fn Tracker.step(edit self, reading: Reading, sighting: Sighting?) -> Finding
     @press = press.after(presence)
   }
 
-  key = weigh(edit @candidate, news) else return finding
-  sound = Sound.of(key, reading)
+  sound = weigh(edit @candidate, reading, news) else return finding
   @press = Press { sound, is_held: true }
   :pressed(sound)
 }
 
-// Adds a block to the evidence, and returns the key once there's enough.
-fn weigh(edit candidate: Candidate?, sighting: Sighting?) -> Key? {
+// Returns the sound of a key that was sighted within this many blocks, but isn't yet a press. Talk
+// often gives a doubtful sighting or two, so one has to have been clear.
+pub fn Tracker.unconfirmed(self, blocks: Size) -> Sound? {
+  candidate = try @candidate
+  if candidate.was_clear and candidate.unseen <= blocks { candidate.sound } else { none }
+}
+
+// Adds a block to the evidence, and returns the key's sound once there's enough.
+fn weigh(edit candidate: Candidate?, reading: Reading, sighting: Sighting?) -> Sound? {
   seen = sighting else {
     last = try candidate
     candidate = if last.unseen < max_unseen {
@@ -78,13 +83,18 @@ fn weigh(edit candidate: Candidate?, sighting: Sighting?) -> Key? {
     return none
   }
 
-  so_far = if candidate is some(last) and last.key == seen.key { last.evidence } else { 0 }
-  evidence = so_far + evidence_of(seen.grade)
+  sound = Sound.of(seen.key, reading)
+  var evidence = evidence_of(seen.grade), was_clear = seen.grade is :clear
+  if candidate is some(last) and last.sound.key == seen.key {
+    evidence += last.evidence
+    was_clear = was_clear or last.was_clear
+  }
+
   if evidence < press_evidence {
-    candidate = Candidate { key: seen.key, evidence }
+    candidate = Candidate { sound, was_clear, evidence }
     return none
   }
 
   candidate = none
-  seen.key
+  sound
 }

@@ -69,6 +69,17 @@ test "a press at the very start of a call is beeped" {
   expect_removed(press, '9')
 }
 
+test "a press that's cut off by the end of the call is beeped, even if it gives no digit" {
+  symbol = each(symbols.char_list())
+  (from, ms) = (each(1000, 1013, 1039), each(15, 20, 40, 333))
+  var press = Mix.new(from + 8 * ms)
+  press.add_tones(from, from + 8 * ms, tones_of(symbol))
+  input = press.samples()
+  outcome = run(input)
+  expect outcome.typed() == if ms < 40 { "" } else { "{symbol}" }
+  expect_beeped(press, input, outcome.audio)
+}
+
 fn recording(tones: Tones, from: Int) -> List<i16> {
   var mix = Mix.new(800)
   mix.add_tones(from, from + 400, tones)

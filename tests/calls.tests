@@ -25,7 +25,7 @@ pub fn run_on(edit remover: Remover, input: [i16], packet_size: PacketSize = 160
   }
 
   var rest = [i16(0); max_delay]
-  count = remover.flush(edit rest)
+  count = remover.flush(edit rest, digit => outcome.digits.push(digit))
   outcome.audio.extend(rest[..count])
   outcome
 }

@@ -16,7 +16,7 @@ test "fast dialing gives every digit in order, with or without pauses" {
 
   outcome = run(mix.samples(), rate)
   expect outcome.typed() == symbols
-  for i, digit in outcome.digits { expect 0 <= digit.position - i * period < length }
+  for i, digit in outcome.digits { expect 0 < digit.position - i * period <= length }
 }
 
 test "40 ms is a press even when it's uneven, out of tune and noisy" {

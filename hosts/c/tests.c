@@ -1,0 +1,143 @@
+// Tests the built library from C: long calls on several threads at once, over a G.711 line that
+// loses packets.
+#include <pthread.h>
+#include <stdio.h>
+#include <stdlib.h>
+#include <string.h>
+#include <time.h>
+#include "keytone.h"
+#include "tones.h"
+
+#define EXPECT(condition) \
+  ((condition) ? (void)0 : (fprintf(stderr, "line %d: failed: %s\n", __LINE__, #condition), exit(1)))
+
+enum { MAX_SECONDS = 3600 };
+
+typedef struct { int key; long from, to; } Press;
+
+// A call has one press in each second.
+typedef struct {
+  long hz, seconds, digits;
+  unsigned seed;
+  Press presses[MAX_SECONDS];
+  int16_t *input, *output;
+} Call;
+
+static long below(Call *call, long limit) { return rand_r(&call->seed) % limit; }
+
+// Returns what's left of a sample once it has been encoded as mu-law and decoded.
+static int16_t through_mu_law(int sample) {
+  int biased = abs(sample) + 132, shift = 3;
+  while (biased >> shift >= 32) shift++;
+  int magnitude = (biased >> shift << shift) + (1 << (shift - 1)) - 132;
+  return sample < 0 ? -magnitude : magnitude;
+}
+
+static void make_input(Call *call) {
+  long ms = call->hz / 1000;
+  for (long second = 0; second < call->seconds; second++) {
+    Press *press = &call->presses[second];
+    press->key = below(call, 16);
+    press->from = second * call->hz + 100 * ms + below(call, 300 * ms);
+    press->to = press->from + 80 * ms + below(call, 300 * ms);
+
+    for (long i = second * call->hz; i < (second + 1) * call->hz; i++) {
+      int tone = press->from <= i && i < press->to ? key_sample(press->key, i, call->hz) : 0;
+      call->input[i] = through_mu_law(tone + below(call, 201) - 100);
+    }
+
+    // One packet of each press is lost, at least 2 ms from either end.
+    long lost = press->from + 2 * ms + below(call, press->to - press->from - 24 * ms);
+    memset(call->input + lost, 0, 20 * ms * sizeof(int16_t));
+  }
+}
+
+static void check_digit(void *context, const keytone_Digit *digit) {
+  Call *call = context;
+  EXPECT(call->digits < call->seconds);
+  const Press *press = &call->presses[call->digits++];
+  EXPECT((char)digit->symbol == KEYS[press->key]);
+  EXPECT(press->from < digit->position && digit->position <= press->to);
+}
+
+// Pushes packets of 0 to 40 ms, and then flushes.
+static void make_output(Call *call) {
+  keytone_RateOrNone rate = keytone_Rate_from_hz(call->hz);
+  EXPECT(rate.is_some);
+  keytone_Remover remover;
+  keytone_Remover_new(rate.value, &remover);
+
+  int16_t packet[keytone_max_delay];
+  long size = call->seconds * call->hz, delay = keytone_Rate_delay(rate.value), written = 0;
+  for (long taken = 0; taken < size;) {
+    long count = below(call, call->hz / 25);
+    if (count > size - taken) count = size - taken;
+    memcpy(packet, call->input + taken, count * sizeof *packet);
+    taken += count;
+
+    count = keytone_Remover_push(&remover, (keytone_MutableI16Slice){packet, count}, check_digit, call);
+    memcpy(call->output + written, packet, count * sizeof *packet);
+    written += count;
+    EXPECT(written == (taken > delay ? taken - delay : 0));
+  }
+
+  keytone_MutableI16Slice room = {call->output + written, delay - 1};
+  keytone_IntOrBufferTooSmall rest = keytone_Remover_flush(&remover, room, check_digit, call);
+  EXPECT(rest.kind == keytone_IntOrBufferTooSmall_failed && rest.failed.needed == delay);
+
+  room.size = delay;
+  rest = keytone_Remover_flush(&remover, room, check_digit, call);
+  EXPECT(rest.kind == keytone_IntOrBufferTooSmall_ok && written + rest.ok == size);
+  keytone_drop_Remover(&remover);
+}
+
+static void check_output(const Call *call) {
+  EXPECT(call->digits == call->seconds);
+  long margin = 15 * call->hz / 1000;
+  for (long i = 0; i < call->seconds * call->hz; i++) {
+    const Press *press = &call->presses[i / call->hz];
+    if (press->from <= i && i < press->to) {
+      EXPECT(call->output[i] == lrint(4000 * sin(2 * M_PI * (400 * i % call->hz) / call->hz)));
+    } else if (i < press->from - margin || i >= press->to + margin) {
+      EXPECT(call->output[i] == call->input[i]);
+    }
+  }
+}
+
+static double thread_seconds(void) {
+  struct timespec now;
+  clock_gettime(CLOCK_THREAD_CPUTIME_ID, &now);
+  return now.tv_sec + now.tv_nsec / 1e9;
+}
+
+static void *test_call(void *context) {
+  Call *call = context;
+  call->input = calloc(call->seconds * call->hz, sizeof(int16_t));
+  call->output = calloc(call->seconds * call->hz, sizeof(int16_t));
+  EXPECT(call->input && call->output);
+
+  make_input(call);
+  double start = thread_seconds();
+  make_output(call);
+  printf("%ld s at %ld Hz took %.3f s\n", call->seconds, call->hz, thread_seconds() - start);
+  check_output(call);
+
+  free(call->input);
+  free(call->output);
+  return NULL;
+}
+
+int main(void) {
+  static Call calls[] = {
+    {.hz = 8000, .seconds = MAX_SECONDS, .seed = 1},
+    {.hz = 16000, .seconds = 300, .seed = 2},
+    {.hz = 24000, .seconds = 300, .seed = 3},
+    {.hz = 32000, .seconds = 300, .seed = 4},
+    {.hz = 48000, .seconds = 300, .seed = 5},
+  };
+  enum { CALLS = sizeof calls / sizeof *calls };
+
+  pthread_t threads[CALLS];
+  for (int i = 0; i < CALLS; i++) EXPECT(!pthread_create(&threads[i], NULL, test_call, &calls[i]));
+  for (int i = 0; i < CALLS; i++) EXPECT(!pthread_join(threads[i], NULL));
+}

@@ -1,0 +1,24 @@
+#!/bin/sh
+# Builds the library for C, and runs the C tests and the demo. It runs in the package's folder.
+set -eu
+
+stet build --lib c keytone.stet -o dist/c
+for program in tests scrub dial; do
+  cc -O2 -Wall -Wextra -Werror -iquote dist/c "hosts/c/$program.c" dist/c/keytone_rt.c \
+    dist/c/libkeytone.a -pthread -lm -o "dist/$program"
+done
+
+dist/tests
+
+# Two numbers give their own digits and the same recording, which is as long as the call.
+dist/dial '4111#' > dist/call.raw
+[ "$(dist/scrub 8000 dist/first.raw < dist/call.raw | cut -c1 | tr -d '\n')" = '4111#' ]
+[ "$(dist/dial '907*D' | dist/scrub 8000 dist/second.raw | cut -c1 | tr -d '\n')" = '907*D' ]
+cmp dist/first.raw dist/second.raw
+[ "$(wc -c < dist/first.raw)" = "$(wc -c < dist/call.raw)" ]
+
+if dist/scrub 44100 dist/refused.raw < dist/call.raw 2> dist/error.txt; then exit 1; fi
+grep -q 'the rate must be' dist/error.txt
+
+if printf abc | dist/scrub 8000 dist/refused.raw 2> dist/error.txt; then exit 1; fi
+grep -q 'middle of a sample' dist/error.txt

@@ -1,9 +1,10 @@
 // Finds telephone keypad tones in live audio, hands over their digits, and beeps them out.
 
+must only panic explicitly
+
 import ./src/beep { Beep }
-import ./src/delay_line { DelayLine }
+import ./src/delay_line { DelayLine, stream_is_too_long }
 import ./src/detector { Detector, Verdict }
-import ./src/edges { Reach }
 import ./src/rate { Rate, max_block_size }
 import ./src/window { window_blocks }
 
@@ -18,9 +19,15 @@ pub data BufferTooSmall { needed: Size }
 
 // Removes the tones from one direction of one call.
 pub type Remover { rate: Rate, beep: Beep, line: DelayLine, detector: Detector }
+  // Everything but the last 100 ms has come out.
+  claim @line.released == max(0, @line.received - @rate.delay())
 
 // Makes a remover for mono 16-bit linear audio at this rate.
 export fn Remover.new(rate: Rate) -> Remover {
+  claim result.rate == rate and result.line.received == 0
+  claim never panics
+  claim never allocates
+
   Remover { rate, beep: Beep.new(rate), line: DelayLine.new(), detector: Detector.new(rate) }
 }
 
@@ -29,11 +36,24 @@ export fn Remover.new(rate: Rate) -> Remover {
 // and the rest of `audio` is zeroed, so that no tone is left there. Calls `on_digit` for each new
 // press, before it returns.
 export fn Remover.push(edit self, edit audio: [i16], on_digit: fn(Digit)) -> Size {
+  claim @rate == old @rate
+  claim @line.received == old @line.received + audio.size
+  claim @line.released == old @line.released + result
+  claim never panics except [stream_is_too_long]
+  claim never allocates
+
   var taken: Size = 0, written: Size = 0
   while taken < audio.size {
+    invariant written <= taken <= audio.size
+    invariant @line.received == old @line.received + taken
+    invariant @line.released == old @line.released + written
+    invariant @line.released == max(0, @line.received - @rate.delay())
+
     end = min(audio.size, taken + @detector.room())
     @line.receive(audio[taken..end])
-    @apply(@detector.listen(audio[taken..end]), @line.received, on_digit)
+    verdict = @detector.listen(audio[taken..end])
+    @line.beep_from(@line.received - verdict.reach, @beep)
+    announce(verdict, @line.received, on_digit)
     taken = end
 
     due = max(0, @line.held() - @rate.delay())
@@ -50,19 +70,30 @@ export fn Remover.push(edit self, edit audio: [i16], on_digit: fn(Digit)) -> Siz
 // is too small, it fails and changes nothing.
 export fn Remover.flush(edit self, edit output: [i16], on_digit: fn(Digit)) -> Size
     fails BufferTooSmall {
+  claim fails == (output.size < old @line.held())
+  claim if fails { identical(self, old self) and output == old output }
+  claim if succeeds {
+    old @line.released + result == old @line.received and @line.received == 0
+  }
+
+  claim never panics
+  claim never allocates
+
   needed = @line.held()
   if output.size < needed { fail BufferTooSmall { needed } }
 
   // Silence carries the last samples through the detector's window.
-  var end: Int = @line.received
+  var padded = 0
   for _ in 0..window_blocks {
     padding = silence[..@detector.room()]
-    end += padding.size
-    @apply(@detector.listen(padding), end, on_digit)
+    padded += padding.size
+    verdict = @detector.listen(padding)
+    @line.beep_from(@line.received + padded - verdict.reach, @beep)
+    announce(verdict, @line.received, on_digit)
   }
 
   // A press that the hang-up cut short gives no digit, but would still reveal its key.
-  @beep_back(@detector.unconfirmed_reach(window_blocks), end)
+  @line.beep_from(@line.received + padded - @detector.unconfirmed_reach(window_blocks), @beep)
 
   @line.release(edit output[..needed])
   self = Remover.new(@rate)
@@ -71,14 +102,6 @@ export fn Remover.flush(edit self, edit output: [i16], on_digit: fn(Digit)) -> S
 
 const silence = [i16(0); max_block_size]
 
-// Acts on the verdict for the block that ends at the position `end`.
-fn Remover.apply(edit self, verdict: Verdict, end: Int, on_digit: fn(Digit)) {
-  @beep_back(verdict.reach, end)
-  if verdict.pressed is some(key) {
-    on_digit(Digit { symbol: key.symbol(), position: @line.received })
-  }
-}
-
-fn Remover.beep_back(edit self, reach: Reach, end: Int) {
-  @line.beep_from(end - reach * @rate.block_size(), @beep)
+fn announce(verdict: Verdict, position: Size, on_digit: fn(Digit)) {
+  if verdict.pressed is some(key) { on_digit(Digit { symbol: key.symbol(), position }) }
 }

@@ -1,14 +1,14 @@
 // Gathers audio into blocks, and says of each what was pressed and what to beep out.
 
-import ./edges { Edges, Reach }
+import ./edges { Edges }
 import ./keypad { Key }
 import ./meter { Meter }
 import ./presses { Tracker }
 import ./rate { Rate, max_block_size }
 import ./sighting { sight }
 
-// The key of a new press, and how many of the newest blocks to beep out.
-pub data Verdict { pressed: Key? = none, reach: Reach = 0 }
+// The key of a new press, and how many of the newest samples to beep out.
+pub data Verdict { pressed: Key? = none, reach: Size = 0 }
 
 pub type Detector {
   rate: Rate,
@@ -48,11 +48,12 @@ pub fn Detector.listen(edit self, audio: [i16]) -> Verdict {
   @meter.measure(@block[..end], @rate)
   finding = @tracker.step(@meter.reading, sight(@meter))
   pressed = if finding is :pressed(sound) { sound.key } else { none }
-  Verdict { pressed, reach: @edges.step(@meter.reading, finding) }
+  Verdict { pressed, reach: @edges.step(@meter.reading, finding) * @rate.block_size() }
 }
 
-// Returns how far back to beep for tones that were sighted within this many blocks, but stopped
-// before they could count as a press.
-pub fn Detector.unconfirmed_reach(self, blocks: Size) -> Reach {
-  if @tracker.unconfirmed(blocks) is some(sound) { @edges.since_start(sound) } else { 0 }
+// Returns how many samples to beep out for tones that were sighted within this many blocks, but
+// stopped before they could count as a press.
+pub fn Detector.unconfirmed_reach(self, blocks: Size) -> Size {
+  sound = @tracker.unconfirmed(blocks) else return 0
+  @edges.since_start(sound) * @rate.block_size()
 }

@@ -2,7 +2,6 @@
 
 must only panic explicitly
 
-import ./src/beep { Beep }
 import ./src/delay_line { DelayLine, stream_is_too_long }
 import ./src/detector { Detector, Verdict }
 import ./src/rate { Rate, max_block_size }
@@ -18,17 +17,17 @@ pub data Digit {
 pub data BufferTooSmall { needed: Size }
 
 // Removes the tones from one direction of one call.
-pub type Remover { rate: Rate, beep: Beep, line: DelayLine, detector: Detector }
+pub type Remover { line: DelayLine, detector: Detector }
   // Everything but the last 100 ms has come out.
-  claim @line.released == max(0, @line.received - @rate.delay())
+  claim @line.released == max(0, @line.received - @line.rate.delay())
 
 // Makes a remover for mono 16-bit linear audio at this rate.
 export fn Remover.new(rate: Rate) -> Remover {
-  claim result.rate == rate and result.line.received == 0
+  claim result.line.rate == rate and result.line.received == 0
   claim never panics
   claim never allocates
 
-  Remover { rate, beep: Beep.new(rate), line: DelayLine.new(), detector: Detector.new(rate) }
+  Remover { line: DelayLine.new(rate), detector: Detector.new(rate) }
 }
 
 // Takes in any number of samples, overwrites them with the delayed output, and returns how many
@@ -36,27 +35,32 @@ export fn Remover.new(rate: Rate) -> Remover {
 // and the rest of `audio` is zeroed, so that no tone is left there. Calls `on_digit` for each new
 // press, before it returns.
 export fn Remover.push(edit self, edit audio: [i16], on_digit: fn(Digit)) -> Size {
-  claim @rate == old @rate
-  claim @line.received == old @line.received + audio.size
+  claim @line.rate == old @line.rate
+  claim @line.input == old @line.input + old audio
   claim @line.released == old @line.released + result
+  claim every i in 0..result { @line.may_give(old @line.released + i, audio[i]) }
+  claim every i in result..audio.size { audio[i] == 0 }
   claim never panics except [stream_is_too_long]
   claim never allocates
 
   var taken: Size = 0, written: Size = 0
   while taken < audio.size {
     invariant written <= taken <= audio.size
-    invariant @line.received == old @line.received + taken
+    invariant @line.rate == old @line.rate
+    invariant @line.input == old @line.input + (old audio)[..taken]
+    invariant every i in taken..audio.size { audio[i] == (old audio)[i] }
+    invariant every i in 0..written { @line.may_give(old @line.released + i, audio[i]) }
     invariant @line.released == old @line.released + written
-    invariant @line.released == max(0, @line.received - @rate.delay())
+    invariant @line.released == max(0, @line.received - @line.rate.delay())
 
     end = min(audio.size, taken + @detector.room())
     @line.receive(audio[taken..end])
     verdict = @detector.listen(audio[taken..end])
-    @line.beep_from(@line.received - verdict.reach, @beep)
+    @line.beep_from(@line.received - verdict.reach)
     announce(verdict, @line.received, on_digit)
     taken = end
 
-    due = max(0, @line.held() - @rate.delay())
+    due = max(0, @line.held() - @line.rate.delay())
     @line.release(edit audio[written..written + due])
     written += due
   }
@@ -88,15 +92,15 @@ export fn Remover.flush(edit self, edit output: [i16], on_digit: fn(Digit)) -> S
     padding = silence[..@detector.room()]
     padded += padding.size
     verdict = @detector.listen(padding)
-    @line.beep_from(@line.received + padded - verdict.reach, @beep)
+    @line.beep_from(@line.received + padded - verdict.reach)
     announce(verdict, @line.received, on_digit)
   }
 
   // A press that the hang-up cut short gives no digit, but would still reveal its key.
-  @line.beep_from(@line.received + padded - @detector.unconfirmed_reach(window_blocks), @beep)
+  @line.beep_from(@line.received + padded - @detector.unconfirmed_reach(window_blocks))
 
   @line.release(edit output[..needed])
-  self = Remover.new(@rate)
+  self = Remover.new(@line.rate)
   needed
 }
 

@@ -1,5 +1,5 @@
-// The sound that replaces a press. It's made from the rate alone, and each of its samples is chosen
-// by position alone, so it can carry nothing of the tones: not their pitch, level or phase.
+// The sound that replaces a press. Each of its samples is chosen by the rate and its position in
+// the stream alone, so it can carry nothing of the tones: not their pitch, level or phase.
 
 import math { tau }
 import ./rate { Rate }
@@ -11,20 +11,19 @@ const amplitude = 4000.0  // -15 dBm0
 // This many samples are a whole number of cycles at every rate.
 const period = 240
 
-pub type Beep { samples: [i16; period] }
+// One period for each rate.
+const waves = make_waves()
 
-const beeps = Rate.all.map(rate => sine(rate))
-
-fn sine(rate: Rate) -> Beep {
-  var samples = [i16(0); period]
-  for i in 0..period {
-    wave = amplitude * (tau * F64(hz * i) / F64(rate.hz)).sin()
-    samples[i] = i16(wave.round().to_int(-32768, 32767) else panic("the beep is too loud"))
+fn make_waves() -> [[i16; period]; Rate.all.size] {
+  var all = [[i16(0); period]; Rate.all.size]
+  for rate in Rate.all {
+    for i in 0..period {
+      wave = amplitude * (tau * F64(hz * i) / F64(rate.hz)).sin()
+      all[Int(rate)][i] = i16(wave.round().to_int(-32768, 32767) else panic("the beep is too loud"))
+    }
   }
 
-  Beep { samples }
+  all
 }
 
-pub fn Beep.new(rate: Rate) -> Beep { beeps[Int(rate)] }
-
-pub fn Beep.at(self, position: Size) -> i16 { @samples[position % period] }
+pub fn sample(rate: Rate, position: Size) -> i16 { waves[Int(rate)][position % period] }

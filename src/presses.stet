@@ -1,5 +1,6 @@
 // Follows a press from block to block, and gives its key once.
 
+import ./keypad { Key }
 import ./meter { Reading }
 import ./sighting { Grade, Sighting }
 import ./sound { Presence, Sound, max_gap }
@@ -47,8 +48,28 @@ pub type Tracker { candidate: Candidate? = none, press: Press? = none }
 
 pub fn Tracker.new() -> Tracker { Tracker {} }
 
+// Says that this key is held, and has been missing from at most `gap` readings since it last
+// sounded.
+spec fn Tracker.holds(self, key: Key, gap: Int) -> Bool {
+  @press is some(press) and press.is_held and press.sound.key == key and press.gap <= gap
+}
+
 // Takes the next block's measurements.
 pub fn Tracker.step(edit self, reading: Reading, sighting: Sighting?) -> Finding {
+  // A digit is for a key that was just sighted and wasn't held, and it's held from then on.
+  claim if result is :pressed(sound) {
+    sighting?.key == sound.key and not (old self).holds(sound.key, max_gap) and @holds(sound.key, 0)
+  }
+
+  // Unless another is pressed, a key stays held while it sounds, and for five readings more.
+  claim if old @press is some(held) and held.is_held and result is not :pressed(_) {
+    if held.sound.presence(reading) is :sounding {
+      @holds(held.sound.key, 0)
+    } else {
+      held.gap >= 5 or @holds(held.sound.key, held.gap + 1)
+    }
+  }
+
   var finding = Finding.nothing, news = sighting
   if @press is some(press) {
     presence = press.sound.presence(reading)

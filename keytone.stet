@@ -2,8 +2,10 @@
 
 must only panic explicitly
 
+import ./src/beep
 import ./src/delay_line { DelayLine, stream_is_too_long }
-import ./src/detector { Detector, Verdict }
+import ./src/detector { Detector }
+import ./src/keypad { Key }
 import ./src/rate { Rate, max_block_size }
 import ./src/window { window_blocks }
 
@@ -24,6 +26,7 @@ pub type Remover { line: DelayLine, detector: Detector }
 // Makes a remover for mono 16-bit linear audio at this rate.
 export fn Remover.new(rate: Rate) -> Remover {
   claim result.line.rate == rate and result.line.received == 0
+  claim result.detector.is_idle() and not result.line.has_beeped
   claim never panics
   claim never allocates
 
@@ -40,6 +43,12 @@ export fn Remover.push(edit self, edit audio: [i16], on_digit: fn(Digit)) -> Siz
   claim @line.released == old @line.released + result
   claim every i in 0..result { @line.may_give(old @line.released + i, audio[i]) }
   claim every i in result..audio.size { audio[i] == 0 }
+
+  // A beep never starts without a digit.
+  claim if old @detector.is_idle() and announce never called {
+    @detector.is_idle() and @line.has_beeped == old @line.has_beeped
+  }
+
   claim never panics except [stream_is_too_long]
   claim never allocates
 
@@ -52,12 +61,15 @@ export fn Remover.push(edit self, edit audio: [i16], on_digit: fn(Digit)) -> Siz
     invariant every i in 0..written { @line.may_give(old @line.released + i, audio[i]) }
     invariant @line.released == old @line.released + written
     invariant @line.released == max(0, @line.received - @line.rate.delay())
+    invariant if old @detector.is_idle() and announce never called {
+      @detector.is_idle() and @line.has_beeped == old @line.has_beeped
+    }
 
     end = min(audio.size, taken + @detector.room())
     @line.receive(audio[taken..end])
     verdict = @detector.listen(audio[taken..end])
     @line.beep_from(@line.received - verdict.reach)
-    announce(verdict, @line.received, on_digit)
+    if verdict.pressed is some(key) { announce(key, @line.received, on_digit) }
     taken = end
 
     due = max(0, @line.held() - @line.rate.delay())
@@ -80,6 +92,13 @@ export fn Remover.flush(edit self, edit output: [i16], on_digit: fn(Digit)) -> S
     old @line.released + result == old @line.received and @line.received == 0
   }
 
+  claim if succeeds {
+    every i in 0..result {
+      position = old @line.released + i
+      output[i] == (old @line.input)[position] or output[i] == beep.sample(@line.rate, position)
+    }
+  }
+
   claim never panics
   claim never allocates
 
@@ -93,7 +112,7 @@ export fn Remover.flush(edit self, edit output: [i16], on_digit: fn(Digit)) -> S
     padded += padding.size
     verdict = @detector.listen(padding)
     @line.beep_from(@line.received + padded - verdict.reach)
-    announce(verdict, @line.received, on_digit)
+    if verdict.pressed is some(key) { announce(key, @line.received, on_digit) }
   }
 
   // A press that the hang-up cut short gives no digit, but would still reveal its key.
@@ -106,6 +125,6 @@ export fn Remover.flush(edit self, edit output: [i16], on_digit: fn(Digit)) -> S
 
 const silence = [i16(0); max_block_size]
 
-fn announce(verdict: Verdict, position: Size, on_digit: fn(Digit)) {
-  if verdict.pressed is some(key) { on_digit(Digit { symbol: key.symbol(), position }) }
+fn announce(key: Key, position: Size, on_digit: fn(Digit)) {
+  on_digit(Digit { symbol: key.symbol(), position })
 }

@@ -30,12 +30,17 @@ pub fn Detector.new(rate: Rate) -> Detector {
   }
 }
 
+pub spec fn Detector.is_idle(self) -> Bool { @tracker.is_idle() }
+
 // Returns how many samples would complete the block.
 pub fn Detector.room(self) -> Size { @rate.block_size() - @filled }
 
 // The verdict is empty unless the audio completes a block.
 pub fn Detector.listen(edit self, audio: [i16]) -> Verdict {
   require audio.size <= @room()
+
+  claim if result.pressed is not none { result.reach > 0 }
+  claim if old @is_idle() and result.pressed is none { @is_idle() and result.reach == 0 }
 
   end = @filled + audio.size
   @block[@filled..end].copy_from(audio)

@@ -48,6 +48,9 @@ pub type Tracker { candidate: Candidate? = none, press: Press? = none }
 
 pub fn Tracker.new() -> Tracker { Tracker {} }
 
+// Says that there's no press under way, and no echo of one to wait for.
+pub spec fn Tracker.is_idle(self) -> Bool { @press is none }
+
 // Says that this key is held, and has been missing from at most `gap` readings since it last
 // sounded.
 spec fn Tracker.holds(self, key: Key, gap: Int) -> Bool {

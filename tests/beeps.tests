@@ -97,6 +97,21 @@ test "on a silent line every key leaves the same recording, at any level" {
   }
 }
 
+fn recording_of_pair(first: Char, second: Char, from: Int, pause: Int, noise_db: F64) -> List<i16> {
+  var mix = Mix.new(1600)
+  mix.add_noise(noise_db)
+  mix.add_tones(from, from + 400, tones_of(first))
+  mix.add_tones(from + 400 + pause, from + 800 + pause, tones_of(second))
+  run(mix.samples()).audio
+}
+
+test "a recording doesn't show whether a key was repeated, or was next to the last" {
+  (from, noise_db) = each((80, -25.0), (80, -200.0), (97, -200.0), (113, -200.0))
+  pause = each(320, 400, 480)
+  expected = recording_of_pair('1', '1', from, pause, noise_db)
+  expect recording_of_pair('5', each(symbols.char_list()), from, pause, noise_db) == expected
+}
+
 test "a recording has no digits left to find" {
   recorded = recording(tones_of(each(symbols.char_list())), 170)
   again = run(recorded)

@@ -9,7 +9,14 @@
   separates two presses, and one in between may go either way.
 - **Should tones that aren't a valid press be hidden too?** Chosen: no, since other audio has to stay
   unchanged. So tones that are too short, too faint, out of tune or buried in speech stay in the
-  recording.
+  recording. README.md says how often talk hides a press.
+- **Is a beep's length part of "the replacement sound"?** Chosen: no. A beep covers its press, so a
+  recording shows how many keys were pressed and for how long. Its ends are found from the audio,
+  so they can move by a block of 5 ms with the tones' waveform. Two keys differed in that way for
+  0.3% of presses at 50 dB above the noise, and 14% at 18 dB. Hiding all timing would take a much
+  longer delay, and would beep out talk.
+- **Are the limits right for real voices?** There were no recordings to try, so they were set on
+  synthetic talk. Try some real calls before relying on them. They're at the top of src/sighting.stet.
 
 ## Rules that must always hold
 1. A recording has none of a press's tones, not even at its edges.
@@ -19,3 +26,14 @@
 5. After the final flush, as many samples have come out as went in.
 6. Talking isn't taken for typing.
 7. No audio can crash the daemon, and the way it's cut into packets changes nothing.
+
+## Other rules
+- Tones below -45 dBm0 each, or 2.5% out of tune, are no press. Nor are two keys at once.
+- One key may follow another with no pause.
+- Tones that go on more than 18 dB below their press are its echo. They're beeped, give no digit,
+  and count as a pause.
+- When a louder sound may be hiding a press's tones, the beep goes on, for up to 500 ms after they
+  were last heard. It may likewise start up to 100 ms before the press is recognized. Two presses of
+  one key count as one if such a sound fills the pause between them.
+- Tones that the end of the stream cuts off after 15 ms or more are beeped, even if they're too short
+  to give a digit.

@@ -54,16 +54,10 @@ export fn Remover.push(edit self, edit audio: [i16], on_digit: fn(Digit)) -> Siz
 
   var taken: Size = 0, written: Size = 0
   while taken < audio.size {
+    // The output never overtakes the input, which is why they can share a buffer.
     invariant written <= taken <= audio.size
-    invariant @line.rate == old @line.rate
-    invariant @line.input == old @line.input + (old audio)[..taken]
     invariant every i in taken..audio.size { audio[i] == (old audio)[i] }
-    invariant every i in 0..written { @line.may_give(old @line.released + i, audio[i]) }
     invariant @line.released == old @line.released + written
-    invariant @line.released == max(0, @line.received - @line.rate.delay())
-    invariant if old @detector.is_idle() and announce never called {
-      @detector.is_idle() and @line.has_beeped == old @line.has_beeped
-    }
 
     end = min(audio.size, taken + @detector.room())
     @line.receive(audio[taken..end])

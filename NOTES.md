@@ -37,3 +37,4 @@
   one key count as one if such a sound fills the pause between them.
 - Tones that the end of the stream cuts off after 15 ms or more are beeped, even if they're too short
   to give a digit.
+- A scrap of about 1 ms or less that a dropout cuts off from its press may stay in the recording.

@@ -59,12 +59,12 @@ An hour at 8 kHz takes about 0.2 s of one core.
   its tones are heard, and through five readings (one each 5 ms) without them. Hearing them is only
   tested.
 - A flush fails only if its buffer is too small, and then changes nothing.
-- Making a remover, pushing and flushing never allocate. They don't panic, unless a stream passes
-  2^56 samples. The rate that C passes is checked at run time, and a bad one aborts.
+- Making a remover, pushing and flushing don't panic, unless a stream passes 2^56 samples. The rate
+  that C passes is checked at run time, and a bad one aborts.
 
 ## What's only tested
 Everything about what the audio holds: that presses give the right digits and talk gives none, that
 a beep covers all of its press and little else, and that on a silent line every key leaves the same
-recording. So is that the size of the packets changes nothing. [hosts/c/tests.c](hosts/c/tests.c)
-tests the built library on an hour's call with G.711 distortion and lost packets, and test/hosts.sh
-builds and runs it.
+recording. So is that the size of the packets changes nothing, and that the library uses no heap.
+[hosts/c/tests.c](hosts/c/tests.c) tests the built library on an hour's call with G.711 distortion
+and lost packets, and test/hosts.sh builds and runs it.

@@ -50,7 +50,6 @@ export fn Remover.push(edit self, edit audio: [i16], on_digit: fn(Digit)) -> Siz
   }
 
   claim never panics except [stream_is_too_long]
-  claim never allocates
 
   var taken: Size = 0, written: Size = 0
   while taken < audio.size {
@@ -94,7 +93,6 @@ export fn Remover.flush(edit self, edit output: [i16], on_digit: fn(Digit)) -> S
   }
 
   claim never panics
-  claim never allocates
 
   needed = @line.held()
   if output.size < needed { fail BufferTooSmall { needed } }

@@ -41,6 +41,7 @@ pub fn Detector.listen(edit self, audio: [i16]) -> Verdict {
 
   claim if result.pressed is not none { result.reach > 0 }
   claim if old @is_idle() and result.pressed is none { @is_idle() and result.reach == 0 }
+  claim never allocates
 
   end = @filled + audio.size
   @block[@filled..end].copy_from(audio)

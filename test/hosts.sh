@@ -2,13 +2,18 @@
 # Builds the library for C, and runs the C tests and the demo. It runs in the package's folder.
 set -eu
 
-stet build --lib c keytone.stet -o dist/c
+# Only a release checks the claims against callbacks that are written in C.
+stet release keytone.stet --lib c -o dist/c
 for program in tests scrub dial; do
   cc -O2 -Wall -Wextra -Werror -iquote dist/c "hosts/c/$program.c" dist/c/keytone_rt.c \
     dist/c/libkeytone.a -pthread -lm -o "dist/$program"
 done
 
 dist/tests
+
+# The library is safe on an audio thread: it brings no allocator into its caller.
+nm -u dist/scrub > dist/imports.txt
+if grep -E 'alloc|memalign|mmap' dist/imports.txt; then exit 1; fi
 
 # Two numbers give their own digits and the same recording, which is as long as the call.
 dist/dial '4111#' > dist/call.raw

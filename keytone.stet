@@ -23,10 +23,13 @@ pub type Remover { line: DelayLine, detector: Detector }
   // Everything but the last 100 ms has come out.
   claim @line.released == max(0, @line.received - @line.rate.delay())
 
+spec fn Remover.is_new(self) -> Bool {
+  @line.received == 0 and not @line.has_beeped and @detector.is_idle()
+}
+
 // Makes a remover for mono 16-bit linear audio at this rate.
 export fn Remover.new(rate: Rate) -> Remover {
-  claim result.line.rate == rate and result.line.received == 0
-  claim result.detector.is_idle() and not result.line.has_beeped
+  claim result.line.rate == rate and result.is_new()
   claim never panics
   claim never allocates
 
@@ -81,9 +84,9 @@ export fn Remover.flush(edit self, edit output: [i16], on_digit: fn(Digit)) -> S
     fails BufferTooSmall {
   claim fails == (output.size < old @line.held())
   claim if fails { identical(self, old self) and output == old output }
-  claim if succeeds {
-    old @line.released + result == old @line.received and @line.received == 0
-  }
+  claim @line.rate == old @line.rate
+  claim if succeeds { old @line.released + result == old @line.received }
+  claim if succeeds { @is_new() }
 
   claim if succeeds {
     every i in 0..result {

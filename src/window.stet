@@ -6,7 +6,7 @@ import ./keypad { tone_hz }
 import ./rate { Rate, blocks_per_second }
 
 // Every keypad tone fits in narrowband audio, so other rates are brought down to it.
-const window_hz = 8000
+pub const window_hz = 8000
 pub const window_blocks = 4
 
 const step = window_hz / blocks_per_second

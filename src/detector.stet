@@ -3,9 +3,11 @@
 import ./edges { Edges }
 import ./keypad { Key }
 import ./meter { Meter }
+import ./pieces { History }
 import ./presses { Tracker }
 import ./rate { Rate, max_block_size }
-import ./sighting { sight }
+import ./sighting { sight, sight_pieces }
+import ./window { window_blocks }
 
 // The key of a new press, and how many of the newest samples to beep out.
 pub data Verdict { pressed: Key? = none, reach: Size = 0 }
@@ -15,6 +17,7 @@ pub type Detector {
   block: [i16; max_block_size],
   filled: Size,
   meter: Meter,
+  history: History,
   tracker: Tracker,
   edges: Edges,
 } where filled < rate.block_size()
@@ -25,6 +28,7 @@ pub fn Detector.new(rate: Rate) -> Detector {
     block: [0; max_block_size],
     filled: 0,
     meter: Meter.new(),
+    history: History.new(),
     tracker: Tracker.new(),
     edges: Edges.new(),
   }
@@ -52,7 +56,12 @@ pub fn Detector.listen(edit self, audio: [i16]) -> Verdict {
 
   @filled = 0
   @meter.measure(@block[..end], @rate)
-  finding = @tracker.step(@meter.reading, sight(@meter))
+  @history.add(@meter.window.newest_block(), @meter.reading.blocks[window_blocks - 1])
+  finding = @tracker.step(@meter.reading, sight_pieces(@history) else sight(@meter))
+
+  // What belongs to one press mustn't be pieced into another.
+  if finding is not :nothing { @history.forget() }
+
   pressed = if finding is :pressed(sound) { sound.key } else { none }
   Verdict { pressed, reach: @edges.step(@meter.reading, finding) * @rate.block_size() }
 }

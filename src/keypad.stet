@@ -10,3 +10,13 @@ pub const tone_hz: [F32; 8] = [697.0, 770.0, 852.0, 941.0, 1209.0, 1336.0, 1477.
 pub data Key { low: LowTone, high: HighTone }
 
 pub fn Key.symbol(self) -> Char { Char("123A456B789C*0#D"[4 * @low + @high - 4]) }
+
+pub fn Key.nearest(low_hz: F32, high_hz: F32) -> Key {
+  var low: LowTone = 0, high: HighTone = 4
+  for i in 1..4 {
+    if 2.0 * low_hz > tone_hz[i - 1] + tone_hz[i] { low = i }
+    if 2.0 * high_hz > tone_hz[3 + i] + tone_hz[4 + i] { high = 4 + i }
+  }
+
+  Key { low, high }
+}

@@ -11,6 +11,7 @@ const press_evidence = 8
 table evidence_of(grade: Grade) -> Int {
   :clear    => 2
   :doubtful => 1
+  :complete => press_evidence
 }
 
 // A dropout of 20 ms spoils this many sightings, since each needs nearly a whole window of tone.
@@ -61,7 +62,9 @@ spec fn Tracker.holds(self, key: Key, gap: Int) -> Bool {
 pub fn Tracker.step(edit self, reading: Reading, sighting: Sighting?) -> Finding {
   // A digit is for a key that was just sighted and wasn't held, and it's held from then on.
   claim if result is :pressed(sound) {
-    sighting?.key == sound.key and not (old self).holds(sound.key, max_gap) and @holds(sound.key, 0)
+    sighting?.sound.key == sound.key
+      and not (old self).holds(sound.key, max_gap)
+      and @holds(sound.key, 0)
   }
 
   // Unless another is pressed, a key stays held while it sounds, and for five readings more.
@@ -78,11 +81,11 @@ pub fn Tracker.step(edit self, reading: Reading, sighting: Sighting?) -> Finding
     presence = press.sound.presence(reading)
     is_same_press = press.is_held or presence is :echo
     if is_same_press and presence is not :absent { finding = :continued }
-    if is_same_press and sighting?.key == press.sound.key { news = none }
+    if is_same_press and sighting?.sound.key == press.sound.key { news = none }
     @press = press.after(presence)
   }
 
-  sound = weigh(edit @candidate, reading, news) else return finding
+  sound = weigh(edit @candidate, news) else return finding
   @press = Press { sound, is_held: true }
   :pressed(sound)
 }
@@ -95,7 +98,7 @@ pub fn Tracker.unconfirmed(self, blocks: Size) -> Sound? {
 }
 
 // Adds a block to the evidence, and returns the key's sound once there's enough.
-fn weigh(edit candidate: Candidate?, reading: Reading, sighting: Sighting?) -> Sound? {
+fn weigh(edit candidate: Candidate?, sighting: Sighting?) -> Sound? {
   seen = sighting else {
     last = try candidate
     candidate = if last.unseen < max_unseen {
@@ -107,9 +110,9 @@ fn weigh(edit candidate: Candidate?, reading: Reading, sighting: Sighting?) -> S
     return none
   }
 
-  sound = Sound.of(seen.key, reading)
+  sound = seen.sound
   var evidence = evidence_of(seen.grade), was_clear = seen.grade is :clear
-  if candidate is some(last) and last.sound.key == seen.key {
+  if candidate is some(last) and last.sound.key == sound.key {
     evidence += last.evidence
     was_clear = was_clear or last.was_clear
   }

@@ -1,13 +1,17 @@
 // Judges whether one window holds a key's tones. The limits leave a margin around ITU-T Q.24's.
 
+import ./fit { best_fit, fit_at }
 import ./keypad { Key, Tone, tone_hz }
 import ./meter { Meter, Peak, Reading }
+import ./pieces { History, ms }
+import ./sound { Sound }
 import ./voice { is_voice }
 
 // Tones are doubtful when there's much else with them. They then have to last longer to be a press.
-pub type Grade = clear | doubtful
+// They're complete if they've been seen to last that long already.
+pub type Grade = clear | doubtful | complete
 
-pub data Sighting { key: Key, grade: Grade }
+pub data Sighting { sound: Sound, grade: Grade }
 
 const min_power: F32 = 8200.0  // -45 dBm0
 
@@ -28,6 +32,16 @@ const doubtful_detuning: F32 = 0.01
 // voice, so above it such tones are doubted and not refused.
 const max_voice_share: F32 = 0.9
 
+// Pieces make a press if they span this long. One has to be long enough to measure, and the others
+// have to match it, unless they're too short to tell.
+const min_length = 30 * ms
+const min_measured = 8 * ms
+const max_measured = 10 * ms
+const min_judged = 2 * ms
+
+// A piece is too short to show a voice's other harmonics, so it has to be purer than a window.
+const piece_share: F32 = 0.92
+
 pub fn sight(meter: Meter) -> Sighting? {
   reading = meter.reading
   key = reading.strongest_key()
@@ -39,10 +53,38 @@ pub fn sight(meter: Meter) -> Sighting? {
   share = (low.power + high.power) / reading.total
   worst_detuning = max(detuning(low, key.low), detuning(high, key.high))
   grade = try grade_of(share, worst_detuning)
-  if not is_voice(meter.window, reading.total, low, high) { return Sighting { key, grade } }
+  sound = Sound.of(key, reading)
+  if not is_voice(meter.window, reading.total, low, high) { return Sighting { sound, grade } }
 
   may_be_distorted_key = share > max_voice_share and worst_detuning <= doubtful_detuning
-  if may_be_distorted_key { Sighting { key, grade: :doubtful } } else { none }
+  if may_be_distorted_key { Sighting { sound, grade: :doubtful } } else { none }
+}
+
+// Judges a sound that has just ended, and that dropouts may have hidden from the windows.
+pub fn sight_pieces(history: History) -> Sighting? {
+  pieces = try history.ended_pieces()
+  if pieces.length() < min_length or pieces.longest().size < min_measured { return none }
+
+  fit = best_fit(pieces.longest().first_items(max_measured))
+  (low, high) = (fit.low, fit.high)
+  key = Key.nearest(low.hz, high.hz)
+  is_in_tune =
+    detuning(low, key.low) <= clear_detuning and detuning(high, key.high) <= clear_detuning
+  if not is_in_tune or not are_levels_valid(low.power, high.power) { return none }
+
+  for index in 0..pieces.count {
+    if not is_made_of(pieces.get(index), low, high) { return none }
+  }
+
+  Sighting { sound: Sound { key, low: low.power, high: high.power }, grade: :complete }
+}
+
+// Each end is fitted by itself, since the tones may have restarted in a dropout too short to find.
+fn is_made_of(piece: [F32], low: Peak, high: Peak) -> Bool {
+  if piece.size < min_judged { return true }
+
+  ends = [piece.first_items(max_measured), piece.last_items(max_measured)]
+  ends.all(end => fit_at(end, low.hz, high.hz).share >= piece_share)
 }
 
 fn grade_of(share: F32, worst_detuning: F32) -> Grade? {

@@ -3,7 +3,7 @@ import ./signals { Mix, Tones, steady, symbols, tones_of }
 fn sighted(mix: Mix) -> (Char, Grade)? {
   var meter = Meter.new()
   for block in mix.samples().chunks(40) { meter.measure(block, :khz8) }
-  sight(meter).map(found => (found.key.symbol(), found.grade))
+  sight(meter).map(found => (found.sound.key.symbol(), found.grade))
 }
 
 test "tones that are 1.5% out of tune are a key" {

@@ -46,6 +46,9 @@ pub fn Mix.add_noise(edit self, db: F64, seed: Int = 0) {
   for edit value in @values { value += deviation * rng.normal() }
 }
 
+// Silences a stretch, as the daemon does for a lost packet.
+pub fn Mix.lose(edit self, from: Int, to: Int) { @values[from..to].fill(0.0) }
+
 // Clips, as a real line does.
 pub fn Mix.samples(self) -> List<i16> {
   @values.map(value => i16(value.round().to_int_clamped(-32768, 32767)))

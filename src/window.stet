@@ -9,7 +9,7 @@ import ./rate { Rate, blocks_per_second }
 pub const window_hz = 8000
 pub const window_blocks = 4
 
-const step = window_hz / blocks_per_second
+pub const step = window_hz / blocks_per_second
 const window_size = window_blocks * step
 const half = window_size / 2
 
@@ -133,7 +133,8 @@ pub simd fn Window.power(self) -> F32 {
   mean_square - mean * mean
 }
 
+pub fn Window.newest_block(self) -> [F32] { @samples[window_size - step..] }
+
 pub fn Window.newest_block_power(self) -> F32 {
-  newest = @samples[window_size - step..]
-  math.dot(newest, newest) / F32(step)
+  math.dot(@newest_block(), @newest_block()) / F32(step)
 }

@@ -16,6 +16,10 @@ pub fn run(input: [i16], rate: Rate = :khz8, packet_size: PacketSize = 160) -> O
   run_on(edit remover, input, packet_size)
 }
 
+pub fn run_mix(mix: Mix) -> Outcome {
+  run(mix.samples(), Rate.from_hz(mix.hz) else panic("no such rate"))
+}
+
 pub fn run_on(edit remover: Remover, input: [i16], packet_size: PacketSize = 160) -> Outcome {
   var outcome = Outcome {}
   for chunk in input.chunks(packet_size) {
@@ -31,10 +35,11 @@ pub fn run_on(edit remover: Remover, input: [i16], packet_size: PacketSize = 160
 }
 
 // Sounds the tones in each span of milliseconds, at each of several offsets from the blocks.
-pub fn bursts(tones: Tones, spans: [(Int, Int)]) -> Mix {
-  offset = 400 + each(0, 9, 18, 27, 36)
-  var mix = Mix.new(8 * spans[spans.size - 1].1 + 800)
-  for (from, to) in spans { mix.add_tones(offset + 8 * from, offset + 8 * to, tones) }
+pub fn bursts(tones: Tones, spans: [(Int, Int)], rate: Rate = :khz8) -> Mix {
+  ms = rate.hz / 1000
+  offset = 50 * ms + each(0..5) * (ms + 1)
+  var mix = Mix.new((spans[spans.size - 1].1 + 100) * ms, rate.hz)
+  for (from, to) in spans { mix.add_tones(offset + from * ms, offset + to * ms, tones) }
   mix
 }
 

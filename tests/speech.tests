@@ -132,3 +132,17 @@ test "the distortion of a clipped press isn't taken for a voice" {
   press.add_tones(210, 690, tones_of(symbol, each(0.0, 3.0)))
   expect run(press.samples()).typed() == "{symbol}"
 }
+
+test "talk that lost packets have cut to pieces gives no digit, and comes out unchanged" {
+  seed = each(0..6)
+  var mix = Mix.new(80_000), rng = random.new(seed)
+  add_speech(edit mix, 0, 80_000, -18.0, seed)
+  for from in 0..80_000 by 160 {
+    if rng.below(4) == 0 { mix.lose(from, from + 160) }
+  }
+
+  input = mix.samples()
+  outcome = run(input)
+  expect outcome.typed() == ""
+  expect outcome.audio == input
+}

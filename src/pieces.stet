@@ -1,0 +1,147 @@
+// Keeps the latest audio, and finds in it the pieces of a sound that dropouts have broken up.
+
+import math
+import ./window { step, window_hz }
+
+// A millisecond, in the window's samples.
+pub const ms = window_hz / 1000
+
+// A dropout is shorter than the pause between presses, and longer than the lull where a key's two
+// tones cancel.
+const min_dropout = 3 * ms / 2
+const max_dropout = 24 * ms
+
+// Anything longer fills enough windows to be judged by them.
+const max_piece = 45 * ms
+
+const max_pieces = 4
+const history_blocks = 18
+const history_size = history_blocks * step
+
+// A sound's loudness is taken from enough blocks to reach back across a scrap and a dropout.
+const loudness_blocks = 8
+
+// What's 9 dB below that is no part of the sound.
+const quiet_ratio: F32 = 0.125
+
+// Both arrays are rings.
+pub type History {
+  samples: [F32; history_size],
+  powers: [F32; loudness_blocks],
+  oldest_block: Size = 0,
+  oldest_power: Size = 0,
+  kept: Size = 0,  // How many of the newest blocks count. The rest are taken for silence.
+} where oldest_block < history_blocks and oldest_power < loudness_blocks and kept <= history_blocks
+
+pub fn History.new() -> History {
+  History { samples: [0.0; history_size], powers: [0.0; loudness_blocks] }
+}
+
+pub fn History.add(edit self, block: [F32], power: F32) {
+  require block.size == step
+
+  @samples[@oldest_block * step..(@oldest_block + 1) * step].copy_from(block)
+  @powers[@oldest_power] = power
+  @oldest_block = (@oldest_block + 1) % history_blocks
+  @oldest_power = (@oldest_power + 1) % loudness_blocks
+  @kept = min(@kept + 1, history_blocks)
+}
+
+pub fn History.forget(edit self) {
+  @kept = 0
+  @powers.fill(0.0)
+}
+
+data Span { from: Size = 0, to: Size = 0 } where from <= to <= history_size
+
+// The newest piece is first.
+pub type Pieces {
+  samples: [F32; history_size],
+  spans: [Span; max_pieces],
+  pub readonly count: Size,
+} where 1 <= count <= max_pieces
+
+// Leaves out the sample at each end, which may be partly dropout if the rate was brought down.
+pub fn Pieces.get(self, index: Size) -> [F32] {
+  require index < @count
+
+  piece = @samples[@spans[index].from..@spans[index].to]
+  if piece.size < 2 { piece } else { piece[1..piece.size - 1] }
+}
+
+pub fn Pieces.longest(self) -> [F32] {
+  var best: Size = 0
+  for index in 1..@count {
+    if @get(index).size > @get(best).size { best = index }
+  }
+
+  @get(best)
+}
+
+// Returns how many samples the sound lasts, with its dropouts.
+pub fn Pieces.length(self) -> Int { @spans[0].to - @spans[@count - 1].from }
+
+// Returns the short pieces of a sound that fell quiet just before the newest block.
+pub fn History.ended_pieces(self) -> Pieces? {
+  var loudness = F32(0)
+  for power in @powers { loudness = max(loudness, power) }
+  floor = quiet_ratio * loudness
+  if @powers[(@oldest_power + loudness_blocks - 1) % loudness_blocks] >= floor { return none }
+
+  var samples = [F32(0); history_size]
+  wrap = @oldest_block * step
+  samples[..history_size - wrap].copy_from(@samples[wrap..])
+  samples[history_size - wrap..].copy_from(@samples[..wrap])
+  samples[..history_size - @kept * step].fill(0.0)
+
+  var end = try last_loud_end(samples, history_size, 2 * step, floor)
+  if end > history_size - step { return none }
+
+  var spans = [Span {}; max_pieces], count = 0
+  while count < max_pieces {
+    start = piece_start(samples, end, floor) else break
+    spans[count] = Span { from: start, to: end }
+    count += 1
+    end = last_loud_end(samples, start, max_dropout, floor) else break
+  }
+
+  if count == 0 { none } else { Pieces { samples, spans, count } }
+}
+
+// Follows a sound back from its end to a dropout, unless it's too long for a piece.
+fn piece_start(samples: [F32], end: Size, floor: F32) -> Size? {
+  require end <= samples.size
+
+  claim if result is some(start) { start <= end }
+
+  var start: Size = end
+  while start >= min_dropout and end - start <= max_piece {
+    var earlier = start - min_dropout
+    while earlier < start and not is_loud(samples, earlier, floor) { earlier += 1 }
+    if earlier == start { return start }
+    start = earlier
+  }
+
+  none
+}
+
+// Returns where the last loud sample ends, of the `reach` samples that come before a position.
+fn last_loud_end(samples: [F32], before: Size, reach: Size, floor: F32) -> Size? {
+  require before <= samples.size
+
+  claim if result is some(end) { 0 < end <= before }
+
+  for at in reverse max(0, before - reach)..before {
+    if is_loud(samples, at, floor) { return at + 1 }
+  }
+
+  none
+}
+
+// Noise can pass the floor for a sample, but hardly for the whole millisecond that it's in.
+fn is_loud(samples: [F32], at: Size, floor: F32) -> Bool {
+  require at < samples.size
+
+  around = samples[at - at % ms..].first_items(ms)
+  samples[at] * samples[at] > floor and math.dot(around, around) > F32(ms) * floor
+}

@@ -1,0 +1,68 @@
+// The shortest presses, with the longest dropouts in them.
+
+import /src/rate { Rate }
+import /src/signals { Mix, Tones, symbols, tones_of }
+import ./calls { bursts, expect_beeped, run_mix }
+
+fn expect_removed(press: Mix, symbol: Char) {
+  outcome = run_mix(press)
+  expect outcome.typed() == "{symbol}"
+  expect_beeped(press, press.samples(), outcome.audio)
+}
+
+test "10 ms of a key, a dropout and 15 ms more are a press" {
+  expect_removed(bursts(tones_of('5'), [(0, 10), (30, 45)], each(Rate.all)), '5')
+}
+
+test "a short press survives a lost packet, wherever it falls" {
+  symbol = each(symbols.char_list())
+  length = each(320, 400)
+  lost = 410 + 32 + each(0..=6) * (length - 160 - 64) / 6
+  var press = Mix.new(1200)
+  press.add_tones(410, 410 + length, tones_of(symbol))
+  press.lose(lost, lost + 160)
+  expect_removed(press, symbol)
+}
+
+test "a press that's all short pieces gives one digit" {
+  symbol = each(symbols.char_list())
+  expect_removed(bursts(tones_of(symbol), List.filled_by(6, i => (30 * i, 30 * i + 10))), symbol)
+}
+
+test "pieces that are out of tune, faint or uneven are no press" {
+  key = tones_of(each('1', '5', '9', 'D', '*', 'A'))
+  tones = each(
+    key.detuned(-3.5, 0.0),
+    key.detuned(3.5, 0.0),
+    key.detuned(0.0, -3.5),
+    key.detuned(0.0, 3.5),
+    Tones { ..key, low_db: -50.0, high_db: -50.0 },
+    Tones { ..key, high_db: -22.0 },
+    Tones { ..key, low_db: -20.0 },
+  )
+
+  mix = bursts(tones, [(0, 10), (30, 40)])
+  outcome = run_mix(mix)
+  expect outcome.typed() == "" and outcome.audio == mix.samples()
+}
+
+test "pieces are no press unless they're all of one key" {
+  var mix = Mix.new(1200)
+  (key_at, other_at) = each((400, 680), (680, 400))
+  mix.add_tones(key_at, key_at + 120, tones_of('5'))
+  mix.add_tones(other_at, other_at + 100, tones_of(each('2', '4', '6', '8')))
+  expect run_mix(mix).typed() == ""
+}
+
+test "pieces that span only 20 ms, or that a pause of 40 ms separates, are no press" {
+  spans = each([(0, 10), (15, 20)], [(0, 10), (50, 60)])
+  expect run_mix(bursts(tones_of(each(symbols.char_list())), spans)).typed() == ""
+}
+
+test "a short press and the pieces of its echo give one digit" {
+  symbol = each(symbols.char_list())
+  var mix = Mix.new(1600)
+  mix.add_tones(400, 720, tones_of(symbol))
+  for from in [760, 1000] { mix.add_tones(from, from + 120, tones_of(symbol, -35.0)) }
+  expect run_mix(mix).typed() == "{symbol}"
+}

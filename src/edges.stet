@@ -46,7 +46,8 @@ pub fn Edges.since_start(self, sound: Sound) -> Reach {
   var first_age = 0
   for age in 1..delay_blocks {
     if age - first_age > max_gap { break }
-    if sound.presence(@reading_aged(age)) is not :absent { first_age = age }
+    reading = @reading_aged(age)
+    if sound.presence(reading) is not :absent or sound.may_start_in(reading) { first_age = age }
   }
 
   first = @reading_aged(first_age)

@@ -80,7 +80,8 @@ pub fn Tracker.step(edit self, reading: Reading, sighting: Sighting?) -> Finding
   if @press is some(press) {
     presence = press.sound.presence(reading)
     is_same_press = press.is_held or presence is :echo
-    if is_same_press and presence is not :absent { finding = :continued }
+    has_trace = presence is not :absent or press.sound.may_end_in(reading)
+    if is_same_press and has_trace { finding = :continued }
     if is_same_press and sighting?.sound.key == press.sound.key { news = none }
     @press = press.after(presence)
   }

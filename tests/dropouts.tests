@@ -66,3 +66,22 @@ test "a short press and the pieces of its echo give one digit" {
   for from in [760, 1000] { mix.add_tones(from, from + 120, tones_of(symbol, -35.0)) }
   expect run_mix(mix).typed() == "{symbol}"
 }
+
+// A press of 80 ms, with 2 ms cut off from each end by a dropout.
+fn with_scraps(symbol: Char, from: Int, dropout: Int) -> Mix {
+  var press = Mix.new(1200)
+  press.add_tones(from, from + 640, tones_of(symbol))
+  press.lose(from + 16, from + 16 + dropout)
+  press.lose(from + 624 - dropout, from + 624)
+  press
+}
+
+test "scraps beyond a dropout of any length are beeped, and alike for every key" {
+  (from, dropout) = (each(203, 222, 237), 8 * each(2, 4, 7, 9, 10, 12, 20))
+  expect_removed(with_scraps('1', from, dropout), '1')
+  expected = run_mix(with_scraps('1', from, dropout)).audio
+  for symbol in symbols.chars {
+    is_same = run_mix(with_scraps(symbol, from, dropout)).audio == expected
+    expect (symbol, is_same) == (symbol, true)
+  }
+}

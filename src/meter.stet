@@ -35,6 +35,9 @@ pub fn Reading.is_quiet(self, block: Int) -> Bool {
 // Returns whether nearly all of the window's sound is in its two middle blocks.
 pub fn Reading.is_blip(self) -> Bool { max(@blocks[0], @blocks[window_blocks - 1]) < 0.1 * @total }
 
+// Returns whether the newest block has little of the window's sound.
+pub fn Reading.has_died_away(self) -> Bool { @blocks[window_blocks - 1] < 0.1 * @total }
+
 // A tone as it really sounds, which may be some way from its nominal frequency.
 pub data Peak { hz: F32, power: F32 }
 

@@ -19,7 +19,7 @@ const history_blocks = 18
 const history_size = history_blocks * step
 
 // A sound's loudness is taken from enough blocks to reach back across a scrap and a dropout.
-const loudness_blocks = 8
+const loudness_blocks = 9
 
 // What's 9 dB below that is no part of the sound.
 const quiet_ratio: F32 = 0.125
@@ -105,7 +105,12 @@ pub fn History.ended_pieces(self) -> Pieces? {
     end = last_loud_end(samples, start, max_dropout, floor) else break
   }
 
-  if count == 0 { none } else { Pieces { samples, spans, count } }
+  if count == 0 { return none }
+
+  // If there's a much louder piece, that ended long ago, and the others are just the line's hiss.
+  pieces = Pieces { samples, spans, count }
+  longest = pieces.longest()
+  if math.dot(longest, longest) > 2.0 * loudness * F32(longest.size) { none } else { pieces }
 }
 
 // Follows a sound back from its end to a dropout, unless it's too long for a piece.

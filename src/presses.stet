@@ -14,8 +14,9 @@ table evidence_of(grade: Grade) -> Int {
   :complete => press_evidence
 }
 
-// A dropout of 20 ms spoils this many sightings, since each needs nearly a whole window of tone.
-const max_unseen = 8
+// A dropout of 20 ms spoils about this many sightings, since each needs most of a window of tone. A
+// pause of 40 ms spoils more.
+const max_unseen = 7
 
 // A key is taken to be held for up to 500 ms while that's only possible, as under a louder sound.
 const max_unsure = 100

@@ -53,6 +53,11 @@ pub fn sight(meter: Meter) -> Sighting? {
   share = (low.power + high.power) / reading.total
   worst_detuning = max(detuning(low, key.low), detuning(high, key.high))
   grade = try grade_of(share, worst_detuning)
+
+  // Tones that have stopped look doubtful as they leave the window. That adds nothing to their
+  // length.
+  if grade is :doubtful and reading.has_died_away() { return none }
+
   sound = Sound.of(key, reading)
   if not is_voice(meter.window, reading.total, low, high) { return Sighting { sound, grade } }
 

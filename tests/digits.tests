@@ -30,7 +30,10 @@ test "40 ms is a press even when it's uneven, out of tune and noisy" {
 
 test "20 ms is no press, however often it comes" {
   tones = tones_of(each(symbols.char_list()))
-  expect typed(bursts(tones, [(0, 20), (80, 100), (160, 180)])) == ""
+  period = each(60, 65, 80)
+  var mix = bursts(tones, List.filled_by(3, i => (period * i, period * i + 20)))
+  mix.add_noise(each(-200.0, -25.0))
+  expect typed(mix) == ""
 }
 
 test "tones that are 3.5% out of tune are no press, even at their edges" {

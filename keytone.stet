@@ -111,7 +111,7 @@ export fn Remover.flush(edit self, edit output: [i16], on_digit: fn(Digit)) -> S
   }
 
   // A press that the hang-up cut short gives no digit, but would still reveal its key.
-  @line.beep_from(@line.received + padded - @detector.unconfirmed_reach(window_blocks))
+  @line.beep_from(@line.received + padded - @detector.cut_off_reach())
 
   @line.release(edit output[..needed])
   self = Remover.new(@line.rate)

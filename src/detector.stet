@@ -6,7 +6,7 @@ import ./meter { Meter }
 import ./pieces { History }
 import ./presses { Tracker }
 import ./rate { Rate, max_block_size }
-import ./sighting { sight, sight_pieces }
+import ./sighting { cut_off_sound, sight, sight_pieces }
 import ./window { window_blocks }
 
 // The key of a new press, and how many of the newest samples to beep out.
@@ -66,9 +66,9 @@ pub fn Detector.listen(edit self, audio: [i16]) -> Verdict {
   Verdict { pressed, reach: @edges.step(@meter.reading, finding) * @rate.block_size() }
 }
 
-// Returns how many samples to beep out for tones that were sighted within this many blocks, but
-// stopped before they could count as a press.
-pub fn Detector.unconfirmed_reach(self, blocks: Size) -> Size {
-  sound = @tracker.unconfirmed(blocks) else return 0
+// Returns how many samples to beep out for tones that the end of the stream cut off before they
+// could count as a press. A window of silence has to have followed them.
+pub fn Detector.cut_off_reach(self) -> Size {
+  sound = @tracker.unconfirmed(window_blocks) else cut_off_sound(@history) else return 0
   @edges.since_start(sound) * @rate.block_size()
 }

@@ -81,8 +81,11 @@ pub fn Pieces.longest(self) -> [F32] {
 // Returns how many samples the sound lasts, with its dropouts.
 pub fn Pieces.length(self) -> Int { @spans[0].to - @spans[@count - 1].from }
 
-// Returns the short pieces of a sound that fell quiet just before the newest block.
-pub fn History.ended_pieces(self) -> Pieces? {
+// Returns the short pieces of a sound that fell quiet before the newest block, but within this
+// many.
+pub fn History.ended_pieces(self, blocks: Size) -> Pieces? {
+  require blocks <= history_blocks
+
   var loudness = F32(0)
   for power in @powers { loudness = max(loudness, power) }
   floor = quiet_ratio * loudness
@@ -94,7 +97,7 @@ pub fn History.ended_pieces(self) -> Pieces? {
   samples[history_size - wrap..].copy_from(@samples[..wrap])
   samples[..history_size - @kept * step].fill(0.0)
 
-  var end = try last_loud_end(samples, history_size, 2 * step, floor)
+  var end = try last_loud_end(samples, history_size, blocks * step, floor)
   if end > history_size - step { return none }
 
   var spans = [Span {}; max_pieces], count = 0

@@ -3,9 +3,10 @@
 import ./fit { best_fit, fit_at }
 import ./keypad { Key, Tone, tone_hz }
 import ./meter { Meter, Peak, Reading }
-import ./pieces { History, ms }
+import ./pieces { History, Pieces, ms }
 import ./sound { Sound }
 import ./voice { is_voice }
+import ./window { window_blocks }
 
 // Tones are doubtful when there's much else with them. They then have to last longer to be a press.
 // They're complete if they've been seen to last that long already.
@@ -39,6 +40,9 @@ const min_measured = 8 * ms
 const max_measured = 10 * ms
 const min_judged = 2 * ms
 
+// At the end of a stream, this much is enough to be beeped.
+const min_cut_off_length = 12 * ms
+
 // A piece is too short to show a voice's other harmonics, so it has to be purer than a window.
 const piece_share: F32 = 0.92
 
@@ -67,8 +71,18 @@ pub fn sight(meter: Meter) -> Sighting? {
 
 // Judges a sound that has just ended, and that dropouts may have hidden from the windows.
 pub fn sight_pieces(history: History) -> Sighting? {
-  pieces = try history.ended_pieces()
-  if pieces.length() < min_length or pieces.longest().size < min_measured { return none }
+  sound = try sound_of(try history.ended_pieces(2), min_length)
+  Sighting { sound, grade: :complete }
+}
+
+// Looks for tones that the end of the stream cut short, once a window of silence has followed them.
+pub fn cut_off_sound(history: History) -> Sound? {
+  sound_of(try history.ended_pieces(window_blocks + 1), min_cut_off_length)
+}
+
+// Returns the key's sound that the pieces are made of, if they span at least this length.
+fn sound_of(pieces: Pieces, length: Size) -> Sound? {
+  if pieces.length() < length or pieces.longest().size < min_measured { return none }
 
   fit = best_fit(pieces.longest().first_items(max_measured))
   (low, high) = (fit.low, fit.high)
@@ -81,7 +95,7 @@ pub fn sight_pieces(history: History) -> Sighting? {
     if not is_made_of(pieces.get(index), low, high) { return none }
   }
 
-  Sighting { sound: Sound { key, low: low.power, high: high.power }, grade: :complete }
+  Sound { key, low: low.power, high: high.power }
 }
 
 // Each end is fitted by itself, since the tones may have restarted in a dropout too short to find.

@@ -69,15 +69,31 @@ test "a press at the very start of a call is beeped" {
   expect_removed(press, '9')
 }
 
-test "a press that's cut off by the end of the call is beeped, even if it gives no digit" {
-  symbol = each(symbols.char_list())
-  (from, ms) = (each(1000, 1013, 1039), each(15, 20, 40, 333))
-  var press = Mix.new(from + 8 * ms)
-  press.add_tones(from, from + 8 * ms, tones_of(symbol))
+// Ends a call this many milliseconds into a press.
+fn expect_cut_off(symbol: Char, tones: Tones, from: Int, ms: Int, rate: Rate) {
+  var press = Mix.new(from + ms * rate.hz / 1000, rate.hz)
+  press.add_tones(from, press.values.size, tones)
   input = press.samples()
-  outcome = run(input)
+  outcome = run(input, rate)
   expect outcome.typed() == if ms < 40 { "" } else { "{symbol}" }
   expect_beeped(press, input, outcome.audio)
+}
+
+test "a press that's cut off by the end of the call is beeped, even if it gives no digit" {
+  symbol = each(symbols.char_list())
+  expect_cut_off(symbol, tones_of(symbol), each(1000, 1013, 1039), each(15, 20, 40, 333), :khz8)
+}
+
+test "a press that's cut off is beeped at each rate" {
+  (rate, symbol) = (each(Rate.all), each('1', 'D'))
+  from = rate.hz / 8 + each(0, 13, rate.block_size() - 1)
+  expect_cut_off(symbol, tones_of(symbol), from, each(15, 20, 40, 120), rate)
+}
+
+test "a press that's cut off is beeped though it's uneven and out of tune" {
+  symbol = each('A', 'B', 'C', 'D')
+  tones = Tones { ..tones_of(symbol).detuned(1.5, each(-1.5, 1.5)), high_db: each(-18.0, -4.0) }
+  expect_cut_off(symbol, tones, 200 + each(0..40), 15, :khz8)
 }
 
 fn recording(tones: Tones, from: Int) -> List<i16> {

@@ -52,6 +52,12 @@ pub fn History.forget(edit self) {
   @powers.fill(0.0)
 }
 
+fn History.power_aged(self, age: Size) -> F32 {
+  require age < loudness_blocks
+
+  @powers[(@oldest_power + loudness_blocks - 1 - age) % loudness_blocks]
+}
+
 data Span { from: Size = 0, to: Size = 0 } where from <= to <= history_size
 
 // The newest piece is first.
@@ -84,12 +90,18 @@ pub fn Pieces.length(self) -> Int { @spans[0].to - @spans[@count - 1].from }
 // Returns the short pieces of a sound that fell quiet before the newest block, but within this
 // many.
 pub fn History.ended_pieces(self, blocks: Size) -> Pieces? {
-  require blocks <= history_blocks
+  require blocks <= loudness_blocks
 
-  var loudness = F32(0)
+  newest = @power_aged(0)
+  if @powers.count(power => newest < quiet_ratio * power) == 0 { return none }
+
+  var loudness = F32(0), recent = F32(0)
   for power in @powers { loudness = max(loudness, power) }
+  for age in 1..blocks { recent += @power_aged(age) }
   floor = quiet_ratio * loudness
-  if @powers[(@oldest_power + loudness_blocks - 1) % loudness_blocks] >= floor { return none }
+
+  // Most quiet blocks stop here, as those before them hadn't the energy for one loud millisecond.
+  if F32(step) * recent <= F32(ms) * floor { return none }
 
   var samples = [F32(0); history_size]
   wrap = @oldest_block * step
@@ -150,6 +162,7 @@ fn last_loud_end(samples: [F32], before: Size, reach: Size, floor: F32) -> Size?
 fn is_loud(samples: [F32], at: Size, floor: F32) -> Bool {
   require at < samples.size
 
+  if samples[at] * samples[at] <= floor { return false }
   around = samples[at - at % ms..].first_items(ms)
-  samples[at] * samples[at] > floor and math.dot(around, around) > F32(ms) * floor
+  around.sum(sample => sample * sample) > F32(ms) * floor
 }

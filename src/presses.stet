@@ -18,26 +18,31 @@ table evidence_of(grade: Grade) -> Int {
 // pause of 40 ms spoils more.
 const max_unseen = 7
 
-// A key is taken to be held for up to 500 ms while that's only possible, as under a louder sound.
-const max_unsure = 100
+// A key is taken to be held for up to 500 ms after it last sounded, as under a louder sound.
+const max_unheard = 100
 
 // A key that has been sighted, but not yet for long enough.
 type Candidate { sound: Sound, was_clear: Bool, evidence: Size = 0, unseen: Size = 0 }
   where evidence < press_evidence and unseen <= max_unseen
 
-// The latest press. Once its key is let go, it's followed for as long as it echoes. The counts are
-// of blocks since it was last heard.
-type Press { sound: Sound, is_held: Bool, gap: Size = 0, unsure: Size = 0 }
-  where gap <= max_gap and unsure <= max_unsure
+// The latest press. Once its key is let go, it's followed for as long as it echoes.
+type Press {
+  sound: Sound,
+  is_held: Bool,
+  unheard: Size = 0,  // The blocks since it was last heard, or was let go.
+  gap: Size = 0,      // How many of those it was surely missing from.
+} where gap <= max_gap and unheard < max_unheard
 
 // Returns the press one block later, or none if it has died away.
 fn Press.after(self, presence: Presence) -> Press? {
   released = Press { sound: @sound, is_held: false }
+  unheard = @unheard + 1
   match presence {
     :sounding if @is_held => Press { sound: @sound, is_held: true }
-    :possible if @is_held and @unsure < max_unsure => Press { ..self, unsure: @unsure + 1 }
     :echo if not @is_held => released
-    _ if @gap < max_gap => Press { ..self, gap: @gap + 1 }
+    _ if unheard == max_unheard => released
+    :possible if @is_held => Press { ..self, unheard }
+    _ if @gap < max_gap => Press { ..self, unheard, gap: @gap + 1 }
     _ if @is_held => released
     else => none
   }

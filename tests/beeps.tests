@@ -2,7 +2,7 @@
 
 import /src/rate { Rate }
 import /src/signals { Mix, Tones, symbols, tones_of }
-import ./calls { bursts, expect_beeped, run }
+import ./calls { beep_sample, bursts, expect_beeped, run, run_mix }
 
 // Expects a press to give one digit and be beeped out, on a silent line and on a noisy one.
 fn expect_removed(press: Mix, symbol: Char, rate: Rate = :khz8) {
@@ -67,6 +67,26 @@ test "a press at the very start of a call is beeped" {
   var press = Mix.new(1200)
   press.add_tones(0, 400, tones_of('9'))
   expect_removed(press, '9')
+}
+
+test "under a louder sound, a beep goes on for 500 ms after its tones and no longer" {
+  (rate, symbol) = (each(Rate.all), each('1', 'D'))
+  (ms, tones) = (rate.hz / 1000, tones_of(symbol, -35.0))
+  var line = Mix.new(1000 * ms, rate.hz)
+  line.add_tones(50 * ms, 150 * ms, tones)
+
+  // The loud sound has parts that are near enough to the key's tones to hide them.
+  line.add_sine(150 * ms, 1000 * ms, 2600.0, -5.0)
+  for hz in [tones.low_hz + 60.0, tones.high_hz + 60.0] {
+    line.add_sine(150 * ms, 1000 * ms, hz, -20.0)
+  }
+
+  // A lost packet doesn't add to the time.
+  line.lose(300 * ms, each(300, 320) * ms)
+  (input, outcome) = (line.samples(), run_mix(line))
+  expect outcome.typed() == "{symbol}"
+  for i in 50 * ms..650 * ms { expect (i, outcome.audio[i]) == (i, beep_sample(i, rate.hz)) }
+  for i in 665 * ms..input.size { expect (i, outcome.audio[i]) == (i, input[i]) }
 }
 
 // Ends a call this many milliseconds into a press.

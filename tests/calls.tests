@@ -49,15 +49,24 @@ pub fn beep_sample(position: Int, hz: Int = 8000) -> i16 {
   i16(wave.round().to_int() else panic("a sine is finite"))
 }
 
-// Expects one unbroken beep over all of `press`, and the input itself beyond `margin_ms` from that.
-pub fn expect_beeped(press: Mix, input: [i16], output: [i16], margin_ms: Int = 15) {
+// Expects one unbroken beep over all of `press`, and the input itself beyond 15 ms from that.
+pub fn expect_beeped(press: Mix, input: [i16], output: [i16]) {
   first = press.values.find_where(value => value != 0.0) else panic("there's no press")
   last = press.values.find_last_where(value => value != 0.0) else panic("there's no press")
-  margin = margin_ms * press.hz / 1000
+  expect_beeps([(first, last + 1)], press.hz, input, output)
+}
 
+// Expects the same of any number of presses, given as spans of samples in order.
+pub fn expect_beeps(presses: [(Int, Int)], hz: Int, input: [i16], output: [i16]) {
+  margin = 15 * hz / 1000
   expect output.size == input.size
-  for i, sample in output {
-    if first <= i <= last { expect (i, sample) == (i, beep_sample(i, press.hz)) }
-    if i < first - margin or i > last + margin { expect (i, sample) == (i, input[i]) }
+
+  var checked = 0
+  for (from, to) in presses {
+    for i in checked..from - margin { expect (i, output[i]) == (i, input[i]) }
+    for i in from..to { expect (i, output[i]) == (i, beep_sample(i, hz)) }
+    checked = to + margin
   }
+
+  for i in checked..input.size { expect (i, output[i]) == (i, input[i]) }
 }

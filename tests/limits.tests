@@ -1,0 +1,77 @@
+// Each of README.md's limits, at every rate, alone and together.
+
+import /src/rate { Rate }
+import /src/signals { Mix, Tones, tones_of }
+import ./calls { bursts, expect_beeped, run_mix }
+
+// Between them, these keys have all eight tones, and the closest and farthest pairs.
+fn each_symbol() -> Char { each('A', '6', '8', '*') }
+
+// Takes a key to each corner of the accepted levels, with its tones at the limits of their tuning.
+fn each_accepted(symbol: Char) -> Tones {
+  (low_db, high_db, low_percent, high_percent) = each(
+    (-3.0, -3.0, 1.5, -1.5),
+    (-3.0, -11.0, 1.5, 1.5),
+    (-9.0, -3.0, -1.5, -1.5),
+    (-42.0, -42.0, -1.5, 1.5),
+    (-34.0, -42.0, 1.5, -1.5),
+    (-42.0, -36.0, -1.5, 1.5),
+  )
+
+  Tones { ..tones_of(symbol).detuned(low_percent, high_percent), low_db, high_db }
+}
+
+fn expect_ignored(mix: Mix) {
+  outcome = run_mix(mix)
+  expect outcome.typed() == ""
+  expect outcome.audio == mix.samples()
+}
+
+test "40 ms is a press at the limits of level and tuning, even if half of it drops out" {
+  symbol = each_symbol()
+  spans: List<(Int, Int)> = match each(0..4) {
+    0 => [(0, 40)]
+    n => [(0, 8 * n - 6), (8 * n + 14, 40)]
+  }
+
+  press = bursts(each_accepted(symbol), spans, each(Rate.all))
+  outcome = run_mix(press)
+  expect outcome.typed() == "{symbol}"
+  expect_beeped(press, press.samples(), outcome.audio)
+}
+
+test "20 ms is no press, even twice with the shortest pause" {
+  expect_ignored(bursts(each_accepted(each_symbol()), [(0, 20), (60, 80)], each(Rate.all)))
+}
+
+test "a dropout of 20 ms is bridged, and a pause of 40 ms isn't" {
+  symbol = each_symbol()
+  (gap, count) = each((20, 1), (40, 2))
+  mix = bursts(each_accepted(symbol), [(0, 40), (40 + gap, 80 + gap)], each(Rate.all))
+  expect run_mix(mix).typed() == "{symbol}".repeat(count)
+}
+
+test "tones beyond any limit give no digit, and come out unchanged" {
+  key = tones_of(each_symbol())
+  tones = each(
+    key.detuned(-3.5, 0.0),
+    key.detuned(3.5, 0.0),
+    key.detuned(0.0, -3.5),
+    key.detuned(0.0, 3.5),
+    Tones { ..key, low_db: -50.0, high_db: -44.0 },
+    Tones { ..key, low_db: -42.0, high_db: -50.0 },
+    Tones { ..key, high_db: -22.0 },
+    Tones { ..key, low_db: -20.0 },
+  )
+
+  expect_ignored(bursts(tones, [(0, each(40, 80))], each(Rate.all)))
+}
+
+test "on a silent line, presses at the limits all leave the same recording" {
+  hz = each(Rate.all).hz
+  from = hz / 50 + each(1, 2, 4) * hz / 1000
+  var plain = Mix.new(hz / 10, hz), other = Mix.new(hz / 10, hz)
+  plain.add_tones(from, from + hz / 25, tones_of('1'))
+  other.add_tones(from, from + hz / 25, each_accepted(each_symbol()))
+  expect run_mix(other).audio == run_mix(plain).audio
+}

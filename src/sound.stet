@@ -2,11 +2,12 @@
 
 import ./keypad { Key }
 import ./meter { Reading }
-import ./window { window_blocks }
 
 // The most readings that a sound may be missing from in one press. A dropout of 20 ms silences up
 // to four, and a pause of 40 ms at least six.
 pub const max_gap = 5
+
+const max_echo: F32 = 1.0 / 64.0  // -18 dB
 
 // The least strength that a scrap of about 1 ms has.
 const min_scrap: F32 = 1.0 / 4000.0
@@ -33,8 +34,10 @@ pub fn Sound.presence(self, reading: Reading) -> Presence {
   is_pair =
     reading.strongest_key() == @key and 32.0 * min(now.low, now.high) > max(now.low, now.high)
 
-  if is_pair and share >= 0.25 and strength >= 1.0 / 64.0 { return :sounding }
-  if is_pair and share >= 0.5 { return :echo }
+  if is_pair and share >= 0.25 and strength >= max_echo { return :sounding }
+  if is_pair and share >= 0.5 {
+    return if @may_partly_fill(reading) { :possible } else { :echo }
+  }
 
   is_drowned = strength >= 1.0 / 8.0
 
@@ -47,20 +50,29 @@ pub fn Sound.presence(self, reading: Reading) -> Presence {
   if is_drowned or is_one_steady or is_scrap { :possible } else { :absent }
 }
 
-// A scrap that's close to the rest of its press is no blip, but it shows by the silence beyond it.
+// Tones that are too loud for an echo look like one while they enter the window, or leave it.
+fn Sound.may_partly_fill(self, reading: Reading) -> Bool {
+  reading.blocks.any(power => {
+    power > max_echo * (@low + @high) and reading.blocks.any(other => power > 4.0 * other)
+  })
+}
+
+// A scrap that's close to the rest of its press is no blip, but it shows by the quiet beyond it.
 pub fn Sound.may_start_in(self, reading: Reading) -> Bool {
-  reading.is_quiet(0) and not reading.is_quiet(1) and @may_have_scrap_in(reading)
+  [outer, edge, inner, _] = reading.blocks
+  @may_have_edge(outer, edge, inner) and @strength(reading) >= min_scrap
 }
 
 pub fn Sound.may_end_in(self, reading: Reading) -> Bool {
-  newest = window_blocks - 1
-  reading.is_quiet(newest) and not reading.is_quiet(newest - 1) and @may_have_scrap_in(reading)
+  [_, inner, edge, outer] = reading.blocks
+  @may_have_edge(outer, edge, inner) and @strength(reading) >= min_scrap
 }
 
-// A scrap's block is within 13 dB of its press, which the hiss beside a lost packet isn't.
-fn Sound.may_have_scrap_in(self, reading: Reading) -> Bool {
-  is_loud = 20.0 * max(reading.blocks[1], reading.blocks[2]) > @low + @high
-  is_loud and @strength(reading) >= min_scrap
+// Returns whether three blocks' powers rise by 16 dB, which talk seldom does, to within 13 dB of
+// the sound's, which the hiss beside a lost packet doesn't.
+fn Sound.may_have_edge(self, outer: F32, edge: F32, inner: F32) -> Bool {
+  peak = max(edge, inner)
+  edge > 2.0 * outer and peak > 40.0 * outer and 20.0 * peak > @low + @high
 }
 
 // Returns what part of its power the weaker tone has in a reading.

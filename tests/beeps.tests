@@ -2,7 +2,7 @@
 
 import /src/rate { Rate }
 import /src/signals { Mix, Tones, symbols, tones_of }
-import ./calls { beep_sample, bursts, expect_beeped, run, run_mix }
+import ./calls { beep_sample, bursts, expect_beeped, expect_beeps, run, run_mix }
 
 // Expects a press to give one digit and be beeped out, on a silent line and on a noisy one.
 fn expect_removed(press: Mix, symbol: Char, rate: Rate = :khz8) {
@@ -49,6 +49,16 @@ test "a press's echo is beeped, and isn't a second digit" {
   outcome = run(input)
   expect outcome.typed() == "{symbol}"
   expect_beeped(press, input, outcome.audio)
+}
+
+test "the pause before a fainter press of the same key isn't beeped" {
+  (symbol, second) = (each(symbols.char_list()), 1040 + 8 * each(0..10))
+  var line = Mix.new(1800)
+  line.add_tones(400, 720, tones_of(symbol))
+  line.add_tones(second, second + 320, tones_of(symbol, -25.0))
+  outcome = run_mix(line)
+  expect outcome.typed() == "{symbol}{symbol}"
+  expect_beeps([(400, 720), (second, second + 320)], line.hz, line.samples(), outcome.audio)
 }
 
 test "a press that fades in and out is beeped" {

@@ -85,3 +85,13 @@ test "scraps beyond a dropout of any length are beeped, and alike for every key"
     expect (symbol, is_same) == (symbol, true)
   }
 }
+
+test "scraps are beeped on a line with some hiss" {
+  symbol = each(symbols.char_list())
+  press = with_scraps(symbol, 200 + 4 * each(0..10), each(56, 62, 68))
+  var line = copy press
+  line.add_noise(-35.0)
+  outcome = run_mix(line)
+  expect outcome.typed() == "{symbol}"
+  expect_beeped(press, line.samples(), outcome.audio)
+}

@@ -1,0 +1,104 @@
+// Generated calls whose right answer is known from how they're made: which digits, when they're
+// given, and where the beeps fall.
+
+import /src/rate { Rate }
+import /src/signals { Mix, Tones, symbols, tones_of }
+import ./calls { PacketSize, expect_beeps, run }
+
+// Times are in ticks, which are samples at 8 kHz.
+const ms = 8
+
+type KeyNumber = Int where 0 <= it < 16
+type Length = Int where 40 * ms <= it <= 150 * ms
+type Permille = Int where -15 <= it <= 15
+type Twist = Int where -8 <= it <= 6
+type Percent = Int where 0 <= it <= 100
+type Brief = Int where 2 * ms <= it <= 20 * ms
+type Lull = Int where 0 <= it <= 120 * ms
+
+// With any twist, both tones are within their limits.
+type Level = Int where -34 <= it <= -9
+
+data Dropout { length: Brief, place: Percent }
+
+type Stroke = press(Length, Dropout?) | too_short(Brief) | out_of_tune(Length)
+
+// Tones, and the pause that comes before them.
+data Touch {
+  pause: Length,
+  key: KeyNumber,
+  low_detuning: Permille,
+  high_detuning: Permille,
+  twist: Twist,
+  stroke: Stroke,
+}
+
+type Touches = List<Touch> where it.size <= 8
+
+data Call { rate: Rate, level: Level, has_hiss: Bool, touches: Touches, tail: Lull }
+
+// A call's audio, and the symbol and the span of samples of each real press.
+data Script { line: Mix, dialed: List<Char> = [], spans: List<(Int, Int)> = [] }
+
+// Lengthens the line by some silence, and returns its new size.
+fn Script.wait(edit self, ticks: Int) -> Int {
+  @line.values.grow_by(ticks * @line.hz / 8000, 0.0)
+  @line.values.size
+}
+
+fn Script.play(edit self, touch: Touch, call: Call) {
+  symbol = symbols.char_list()[touch.key]
+  key = Tones { ..tones_of(symbol, F64(call.level)), high_db: F64(call.level + touch.twist) }
+  tones = key.detuned(F64(touch.low_detuning) / 10.0, F64(touch.high_detuning) / 10.0)
+  from = @wait(touch.pause)
+  match touch.stroke {
+    :too_short(length) => {
+      @line.add_tones(from, @wait(length), tones)
+
+      // At the very end of a call, it would be beeped as a press that was cut off.
+      _ = @wait(20 * ms)
+    }
+    :out_of_tune(length) => {
+      // Any sooner after a press of the same key, it could be beeped as an echo.
+      start = @wait(40 * ms)
+      @line.add_tones(start, @wait(length), key.detuned(3.5, -3.5))
+    }
+    :press(length, dropout) => {
+      to = @wait(length)
+      @line.add_tones(from, to, tones)
+      @dialed.push(symbol)
+      @spans.push((from, to))
+      if dropout is some(lost) {
+        // NOTES.md says how short a scrap may be missed.
+        scrap = if call.has_hiss { 4 * ms } else { 2 * ms }
+        start = scrap + (length - lost.length - 2 * scrap) * lost.place / 100
+        tick = @line.hz / 8000
+        @line.lose(from + start * tick, from + (start + lost.length) * tick)
+      }
+    }
+  }
+}
+
+fn script_of(call: Call) -> Script {
+  var script = Script { line: Mix.new(0, call.rate.hz) }
+  for touch in call.touches { script.play(touch, call) }
+  _ = script.wait(call.tail)
+  if call.has_hiss { script.line.add_noise(F64(call.level - 25), call.tail) }
+  script
+}
+
+test "each press gives its digit and is beeped, and nothing else is" (
+  call: Call,
+  size: PacketSize,
+) {
+  script = script_of(call)
+  input = script.line.samples()
+  outcome = run(input, call.rate, size)
+
+  expect outcome.digits.map(digit => digit.symbol) == script.dialed
+  for i, (from, to) in script.spans {
+    expect from < outcome.digits[i].position <= min(to + call.rate.hz / 100, input.size)
+  }
+
+  expect_beeps(script.spans, call.rate.hz, input, outcome.audio)
+}

@@ -64,6 +64,15 @@ spec fn Tracker.holds(self, key: Key, gap: Int) -> Bool {
   @press is some(press) and press.is_held and press.sound.key == key and press.gap <= gap
 }
 
+spec fn Press.shows_in(self, reading: Reading) -> Bool {
+  presence = @sound.presence(reading)
+  if @is_held { presence is not :absent or @sound.may_end_in(reading) } else { presence is :echo }
+}
+
+spec fn Tracker.evidence_for(self, key: Key) -> Int {
+  if @candidate is some(candidate) and candidate.sound.key == key { candidate.evidence } else { 0 }
+}
+
 // Takes the next block's measurements.
 pub fn Tracker.step(edit self, reading: Reading, sighting: Sighting?) -> Finding {
   // A digit is for a key that was just sighted and wasn't held, and it's held from then on.
@@ -73,13 +82,33 @@ pub fn Tracker.step(edit self, reading: Reading, sighting: Sighting?) -> Finding
       and @holds(sound.key, 0)
   }
 
-  // Unless another is pressed, a key stays held while it sounds, and for five readings more.
+  // Unless another is pressed, a key stays held while it sounds. It's let go once it has been
+  // missing from six readings, or hasn't sounded for 100, which is 500 ms.
   claim if old @press is some(held) and held.is_held and result is not :pressed(_) {
-    if held.sound.presence(reading) is :sounding {
-      @holds(held.sound.key, 0)
+    (key, presence) = (held.sound.key, held.sound.presence(reading))
+    gap = held.gap + if presence is :possible { 0 } else { 1 }
+    if presence is :sounding {
+      @holds(key, 0) and @press?.unheard == 0
+    } else if gap < 6 and held.unheard + 1 < 100 {
+      @holds(key, gap) and @press?.gap == gap and @press?.unheard == held.unheard + 1
     } else {
-      held.gap >= 5 or @holds(held.sound.key, held.gap + 1)
+      @press?.is_held == false
     }
+  }
+
+  // A press goes on wherever a held key may be sounding, or a released one echoes, and nowhere
+  // else.
+  claim if result is not :pressed(_) {
+    (result is :continued) == (old @press is some(press) and press.shows_in(reading))
+  }
+
+  // With no press under way, sightings of a key add up to one: four clear ones, or eight of any
+  // kind.
+  claim if old @is_idle() and sighting is some(seen) and result is not :pressed(_) {
+    weight = if seen.grade is :clear { 2 } else { 1 }
+    seen.grade is not :complete
+      and (old self).evidence_for(seen.sound.key) + weight == @evidence_for(seen.sound.key)
+      and @evidence_for(seen.sound.key) < 8
   }
 
   var finding = Finding.nothing, news = sighting

@@ -1,40 +1,16 @@
-// Gathers audio into blocks, and says of each what was pressed and what to beep out.
+// Gathers audio into blocks for the analyzer.
 
-import ./edges { Edges }
-import ./keypad { Key }
-import ./meter { Meter }
-import ./pieces { History }
-import ./presses { Tracker }
+import ./analyzer { Analyzer, Verdict }
 import ./rate { Rate, max_block_size }
-import ./sighting { cut_off_sound, sight, sight_pieces }
-import ./window { window_blocks }
 
-// The key of a new press, and how many of the newest samples to beep out.
-pub data Verdict { pressed: Key? = none, reach: Size = 0 }
-
-pub type Detector {
-  rate: Rate,
-  block: [i16; max_block_size],
-  filled: Size,
-  meter: Meter,
-  history: History,
-  tracker: Tracker,
-  edges: Edges,
-} where filled < rate.block_size()
+pub type Detector { rate: Rate, block: [i16; max_block_size], filled: Size, analyzer: Analyzer }
+  where filled < rate.block_size()
 
 pub fn Detector.new(rate: Rate) -> Detector {
-  Detector {
-    rate,
-    block: [0; max_block_size],
-    filled: 0,
-    meter: Meter.new(),
-    history: History.new(),
-    tracker: Tracker.new(),
-    edges: Edges.new(),
-  }
+  Detector { rate, block: [0; max_block_size], filled: 0, analyzer: Analyzer.new() }
 }
 
-pub spec fn Detector.is_idle(self) -> Bool { @tracker.is_idle() }
+pub spec fn Detector.is_idle(self) -> Bool { @analyzer.is_idle() }
 
 // Returns how many samples would complete the block.
 pub fn Detector.room(self) -> Size { @rate.block_size() - @filled }
@@ -55,20 +31,7 @@ pub fn Detector.listen(edit self, audio: [i16]) -> Verdict {
   }
 
   @filled = 0
-  @meter.measure(@block[..end], @rate)
-  @history.add(@meter.window.newest_block(), @meter.reading.blocks[window_blocks - 1])
-  finding = @tracker.step(@meter.reading, sight_pieces(@history) else sight(@meter))
-
-  // What belongs to one press mustn't be pieced into another.
-  if finding is not :nothing { @history.forget() }
-
-  pressed = if finding is :pressed(sound) { sound.key } else { none }
-  Verdict { pressed, reach: @edges.step(@meter.reading, finding) * @rate.block_size() }
+  @analyzer.step(@block[..end], @rate)
 }
 
-// Returns how many samples to beep out for tones that the end of the stream cut off before they
-// could count as a press. A window of silence has to have followed them.
-pub fn Detector.cut_off_reach(self) -> Size {
-  sound = @tracker.unconfirmed(window_blocks) else cut_off_sound(@history) else return 0
-  @edges.since_start(sound) * @rate.block_size()
-}
+pub fn Detector.cut_off_reach(self) -> Size { @analyzer.cut_off_reach(@rate) }

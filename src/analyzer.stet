@@ -1,0 +1,50 @@
+// Says of each block what was pressed and what to beep out.
+
+import ./edges { Edges }
+import ./keypad { Key }
+import ./meter { Meter }
+import ./pieces { History }
+import ./presses { Tracker }
+import ./rate { Rate }
+import ./sighting { cut_off_sound, sight, sight_pieces }
+import ./window { window_blocks }
+
+// The key of a new press, and how many of the newest samples to beep out.
+pub data Verdict { pressed: Key? = none, reach: Size = 0 }
+
+pub type Analyzer { meter: Meter, history: History, tracker: Tracker, edges: Edges }
+
+pub fn Analyzer.new() -> Analyzer {
+  Analyzer {
+    meter: Meter.new(),
+    history: History.new(),
+    tracker: Tracker.new(),
+    edges: Edges.new(),
+  }
+}
+
+pub spec fn Analyzer.is_idle(self) -> Bool { @tracker.is_idle() }
+
+pub fn Analyzer.step(edit self, block: [i16], rate: Rate) -> Verdict {
+  require block.size == rate.block_size()
+
+  claim if result.pressed is not none { result.reach > 0 }
+  claim if old @is_idle() and result.pressed is none { @is_idle() and result.reach == 0 }
+
+  @meter.measure(block, rate)
+  @history.add(@meter.window.newest_block(), @meter.reading.blocks[window_blocks - 1])
+  finding = @tracker.step(@meter.reading, sight_pieces(@history) else sight(@meter))
+
+  // What belongs to one press mustn't be pieced into another.
+  if finding is not :nothing { @history.forget() }
+
+  pressed = if finding is :pressed(sound) { sound.key } else { none }
+  Verdict { pressed, reach: @edges.step(@meter.reading, finding) * rate.block_size() }
+}
+
+// Returns how many samples to beep out for tones that the end of the stream cut off before they
+// could count as a press. A window of silence has to have followed them.
+pub fn Analyzer.cut_off_reach(self, rate: Rate) -> Size {
+  sound = @tracker.unconfirmed(window_blocks) else cut_off_sound(@history) else return 0
+  @edges.since_start(sound) * rate.block_size()
+}

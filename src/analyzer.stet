@@ -30,6 +30,7 @@ pub fn Analyzer.step(edit self, block: [i16], rate: Rate) -> Verdict {
 
   claim if result.pressed is not none { result.reach > 0 }
   claim if old @is_idle() and result.pressed is none { @is_idle() and result.reach == 0 }
+  claim result.reach <= rate.delay()
 
   @meter.measure(block, rate)
   @history.add(@meter.window.newest_block(), @meter.reading.blocks[window_blocks - 1])
@@ -40,6 +41,18 @@ pub fn Analyzer.step(edit self, block: [i16], rate: Rate) -> Verdict {
 
   pressed = if finding is :pressed(sound) { sound.key } else { none }
   Verdict { pressed, reach: @edges.step(@meter.reading, finding) * rate.block_size() }
+}
+
+// The same step in a form that a claim can call.
+pub fn Analyzer.stepped(self, block: [i16], rate: Rate) -> (Analyzer, Verdict) {
+  require block.size == rate.block_size()
+
+  claim never panics
+  claim terminates
+
+  var next = copy self
+  verdict = next.step(block, rate)
+  (next, verdict)
 }
 
 // Returns how many samples to beep out for tones that the end of the stream cut off before they

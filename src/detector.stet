@@ -2,12 +2,27 @@
 
 import ./analyzer { Analyzer, Verdict }
 import ./rate { Rate, max_block_size }
+import ./stream { Stream, beeps_of, keystrokes_of }
 
-pub type Detector { rate: Rate, block: [i16; max_block_size], filled: Size, analyzer: Analyzer }
-  where filled < rate.block_size()
+pub type Detector {
+  rate: Rate,
+  block: [i16; max_block_size],
+  filled: Size,
+  analyzer: Analyzer,
+  pub readonly stream: ProofOnly<Stream>,
+} where filled < rate.block_size()
+  claim @stream.rate == @rate and @filled == @stream.samples.size % @rate.block_size()
+  claim @block[..@filled] == @stream.samples[@stream.samples.size - @filled..]
+  claim identical(@analyzer, @stream.analysis().analyzer)
 
 pub fn Detector.new(rate: Rate) -> Detector {
-  Detector { rate, block: [0; max_block_size], filled: 0, analyzer: Analyzer.new() }
+  Detector {
+    rate,
+    block: [0; max_block_size],
+    filled: 0,
+    analyzer: Analyzer.new(),
+    stream: proof_only(Stream { rate, samples: [] }),
+  }
 }
 
 pub spec fn Detector.is_idle(self) -> Bool { @analyzer.is_idle() }
@@ -21,8 +36,15 @@ pub fn Detector.listen(edit self, audio: [i16]) -> Verdict {
 
   claim if result.pressed is not none { result.reach > 0 }
   claim if old @is_idle() and result.pressed is none { @is_idle() and result.reach == 0 }
+  claim @stream == (old @stream).plus(audio)
+  claim @stream.analysis().keystrokes
+    == (old @stream).analysis().keystrokes + keystrokes_of(result, @stream.samples.size)
+  claim @stream.analysis().beeps
+    == (old @stream).analysis().beeps + beeps_of(result, @stream.samples.size)
+  claim result.reach <= @stream.rate.delay()
   claim never allocates
 
+  @stream = proof_only(@stream.plus(audio))
   end = @filled + audio.size
   @block[@filled..end].copy_from(audio)
   if end < @rate.block_size() {

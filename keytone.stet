@@ -2,11 +2,11 @@
 
 must only panic explicitly
 
-import ./src/beep
 import ./src/delay_line { DelayLine, stream_is_too_long }
 import ./src/detector { Detector }
 import ./src/keypad { Key }
 import ./src/rate { Rate, max_block_size }
+import ./src/stream { Keystroke, Stream, keystrokes_are_kept, recording_grows }
 import ./src/window { window_blocks }
 
 // One press of a key.
@@ -22,14 +22,16 @@ pub data BufferTooSmall { needed: Size }
 pub type Remover { line: DelayLine, detector: Detector }
   // Everything but the last 100 ms has come out.
   claim @line.released == max(0, @line.received - @line.rate.delay())
+  claim @line.rate == @detector.stream.rate and @line.received == @detector.stream.samples.size
+  claim every position in @line.released..@line.received {
+    @line.at(position) == @detector.stream.recorded(position)
+  }
 
-spec fn Remover.is_new(self) -> Bool {
-  @line.received == 0 and not @line.has_beeped and @detector.is_idle()
-}
+spec fn Remover.stream(self) -> Stream { @detector.stream }
 
 // Makes a remover for mono 16-bit linear audio at this rate.
 export fn Remover.new(rate: Rate) -> Remover {
-  claim result.line.rate == rate and result.is_new()
+  claim result.stream() == Stream { rate, samples: [] }
   claim never panics
   claim never allocates
 
@@ -41,15 +43,19 @@ export fn Remover.new(rate: Rate) -> Remover {
 // and the rest of `audio` is zeroed, so that no tone is left there. Calls `on_digit` for each new
 // press, before it returns.
 export fn Remover.push(edit self, edit audio: [i16], on_digit: fn(Digit)) -> Size {
-  claim @line.rate == old @line.rate
-  claim @line.input == old @line.input + old audio
+  claim @stream() == (old @stream()).plus(old audio)
   claim @line.released == old @line.released + result
-  claim every i in 0..result { @line.may_give(old @line.released + i, audio[i]) }
+
+  // A sample is the beep's if the stream has a beep there, and otherwise it's the one that came in.
+  claim every i in 0..result { audio[i] == @stream().recorded(old @line.released + i) }
   claim every i in result..audio.size { audio[i] == 0 }
 
-  // A beep never starts without a digit.
-  claim if old @detector.is_idle() and announce never called {
-    @detector.is_idle() and @line.has_beeped == old @line.has_beeped
+  // Each of the stream's new keystrokes is given once, in order.
+  spec given = (old @stream()).keystrokes().size
+  spec whole = (old @stream()).plus(old audio)
+  claim given + announce.calls.size == whole.keystrokes().size
+  claim before announce(key, position) {
+    whole.keystrokes().get(given + announce.calls.size) == Keystroke { key, position }
   }
 
   claim never panics except [stream_is_too_long]
@@ -60,10 +66,19 @@ export fn Remover.push(edit self, edit audio: [i16], on_digit: fn(Digit)) -> Siz
     invariant written <= taken <= audio.size
     invariant every i in taken..audio.size { audio[i] == (old audio)[i] }
     invariant @line.released == old @line.released + written
+    invariant @stream() == (old @stream()).plus((old audio)[..taken])
+    invariant every i in 0..written { audio[i] == @stream().recorded(old @line.released + i) }
+    invariant given + announce.calls.size == @stream().keystrokes().size
+    invariant every position in @line.released..@line.received {
+      @line.at(position) == @detector.stream.recorded(position)
+    }
 
     end = min(audio.size, taken + @detector.room())
     @line.receive(audio[taken..end])
+    spec before = @detector.stream
     verdict = @detector.listen(audio[taken..end])
+    proof recording_grows(before, audio[taken..end], verdict)
+    proof keystrokes_are_kept(@detector.stream, whole)
     @line.beep_from(@line.received - verdict.reach)
     if verdict.pressed is some(key) { announce(key, @line.received, on_digit) }
     taken = end
@@ -84,15 +99,21 @@ export fn Remover.flush(edit self, edit output: [i16], on_digit: fn(Digit)) -> S
     fails BufferTooSmall {
   claim fails == (output.size < old @line.held())
   claim if fails { identical(self, old self) and output == old output }
-  claim @line.rate == old @line.rate
+  claim if fails { announce never called }
   claim if succeeds { old @line.released + result == old @line.received }
-  claim if succeeds { @is_new() }
+  claim if succeeds { @stream() == Stream { rate: old @line.rate, samples: [] } }
 
+  // The rest comes out as if a window of silence had followed it.
+  spec ended = (old @stream()).with_silence()
   claim if succeeds {
-    every i in 0..result {
-      position = old @line.released + i
-      output[i] == (old @line.input)[position] or output[i] == beep.sample(@line.rate, position)
-    }
+    every i in 0..result { output[i] == ended.recorded_at_end(old @line.released + i) }
+  }
+
+  spec given = (old @stream()).keystrokes().size
+  claim if succeeds { given + announce.calls.size == ended.keystrokes().size }
+  claim before announce(key, position) {
+    ended.keystrokes().get(given + announce.calls.size)?.key == key
+      and position == old @line.received
   }
 
   claim never panics
@@ -102,10 +123,21 @@ export fn Remover.flush(edit self, edit output: [i16], on_digit: fn(Digit)) -> S
 
   // Silence carries the last samples through the detector's window.
   var padded = 0
-  for _ in 0..window_blocks {
+  for count in 0..window_blocks {
+    invariant padded == (old @stream()).padding_size(count)
+    invariant @detector.stream == (old @stream()).plus_silence(padded)
+    invariant every position in @line.released..@line.received {
+      @line.at(position) == @detector.stream.recorded(position)
+    }
+
+    invariant given + announce.calls.size == @detector.stream.keystrokes().size
+
     padding = silence[..@detector.room()]
     padded += padding.size
+    spec before = @detector.stream
     verdict = @detector.listen(padding)
+    proof recording_grows(before, padding, verdict)
+    proof keystrokes_are_kept(@detector.stream, ended)
     @line.beep_from(@line.received + padded - verdict.reach)
     if verdict.pressed is some(key) { announce(key, @line.received, on_digit) }
   }

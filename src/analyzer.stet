@@ -58,6 +58,9 @@ pub fn Analyzer.stepped(self, block: [i16], rate: Rate) -> (Analyzer, Verdict) {
 // Returns how many samples to beep out for tones that the end of the stream cut off before they
 // could count as a press. A window of silence has to have followed them.
 pub fn Analyzer.cut_off_reach(self, rate: Rate) -> Size {
+  claim never panics
+  claim terminates
+
   sound = @tracker.unconfirmed(window_blocks) else cut_off_sound(@history) else return 0
   @edges.since_start(sound) * rate.block_size()
 }

@@ -12,56 +12,42 @@ pub type DelayLine {
   pub readonly rate: Rate,
   pub readonly received: Size = 0,
   pub readonly released: Size = 0,
-
-  // Every sample that has come in, and whether any has been replaced.
-  pub readonly input: ProofOnly<List<i16>> = proof_only([]),
-  pub readonly has_beeped: ProofOnly<Bool> = proof_only(false),
 } where released <= received <= released + capacity
-  claim @input.size == @received
-  claim every position in @released..@received {
-    @ring[position % capacity] == @input[position]
-      or (@has_beeped and @ring[position % capacity] == beep.sample(@rate, position))
-  }
 
 pub fn DelayLine.new(rate: Rate) -> DelayLine { DelayLine { ring: [0; capacity], rate } }
 
-// Says that a sample is the one that came in at this position, or else the beep's.
-pub spec fn DelayLine.may_give(self, position: Int, sample: i16) -> Bool {
-  0 <= position < @received
-    and (sample == @input[position] or (@has_beeped and sample == beep.sample(@rate, position)))
-}
+// The sample that's held for a position.
+pub spec fn DelayLine.at(self, position: Size) -> i16 { @ring[position % capacity] }
 
 pub fn DelayLine.held(self) -> Size { @received - @released }
 
 pub fn DelayLine.receive(edit self, audio: [i16]) {
   require @held() + audio.size <= capacity
 
-  claim @input == old @input + audio
-  claim @released == old @released and @rate == old @rate and @has_beeped == old @has_beeped
+  claim @received == old @received + audio.size
+  claim every position in @released..old @received { @at(position) == (old self).at(position) }
+  claim every position in old @received..@received {
+    @at(position) == audio[position - old @received]
+  }
+
+  claim @released == old @released and @rate == old @rate
 
   start = @received % capacity
   before_wrap = min(audio.size, capacity - start)
   @ring[start..start + before_wrap].copy_from(audio[..before_wrap])
   @ring[..audio.size - before_wrap].copy_from(audio[before_wrap..])
   @received = Size.of(@received + audio.size) else stream_is_too_long()
-  @input = proof_only(@input + audio)
 }
 
 // Replaces every held sample whose position is `from` or later.
 pub fn DelayLine.beep_from(edit self, from: Int) {
   claim every position in @released..@received {
-    @ring[position % capacity]
-      == if position >= from {
-        beep.sample(@rate, position)
-      } else {
-        old @ring[position % capacity]
-      }
+    @at(position)
+      == if position >= from { beep.sample(@rate, position) } else { (old self).at(position) }
   }
 
-  claim @has_beeped == (old @has_beeped or from < @received)
-  claim @input == old @input and @released == old @released and @rate == old @rate
+  claim @received == old @received and @released == old @released and @rate == old @rate
 
-  @has_beeped = proof_only(@has_beeped or from < @received)
   for position in max(from, @released)..@received {
     @ring[position % capacity] = beep.sample(@rate, position)
   }
@@ -71,7 +57,7 @@ pub fn DelayLine.beep_from(edit self, from: Int) {
 pub fn DelayLine.release(edit self, edit output: [i16]) {
   require output.size <= @held()
 
-  claim every i, sample in output { @may_give(old @released + i, sample) }
+  claim every i, sample in output { sample == @at(old @released + i) }
   claim identical(self, DelayLine { ..old self, released: old @released + output.size })
 
   count = output.size

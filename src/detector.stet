@@ -25,8 +25,6 @@ pub fn Detector.new(rate: Rate) -> Detector {
   }
 }
 
-pub spec fn Detector.is_idle(self) -> Bool { @analyzer.is_idle() }
-
 // Returns how many samples would complete the block.
 pub fn Detector.room(self) -> Size { @rate.block_size() - @filled }
 
@@ -34,8 +32,6 @@ pub fn Detector.room(self) -> Size { @rate.block_size() - @filled }
 pub fn Detector.listen(edit self, audio: [i16]) -> Verdict {
   require audio.size <= @room()
 
-  claim if result.pressed is not none { result.reach > 0 }
-  claim if old @is_idle() and result.pressed is none { @is_idle() and result.reach == 0 }
   claim @stream == (old @stream).plus(audio)
   claim @stream.analysis().keystrokes
     == (old @stream).analysis().keystrokes + keystrokes_of(result, @stream.samples.size)
@@ -56,4 +52,8 @@ pub fn Detector.listen(edit self, audio: [i16]) -> Verdict {
   @analyzer.step(@block[..end], @rate)
 }
 
-pub fn Detector.cut_off_reach(self) -> Size { @analyzer.cut_off_reach(@rate) }
+pub fn Detector.cut_off_reach(self) -> Size {
+  claim result == @stream.analysis().analyzer.cut_off_reach(@stream.rate)
+
+  @analyzer.cut_off_reach(@rate)
+}

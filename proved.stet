@@ -7,7 +7,7 @@ import ./src/stream { Stream }
 pub proof fn no_beep_without_a_digit(stream: Stream) {
   require stream.keystrokes().size == 0
 
-  claim stream.analysis().analyzer.is_idle() and stream.analysis().beeps.size == 0
+  claim stream.analysis().analyzer.tracker.is_idle() and stream.analysis().beeps.size == 0
   claim every position: Size {
     if position < stream.samples.size { stream.recorded(position) == stream.samples[position] }
   }
@@ -15,4 +15,40 @@ pub proof fn no_beep_without_a_digit(stream: Stream) {
   decreases stream.samples.size
 
   if stream.samples.size > 0 { no_beep_without_a_digit(stream.earlier()) }
+}
+
+// Each digit has a beep, of at least the 5 ms before it was recognized.
+pub proof fn no_digit_without_a_beep(stream: Stream) {
+  claim every keystroke in stream.keystrokes() {
+    any beep in stream.analysis().beeps {
+      beep.to == keystroke.position and beep.to - beep.from >= stream.rate.hz / 200
+    }
+  }
+
+  decreases stream.samples.size
+
+  if stream.samples.size > 0 { no_digit_without_a_beep(stream.earlier()) }
+}
+
+// A key is never given twice running within 30 ms, whatever the audio holds.
+pub proof fn no_digit_is_doubled(stream: Stream) {
+  spec keystrokes = stream.keystrokes()
+  claim every i in 1..keystrokes.size {
+    if keystrokes[i].key == keystrokes[i - 1].key {
+      keystrokes[i].position - keystrokes[i - 1].position > 30 * stream.rate.hz / 1000
+    }
+  }
+
+  // That's because the latest key is still held five blocks later.
+  spec block_size = stream.rate.block_size()
+  claim if keystrokes.last() is some(latest) {
+    age = (stream.samples.size - latest.position) / block_size
+    latest.position % block_size == 0
+      and 0 <= latest.position <= stream.samples.size
+      and (age > 5 or stream.analysis().analyzer.tracker.has_heard(latest.key, age))
+  }
+
+  decreases stream.samples.size
+
+  if stream.samples.size > 0 { no_digit_is_doubled(stream.earlier()) }
 }

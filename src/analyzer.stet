@@ -12,7 +12,12 @@ import ./window { window_blocks }
 // The key of a new press, and how many of the newest samples to beep out.
 pub data Verdict { pressed: Key? = none, reach: Size = 0 }
 
-pub type Analyzer { meter: Meter, history: History, tracker: Tracker, edges: Edges }
+pub type Analyzer {
+  meter: Meter,
+  history: History,
+  pub readonly tracker: Tracker,
+  pub readonly edges: Edges,
+}
 
 pub fn Analyzer.new() -> Analyzer {
   Analyzer {
@@ -23,13 +28,31 @@ pub fn Analyzer.new() -> Analyzer {
   }
 }
 
-pub spec fn Analyzer.is_idle(self) -> Bool { @tracker.is_idle() }
-
 pub fn Analyzer.step(edit self, block: [i16], rate: Rate) -> Verdict {
   require block.size == rate.block_size()
 
-  claim if result.pressed is not none { result.reach > 0 }
-  claim if old @is_idle() and result.pressed is none { @is_idle() and result.reach == 0 }
+  // A digit is for a key that wasn't held and now is, and its sound is beeped from its start.
+  claim if result.pressed is some(key) {
+    (old @tracker).held_sound()?.key != key
+      and @tracker.has_heard(key, 0)
+      and @tracker.held_sound() is some(sound)
+      and result.reach == @edges.since_start(sound) * rate.block_size()
+  }
+
+  // Otherwise the last beep is carried on if its press goes on, unless the last 10 ms were quiet.
+  claim if result.pressed is none {
+    reading = @meter.reading
+    goes_on =
+      (old @tracker).goes_on_in(reading) and not (reading.is_quiet(2) and reading.is_quiet(3))
+    result.reach
+      == if goes_on {
+        min((old @edges.unbeeped + 1) * rate.block_size(), rate.delay())
+      } else {
+        0
+      }
+  }
+
+  claim if result.pressed is none { @tracker.keeps_hold(old @tracker, @meter.reading) }
   claim result.reach <= rate.delay()
 
   @meter.measure(block, rate)

@@ -2,7 +2,7 @@
 
 import ./analyzer { Analyzer, Verdict }
 import ./rate { Rate, max_block_size }
-import ./stream { Stream, beeps_of, keystrokes_of }
+import ./stream { Stream, beeps_of, keystrokes_of, part_of_a_block, rest_of_a_block }
 
 pub type Detector {
   rate: Rate,
@@ -40,14 +40,17 @@ pub fn Detector.listen(edit self, audio: [i16]) -> Verdict {
   claim result.reach <= @stream.rate.delay()
   claim never allocates
 
+  spec before = @stream
   @stream = proof_only(@stream.plus(audio))
   end = @filled + audio.size
   @block[@filled..end].copy_from(audio)
   if end < @rate.block_size() {
+    proof part_of_a_block(before, audio)
     @filled = end
     return Verdict {}
   }
 
+  proof rest_of_a_block(before, audio, @block[..end])
   @filled = 0
   @analyzer.step(@block[..end], @rate)
 }

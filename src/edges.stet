@@ -16,13 +16,29 @@ pub type Reach = Int where 0 <= it <= delay_blocks
 pub type Edges {
   readings: [Reading; delay_blocks],  // A ring.
   newest: Size = 0,
-  unbeeped: Reach = 0,
+  pub readonly unbeeped: Reach = 0,  // The blocks since the last beep.
 } where newest < delay_blocks
 
 pub fn Edges.new() -> Edges { Edges { readings: [Reading {}; delay_blocks] } }
 
 // Takes the next block's reading and what was found in it, and returns how many blocks to beep out.
 pub fn Edges.step(edit self, reading: Reading, finding: Finding) -> Reach {
+  claim identical(@reading_aged(0), reading)
+  claim every age in 1..delay_blocks {
+    identical(@reading_aged(age), (old self).reading_aged(age - 1))
+  }
+
+  // A new press is beeped from its start, and more of one from the last beep, so that there's no
+  // hole.
+  spec waiting = min(old @unbeeped + 1, delay_blocks)
+  claim result == match finding {
+    :pressed(sound) => @since_start(sound)
+    :continued => if reading.is_quiet(2) and reading.is_quiet(3) { 0 } else { waiting }
+    :nothing => 0
+  }
+
+  claim @unbeeped == if result > 0 { 0 } else { waiting }
+
   @newest = (@newest + 1) % delay_blocks
   @readings[@newest] = reading
   @unbeeped = min(@unbeeped + 1, delay_blocks)
@@ -41,10 +57,37 @@ fn is_past_margin(reading: Reading) -> Bool {
   reading.is_quiet(window_blocks - 2) and reading.is_quiet(window_blocks - 1)
 }
 
+// Says that a sound shows in the window of this age. The newest counts, as it's where a search
+// begins.
+spec fn Edges.shows(self, sound: Sound, age: Reach) -> Bool {
+  reading = @reading_aged(age)
+  age == 0 or sound.presence(reading) is not :absent or sound.may_start_in(reading)
+}
+
+// Says that a sound shows in a window, and in none of the five before it that are still held.
+spec fn Edges.starts_at(self, sound: Sound, age: Reach) -> Bool {
+  @shows(sound, age)
+    and every older in age + 1..min(age + 6, delay_blocks) { not @shows(sound, older) }
+}
+
 // Follows a sound back, across any dropouts, to the first window that it shows in.
 pub fn Edges.since_start(self, sound: Sound) -> Reach {
+  // The beep starts with the window of the sound's latest start, less any quiet blocks that open
+  // it.
+  claim any age in 0..delay_blocks {
+    @starts_at(sound, age)
+      and every newer in 0..age { not @starts_at(sound, newer) }
+      and age + 1 <= result <= age + window_blocks
+      and (result == delay_blocks
+        or every block in 0..age + window_blocks - result { @reading_aged(age).is_quiet(block) })
+  }
+
   var first_age = 0
   for age in 1..delay_blocks {
+    invariant 0 <= first_age < age and @shows(sound, first_age)
+    invariant every newer in 0..first_age { not @starts_at(sound, newer) }
+    invariant every older in first_age + 1..age { not @shows(sound, older) }
+
     if age - first_age > max_gap { break }
     reading = @reading_aged(age)
     if sound.presence(reading) is not :absent or sound.may_start_in(reading) { first_age = age }

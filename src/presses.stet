@@ -64,9 +64,41 @@ spec fn Tracker.holds(self, key: Key, gap: Int) -> Bool {
   @press is some(press) and press.is_held and press.sound.key == key and press.gap <= gap
 }
 
-spec fn Press.shows_in(self, reading: Reading) -> Bool {
-  presence = @sound.presence(reading)
-  if @is_held { presence is not :absent or @sound.may_end_in(reading) } else { presence is :echo }
+pub spec fn Tracker.held_sound(self) -> Sound? {
+  if @press is some(press) and press.is_held { press.sound } else { none }
+}
+
+// Says that this key is held, and sounded at most this many readings ago.
+pub spec fn Tracker.has_heard(self, key: Key, age: Int) -> Bool {
+  @holds(key, age) and @press is some(press) and press.unheard <= age
+}
+
+// Says that a key that was held before a reading stays held if it sounds. It's let go once it has
+// been missing from six readings, or hasn't sounded for 100, which is 500 ms.
+pub spec fn Tracker.keeps_hold(self, before: Tracker, reading: Reading) -> Bool {
+  held = before.press else return @is_idle()
+  if not held.is_held { return @held_sound() is none }
+
+  (key, presence) = (held.sound.key, held.sound.presence(reading))
+  gap = held.gap + if presence is :possible { 0 } else { 1 }
+  if presence is :sounding {
+    @has_heard(key, 0)
+  } else if gap < 6 and held.unheard + 1 < 100 {
+    @holds(key, gap) and @press is some(now) and now.gap == gap and now.unheard == held.unheard + 1
+  } else {
+    @held_sound() is none
+  }
+}
+
+// Says that a held key may be sounding in a reading, or that a released one echoes in it.
+pub spec fn Tracker.goes_on_in(self, reading: Reading) -> Bool {
+  press = @press else return false
+  presence = press.sound.presence(reading)
+  if press.is_held {
+    presence is not :absent or press.sound.may_end_in(reading)
+  } else {
+    presence is :echo
+  }
 }
 
 spec fn Tracker.evidence_for(self, key: Key) -> Int {
@@ -82,25 +114,9 @@ pub fn Tracker.step(edit self, reading: Reading, sighting: Sighting?) -> Finding
       and @holds(sound.key, 0)
   }
 
-  // Unless another is pressed, a key stays held while it sounds. It's let go once it has been
-  // missing from six readings, or hasn't sounded for 100, which is 500 ms.
-  claim if old @press is some(held) and held.is_held and result is not :pressed(_) {
-    (key, presence) = (held.sound.key, held.sound.presence(reading))
-    gap = held.gap + if presence is :possible { 0 } else { 1 }
-    if presence is :sounding {
-      @holds(key, 0) and @press?.unheard == 0
-    } else if gap < 6 and held.unheard + 1 < 100 {
-      @holds(key, gap) and @press?.gap == gap and @press?.unheard == held.unheard + 1
-    } else {
-      @press?.is_held == false
-    }
-  }
+  claim if result is not :pressed(_) { @keeps_hold(old self, reading) }
 
-  // A press goes on wherever a held key may be sounding, or a released one echoes, and nowhere
-  // else.
-  claim if result is not :pressed(_) {
-    (result is :continued) == (old @press is some(press) and press.shows_in(reading))
-  }
+  claim if result is not :pressed(_) { (result is :continued) == (old self).goes_on_in(reading) }
 
   // With no press under way, sightings of a key add up to one: four clear ones, or eight of any
   // kind.

@@ -28,10 +28,14 @@ export fn Rate.from_hz(hz: Int) -> Rate? {
 }
 
 // Returns how many samples the output lags behind the input.
-export fn Rate.delay(self) -> Size { delay_blocks * @block_size() }
+export fn Rate.delay(self) -> Size {
+  claim 10 * result == @hz
+
+  delay_blocks * @block_size()
+}
 
 pub fn Rate.block_size(self) -> Size {
-  claim 40 <= result <= max_block_size
+  claim 40 <= result <= max_block_size and 200 * result == @hz
 
   @hz / blocks_per_second
 }

@@ -1,0 +1,67 @@
+// How a stream's analysis and its recording change as audio is added.
+
+part of stream
+
+// A verdict beeps out the samples that it reaches, and leaves the rest of the recording alone.
+pub proof fn recording_grows(before: Stream, audio: [i16], verdict: Verdict) {
+  spec after = before.plus(audio)
+
+  require after.analysis().beeps == before.analysis().beeps + beeps_of(verdict, after.samples.size)
+
+  claim every position: Size {
+    if position < after.samples.size {
+      after.recorded(position)
+        == if position >= after.samples.size - verdict.reach {
+          beep.sample(before.rate, position)
+        } else if position >= before.samples.size {
+          audio[position - before.samples.size]
+        } else {
+          before.recorded(position)
+        }
+    }
+  }
+}
+
+// Later audio only adds to a stream's keystrokes.
+pub proof fn keystrokes_are_kept(start: Stream, whole: Stream) {
+  require start.rate == whole.rate and start.samples.size <= whole.samples.size
+  require start.samples == whole.samples[..start.samples.size]
+
+  claim start.keystrokes().size <= whole.keystrokes().size
+  claim start.keystrokes() == whole.keystrokes()[..start.keystrokes().size]
+  decreases whole.samples.size
+
+  if start.samples.size < whole.samples.size {
+    keystrokes_are_kept(start, whole.without_last(1))
+    last_sample_keeps_keystrokes(whole)
+  }
+}
+
+proof fn last_sample_keeps_keystrokes(stream: Stream) {
+  require stream.samples.size > 0
+
+  spec earlier = stream.without_last(1).keystrokes()
+  claim earlier.size <= stream.keystrokes().size and earlier == stream.keystrokes()[..earlier.size]
+}
+
+pub proof fn part_of_a_block(before: Stream, audio: [i16]) {
+  require before.samples.size % before.rate.block_size() + audio.size < before.rate.block_size()
+
+  claim identical(before.plus(audio).analysis(), before.analysis())
+
+  spec part = before.samples.size % before.rate.block_size()
+  prove before.plus(audio).without_last(part + audio.size) == before.without_last(part)
+}
+
+pub proof fn rest_of_a_block(before: Stream, audio: [i16], block: [i16]) {
+  spec part = before.samples.size % before.rate.block_size()
+
+  require block == before.samples[before.samples.size - part..] + audio
+  require block.size == before.rate.block_size()
+
+  spec after = before.plus(audio)
+  claim identical(after.analysis(), before.analysis().then(block, before.rate, after.samples.size))
+
+  prove after.without_last(block.size) == before.without_last(part)
+  prove after.samples[after.samples.size - block.size..] == block
+}

@@ -1,6 +1,7 @@
 // Laws of whole streams. Pushes and flushes are proved to give just what src/stream.stet defines,
 // so these hold of what a caller gets. Nothing calls them.
 
+import ./keytone { Digit, Remover }
 import ./src/stream { Stream }
 
 // A stream that has given no digit is recorded as it came in.
@@ -52,3 +53,19 @@ pub proof fn no_digit_is_doubled(stream: Stream) {
 
   if stream.samples.size > 0 { no_digit_is_doubled(stream.earlier()) }
 }
+
+// The claims on a push and a flush count calls of `announce`, as they can't name their callback.
+// These show that the callback is called just as often.
+pub fn push_with_callback(edit remover: Remover, edit audio: [i16]) {
+  claim callback.calls.size == keytone.announce.calls.size
+
+  _ = remover.push(edit audio, digit => callback(digit))
+}
+
+pub fn flush_with_callback(edit remover: Remover, edit output: [i16]) {
+  claim if succeeds { callback.calls.size == keytone.announce.calls.size }
+
+  _ = remover.flush(edit output, digit => callback(digit))
+}
+
+fn callback(_digit: Digit) {}

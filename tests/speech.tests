@@ -4,7 +4,7 @@
 import math { pi, tau }
 import random
 import /src/signals { Mix, amplitude, symbols, tones_of }
-import ./calls { expect_beeped, run }
+import ./calls { expect_beeped, run, run_mix }
 
 // The first three formants of some vowels, as men, women and children say them.
 const first_formants = [730, 850, 1030, 640, 760, 850, 660, 570, 530, 270, 300, 490]
@@ -71,6 +71,33 @@ test "a minute of talk gives no digit, and comes out unchanged" {
   outcome = run(input)
   expect outcome.typed() == ""
   expect outcome.audio == input
+}
+
+// Raises audio from 8 kHz to a higher rate, by straight lines between its samples.
+fn upsampled(mix: Mix, hz: Int) -> Mix {
+  factor = hz / mix.hz
+  values = List.filled_by((mix.values.size - 1) * factor, i => {
+    (left, right) = (mix.values[i / factor], mix.values[i / factor + 1])
+    left + (right - left) * F64(i % factor) / F64(factor)
+  })
+
+  Mix { hz, values }
+}
+
+test "talk at the higher rates gives no digit, and comes out unchanged" {
+  var narrow = Mix.new(40_000)
+  add_speech(edit narrow, 0, 40_000, -18.0, each(0..3))
+  mix = upsampled(narrow, each(16_000, 24_000, 32_000, 48_000))
+  outcome = run_mix(mix)
+  expect outcome.typed() == ""
+  expect outcome.audio == mix.samples()
+}
+
+test "talk that the end of the call cuts off comes out unchanged" {
+  var mix = Mix.new(4000)
+  add_speech(edit mix, 0, 4000, -18.0, each(0..16))
+  input = mix.samples()
+  for end in 200..4000 by 190 { expect run(input[..end]).audio == input[..end] }
 }
 
 test "a sung note isn't a key, though its two strongest harmonics are a key's tones" {

@@ -13,7 +13,7 @@
 
 enum { MAX_SECONDS = 3600 };
 
-typedef struct { int key; long from, to; } Press;
+typedef struct { int key; bool is_short; long from, to; } Press;
 
 // A call has one press in each second.
 typedef struct {
@@ -39,7 +39,9 @@ static void make_input(Call *call) {
     Press *press = &call->presses[second];
     press->key = below(call, 16);
     press->from = second * call->hz + 100 * ms + below(call, 300 * ms);
-    press->to = press->from + 80 * ms + below(call, 300 * ms);
+    press->is_short = second % 2;
+    long length = press->is_short ? 40 * ms + below(call, 40 * ms) : 80 * ms + below(call, 300 * ms);
+    press->to = press->from + length;
 
     for (long i = second * call->hz; i < (second + 1) * call->hz; i++) {
       int tone = press->from <= i && i < press->to ? key_sample(press->key, i, call->hz) : 0;
@@ -57,7 +59,10 @@ static void check_digit(void *context, const keytone_Digit *digit) {
   EXPECT(call->digits < call->seconds);
   const Press *press = &call->presses[call->digits++];
   EXPECT((char)digit->symbol == KEYS[press->key]);
-  EXPECT(press->from < digit->position && digit->position <= press->to);
+
+  // A short press that has lost a packet may only be recognized once it has ended.
+  long latest = press->to + (press->is_short ? call->hz / 100 : 0);
+  EXPECT(press->from < digit->position && digit->position <= latest);
 }
 
 // Pushes packets of 0 to 40 ms, and then flushes.

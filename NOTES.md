@@ -7,9 +7,11 @@
   takes a while to recognize, because of a lost packet or of someone talking over it.
 - **How long is a "brief dropout"?** Chosen: 20 ms, which is one lost packet. A pause of 40 ms
   separates two presses, and one in between may go either way.
+- **Does a dropout count toward a press's length?** Chosen: yes, since the customer held the key
+  that long, and what's left would reveal it.
 - **Should tones that aren't a valid press be hidden too?** Chosen: no, since other audio has to stay
   unchanged. So tones that are too short, too faint, out of tune or buried in speech stay in the
-  recording. README.md says how often talk hides a press.
+  recording. README.md says how often a real press stays too.
 - **Is a beep's length part of "the replacement sound"?** Chosen: no. A beep covers its press, so a
   recording shows how many keys were pressed and for how long. Its ends are found from the audio,
   so they can move by a block of 5 ms with the tones' waveform. Two keys differed in that way for
@@ -30,11 +32,15 @@
 ## Other rules
 - Tones below -45 dBm0 each, or 2.5% out of tune, are no press. Nor are two keys at once.
 - One key may follow another with no pause.
-- Tones that go on more than 18 dB below their press are its echo. They're beeped, give no digit,
-  and count as a pause.
+- If a key's tones go on, or come back within about 60 ms, with either one more than 18 dB below
+  its press, they're its echo. They're beeped, give no digit, and count as a pause.
 - When a louder sound may be hiding a press's tones, the beep goes on, for up to 500 ms after they
   were last heard. It may likewise start up to 100 ms before the press is recognized. Two presses of
-  one key count as one if such a sound fills the pause between them.
+  one key count as one if such a sound fills the pause between them. A key that it hides for longer
+  than 500 ms counts as let go, and gives a second digit if it's heard again.
 - Tones that the end of the stream cuts off after 15 ms or more are beeped, even if they're too short
   to give a digit.
-- A scrap of about 1 ms or less that a dropout cuts off from its press may stay in the recording.
+- A scrap of about 1 ms or less that a dropout cuts off from its press may stay in the recording,
+  and may not count toward its length. Noise can bury one of up to 5 ms, and talk a longer one.
+- A sound that starts abruptly just before a press, or stops abruptly just after one, may be beeped
+  as such a scrap.

@@ -39,32 +39,64 @@ each call.
 | Each tone's level | -3 to -42 dBm0 | -50 dBm0 |
 | The high tone, beside the low one | -8 to +6 dB | -12 or +10 dB |
 
-A dropout of up to 20 ms is bridged, and a pause of 40 ms starts a new press. A beep usually
-reaches 5 to 15 ms beyond each end of its press. [NOTES.md](NOTES.md) has the finer rules.
+A dropout of up to 20 ms is bridged, and counts toward a press's length, so 10 ms of tones on each
+side of a lost packet is a press. Such a short one gives its digit up to 10 ms after it ends. A pause
+of 40 ms starts a new press. A beep usually reaches 5 to 15 ms beyond each end of its press.
+[NOTES.md](NOTES.md) has the finer rules.
 
-**Talk over a press can hide it, and its tones then stay in the recording.** On synthetic talk,
-no press of 100 ms was missed in 2,000 when it was 15 dB louder than the talk. At 10 dB, 1% were
-missed, at 5 dB 10%, and at the same level 27%. Longer presses were all found, but about as often too
-late to beep their start. Nonstop synthetic vowels gave 15 false digits an hour. Real voices haven't
-been tried.
+An hour at 8 kHz takes about 0.25 s of one core.
 
-An hour at 8 kHz takes about 0.2 s of one core.
+## When tones stay in the recording
+These rates come from one-off runs on synthetic audio. Real voices haven't been tried.
+
+- **Talk over a press can hide it.** No press of 100 ms was missed in 4,000 when it was 15 dB louder
+  than the talk. At 10 dB, under 1% were missed, at 5 dB 10%, and at the same level 31%. Longer
+  presses were all found, but about as often too late to beep their start. The other way round,
+  nonstop synthetic vowels gave 15 to 20 false digits an hour.
+- **A short press that has lost a packet needs quiet around it.** Of presses of 40 to 70 ms with a
+  dropout, none in 16,000 was missed on a silent line, and under 0.1% at 18 dB above noise. With no
+  pause between it and another key, about 40% were. Of presses of 50 to 100 ms with a dropout, 5%
+  were missed at 10 dB above talk.
+- **A scrap that a dropout cuts off can be missed,** though the digit is given. That befell about 2%
+  of presses with a dropout at 18 dB above noise, nearly always for a scrap of under 3 ms, and 11% at
+  15 dB above talk. Scraps of an echo are missed too, even on a silent line.
 
 ## What's proved
-- The output lags by the fixed delay, and after a flush as many samples have come out as went in.
-- Each sample that comes out is the one that went in at that position, or else the beep's. The
-  beep's sample depends only on the rate and the position.
-- Pushes change no sample until they've given a digit.
-- A key that counts as held isn't given again. Unless another key is pressed, it stays held while
-  its tones are heard, and through five readings (one each 5 ms) without them. Hearing them is only
-  tested.
-- A flush fails only if its buffer is too small, and then changes nothing.
+The library takes a reading of the audio each 5 ms. The proofs cover what it does about its
+readings. **Whether a reading hears a key's tones, or quiet, is only tested.**
+
+- The output lags by 100 ms, and after a flush as many samples have come out as went in.
+- The recording and the digits depend only on the rate and the samples, and not on how those are cut
+  into packets. Nothing of a flushed call reaches the next.
+- A sample comes out as the beep's if a beep covers it, and otherwise as it went in. The beep's
+  sample depends only on the rate and the position.
+- Every digit has a beep. It starts with the 20 ms of the first reading that has a trace of the key,
+  looking back up to 100 ms and across up to four readings without one. Only quiet at the start of
+  those 20 ms is left out.
+- Each later reading that may have the held key's tones, or has their echo, extends that beep with no
+  hole, unless its last 10 ms are quiet. Pushes beep nothing else, so they change no sample until
+  they've given a digit.
+- The callback is called exactly once for each press that's recognized. With no press under way,
+  four clear sightings of a key in a row are enough.
+- A key that counts as held isn't given again, and none is given twice running within 30 ms. Unless another
+  key is pressed, it stays held while its tones are heard. It's let go once six readings have surely
+  lacked them, or 500 ms after they were last heard.
+- A flush ends the call as if silence followed. It fails only if its buffer is too small, and then
+  changes nothing and gives no digit.
 - Making a remover, pushing and flushing don't panic, unless a stream passes 2^56 samples. The rate
   that C passes is checked at run time, and a bad one aborts.
 
+[src/stream.stet](src/stream.stet) defines what a stream should give, and
+[proved.stet](proved.stet) has the laws of whole streams.
+
 ## What's only tested
-Everything about what the audio holds: that presses give the right digits and talk gives none, that
-a beep covers all of its press and little else, and that on a silent line every key leaves the same
-recording. So is that the size of the packets changes nothing, and that the library uses no heap.
+- Everything about what the audio holds: that presses give the right digits and talk gives none,
+  that a beep covers all of its press and little else, and that on a silent line every key leaves the
+  same recording. The limits in the table are tried at every rate, and together in generated calls.
+- The extra beep that a flush adds for tones that the end of the call cut off: when there is one, and
+  where it starts.
+- That the callback's digit has its key's symbol and its position, and that the beep is 400 Hz.
+- That the built library uses no heap.
+
 [hosts/c/tests.c](hosts/c/tests.c) tests the built library on an hour's call with G.711 distortion
 and lost packets, and test/hosts.sh builds and runs it.

@@ -28,8 +28,7 @@ pub fn Edges.step(edit self, reading: Reading, finding: Finding) -> Reach {
     identical(@reading_aged(age), (old self).reading_aged(age - 1))
   }
 
-  // A new press is beeped from its start, and more of one from the last beep, so that there's no
-  // hole.
+  // A new press is beeped from its start, and more of one from the last beep, leaving no hole.
   spec waiting = min(old @unbeeped + 1, delay_blocks)
   claim result == match finding {
     :pressed(sound) => @since_start(sound)
@@ -57,8 +56,7 @@ fn is_past_margin(reading: Reading) -> Bool {
   reading.is_quiet(window_blocks - 2) and reading.is_quiet(window_blocks - 1)
 }
 
-// Says that a sound shows in the window of this age. The newest counts, as it's where a search
-// begins.
+// Says that a sound shows in the window of this age. The newest always counts.
 spec fn Edges.shows(self, sound: Sound, age: Reach) -> Bool {
   reading = @reading_aged(age)
   age == 0 or sound.presence(reading) is not :absent or sound.may_start_in(reading)
@@ -72,8 +70,7 @@ spec fn Edges.starts_at(self, sound: Sound, age: Reach) -> Bool {
 
 // Follows a sound back, across any dropouts, to the first window that it shows in.
 pub fn Edges.since_start(self, sound: Sound) -> Reach {
-  // The beep starts with the window of the sound's latest start, less any quiet blocks that open
-  // it.
+  // The beep begins with the window of the latest start, less any quiet blocks that open it.
   claim any age in 0..delay_blocks {
     @starts_at(sound, age)
       and every newer in 0..age { not @starts_at(sound, newer) }

@@ -1,6 +1,7 @@
 // A key that's held while other things sound on the line.
 
-import /src/signals { Mix, tones_of }
+import /src/rate { Rate }
+import /src/signals { Mix, Tones, symbols, tones_of }
 import ./calls { expect_beeped, run_mix }
 
 // Expects a press to give its digit once and have one unbroken beep, on a line with other sounds.
@@ -16,4 +17,62 @@ test "a key stays held and beeped through a second of a louder sound" {
   var line = copy press
   line.add_sine(1200, 9200, 500.0, -8.0)
   expect_one_press(press, line, '4')
+}
+
+type KeyNumber = Int where 0 <= it < 16
+type Permille = Int where -15 <= it <= 15
+type Twist = Int where -8 <= it <= 6
+type Level = Int where -34 <= it <= -28
+type Milliseconds = Int where 0 <= it <= 900
+type Loudness = Int where -20 <= it <= 20
+type Bass = Int where 100 <= it <= 500
+type Treble = Int where 1900 <= it <= 3400
+
+// What comes over a held key. A sound's loudness is in dB above the key's low tone.
+type Disturbance =
+  | rumble(Bass, Loudness, Milliseconds)
+  | whistle(Treble, Loudness, Milliseconds)
+  | lost_packet
+
+type Disturbances = List<Disturbance> where it.size <= 3
+
+data Hold {
+  rate: Rate,
+  key: KeyNumber,
+  level: Level,
+  twist: Twist,
+  detuning: Permille,
+  disturbances: Disturbances,
+}
+
+fn Disturbance.milliseconds(self) -> Int {
+  match self {
+    :rumble(_, _, length) | :whistle(_, _, length) => length
+    :lost_packet => 20
+  }
+}
+
+test "a held key gives one digit and one beep, whatever comes over it" (hold: Hold) {
+  (symbol, ms) = (symbols.char_list()[hold.key], hold.rate.hz / 1000)
+  (level, percent) = (F64(hold.level), F64(hold.detuning) / 10.0)
+  tones = Tones { ..tones_of(symbol, level), high_db: level + F64(hold.twist) }
+
+  // The key sounds alone for 50 ms at first, and for 20 ms after each disturbance.
+  end = (100 + hold.disturbances.sum(disturbance => disturbance.milliseconds() + 20)) * ms
+  var press = Mix.new(end + 50 * ms, hold.rate.hz)
+  press.add_tones(50 * ms, end, tones.detuned(percent, -percent))
+
+  var line = copy press, from = 100 * ms
+  for disturbance in hold.disturbances {
+    to = from + disturbance.milliseconds() * ms
+    match disturbance {
+      :rumble(hz, db, _) => line.add_sine(from, to, F64(hz), level + F64(db))
+      :whistle(hz, db, _) => line.add_sine(from, to, F64(hz), level + F64(db))
+      :lost_packet => line.lose(from, to)
+    }
+
+    from = to + 20 * ms
+  }
+
+  expect_one_press(press, line, symbol)
 }

@@ -34,6 +34,8 @@
 - One key may follow another with no pause.
 - If a key's tones go on, or come back within about 60 ms, with either one more than 18 dB below
   its press, they're its echo. They're beeped, give no digit, and count as a pause.
+- A held key is heard under any sound that leaves both its tones within 40% of their power. Noise
+  that is about 20 dB louder than a press can pass for that, and keep its beep going for seconds.
 - When a louder sound may be hiding a press's tones, the beep goes on, for up to 500 ms after they
   were last heard. It may likewise start up to 100 ms before the press is recognized. Two presses of
   one key count as one if such a sound fills the pause between them. A key that it hides for longer

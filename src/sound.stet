@@ -35,6 +35,11 @@ pub fn Sound.presence(self, reading: Reading) -> Presence {
     reading.strongest_key() == @key and 32.0 * min(now.low, now.high) > max(now.low, now.high)
 
   if is_pair and share >= 0.25 and strength >= max_echo { return :sounding }
+
+  // However loud another sound is, it doesn't hide tones that still have their own levels.
+  (is_low_steady, is_high_steady) = (is_steady(now.low, @low), is_steady(now.high, @high))
+  if is_low_steady and is_high_steady { return :sounding }
+
   if is_pair and share >= 0.5 {
     return if @may_partly_fill(reading) { :possible } else { :echo }
   }
@@ -42,7 +47,7 @@ pub fn Sound.presence(self, reading: Reading) -> Presence {
   is_drowned = strength >= 1.0 / 8.0
 
   // A voice can cancel one tone for a while, and a keypad may start or stop its two apart.
-  is_one_steady = is_steady(now.low, @low) or is_steady(now.high, @high)
+  is_one_steady = is_low_steady or is_high_steady
 
   // A dropout can cut off a scrap that's too short to measure, but not too short to give a key
   // away.

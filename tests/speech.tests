@@ -153,6 +153,15 @@ test "talk as loud as a held key neither repeats its digit nor breaks its beep" 
   expect_beeped(press, input, outcome.audio)
 }
 
+test "louder talk doesn't turn a held key into another of its row or column" {
+  seed = each(9, 13, 44, 70, 102)
+  symbol = symbols.char_list()[seed % 16]
+  var line = Mix.new(5600)
+  line.add_tones(400, 5200, tones_of(symbol, -20.0))
+  add_speech(edit line, 900, 4700, -10.0, seed)
+  expect run_mix(line).typed() == "{symbol}"
+}
+
 test "the distortion of a clipped press isn't taken for a voice" {
   symbol = each(symbols.char_list())
   var press = Mix.new(1200)

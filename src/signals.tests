@@ -4,14 +4,14 @@ import math { tau }
 import random
 
 pub const symbols = "123A456B789C*0#D"
+pub const keypad_hz = [697.0, 770.0, 852.0, 941.0, 1209.0, 1336.0, 1477.0, 1633.0]
 
 // Levels are in dBm0, where a full-scale sine is +3.14.
 pub data Tones { low_hz: F64, high_hz: F64, low_db: F64 = -10.0, high_db: F64 = -10.0 }
 
 pub fn tones_of(symbol: Char, db: F64 = -10.0) -> Tones {
   index = symbols.char_list().find(symbol) else panic("no such key")
-  low_hz = [697.0, 770.0, 852.0, 941.0][index / 4]
-  high_hz = [1209.0, 1336.0, 1477.0, 1633.0][index % 4]
+  (low_hz, high_hz) = (keypad_hz[index / 4], keypad_hz[4 + index % 4])
   Tones { low_hz, high_hz, low_db: db, high_db: db }
 }
 

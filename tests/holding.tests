@@ -1,7 +1,7 @@
 // A key that's held while other things sound on the line.
 
 import /src/rate { Rate }
-import /src/signals { Mix, Tones, symbols, tones_of }
+import /src/signals { Mix, Tones, keypad_hz, symbols, tones_of }
 import ./calls { expect_beeped, run_mix }
 
 // Expects a press to give its digit once and have one unbroken beep, on a line with other sounds.
@@ -27,11 +27,20 @@ type Milliseconds = Int where 0 <= it <= 900
 type Loudness = Int where -20 <= it <= 20
 type Bass = Int where 100 <= it <= 500
 type Treble = Int where 1900 <= it <= 3400
+type Tone = Int where 0 <= it < 8
 
-// What comes over a held key. A sound's loudness is in dB above the key's low tone.
+// At any more, a harmonic alone would be nearly as pure as a key that was pressed harder.
+type HarmonicLoudness = Int where 0 <= it <= 9
+
+// A vowel can hide a key's tones, and NOTES.md says that a key is let go after 500 ms of that.
+type Syllable = Int where 0 <= it <= 450
+
+// What comes over a held key. A sound's loudness is in dB above the key's low tone. A vowel is two
+// equal harmonics, of which one falls on a tone of the keypad.
 type Disturbance =
   | rumble(Bass, Loudness, Milliseconds)
   | whistle(Treble, Loudness, Milliseconds)
+  | vowel(Tone, Treble, HarmonicLoudness, Syllable)
   | lost_packet
 
 type Disturbances = List<Disturbance> where it.size <= 3
@@ -48,6 +57,7 @@ data Hold {
 fn Disturbance.milliseconds(self) -> Int {
   match self {
     :rumble(_, _, length) | :whistle(_, _, length) => length
+    :vowel(_, _, _, length) => length
     :lost_packet => 20
   }
 }
@@ -68,6 +78,10 @@ test "a held key gives one digit and one beep, whatever comes over it" (hold: Ho
     match disturbance {
       :rumble(hz, db, _) => line.add_sine(from, to, F64(hz), level + F64(db))
       :whistle(hz, db, _) => line.add_sine(from, to, F64(hz), level + F64(db))
+      :vowel(tone, hz, db, _) => {
+        line.add_sine(from, to, keypad_hz[tone], level + F64(db))
+        line.add_sine(from, to, F64(hz), level + F64(db))
+      }
       :lost_packet => line.lose(from, to)
     }
 

@@ -134,6 +134,12 @@ pub fn Tracker.step(edit self, reading: Reading, sighting: Sighting?) -> Finding
     has_trace = presence is not :absent or press.sound.may_end_in(reading)
     if is_same_press and has_trace { finding = :continued }
     if is_same_press and sighting?.sound.key == press.sound.key { news = none }
+
+    // With one of a held key's tones, a loud harmonic of a voice can pass for the key next to it.
+    // It beats with the other tone, and hides that now and then, so the evidence starts over.
+    is_still_down = press.is_held and press.sound.may_be_undiminished(reading)
+    if is_still_down and sighting?.grade == :doubtful { (news, @candidate) = (none, none) }
+
     @press = press.after(presence)
   }
 

@@ -55,6 +55,9 @@ pub fn Sound.presence(self, reading: Reading) -> Presence {
   if is_drowned or is_one_steady or is_scrap { :possible } else { :absent }
 }
 
+// Returns whether a reading has room for both tones, at no more than 6 dB below their own levels.
+pub fn Sound.may_be_undiminished(self, reading: Reading) -> Bool { @strength(reading) >= 0.25 }
+
 // Tones that are too loud for an echo look like one while they enter the window, or leave it.
 fn Sound.may_partly_fill(self, reading: Reading) -> Bool {
   reading.blocks.any(power => {

@@ -76,8 +76,9 @@ readings. **Whether a reading hears a key's tones, or quiet, is only tested.**
 - Each later reading that may have the held key's tones, or has their echo, extends that beep with no
   hole, unless its last 10 ms are quiet. Pushes beep nothing else, so they change no sample until
   they've given a digit.
-- The callback is called exactly once for each press that's recognized. With no press under way,
-  four clear sightings of a key in a row are enough.
+- The callback is called exactly once for each press that's recognized. Four clear sightings of a key
+  in a row are enough, unless it's the key of the press under way. No fewer will do, except for a
+  short press that was put together from its pieces.
 - A key that counts as held isn't given again, and none is given twice running within 30 ms. Unless another
   key is pressed, it stays held while its tones are heard. It's let go once six readings have surely
   lacked them, or 500 ms after they were last heard.

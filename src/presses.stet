@@ -101,6 +101,12 @@ pub spec fn Tracker.goes_on_in(self, reading: Reading) -> Bool {
   }
 }
 
+// Says that there's no press under way, or that this is a clear sighting of another key.
+spec fn Tracker.is_open_to(self, seen: Sighting) -> Bool {
+  press = @press else return true
+  press.sound.key != seen.sound.key and seen.grade is not :doubtful
+}
+
 spec fn Tracker.evidence_for(self, key: Key) -> Int {
   if @candidate is some(candidate) and candidate.sound.key == key { candidate.evidence } else { 0 }
 }
@@ -118,13 +124,22 @@ pub fn Tracker.step(edit self, reading: Reading, sighting: Sighting?) -> Finding
 
   claim if result is not :pressed(_) { (result is :continued) == (old self).goes_on_in(reading) }
 
-  // With no press under way, sightings of a key add up to one: four clear ones, or eight of any
-  // kind.
-  claim if old @is_idle() and sighting is some(seen) and result is not :pressed(_) {
+  // Sightings of a key add up to a press: four clear ones, or eight of any kind.
+  claim if sighting is some(seen) and (old self).is_open_to(seen) and result is not :pressed(_) {
     weight = if seen.grade is :clear { 2 } else { 1 }
     seen.grade is not :complete
       and (old self).evidence_for(seen.sound.key) + weight == @evidence_for(seen.sound.key)
       and @evidence_for(seen.sound.key) < 8
+  }
+
+  // It takes no fewer, and nothing but a sighting of the key adds to them.
+  claim every key: Key {
+    weight = if sighting?.sound.key != key { 0 } else if sighting?.grade == :clear { 2 } else { 1 }
+    @evidence_for(key) <= (old self).evidence_for(key) + weight
+  }
+
+  claim if result is :pressed(_) and sighting is some(seen) and seen.grade is not :complete {
+    (old self).evidence_for(seen.sound.key) >= if seen.grade is :clear { 6 } else { 7 }
   }
 
   var finding = Finding.nothing, news = sighting

@@ -158,6 +158,12 @@ test "a recording doesn't show whether a key was repeated, or was next to the la
   expect recording_of_pair('5', each(symbols.char_list()), from, pause, noise_db) == expected
 }
 
+test "a short pause doesn't show whether two keys share a row or a column" {
+  expected = recording_of_pair('1', '5', 80, 160, -200.0)
+  is_same = recording_of_pair('1', each('2', '4'), 80, 160, -200.0) == expected
+  expect is_same
+}
+
 test "a recording has no digits left to find" {
   recorded = recording(tones_of(each(symbols.char_list())), 170)
   again = run(recorded)

@@ -1,0 +1,49 @@
+// Two callers who type different numbers with the same timing leave the same recording.
+
+import /src/rate { Rate }
+import /src/signals { Mix, symbols, tones_of }
+import ./calls { Outcome, run_mix }
+
+// Times are in ticks, which are samples at 8 kHz.
+const ms = 8
+
+type KeyNumber = Int where 0 <= it < 16
+type Length = Int where 40 * ms <= it <= 100 * ms
+type Pause = Int where 0 <= it <= 80 * ms
+type Level = Int where -25 <= it <= -10
+
+// The timing and the level of a press, and each caller's key.
+data Beat { pause: Pause, length: Length, level: Level, keys: [KeyNumber; 2] }
+
+type Beats = List<Beat> where it.size <= 5
+
+// Plays one caller's keys on a silent line, and expects their digits.
+fn dial(beats: [Beat], caller: Int, rate: Rate) -> Outcome {
+  tick = rate.hz / 8000
+  var line = Mix.new(0, rate.hz), dialed = "", last = -1
+  for beat in beats {
+    // The same key so soon could be one press with a dropout.
+    is_too_soon = beat.keys[caller] == last and beat.pause < 40 * ms
+    last = (beat.keys[caller] + if is_too_soon { 1 } else { 0 }) % 16
+    symbol = symbols.char_list()[last]
+    dialed.push_char(symbol)
+
+    from = line.values.size + beat.pause * tick
+    line.values.grow_to(from + beat.length * tick, 0.0)
+    line.add_tones(from, line.values.size, tones_of(symbol, F64(beat.level)))
+
+    // Tones that happened to cancel in their last sample would be a shorter press.
+    edit last_sample = line.values[line.values.size - 1]
+    if last_sample.abs() < 1.0 { last_sample = 1.0 }
+  }
+
+  line.values.grow_by(50 * ms * tick, 0.0)
+  outcome = run_mix(line)
+  expect outcome.typed() == dialed
+  outcome
+}
+
+test "on a silent line, a recording shows only when keys were down" (beats: Beats, rate: Rate) {
+  (first, second) = (dial(beats, 0, rate).audio, dial(beats, 1, rate).audio)
+  for i, sample in first { expect (i, second[i]) == (i, sample) }
+}

@@ -33,6 +33,7 @@
 - Tones below -45 dBm0 each, or 2.5% out of tune, are no press. Nor are two keys at once.
 - One key may follow another with no pause. While the first one's tones may still be there, the
   second needs 85% of the power, so that talk isn't taken for it.
+- A pause of under 30 ms between two keys is beeped with them, and one of up to 40 ms may be.
 - If a key's tones go on, or come back within about 60 ms, with either one more than 18 dB below
   its press, they're its echo. They're beeped, give no digit, and count as a pause.
 - A held key is heard under any sound that leaves both its tones within 40% of their power. Noise

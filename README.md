@@ -72,7 +72,7 @@ readings. **Whether a reading hears a key's tones, or quiet, is only tested.**
   sample depends only on the rate and the position.
 - Every digit has a beep. It starts with the 20 ms of the first reading that has a trace of the key,
   looking back up to 100 ms and across up to four readings without one. Only quiet at the start of
-  those 20 ms is left out.
+  those 20 ms is left out. If the last beep ended up to 20 ms before that, it may start from there.
 - Each later reading that may have the held key's tones, or has their echo, extends that beep with no
   hole, unless its last 10 ms are quiet. Pushes beep nothing else, so they change no sample until
   they've given a digit.

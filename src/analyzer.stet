@@ -36,7 +36,8 @@ pub fn Analyzer.step(edit self, block: [i16], rate: Rate) -> Verdict {
     (old @tracker).held_sound()?.key != key
       and @tracker.has_heard(key, 0)
       and @tracker.held_sound() is some(sound)
-      and result.reach == @edges.since_start(sound) * rate.block_size()
+      and result.reach % rate.block_size() == 0
+      and @edges.may_begin(sound, old @edges.unbeeped + 1, result.reach / rate.block_size())
   }
 
   // Otherwise the last beep is carried on if its press goes on, unless the last 10 ms were quiet.
@@ -85,5 +86,5 @@ pub fn Analyzer.cut_off_reach(self, rate: Rate) -> Size {
   claim terminates
 
   sound = @tracker.unconfirmed(window_blocks) else cut_off_sound(@history) else return 0
-  @edges.since_start(sound) * rate.block_size()
+  @edges.reach_of(sound) * rate.block_size()
 }

@@ -13,10 +13,16 @@ import ./window { window_blocks }
 // A number of blocks, counted back from the newest. Any that are older have already gone out.
 pub type Reach = Int where 0 <= it <= delay_blocks
 
+// A pause of 40 ms has at least this many whole blocks.
+const pause_blocks = 7
+
+// The most that the beeps on either side leave of a shorter pause, as each has a block of margin.
+const max_hole = pause_blocks - 3
+
 pub type Edges {
   readings: [Reading; delay_blocks],  // A ring.
   newest: Size = 0,
-  pub readonly unbeeped: Reach = 0,  // The blocks since the last beep.
+  pub readonly unbeeped: Reach = delay_blocks,  // The blocks since the last beep.
 } where newest < delay_blocks
 
 pub fn Edges.new() -> Edges { Edges { readings: [Reading {}; delay_blocks] } }
@@ -30,10 +36,10 @@ pub fn Edges.step(edit self, reading: Reading, finding: Finding) -> Reach {
 
   // A new press is beeped from its start, and more of one from the last beep, leaving no hole.
   spec waiting = min(old @unbeeped + 1, delay_blocks)
-  claim result == match finding {
-    :pressed(sound) => @since_start(sound)
-    :continued => if reading.is_quiet(2) and reading.is_quiet(3) { 0 } else { waiting }
-    :nothing => 0
+  claim match finding {
+    :pressed(sound) => @may_begin(sound, old @unbeeped + 1, result)
+    :continued => result == if reading.is_quiet(2) and reading.is_quiet(3) { 0 } else { waiting }
+    :nothing => result == 0
   }
 
   claim @unbeeped == if result > 0 { 0 } else { waiting }
@@ -43,7 +49,7 @@ pub fn Edges.step(edit self, reading: Reading, finding: Finding) -> Reach {
   @unbeeped = min(@unbeeped + 1, delay_blocks)
 
   reach = match finding {
-    :pressed(sound) => @since_start(sound)
+    :pressed(sound) => @reach_of(sound)
     :continued if not is_past_margin(reading) => @unbeeped
     :continued | :nothing => return 0
   }
@@ -54,6 +60,36 @@ pub fn Edges.step(edit self, reading: Reading, finding: Finding) -> Reach {
 
 fn is_past_margin(reading: Reading) -> Bool {
   reading.is_quiet(window_blocks - 2) and reading.is_quiet(window_blocks - 1)
+}
+
+// Says that a beep begins at its sound's start, or where the last beep ended if that was at most
+// 20 ms earlier.
+pub spec fn Edges.may_begin(self, sound: Sound, unbeeped: Int, reach: Int) -> Bool {
+  start = @since_start(sound)
+  reach == start or (reach == min(unbeeped, delay_blocks) and start < reach <= start + 4)
+}
+
+// Returns how many blocks to beep out for a new sound. Across a brief pause, one key can pass for a
+// trace of another that shares a tone with it. So such a pause is beeped whatever the keys are.
+pub fn Edges.reach_of(self, sound: Sound) -> Reach {
+  claim @may_begin(sound, @unbeeped, result)
+
+  start = @since_start(sound)
+  is_close = start < @unbeeped <= start + max_hole and @unbeeped < delay_blocks
+  if is_close and @lull_around(start, @unbeeped) < pause_blocks { @unbeeped } else { start }
+}
+
+// Counts the blocks of the lull that these ages are in. On a noisy line the margins are wider, so
+// a full pause can leave just as small a hole between two beeps.
+fn Edges.lull_around(self, from: Reach, to: Reach) -> Int {
+  var hiss = F32(0)
+  for age in from..to { hiss = max(hiss, @power_aged(age)) }
+  limit = 8.0 * hiss
+
+  var newer = from, older = to
+  while newer > 0 and @power_aged(newer - 1) <= limit { newer -= 1 }
+  while older < delay_blocks and @power_aged(older) <= limit { older += 1 }
+  older - newer
 }
 
 // Says that a sound shows in the window of this age. The newest always counts.
@@ -69,7 +105,7 @@ spec fn Edges.starts_at(self, sound: Sound, age: Reach) -> Bool {
 }
 
 // Follows a sound back, across any dropouts, to the first window that it shows in.
-pub fn Edges.since_start(self, sound: Sound) -> Reach {
+fn Edges.since_start(self, sound: Sound) -> Reach {
   // The beep begins with the window of the latest start, less any quiet blocks that open it.
   claim any age in 0..delay_blocks {
     @starts_at(sound, age)
@@ -103,3 +139,5 @@ pub fn Edges.since_start(self, sound: Sound) -> Reach {
 fn Edges.reading_aged(self, age: Reach) -> read Reading {
   @readings[(@newest + delay_blocks - age) % delay_blocks]
 }
+
+fn Edges.power_aged(self, age: Reach) -> F32 { @reading_aged(age).blocks[window_blocks - 1] }

@@ -27,7 +27,7 @@ test "each key's frequencies and powers are measured, at each rate" {
 
 test "the total power leaves out a constant offset" {
   var mix = steady(tones_of('5', -30.0))
-  for edit value in mix.values { value += 3000.0 }
+  mix.add_offset(3000.0)
   expect is_power_of(metered(mix).reading.total, -27.0)
 }
 

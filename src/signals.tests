@@ -46,6 +46,11 @@ pub fn Mix.add_noise(edit self, db: F64, seed: Int = 0) {
   for edit value in @values { value += deviation * rng.normal() }
 }
 
+// Shifts every sample, as a converter that's off center does.
+pub fn Mix.add_offset(edit self, offset: F64) {
+  for edit value in @values { value += offset }
+}
+
 // Silences a stretch, as the daemon does for a lost packet.
 pub fn Mix.lose(edit self, from: Int, to: Int) { @values[from..to].fill(0.0) }
 

@@ -2,7 +2,7 @@
 
 import /src/rate { Rate }
 import /src/signals { Mix, Tones, symbols, tones_of }
-import ./calls { bursts, expect_beeped, run_mix }
+import ./calls { bursts, expect_beeped, expect_beeps, run_mix }
 
 fn expect_removed(press: Mix, symbol: Char) {
   outcome = run_mix(press)
@@ -94,4 +94,14 @@ test "scraps are beeped on a line with some hiss" {
   outcome = run_mix(line)
   expect outcome.typed() == "{symbol}"
   expect_beeped(press, line.samples(), outcome.audio)
+}
+
+test "a short press survives a lost packet on a line with a constant offset" {
+  var line = Mix.new(1200)
+  line.add_tones(410, 730, tones_of('5', -30.0))
+  line.add_offset(each(-500.0, 500.0))
+  line.lose(490, 650)
+  outcome = run_mix(line)
+  expect outcome.typed() == "5"
+  expect_beeps([(410, 730)], line.hz, line.samples(), outcome.audio)
 }

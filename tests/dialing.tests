@@ -2,7 +2,7 @@
 // given, and where the beeps fall.
 
 import /src/rate { Rate }
-import /src/signals { Mix, Tones, symbols, tones_of }
+import /src/signals { Mix, Tones, amplitude, symbols, tones_of }
 import ./calls { PacketSize, expect_beeps, run }
 
 // Times are in ticks, which are samples at 8 kHz.
@@ -35,14 +35,17 @@ data Touch {
 
 type Touches = List<Touch> where it.size <= 8
 
-data Call { rate: Rate, level: Level, has_hiss: Bool, touches: Touches, tail: Lull }
+// The line's constant offset, in percent of the low tone's amplitude.
+type Offset = Int where -100 <= it <= 100
+
+data Call { rate: Rate, level: Level, offset: Offset, has_hiss: Bool, touches: Touches, tail: Lull }
 
 // A call's audio, and the symbol and the span of samples of each real press.
-data Script { line: Mix, dialed: List<Char> = [], spans: List<(Int, Int)> = [] }
+data Script { line: Mix, offset: F64, dialed: List<Char> = [], spans: List<(Int, Int)> = [] }
 
 // Lengthens the line by some silence, and returns its new size.
 fn Script.wait(edit self, ticks: Int) -> Int {
-  @line.values.grow_by(ticks * @line.hz / 8000, 0.0)
+  @line.values.grow_by(ticks * @line.hz / 8000, @offset)
   @line.values.size
 }
 
@@ -73,16 +76,24 @@ fn Script.play(edit self, touch: Touch, call: Call) {
         scrap = if call.has_hiss { 4 * ms } else { 2 * ms }
         start = scrap + (length - lost.length - 2 * scrap) * lost.place / 100
         tick = @line.hz / 8000
-        @line.lose(from + start * tick, from + (start + lost.length) * tick)
+
+        // A dropout has both the line's hiss and its offset, or is a lost packet and has neither.
+        edit dropped = @line.values[from + start * tick..from + (start + lost.length) * tick]
+        dropped.fill(if call.has_hiss { @offset } else { 0.0 })
       }
     }
   }
 }
 
 fn script_of(call: Call) -> Script {
-  var script = Script { line: Mix.new(0, call.rate.hz) }
+  offset = amplitude(F64(call.level)) * F64(call.offset) / 100.0
+  var script = Script { line: Mix.new(0, call.rate.hz), offset }
   for touch in call.touches { script.play(touch, call) }
   _ = script.wait(call.tail)
+
+  // An offset stops abruptly when the call ends. Just after a press, that's beeped as a scrap.
+  if call.offset != 0 { _ = script.wait(40 * ms) }
+
   if call.has_hiss { script.line.add_noise(F64(call.level - 25), call.tail) }
   script
 }

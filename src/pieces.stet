@@ -100,16 +100,18 @@ pub fn History.ended_pieces(self, blocks: Size) -> Pieces? {
   for age in 1..blocks { recent += @power_aged(age) }
   floor = quiet_ratio * loudness
 
-  // Most quiet blocks stop here, as those before them hadn't the energy for one loud millisecond.
-  if F32(step) * recent <= F32(ms) * floor { return none }
+  // Most quiet blocks stop here, as those before them hadn't half the energy of a loud millisecond.
+  if 2.0 * F32(step) * recent <= F32(ms) * floor { return none }
 
   var samples = [F32(0); history_size]
   wrap = @oldest_block * step
   samples[..history_size - wrap].copy_from(@samples[wrap..])
   samples[history_size - wrap..].copy_from(@samples[..wrap])
   samples[..history_size - @kept * step].fill(0.0)
+  remove_offset(edit samples)
 
-  var end = try last_loud_end(samples, history_size, blocks * step, floor)
+  // The offset is measured anew for each block, so a faint end may have been loud a block ago.
+  var end = try last_loud_end(samples, history_size, blocks * step + min_dropout, floor)
   if end > history_size - step { return none }
 
   var spans = [Span {}; max_pieces], count = 0
@@ -126,6 +128,20 @@ pub fn History.ended_pieces(self, blocks: Size) -> Pieces? {
   pieces = Pieces { samples, spans, count }
   longest = pieces.longest()
   if math.dot(longest, longest) > 2.0 * loudness * F32(longest.size) { none } else { pieces }
+}
+
+// Takes out the line's constant offset, which the newest block shows if it's quiet. Lost packets
+// are zeros, and have none.
+fn remove_offset(edit samples: [F32]) {
+  offset = math.sum(samples.last_items(step)) / F32(step)
+
+  // Hum looks like an offset for one block, but not for all of them.
+  mean = math.sum(samples) / F32(samples.count(sample => sample != 0.0))
+  if not mean.is_near(offset, 0.5 * offset.abs()) { return }
+
+  for edit sample in samples {
+    if sample != 0.0 { sample -= offset }
+  }
 }
 
 // Follows a sound back from its end to a dropout, unless it's too long for a piece.

@@ -108,9 +108,10 @@ pub simd fn Window.harmonic_powers(self, pitch_hz: F32) -> [F32; 16] {
     feedback[k] = 2.0 * (F32(tau) * F32(k + 1) * pitch_hz / F32(window_hz)).cos()
   }
 
+  mean = math.dot(weights, @samples)
   var last = [F32(0); 16], before_last = [F32(0); 16]
   for i in 0..window_size {
-    x = weights[i] * @samples[i]
+    x = weights[i] * (@samples[i] - mean)
     for k in 0..16 {
       (last[k], before_last[k]) = (x - before_last[k] + feedback[k] * last[k], last[k])
     }
@@ -135,6 +136,9 @@ pub simd fn Window.power(self) -> F32 {
 
 pub fn Window.newest_block(self) -> [F32] { @samples[window_size - step..] }
 
-pub fn Window.newest_block_power(self) -> F32 {
-  math.dot(@newest_block(), @newest_block()) / F32(step)
+// This leaves out a constant offset too.
+pub simd fn Window.newest_block_power(self) -> F32 {
+  block = @newest_block()
+  mean = math.sum(block) / F32(step)
+  math.sum_of(block, x => (x - mean) * (x - mean)) / F32(step)
 }

@@ -67,6 +67,10 @@ test "tones beyond any limit give no digit, and come out unchanged" {
   expect_ignored(bursts(tones, [(0, each(40, 80))], each(Rate.all)))
 }
 
+test "two whistles near 7 kHz are no key" {
+  expect_ignored(bursts(Tones { low_hz: 7230.0, high_hz: 6664.0 }, [(0, 80)], :khz16))
+}
+
 test "on a silent line, presses at the limits all leave the same recording" {
   hz = each(Rate.all).hz
   from = hz / 50 + each(1, 2, 4) * hz / 1000

@@ -1,7 +1,7 @@
 // Each of README.md's limits, at every rate, alone and together.
 
 import /src/rate { Rate }
-import /src/signals { Mix, Tones, tones_of }
+import /src/signals { Mix, Tones, steady, tones_of }
 import ./calls { bursts, expect_beeped, run_mix }
 
 // Between them, these keys have all eight tones, and the closest and farthest pairs.
@@ -69,6 +69,23 @@ test "tones beyond any limit give no digit, and come out unchanged" {
 
 test "two whistles near 7 kHz are no key" {
   expect_ignored(bursts(Tones { low_hz: 7230.0, high_hz: 6664.0 }, [(0, 80)], :khz16))
+}
+
+// Returns each frequency above narrowband that a rate of some whole kHz would fold onto a tone.
+fn each_image(hz: F64, rate: Rate) -> F64 {
+  images = List.filled_by(25, khz => 1000.0 * F64(khz)).flat_map(fold => [fold - hz, fold + hz])
+  each(images.filter(image => 4000.0 < image < F64(rate.hz / 2)))
+}
+
+test "no tone above 4 kHz stands in for one of a key's, however loud it is" {
+  (key, rate) = (tones_of(each_symbol(), each(-20.0, -40.0)), each(Rate.all[1..]))
+  tones = if each(true, false) {
+    Tones { ..key, low_hz: each_image(key.low_hz, rate), low_db: -3.0 }
+  } else {
+    Tones { ..key, high_hz: each_image(key.high_hz, rate), high_db: -3.0 }
+  }
+
+  expect_ignored(steady(tones, rate.hz))
 }
 
 test "on a silent line, presses at the limits all leave the same recording" {

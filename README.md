@@ -40,9 +40,10 @@ each call.
 | The high tone, beside the low one | -8 to +6 dB | -12 or +10 dB |
 
 A dropout of up to 20 ms is bridged, and counts toward a press's length, so 10 ms of tones on each
-side of a lost packet is a press. Such a short one gives its digit up to 10 ms after it ends. A pause
-of 40 ms starts a new press. A beep usually reaches 5 to 15 ms beyond each end of its press.
-A constant offset as large as the tones does no harm. [NOTES.md](NOTES.md) has the finer rules.
+side of a lost packet is a press. Such a short one gives its digit up to 10 ms after it ends, or
+10.5 ms above 8 kHz. A pause of 40 ms starts a new press. A beep usually reaches 5 to 15 ms beyond
+each end of its press. A constant offset as large as the tones does no harm. [NOTES.md](NOTES.md)
+has the finer rules.
 
 An hour at 8 kHz takes about 0.25 s of one core.
 

@@ -57,7 +57,7 @@ pub fn Analyzer.step(edit self, block: [i16], rate: Rate) -> Verdict {
   claim result.reach <= rate.delay()
 
   @meter.measure(block, rate)
-  @history.add(@meter.window.newest_block(), @meter.reading.blocks[window_blocks - 1])
+  @history.add(@meter.window.newest_block())
   finding = @tracker.step(@meter.reading, sight_pieces(@history) else sight(@meter))
 
   // What belongs to one press mustn't be pieced into another.

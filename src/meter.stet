@@ -2,8 +2,9 @@
 
 import math { tau }
 import ./keypad { HighTone, Key, LowTone, Tone, tone_hz }
+import ./narrowband { Downsampler }
 import ./rate { Rate, blocks_per_second }
-import ./window { Phasors, Window, window_blocks }
+import ./window { Phasors, Window, block_power, window_blocks }
 
 // The powers in one window.
 pub data Reading {
@@ -42,18 +43,22 @@ pub fn Reading.has_died_away(self) -> Bool { @blocks[window_blocks - 1] < 0.1 * 
 pub data Peak { hz: F32, power: F32 }
 
 pub type Meter {
+  downsampler: Downsampler,
   pub readonly window: Window,
   pub readonly reading: Reading = Reading {},
   phasors: Phasors = Phasors {},
   previous: Phasors = Phasors {},
 }
 
-pub fn Meter.new() -> Meter { Meter { window: Window.new() } }
+pub fn Meter.new() -> Meter {
+  Meter { downsampler: Downsampler.new(), window: Window.new() }
+}
 
 pub fn Meter.measure(edit self, block: [i16], rate: Rate) {
   require block.size == rate.block_size()
 
-  @window.slide(block, rate)
+  narrowband = @downsampler.convert(block, rate)
+  @window.slide(narrowband.filtered)
   @previous = replace(edit @phasors, @window.phasors())
   for tone in 0..8 {
     (re, im) = (@phasors.re[tone], @phasors.im[tone])
@@ -62,7 +67,7 @@ pub fn Meter.measure(edit self, block: [i16], rate: Rate) {
 
   @reading.total = @window.power()
   @reading.blocks.copy_items(1, 0, window_blocks - 1)
-  @reading.blocks[window_blocks - 1] = @window.newest_block_power()
+  @reading.blocks[window_blocks - 1] = block_power(narrowband.averaged)
 }
 
 // Finds a tone's frequency from how far its phase has turned since the last block. That can tell

@@ -1,7 +1,7 @@
 // Keeps the latest audio, and finds in it the pieces of a sound that dropouts have broken up.
 
 import math
-import ./window { step, window_hz }
+import ./window { block_power, step, window_hz }
 
 // A millisecond, in the window's samples.
 pub const ms = window_hz / 1000
@@ -37,11 +37,11 @@ pub fn History.new() -> History {
   History { samples: [0.0; history_size], powers: [0.0; loudness_blocks] }
 }
 
-pub fn History.add(edit self, block: [F32], power: F32) {
+pub fn History.add(edit self, block: [F32]) {
   require block.size == step
 
   @samples[@oldest_block * step..(@oldest_block + 1) * step].copy_from(block)
-  @powers[@oldest_power] = power
+  @powers[@oldest_power] = block_power(block)
   @oldest_block = (@oldest_block + 1) % history_blocks
   @oldest_power = (@oldest_power + 1) % loudness_blocks
   @kept = min(@kept + 1, history_blocks)

@@ -3,7 +3,7 @@
 
 import math { tau }
 import ./keypad { tone_hz }
-import ./rate { Rate, blocks_per_second }
+import ./rate { blocks_per_second }
 
 // Every keypad tone fits in narrowband audio, so other rates are brought down to it.
 pub const window_hz = 8000
@@ -50,31 +50,9 @@ pub type Window { samples: [F32; window_size] }
 pub fn Window.new() -> Window { Window { samples: [0.0; window_size] } }
 
 // Moves the window on by one block.
-pub simd fn Window.slide(edit self, block: [i16], rate: Rate) {
-  require block.size == rate.block_size()
-
+pub fn Window.slide(edit self, block: [F32; step]) {
   @samples.copy_items(step, 0, window_size - step)
-  edit newest = @samples[window_size - step..]
-
-  // Each rate gets a loop of its own, with a constant count.
-  match rate {
-    :khz8 => average<1>(block, edit newest)
-    :khz16 => average<2>(block, edit newest)
-    :khz24 => average<3>(block, edit newest)
-    :khz32 => average<4>(block, edit newest)
-    :khz48 => average<6>(block, edit newest)
-  }
-}
-
-// Averages each run of n samples. That's filter enough, since the result is only measured.
-inline fn average<n>(block: [i16], edit means: [F32]) {
-  require block.size == n * step, means.size == step
-
-  for i in 0..step {
-    var sum = F32(0)
-    for k in 0..n { sum += F32(block[n * i + k]) }
-    means[i] = sum / F32(n)
-  }
+  @samples[window_size - step..].copy_from(block)
 }
 
 // Returns the amplitude and phase of all eight tones, at the window's middle.
@@ -137,8 +115,9 @@ pub simd fn Window.power(self) -> F32 {
 pub fn Window.newest_block(self) -> [F32] { @samples[window_size - step..] }
 
 // This leaves out a constant offset too.
-pub simd fn Window.newest_block_power(self) -> F32 {
-  block = @newest_block()
+pub simd fn block_power(block: [F32]) -> F32 {
+  require block.size == step
+
   mean = math.sum(block) / F32(step)
   math.sum_of(block, x => (x - mean) * (x - mean)) / F32(step)
 }

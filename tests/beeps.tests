@@ -61,6 +61,16 @@ test "the pause before a fainter press of the same key isn't beeped" {
   expect_beeps([(400, 720), (second, second + 320)], line.hz, line.samples(), outcome.audio)
 }
 
+test "a pause of 40 ms isn't beeped, at any rate, though the line isn't quite silent" {
+  hz = each(Rate.all).hz
+  (first, length) = (hz / 20 + each(0..40) * hz / 8000, hz / 25)
+  spans = [(first, first + length), (first + 2 * length, first + 3 * length)]
+  var line = Mix.new(hz / 4, hz)
+  for (from, to) in spans { line.add_tones(from, to, tones_of('1')) }
+  line.add_noise(-75.0)
+  expect_beeps(spans, hz, line.samples(), run_mix(line).audio)
+}
+
 test "a press that fades in and out is beeped" {
   symbol = each(symbols.char_list())
   (from, to) = each((400, 1200), (415, 1230))

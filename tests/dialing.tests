@@ -107,8 +107,11 @@ test "each press gives its digit and is beeped, and nothing else is" (
   outcome = run(input, call.rate, size)
 
   expect outcome.digits.map(digit => digit.symbol) == script.dialed
+
+  // The filter of a wide rate delays a sound's end by up to half a millisecond.
+  lateness = call.rate.hz / 100 + if call.rate is :khz8 { 0 } else { call.rate.hz / 2000 }
   for i, (from, to) in script.spans {
-    expect from < outcome.digits[i].position <= min(to + call.rate.hz / 100, input.size)
+    expect from < outcome.digits[i].position <= min(to + lateness, input.size)
   }
 
   expect_beeps(script.spans, call.rate.hz, input, outcome.audio)

@@ -60,8 +60,10 @@ static void check_digit(void *context, const keytone_Digit *digit) {
   const Press *press = &call->presses[call->digits++];
   EXPECT((char)digit->symbol == KEYS[press->key]);
 
-  // A short press that has lost a packet may only be recognized once it has ended.
-  long latest = press->to + (press->is_short ? call->hz / 100 : 0);
+  // A short press that has lost a packet may only be recognized once it has ended, which the
+  // filter of a wide rate delays by up to half a millisecond.
+  long lateness = call->hz / 100 + (call->hz > 8000 ? call->hz / 2000 : 0);
+  long latest = press->to + (press->is_short ? lateness : 0);
   EXPECT(press->from < digit->position && digit->position <= latest);
 }
 

@@ -105,3 +105,22 @@ test "a short press survives a lost packet on a line with a constant offset" {
   expect outcome.typed() == "5"
   expect_beeps([(410, 730)], line.hz, line.samples(), outcome.audio)
 }
+
+// Presses a key twice for 40 ms, 40 ms apart, with a dropout in the second press.
+fn expect_repeat(symbol: Char, first: Tones, second: Tones, lost: (Int, Int), rate: Rate) {
+  tick = rate.hz / 8000
+  spans = [(320 * tick, 640 * tick), (960 * tick, 1280 * tick)]
+  var line = Mix.new(1600 * tick, rate.hz)
+  line.add_tones(spans[0].0, spans[0].1, first)
+  line.add_tones(spans[1].0, spans[1].1, second)
+  line.lose((960 + lost.0) * tick, (960 + lost.1) * tick)
+  outcome = run_mix(line)
+  expect outcome.typed() == "{symbol}{symbol}"
+  expect_beeps(spans, line.hz, line.samples(), outcome.audio)
+}
+
+test "a dropout doesn't make a repeat with a fainter high tone into an echo" {
+  key = tones_of('2', -9.0)
+  (first, second) = (Tones { ..key, high_db: -4.0 }, Tones { ..key, high_db: -17.0 })
+  expect_repeat('2', first, second, (60, 89), :khz24)
+}

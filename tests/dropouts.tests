@@ -124,3 +124,17 @@ test "a dropout doesn't make a repeat with a fainter high tone into an echo" {
   (first, second) = (Tones { ..key, high_db: -4.0 }, Tones { ..key, high_db: -17.0 })
   expect_repeat('2', first, second, (60, 89), :khz24)
 }
+
+test "a repeat with either tone or both 14 dB fainter is a press, wherever it drops out" {
+  symbol = each('A', '6', '8', '*')
+  key = tones_of(symbol, -20.0)
+  (first, second) = each(
+    (Tones { ..key, high_db: -14.0 }, Tones { ..key, high_db: -28.0 }),
+    (Tones { ..key, low_db: -12.0 }, Tones { ..key, low_db: -26.0 }),
+    (tones_of(symbol, -6.0), key),
+  )
+
+  length = each(16, 29, 45, 70, 110, 160)
+  from = 16 + (288 - length) * each(0..=20) / 20
+  expect_repeat(symbol, first, second, (from, from + length), :khz8)
+}

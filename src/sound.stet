@@ -58,10 +58,15 @@ pub fn Sound.presence(self, reading: Reading) -> Presence {
 // Returns whether a reading has room for both tones, at no more than 6 dB below their own levels.
 pub fn Sound.may_be_undiminished(self, reading: Reading) -> Bool { @strength(reading) >= 0.25 }
 
-// Tones that are too loud for an echo look like one while they enter the window, or leave it.
+// Tones that are too loud for an echo look like one while they enter the window or leave it, and
+// when a dropout is in it. So they're judged as if they filled it like its loudest block,
+// which the beat of two steady tones can make a fifth louder than their mean.
 fn Sound.may_partly_fill(self, reading: Reading) -> Bool {
+  now = Sound.of(@key, reading)
   reading.blocks.any(power => {
-    power > max_echo * (@low + @high) and reading.blocks.any(other => power > 4.0 * other)
+    is_at_edge = reading.blocks.any(other => power > 4.0 * other)
+    (is_at_edge and power > max_echo * (@low + @high))
+      or @strength(reading) * power > 1.2 * max_echo * (now.low + now.high)
   })
 }
 

@@ -31,7 +31,7 @@ type Press {
   is_held: Bool,
   unheard: Size = 0,  // The blocks since it was last heard, or was let go.
   gap: Size = 0,      // How many of those it was surely missing from.
-} where gap <= max_gap and unheard < max_unheard
+} where gap <= max_gap and unheard < max_unheard and (is_held or unheard == gap)
 
 // Returns the press one block later, or none if it has died away.
 fn Press.after(self, presence: Presence) -> Press? {
@@ -74,12 +74,16 @@ pub spec fn Tracker.has_heard(self, key: Key, age: Int) -> Bool {
 }
 
 // Says that a key that was held before a reading stays held if it sounds. It's let go once it has
-// been missing from six readings, or hasn't sounded for 100, which is 500 ms.
+// been missing from six readings, or hasn't sounded for 100, which is 500 ms. Then it's forgotten
+// once six readings in a row have lacked its echo.
 pub spec fn Tracker.keeps_hold(self, before: Tracker, reading: Reading) -> Bool {
   held = before.press else return @is_idle()
-  if not held.is_held { return @held_sound() is none }
-
   (key, presence) = (held.sound.key, held.sound.presence(reading))
+  if not held.is_held {
+    silent = if presence is :echo { 0 } else { held.gap + 1 }
+    return if @press is some(now) { not now.is_held and now.gap == silent < 6 } else { silent == 6 }
+  }
+
   gap = held.gap + if presence is :possible { 0 } else { 1 }
   if presence is :sounding {
     @has_heard(key, 0)

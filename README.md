@@ -52,15 +52,24 @@ These rates come from one-off runs on synthetic audio. Real voices haven't been 
 
 - **Talk over a press can hide it.** No press of 100 ms was missed in 4,000 when it was 15 dB louder
   than the talk. At 10 dB, under 1% were missed, at 5 dB 10%, and at the same level 31%. Longer
-  presses were all found, but about as often too late to beep their start. The other way round,
-  nonstop synthetic vowels gave 15 to 20 false digits an hour.
+  presses were all found, but about as often too late to beep their start. A key that's 1.5% out
+  of tune fares worse: 1.5% were missed at 15 dB, and 38% at 5 dB. The other way round, nonstop
+  synthetic vowels gave 15 to 20 false digits an hour.
+- **Louder talk can still break up a held key.** Of keys held for 2 s under talk 7 dB louder, 3%
+  gave extra digits, and half of those had a hole in their beep. At 17 dB louder, 10% gave extra
+  digits.
 - **A short press that has lost a packet needs quiet around it.** Of presses of 40 to 70 ms with a
   dropout, none in 16,000 was missed on a silent line, and under 0.1% at 18 dB above noise. With no
-  pause between it and another key, about 40% were. Of presses of 50 to 100 ms with a dropout, 5%
-  were missed at 10 dB above talk.
+  pause between it and another key, about 40% were, and with a pause of 20 ms about 15%. Of presses
+  of 50 to 100 ms with a dropout, 5% were missed at 10 dB above talk.
+- **A packet that's lost at the very start or end of a press just shortens it.** So a press of 40 ms
+  is left with 20, which gives no digit and isn't beeped.
 - **A scrap that a dropout cuts off can be missed,** though the digit is given. That befell about 2%
-  of presses with a dropout at 18 dB above noise, nearly always for a scrap of under 3 ms, and 11% at
-  15 dB above talk. Scraps of an echo are missed too, even on a silent line.
+  of presses with a dropout at 18 dB above noise, nearly always for a scrap of under 3 ms, and 11%
+  at 15 dB above talk. Scraps of an echo are missed too, even on a silent line, and so are up to 5
+  ms of one that outlasts its press by under 15 ms.
+- **A press that's loud enough to clip can pass for a voice** if it's out of tune. Of presses at
+  +3 dBm0, 3% were missed.
 
 ## What's proved
 The library takes a reading of the audio each 5 ms. The proofs cover what it does about its
@@ -74,16 +83,16 @@ readings. **Whether a reading hears a key's tones, or quiet, is only tested.**
 - Every digit has a beep. It starts with the 20 ms of the first reading that has a trace of the key,
   looking back up to 100 ms and across up to four readings without one. Only quiet at the start of
   those 20 ms is left out. If the last beep ended up to 20 ms before that, it may start from there.
-- Each later reading that may have the held key's tones, or has their echo, extends that beep with no
-  hole, unless its last 10 ms are quiet. Pushes beep nothing else, so they change no sample until
+- Each later reading that may have the held key's tones, or has their echo, extends that beep with
+  no hole, unless its last 10 ms are quiet. Pushes beep nothing else, so they change no sample until
   they've given a digit.
-- The callback is called exactly once for each press that's recognized. Four clear sightings of a key
-  in a row are enough, unless it's the key of the press under way. No fewer will do, except for a
-  short press that was put together from its pieces.
-- A key that counts as held isn't given again, and none is given twice running within 30 ms. Unless another
-  key is pressed, it stays held while its tones are heard. It's let go once six readings have surely
-  lacked them, or 500 ms after they were last heard. Its echo is listened for until six readings in
-  a row have lacked that too.
+- The callback is called exactly once for each press that's recognized. Four clear sightings of a
+  key in a row are enough, unless it's the key of the press under way. No fewer will do, except for
+  a short press that was put together from its pieces.
+- A key that counts as held isn't given again, and none is given twice running within 30 ms. Unless
+  another key is pressed, it stays held while its tones are heard. It's let go once six readings
+  have surely lacked them, or 500 ms after they were last heard. Its echo is listened for until six
+  readings in a row have lacked that too.
 - A flush ends the call as if silence followed. It fails only if its buffer is too small, and then
   changes nothing and gives no digit.
 - Making a remover, pushing and flushing don't panic, unless a stream passes 2^56 samples. The rate
@@ -94,10 +103,12 @@ readings. **Whether a reading hears a key's tones, or quiet, is only tested.**
 
 ## What's only tested
 - Everything about what the audio holds: that presses give the right digits and talk gives none,
-  that a beep covers all of its press and little else, and that on a silent line every key leaves the
-  same recording. The limits in the table are tried at every rate, and together in generated calls.
-- The extra beep that a flush adds for tones that the end of the call cut off: when there is one, and
-  where it starts.
+  that a beep covers all of its press and little else, and that on a silent line every key leaves
+  the same recording. The limits in the table are tried at every rate, and together in generated
+  calls. Other generated calls hold a key under louder sounds, and compare the recordings of two
+  numbers.
+- The extra beep that a flush adds for tones that the end of the call cut off: when there is one,
+  and where it starts.
 - That the callback's digit has its key's symbol and its position, and that the beep is 400 Hz.
 - That the built library uses no heap.
 

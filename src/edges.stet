@@ -66,7 +66,7 @@ fn is_past_margin(reading: Reading) -> Bool {
 // 20 ms earlier.
 pub spec fn Edges.may_begin(self, sound: Sound, unbeeped: Int, reach: Int) -> Bool {
   start = @since_start(sound)
-  reach == start or (reach == min(unbeeped, delay_blocks) and start < reach <= start + 4)
+  reach == start or (reach == unbeeped < delay_blocks and start < reach <= start + 4)
 }
 
 // Returns how many blocks to beep out for a new sound. Across a brief pause, one key can pass for a

@@ -59,8 +59,8 @@ pub fn Sound.presence(self, reading: Reading) -> Presence {
 pub fn Sound.may_be_undiminished(self, reading: Reading) -> Bool { @strength(reading) >= 0.25 }
 
 // Tones that are too loud for an echo look like one while they enter the window or leave it, and
-// when a dropout is in it. So they're judged as if they filled it like its loudest block,
-// which the beat of two steady tones can make a fifth louder than their mean.
+// when a dropout is in it. So they're judged as if they filled it like its loudest block. The
+// beat of two steady tones can make that block a fifth louder than their mean.
 fn Sound.may_partly_fill(self, reading: Reading) -> Bool {
   now = Sound.of(@key, reading)
   reading.blocks.any(power => {

@@ -47,3 +47,13 @@ test "on a silent line, a recording shows only when keys were down" (beats: Beat
   (first, second) = (dial(beats, 0, rate).audio, dial(beats, 1, rate).audio)
   for i, sample in first { expect (i, second[i]) == (i, sample) }
 }
+
+test "a pause of 36 ms before a louder key doesn't show which keys they were" {
+  beats = [
+    Beat { pause: 514, length: 321, level: -24, keys: [0, 6] },
+    Beat { pause: 285, length: 320, level: -10, keys: [0, 10] },
+  ]
+
+  is_same = dial(beats, 0, :khz16).audio == dial(beats, 1, :khz16).audio
+  expect is_same
+}

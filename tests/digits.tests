@@ -2,7 +2,7 @@
 
 import /src/rate { Rate }
 import /src/signals { Mix, Tones, symbols, tones_of }
-import ./calls { bursts, run }
+import ./calls { bursts, expect_beeps, run }
 
 fn typed(mix: Mix) -> Text { run(mix.samples()).typed() }
 
@@ -82,4 +82,16 @@ test "an echo in the pause doesn't join two presses of one key" {
   var mix = Mix.new(2400)
   for i, db in [-10.0, -35.0, -10.0] { mix.add_tones(800 * i, 800 * (i + 1), tones_of('4', db)) }
   expect typed(mix) == "44"
+}
+
+test "a louder press is a new one after 40 ms, and the pause isn't beeped, wherever it falls" {
+  (first, second) = (each('1', '5', '9', 'D'), each('1', '5', '6', '8', 'D'))
+  (from, db) = (200 + each(0..40), each(-28.0, -20.0, -4.0))
+  var mix = Mix.new(1400)
+  mix.add_tones(from, from + 320, tones_of(first, -40.0))
+  mix.add_tones(from + 640, from + 960, tones_of(second, db))
+  input = mix.samples()
+  outcome = run(input)
+  expect outcome.typed() == "{first}{second}"
+  expect_beeps([(from, from + 320), (from + 640, from + 960)], mix.hz, input, outcome.audio)
 }

@@ -28,6 +28,8 @@ pub type Presence =
 
 // This asks much less than a sighting does, since the key is already known.
 pub fn Sound.presence(self, reading: Reading) -> Presence {
+  if @is_followed_by_louder(reading) { return :absent }
+
   now = Sound.of(@key, reading)
   strength = @strength(reading)
   share = (now.low + now.high) / reading.total
@@ -57,6 +59,14 @@ pub fn Sound.presence(self, reading: Reading) -> Presence {
 
 // Returns whether a reading has room for both tones, at no more than 6 dB below their own levels.
 pub fn Sound.may_be_undiminished(self, reading: Reading) -> Bool { @strength(reading) >= 0.25 }
+
+// A louder sound that starts in the newest block spreads over every tone, and could pass for this
+// one. The blocks before it show that this one had stopped.
+fn Sound.is_followed_by_louder(self, reading: Reading) -> Bool {
+  [first, second, third, newest] = reading.blocks
+  power = @low + @high
+  newest > 2.0 * power and max(first, max(second, third)) < max_echo * power
+}
 
 // Tones that are too loud for an echo look like one while they enter the window or leave it, and
 // when a dropout is in it. So they're judged as if they filled it like its loudest block. The

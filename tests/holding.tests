@@ -62,7 +62,7 @@ fn Disturbance.milliseconds(self) -> Int {
   }
 }
 
-test "a held key gives one digit and one beep, whatever comes over it" (hold: Hold) {
+fn expect_held(hold: Hold) {
   (symbol, ms) = (symbols.char_list()[hold.key], hold.rate.hz / 1000)
   (level, percent) = (F64(hold.level), F64(hold.detuning) / 10.0)
   tones = Tones { ..tones_of(symbol, level), high_db: level + F64(hold.twist) }
@@ -89,4 +89,13 @@ test "a held key gives one digit and one beep, whatever comes over it" (hold: Ho
   }
 
   expect_one_press(press, line, symbol)
+}
+
+test "a held key gives one digit and one beep, whatever comes over it" (hold: Hold) {
+  expect_held(hold)
+}
+
+test "a harmonic that hides one of a held key's tones in every third reading is no key" {
+  disturbances: Disturbances = [:lost_packet, :vowel(1, 3399, 9, 185)]
+  expect_held(Hold { rate: :khz16, key: 0, level: -28, twist: -1, detuning: 8, disturbances })
 }

@@ -155,9 +155,12 @@ pub fn Tracker.step(edit self, reading: Reading, sighting: Sighting?) -> Finding
     if is_same_press and sighting?.sound.key == press.sound.key { news = none }
 
     // With one of a held key's tones, a loud harmonic of a voice can pass for the key next to it.
-    // It beats with the other tone, and hides that now and then, so the evidence starts over.
+    // It beats with the other tone and hides that now and then, so doubtful evidence doesn't keep.
     is_still_down = press.is_held and press.sound.may_be_undiminished(reading)
-    if is_still_down and sighting?.grade == :doubtful { (news, @candidate) = (none, none) }
+    if is_still_down and (sighting is none or sighting?.grade == :doubtful) {
+      news = none
+      if @candidate?.was_clear == false { @candidate = none }
+    }
 
     @press = press.after(presence)
   }

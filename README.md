@@ -71,6 +71,12 @@ These rates come from one-off runs on synthetic audio. Real voices haven't been 
 - **A press that's loud enough to clip can pass for a voice** if it's out of tune. Of presses at
   +3 dBm0, 3% were missed.
 
+## What a recording can still hint at
+A beep's ends are found from the audio, so they can move by a block of 5 ms with the tones'
+waveform. Two keys differed in that way for 0.3% of presses at 50 dB above the noise, 14% at 18 dB,
+and 6% after a telephone's band filter. With talk right beside the press it was 23%, since a beep
+goes on while the talk has the key's own frequencies.
+
 ## What's proved
 The library takes a reading of the audio each 5 ms. The proofs cover what it does about its
 readings. **Whether a reading hears a key's tones, or quiet, is only tested.**

@@ -41,9 +41,13 @@ pub fn Mix.add_tones(edit self, from: Int, to: Int, tones: Tones) {
 }
 
 pub fn Mix.add_noise(edit self, db: F64, seed: Int = 0) {
+  @add_noise_between(0, @values.size, db, seed)
+}
+
+pub fn Mix.add_noise_between(edit self, from: Int, to: Int, db: F64, seed: Int) {
   var rng = random.new(seed)
   deviation = amplitude(db) / F64(2).sqrt()
-  for edit value in @values { value += deviation * rng.normal() }
+  for edit value in @values[from..to] { value += deviation * rng.normal() }
 }
 
 // Shifts every sample, as a converter that's off center does.

@@ -19,6 +19,16 @@ test "a key stays held and beeped through a second of a louder sound" {
   expect_one_press(press, line, '4')
 }
 
+test "a key stays held and beeped through 400 ms of much louder noise" {
+  seed = each(0..100)
+  symbol = symbols.char_list()[seed % 16]
+  var press = Mix.new(9600)
+  press.add_tones(800, 8800, tones_of(symbol, -20.0))
+  var line = copy press
+  line.add_noise_between(3200, 6400, -2.0, seed)
+  expect_one_press(press, line, symbol)
+}
+
 type KeyNumber = Int where 0 <= it < 16
 type Permille = Int where -15 <= it <= 15
 type Twist = Int where -8 <= it <= 6

@@ -38,19 +38,22 @@ type Loudness = Int where -20 <= it <= 20
 type Bass = Int where 100 <= it <= 500
 type Treble = Int where 1900 <= it <= 3400
 type Tone = Int where 0 <= it < 8
+type NoiseLoudness = Int where 0 <= it <= 28
+type Seed = u16
 
 // At any more, a harmonic alone would be nearly as pure as a key that was pressed harder.
 type HarmonicLoudness = Int where 0 <= it <= 9
 
-// A vowel can hide a key's tones, and NOTES.md says that a key is let go after 500 ms of that.
-type Syllable = Int where 0 <= it <= 450
+// A vowel or noise can hide a key's tones, and NOTES.md says that a key is let go after 500 ms.
+type Burst = Int where 0 <= it <= 450
 
 // What comes over a held key. A sound's loudness is in dB above the key's low tone. A vowel is two
 // equal harmonics, of which one falls on a tone of the keypad.
 type Disturbance =
   | rumble(Bass, Loudness, Milliseconds)
   | whistle(Treble, Loudness, Milliseconds)
-  | vowel(Tone, Treble, HarmonicLoudness, Syllable)
+  | vowel(Tone, Treble, HarmonicLoudness, Burst)
+  | noise(NoiseLoudness, Seed, Burst)
   | lost_packet
 
 type Disturbances = List<Disturbance> where it.size <= 3
@@ -67,7 +70,7 @@ data Hold {
 fn Disturbance.milliseconds(self) -> Int {
   match self {
     :rumble(_, _, length) | :whistle(_, _, length) => length
-    :vowel(_, _, _, length) => length
+    :vowel(_, _, _, length) | :noise(_, _, length) => length
     :lost_packet => 20
   }
 }
@@ -92,6 +95,7 @@ fn expect_held(hold: Hold) {
         line.add_sine(from, to, keypad_hz[tone], level + F64(db))
         line.add_sine(from, to, F64(hz), level + F64(db))
       }
+      :noise(db, seed, _) => line.add_noise_between(from, to, level + F64(db), seed)
       :lost_packet => line.lose(from, to)
     }
 
@@ -108,4 +112,18 @@ test "a held key gives one digit and one beep, whatever comes over it" (hold: Ho
 test "a harmonic that hides one of a held key's tones in every third reading is no key" {
   disturbances: Disturbances = [:lost_packet, :vowel(1, 3399, 9, 185)]
   expect_held(Hold { rate: :khz16, key: 0, level: -28, twist: -1, detuning: 8, disturbances })
+}
+
+test "noise of any level hides a key for 480 ms without ending its press" (
+  key: KeyNumber,
+  seed: Seed,
+) {
+  symbol = symbols.char_list()[key]
+  var press = Mix.new(5600)
+  press.add_tones(400, 5200, tones_of(symbol, -30.0))
+  for db in -24..=0 by 2 {
+    var line = copy press
+    line.add_noise_between(880, 4720, F64(db), seed)
+    expect_one_press(press, line, symbol)
+  }
 }

@@ -39,6 +39,16 @@ pub fn Reading.is_blip(self) -> Bool { max(@blocks[0], @blocks[window_blocks - 1
 // Returns whether the newest block has little of the window's sound.
 pub fn Reading.has_died_away(self) -> Bool { @blocks[window_blocks - 1] < 0.1 * @total }
 
+// Returns the power that each tone would have on average, if the window held white noise alone. The
+// window lets through 75 of its 4000 Hz.
+pub fn Reading.noise(self) -> F32 { @total * 75.0 / 4000.0 }
+
+// Returns whether the power is spread about as evenly as noise spreads it, which talk's seldom is.
+pub fn Reading.is_like_noise(self) -> Bool {
+  noise = @noise()
+  @tones.all(power => power < 8.0 * noise) and @tones.count(power => 8.0 * power > noise) >= 6
+}
+
 // A tone as it really sounds, which may be some way from its nominal frequency.
 pub data Peak { hz: F32, power: F32 }
 

@@ -46,7 +46,7 @@ pub fn Sound.presence(self, reading: Reading) -> Presence {
     return if @may_partly_fill(reading) { :possible } else { :echo }
   }
 
-  is_drowned = strength >= 1.0 / 8.0
+  is_drowned = strength >= 1.0 / 8.0 or @may_be_canceled(reading)
 
   // A voice can cancel one tone for a while, and a keypad may start or stop its two apart.
   is_one_steady = is_low_steady or is_high_steady
@@ -59,6 +59,14 @@ pub fn Sound.presence(self, reading: Reading) -> Presence {
 
 // Returns whether a reading has room for both tones, at no more than 6 dB below their own levels.
 pub fn Sound.may_be_undiminished(self, reading: Reading) -> Bool { @strength(reading) >= 0.25 }
+
+// Loud noise takes away from a tone as often as it adds to it, so low levels don't rule the key
+// out.
+fn Sound.may_be_canceled(self, reading: Reading) -> Bool {
+  now = Sound.of(@key, reading)
+  swing = (2.5 * reading.noise()).sqrt()
+  (now.low + now.high).sqrt() + swing >= (@low + @high).sqrt() and reading.is_like_noise()
+}
 
 // A louder sound that starts in the newest block spreads over every tone, and could pass for this
 // one. The blocks before it show that this one had stopped.

@@ -78,6 +78,15 @@ test "a held key gives one digit though a loud sound drowns it for a while" {
   expect typed(mix) == "4"
 }
 
+test "noise that's too faint to hide a key doesn't join two presses of it" {
+  seed = each(0..32)
+  symbol = symbols.char_list()[seed % 16]
+  var mix = Mix.new(3200)
+  for from in [400, 2000] { mix.add_tones(from, from + 800, tones_of(symbol, -20.0)) }
+  mix.add_noise_between(1200, 2000, -12.0, seed)
+  expect typed(mix) == "{symbol}{symbol}"
+}
+
 test "an echo in the pause doesn't join two presses of one key" {
   var mix = Mix.new(2400)
   for i, db in [-10.0, -35.0, -10.0] { mix.add_tones(800 * i, 800 * (i + 1), tones_of('4', db)) }

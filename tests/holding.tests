@@ -29,6 +29,18 @@ test "a key stays held and beeped through 400 ms of much louder noise" {
   expect_one_press(press, line, symbol)
 }
 
+test "noise keeps a beep going for 520 ms at most" {
+  seed = each(0..100)
+  symbol = symbols.char_list()[seed % 16]
+  var line = Mix.new(41_600)
+  line.add_tones(800, 1600, tones_of(symbol, -30.0))
+  line.add_noise_between(1600, 41_600, -10.0, seed)
+  outcome = run_mix(line)
+  expect outcome.typed() == "{symbol}"
+  is_unchanged = outcome.audio[5760..] == line.samples()[5760..]
+  expect is_unchanged
+}
+
 type KeyNumber = Int where 0 <= it < 16
 type Permille = Int where -15 <= it <= 15
 type Twist = Int where -8 <= it <= 6

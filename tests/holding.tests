@@ -2,7 +2,7 @@
 
 import /src/rate { Rate }
 import /src/signals { Mix, Tones, keypad_hz, symbols, tones_of }
-import ./calls { expect_beeped, run_mix }
+import ./calls { expect_beeped, expect_beeps, run_mix }
 
 // Expects a press to give its digit once and have one unbroken beep, on a line with other sounds.
 fn expect_one_press(press: Mix, line: Mix, symbol: Char) {
@@ -136,6 +136,40 @@ test "noise of any level hides a key for 480 ms without ending its press" (
   for db in -24..=0 by 2 {
     var line = copy press
     line.add_noise_between(880, 4720, F64(db), seed)
+    expect_one_press(press, line, symbol)
+  }
+}
+
+// Noise starts over a held key, and goes on after the key is let go.
+data Outlasted { rate: Rate, key: KeyNumber, level: Level, overlap: Burst, seed: Seed }
+
+test "noise of any level ends a beep within 520 ms of its key" (call: Outlasted) {
+  (symbol, ms) = (symbols.char_list()[call.key], call.rate.hz / 1000)
+  end = (100 + call.overlap) * ms
+  for db in 10..=25 by 5 {
+    var line = Mix.new(end + 700 * ms, call.rate.hz)
+    line.add_tones(50 * ms, end, tones_of(symbol, F64(call.level)))
+    line.add_noise_between(100 * ms, line.values.size, F64(call.level + db), call.seed)
+    outcome = run_mix(line)
+    expect outcome.typed() == "{symbol}"
+
+    (input, limit) = (line.samples(), end + 520 * ms)
+    expect_beeps([(50 * ms, end)], line.hz, input[..end], outcome.audio[..end])
+    for i in limit..input.size { expect (i, outcome.audio[i]) == (i, input[i]) }
+  }
+}
+
+test "a key stays held and beeped through seconds of noise" (
+  key: KeyNumber,
+  detuning: Permille,
+  seed: Seed,
+) {
+  (symbol, percent) = (symbols.char_list()[key], F64(detuning) / 10.0)
+  var press = Mix.new(18_000)
+  press.add_tones(400, 17_600, tones_of(symbol, -30.0).detuned(percent, -percent))
+  for db in [-24.0, -20.0, -15.0] {
+    var line = copy press
+    line.add_noise_between(1200, 17_200, db, seed)
     expect_one_press(press, line, symbol)
   }
 }

@@ -33,9 +33,9 @@
   they're a new press.
 - A pause of only 40 ms has to be clean to separate two presses of one key. An echo that's less than
   28 dB down can join them, and so can a click that's within about 15 dB of them.
-- A held key is heard under any sound that leaves both its tones within 40% of their power. Noise
-  that is about 20 dB louder than a press can pass for that, and keep its beep going for seconds.
-- White noise that's about 12 dB louder than a key's tones, or more, counts as hiding them.
+- A held key is heard under any sound that leaves both its tones steady, and under white noise of up
+  to about 18 dB more than each. Noise alone keeps a beep going for 520 ms at most. From about 12 dB
+  up, it counts as a sound that may be hiding the key.
 - Where the audio can't show whether a key was held or pressed again, it counts as held, and its
   beep goes on, for up to 500 ms after its tones were last heard. So two presses of one key count as
   one if a louder sound fills the pause between them. A key that's hidden for longer counts as let

@@ -97,8 +97,9 @@ readings. **Whether a reading hears a key's tones, or quiet, is only tested.**
   a short press that was put together from its pieces.
 - A key that counts as held isn't given again, and none is given twice running within 30 ms. Unless
   another key is pressed, it stays held while its tones are heard. It's let go once six readings
-  have surely lacked them, or 500 ms after they were last heard. Its echo is listened for until six
-  readings in a row have lacked that too.
+  have surely lacked them, or 500 ms after they were last heard. Under another sound it takes a
+  spell of 60 or 450 ms to hear them, and the 500 ms run from that spell's start. Its echo is
+  listened for until six readings in a row have lacked that too.
 - A flush ends the call as if silence followed. It fails only if its buffer is too small, and then
   changes nothing and gives no digit.
 - Making a remover, pushing and flushing don't panic, unless a stream passes 2^56 samples. The rate

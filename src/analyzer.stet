@@ -7,6 +7,7 @@ import ./pieces { History }
 import ./presses { Tracker }
 import ./rate { Rate }
 import ./sighting { cut_off_sound, sight, sight_pieces }
+import ./trail { Trail }
 import ./window { window_blocks }
 
 // The key of a new press, and how many of the newest samples to beep out.
@@ -15,6 +16,7 @@ pub data Verdict { pressed: Key? = none, reach: Size = 0 }
 pub type Analyzer {
   meter: Meter,
   history: History,
+  trail: Trail,
   pub readonly tracker: Tracker,
   pub readonly edges: Edges,
 }
@@ -23,6 +25,7 @@ pub fn Analyzer.new() -> Analyzer {
   Analyzer {
     meter: Meter.new(),
     history: History.new(),
+    trail: Trail.new(),
     tracker: Tracker.new(),
     edges: Edges.new(),
   }
@@ -53,12 +56,13 @@ pub fn Analyzer.step(edit self, block: [i16], rate: Rate) -> Verdict {
       }
   }
 
-  claim if result.pressed is none { @tracker.keeps_hold(old @tracker, @meter.reading) }
+  claim if result.pressed is none { @tracker.keeps_hold(old @tracker, @meter.reading, @trail) }
   claim result.reach <= rate.delay()
 
   @meter.measure(block, rate)
   @history.add(@meter.window.newest_block())
-  finding = @tracker.step(@meter.reading, sight_pieces(@history) else sight(@meter))
+  @trail.add(@meter.phasors, @meter.reading.total)
+  finding = @tracker.step(@meter.reading, @trail, sight_pieces(@history) else sight(@meter))
 
   // What belongs to one press mustn't be pieced into another.
   if finding is not :nothing { @history.forget() }

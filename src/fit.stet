@@ -46,11 +46,15 @@ pub fn fit_at(samples: [F32], low_hz: F32, high_hz: F32) -> Fit {
   }
 }
 
-data Phasor { re: F32 = 0.0, im: F32 = 0.0 }
+pub data Phasor { re: F32 = 0.0, im: F32 = 0.0 }
 
-fn Phasor.at(angle: F32) -> Phasor { Phasor { re: angle.cos(), im: angle.sin() } }
+pub fn Phasor.at(angle: F32) -> Phasor { Phasor { re: angle.cos(), im: angle.sin() } }
 
-fn Phasor.times(self, other: Phasor) -> Phasor {
+pub fn Phasor.plus(self, other: Phasor) -> Phasor {
+  Phasor { re: @re + other.re, im: @im + other.im }
+}
+
+pub fn Phasor.times(self, other: Phasor) -> Phasor {
   Phasor { re: @re * other.re - @im * other.im, im: @re * other.im + @im * other.re }
 }
 

@@ -56,7 +56,7 @@ pub type Meter {
   downsampler: Downsampler,
   pub readonly window: Window,
   pub readonly reading: Reading = Reading {},
-  phasors: Phasors = Phasors {},
+  pub readonly phasors: Phasors = Phasors {},
   previous: Phasors = Phasors {},
 }
 

@@ -4,6 +4,7 @@ import ./keypad { Key }
 import ./meter { Reading }
 import ./sighting { Grade, Sighting }
 import ./sound { Presence, Sound, max_gap }
+import ./trail { Spell, Trail }
 
 // A press takes four clear sightings, which is under 30 ms of tone, or eight doubtful ones.
 const press_evidence = 8
@@ -29,22 +30,36 @@ type Candidate { sound: Sound, was_clear: Bool, evidence: Size = 0, unseen: Size
 type Press {
   sound: Sound,
   is_held: Bool,
-  unheard: Size = 0,  // The blocks since it was last heard, or was let go.
-  gap: Size = 0,      // How many of those it was surely missing from.
+  unheard: Size = 0,  // The blocks since it was last surely heard, or was let go.
+  gap: Size = 0,      // How many it was surely missing from, since it last seemed to sound.
 } where gap <= max_gap and unheard < max_unheard and (is_held or unheard == gap)
 
 // Returns the press one block later, or none if it has died away.
-fn Press.after(self, presence: Presence) -> Press? {
+fn Press.after(self, presence: Presence, trail: Trail) -> Press? {
   released = Press { sound: @sound, is_held: false }
-  unheard = @unheard + 1
+  unheard = if @is_held { @unheard_after(presence, trail) } else { @unheard + 1 }
   match presence {
     :sounding if @is_held => Press { sound: @sound, is_held: true }
     :echo if not @is_held => released
     _ if unheard == max_unheard => released
+    :likely if @is_held => Press { ..self, unheard, gap: 0 }
     :possible if @is_held => Press { ..self, unheard }
     _ if @gap < max_gap => Press { ..self, unheard, gap: @gap + 1 }
     _ if @is_held => released
     else => none
+  }
+}
+
+// A key that's found in a spell counts as heard at its start, since it may have stopped after that.
+// The long spell is slow to search, so that waits until the key is about to be let go.
+fn Press.unheard_after(self, presence: Presence, trail: Trail) -> Size {
+  unheard = @unheard + 1
+  if presence is :likely and unheard > Spell.short.readings and trail.has(@sound, :short) {
+    Spell.short.readings
+  } else if unheard == max_unheard and trail.has(@sound, :long) {
+    Spell.long.readings
+  } else {
+    unheard
   }
 }
 
@@ -74,9 +89,9 @@ pub spec fn Tracker.has_heard(self, key: Key, age: Int) -> Bool {
 }
 
 // Says that a key that was held before a reading stays held if it sounds. It's let go once it has
-// been missing from six readings, or hasn't sounded for 100, which is 500 ms. Then it's forgotten
-// once six readings in a row have lacked its echo.
-pub spec fn Tracker.keeps_hold(self, before: Tracker, reading: Reading) -> Bool {
+// been missing from six readings, or hasn't been heard for 100, which is 500 ms. Then it's
+// forgotten once six readings in a row have lacked its echo.
+pub spec fn Tracker.keeps_hold(self, before: Tracker, reading: Reading, trail: Trail) -> Bool {
   held = before.press else return @is_idle()
   (key, presence) = (held.sound.key, held.sound.presence(reading))
   if not held.is_held {
@@ -84,11 +99,27 @@ pub spec fn Tracker.keeps_hold(self, before: Tracker, reading: Reading) -> Bool 
     return if @press is some(now) { not now.is_held and now.gap == silent < 6 } else { silent == 6 }
   }
 
-  gap = held.gap + if presence is :possible { 0 } else { 1 }
+  // Under another sound, it's only heard in the last 12 readings together, or the last 90.
+  unheard = if presence is :likely and trail.has(held.sound, :short) {
+    min(held.unheard + 1, 12)
+  } else if held.unheard + 1 == 100 and trail.has(held.sound, :long) {
+    90
+  } else {
+    held.unheard + 1
+  }
+
+  gap = if presence is :likely {
+    0
+  } else if presence is :possible {
+    held.gap
+  } else {
+    held.gap + 1
+  }
+
   if presence is :sounding {
     @has_heard(key, 0)
-  } else if gap < 6 and held.unheard + 1 < 100 {
-    @holds(key, gap) and @press is some(now) and now.gap == gap and now.unheard == held.unheard + 1
+  } else if gap < 6 and unheard < 100 {
+    @holds(key, gap) and @press is some(now) and now.gap == gap and now.unheard == unheard
   } else {
     @held_sound() is none
   }
@@ -116,7 +147,7 @@ spec fn Tracker.evidence_for(self, key: Key) -> Int {
 }
 
 // Takes the next block's measurements.
-pub fn Tracker.step(edit self, reading: Reading, sighting: Sighting?) -> Finding {
+pub fn Tracker.step(edit self, reading: Reading, trail: Trail, sighting: Sighting?) -> Finding {
   // A digit is for a key that was just sighted and wasn't held, and it's held from then on.
   claim if result is :pressed(sound) {
     sighting?.sound.key == sound.key
@@ -124,7 +155,7 @@ pub fn Tracker.step(edit self, reading: Reading, sighting: Sighting?) -> Finding
       and @holds(sound.key, 0)
   }
 
-  claim if result is not :pressed(_) { @keeps_hold(old self, reading) }
+  claim if result is not :pressed(_) { @keeps_hold(old self, reading, trail) }
 
   claim if result is not :pressed(_) { (result is :continued) == (old self).goes_on_in(reading) }
 
@@ -162,7 +193,7 @@ pub fn Tracker.step(edit self, reading: Reading, sighting: Sighting?) -> Finding
       if @candidate?.was_clear == false { @candidate = none }
     }
 
-    @press = press.after(presence)
+    @press = press.after(presence, trail)
   }
 
   sound = weigh(edit @candidate, news) else return finding

@@ -25,7 +25,7 @@ const min_lead: F32 = 4.0
 
 // The part of all the power that the tones need, and how far out of tune they may be.
 const clear_share: F32 = 0.85
-const clear_detuning: F32 = 0.025
+pub const clear_detuning: F32 = 0.025
 const doubtful_share: F32 = 0.3
 const doubtful_detuning: F32 = 0.01
 

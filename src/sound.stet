@@ -7,7 +7,7 @@ import ./meter { Reading }
 // to four, and a pause of 40 ms at least six.
 pub const max_gap = 5
 
-const max_echo: F32 = 1.0 / 64.0  // -18 dB
+pub const max_echo: F32 = 1.0 / 64.0  // -18 dB
 
 // The least strength that a scrap of about 1 ms has.
 const min_scrap: F32 = 1.0 / 4000.0
@@ -22,6 +22,7 @@ pub fn Sound.of(key: Key, reading: Reading) -> Sound {
 // How a sound shows in a reading.
 pub type Presence =
   | sounding
+  | likely    // It seems to be there under another sound, but noise alone can seem so too.
   | possible  // It can't be made out, but it can't be ruled out either.
   | echo      // It's there, but over 18 dB weaker.
   | absent
@@ -36,11 +37,13 @@ pub fn Sound.presence(self, reading: Reading) -> Presence {
   is_pair =
     reading.strongest_key() == @key and 32.0 * min(now.low, now.high) > max(now.low, now.high)
 
-  if is_pair and share >= 0.25 and strength >= max_echo { return :sounding }
+  if is_pair and share >= 0.25 and strength >= max_echo {
+    return if share >= 0.5 { :sounding } else { :likely }
+  }
 
   // However loud another sound is, it doesn't hide tones that still have their own levels.
   (is_low_steady, is_high_steady) = (is_steady(now.low, @low), is_steady(now.high, @high))
-  if is_low_steady and is_high_steady { return :sounding }
+  if is_low_steady and is_high_steady { return :likely }
 
   if is_pair and share >= 0.5 {
     return if @may_partly_fill(reading) { :possible } else { :echo }

@@ -29,6 +29,16 @@ test "a key stays held and beeped through 400 ms of much louder noise" {
   expect_one_press(press, line, symbol)
 }
 
+test "a key that's heard under a whistle then stays held for 400 ms that hide it" {
+  var press = Mix.new(10_000)
+  press.add_tones(400, 9600, tones_of('4', -40.0))
+  var line = copy press
+  hidden = 1200 + 400 * each(0..12)
+  line.add_sine(1000, hidden, 2600.0, -15.0)
+  line.add_noise_between(hidden, hidden + 3200, -8.0, hidden)
+  expect_one_press(press, line, '4')
+}
+
 test "noise keeps a beep going for 520 ms at most" {
   seed = each(0..100)
   symbol = symbols.char_list()[seed % 16]

@@ -40,6 +40,15 @@ test "40 ms is a press at the limits of level and tuning, even if half of it dro
   expect_beeped(press, press.samples(), outcome.audio)
 }
 
+test "a press that clips is no voice, though it's out of tune" {
+  (symbol, low_percent, high_percent) = each(('5', -1.5, 0.0), ('*', 1.0, -1.0))
+  var press = Mix.new(2400)
+  press.add_tones(800, 1600, tones_of(symbol, 3.0).detuned(low_percent, high_percent))
+  outcome = run_mix(press)
+  expect outcome.typed() == "{symbol}"
+  expect_beeped(press, press.samples(), outcome.audio)
+}
+
 test "20 ms is no press, even twice with the shortest pause" {
   expect_ignored(bursts(each_accepted(each_symbol()), [(0, 20), (60, 80)], each(Rate.all)))
 }

@@ -1,7 +1,7 @@
 // Each of README.md's limits, at every rate, alone and together.
 
 import /src/rate { Rate }
-import /src/signals { Mix, Tones, steady, tones_of }
+import /src/signals { Mix, Tones, steady, symbols, tones_of }
 import ./calls { bursts, expect_beeped, run_mix }
 
 // Between them, these keys have all eight tones, and the closest and farthest pairs.
@@ -10,6 +10,9 @@ fn each_symbol() -> Char { each('A', '6', '8', '*') }
 // Takes a key to each corner of the accepted levels, with its tones at the limits of their tuning.
 fn each_accepted(symbol: Char) -> Tones {
   (low_db, high_db, low_percent, high_percent) = each(
+    (3.0, 3.0, -1.5, 1.5),
+    (3.0, -5.0, -1.5, -1.5),
+    (-3.0, 3.0, 1.5, 1.5),
     (-3.0, -3.0, 1.5, -1.5),
     (-3.0, -11.0, 1.5, 1.5),
     (-9.0, -3.0, -1.5, -1.5),
@@ -49,6 +52,17 @@ test "a press that clips is no voice, though it's out of tune" {
   expect_beeped(press, press.samples(), outcome.audio)
 }
 
+test "every key is a press at any tuning, however hard it clips" {
+  symbol = each(symbols.char_list())
+  (low_db, high_db) = each((3.0, 3.0), (3.0, -1.0), (0.0, 3.0), (0.0, 0.0))
+  tones = Tones { ..tones_of(symbol), low_db, high_db }
+  var press = Mix.new(1000)
+  press.add_tones(210, 770, tones.detuned(F64(each(-3..=3)) / 2.0, F64(each(-3..=3)) / 2.0))
+  outcome = run_mix(press)
+  expect outcome.typed() == "{symbol}"
+  expect_beeped(press, press.samples(), outcome.audio)
+}
+
 test "20 ms is no press, even twice with the shortest pause" {
   expect_ignored(bursts(each_accepted(each_symbol()), [(0, 20), (60, 80)], each(Rate.all)))
 }
@@ -67,6 +81,7 @@ test "tones beyond any limit give no digit, and come out unchanged" {
     key.detuned(3.5, 0.0),
     key.detuned(0.0, -3.5),
     key.detuned(0.0, 3.5),
+    Tones { ..key.detuned(3.5, -3.5), low_db: 3.0, high_db: 3.0 },
     Tones { ..key, low_db: -50.0, high_db: -44.0 },
     Tones { ..key, low_db: -42.0, high_db: -50.0 },
     Tones { ..key, high_db: -22.0 },

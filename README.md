@@ -36,7 +36,7 @@ each call.
 |-|-|-|
 | Length | 40 ms or more | 20 ms or less |
 | Each frequency | within 1.5% | 3.5% out |
-| Each tone's level | -3 to -42 dBm0 | -50 dBm0 |
+| Each tone's level | +3 to -42 dBm0, even if their sum clips | -50 dBm0 |
 | The high tone, beside the low one | -8 to +6 dB | -12 or +10 dB |
 
 A dropout of up to 20 ms is bridged, and counts toward a press's length, so 10 ms of tones on each
@@ -68,8 +68,6 @@ These rates come from one-off runs on synthetic audio. Real voices haven't been 
   of presses with a dropout at 18 dB above noise, nearly always for a scrap of under 3 ms, and 11%
   at 15 dB above talk. Scraps of an echo are missed too, even on a silent line, and so are up to 5
   ms of one that outlasts its press by under 15 ms.
-- **A press that's loud enough to clip can pass for a voice** if it's out of tune. Of presses at
-  +3 dBm0, 3% were missed.
 
 ## What a recording can still hint at
 A beep's ends are found from the audio, so they can move by a block of 5 ms with the tones'

@@ -33,6 +33,9 @@ const doubtful_detuning: F32 = 0.01
 // voice, so above it such tones are doubted and not refused.
 const max_voice_share: F32 = 0.9
 
+// G.711 clips a little below the limit of 16 bits.
+const clip_level: F32 = 32_000.0
+
 // Pieces make a press if they span this long. One has to be long enough to measure, and the others
 // have to match it, unless they're too short to tell.
 const min_length = 30 * ms
@@ -63,7 +66,12 @@ pub fn sight(meter: Meter) -> Sighting? {
   if grade is :doubtful and reading.has_died_away() { return none }
 
   sound = Sound.of(key, reading)
-  if not is_voice(meter.window, reading.total, low, high) { return Sighting { sound, grade } }
+
+  // What clipping adds to two tones falls where a voice's other harmonics would.
+  is_clipped_key = max(1.0 - share, 0.0) < clipping_share(low, high)
+  if is_clipped_key or not is_voice(meter.window, reading.total, low, high) {
+    return Sighting { sound, grade }
+  }
 
   may_be_distorted_key = share > max_voice_share and worst_detuning <= doubtful_detuning
   if may_be_distorted_key { Sighting { sound, grade: :doubtful } } else { none }
@@ -119,6 +127,13 @@ fn stands_out(reading: Reading, tone: Tone) -> Bool {
 
 fn are_levels_valid(low: F32, high: F32) -> Bool {
   min(low, high) >= min_power and low <= high * max_low_twist and high <= low * max_high_twist
+}
+
+// Returns the most that clipping can have added to two tones, as a part of all the power. It's
+// fitted to keys of up to +3 dBm0 a tone, closely enough that a clipped voice has more.
+fn clipping_share(low: Peak, high: Peak) -> F32 {
+  excess = ((2.0 * low.power).sqrt() + (2.0 * high.power).sqrt()) / clip_level - 1.0
+  if excess > 0.0 { 0.005 + 0.35 * excess * excess } else { 0.0 }
 }
 
 fn detuning(peak: Peak, tone: Tone) -> F32 { (peak.hz / tone_hz[tone] - 1.0).abs() }

@@ -169,6 +169,14 @@ test "the distortion of a clipped press isn't taken for a voice" {
   expect run(press.samples()).typed() == "{symbol}"
 }
 
+test "talk that's loud enough to clip gives no digit, and comes out unchanged" {
+  var mix = Mix.new(80_000)
+  add_speech(edit mix, 0, 80_000, 3.0, each(0..6))
+  outcome = run_mix(mix)
+  expect outcome.typed() == ""
+  expect outcome.audio == mix.samples()
+}
+
 test "talk that lost packets have cut to pieces gives no digit, and comes out unchanged" {
   seed = each(0..6)
   var mix = Mix.new(80_000), rng = random.new(seed)

@@ -1,6 +1,7 @@
 // Says of each block what was pressed and what to beep out.
 
-import ./edges { Edges }
+import ./bursts { Bursts }
+import ./edges { Edges, may_begin }
 import ./keypad { Key }
 import ./meter { Meter }
 import ./pieces { History }
@@ -17,6 +18,7 @@ pub type Analyzer {
   meter: Meter,
   history: History,
   trail: Trail,
+  bursts: Bursts,
   pub readonly tracker: Tracker,
   pub readonly edges: Edges,
 }
@@ -26,6 +28,7 @@ pub fn Analyzer.new() -> Analyzer {
     meter: Meter.new(),
     history: History.new(),
     trail: Trail.new(),
+    bursts: Bursts.new(),
     tracker: Tracker.new(),
     edges: Edges.new(),
   }
@@ -40,20 +43,25 @@ pub fn Analyzer.step(edit self, block: [i16], rate: Rate) -> Verdict {
       and @tracker.has_heard(key, 0)
       and @tracker.held_sound() is some(sound)
       and result.reach % rate.block_size() == 0
-      and @edges.may_begin(sound, old @edges.unbeeped + 1, result.reach / rate.block_size())
+      and may_begin(
+        @edges.start_of(sound),
+        old @edges.unbeeped + 1,
+        result.reach / rate.block_size(),
+      )
   }
 
-  // Otherwise the last beep is carried on if its press goes on, unless the last 10 ms were quiet.
+  // Otherwise the last press's beep is carried on if it goes on, unless the last 10 ms were quiet.
+  // Failing that, only brief tones are beeped, from their start.
   claim if result.pressed is none {
     reading = @meter.reading
-    goes_on =
-      (old @tracker).goes_on_in(reading) and not (reading.is_quiet(2) and reading.is_quiet(3))
-    result.reach
-      == if goes_on {
-        min((old @edges.unbeeped + 1) * rate.block_size(), rate.delay())
-      } else {
-        0
-      }
+    if (old @tracker).goes_on_in(reading) and not (reading.is_quiet(2) and reading.is_quiet(3)) {
+      result.reach == min((old @edges.since_press + 1) * rate.block_size(), rate.delay())
+    } else if @brief_reach() > 0 {
+      result.reach % rate.block_size() == 0
+        and may_begin(@brief_reach(), old @edges.unbeeped + 1, result.reach / rate.block_size())
+    } else {
+      result.reach == 0
+    }
   }
 
   claim if result.pressed is none { @tracker.keeps_hold(old @tracker, @meter.reading, @trail) }
@@ -62,14 +70,19 @@ pub fn Analyzer.step(edit self, block: [i16], rate: Rate) -> Verdict {
   @meter.measure(block, rate)
   @history.add(@meter.window.newest_block())
   @trail.add(@meter.phasors, @meter.reading.total)
+  @bursts.add(@meter.reading.blocks[window_blocks - 1])
   finding = @tracker.step(@meter.reading, @trail, sight_pieces(@history) else sight(@meter))
 
   // What belongs to one press mustn't be pieced into another.
   if finding is not :nothing { @history.forget() }
 
   pressed = if finding is :pressed(sound) { sound.key } else { none }
-  Verdict { pressed, reach: @edges.step(@meter.reading, finding) * rate.block_size() }
+  reach = @edges.step(@meter.reading, finding, @brief_reach())
+  Verdict { pressed, reach: reach * rate.block_size() }
 }
+
+// Returns how many of the newest blocks hold brief tones that have just ended, with their margins.
+pub fn Analyzer.brief_reach(self) -> Size { @bursts.brief_reach(@history) }
 
 // The same step in a form that a claim can call.
 pub fn Analyzer.stepped(self, block: [i16], rate: Rate) -> (Analyzer, Verdict) {

@@ -22,39 +22,47 @@ const max_hole = pause_blocks - 3
 pub type Edges {
   readings: [Reading; delay_blocks],  // A ring.
   newest: Size = 0,
-  pub readonly unbeeped: Reach = delay_blocks,  // The blocks since the last beep.
+  pub readonly unbeeped: Reach = delay_blocks,     // The blocks since the last beep.
+  pub readonly since_press: Reach = delay_blocks,  // Those since the last beep for a press.
 } where newest < delay_blocks
 
 pub fn Edges.new() -> Edges { Edges { readings: [Reading {}; delay_blocks] } }
 
 // Takes the next block's reading and what was found in it, and returns how many blocks to beep out.
-pub fn Edges.step(edit self, reading: Reading, finding: Finding) -> Reach {
+// `brief` is the reach of any brief tones that have just ended.
+pub fn Edges.step(edit self, reading: Reading, finding: Finding, brief: Reach) -> Reach {
   claim identical(@reading_aged(0), reading)
   claim every age in 1..delay_blocks {
     identical(@reading_aged(age), (old self).reading_aged(age - 1))
   }
 
-  // A new press is beeped from its start, and more of one from the last beep, leaving no hole.
-  spec waiting = min(old @unbeeped + 1, delay_blocks)
+  // A new press is beeped from its start, and more of one from its last beep, leaving no hole.
+  // Otherwise only brief tones are beeped.
+  spec goes_on = finding is :continued and not (reading.is_quiet(2) and reading.is_quiet(3))
+  spec waiting = min(old @since_press + 1, delay_blocks)
   claim match finding {
-    :pressed(sound) => @may_begin(sound, old @unbeeped + 1, result)
-    :continued => result == if reading.is_quiet(2) and reading.is_quiet(3) { 0 } else { waiting }
-    :nothing => result == 0
+    :pressed(sound) => may_begin(@start_of(sound), old @unbeeped + 1, result)
+    _ if goes_on => result == waiting
+    _ if brief > 0 => may_begin(brief, old @unbeeped + 1, result)
+    else => result == 0
   }
 
-  claim @unbeeped == if result > 0 { 0 } else { waiting }
+  claim @since_press == if finding is :pressed(_) or goes_on { 0 } else { waiting }
+  claim @unbeeped == if result > 0 { 0 } else { min(old @unbeeped + 1, delay_blocks) }
 
   @newest = (@newest + 1) % delay_blocks
   @readings[@newest] = reading
   @unbeeped = min(@unbeeped + 1, delay_blocks)
+  @since_press = min(@since_press + 1, delay_blocks)
 
-  reach = match finding {
+  var reach = match finding {
     :pressed(sound) => @reach_of(sound)
-    :continued if not is_past_margin(reading) => @unbeeped
-    :continued | :nothing => return 0
+    :continued if not is_past_margin(reading) => @since_press
+    :continued | :nothing => 0
   }
 
-  @unbeeped = 0
+  if reach > 0 { @since_press = 0 } else if brief > 0 { reach = @joined(brief) }
+  if reach > 0 { @unbeeped = 0 }
   reach
 }
 
@@ -62,19 +70,22 @@ fn is_past_margin(reading: Reading) -> Bool {
   reading.is_quiet(window_blocks - 2) and reading.is_quiet(window_blocks - 1)
 }
 
-// Says that a beep begins at its sound's start, or where the last beep ended if that was at most
+pub spec fn Edges.start_of(self, sound: Sound) -> Int { @since_start(sound) }
+
+// Says that a beep begins at its tones' start, or where the last beep ended if that was at most
 // 20 ms earlier.
-pub spec fn Edges.may_begin(self, sound: Sound, unbeeped: Int, reach: Int) -> Bool {
-  start = @since_start(sound)
+pub spec fn may_begin(start: Int, unbeeped: Int, reach: Int) -> Bool {
   reach == start or (reach == unbeeped < delay_blocks and start < reach <= start + 4)
 }
 
-// Returns how many blocks to beep out for a new sound. Across a brief pause, one key can pass for a
-// trace of another that shares a tone with it. So such a pause is beeped whatever the keys are.
-pub fn Edges.reach_of(self, sound: Sound) -> Reach {
-  claim @may_begin(sound, @unbeeped, result)
+// Returns how many blocks to beep out for a new sound.
+pub fn Edges.reach_of(self, sound: Sound) -> Reach { @joined(@since_start(sound)) }
 
-  start = @since_start(sound)
+// Across a brief pause, one key can pass for a trace of another that shares a tone with it. So such
+// a pause is beeped whatever the keys are.
+fn Edges.joined(self, start: Reach) -> Reach {
+  claim may_begin(start, @unbeeped, result)
+
   is_close = start < @unbeeped <= start + max_hole and @unbeeped < delay_blocks
   if is_close and @lull_around(start, @unbeeped) < pause_blocks { @unbeeped } else { start }
 }

@@ -103,18 +103,46 @@ pub fn History.ended_pieces(self, blocks: Size) -> Pieces? {
   // Most quiet blocks stop here, as those before them hadn't half the energy of a loud millisecond.
   if 2.0 * F32(step) * recent <= F32(ms) * floor { return none }
 
+  var samples = @last_blocks(@kept)
+  remove_offset(edit samples)
+
+  // The offset is measured anew for each block, so a faint end may have been loud a block ago.
+  end = try last_loud_end(samples, history_size, blocks * step + min_dropout, floor)
+  if end > history_size - step { return none }
+
+  // If there's a much louder piece, that ended long ago, and the others are just the line's hiss.
+  pieces = try split(samples, end, floor)
+  longest = pieces.longest()
+  if math.dot(longest, longest) > 2.0 * loudness * F32(longest.size) { none } else { pieces }
+}
+
+// Returns the pieces that are louder than a floor in this many of the newest blocks, even if those
+// have been forgotten.
+pub fn History.pieces_within(self, blocks: Size, floor: F32) -> Pieces? {
+  require blocks <= history_blocks
+
+  var samples = @last_blocks(blocks)
+  remove_mean(edit samples)
+  split(samples, try last_loud_end(samples, history_size, history_size, floor), floor)
+}
+
+// Returns the samples in order, with silence in place of all but this many of the newest blocks.
+fn History.last_blocks(self, blocks: Size) -> [F32; history_size] {
+  require blocks <= history_blocks
+
   var samples = [F32(0); history_size]
   wrap = @oldest_block * step
   samples[..history_size - wrap].copy_from(@samples[wrap..])
   samples[history_size - wrap..].copy_from(@samples[..wrap])
-  samples[..history_size - @kept * step].fill(0.0)
-  remove_offset(edit samples)
+  samples[..history_size - blocks * step].fill(0.0)
+  samples
+}
 
-  // The offset is measured anew for each block, so a faint end may have been loud a block ago.
-  var end = try last_loud_end(samples, history_size, blocks * step + min_dropout, floor)
-  if end > history_size - step { return none }
+// Follows a sound back from its end, a piece at a time.
+fn split(samples: [F32; history_size], last_end: Size, floor: F32) -> Pieces? {
+  require last_end <= history_size
 
-  var spans = [Span {}; max_pieces], count = 0
+  var spans = [Span {}; max_pieces], count = 0, end = last_end
   while count < max_pieces {
     start = piece_start(samples, end, floor) else break
     spans[count] = Span { from: start, to: end }
@@ -122,12 +150,7 @@ pub fn History.ended_pieces(self, blocks: Size) -> Pieces? {
     end = last_loud_end(samples, start, max_dropout, floor) else break
   }
 
-  if count == 0 { return none }
-
-  // If there's a much louder piece, that ended long ago, and the others are just the line's hiss.
-  pieces = Pieces { samples, spans, count }
-  longest = pieces.longest()
-  if math.dot(longest, longest) > 2.0 * loudness * F32(longest.size) { none } else { pieces }
+  if count == 0 { none } else { Pieces { samples, spans, count } }
 }
 
 // Takes out the line's constant offset, which the newest block shows if it's quiet. Lost packets
@@ -141,6 +164,16 @@ fn remove_offset(edit samples: [F32]) {
 
   for edit sample in samples {
     if sample != 0.0 { sample -= offset }
+  }
+}
+
+// Takes out the offset of a sound that may have nothing but lost packets around it. A zero that's
+// by itself is a part of the sound.
+fn remove_mean(edit samples: [F32; history_size]) {
+  mean = math.sum(samples) / F32(samples.count(sample => sample != 0.0))
+  for i in 1..history_size {
+    is_lost = samples[i] == 0.0 and (samples[i - 1] == 0.0 or samples.get(i + 1) == 0.0)
+    if not is_lost { samples[i] -= mean }
   }
 }
 

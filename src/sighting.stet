@@ -1,6 +1,6 @@
 // Judges whether one window holds a key's tones. The limits leave a margin around ITU-T Q.24's.
 
-import ./fit { best_fit, fit_at }
+import ./fit { Fit, best_fit, fit_at }
 import ./keypad { Key, Tone, tone_hz }
 import ./meter { Meter, Peak, Reading }
 import ./pieces { History, Pieces, ms }
@@ -49,6 +49,9 @@ const min_cut_off_length = 12 * ms
 // A piece is too short to show a voice's other harmonics, so it has to be purer than a window.
 const piece_share: F32 = 0.92
 
+// A vowel between two lost packets has quiet around it too, so one piece alone has to be purer yet.
+const brief_share: F32 = 0.98
+
 pub fn sight(meter: Meter) -> Sighting? {
   reading = meter.reading
   key = reading.strongest_key()
@@ -88,22 +91,37 @@ pub fn cut_off_sound(history: History) -> Sound? {
   sound_of(try history.ended_pieces(window_blocks + 1), min_cut_off_length)
 }
 
+// Returns whether the longest piece would be a press but for its length.
+pub fn is_brief_key(pieces: Pieces) -> Bool {
+  piece = pieces.longest()
+  if piece.size < min_measured { return false }
+
+  // A line or a gateway may have rounded off its ends.
+  trim = min((piece.size - min_measured) / 2, ms)
+  fit = best_fit(piece[trim..piece.size - trim])
+  fit.share >= brief_share - clipping_share(fit.low, fit.high) and key_of(fit) is not none
+}
+
 // Returns the key's sound that the pieces are made of, if they span at least this length.
 fn sound_of(pieces: Pieces, length: Size) -> Sound? {
   if pieces.length() < length or pieces.longest().size < min_measured { return none }
 
   fit = best_fit(pieces.longest().first_items(max_measured))
+  key = try key_of(fit)
+  for index in 0..pieces.count {
+    if not is_made_of(pieces.get(index), fit.low, fit.high) { return none }
+  }
+
+  Sound { key, low: fit.low.power, high: fit.high.power }
+}
+
+// Returns the key that two tones are, if their tuning and their levels are within the limits.
+fn key_of(fit: Fit) -> Key? {
   (low, high) = (fit.low, fit.high)
   key = Key.nearest(low.hz, high.hz)
   is_in_tune =
     detuning(low, key.low) <= clear_detuning and detuning(high, key.high) <= clear_detuning
-  if not is_in_tune or not are_levels_valid(low.power, high.power) { return none }
-
-  for index in 0..pieces.count {
-    if not is_made_of(pieces.get(index), low, high) { return none }
-  }
-
-  Sound { key, low: low.power, high: high.power }
+  if is_in_tune and are_levels_valid(low.power, high.power) { key } else { none }
 }
 
 // Each end is fitted by itself, since the tones may have restarted in a dropout too short to find.

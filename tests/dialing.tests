@@ -40,8 +40,15 @@ type Offset = Int where -100 <= it <= 100
 
 data Call { rate: Rate, level: Level, offset: Offset, has_hiss: Bool, touches: Touches, tail: Lull }
 
-// A call's audio, and the symbol and the span of samples of each real press.
-data Script { line: Mix, offset: F64, dialed: List<Char> = [], spans: List<(Int, Int)> = [] }
+// A call's audio, and the symbol and the span of samples of each real press. The spans to be hidden
+// are those of brief tones too.
+data Script {
+  line: Mix,
+  offset: F64,
+  dialed: List<Char> = [],
+  spans: List<(Int, Int)> = [],
+  hidden: List<(Int, Int)> = [],
+}
 
 // Lengthens the line by some silence, and returns its new size.
 fn Script.wait(edit self, ticks: Int) -> Int {
@@ -56,10 +63,9 @@ fn Script.play(edit self, touch: Touch, call: Call) {
   from = @wait(touch.pause)
   match touch.stroke {
     :too_short(length) => {
-      @line.add_tones(from, @wait(length), tones)
-
-      // At the very end of a call, it would be beeped as a press that was cut off.
-      _ = @wait(20 * ms)
+      to = @wait(length)
+      @line.add_tones(from, to, tones)
+      @hidden.push((from, to))
     }
     :out_of_tune(length) => {
       // Any sooner after a press of the same key, it could be beeped as an echo.
@@ -71,6 +77,7 @@ fn Script.play(edit self, touch: Touch, call: Call) {
       @line.add_tones(from, to, tones)
       @dialed.push(symbol)
       @spans.push((from, to))
+      @hidden.push((from, to))
       if dropout is some(lost) {
         // NOTES.md says how short a scrap may be missed.
         scrap = if call.has_hiss { 4 * ms } else { 2 * ms }
@@ -98,7 +105,7 @@ fn script_of(call: Call) -> Script {
   script
 }
 
-test "each press gives its digit and is beeped, and nothing else is" (
+test "each press gives its digit, and only presses and brief tones are beeped" (
   call: Call,
   size: PacketSize,
 ) {
@@ -114,5 +121,10 @@ test "each press gives its digit and is beeped, and nothing else is" (
     expect from < outcome.digits[i].position <= min(to + lateness, input.size)
   }
 
-  expect_beeps(script.spans, call.rate.hz, input, outcome.audio)
+  // Tones of under 10 ms may be too short to judge, and then they're left as they were.
+  hidden = script.hidden.filter(((from, to)) => {
+    to - from >= call.rate.hz / 100 or outcome.audio[from..to] != input[from..to]
+  })
+
+  expect_beeps(hidden, call.rate.hz, input, outcome.audio)
 }

@@ -2,7 +2,7 @@
 
 import /src/rate { Rate }
 import /src/signals { Mix, Tones, steady, symbols, tones_of }
-import ./calls { bursts, expect_beeped, run_mix }
+import ./calls { bursts, expect_beeped, expect_beeps, run_mix }
 
 // Between them, these keys have all eight tones, and the closest and farthest pairs.
 fn each_symbol() -> Char { each('A', '6', '8', '*') }
@@ -63,8 +63,14 @@ test "every key is a press at any tuning, however hard it clips" {
   expect_beeped(press, press.samples(), outcome.audio)
 }
 
-test "20 ms is no press, even twice with the shortest pause" {
-  expect_ignored(bursts(each_accepted(each_symbol()), [(0, 20), (60, 80)], each(Rate.all)))
+test "20 ms is beeped but is no press, even twice with the shortest pause" {
+  mix = bursts(each_accepted(each_symbol()), [(0, 20), (60, 80)], each(Rate.all))
+  outcome = run_mix(mix)
+  expect outcome.typed() == ""
+
+  (ms, from) = (mix.hz / 1000, mix.values.find_where(value => value != 0.0) else panic("no tones"))
+  spans = [(from, from + 20 * ms - 1), (from + 60 * ms, from + 80 * ms - 1)]
+  expect_beeps(spans, mix.hz, mix.samples(), outcome.audio)
 }
 
 test "a dropout of 20 ms is bridged, and a pause of 40 ms isn't" {
@@ -88,7 +94,7 @@ test "tones beyond any limit give no digit, and come out unchanged" {
     Tones { ..key, low_db: -20.0 },
   )
 
-  expect_ignored(bursts(tones, [(0, each(40, 80))], each(Rate.all)))
+  expect_ignored(bursts(tones, [(0, each(10, 20, 40, 80))], each(Rate.all)))
 }
 
 test "two whistles near 7 kHz are no key" {

@@ -1,7 +1,7 @@
 // Tones that are too brief for a press. At 8 kHz, a millisecond is 8 samples.
 
 import /src/rate { Rate }
-import /src/signals { Mix, symbols, tones_of }
+import /src/signals { Mix, Tones, amplitude, symbols, tones_of }
 import ./calls { expect_beeps, run_mix }
 
 fn expect_hidden(line: Mix, spans: [(Int, Int)], typed: Str = "") {
@@ -51,4 +51,100 @@ test "a single tone, a click and a key that's out of tune are left alone" {
   line.values[2400] = 16_000.0
   line.add_tones(4000, 4800, tones_of('5').detuned(3.5, 3.5))
   expect_hidden(line, [])
+}
+
+// Times are in ticks, which are samples at 8 kHz.
+const ms = 8
+
+type KeyNumber = Int where 0 <= it < 16
+type Length = Int where 10 * ms <= it <= 20 * ms
+type Lull = Int where 0 <= it <= 40 * ms
+type Permille = Int where -15 <= it <= 15
+type Twist = Int where -8 <= it <= 6
+type Level = Int where -42 <= it <= 3
+
+// Any tones that would be a press but for their length.
+data Blip { key: KeyNumber, level: Level, twist: Twist, detuning: [Permille; 2] }
+
+fn Blip.tones(self) -> Tones {
+  key = tones_of(symbols.char_list()[@key], F64(@level))
+  high_db = F64((@level + @twist).clamp(-42, 3))
+  Tones { ..key, high_db }.detuned(F64(@detuning[0]) / 10.0, F64(@detuning[1]) / 10.0)
+}
+
+// The tones, and the silence before and after them, which is all that the call has.
+data Timing { rate: Rate, before: Lull, length: Length, after: Lull }
+
+fn Timing.span(self) -> (Int, Int) {
+  tick = @rate.hz / 8000
+  (@before * tick, (@before + @length) * tick)
+}
+
+fn Timing.line(self, tones: Tones) -> Mix {
+  (from, to) = @span()
+  var line = Mix.new(to + @after * @rate.hz / 8000, @rate.hz)
+  line.add_tones(from, to, tones)
+
+  // Tones that happened to cancel in their last sample would be shorter.
+  if line.values[to - 1].abs() < 1.0 { line.values[to - 1] = 1.0 }
+  line
+}
+
+test "brief tones are beeped anywhere in a call, on a line with hiss" (
+  blip: Blip,
+  timing: Timing,
+  seed: u16,
+) {
+  tones = blip.tones()
+  var line = timing.line(tones)
+  line.add_noise(min(tones.low_db, tones.high_db) - 25.0, seed)
+  expect_hidden(line, [timing.span()])
+}
+
+test "on a silent line, a recording shows only when brief tones sounded" (
+  blip: Blip,
+  timing: Timing,
+) {
+  line = timing.line(blip.tones())
+  expect_hidden(line, [timing.span()])
+  is_same = run_mix(line) == run_mix(timing.line(tones_of('1')))
+  expect is_same
+}
+
+test "a beep that ends just before the call does is the same for every key" {
+  timing = Timing { rate: :khz8, before: 125, length: 147, after: 82 }
+  line = timing.line(tones_of(each(symbols.char_list())))
+  is_same = run_mix(line) == run_mix(timing.line(tones_of('1')))
+  expect is_same
+}
+
+test "brief tones are beeped between lost packets, on a line with a constant offset" {
+  var line = Mix.new(1600)
+  from = 800 + each(0, 13, 39)
+  line.add_tones(from, from + 80, tones_of(each(symbols.char_list()), -40.0))
+  line.add_offset(each(-1.0, 0.3) * amplitude(-40.0))
+  line.lose(from - 160, from)
+  line.lose(from + 80, from + 240)
+  expect_hidden(line, [(from, from + 80)])
+}
+
+test "tones of 20 to 40 ms are beeped, whether or not they give a digit" {
+  (symbol, length) = (each('A', '6', '8', '*'), each(21..40) * ms)
+  var line = Mix.new(1200)
+  line.add_tones(410, 410 + length, tones_of(symbol))
+  outcome = run_mix(line)
+  expect outcome.typed() == "" or outcome.typed() == "{symbol}"
+  expect_beeps([(410, 410 + length)], line.hz, line.samples(), outcome.audio)
+}
+
+test "brief tones of another key on each side don't move a press's digit" {
+  (symbol, pause) = (each('1', '2', '4', '6', '8', 'D'), each(20, 25, 29, 40) * ms)
+  var press = Mix.new(2000)
+  press.add_tones(810, 1210, tones_of('5'))
+  var line = copy press
+  spans = [(690 - pause, 810 - pause), (810, 1210), (1210 + pause, 1330 + pause)]
+  for (from, to) in [spans[0], spans[2]] { line.add_tones(from, to, tones_of(symbol)) }
+  outcome = run_mix(line)
+  expect outcome.digits == run_mix(press).digits
+  expect_beeps(spans, line.hz, line.samples(), outcome.audio)
 }

@@ -118,6 +118,14 @@ test "a beep that ends just before the call does is the same for every key" {
   expect is_same
 }
 
+test "fainter noise that starts 20 ms after brief tones doesn't make them a press" {
+  seed = each(0..32)
+  var line = Mix.new(1600)
+  line.add_tones(410, 530, tones_of(symbols.char_list()[seed % 16]))
+  line.add_noise_between(690, 1600, -18.0, seed)
+  expect_hidden(line, [(410, 530)])
+}
+
 test "brief tones are beeped between lost packets, on a line with a constant offset" {
   var line = Mix.new(1600)
   from = 800 + each(0, 13, 39)

@@ -126,6 +126,25 @@ test "fainter noise that starts 20 ms after brief tones doesn't make them a pres
   expect_hidden(line, [(410, 530)])
 }
 
+test "20 ms of quiet is enough, whatever the level of the sounds beyond it" (
+  blip: Blip,
+  timing: Timing,
+  seed: u16,
+) {
+  (rate, tick) = (timing.rate, timing.rate.hz / 8000)
+  from = (80 * ms + timing.before) * tick
+  to = from + timing.length * tick
+  tones = blip.tones()
+  for db in [-15, -12, -9, -6, -3, 0, 15, 45] {
+    var line = Mix.new(to + 80 * ms * tick, rate.hz)
+    level = min(tones.low_db + F64(db), 3.0)
+    line.add_sine(0, from - 20 * ms * tick, 400.0, level)
+    line.add_tones(from, to, tones)
+    line.add_noise_between(to + 20 * ms * tick, line.values.size, level, seed)
+    expect_hidden(line, [(from, to)])
+  }
+}
+
 test "brief tones are beeped between lost packets, on a line with a constant offset" {
   var line = Mix.new(1600)
   from = 800 + each(0, 13, 39)

@@ -14,6 +14,12 @@ const max_dropout = 24 * ms
 // Anything longer fills enough windows to be judged by them.
 const max_piece = 45 * ms
 
+// Anything shorter is a scrap, which is too short to tell what it's made of.
+pub const min_judged = 2 * ms
+
+// This is longer than the time between a deep voice's pulses.
+const surroundings = 15 * ms
+
 const max_pieces = 4
 const history_blocks = 18
 const history_size = history_blocks * step
@@ -85,7 +91,30 @@ pub fn Pieces.longest(self) -> [F32] {
 }
 
 // Returns how many samples the sound lasts, with its dropouts.
-pub fn Pieces.length(self) -> Int { @spans[0].to - @spans[@count - 1].from }
+pub fn Pieces.length(self) -> Int {
+  var from = history_size, to = 0
+  for index in 0..@count {
+    span = @spans[index]
+    before = @samples[..span.from].last_items(surroundings)
+    after = @samples[span.to..].first_items(surroundings)
+    if @stands_out(index, before) { from = span.from }
+    if @stands_out(index, after) { to = max(to, span.to) }
+  }
+
+  to - from
+}
+
+// A peak of some fainter sound can pass for a scrap, but that sound goes on beyond it. The further
+// a scrap is below the longest piece, the further it has to be above what's beyond.
+fn Pieces.stands_out(self, index: Size, beyond: [F32]) -> Bool {
+  require index < @count
+
+  power = power_of(@samples[@spans[index].from..@spans[index].to])
+  @get(index).size >= min_judged or power * power > 3.0 * power_of(@longest()) * power_of(beyond)
+}
+
+// It's taken over a millisecond at least, since one sample of noise can be as loud as a key.
+fn power_of(samples: [F32]) -> F32 { math.dot(samples, samples) / F32(max(samples.size, ms)) }
 
 // Returns the short pieces of a sound that fell quiet before the newest block, but within this
 // many.

@@ -3,7 +3,7 @@
 import ./fit { Fit, best_fit, fit_at }
 import ./keypad { Key, Tone, tone_hz }
 import ./meter { Meter, Peak, Reading }
-import ./pieces { History, Pieces, ms }
+import ./pieces { History, Pieces, min_judged, ms }
 import ./sound { Sound }
 import ./voice { is_voice }
 import ./window { window_blocks }
@@ -41,7 +41,6 @@ const clip_level: F32 = 32_000.0
 const min_length = 30 * ms
 const min_measured = 8 * ms
 const max_measured = 10 * ms
-const min_judged = 2 * ms
 
 // At the end of a stream, this much is enough to be beeped.
 const min_cut_off_length = 12 * ms

@@ -4,18 +4,44 @@
 import ./keytone { Digit, Remover }
 import ./src/stream { Stream }
 
-// A stream that has given no digit is recorded as it came in.
-pub proof fn no_beep_without_a_digit(stream: Stream) {
+// Says that a position is in some brief tones that were found, with their margins, or at most this
+// many blocks before them.
+spec fn is_by_brief_tones(stream: Stream, position: Int, lead: Int) -> Bool {
+  decreases stream.samples.size
+
+  (end, block_size) = (stream.samples.size, stream.rate.block_size())
+  if end == 0 { return false }
+
+  reach = if end % block_size == 0 { stream.analysis().analyzer.brief_reach() } else { 0 }
+  (reach > 0 and end - (reach + lead) * block_size <= position < end)
+    or is_by_brief_tones(stream.earlier(), position, lead)
+}
+
+// A stream that has given no digit is recorded as it came in, apart from its brief tones. Their
+// beep may start 20 ms early, to join the last one.
+pub proof fn no_beep_without_a_digit_or_brief_tones(stream: Stream, position: Size) {
   require stream.keystrokes().size == 0
 
-  claim stream.analysis().analyzer.tracker.is_idle() and stream.analysis().beeps.size == 0
-  claim every position: Size {
-    if position < stream.samples.size { stream.recorded(position) == stream.samples[position] }
+  claim stream.analysis().analyzer.tracker.is_idle()
+  claim if stream.is_beeped(position) { is_by_brief_tones(stream, position, 4) }
+  claim if position < stream.samples.size and not is_by_brief_tones(stream, position, 4) {
+    stream.recorded(position) == stream.samples[position]
   }
 
   decreases stream.samples.size
 
-  if stream.samples.size > 0 { no_beep_without_a_digit(stream.earlier()) }
+  if stream.samples.size > 0 {
+    no_beep_without_a_digit_or_brief_tones(stream.earlier(), position)
+  }
+}
+
+// All of the brief tones that were found are beeped, whatever presses come before or after them.
+pub proof fn no_brief_tones_without_a_beep(stream: Stream, position: Size) {
+  claim if is_by_brief_tones(stream, position, 0) { stream.is_beeped(position) }
+
+  decreases stream.samples.size
+
+  if stream.samples.size > 0 { no_brief_tones_without_a_beep(stream.earlier(), position) }
 }
 
 // Each digit has a beep, of at least the 5 ms before it was recognized.

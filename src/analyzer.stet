@@ -1,12 +1,12 @@
 // Says of each block what was pressed and what to beep out.
 
 import ./bursts { Bursts }
-import ./edges { Edges, may_begin }
+import ./edges { Edges, Reach, may_begin }
 import ./keypad { Key }
 import ./meter { Meter }
 import ./pieces { History }
 import ./presses { Tracker }
-import ./rate { Rate }
+import ./rate { Rate, delay_blocks }
 import ./sighting { cut_off_sound, sight, sight_pieces }
 import ./trail { Trail }
 import ./window { window_blocks }
@@ -44,18 +44,19 @@ pub fn Analyzer.step(edit self, block: [i16], rate: Rate) -> Verdict {
       and @tracker.held_sound() is some(sound)
       and result.reach % rate.block_size() == 0
       and may_begin(
-        @edges.start_of(sound),
+        max(@edges.start_of(sound), @brief_reach()),
         old @edges.unbeeped + 1,
         result.reach / rate.block_size(),
       )
   }
 
   // Otherwise the last press's beep is carried on if it goes on, unless the last 10 ms were quiet.
-  // Failing that, only brief tones are beeped, from their start.
+  // Brief tones are beeped from their start either way, and nothing else is.
   claim if result.pressed is none {
     reading = @meter.reading
     if (old @tracker).goes_on_in(reading) and not (reading.is_quiet(2) and reading.is_quiet(3)) {
-      result.reach == min((old @edges.since_press + 1) * rate.block_size(), rate.delay())
+      result.reach
+        == max(min(old @edges.since_press + 1, delay_blocks), @brief_reach()) * rate.block_size()
     } else if @brief_reach() > 0 {
       result.reach % rate.block_size() == 0
         and may_begin(@brief_reach(), old @edges.unbeeped + 1, result.reach / rate.block_size())
@@ -82,7 +83,7 @@ pub fn Analyzer.step(edit self, block: [i16], rate: Rate) -> Verdict {
 }
 
 // Returns how many of the newest blocks hold brief tones that have just ended, with their margins.
-pub fn Analyzer.brief_reach(self) -> Size { @bursts.brief_reach(@history) }
+pub fn Analyzer.brief_reach(self) -> Reach { @bursts.brief_reach(@history) }
 
 // The same step in a form that a claim can call.
 pub fn Analyzer.stepped(self, block: [i16], rate: Rate) -> (Analyzer, Verdict) {

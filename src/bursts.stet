@@ -32,6 +32,16 @@ data Burst { age: Size, floor: F32 } where 1 <= age <= max_blocks
 // Returns how many blocks to beep out for brief tones that have just ended, or 0 if there are none.
 // They get a press's margin of one block. The newest block is that margin at their end.
 pub fn Bursts.brief_reach(self, history: History) -> Reach {
+  // They're a burst that's made of a key's tones. Its beep starts a block early, or two if the
+  // first of those has a trace of it.
+  claim if @ended() is some(burst)
+      and history.pieces_within(burst.age + 2, burst.floor) is some(pieces)
+      and is_brief_key(pieces) {
+    result == burst.age + if @has_trace(burst.age + 1, burst.age + 2) { 3 } else { 2 }
+  } else {
+    result == 0
+  }
+
   burst = @ended() else return 0
   margin = burst.age + 1
   pieces = history.pieces_within(margin + 1, burst.floor) else return 0
@@ -43,6 +53,11 @@ pub fn Bursts.brief_reach(self, history: History) -> Reach {
 // Returns the burst that the newest block is the first quiet one after. If its last samples were
 // too few to make their block loud, it's found in that block and again in the next.
 fn Bursts.ended(self) -> Burst? {
+  // It has 15 ms of quiet before it.
+  claim if result is some(burst) {
+    every age in burst.age + 1..=burst.age + 3 { not (@powers[age] > burst.floor) }
+  }
+
   tail = max(@powers[1], @powers[2])
   if @powers[0] >= quiet_ratio * tail or not @has_trace(1, 0) { return none }
 

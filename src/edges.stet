@@ -24,7 +24,7 @@ pub type Edges {
   newest: Size = 0,
   pub readonly unbeeped: Reach = delay_blocks,     // The blocks since the last beep.
   pub readonly since_press: Reach = delay_blocks,  // Those since the last beep for a press.
-} where newest < delay_blocks
+} where newest < delay_blocks and unbeeped <= since_press
 
 pub fn Edges.new() -> Edges { Edges { readings: [Reading {}; delay_blocks] } }
 
@@ -37,12 +37,12 @@ pub fn Edges.step(edit self, reading: Reading, finding: Finding, brief: Reach) -
   }
 
   // A new press is beeped from its start, and more of one from its last beep, leaving no hole.
-  // Otherwise only brief tones are beeped.
+  // Brief tones are beeped whatever else is.
   spec goes_on = finding is :continued and not (reading.is_quiet(2) and reading.is_quiet(3))
   spec waiting = min(old @since_press + 1, delay_blocks)
   claim match finding {
-    :pressed(sound) => may_begin(@start_of(sound), old @unbeeped + 1, result)
-    _ if goes_on => result == waiting
+    :pressed(sound) => may_begin(max(@start_of(sound), brief), old @unbeeped + 1, result)
+    _ if goes_on => result == max(waiting, brief)
     _ if brief > 0 => may_begin(brief, old @unbeeped + 1, result)
     else => result == 0
   }
@@ -52,17 +52,20 @@ pub fn Edges.step(edit self, reading: Reading, finding: Finding, brief: Reach) -
 
   @newest = (@newest + 1) % delay_blocks
   @readings[@newest] = reading
-  @unbeeped = min(@unbeeped + 1, delay_blocks)
   @since_press = min(@since_press + 1, delay_blocks)
+  @unbeeped = min(@unbeeped + 1, delay_blocks)
 
-  var reach = match finding {
-    :pressed(sound) => @reach_of(sound)
+  press = match finding {
+    :pressed(sound) => @since_start(sound)
     :continued if not is_past_margin(reading) => @since_press
     :continued | :nothing => 0
   }
 
-  if reach > 0 { @since_press = 0 } else if brief > 0 { reach = @joined(brief) }
-  if reach > 0 { @unbeeped = 0 }
+  if press == 0 and brief == 0 { return 0 }
+
+  reach = @joined(max(press, brief))
+  @unbeeped = 0
+  if press > 0 { @since_press = 0 }
   reach
 }
 

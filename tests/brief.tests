@@ -155,6 +155,14 @@ test "brief tones are beeped between lost packets, on a line with a constant off
   expect_hidden(line, [(from, from + 80)])
 }
 
+test "brief tones of two keys are both beeped, with only 20 ms between them" {
+  (symbol, db) = (each(symbols.char_list()), each(-40.0, -22.0, -15.0, -10.0, 0.0))
+  var line = Mix.new(1200)
+  line.add_tones(410, 492, tones_of('1'))
+  line.add_tones(652, 732, tones_of(symbol, db))
+  expect_beeps([(410, 732)], line.hz, line.samples(), run_mix(line).audio)
+}
+
 test "tones of 20 to 40 ms are beeped, whether or not they give a digit" {
   (symbol, length) = (each('A', '6', '8', '*'), each(21..40) * ms)
   var line = Mix.new(1200)

@@ -8,7 +8,9 @@ import ./calls { Outcome, run_mix }
 const ms = 8
 
 type KeyNumber = Int where 0 <= it < 16
-type Length = Int where 40 * ms <= it <= 100 * ms
+
+// Tones of 20 ms or less give no digit. Any between that and 40 ms may go either way.
+type Length = Int where 10 * ms <= it <= 20 * ms or 40 * ms <= it <= 100 * ms
 type Pause = Int where 0 <= it <= 80 * ms
 type Level = Int where -25 <= it <= -10
 
@@ -20,15 +22,19 @@ type Beats = List<Beat> where it.size <= 5
 // Plays one caller's keys on a silent line, and expects their digits.
 fn dial(beats: [Beat], caller: Int, rate: Rate) -> Outcome {
   tick = rate.hz / 8000
-  var line = Mix.new(0, rate.hz), dialed = "", last = -1
+  var line = Mix.new(0, rate.hz), dialed = "", last = -1, was_brief = false
   for beat in beats {
     // The same key so soon could be one press with a dropout.
     is_too_soon = beat.keys[caller] == last and beat.pause < 40 * ms
     last = (beat.keys[caller] + if is_too_soon { 1 } else { 0 }) % 16
     symbol = symbols.char_list()[last]
-    dialed.push_char(symbol)
+    is_brief = beat.length <= 20 * ms
+    if not is_brief { dialed.push_char(symbol) }
 
-    from = line.values.size + beat.pause * tick
+    // Any closer, and NOTES.md says that brief tones can pass for a piece of another key's press.
+    pause = if is_brief or was_brief { max(beat.pause, 25 * ms) } else { beat.pause }
+    was_brief = is_brief
+    from = line.values.size + pause * tick
     line.values.grow_to(from + beat.length * tick, 0.0)
     line.add_tones(from, line.values.size, tones_of(symbol, F64(beat.level)))
 

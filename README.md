@@ -58,6 +58,8 @@ These rates come from one-off runs on synthetic audio. Real voices haven't been 
 - **Louder talk can still break up a held key.** Of keys held for 2 s under talk 7 dB louder, 3%
   gave extra digits, and half of those had a hole in their beep. At 17 dB louder, 10% gave extra
   digits.
+- **Louder noise can bury a press's end.** Under white noise 8 to 10 dB louder than each tone, up to
+  7 ms was left of one press in 1,500.
 - **A short press that has lost a packet needs quiet around it.** Of presses of 40 to 70 ms with a
   dropout, none in 16,000 was missed on a silent line, and under 0.1% at 18 dB above noise. With no
   pause between it and another key, about 40% were, and with a pause of 20 ms about 15%. Of presses

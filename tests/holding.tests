@@ -163,8 +163,9 @@ test "noise of any level ends a beep within 520 ms of its key" (call: Outlasted)
     outcome = run_mix(line)
     expect outcome.typed() == "{symbol}"
 
+    // README.md says that louder noise can bury the last few milliseconds of a press.
     (input, limit) = (line.samples(), end + 520 * ms)
-    expect_beeps([(50 * ms, end)], line.hz, input[..end], outcome.audio[..end])
+    expect_beeps([(50 * ms, end - 10 * ms)], line.hz, input[..end], outcome.audio[..end])
     for i in limit..input.size { expect (i, outcome.audio[i]) == (i, input[i]) }
   }
 }

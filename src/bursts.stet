@@ -61,15 +61,26 @@ fn Bursts.ended(self) -> Burst? {
   tail = max(@powers[1], @powers[2])
   if @powers[0] >= quiet_ratio * tail or not @has_trace(1, 0) { return none }
 
-  var first = 1, floor = quiet_ratio * tail
+  // The end may be only a scrap, so the floor is then set by the loudest block that it leads back
+  // to.
+  var floor = quiet_ratio * tail
+  for age in 3..=@first_above(floor) { floor = max(floor, quiet_ratio * @powers[age]) }
+
+  age = @first_above(floor)
+  if age <= max_blocks and tail > floor { Burst { age, floor } } else { none }
+}
+
+// Follows the blocks that are louder than a floor back to a lull, and returns the last one's age.
+fn Bursts.first_above(self, floor: F32) -> Size {
+  claim 1 <= result < kept_blocks
+
+  var first: Size = 1
   for age in 2..kept_blocks {
     if age > first + lull_blocks { break }
-    if @powers[age] > floor {
-      (first, floor) = (age, max(floor, quiet_ratio * @powers[age]))
-    }
+    if @powers[age] > floor { first = age }
   }
 
-  if first <= max_blocks and tail > floor { Burst { age: first, floor } } else { none }
+  first
 }
 
 // Returns whether a block has more than the hiss of its quiet neighbor. On a silent line one small

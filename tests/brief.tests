@@ -145,6 +145,14 @@ test "20 ms of quiet is enough, whatever the level of the sounds beyond it" (
   }
 }
 
+test "the end of a line's offset doesn't stretch the beep of brief tones across the hiss" {
+  var line = Mix.new(746)
+  line.add_tones(360, 440, Tones { ..tones_of('1', -9.0), high_db: -11.0 })
+  line.add_offset(-0.4 * amplitude(-9.0))
+  line.add_noise(-34.0, each(0..8))
+  expect_hidden(line, [(360, 440)])
+}
+
 test "brief tones are beeped between lost packets, on a line with a constant offset" {
   var line = Mix.new(1600)
   from = 800 + each(0, 13, 39)

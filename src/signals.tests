@@ -58,6 +58,12 @@ pub fn Mix.add_offset(edit self, offset: F64) {
 // Silences a stretch, as the daemon does for a lost packet.
 pub fn Mix.lose(edit self, from: Int, to: Int) { @values[from..to].fill(0.0) }
 
+// Tones that happen to cancel in their last eighth of a millisecond would be a shorter sound. This
+// leaves something there.
+pub fn Mix.mark_end(edit self, end: Int) {
+  if @values[end - @hz / 8000..end].sum(value => value.round()) == 0.0 { @values[end - 1] += 1.0 }
+}
+
 // Clips, as a real line does.
 pub fn Mix.samples(self) -> List<i16> {
   @values.map(value => i16(value.round().to_int_clamped(-32768, 32767)))

@@ -84,9 +84,7 @@ fn Timing.line(self, tones: Tones) -> Mix {
   (from, to) = @span()
   var line = Mix.new(to + @after * @rate.hz / 8000, @rate.hz)
   line.add_tones(from, to, tones)
-
-  // Tones that happened to cancel in their last sample would be shorter.
-  if line.values[to - 1].abs() < 1.0 { line.values[to - 1] = 1.0 }
+  line.mark_end(to)
   line
 }
 

@@ -37,10 +37,7 @@ fn dial(beats: [Beat], caller: Int, rate: Rate) -> Outcome {
     from = line.values.size + pause * tick
     line.values.grow_to(from + beat.length * tick, 0.0)
     line.add_tones(from, line.values.size, tones_of(symbol, F64(beat.level)))
-
-    // Tones that happened to cancel in their last sample would be a shorter press.
-    edit last_sample = line.values[line.values.size - 1]
-    if last_sample.abs() < 1.0 { last_sample = 1.0 }
+    line.mark_end(line.values.size)
   }
 
   line.values.grow_by(50 * ms * tick, 0.0)

@@ -38,7 +38,9 @@ pub fn Sound.presence(self, reading: Reading) -> Presence {
     reading.strongest_key() == @key and 32.0 * min(now.low, now.high) > max(now.low, now.high)
 
   if is_pair and share >= 0.25 and strength >= max_echo {
-    return if share >= 0.5 { :sounding } else { :likely }
+    // Noise that's loud enough to hide a key can now and then put a quarter of its power there.
+    may_be_noise = share < 0.5 and reading.total > 4.0 * (@low + @high)
+    return if may_be_noise { :likely } else { :sounding }
   }
 
   // However loud another sound is, it doesn't hide tones that still have their own levels.

@@ -184,3 +184,15 @@ test "a key stays held and beeped through seconds of noise" (
     expect_one_press(press, line, symbol)
   }
 }
+
+test "20 ms between two bursts of noise is enough to hear a key again" {
+  bursts: Disturbances = [:noise(0, 0, 386), :noise(27, 2, 386), :noise(24, 8, 231)]
+  expect_held(Hold {
+    rate: :khz16,
+    key: 4,
+    level: -28,
+    twist: 0,
+    detuning: 14,
+    disturbances: bursts,
+  })
+}

@@ -5,6 +5,7 @@ import ./meter { Reading }
 import ./sighting { Grade, Sighting }
 import ./sound { Presence, Sound, max_gap }
 import ./trail { Spell, Trail }
+import ./window { window_blocks }
 
 // A press takes four clear sightings, which is under 30 ms of tone, or eight doubtful ones.
 const press_evidence = 8
@@ -20,7 +21,10 @@ table evidence_of(grade: Grade) -> Int {
 const max_unseen = 7
 
 // A key is taken to be held for up to 500 ms after it last sounded, as under a louder sound.
-const max_unheard = 100
+const max_hidden = 100
+
+// It takes another window to hear that it's back. Its beep waits for that, and then catches up.
+const max_unheard = max_hidden + window_blocks
 
 // A key that has been sighted, but not yet for long enough.
 type Candidate { sound: Sound, was_clear: Bool, evidence: Size = 0, unseen: Size = 0 }
@@ -89,8 +93,8 @@ pub spec fn Tracker.has_heard(self, key: Key, age: Int) -> Bool {
 }
 
 // Says that a key that was held before a reading stays held if it sounds. It's let go once it has
-// been missing from six readings, or hasn't been heard for 100, which is 500 ms. Then it's
-// forgotten once six readings in a row have lacked its echo.
+// been missing from six readings, or hasn't been heard for 104, which is 500 ms and a window. Then
+// it's forgotten once six readings in a row have lacked its echo.
 pub spec fn Tracker.keeps_hold(self, before: Tracker, reading: Reading, trail: Trail) -> Bool {
   held = before.press else return @is_idle()
   (key, presence) = (held.sound.key, held.sound.presence(reading))
@@ -102,7 +106,7 @@ pub spec fn Tracker.keeps_hold(self, before: Tracker, reading: Reading, trail: T
   // Under another sound, it's only heard in the last 12 readings together, or the last 90.
   unheard = if presence is :likely and trail.has(held.sound, :short) {
     min(held.unheard + 1, 12)
-  } else if held.unheard + 1 == 100 and trail.has(held.sound, :long) {
+  } else if held.unheard + 1 == 104 and trail.has(held.sound, :long) {
     90
   } else {
     held.unheard + 1
@@ -118,19 +122,21 @@ pub spec fn Tracker.keeps_hold(self, before: Tracker, reading: Reading, trail: T
 
   if presence is :sounding {
     @has_heard(key, 0)
-  } else if gap < 6 and unheard < 100 {
+  } else if gap < 6 and unheard < 104 {
     @holds(key, gap) and @press is some(now) and now.gap == gap and now.unheard == unheard
   } else {
     @held_sound() is none
   }
 }
 
-// Says that a held key may be sounding in a reading, or that a released one echoes in it.
+// Says that a held key sounds in a reading, or may do within 500 ms of being heard, or that a
+// released one echoes in it.
 pub spec fn Tracker.goes_on_in(self, reading: Reading) -> Bool {
   press = @press else return false
   presence = press.sound.presence(reading)
   if press.is_held {
-    presence is not :absent or press.sound.may_end_in(reading)
+    presence is :sounding
+      or (press.unheard < 100 and (presence is not :absent or press.sound.may_end_in(reading)))
   } else {
     presence is :echo
   }
@@ -182,7 +188,8 @@ pub fn Tracker.step(edit self, reading: Reading, trail: Trail, sighting: Sightin
     presence = press.sound.presence(reading)
     is_same_press = press.is_held or presence is :echo
     has_trace = presence is not :absent or press.sound.may_end_in(reading)
-    if is_same_press and has_trace { finding = :continued }
+    is_overdue = press.unheard >= max_hidden and presence is not :sounding
+    if is_same_press and has_trace and not is_overdue { finding = :continued }
     if is_same_press and sighting?.sound.key == press.sound.key { news = none }
 
     // With one of a held key's tones, a loud harmonic of a voice can pass for the key next to it.

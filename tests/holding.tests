@@ -196,3 +196,12 @@ test "20 ms between two bursts of noise is enough to hear a key again" {
     disturbances: bursts,
   })
 }
+
+test "a key that's wholly hidden for just under 500 ms stays held and beeped" {
+  var press = Mix.new(5600)
+  press.add_tones(400, 5200, tones_of('9', -35.0))
+  var line = copy press
+  from = 880 + each(0..40)
+  line.add_noise_between(from, from + 8 * each(485, 495), -5.0, from)
+  expect_one_press(press, line, '9')
+}

@@ -47,6 +47,9 @@ pub fn Sound.presence(self, reading: Reading) -> Presence {
   (is_low_steady, is_high_steady) = (is_steady(now.low, @low), is_steady(now.high, @high))
   if is_low_steady and is_high_steady { return :likely }
 
+  // Noise adds to them more often than it leaves them as they were.
+  if strength >= 0.6 and reading.is_like_noise() { return :likely }
+
   if is_pair and share >= 0.5 {
     return if @may_partly_fill(reading) { :possible } else { :echo }
   }

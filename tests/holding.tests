@@ -29,6 +29,14 @@ test "a key stays held and beeped through 400 ms of much louder noise" {
   expect_one_press(press, line, symbol)
 }
 
+test "scattered dips under noise don't add up to letting a key go" {
+  var press = Mix.new(5600)
+  press.add_tones(400, 5200, tones_of('D', -30.0))
+  var line = copy press
+  line.add_noise_between(880, 4720, each(-20.0, -18.0, -16.0, -14.0), 21_057)
+  expect_one_press(press, line, 'D')
+}
+
 test "a key that's heard under a whistle then stays held for 400 ms that hide it" {
   var press = Mix.new(10_000)
   press.add_tones(400, 9600, tones_of('4', -40.0))

@@ -151,6 +151,16 @@ test "the end of a line's offset doesn't stretch the beep of brief tones across 
   expect_hidden(line, [(360, 440)])
 }
 
+test "a click 20 ms from brief tones doesn't make them a press, and is left alone" {
+  (hz, symbol) = (each(Rate.all).hz, each('1', '5', 'D'))
+  from = hz / 10 + each(0..5) * hz / 1000
+  to = from + each(10, 20) * hz / 1000
+  var line = Mix.new(hz / 4, hz)
+  line.add_tones(from, to, tones_of(symbol, each(-10.0, -20.0)))
+  line.values[each(from - hz / 50 - 1, to + hz / 50)] = 16_000.0
+  expect_hidden(line, [(from, to)])
+}
+
 test "brief tones are beeped between lost packets, on a line with a constant offset" {
   var line = Mix.new(1600)
   from = 800 + each(0, 13, 39)

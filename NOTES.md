@@ -51,5 +51,5 @@
 - A scrap of about 1 ms or less that a dropout cuts off from its press may stay in the recording,
   and may not count toward its length. Noise can bury one of up to 5 ms, and talk a longer one.
 - A sound that starts abruptly just before a press, or stops abruptly just after one, may be beeped
-  as such a scrap. A click, a pulse of talk or a fainter key within 24 ms of brief tones can pass
-  for one too, and then they may be long enough to give their digit.
+  as such a scrap. A pulse of talk or a fainter key within 24 ms of brief tones can pass for one
+  too, and then they may be long enough to give their digit.

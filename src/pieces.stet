@@ -95,6 +95,8 @@ pub fn Pieces.length(self) -> Int {
   var from = history_size, to = 0
   for index in 0..@count {
     span = @spans[index]
+    if @is_click(span) { continue }
+
     before = @samples[..span.from].last_items(surroundings)
     after = @samples[span.to..].first_items(surroundings)
     if @stands_out(index, before) { from = span.from }
@@ -102,6 +104,13 @@ pub fn Pieces.length(self) -> Int {
   }
 
   to - from
+}
+
+// Even a scrap that has only one loud sample has fainter ones beside it, and a click doesn't.
+fn Pieces.is_click(self, span: Span) -> Bool {
+  own = @samples[span.from..span.to]
+  around = @samples[max(0, span.from - ms)..min(span.to + ms, history_size)]
+  own.size <= 2 and math.dot(own, own) > 0.8 * math.dot(around, around)
 }
 
 // A peak of some fainter sound can pass for a scrap, but that sound goes on beyond it. The further

@@ -103,8 +103,7 @@ pub fn Analyzer.cut_off_reach(self, rate: Rate) -> Size {
   claim never panics
   claim terminates
 
-  // Brief tones that have been beeped need no more, and a second beep could end later for some
-  // keys.
+  // Brief tones may have just been beeped. A second beep would end later for some keys.
   if @edges.unbeeped <= window_blocks and @edges.unbeeped < @edges.since_press { return 0 }
 
   sound = @tracker.unconfirmed(window_blocks) else cut_off_sound(@history) else return 0

@@ -61,8 +61,7 @@ fn Bursts.ended(self) -> Burst? {
   tail = max(@powers[1], @powers[2])
   if @powers[0] >= quiet_ratio * tail or not @has_trace(1, 0) { return none }
 
-  // The end may be only a scrap, so the floor is then set by the loudest block that it leads back
-  // to.
+  // The end may be only a scrap, so the floor is set by the loudest block that it leads back to.
   var floor = quiet_ratio * tail
   for age in 3..=@first_above(floor) { floor = max(floor, quiet_ratio * @powers[age]) }
 

@@ -82,7 +82,11 @@ pub spec fn may_begin(start: Int, unbeeped: Int, reach: Int) -> Bool {
 }
 
 // Returns how many blocks to beep out for a new sound.
-pub fn Edges.reach_of(self, sound: Sound) -> Reach { @joined(@since_start(sound)) }
+pub fn Edges.reach_of(self, sound: Sound) -> Reach {
+  claim may_begin(@start_of(sound), @unbeeped, result)
+
+  @joined(@since_start(sound))
+}
 
 // Across a brief pause, one key can pass for a trace of another that shares a tone with it. So such
 // a pause is beeped whatever the keys are.

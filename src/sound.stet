@@ -68,8 +68,7 @@ pub fn Sound.presence(self, reading: Reading) -> Presence {
 // Returns whether a reading has room for both tones, at no more than 6 dB below their own levels.
 pub fn Sound.may_be_undiminished(self, reading: Reading) -> Bool { @strength(reading) >= 0.25 }
 
-// Loud noise takes away from a tone as often as it adds to it, so low levels don't rule the key
-// out.
+// Loud noise can take away from a tone, so under it low levels don't rule the key out.
 fn Sound.may_be_canceled(self, reading: Reading) -> Bool {
   now = Sound.of(@key, reading)
   swing = (2.5 * reading.noise()).sqrt()

@@ -9,6 +9,9 @@
   separates two presses, and one in between may go either way.
 - **Does a dropout count toward a press's length?** Chosen: yes, since the customer held the key
   that long, and what's left would reveal it.
+- **Are brief tones a press if another sound is within 24 ms?** Chosen: yes if that sound passes for
+  a scrap of the same key beyond a lost packet, since refusing such scraps loses real digits. Talk
+  that starts or stops abruptly 20 ms away does so 2% of the time. The tones are beeped either way.
 - **Are the limits right for real voices?** There were no recordings to try, so they were set on
   synthetic talk. Try some real calls before relying on them. They're at the top of
   src/sighting.stet.
@@ -27,7 +30,8 @@
 - Tones below -45 dBm0 each, or 2.5% out of tune, are no press. Nor are two keys at once.
 - One key may follow another with no pause. While the first one's tones may still be there, the
   second needs 85% of the power, so that talk isn't taken for it.
-- A pause of under 30 ms between two keys is beeped with them, and one of up to 40 ms may be.
+- A pause of under 30 ms between two keys is beeped with them, and one of up to 40 ms may be. That
+  goes for brief tones too.
 - If a key's tones go on, or come back within about 60 ms, with either one more than 18 dB below
   its press, they're its echo. They're beeped, give no digit, and count as a pause. Any later,
   they're a new press.
@@ -41,15 +45,13 @@
   one if a louder sound fills the pause between them. A key that's hidden for longer counts as let
   go, and gives a second digit if it's heard again. Under such a sound, a beep may likewise start up
   to 100 ms before its press is recognized.
-- Tones that would be a press but for their length are beeped if they last 10 ms or more and have
-  20 ms of quiet on each side. Quiet is 25 dB below their weaker tone, or the call's start or end.
-  Hiding them gives no digit, and changes no other. Tones that are too faint, out of tune or buried
-  in talk stay in the recording.
+- The quiet that brief tones need to be beeped is 25 dB below their weaker tone, or the call's start
+  or end. Hiding them adds, loses and delays no digit. Tones that are too faint, out of tune or
+  buried in talk stay in the recording.
 - Tones that the end of the stream cuts off after 15 ms or more are beeped, with or without quiet
   before them.
 - A beep covers its tones, so a recording shows how many keys were pressed and for how long.
 - A scrap of about 1 ms or less that a dropout cuts off from its press may stay in the recording,
   and may not count toward its length. Noise can bury one of up to 5 ms, and talk a longer one.
 - A sound that starts abruptly just before a press, or stops abruptly just after one, may be beeped
-  as such a scrap. A pulse of talk or a fainter key within 24 ms of brief tones can pass for one
-  too, and then they may be long enough to give their digit.
+  as such a scrap. So may a pulse of talk or a fainter key's tones, within 24 ms of brief tones.

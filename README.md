@@ -45,7 +45,11 @@ side of a lost packet is a press. Such a short one gives its digit up to 10 ms a
 each end of its press. A constant offset as large as the tones does no harm. [NOTES.md](NOTES.md)
 has the finer rules.
 
-An hour at 8 kHz takes about 0.25 s of one core.
+Tones that would be a press but for their length are beeped in the same way, and give no digit. They
+have to last 10 ms, and have 20 ms of quiet on each side.
+
+An hour at 8 kHz takes about 0.25 s of one core, or 0.4 s if half its packets are lost. While a key
+is held under loud noise, it runs at 1.2 s an hour.
 
 ## When tones stay in the recording
 These rates come from one-off runs on synthetic audio. Real voices haven't been tried.
@@ -56,16 +60,24 @@ These rates come from one-off runs on synthetic audio. Real voices haven't been 
   of tune fares worse: 1.5% were missed at 15 dB, and 38% at 5 dB. The other way round, nonstop
   synthetic vowels gave 15 to 20 false digits an hour.
 - **Louder talk can still break up a held key.** Of keys held for 2 s under talk 7 dB louder, 3%
-  gave extra digits, and half of those had a hole in their beep. At 17 dB louder, 10% gave extra
+  gave extra digits, and half of those had a hole in their beep. At 17 dB louder, 7% gave extra
   digits.
+- **So can much louder noise, if it lasts over 500 ms.** Of keys held under 3 s of white noise, none
+  in 800 gave a second digit when that was 15 dB louder than each tone, and one did at 18 dB. At
+  20 dB a third did, and at 22 dB most. The other way round, noise alone keeps a beep going past
+  520 ms about once in 50,000 presses, and has been seen to for 650 ms.
 - **Louder noise can bury a press's end.** Under white noise 8 to 10 dB louder than each tone, up to
-  7 ms was left of one press in 1,500.
+  7 ms was left of one press in 2,000.
 - **A short press that has lost a packet needs quiet around it.** Of presses of 40 to 70 ms with a
   dropout, none in 16,000 was missed on a silent line, and under 0.1% at 18 dB above noise. With no
   pause between it and another key, about 40% were, and with a pause of 20 ms about 15%. Of presses
-  of 50 to 100 ms with a dropout, 5% were missed at 10 dB above talk.
-- **A packet that's lost at the very start or end of a press just shortens it.** So a press of 40 ms
-  is left with 20, which gives no digit and isn't beeped.
+  of 50 to 100 ms with a dropout, 5 to 10% were missed at 10 dB above talk.
+- **Brief tones can be too short or too noisy to judge.** Under 9.5 ms they may stay. So they may if
+  over 2% of their power is something else, or if a sound within 15 dB of them comes less than 15 ms
+  before them or 10 ms after. Of tones of 10 to 40 ms, none in 20,000 was missed on a silent line,
+  through G.711, when clipped, or at 25 dB above noise. At 18 dB two were. After a telephone's band
+  filter 0.3% were, and 10% of those that fade in and out over 2 ms. The other way round, talk that
+  lost packets had cut up got a brief beep about once in ten hours, or once an hour if it clipped.
 - **A scrap that a dropout cuts off can be missed,** though the digit is given. That befell about 2%
   of presses with a dropout at 18 dB above noise, nearly always for a scrap of under 3 ms, and 11%
   at 15 dB above talk. Scraps of an echo are missed too, even on a silent line, and so are up to 5
@@ -88,18 +100,22 @@ readings. **Whether a reading hears a key's tones, or quiet, is only tested.**
   sample depends only on the rate and the position.
 - Every digit has a beep. It starts with the 20 ms of the first reading that has a trace of the key,
   looking back up to 100 ms and across up to four readings without one. Only quiet at the start of
-  those 20 ms is left out. If the last beep ended up to 20 ms before that, it may start from there.
-- Each later reading that may have the held key's tones, or has their echo, extends that beep with
-  no hole, unless its last 10 ms are quiet. Pushes beep nothing else, so they change no sample until
-  they've given a digit.
+  those 20 ms is left out.
+- Each later reading that has the held key's tones or their echo extends that beep with no hole,
+  unless its last 10 ms are quiet. So does one that may have them, for 500 ms after they were heard.
+- Brief tones that are found are always beeped, up to the block of 5 ms that they're found in. Their
+  beep starts one block before their first loud one, or two if that block has a trace of them.
+  Finding them is only tested.
+- If the last beep ended up to 20 ms before a new one would start, that may start from there. Pushes
+  beep nothing else, so until they've given a digit they change no sample that isn't by brief tones.
 - The callback is called exactly once for each press that's recognized. Four clear sightings of a
   key in a row are enough, unless it's the key of the press under way. No fewer will do, except for
   a short press that was put together from its pieces.
 - A key that counts as held isn't given again, and none is given twice running within 30 ms. Unless
   another key is pressed, it stays held while its tones are heard. It's let go once six readings
-  have surely lacked them, or 500 ms after they were last heard. Under another sound it takes a
-  spell of 60 or 450 ms to hear them, and the 500 ms run from that spell's start. Its echo is
-  listened for until six readings in a row have lacked that too.
+  have surely lacked them, or 520 ms after they were last heard, which is 500 ms and a reading's
+  length. Under a louder sound it takes a spell of 60 or 450 ms to hear them, and they count as
+  heard at its start. Its echo is listened for until six readings in a row have lacked that too.
 - A flush ends the call as if silence followed. It fails only if its buffer is too small, and then
   changes nothing and gives no digit.
 - Making a remover, pushing and flushing don't panic, unless a stream passes 2^56 samples. The rate
@@ -112,8 +128,9 @@ readings. **Whether a reading hears a key's tones, or quiet, is only tested.**
 - Everything about what the audio holds: that presses give the right digits and talk gives none,
   that a beep covers all of its press and little else, and that on a silent line every key leaves
   the same recording. The limits in the table are tried at every rate, and together in generated
-  calls. Other generated calls hold a key under louder sounds, and compare the recordings of two
-  numbers.
+  calls. Other generated calls hold a key under louder sounds, follow it with noise, put sounds
+  around brief tones, and compare the recordings of two numbers.
+- That hiding brief tones changes no digit.
 - The extra beep that a flush adds for tones that the end of the call cut off: when there is one,
   and where it starts.
 - That the callback's digit has its key's symbol and its position, and that the beep is 400 Hz.

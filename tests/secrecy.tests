@@ -31,7 +31,7 @@ fn dial(beats: [Beat], caller: Int, rate: Rate) -> Outcome {
     is_brief = beat.length <= 20 * ms
     if not is_brief { dialed.push_char(symbol) }
 
-    // Any closer, and NOTES.md says that brief tones can pass for a piece of another key's press.
+    // Any closer, and NOTES.md says that brief tones can pass for a press with another key's tones.
     pause = if is_brief or was_brief { max(beat.pause, 25 * ms) } else { beat.pause }
     was_brief = is_brief
     from = line.values.size + pause * tick

@@ -98,7 +98,10 @@ pub fn is_brief_key(pieces: Pieces) -> Bool {
   // A line or a gateway may have rounded off its ends.
   trim = min((piece.size - min_measured) / 2, ms)
   fit = best_fit(piece[trim..piece.size - trim])
-  fit.share >= brief_share - clipping_share(fit.low, fit.high) and key_of(fit) is not none
+
+  // In so short a fit, what clipping adds can also pull a tone's frequency.
+  clipped = clipping_share(fit.low, fit.high)
+  fit.share >= brief_share - clipped and key_of(fit, clear_detuning + clipped / 25.0) is not none
 }
 
 // Returns the key's sound that the pieces are made of, if they span at least this length.
@@ -106,7 +109,7 @@ fn sound_of(pieces: Pieces, length: Size) -> Sound? {
   if pieces.length() < length or pieces.longest().size < min_measured { return none }
 
   fit = best_fit(pieces.longest().first_items(max_measured))
-  key = try key_of(fit)
+  key = try key_of(fit, clear_detuning)
   for index in 0..pieces.count {
     if not is_made_of(pieces.get(index), fit.low, fit.high) { return none }
   }
@@ -115,11 +118,10 @@ fn sound_of(pieces: Pieces, length: Size) -> Sound? {
 }
 
 // Returns the key that two tones are, if their tuning and their levels are within the limits.
-fn key_of(fit: Fit) -> Key? {
+fn key_of(fit: Fit, max_detuning: F32) -> Key? {
   (low, high) = (fit.low, fit.high)
   key = Key.nearest(low.hz, high.hz)
-  is_in_tune =
-    detuning(low, key.low) <= clear_detuning and detuning(high, key.high) <= clear_detuning
+  is_in_tune = detuning(low, key.low) <= max_detuning and detuning(high, key.high) <= max_detuning
   if is_in_tune and are_levels_valid(low.power, high.power) { key } else { none }
 }
 

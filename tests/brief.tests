@@ -99,6 +99,13 @@ test "brief tones are beeped anywhere in a call, on a line with hiss" (
   expect_hidden(line, [timing.span()])
 }
 
+test "clipping doesn't put brief tones out of tune" {
+  var line = Mix.new(82)
+  line.add_tones(2, 82, Tones { ..tones_of('1', 1.0), high_db: 3.0 }.detuned(1.5, 0.4))
+  line.add_noise(-24.0, 30)
+  expect_hidden(line, [(2, 82)])
+}
+
 test "on a silent line, a recording shows only when brief tones sounded" (
   blip: Blip,
   timing: Timing,

@@ -36,7 +36,8 @@
   its press, they're its echo. They're beeped, give no digit, and count as a pause. Any later,
   they're a new press.
 - A pause of only 40 ms has to be clean to separate two presses of one key. An echo that's less than
-  28 dB down can join them, and so can a click that's within about 15 dB of them.
+  28 dB down can join them, and so can a click that's within about 15 dB of them. So can another
+  key's brief tones, in a somewhat longer pause.
 - A held key is heard under any sound that leaves both its tones steady, and under white noise of up
   to about 18 dB more than each. Noise alone keeps a beep going for 520 ms at most. From about 12 dB
   up, it counts as a sound that may be hiding the key.

@@ -22,14 +22,22 @@ type Beats = List<Beat> where it.size <= 5
 // Plays one caller's keys on a silent line, and expects their digits.
 fn dial(beats: [Beat], caller: Int, rate: Rate) -> Outcome {
   tick = rate.hz / 8000
-  var line = Mix.new(0, rate.hz), dialed = "", last = -1, was_brief = false
+  var line = Mix.new(0, rate.hz), dialed = "", last = -1, last_pressed = -1, was_brief = false
   for beat in beats {
-    // The same key so soon could be one press with a dropout.
-    is_too_soon = beat.keys[caller] == last and beat.pause < 40 * ms
-    last = (beat.keys[caller] + if is_too_soon { 1 } else { 0 }) % 16
-    symbol = symbols.char_list()[last]
+    // The same key so soon could be one press with a dropout. And two presses of one key need a
+    // clean pause, so there mustn't be only brief tones between them.
+    var key = beat.keys[caller]
+    while (key == last and beat.pause < 40 * ms) or (key == last_pressed and was_brief) {
+      key = (key + 1) % 16
+    }
+
+    last = key
+    symbol = symbols.char_list()[key]
     is_brief = beat.length <= 20 * ms
-    if not is_brief { dialed.push_char(symbol) }
+    if not is_brief {
+      dialed.push_char(symbol)
+      last_pressed = key
+    }
 
     // Any closer, and NOTES.md says that brief tones can pass for a press with another key's tones.
     pause = if is_brief or was_brief { max(beat.pause, 25 * ms) } else { beat.pause }

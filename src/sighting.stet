@@ -152,7 +152,9 @@ fn are_levels_valid(low: F32, high: F32) -> Bool {
 // fitted to keys of up to +3 dBm0 a tone, closely enough that a clipped voice has more.
 fn clipping_share(low: Peak, high: Peak) -> F32 {
   excess = ((2.0 * low.power).sqrt() + (2.0 * high.power).sqrt()) / clip_level - 1.0
-  if excess > 0.0 { 0.005 + 0.35 * excess * excess } else { 0.0 }
+
+  // No clipping leaves more than this. A fit to something else may come out at any level.
+  if 0.0 < excess < 0.65 { 0.005 + 0.35 * excess * excess } else { 0.0 }
 }
 
 fn detuning(peak: Peak, tone: Tone) -> F32 { (peak.hz / tone_hz[tone] - 1.0).abs() }

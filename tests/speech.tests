@@ -169,9 +169,10 @@ test "the distortion of a clipped press isn't taken for a voice" {
   expect run(press.samples()).typed() == "{symbol}"
 }
 
-test "talk that's loud enough to clip gives no digit, and comes out unchanged" {
+test "talk that's loud enough to clip is left alone, even with lost packets" {
   var mix = Mix.new(80_000)
   add_speech(edit mix, 0, 80_000, 3.0, each(0..6))
+  for from in 0..each(0, 80_000) by 320 { mix.lose(from, from + 160) }
   outcome = run_mix(mix)
   expect outcome.typed() == ""
   expect outcome.audio == mix.samples()

@@ -1,6 +1,9 @@
 # Notes
 
 ## Open questions about the spec
+- **What if a call ends on the very sample where an entry's wait runs out?** Chosen: the push that
+  brings that sample times the entry out, since it can't know that a flush is next. A press that
+  only the flush recognizes then goes to the digit callback.
 - **What audio does the daemon have?** Assumed: one direction of a call, as mono 16-bit linear
   samples at 8, 16, 24, 32 or 48 kHz. The daemon decodes G.711 and the like.
 - **How long is "slightly delayed"?** Chosen: 100 ms. Less would let out the start of a press that
@@ -9,9 +12,6 @@
   separates two presses, and one in between may go either way.
 - **Does a dropout count toward a press's length?** Chosen: yes, since the customer held the key
   that long, and what's left would reveal it.
-- **Are brief tones a press if another sound is within 24 ms?** Chosen: yes if that sound passes for
-  a scrap of the same key beyond a lost packet, since refusing such scraps loses real digits. Talk
-  that starts or stops abruptly 20 ms away does so 2% of the time. The tones are beeped either way.
 - **Are the limits right for real voices?** There were no recordings to try, so they were set on
   synthetic talk. Try some real calls before relying on them. They're at the top of
   src/sighting.stet.
@@ -21,12 +21,24 @@
    because its tones were brief or loud.
 2. The beep sounds the same whichever key was pressed.
 3. A held key gives one digit, even if the line drops out briefly.
-4. Audio outside the beeps comes out exactly as it went in, and in the same place.
+4. Audio outside the beeps and the private stretches comes out exactly as it went in, and in the
+   same place.
 5. After the final flush, as many samples have come out as went in.
 6. Talking isn't taken for typing.
 7. No audio can crash the daemon, and the way it's cut into packets changes nothing.
+8. A private stretch is silent, whatever the audio holds. It runs from an entry's opening until 1 s
+   after its end, or to the call's end if that's sooner.
+9. Outside private stretches, the recording is what it would be with no entry.
+10. Each press goes to one entry or to the digit callback, never both and never neither.
+11. The daemon gets each entry's result exactly once, by the time the call that ended it returns.
+    Nothing of an entry reaches the next entry or call.
 
 ## Other rules
+- An entry that's refused for several reasons gives the first of these: its count of digits, its
+  wait, and that one is open.
+- A to D and `*` start an entry's wait again, as digits do. So an entry has no longest length.
+- A press that's recognized at the very position where the daemon opens or cancels an entry comes
+  first, unless it's the flush that recognizes it.
 - Tones below -45 dBm0 each, or 2.5% out of tune, are no press. Nor are two keys at once.
 - One key may follow another with no pause. While the first one's tones may still be there, the
   second needs 85% of the power, so that talk isn't taken for it.
@@ -49,9 +61,13 @@
 - The quiet that brief tones need to be beeped is 25 dB below their weaker tone, or the call's start
   or end. Hiding them adds, loses and delays no digit. Tones that are too faint, out of tune or
   buried in talk stay in the recording.
+- Brief tones are a press if a sound within 24 ms passes for a scrap of the same key beyond a lost
+  packet. Talk that starts or stops abruptly 20 ms away does so 2% of the time. The tones are beeped
+  either way.
 - Tones that the end of the stream cuts off after 15 ms or more are beeped, with or without quiet
   before them.
-- A beep covers its tones, so a recording shows how many keys were pressed and for how long.
+- A beep covers its tones, so outside private stretches a recording shows how many keys were pressed
+  and for how long.
 - A scrap of about 1 ms or less that a dropout cuts off from its press may stay in the recording,
   and may not count toward its length. Noise can bury one of up to 5 ms, and talk a longer one.
 - A sound that starts abruptly just before a press, or stops abruptly just after one, may be beeped

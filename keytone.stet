@@ -4,6 +4,7 @@ must only panic explicitly
 
 import ./src/delay_line { DelayLine, stream_is_too_long }
 import ./src/detector { Detector }
+import ./src/entry { Entries, EntryResult, Refusal }
 import ./src/keypad { Key }
 import ./src/rate { Rate, max_block_size }
 import ./src/stream { Keystroke, Stream, keystrokes_are_kept, recording_grows }
@@ -19,7 +20,7 @@ pub data Digit {
 pub data BufferTooSmall { needed: Size }
 
 // Removes the tones from one direction of one call.
-pub type Remover { line: DelayLine, detector: Detector }
+pub type Remover { line: DelayLine, detector: Detector, entries: Entries }
   // Everything but the last 100 ms has come out.
   claim @line.released == max(0, @line.received - @line.rate.delay())
   claim @line.rate == @detector.stream.rate and @line.received == @detector.stream.samples.size
@@ -35,14 +36,28 @@ export fn Remover.new(rate: Rate) -> Remover {
   claim never panics
   claim never allocates
 
-  Remover { line: DelayLine.new(rate), detector: Detector.new(rate) }
+  Remover { line: DelayLine.new(rate), detector: Detector.new(rate), entries: Entries.new() }
 }
+
+// Opens an entry at the current position, which takes the presses from now on. It ends at `#`, or
+// once it has `max_digits` digits, which may be 1 to 32. A refusal changes nothing.
+export fn Remover.open_entry(edit self, max_digits: Int) fails Refusal {
+  @entries.open(max_digits, @line.received)
+}
+
+// Returns how many digits the open entry holds, or none if no entry is open.
+export fn Remover.entry_progress(self) -> Size? { @entries.progress() }
 
 // Takes in any number of samples, overwrites them with the delayed output, and returns how many
 // samples of output there are. That's all of them once the delay has filled. Until then it's fewer,
-// and the rest of `audio` is zeroed, so that no tone is left there. Calls `on_digit` for each new
-// press, before it returns.
-export fn Remover.push(edit self, edit audio: [i16], on_digit: fn(Digit)) -> Size {
+// and the rest of `audio` is zeroed, so that no tone is left there. Before it returns, it calls
+// `on_digit` for each new press that no entry takes, and `on_result` if an entry ends.
+export fn Remover.push(
+  edit self,
+  edit audio: [i16],
+  on_digit: fn(Digit),
+  on_result: fn(EntryResult),
+) -> Size {
   claim @stream() == (old @stream()).plus(old audio)
   claim @line.released == old @line.released + result
 
@@ -80,7 +95,10 @@ export fn Remover.push(edit self, edit audio: [i16], on_digit: fn(Digit)) -> Siz
     proof recording_grows(before, audio[taken..end], verdict)
     proof keystrokes_are_kept(@detector.stream, whole)
     @line.beep_from(@line.received - verdict.reach)
-    if verdict.pressed is some(key) { announce(key, @line.received, on_digit) }
+    if verdict.pressed is some(key) {
+      hand_over(edit @entries, key, @line.received, on_digit, on_result)
+    }
+
     taken = end
 
     due = max(0, @line.held() - @line.rate.delay())
@@ -93,10 +111,15 @@ export fn Remover.push(edit self, edit audio: [i16], on_digit: fn(Digit)) -> Siz
 }
 
 // Ends the stream. Writes the samples that are still held to `output`, returns how many they are,
-// and leaves the remover as new. Calls `on_digit` if the last samples complete a press. If `output`
-// is too small, it fails and changes nothing.
-export fn Remover.flush(edit self, edit output: [i16], on_digit: fn(Digit)) -> Size
-    fails BufferTooSmall {
+// and leaves the remover as new. If the last samples complete a press, it's handed over as in a
+// push. An entry that's still open then ends as hung up. If `output` is too small, it fails and
+// changes nothing.
+export fn Remover.flush(
+  edit self,
+  edit output: [i16],
+  on_digit: fn(Digit),
+  on_result: fn(EntryResult),
+) -> Size fails BufferTooSmall {
   claim fails == (output.size < old @line.held())
   claim if fails { identical(self, old self) and output == old output }
   claim if fails { announce never called }
@@ -139,11 +162,15 @@ export fn Remover.flush(edit self, edit output: [i16], on_digit: fn(Digit)) -> S
     proof recording_grows(before, padding, verdict)
     proof keystrokes_are_kept(@detector.stream, ended)
     @line.beep_from(@line.received + padded - verdict.reach)
-    if verdict.pressed is some(key) { announce(key, @line.received, on_digit) }
+    if verdict.pressed is some(key) {
+      hand_over(edit @entries, key, @line.received, on_digit, on_result)
+    }
   }
 
   // A press that the hang-up cut short gives no digit, but would still reveal its key.
   @line.beep_from(@line.received + padded - @detector.cut_off_reach())
+
+  if @entries.abandon(:hung_up, @line.received) is some(outcome) { report(outcome, on_result) }
 
   @line.release(edit output[..needed])
   self = Remover.new(@line.rate)
@@ -151,6 +178,23 @@ export fn Remover.flush(edit self, edit output: [i16], on_digit: fn(Digit)) -> S
 }
 
 const silence = [i16(0); max_block_size]
+
+// Gives a press to the open entry, or else to the digit callback.
+fn hand_over(
+  edit entries: Entries,
+  key: Key,
+  position: Size,
+  on_digit: fn(Digit),
+  on_result: fn(EntryResult),
+) {
+  if not entries.is_open() {
+    announce(key, position, on_digit)
+  } else if entries.press(key, position) is some(outcome) {
+    report(outcome, on_result)
+  }
+}
+
+fn report(outcome: EntryResult, on_result: fn(EntryResult)) { on_result(outcome) }
 
 fn announce(key: Key, position: Size, on_digit: fn(Digit)) {
   on_digit(Digit { symbol: key.symbol(), position })

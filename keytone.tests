@@ -10,17 +10,17 @@ test "audio without tones comes out as it went in" {
 
 test "the output starts after 100 ms, and until then the buffer is zeroed" {
   var remover = Remover.new(:khz8), audio = ramp(803), nothing = ramp(0)
-  expect remover.push(edit nothing, _ => {}) == 0
-  expect remover.push(edit audio, _ => {}) == 3
+  expect remover.push(edit nothing, _ => {}, _ => {}) == 0
+  expect remover.push(edit audio, _ => {}, _ => {}) == 3
   expect audio[..3] == [1, 2, 3] and audio[3..].all(sample => sample == 0)
 }
 
 test "a flush that doesn't fit can be tried again, and a second one has nothing" {
   var remover = Remover.new(:khz8), audio = ramp(10)
-  _ = remover.push(edit audio, _ => {})
-  expect remover.flush(edit audio[..9], _ => {}) fails BufferTooSmall { needed: 10 }
-  expect remover.flush(edit audio, _ => {}) == 10 and audio == ramp(10)
-  expect remover.flush(edit audio, _ => {}) == 0
+  _ = remover.push(edit audio, _ => {}, _ => {})
+  expect remover.flush(edit audio[..9], _ => {}, _ => {}) fails BufferTooSmall { needed: 10 }
+  expect remover.flush(edit audio, _ => {}, _ => {}) == 10 and audio == ramp(10)
+  expect remover.flush(edit audio, _ => {}, _ => {}) == 0
 }
 
 type KeyNumber = Int where 0 <= it < 16

@@ -85,13 +85,13 @@ pub proof fn no_digit_is_doubled(stream: Stream) {
 pub fn push_with_callback(edit remover: Remover, edit audio: [i16]) {
   claim callback.calls.size == keytone.announce.calls.size
 
-  _ = remover.push(edit audio, digit => callback(digit))
+  _ = remover.push(edit audio, digit => callback(digit), _ => {})
 }
 
 pub fn flush_with_callback(edit remover: Remover, edit output: [i16]) {
   claim if succeeds { callback.calls.size == keytone.announce.calls.size }
 
-  _ = remover.flush(edit output, digit => callback(digit))
+  _ = remover.flush(edit output, digit => callback(digit), _ => {})
 }
 
 fn callback(_digit: Digit) {}

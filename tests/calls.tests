@@ -2,12 +2,17 @@
 
 import math { tau }
 import /keytone { Digit, Remover }
+import /src/entry { EntryResult }
 import /src/rate { Rate, max_delay }
 import /src/signals { Mix, Tones }
 
 pub type PacketSize = Int where 1 <= it <= 6000
 
-pub data Outcome { audio: List<i16> = [], digits: List<Digit> = [] }
+pub data Outcome {
+  audio: List<i16> = [],
+  digits: List<Digit> = [],
+  results: List<EntryResult> = [],
+}
 
 pub fn Outcome.typed(self) -> Text { @digits.map(digit => "{digit.symbol}").join("") }
 
@@ -22,16 +27,23 @@ pub fn run_mix(mix: Mix) -> Outcome {
 
 pub fn run_on(edit remover: Remover, input: [i16], packet_size: PacketSize = 160) -> Outcome {
   var outcome = Outcome {}
+  outcome.push(edit remover, input, packet_size)
+  outcome.flush(edit remover)
+  outcome
+}
+
+pub fn Outcome.push(edit self, edit remover: Remover, input: [i16], packet_size: Size) {
   for chunk in input.chunks(packet_size) {
     var packet = copy chunk
-    count = remover.push(edit packet, digit => outcome.digits.push(digit))
-    outcome.audio.extend(packet[..count])
+    count = remover.push(edit packet, digit => @digits.push(digit), entry => @results.push(entry))
+    @audio.extend(packet[..count])
   }
+}
 
-  var rest = [i16(0); max_delay]
-  count = remover.flush(edit rest, digit => outcome.digits.push(digit))
-  outcome.audio.extend(rest[..count])
-  outcome
+pub fn Outcome.flush(edit self, edit remover: Remover, room: Size = max_delay) {
+  var rest = List.filled(room, i16(0))
+  count = remover.flush(edit rest, digit => @digits.push(digit), entry => @results.push(entry))
+  @audio.extend(rest[..count])
 }
 
 // Sounds the tones in each span of milliseconds, at each of several offsets from the blocks.

@@ -9,6 +9,19 @@ static void print_digit(void *context, const keytone_Digit *digit) {
   printf("%c at %.3f s\n", (char)digit->symbol, (double)digit->position / *hz);
 }
 
+static void print_result(void *context, const keytone_EntryResult *result) {
+  static const char *const reasons[] = {
+    [keytone_Reason_full] = "full",
+    [keytone_Reason_hash] = "hash",
+    [keytone_Reason_hung_up] = "hung up",
+  };
+
+  const long *hz = context;
+  printf("entry \"%.*s\" from %.3f to %.3f s: %s\n", (int)result->number.count,
+         (const char *)result->number.digits.data, (double)result->opened / *hz,
+         (double)result->ended / *hz, reasons[result->reason]);
+}
+
 static int fail(const char *message) {
   fprintf(stderr, "scrub: %s\n", message);
   return 1;
@@ -33,12 +46,13 @@ int main(int argc, char **argv) {
   do {
     bytes = fread(audio, 1, packet_bytes, stdin);
     keytone_MutableI16Slice packet = {audio, bytes / sizeof *audio};
-    int64_t count = keytone_Remover_push(&remover, packet, print_digit, &hz);
+    int64_t count = keytone_Remover_push(&remover, packet, print_digit, &hz, print_result, &hz);
     fwrite(audio, sizeof *audio, count, recording);
   } while (bytes == packet_bytes);
 
   keytone_MutableI16Slice room = {audio, keytone_max_delay};
-  keytone_IntOrBufferTooSmall rest = keytone_Remover_flush(&remover, room, print_digit, &hz);
+  keytone_IntOrBufferTooSmall rest =
+    keytone_Remover_flush(&remover, room, print_digit, &hz, print_result, &hz);
   if (rest.kind != keytone_IntOrBufferTooSmall_ok) abort();  // keytone_max_delay is always enough.
   fwrite(audio, sizeof *audio, rest.ok, recording);
   keytone_drop_Remover(&remover);

@@ -67,6 +67,11 @@ static void check_digit(void *context, const keytone_Digit *digit) {
   EXPECT(press->from < digit->position && digit->position <= latest);
 }
 
+static void no_result(void *context, const keytone_EntryResult *result) {
+  (void)context, (void)result;
+  EXPECT(!"a result with no entry");
+}
+
 // Pushes packets of 0 to 40 ms, and then flushes.
 static void make_output(Call *call) {
   keytone_RateOrNone rate = keytone_Rate_from_hz(call->hz);
@@ -82,18 +87,20 @@ static void make_output(Call *call) {
     memcpy(packet, call->input + taken, count * sizeof *packet);
     taken += count;
 
-    count = keytone_Remover_push(&remover, (keytone_MutableI16Slice){packet, count}, check_digit, call);
+    keytone_MutableI16Slice audio = {packet, count};
+    count = keytone_Remover_push(&remover, audio, check_digit, call, no_result, NULL);
     memcpy(call->output + written, packet, count * sizeof *packet);
     written += count;
     EXPECT(written == (taken > delay ? taken - delay : 0));
   }
 
   keytone_MutableI16Slice room = {call->output + written, delay - 1};
-  keytone_IntOrBufferTooSmall rest = keytone_Remover_flush(&remover, room, check_digit, call);
+  keytone_IntOrBufferTooSmall rest =
+    keytone_Remover_flush(&remover, room, check_digit, call, no_result, NULL);
   EXPECT(rest.kind == keytone_IntOrBufferTooSmall_failed && rest.failed.needed == delay);
 
   room.size = delay;
-  rest = keytone_Remover_flush(&remover, room, check_digit, call);
+  rest = keytone_Remover_flush(&remover, room, check_digit, call, no_result, NULL);
   EXPECT(rest.kind == keytone_IntOrBufferTooSmall_ok && written + rest.ok == size);
   keytone_drop_Remover(&remover);
 }

@@ -1,0 +1,75 @@
+// Collects the number that the daemon has asked for.
+
+import ./keypad { Key }
+
+// The most digits that an entry can take.
+export const max_entry_digits = 32
+
+// Why an entry ended.
+pub type Reason = full | hash | hung_up
+
+// Why an entry wasn't opened.
+pub type Refusal = bad_digit_count | already_open
+
+// The first `count` bytes are ASCII digits, in the order they were typed, and the rest are zero.
+pub data Number { digits: [u8; max_entry_digits] = [0; max_entry_digits], count: Size = 0 }
+  where count <= max_entry_digits
+
+// What an entry collected. Its positions say how many samples had come in.
+pub data EntryResult { reason: Reason, number: Number, opened: Size, ended: Size }
+
+type DigitCount = Int where 1 <= it <= max_entry_digits
+
+type Entry { opened: Size, max_digits: DigitCount }
+
+// A call's entries, of which one at most is open. The number is kept apart from that one, so that
+// ending it overwrites the digits.
+pub type Entries { entry: Entry? = none, number: Number = Number {} }
+  claim @number.count < (@entry?.max_digits else 1)
+
+pub fn Entries.new() -> Entries { Entries {} }
+
+// Returns how many digits the open entry holds, or none if there isn't one.
+pub fn Entries.progress(self) -> Size? {
+  if @entry is none { none } else { @number.count }
+}
+
+pub fn Entries.is_open(self) -> Bool { @entry is not none }
+
+pub fn Entries.open(edit self, max_digits: Int, position: Size) fails Refusal {
+  limit = DigitCount.of(max_digits) else fail :bad_digit_count
+  if @is_open() { fail :already_open }
+
+  @entry = Entry { opened: position, max_digits: limit }
+}
+
+// Gives a press to the open entry, and returns its result if that ends it.
+pub fn Entries.press(edit self, key: Key, position: Size) -> EntryResult? {
+  entry = try @entry
+  var number = @number
+  match key.ascii() {
+    '#' => return @end(:hash, number, position)
+    '*' => number = Number {}
+    '0'..='9' => {
+      number.digits[number.count] = key.ascii()
+      number.count += 1
+    }
+    else => {}
+  }
+
+  if number.count == entry.max_digits { return @end(:full, number, position) }
+  @number = number
+  none
+}
+
+// Ends the open entry, if there is one, with no digits.
+pub fn Entries.abandon(edit self, reason: Reason, position: Size) -> EntryResult? {
+  @end(reason, Number {}, position)
+}
+
+fn Entries.end(edit self, reason: Reason, number: Number, position: Size) -> EntryResult? {
+  entry = try @entry
+  @entry = none
+  @number = Number {}
+  EntryResult { reason, number, opened: entry.opened, ended: position }
+}

@@ -1,0 +1,116 @@
+// Entries that the daemon opens to collect a number. Times are in milliseconds, and a press is
+// recognized 30 after it starts.
+
+import /keytone { BufferTooSmall, Digit }
+import /src/entry { Reason }
+import /src/rate { Rate }
+import ./calls { run, run_on }
+import ./daemon { Daemon, press, typing }
+
+test "an entry ends at its last digit, at each rate and in any packets" {
+  (keys, rate) = (each("4071", "9935"), each(Rate.all))
+  var line = typing(keys, 1000, 4000, rate)
+  line.add_sine(0, 800 * rate.hz / 1000, 440.0, -20.0)
+  line.add_sine(2500 * rate.hz / 1000, line.values.size, 440.0, -20.0)
+
+  var daemon = Daemon.new(line, each(1, line.values.size))
+  daemon.open_at(500, 4)
+  daemon.finish()
+  expect daemon.got.results == [daemon.entry(:full, keys, 500, 1930)]
+  expect daemon.got.digits == []
+}
+
+test "a star clears the digits, a letter adds none, and a hash ends the entry" {
+  var daemon = Daemon.new(typing("12*3A4#", 1000, 3000))
+  expect daemon.remover.entry_progress() is none
+  daemon.open_at(0, 16)
+  for i, count in [0, 1, 2, 0, 1, 1, 2] {
+    daemon.push_until(900 + 300 * i)
+    expect daemon.remover.entry_progress() == count
+  }
+
+  daemon.push_until(2830)
+  expect daemon.got.results == [daemon.entry(:hash, "34", 0, 2830)]
+  expect daemon.remover.entry_progress() is none
+  daemon.finish()
+  expect daemon.got.results.size == 1 and daemon.got.digits == []
+}
+
+test "a hash may end an entry that has no digits" {
+  var daemon = Daemon.new(typing(each("BCD#", "78*#"), 100, 1200))
+  daemon.open_at(0, 3)
+  daemon.finish()
+  expect daemon.got.results == [daemon.entry(:hash, "", 0, 1030)]
+}
+
+test "the longest entry takes 32 digits, and the next press in that push goes to the callback" {
+  keys = "01234567899876543210246801357955"
+  var daemon = Daemon.new(typing("{keys}6", 100, 10_000), 80_000)
+  daemon.open_at(0, 32)
+  daemon.finish()
+  expect daemon.got.results == [daemon.entry(:full, keys, 0, 9430)]
+  expect daemon.got.digits == [Digit { symbol: '6', position: 9730 * 8 }]
+}
+
+test "a key that's held across an entry's start or end counts once" {
+  var line = typing("", 0, 4000)
+  press(edit line, '5', 100, 900)
+  press(edit line, '9', 1500, 1500)
+
+  var daemon = Daemon.new(line)
+  daemon.open_at(500, 1)
+  daemon.finish()
+  expect daemon.got.typed() == "5"
+  expect daemon.got.results == [daemon.entry(:full, "9", 500, 1530)]
+}
+
+test "a good flush hangs up on an entry, and nothing of it reaches the next call" {
+  var daemon = Daemon.new(typing("12", 1000, 1500))
+  daemon.open_at(0, 4)
+  daemon.push_until(1500)
+  expect daemon.got.flush(edit daemon.remover, 799) fails BufferTooSmall { needed: 800 }
+  expect daemon.remover.entry_progress() == 2 and daemon.got.results == []
+
+  daemon.finish()
+  expect daemon.got.results == [daemon.entry(:hung_up, "", 0, 1500)]
+
+  input = typing("3", 100, 500).samples()
+  next = run_on(edit daemon.remover, input)
+  expect next.typed() == "3" and next == run(input)
+}
+
+test "a press that the flush recognizes goes to the entry" {
+  (keys, max_digits, reason, typed) =
+    each(("12", 2, Reason.full, "12"), ("1#", 2, Reason.hash, "1"), ("12", 3, Reason.hung_up, ""))
+
+  var daemon = Daemon.new(typing(keys, 100, 500))
+  daemon.open_at(0, max_digits)
+  daemon.push_until(429)
+  expect daemon.remover.entry_progress() == 1
+
+  daemon.got.flush(edit daemon.remover)
+  expect daemon.got.results == [daemon.entry(reason, typed, 0, 429)]
+  expect daemon.got.digits == []
+}
+
+test "each of two entries gets its own digits, and the callback gets the rest" {
+  var line = typing("1234", 1000, 3500)
+  press(edit line, '5', 3000)
+
+  var daemon = Daemon.new(line)
+  daemon.open_at(0, 2)
+  daemon.open_at(1400, 1)
+  daemon.finish()
+  expect daemon.got.results
+    == [daemon.entry(:full, "12", 0, 1330), daemon.entry(:full, "3", 1400, 1630)]
+  expect daemon.got.typed() == "45"
+}
+
+test "a refused entry says why, and leaves the call as it was" {
+  var daemon = Daemon.new(typing("12", 100, 1000))
+  max_digits = each(0, 33, -1, Int.min_value(), Int.max_value())
+  expect daemon.open_at(each(0, 300), max_digits) fails :bad_digit_count
+
+  daemon.finish()
+  expect daemon.got == run(daemon.input)
+}

@@ -19,6 +19,9 @@ pub data Digit {
 // The buffer for a flush needs room for `needed` samples.
 pub data BufferTooSmall { needed: Size }
 
+// There was no open entry to cancel.
+pub data NoOpenEntry {}
+
 // Removes the tones from one direction of one call.
 pub type Remover { line: DelayLine, detector: Detector, entries: Entries }
   // Everything but the last 100 ms has come out.
@@ -36,13 +39,20 @@ export fn Remover.new(rate: Rate) -> Remover {
   claim never panics
   claim never allocates
 
-  Remover { line: DelayLine.new(rate), detector: Detector.new(rate), entries: Entries.new() }
+  Remover { line: DelayLine.new(rate), detector: Detector.new(rate), entries: Entries.new(rate) }
 }
 
-// Opens an entry at the current position, which takes the presses from now on. It ends at `#`, or
-// once it has `max_digits` digits, which may be 1 to 32. A refusal changes nothing.
-export fn Remover.open_entry(edit self, max_digits: Int) fails Refusal {
-  @entries.open(max_digits, @line.received)
+// Opens an entry at the current position, which takes the presses from now on. It ends at `#`,
+// once it has `max_digits` digits, or after `wait_ms` with no press. Those may be 1 to 32, and
+// 1,000 to 60,000. A refusal changes nothing.
+export fn Remover.open_entry(edit self, max_digits: Int, wait_ms: Int) fails Refusal {
+  @entries.open(max_digits, wait_ms, @line.received)
+}
+
+// Ends the open entry at the current position, and calls `on_result`, which gets no digits.
+export fn Remover.cancel_entry(edit self, on_result: fn(EntryResult)) fails NoOpenEntry {
+  outcome = @entries.abandon(:canceled, @line.received) else fail NoOpenEntry {}
+  report(outcome, on_result)
 }
 
 // Returns how many digits the open entry holds, or none if no entry is open.
@@ -98,6 +108,8 @@ export fn Remover.push(
     if verdict.pressed is some(key) {
       hand_over(edit @entries, key, @line.received, on_digit, on_result)
     }
+
+    report(@entries.wait_until(@line.received), on_result)
 
     taken = end
 
@@ -170,7 +182,7 @@ export fn Remover.flush(
   // A press that the hang-up cut short gives no digit, but would still reveal its key.
   @line.beep_from(@line.received + padded - @detector.cut_off_reach())
 
-  if @entries.abandon(:hung_up, @line.received) is some(outcome) { report(outcome, on_result) }
+  report(@entries.abandon(:hung_up, @line.received), on_result)
 
   @line.release(edit output[..needed])
   self = Remover.new(@line.rate)
@@ -187,14 +199,21 @@ fn hand_over(
   on_digit: fn(Digit),
   on_result: fn(EntryResult),
 ) {
-  if not entries.is_open() {
+  // A wait may have run out since the last block. One that runs out just here still takes the
+  // press.
+  report(entries.wait_until(position - 1), on_result)
+  if entries.is_open() {
+    report(entries.press(key, position), on_result)
+  } else {
     announce(key, position, on_digit)
-  } else if entries.press(key, position) is some(outcome) {
-    report(outcome, on_result)
   }
 }
 
-fn report(outcome: EntryResult, on_result: fn(EntryResult)) { on_result(outcome) }
+fn report(outcome: EntryResult?, on_result: fn(EntryResult)) {
+  if outcome is some(ended) { deliver(ended, on_result) }
+}
+
+fn deliver(outcome: EntryResult, on_result: fn(EntryResult)) { on_result(outcome) }
 
 fn announce(key: Key, position: Size, on_digit: fn(Digit)) {
   on_digit(Digit { symbol: key.symbol(), position })

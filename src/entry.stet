@@ -1,15 +1,16 @@
 // Collects the number that the daemon has asked for.
 
 import ./keypad { Key }
+import ./rate { Rate }
 
 // The most digits that an entry can take.
 export const max_entry_digits = 32
 
 // Why an entry ended.
-pub type Reason = full | hash | hung_up
+pub type Reason = full | hash | timed_out | canceled | hung_up
 
 // Why an entry wasn't opened.
-pub type Refusal = bad_digit_count | already_open
+pub type Refusal = bad_digit_count | bad_wait | already_open
 
 // The first `count` bytes are ASCII digits, in the order they were typed, and the rest are zero.
 pub data Number { digits: [u8; max_entry_digits] = [0; max_entry_digits], count: Size = 0 }
@@ -19,15 +20,17 @@ pub data Number { digits: [u8; max_entry_digits] = [0; max_entry_digits], count:
 pub data EntryResult { reason: Reason, number: Number, opened: Size, ended: Size }
 
 type DigitCount = Int where 1 <= it <= max_entry_digits
+type WaitMs = Int where 1000 <= it <= 60_000
 
-type Entry { opened: Size, max_digits: DigitCount }
+// Its wait is in samples, and began at `waiting_since`.
+type Entry { opened: Size, max_digits: DigitCount, wait: Size, waiting_since: Size }
 
 // A call's entries, of which one at most is open. The number is kept apart from that one, so that
 // ending it overwrites the digits.
-pub type Entries { entry: Entry? = none, number: Number = Number {} }
+pub type Entries { rate: Rate, entry: Entry? = none, number: Number = Number {} }
   claim @number.count < (@entry?.max_digits else 1)
 
-pub fn Entries.new() -> Entries { Entries {} }
+pub fn Entries.new(rate: Rate) -> Entries { Entries { rate } }
 
 // Returns how many digits the open entry holds, or none if there isn't one.
 pub fn Entries.progress(self) -> Size? {
@@ -36,11 +39,17 @@ pub fn Entries.progress(self) -> Size? {
 
 pub fn Entries.is_open(self) -> Bool { @entry is not none }
 
-pub fn Entries.open(edit self, max_digits: Int, position: Size) fails Refusal {
+pub fn Entries.open(edit self, max_digits: Int, wait_ms: Int, position: Size) fails Refusal {
   limit = DigitCount.of(max_digits) else fail :bad_digit_count
+  wait = WaitMs.of(wait_ms) else fail :bad_wait
   if @is_open() { fail :already_open }
 
-  @entry = Entry { opened: position, max_digits: limit }
+  @entry = Entry {
+    opened: position,
+    max_digits: limit,
+    wait: wait * @rate.hz / 1000,
+    waiting_since: position,
+  }
 }
 
 // Gives a press to the open entry, and returns its result if that ends it.
@@ -59,7 +68,15 @@ pub fn Entries.press(edit self, key: Key, position: Size) -> EntryResult? {
 
   if number.count == entry.max_digits { return @end(:full, number, position) }
   @number = number
+  @entry = Entry { ..entry, waiting_since: position }
   none
+}
+
+// Ends the open entry and returns its result, if its wait has run out by this position.
+pub fn Entries.wait_until(edit self, position: Int) -> EntryResult? {
+  entry = try @entry
+  deadline = entry.waiting_since + entry.wait
+  if deadline <= position { @end(:timed_out, @number, deadline) } else { none }
 }
 
 // Ends the open entry, if there is one, with no digits.

@@ -40,6 +40,10 @@ pub fn Outcome.push(edit self, edit remover: Remover, input: [i16], packet_size:
   }
 }
 
+pub fn Outcome.cancel(edit self, edit remover: Remover) {
+  remover.cancel_entry(entry => @results.push(entry))
+}
+
 pub fn Outcome.flush(edit self, edit remover: Remover, room: Size = max_delay) {
   var rest = List.filled(room, i16(0))
   count = remover.flush(edit rest, digit => @digits.push(digit), entry => @results.push(entry))

@@ -44,9 +44,14 @@ pub fn Daemon.push_to(edit self, position: Size) {
 
 pub fn Daemon.push_until(edit self, time: Int) { @push_to(time * @ms) }
 
-pub fn Daemon.open_at(edit self, time: Int, max_digits: Int) {
+pub fn Daemon.open_at(edit self, time: Int, max_digits: Int, wait: Int = 5000) {
   @push_until(time)
-  @remover.open_entry(max_digits)
+  @remover.open_entry(max_digits, wait)
+}
+
+pub fn Daemon.cancel_at(edit self, time: Int) {
+  @push_until(time)
+  @got.cancel(edit @remover)
 }
 
 // Pushes the rest of the call, and flushes.

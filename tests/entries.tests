@@ -1,8 +1,8 @@
 // Entries that the daemon opens to collect a number. Times are in milliseconds, and a press is
 // recognized 30 after it starts.
 
-import /keytone { BufferTooSmall, Digit }
-import /src/entry { Reason }
+import /keytone { BufferTooSmall, Digit, NoOpenEntry }
+import /src/entry { EntryResult, Number, Reason, Refusal }
 import /src/rate { Rate }
 import ./calls { run, run_on }
 import ./daemon { Daemon, press, typing }
@@ -106,11 +106,99 @@ test "each of two entries gets its own digits, and the callback gets the rest" {
   expect daemon.got.typed() == "45"
 }
 
-test "a refused entry says why, and leaves the call as it was" {
-  var daemon = Daemon.new(typing("12", 100, 1000))
-  max_digits = each(0, 33, -1, Int.min_value(), Int.max_value())
-  expect daemon.open_at(each(0, 300), max_digits) fails :bad_digit_count
+test "a press that's recognized just where the wait runs out still counts" {
+  var line = typing("7", 1000, 7000)
+  press(edit line, '8', 3000)
+
+  var daemon = Daemon.new(line, each(1, 160, 56_000))
+  daemon.open_at(0, 16, 2000)
+  daemon.finish()
+  expect daemon.got.results == [daemon.entry(:timed_out, "78", 0, 5030)]
+  expect daemon.got.digits == []
+}
+
+test "a press that's recognized any later goes to the callback" {
+  var line = typing("7", 1000, 7000)
+  press(edit line, '8', 3005)
+
+  var daemon = Daemon.new(line, each(1, 160, 56_000))
+  daemon.open_at(0, 16, 2000)
+  daemon.finish()
+  expect daemon.got.results == [daemon.entry(:timed_out, "7", 0, 3030)]
+  expect daemon.got.digits == [Digit { symbol: '8', position: 3035 * 8 }]
+}
+
+test "a wait runs out to the sample, even inside the block that completes a press" {
+  rate = each(Rate.all)
+  var daemon = Daemon.new(typing("8", 1000, 1200, rate), each(1, 6000))
+  (opened, ended) = (30 * daemon.ms - 1, 1030 * daemon.ms - 1)
+  daemon.push_to(opened)
+  daemon.remover.open_entry(1, 1000)
+  daemon.finish()
+  expect daemon.got.results
+    == [EntryResult { reason: :timed_out, number: Number {}, opened, ended }]
+  expect daemon.got.digits == [Digit { symbol: '8', position: ended + 1 }]
+}
+
+test "a press that adds no digit starts the wait again too" {
+  var daemon = Daemon.new(typing(each("*", "D"), 500, 2000))
+  daemon.open_at(0, 4, 1000)
+  daemon.finish()
+  expect daemon.got.results == [daemon.entry(:timed_out, "", 0, 1530)]
+}
+
+test "the push that brings a wait's last sample ends the entry, whatever the flush recognizes" {
+  var daemon = Daemon.new(typing("5", 1000, 1100))
+  daemon.open_at(29, 1, 1000)
+  daemon.push_until(1029)
+  expect daemon.got.results == [daemon.entry(:timed_out, "", 29, 1029)]
+
+  daemon.got.flush(edit daemon.remover)
+  expect daemon.got.results.size == 1 and daemon.got.typed() == "5"
+}
+
+test "a canceled entry gives no digits, and can't be canceled again" {
+  var line = typing("6", 200, 5000)
+  for hz in [350.0, 440.0] { line.add_sine(8000, 40_000, hz, -13.0) }
+  press(edit line, '2', 2000, db: -20.0)
+
+  var daemon = Daemon.new(line)
+  daemon.open_at(0, 16)
+  daemon.cancel_at(3000)
+  expect daemon.got.results == [daemon.entry(:canceled, "", 0, 3000)]
+  expect daemon.cancel_at(3000) fails NoOpenEntry {}
 
   daemon.finish()
+  expect daemon.got.results.size == 1 and daemon.got.digits == []
+}
+
+test "a refused entry says why, and leaves the call as it was" {
+  (max_digits, wait, refusal) = each(
+    (0, 5000, Refusal.bad_digit_count),
+    (33, 5000, Refusal.bad_digit_count),
+    (Int.min_value(), 0, Refusal.bad_digit_count),
+    (4, 999, Refusal.bad_wait),
+    (4, 60_001, Refusal.bad_wait),
+    (4, Int.max_value(), Refusal.bad_wait),
+  )
+
+  var daemon = Daemon.new(typing("12", 100, 1000))
+  daemon.open_at(each(0, 300), max_digits, wait) catch why {
+    expect why == refusal
+    daemon.finish()
+  }
+
   expect daemon.got == run(daemon.input)
+}
+
+test "an entry that's open refuses another, and times out as it would have" {
+  wait = each(1000, 60_000)
+  var daemon = Daemon.new(typing("", 0, wait))
+  daemon.open_at(0, 32, wait)
+  expect daemon.open_at(500, 4) fails :already_open
+
+  daemon.push_to(wait * 8 - 1)
+  expect daemon.remover.entry_progress() == 0 and daemon.got.results == []
+  daemon.push_until(wait)
+  expect daemon.got.results == [daemon.entry(:timed_out, "", 0, wait)]
 }

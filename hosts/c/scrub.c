@@ -13,6 +13,8 @@ static void print_result(void *context, const keytone_EntryResult *result) {
   static const char *const reasons[] = {
     [keytone_Reason_full] = "full",
     [keytone_Reason_hash] = "hash",
+    [keytone_Reason_timed_out] = "timed out",
+    [keytone_Reason_canceled] = "canceled",
     [keytone_Reason_hung_up] = "hung up",
   };
 

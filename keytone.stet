@@ -44,7 +44,8 @@ export fn Remover.new(rate: Rate) -> Remover {
 
 // Opens an entry at the current position, which takes the presses from now on. It ends at `#`,
 // once it has `max_digits` digits, or after `wait_ms` with no press. Those may be 1 to 32, and
-// 1,000 to 60,000. A refusal changes nothing.
+// 1,000 to 60,000. The recording is silent from here until 1 s after the end. A refusal changes
+// nothing.
 export fn Remover.open_entry(edit self, max_digits: Int, wait_ms: Int) fails Refusal {
   @entries.open(max_digits, wait_ms, @line.received)
 }
@@ -114,7 +115,7 @@ export fn Remover.push(
     taken = end
 
     due = max(0, @line.held() - @line.rate.delay())
-    @line.release(edit audio[written..written + due])
+    release(edit @line, @entries, edit audio[written..written + due])
     written += due
   }
 
@@ -184,12 +185,21 @@ export fn Remover.flush(
 
   report(@entries.abandon(:hung_up, @line.received), on_result)
 
-  @line.release(edit output[..needed])
+  release(edit @line, @entries, edit output[..needed])
   self = Remover.new(@line.rate)
   needed
 }
 
 const silence = [i16(0); max_block_size]
+
+// Fills `output` with the oldest samples, or with zeros where they're private.
+fn release(edit line: DelayLine, entries: Entries, edit output: [i16]) {
+  require output.size <= line.held()
+
+  start = line.released
+  line.release(edit output)
+  entries.privacy.silence(edit output, start)
+}
 
 // Gives a press to the open entry, or else to the digit callback.
 fn hand_over(

@@ -1,6 +1,7 @@
 // Collects the number that the daemon has asked for.
 
 import ./keypad { Key }
+import ./privacy { Privacy }
 import ./rate { Rate }
 
 // The most digits that an entry can take.
@@ -27,10 +28,15 @@ type Entry { opened: Size, max_digits: DigitCount, wait: Size, waiting_since: Si
 
 // A call's entries, of which one at most is open. The number is kept apart from that one, so that
 // ending it overwrites the digits.
-pub type Entries { rate: Rate, entry: Entry? = none, number: Number = Number {} }
+pub type Entries {
+  rate: Rate,
+  entry: Entry? = none,
+  number: Number = Number {},
+  pub readonly privacy: Privacy,
+}
   claim @number.count < (@entry?.max_digits else 1)
 
-pub fn Entries.new(rate: Rate) -> Entries { Entries { rate } }
+pub fn Entries.new(rate: Rate) -> Entries { Entries { rate, privacy: Privacy.new() } }
 
 // Returns how many digits the open entry holds, or none if there isn't one.
 pub fn Entries.progress(self) -> Size? {
@@ -44,6 +50,7 @@ pub fn Entries.open(edit self, max_digits: Int, wait_ms: Int, position: Size) fa
   wait = WaitMs.of(wait_ms) else fail :bad_wait
   if @is_open() { fail :already_open }
 
+  @privacy.begin(position)
   @entry = Entry {
     opened: position,
     max_digits: limit,
@@ -88,5 +95,8 @@ fn Entries.end(edit self, reason: Reason, number: Number, position: Size) -> Ent
   entry = try @entry
   @entry = none
   @number = Number {}
+
+  // A second more hides the rest of the last press, and its echo.
+  @privacy.end_at(position + @rate.hz)
   EntryResult { reason, number, opened: entry.opened, ended: position }
 }

@@ -4,7 +4,7 @@ import /keytone { Remover }
 import /src/entry { EntryResult, Number, Reason }
 import /src/rate { Rate }
 import /src/signals { Mix, tones_of }
-import ./calls { Outcome }
+import ./calls { Outcome, beep_sample, run }
 
 // Returns a silent line on which each key is pressed for 100 ms, 300 ms after the one before.
 pub fn typing(keys: Str, start: Int, length: Int, rate: Rate = :khz8) -> Mix {
@@ -63,4 +63,17 @@ pub fn Daemon.finish(edit self) {
 // Returns the result that a test expects.
 pub fn Daemon.entry(self, reason: Reason, typed: Str, opened: Int, ended: Int) -> EntryResult {
   EntryResult { reason, number: number_of(typed), opened: opened * @ms, ended: ended * @ms }
+}
+
+// Expects zeros in these spans, and elsewhere the recording of the same call with no entry.
+pub fn Daemon.expect_private(self, spans: [(Int, Int)]) {
+  var expected = run(@input, Rate.from_hz(1000 * @ms) else panic("no such rate")).audio
+  for (from, to) in spans { expected[from * @ms..to * @ms].fill(0) }
+
+  expect @got.audio.size == expected.size
+  for i, sample in @got.audio { expect (i, sample) == (i, expected[i]) }
+}
+
+pub fn Daemon.expect_beep(self, from: Int, to: Int) {
+  for i in from * @ms..to * @ms { expect (i, @got.audio[i]) == (i, beep_sample(i, 1000 * @ms)) }
 }

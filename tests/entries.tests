@@ -4,7 +4,7 @@
 import /keytone { BufferTooSmall, Digit, NoOpenEntry }
 import /src/entry { EntryResult, Number, Reason, Refusal }
 import /src/rate { Rate }
-import ./calls { run, run_on }
+import ./calls { expect_beeps, run, run_on }
 import ./daemon { Daemon, press, typing }
 
 test "an entry ends at its last digit, at each rate and in any packets" {
@@ -18,6 +18,12 @@ test "an entry ends at its last digit, at each rate and in any packets" {
   daemon.finish()
   expect daemon.got.results == [daemon.entry(:full, keys, 500, 1930)]
   expect daemon.got.digits == []
+
+  // That's the same for any keys, as their tones are all in the private stretch.
+  var expected = copy daemon.input
+  expected[500 * daemon.ms..2930 * daemon.ms].fill(0)
+  is_as_expected = daemon.got.audio == expected
+  expect is_as_expected
 }
 
 test "a star clears the digits, a letter adds none, and a hash ends the entry" {
@@ -62,6 +68,9 @@ test "a key that's held across an entry's start or end counts once" {
   daemon.finish()
   expect daemon.got.typed() == "5"
   expect daemon.got.results == [daemon.entry(:full, "9", 500, 1530)]
+  daemon.expect_beep(100, 500)
+  daemon.expect_private([(500, 2530)])
+  daemon.expect_beep(2530, 3000)
 }
 
 test "a good flush hangs up on an entry, and nothing of it reaches the next call" {
@@ -73,10 +82,12 @@ test "a good flush hangs up on an entry, and nothing of it reaches the next call
 
   daemon.finish()
   expect daemon.got.results == [daemon.entry(:hung_up, "", 0, 1500)]
+  expect daemon.got.audio == List.filled(12_000, i16(0))
 
   input = typing("3", 100, 500).samples()
   next = run_on(edit daemon.remover, input)
   expect next.typed() == "3" and next == run(input)
+  expect_beeps([(800, 1600)], 8000, input, next.audio)
 }
 
 test "a press that the flush recognizes goes to the entry" {
@@ -104,6 +115,8 @@ test "each of two entries gets its own digits, and the callback gets the rest" {
   expect daemon.got.results
     == [daemon.entry(:full, "12", 0, 1330), daemon.entry(:full, "3", 1400, 1630)]
   expect daemon.got.typed() == "45"
+  daemon.expect_private([(0, 2630)])
+  daemon.expect_beep(3000, 3100)
 }
 
 test "a press that's recognized just where the wait runs out still counts" {
@@ -115,6 +128,7 @@ test "a press that's recognized just where the wait runs out still counts" {
   daemon.finish()
   expect daemon.got.results == [daemon.entry(:timed_out, "78", 0, 5030)]
   expect daemon.got.digits == []
+  daemon.expect_private([(0, 7000)])
 }
 
 test "a press that's recognized any later goes to the callback" {
@@ -126,6 +140,7 @@ test "a press that's recognized any later goes to the callback" {
   daemon.finish()
   expect daemon.got.results == [daemon.entry(:timed_out, "7", 0, 3030)]
   expect daemon.got.digits == [Digit { symbol: '8', position: 3035 * 8 }]
+  daemon.expect_private([(0, 7000)])
 }
 
 test "a wait runs out to the sample, even inside the block that completes a press" {
@@ -170,6 +185,7 @@ test "a canceled entry gives no digits, and can't be canceled again" {
 
   daemon.finish()
   expect daemon.got.results.size == 1 and daemon.got.digits == []
+  expect daemon.got.audio == List.filled(32_000, i16(0)) + daemon.input[32_000..]
 }
 
 test "a refused entry says why, and leaves the call as it was" {
@@ -201,4 +217,29 @@ test "an entry that's open refuses another, and times out as it would have" {
   expect daemon.remover.entry_progress() == 0 and daemon.got.results == []
   daemon.push_until(wait)
   expect daemon.got.results == [daemon.entry(:timed_out, "", 0, wait)]
+}
+
+test "a press that's recognized in an entry is beeped up to its opening" {
+  var daemon = Daemon.new(typing("7", 480, 2000))
+  daemon.open_at(500, 1)
+  daemon.finish()
+  expect daemon.got.results == [daemon.entry(:full, "7", 500, 510)]
+  daemon.expect_beep(480, 500)
+  daemon.expect_private([(500, 1510)])
+}
+
+test "what lies between two private stretches is kept, even if both are still in the delay" {
+  var line = typing("", 0, 3000, each(Rate.khz8, :khz48))
+  line.add_noise(-20.0)
+
+  // The third entry opens and ends while the end of the first stretch is still delayed.
+  second = 1200 + each(-1, 0, 1, 40, 100)
+  var daemon = Daemon.new(line)
+  for time in [200, second, second + 10] {
+    daemon.open_at(time, 4)
+    daemon.cancel_at(time)
+  }
+
+  daemon.finish()
+  daemon.expect_private([(200, 1200), (second, second + 1010)])
 }

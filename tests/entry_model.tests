@@ -1,0 +1,147 @@
+// Generated calls with entries, against a model that goes a sample at a time. The model starts from
+// the presses and the recording of the same call with no entry.
+
+import /keytone { Digit, Remover }
+import /src/entry { EntryResult, Reason }
+import /src/rate { Rate }
+import /src/signals { Mix, symbols }
+import ./calls { Outcome, PacketSize }
+import ./daemon { Daemon, number_of, press }
+
+type KeyNumber = Int where 0 <= it < 16
+type Choice = Int where 0 <= it < 6
+type Nudge = Int where -1 <= it <= 1
+type DigitCount = Int where 0 <= it <= 4
+
+// In milliseconds. These make a request, a press and the end of a wait or a stretch often meet.
+const gaps = [100, 200, 300, 1000, 1005, 1100]
+const waits = [1000, 1000, 1005, 1100, 2000, 999]
+const offsets = [-1000, -100, -10, 0, 1000, 1040]
+const endings = [-5, 0, 50, 1000, 1050, 2100]
+
+type Request = open(DigitCount, Choice) | cancel
+
+// Its time is counted from where a press is recognized, and then nudged by a sample.
+data Timed { request: Request, offset: Choice, nudge: Nudge }
+
+type Requests = List<Timed> where it.size <= 3
+
+data Beat { gap: Choice, key: KeyNumber, requests: Requests }
+
+type Beats = List<Beat> where it.size <= 6
+
+data Call { rate: Rate, beats: Beats, ending: Choice, nudge: Nudge }
+
+// Returns a call's audio, which has a hum to tell silence by, and its requests in order.
+fn script_of(call: Call) -> (Mix, List<(Int, Request)>) {
+  ms = call.rate.hz / 1000
+  var line = Mix.new(10_000 * ms, call.rate.hz), requests = List<(Int, Request)>(), time = 30
+  for beat in call.beats {
+    time += gaps[beat.gap]
+    press(edit line, symbols.char_list()[beat.key], time - 30, 60)
+    for timed in beat.requests {
+      requests.push((max(0, (time + offsets[timed.offset]) * ms + timed.nudge), timed.request))
+    }
+  }
+
+  size = (time + endings[call.ending]) * ms + call.nudge
+  line.values.truncate(size)
+  line.add_offset(20.0)
+  (line, requests.map(((at, request)) => (min(at, size), request)).sorted_by(((at, _)) => at))
+}
+
+data Open { opened: Int, max_digits: Int, wait: Int, left: Int, typed: Text = "" }
+
+data Model { hz: Int, entry: Open? = none, position: Int = 0, afterward: Int = 0, got: Outcome }
+
+fn Model.end(edit self, reason: Reason) {
+  entry = @entry.take() else return
+  number = number_of(if reason is :canceled | :hung_up { "" } else { entry.typed })
+  @got.results.push(EntryResult { reason, number, opened: entry.opened, ended: @position })
+  @afterward = @hz
+}
+
+fn Model.press(edit self, digit: Digit) {
+  edit entry = @entry else return @got.digits.push(digit)
+  entry.left = entry.wait
+  if digit.symbol.is_digit() { entry.typed.push_char(digit.symbol) }
+  if digit.symbol == '*' { entry.typed = "" }
+  if entry.typed.size == entry.max_digits { @end(:full) }
+  if digit.symbol == '#' { @end(:hash) }
+}
+
+// Goes on to a position, given what the pushes and the flush give with no entry.
+fn Model.go_to(edit self, position: Int, presses: [Digit], recording: [i16]) {
+  while @position < position {
+    @got.audio.push(if @entry is none and @afterward <= 0 { recording[@position] } else { 0 })
+    @position += 1
+    @afterward -= 1
+    if edit @entry is some(entry) { entry.left -= 1 }
+    for digit in presses {
+      if digit.position == @position { @press(digit) }
+    }
+
+    if @entry?.left == 0 { @end(:timed_out) }
+  }
+}
+
+// Returns whether the request is granted.
+fn Model.ask(edit self, request: Request) -> Bool {
+  :open(max_digits, choice) = request else {
+    was_open = @entry is not none
+    @end(:canceled)
+    return was_open
+  }
+
+  if @entry is not none or max_digits < 1 or waits[choice] < 1000 { return false }
+  wait = waits[choice] * @hz / 1000
+  @entry = Open { opened: @position, max_digits, wait, left: wait }
+  true
+}
+
+fn Daemon.ask(edit self, request: Request) -> Bool {
+  match request {
+    :open(max_digits, wait) => @remover.open_entry(max_digits, waits[wait]) catch _ { return false }
+    :cancel => @got.cancel(edit @remover) catch _ { return false }
+  }
+
+  true
+}
+
+fn expect_as_modeled(edit remover: Remover, call: Call, size: PacketSize) {
+  (line, requests) = script_of(call)
+  var plain = Daemon.new(line)
+  plain.push_to(plain.input.size)
+  pushed = plain.got.digits.size
+  plain.finish()
+
+  var daemon = Daemon { ..Daemon.new(line, size), remover }
+  var model = Model { hz: line.hz, got: Outcome {} }
+  for (position, request) in requests {
+    daemon.push_to(position)
+    model.go_to(position, plain.got.digits[..pushed], plain.got.audio)
+    expect daemon.remover.entry_progress() == model.entry?.typed.size
+    expect daemon.ask(request) == model.ask(request)
+    expect daemon.got.results == model.got.results
+  }
+
+  daemon.finish()
+  model.go_to(daemon.input.size, plain.got.digits[..pushed], plain.got.audio)
+  for digit in plain.got.digits[pushed..] { model.press(digit) }
+  model.end(:hung_up)
+
+  expect daemon.got.results == model.got.results and daemon.got.digits == model.got.digits
+  expect daemon.got.audio.size == model.got.audio.size
+  for i, sample in daemon.got.audio { expect (i, sample) == (i, model.got.audio[i]) }
+  remover = daemon.remover
+}
+
+test "two calls on one remover each give what the model does" (
+  first: Call,
+  second: Call,
+  size: PacketSize,
+) {
+  var remover = Remover.new(first.rate)
+  expect_as_modeled(edit remover, first, size)
+  expect_as_modeled(edit remover, Call { ..second, rate: first.rate }, size)
+}

@@ -145,3 +145,15 @@ test "two calls on one remover each give what the model does" (
   expect_as_modeled(edit remover, first, size)
   expect_as_modeled(edit remover, Call { ..second, rate: first.rate }, size)
 }
+
+// Generated calls seldom put two entries just so, and this tries every way.
+test "any two entries around one press give what the model does" {
+  requests = [
+    Timed { request: :open(1, 0), offset: each(0..6), nudge: each(-1, 0, 1) },
+    Timed { request: :open(1, 0), offset: each(0..6), nudge: each(-1, 0, 1) },
+  ]
+
+  call = Call { rate: :khz8, beats: [Beat { gap: 5, key: 0, requests }], ending: 5, nudge: 0 }
+  var remover = Remover.new(call.rate)
+  expect_as_modeled(edit remover, call, 333)
+}

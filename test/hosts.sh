@@ -27,3 +27,26 @@ grep -q 'the rate must be' dist/error.txt
 
 if printf abc | dist/scrub 8000 dist/refused.raw 2> dist/error.txt; then exit 1; fi
 grep -q 'middle of a sample' dist/error.txt
+
+# An entry opens at its time, even inside a packet, and the recording is silent from there.
+dist/dial '742#9' > dist/call.raw
+dist/scrub 8000 dist/private.raw 255 16 5000 < dist/call.raw > dist/printed.txt
+diff - dist/printed.txt << 'END'
+7 at 0.130 s
+entry "42" from 0.255 to 0.730 s: hash
+9 at 0.930 s
+END
+dist/scrub 8000 dist/plain.raw < dist/call.raw > dist/printed.txt
+{ head -c 4080 dist/plain.raw; head -c 11920 /dev/zero; } | cmp - dist/private.raw
+
+expect_refusal() {
+  message=$1
+  shift
+  if dist/scrub 8000 dist/refused.raw "$@" < dist/call.raw > dist/error.txt 2>&1; then exit 1; fi
+  grep -q "$message" dist/error.txt
+}
+
+expect_refusal '1 to 32 digits' 0 33 5000
+expect_refusal 'wait must be' 0 4 999
+expect_refusal 'time must be' soon 4 5000
+expect_refusal 'ends before' 1001 4 5000

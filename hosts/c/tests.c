@@ -1,5 +1,5 @@
 // Tests the built library from C: long calls on several threads at once, over a G.711 line that
-// loses packets.
+// loses packets, and the longest number that an entry can take.
 #include <pthread.h>
 #include <stdio.h>
 #include <stdlib.h>
@@ -141,6 +141,58 @@ static void *test_call(void *context) {
   return NULL;
 }
 
+typedef struct { int count; keytone_EntryResult last; } Results;
+
+static void keep_result(void *context, const keytone_EntryResult *result) {
+  Results *results = context;
+  results->count++;
+  results->last = *result;
+}
+
+static void no_digit(void *context, const keytone_Digit *digit) {
+  (void)context, (void)digit;
+  EXPECT(!"a digit that the entry should have taken");
+}
+
+// Types 32 digits over a hum at the highest rate, each just as the longest wait runs out.
+static void test_longest_entry(void) {
+  enum { HZ = 48000, PACKET = HZ / 50, WAIT = 60 * HZ, RECOGNITION = 30 * HZ / 1000 };
+  const char *keys = KEYS, *number = "40710123456789987654321055500918";
+  keytone_Remover remover;
+  keytone_Remover_new(keytone_Rate_khz48, &remover);
+  EXPECT(keytone_Remover_open_entry(&remover, 32, 60000).kind == keytone_NothingOrRefusal_ok);
+
+  Results results = {0};
+  int16_t packet[PACKET];
+  for (long position = 0; position < 32L * WAIT + HZ; position += PACKET) {
+    keytone_IntOrNone progress = keytone_Remover_entry_progress(&remover);
+    EXPECT(position < 32L * WAIT ? progress.is_some && progress.value == position / WAIT
+                                 : !progress.is_some);
+    for (long i = 0; i < PACKET; i++) {
+      long waits = (position + i + RECOGNITION) / WAIT, age = (position + i + RECOGNITION) % WAIT;
+      bool is_down = waits > 0 && age < HZ / 10;
+      packet[i] = 10 + (is_down ? key_sample(strchr(keys, number[waits - 1]) - keys, age, HZ) : 0);
+    }
+
+    keytone_MutableI16Slice audio = {packet, PACKET};
+    keytone_Remover_push(&remover, audio, no_digit, NULL, keep_result, &results);
+    for (long i = 0; i < PACKET; i++) EXPECT(packet[i] == 0);
+  }
+
+  const keytone_EntryResult *result = &results.last;
+  EXPECT(results.count == 1 && result->reason == keytone_Reason_full);
+  EXPECT(result->opened == 0 && result->ended == 32L * WAIT);
+  EXPECT(result->number.count == 32 && !memcmp(result->number.digits.data, number, 32));
+
+  EXPECT(keytone_Remover_open_entry(&remover, 1, 1000).kind == keytone_NothingOrRefusal_ok);
+  keytone_NothingOrNoOpenEntry first = keytone_Remover_cancel_entry(&remover, keep_result, &results);
+  keytone_NothingOrNoOpenEntry again = keytone_Remover_cancel_entry(&remover, keep_result, &results);
+  EXPECT(first.kind == keytone_NothingOrNoOpenEntry_ok);
+  EXPECT(again.kind == keytone_NothingOrNoOpenEntry_failed);
+  EXPECT(results.count == 2 && result->reason == keytone_Reason_canceled && !result->number.count);
+  keytone_drop_Remover(&remover);
+}
+
 int main(void) {
   static Call calls[] = {
     {.hz = 8000, .seconds = MAX_SECONDS, .seed = 1},
@@ -153,5 +205,6 @@ int main(void) {
 
   pthread_t threads[CALLS];
   for (int i = 0; i < CALLS; i++) EXPECT(!pthread_create(&threads[i], NULL, test_call, &calls[i]));
+  test_longest_entry();
   for (int i = 0; i < CALLS; i++) EXPECT(!pthread_join(threads[i], NULL));
 }

@@ -2,12 +2,14 @@
 
 must only panic explicitly
 
+import ./src/analyzer { Verdict }
+import ./src/call { Account, Call, account_is_kept, asking_settles, call_grows, flush_goes_on }
 import ./src/delay_line { DelayLine, stream_is_too_long }
 import ./src/detector { Detector }
-import ./src/entry { Entries, EntryResult, Refusal }
+import ./src/entry { Entries, EntryResult, Refusal, a_press_passes_by, what_follows }
 import ./src/keypad { Key }
 import ./src/rate { Rate, max_block_size }
-import ./src/stream { Keystroke, Stream, keystrokes_are_kept, recording_grows }
+import ./src/stream { Keystroke, Stream, recording_grows }
 import ./src/window { window_blocks }
 
 // One press of a key.
@@ -23,7 +25,12 @@ pub data BufferTooSmall { needed: Size }
 pub data NoOpenEntry {}
 
 // Removes the tones from one direction of one call.
-pub type Remover { line: DelayLine, detector: Detector, entries: Entries }
+pub type Remover {
+  line: DelayLine,
+  detector: Detector,
+  entries: Entries,
+  asked: ProofOnly<Account>,
+}
   // Everything but the last 100 ms has come out.
   claim @line.released == max(0, @line.received - @line.rate.delay())
   claim @line.rate == @detector.stream.rate and @line.received == @detector.stream.samples.size
@@ -31,15 +38,25 @@ pub type Remover { line: DelayLine, detector: Detector, entries: Entries }
     @line.at(position) == @detector.stream.recorded(position)
   }
 
+  // The entries are as they should be after all of the stream's samples and keystrokes.
+  claim @entries.follow(@account()) and @call().is_up_to_date()
+
 spec fn Remover.stream(self) -> Stream { @detector.stream }
+spec fn Remover.call(self) -> Call { Call { stream: @detector.stream, asked: @asked } }
+spec fn Remover.account(self) -> Account { @call().account() }
 
 // Makes a remover for mono 16-bit linear audio at this rate.
 export fn Remover.new(rate: Rate) -> Remover {
-  claim result.stream() == Stream { rate, samples: [] }
+  claim result.call() == Call.new(rate)
   claim never panics
   claim never allocates
 
-  Remover { line: DelayLine.new(rate), detector: Detector.new(rate), entries: Entries.new(rate) }
+  Remover {
+    line: DelayLine.new(rate),
+    detector: Detector.new(rate),
+    entries: Entries.new(rate),
+    asked: proof_only(Account { rate }),
+  }
 }
 
 // Opens an entry at the current position, which takes the presses from now on. It ends at `#`,
@@ -47,17 +64,52 @@ export fn Remover.new(rate: Rate) -> Remover {
 // 1,000 to 60,000. The recording is silent from here until 1 s after the end. A refusal changes
 // nothing.
 export fn Remover.open_entry(edit self, max_digits: Int, wait_ms: Int) fails Refusal {
+  spec opened = (old @account()).opened(max_digits, wait_ms)
+  claim if not 1 <= max_digits <= 32 {
+    fails :bad_digit_count
+  } else if not 1000 <= wait_ms <= 60_000 {
+    fails :bad_wait
+  } else if (old @account()).entry is not none {
+    fails :already_open
+  } else {
+    succeeds and @call() == (old @call()).asking(opened)
+  }
+
+  claim if fails { identical(self, old self) }
+  claim never panics
+
+  proof what_follows(@entries, @account())
   @entries.open(max_digits, wait_ms, @line.received)
+  proof asking_settles(@call(), opened, @entries)
+  @asked = proof_only(opened)
 }
 
 // Ends the open entry at the current position, and calls `on_result`, which gets no digits.
 export fn Remover.cancel_entry(edit self, on_result: fn(EntryResult)) fails NoOpenEntry {
+  spec canceled = (old @account()).ended(:canceled, [], old @line.received)
+  claim fails == ((old @account()).entry is none)
+  claim if fails { identical(self, old self) and deliver never called }
+  claim if succeeds {
+    @call() == (old @call()).asking(canceled) and deliver.calls.size == 1
+  }
+
+  claim before deliver(outcome) { canceled.has_gained(old @account(), outcome) }
+  claim never panics
+
+  proof what_follows(@entries, @account())
   outcome = @entries.abandon(:canceled, @line.received) else fail NoOpenEntry {}
+  proof asking_settles(@call(), canceled, @entries)
+  @asked = proof_only(canceled)
   report(outcome, on_result)
 }
 
 // Returns how many digits the open entry holds, or none if no entry is open.
-export fn Remover.entry_progress(self) -> Size? { @entries.progress() }
+export fn Remover.entry_progress(self) -> Size? {
+  claim result == @account().entry?.digits.size
+
+  proof what_follows(@entries, @account())
+  @entries.progress()
+}
 
 // Takes in any number of samples, overwrites them with the delayed output, and returns how many
 // samples of output there are. That's all of them once the delay has filled. Until then it's fewer,
@@ -69,20 +121,20 @@ export fn Remover.push(
   on_digit: fn(Digit),
   on_result: fn(EntryResult),
 ) -> Size {
-  claim @stream() == (old @stream()).plus(old audio)
+  claim @call() == (old @call()).plus(old audio)
   claim @line.released == old @line.released + result
 
-  // A sample is the beep's if the stream has a beep there, and otherwise it's the one that came in.
-  claim every i in 0..result { audio[i] == @stream().recorded(old @line.released + i) }
+  // A sample is zero if it's private, or else the beep's if the stream has a beep there, and
+  // otherwise it's the one that came in.
+  claim every i in 0..result { audio[i] == @call().recorded(old @line.released + i) }
   claim every i in result..audio.size { audio[i] == 0 }
 
-  // Each of the stream's new keystrokes is given once, in order.
-  spec given = (old @stream()).keystrokes().size
-  spec whole = (old @stream()).plus(old audio)
-  claim given + announce.calls.size == whole.keystrokes().size
-  claim before announce(key, position) {
-    whole.keystrokes().get(given + announce.calls.size) == Keystroke { key, position }
-  }
+  // Each new keystroke that no entry takes is given once, in order, and so is each new result.
+  spec first = old @account()
+  spec whole = (old @call()).plus(old audio)
+  claim has_handed_over(first, whole.account())
+  claim before announce(key, position) { is_next_digit(first, whole.account(), key, position) }
+  claim before deliver(outcome) { is_next_result(first, whole.account(), outcome) }
 
   claim never panics except [stream_is_too_long]
 
@@ -92,30 +144,29 @@ export fn Remover.push(
     invariant written <= taken <= audio.size
     invariant every i in taken..audio.size { audio[i] == (old audio)[i] }
     invariant @line.released == old @line.released + written
-    invariant @stream() == (old @stream()).plus((old audio)[..taken])
-    invariant every i in 0..written { audio[i] == @stream().recorded(old @line.released + i) }
-    invariant given + announce.calls.size == @stream().keystrokes().size
+    invariant @call() == (old @call()).plus((old audio)[..taken])
+    invariant every i in 0..written { audio[i] == @call().recorded(old @line.released + i) }
+    invariant has_handed_over(first, @account())
+    invariant @entries.follow(@account()) and @call().is_up_to_date()
     invariant every position in @line.released..@line.received {
       @line.at(position) == @detector.stream.recorded(position)
     }
 
+    spec before = @call()
     end = min(audio.size, taken + @detector.room())
     @line.receive(audio[taken..end])
-    spec before = @detector.stream
     verdict = @detector.listen(audio[taken..end])
-    proof recording_grows(before, audio[taken..end], verdict)
-    proof keystrokes_are_kept(@detector.stream, whole)
+    proof recording_grows(before.stream, audio[taken..end], verdict)
+    spec after = Call { stream: @detector.stream, asked: @asked }
+    proof call_grows(before, after, verdict.pressed, @entries)
+    proof account_is_kept(after, whole)
     @line.beep_from(@line.received - verdict.reach)
-    if verdict.pressed is some(key) {
-      hand_over(edit @entries, key, @line.received, on_digit, on_result)
-    }
-
-    report(@entries.wait_until(@line.received), on_result)
-
+    spec account = before.account()
+    hand_over(edit @entries, verdict, @line.received, on_digit, on_result, proof_only(account))
     taken = end
 
     due = max(0, @line.held() - @line.rate.delay())
-    release(edit @line, @entries, edit audio[written..written + due])
+    release(edit @line, @entries, edit audio[written..written + due], proof_only(after.account()))
     written += due
   }
 
@@ -135,22 +186,22 @@ export fn Remover.flush(
 ) -> Size fails BufferTooSmall {
   claim fails == (output.size < old @line.held())
   claim if fails { identical(self, old self) and output == old output }
-  claim if fails { announce never called }
+  claim if fails { announce never called and deliver never called }
   claim if succeeds { old @line.released + result == old @line.received }
-  claim if succeeds { @stream() == Stream { rate: old @line.rate, samples: [] } }
+  claim if succeeds { @call() == Call.new(old @line.rate) }
 
   // The rest comes out as if a window of silence had followed it.
-  spec ended = (old @stream()).with_silence()
   claim if succeeds {
-    every i in 0..result { output[i] == ended.recorded_at_end(old @line.released + i) }
+    every i in 0..result {
+      output[i] == (old @call()).recorded_at_end(old @line.released + i)
+    }
   }
 
-  spec given = (old @stream()).keystrokes().size
-  claim if succeeds { given + announce.calls.size == ended.keystrokes().size }
-  claim before announce(key, position) {
-    ended.keystrokes().get(given + announce.calls.size)?.key == key
-      and position == old @line.received
-  }
+  spec first = old @account()
+  spec last = (old @call()).last_account()
+  claim if succeeds { has_handed_over(first, last) and last.shares_out_presses() }
+  claim before announce(key, position) { is_next_digit(first, last, key, position) }
+  claim before deliver(outcome) { is_next_result(first, last, outcome) }
 
   claim never panics
 
@@ -159,6 +210,7 @@ export fn Remover.flush(
 
   // Silence carries the last samples through the detector's window.
   var padded = 0
+  spec call = @call()
   for count in 0..window_blocks {
     invariant padded == (old @stream()).padding_size(count)
     invariant @detector.stream == (old @stream()).plus_silence(padded)
@@ -166,57 +218,109 @@ export fn Remover.flush(
       @line.at(position) == @detector.stream.recorded(position)
     }
 
-    invariant given + announce.calls.size == @detector.stream.keystrokes().size
+    spec account = call.account_after(@detector.stream)
+
+    invariant first.presses.size <= @detector.stream.keystrokes().size
+    invariant @entries.follow(account) and account.now == @line.received
+    invariant has_handed_over(first, account)
 
     padding = silence[..@detector.room()]
     padded += padding.size
     spec before = @detector.stream
+    prove padded <= call.stream.padding_size(window_blocks)
     verdict = @detector.listen(padding)
+    prove @detector.stream == call.stream.plus_silence(padded)
     proof recording_grows(before, padding, verdict)
-    proof keystrokes_are_kept(@detector.stream, ended)
+    proof flush_goes_on(call, before, padded, verdict, @entries)
     @line.beep_from(@line.received + padded - verdict.reach)
-    if verdict.pressed is some(key) {
-      hand_over(edit @entries, key, @line.received, on_digit, on_result)
-    }
+    hand_over(edit @entries, verdict, @line.received, on_digit, on_result, proof_only(account))
   }
 
   // A press that the hang-up cut short gives no digit, but would still reveal its key.
   @line.beep_from(@line.received + padded - @detector.cut_off_reach())
 
   report(@entries.abandon(:hung_up, @line.received), on_result)
+  proof what_follows(@entries, last)
 
-  release(edit @line, @entries, edit output[..needed])
+  release(edit @line, @entries, edit output[..needed], proof_only(last))
   self = Remover.new(@line.rate)
   needed
+}
+
+// Says that the callbacks have been called once for each digit and result that came between two
+// accounts.
+spec fn has_handed_over(first: Account, last: Account) -> Bool {
+  first.passed.size + announce.calls.size == last.passed.size
+    and first.results.size + deliver.calls.size == last.results.size
+}
+
+spec fn is_next_digit(first: Account, last: Account, key: Key, position: Int) -> Bool {
+  last.passed.get(first.passed.size + announce.calls.size) == Keystroke { key, position }
+}
+
+spec fn is_next_result(first: Account, last: Account, outcome: EntryResult) -> Bool {
+  last.results.get(first.results.size + deliver.calls.size) is some(past)
+    and past.is_given_as(outcome)
 }
 
 const silence = [i16(0); max_block_size]
 
 // Fills `output` with the oldest samples, or with zeros where they're private.
-fn release(edit line: DelayLine, entries: Entries, edit output: [i16]) {
+fn release(
+  edit line: DelayLine,
+  entries: Entries,
+  edit output: [i16],
+  account: ProofOnly<Account>,
+) {
   require output.size <= line.held()
+  proved require entries.follow(account) and account.now == line.received
+
+  claim every i, sample in output {
+    sample
+      == if account.is_private(old line.released + i) { 0 } else { line.at(old line.released + i) }
+  }
+
+  claim line.released == old line.released + output.size
+  claim line.received == old line.received and line.rate == old line.rate
+  claim every position: Size { line.at(position) == (old line).at(position) }
 
   start = line.released
   line.release(edit output)
+  proof what_follows(entries, account)
   entries.privacy.silence(edit output, start)
 }
 
-// Gives a press to the open entry, or else to the digit callback.
+// Brings the entries up to a position, and gives a press that was recognized there to the open one,
+// or else to the digit callback.
 fn hand_over(
   edit entries: Entries,
-  key: Key,
+  verdict: Verdict,
   position: Size,
   on_digit: fn(Digit),
   on_result: fn(EntryResult),
+  account: ProofOnly<Account>,
 ) {
-  // A wait may have run out since the last block. One that runs out just here still takes the
-  // press.
-  report(entries.wait_until(position - 1), on_result)
-  if entries.is_open() {
-    report(entries.press(key, position), on_result)
-  } else {
-    announce(key, position, on_digit)
+  proved require entries.follow(account) and account.now <= position
+
+  spec next = account.listened(verdict.pressed, position)
+  claim entries.follow(next) and has_handed_over(account, next)
+  claim before announce(key, at) { is_next_digit(account, next, key, at) }
+  claim before deliver(outcome) { is_next_result(account, next, outcome) }
+
+  if verdict.pressed is some(key) {
+    // A wait may have run out since the last block. One that runs out just here takes the press.
+    report(entries.wait_until(position - 1), on_result)
+    spec waited = account.waited(position - 1)
+    proof what_follows(entries, waited)
+    if entries.is_open() {
+      report(entries.press(key, position), on_result)
+    } else {
+      proof a_press_passes_by(entries, waited, Keystroke { key, position })
+      announce(key, position, on_digit)
+    }
   }
+
+  report(entries.wait_until(position), on_result)
 }
 
 fn report(outcome: EntryResult?, on_result: fn(EntryResult)) {

@@ -1,8 +1,10 @@
 // Collects the number that the daemon has asked for.
 
+import ./call { Account }
 import ./keypad { Key }
 import ./privacy { Privacy }
 import ./rate { Rate }
+import ./stream { Keystroke }
 
 // The most digits that an entry can take.
 export const max_entry_digits = 32
@@ -16,6 +18,10 @@ pub type Refusal = bad_digit_count | bad_wait | already_open
 // The first `count` bytes are ASCII digits, in the order they were typed, and the rest are zero.
 pub data Number { digits: [u8; max_entry_digits] = [0; max_entry_digits], count: Size = 0 }
   where count <= max_entry_digits
+
+pub spec fn Number.holds(self, typed: [u8]) -> Bool {
+  @digits[..@count] == typed and every i in @count..max_entry_digits { @digits[i] == 0 }
+}
 
 // What an entry collected. Its positions say how many samples had come in.
 pub data EntryResult { reason: Reason, number: Number, opened: Size, ended: Size }
@@ -36,7 +42,29 @@ pub type Entries {
 }
   claim @number.count < (@entry?.max_digits else 1)
 
-pub fn Entries.new(rate: Rate) -> Entries { Entries { rate, privacy: Privacy.new() } }
+// Says that these are the entries of this account.
+pub spec fn Entries.follow(self, account: Account) -> Bool {
+  opaque
+  is_same_entry = if @entry is some(entry) {
+    account.entry is some(open)
+      and (open.opened == entry.opened and open.max_digits == entry.max_digits)
+      and (open.wait == entry.wait and open.deadline == entry.waiting_since + entry.wait)
+      and (entry.wait > 0 and @number.holds(open.digits))
+      and @privacy.from <= entry.opened <= account.now < open.deadline
+  } else {
+    account.entry is none and @number.holds([])
+  }
+
+  (is_same_entry and account.rate == @rate and account.shares_out_presses())
+    and @privacy.follows(account)
+    and every past in account.results { past.ended <= (account.entry?.opened else account.now) }
+}
+
+pub fn Entries.new(rate: Rate) -> Entries {
+  claim result.follow(Account { rate })
+
+  Entries { rate, privacy: Privacy.new() }
+}
 
 // Returns how many digits the open entry holds, or none if there isn't one.
 pub fn Entries.progress(self) -> Size? {
@@ -46,6 +74,13 @@ pub fn Entries.progress(self) -> Size? {
 pub fn Entries.is_open(self) -> Bool { @entry is not none }
 
 pub fn Entries.open(edit self, max_digits: Int, wait_ms: Int, position: Size) fails Refusal {
+  claim if fails { identical(self, old self) }
+  claim every account: Account {
+    if succeeds and (old self).follow(account) and position == account.now {
+      @follow(account.opened(max_digits, wait_ms))
+    }
+  }
+
   limit = DigitCount.of(max_digits) else fail :bad_digit_count
   wait = WaitMs.of(wait_ms) else fail :bad_wait
   if @is_open() { fail :already_open }
@@ -61,6 +96,13 @@ pub fn Entries.open(edit self, max_digits: Int, wait_ms: Int, position: Size) fa
 
 // Gives a press to the open entry, and returns its result if that ends it.
 pub fn Entries.press(edit self, key: Key, position: Size) -> EntryResult? {
+  claim every account: Account {
+    next = account.pressed(Keystroke { key, position })
+    if (old self).follow(account) and account.entry is not none and account.now <= position {
+      @follow(next) and next.has_gained(account, result)
+    }
+  }
+
   entry = try @entry
   var number = @number
   match key.ascii() {
@@ -81,6 +123,13 @@ pub fn Entries.press(edit self, key: Key, position: Size) -> EntryResult? {
 
 // Ends the open entry and returns its result, if its wait has run out by this position.
 pub fn Entries.wait_until(edit self, position: Int) -> EntryResult? {
+  require position <= 1 << 56
+
+  claim every account: Account {
+    next = account.waited(position)
+    if (old self).follow(account) { @follow(next) and next.has_gained(account, result) }
+  }
+
   entry = try @entry
   deadline = entry.waiting_since + entry.wait
   if deadline <= position { @end(:timed_out, @number, deadline) } else { none }
@@ -88,7 +137,36 @@ pub fn Entries.wait_until(edit self, position: Int) -> EntryResult? {
 
 // Ends the open entry, if there is one, with no digits.
 pub fn Entries.abandon(edit self, reason: Reason, position: Size) -> EntryResult? {
+  claim every account: Account {
+    next = account.ended(reason, [], position)
+    if (old self).follow(account) and position == account.now {
+      @follow(next) and next.has_gained(account, result)
+    }
+  }
+
+  claim if result is none { identical(self, old self) }
+
   @end(reason, Number {}, position)
+}
+
+pub proof fn a_press_passes_by(entries: Entries, account: Account, press: Keystroke) {
+  require entries.follow(account) and account.entry is none and account.now <= press.position
+
+  claim entries.follow(account.pressed(press))
+}
+
+pub proof fn what_follows(entries: Entries, account: Account) {
+  require entries.follow(account)
+
+  claim entries.is_open() == (account.entry is not none)
+  claim entries.progress() == account.entry?.digits.size
+  claim account.shares_out_presses()
+  claim if account.entry is some(open) { account.now < open.deadline and open.wait > 0 }
+  claim every position: Int {
+    if position >= max(0, account.now - 8000) {
+      entries.privacy.covers(position) == account.is_private(position)
+    }
+  }
 }
 
 fn Entries.end(edit self, reason: Reason, number: Number, position: Size) -> EntryResult? {

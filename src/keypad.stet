@@ -9,7 +9,12 @@ pub const tone_hz: [F32; 8] = [697.0, 770.0, 852.0, 941.0, 1209.0, 1336.0, 1477.
 
 pub data Key { low: LowTone, high: HighTone }
 
-pub fn Key.ascii(self) -> u8 { "123A456B789C*0#D"[4 * @low + @high - 4] }
+pub fn Key.ascii(self) -> u8 {
+  claim never panics
+
+  "123A456B789C*0#D"[4 * @low + @high - 4]
+}
+
 pub fn Key.symbol(self) -> Char { Char(@ascii()) }
 
 pub fn Key.nearest(low_hz: F32, high_hz: F32) -> Key {

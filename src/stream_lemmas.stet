@@ -44,6 +44,28 @@ proof fn last_sample_keeps_keystrokes(stream: Stream) {
   claim earlier.size <= stream.keystrokes().size and earlier == stream.keystrokes()[..earlier.size]
 }
 
+// A sample adds one keystroke at most, which has its position.
+pub proof fn last_sample_adds_a_keystroke(stream: Stream) {
+  require stream.samples.size > 0
+
+  spec earlier = stream.without_last(1).keystrokes()
+  claim stream.keystrokes()
+    == if stream.keystrokes().get(earlier.size) is some(last) {
+      earlier + [Keystroke { key: last.key, position: stream.samples.size }]
+    } else {
+      earlier
+    }
+
+  spec before = stream.without_last(1)
+  spec (size, block_size) = (stream.samples.size, stream.rate.block_size())
+  prove before.plus(stream.samples[size - 1..]) == stream
+  if before.samples.size % block_size + 1 < block_size {
+    part_of_a_block(before, stream.samples[size - 1..])
+  } else {
+    rest_of_a_block(before, stream.samples[size - 1..], stream.samples[size - block_size..])
+  }
+}
+
 pub proof fn part_of_a_block(before: Stream, audio: [i16]) {
   require before.samples.size % before.rate.block_size() + audio.size < before.rate.block_size()
 

@@ -41,6 +41,9 @@ pub type Remover {
   // The entries are as they should be after all of the stream's samples and keystrokes.
   claim @entries.follow(@account()) and @call().is_up_to_date()
 
+  // Each press has gone to an entry or to the digit callback, and none to both.
+  claim @account().shares_out_presses()
+
 spec fn Remover.stream(self) -> Stream { @detector.stream }
 spec fn Remover.call(self) -> Call { Call { stream: @detector.stream, asked: @asked } }
 spec fn Remover.account(self) -> Account { @call().account() }
@@ -144,6 +147,7 @@ export fn Remover.push(
     invariant written <= taken <= audio.size
     invariant every i in taken..audio.size { audio[i] == (old audio)[i] }
     invariant @line.released == old @line.released + written
+    invariant @line.released == max(0, @line.received - @line.rate.delay())
     invariant @call() == (old @call()).plus((old audio)[..taken])
     invariant every i in 0..written { audio[i] == @call().recorded(old @line.released + i) }
     invariant has_handed_over(first, @account())
@@ -152,7 +156,7 @@ export fn Remover.push(
       @line.at(position) == @detector.stream.recorded(position)
     }
 
-    spec before = @call()
+    spec before = Call { stream: @detector.stream, asked: @asked }
     end = min(audio.size, taken + @detector.room())
     @line.receive(audio[taken..end])
     verdict = @detector.listen(audio[taken..end])

@@ -1,8 +1,11 @@
-// Laws of whole streams. Pushes and flushes are proved to give just what src/stream.stet defines,
-// so these hold of what a caller gets. Nothing calls them.
+// Laws of whole streams. Pushes and flushes are proved to give just what src/stream.stet and
+// src/call.stet define, so these hold of what a caller gets, apart from what an entry silences or
+// takes. Nothing calls them.
 
 import ./keytone { Digit, Remover }
-import ./src/stream { Stream }
+import ./src/call { Account, Call }
+import ./src/entry { EntryResult }
+import ./src/stream { Keystroke, Stream, keystrokes_are_kept }
 
 // Says that a position is in some brief tones that were found, with their margins, or at most this
 // many blocks before them.
@@ -80,12 +83,57 @@ pub proof fn no_digit_is_doubled(stream: Stream) {
   if stream.samples.size > 0 { no_digit_is_doubled(stream.earlier()) }
 }
 
-// The claims on a push and a flush count calls of `announce`, as they can't name their callback.
-// These show that the callback is called just as often.
+// With no entry, a call is recorded as its stream is, and each press goes to the digit callback.
+pub proof fn no_entry_changes_nothing(stream: Stream, position: Size) {
+  spec call = Call { stream, asked: Account { rate: stream.rate } }
+  spec ended = stream.with_silence()
+  spec last = call.last_account()
+
+  claim call.recorded(position) == stream.recorded(position)
+  claim call.recorded_at_end(position) == ended.recorded_at_end(position)
+  claim call.account().passed == stream.keystrokes() and last.results.size == 0
+  claim last.passed.size == ended.keystrokes().size
+  claim every i in stream.keystrokes().size..last.passed.size {
+    last.passed[i] == Keystroke { key: ended.keystrokes()[i].key, position: stream.samples.size }
+  }
+
+  every_press_passes(call.asked, stream.keystrokes(), none)
+  keystrokes_are_kept(stream, ended)
+  every_press_passes(call.account(), ended.keystrokes(), stream.samples.size)
+}
+
+proof fn every_press_passes(account: Account, keystrokes: [Keystroke], end: Int?) {
+  require account.entry is none and account.passed == account.presses
+  require account.presses.size <= keystrokes.size
+
+  spec next = account.hearing(keystrokes, end)
+  claim next.entry is none and next.results == account.results
+  claim next.passed == next.presses and next.passed.size == keystrokes.size
+  claim every i in account.presses.size..keystrokes.size {
+    next.passed[i]
+      == Keystroke { key: keystrokes[i].key, position: end else keystrokes[i].position }
+  }
+
+  decreases keystrokes.size
+
+  if account.presses.size < keystrokes.size {
+    every_press_passes(account, keystrokes[..keystrokes.size - 1], end)
+  }
+}
+
+// The claims on a push, a flush and a cancel count calls of `announce` and `deliver`, as they can't
+// name their callbacks. These show that the callbacks are called just as often. Each takes one
+// callback, since a proof of both together runs into the prover's limit.
 pub fn push_with_callback(edit remover: Remover, edit audio: [i16]) {
   claim callback.calls.size == keytone.announce.calls.size
 
   _ = remover.push(edit audio, digit => callback(digit), _ => {})
+}
+
+pub fn push_with_result_callback(edit remover: Remover, edit audio: [i16]) {
+  claim result_callback.calls.size == keytone.deliver.calls.size
+
+  _ = remover.push(edit audio, _ => {}, outcome => result_callback(outcome))
 }
 
 pub fn flush_with_callback(edit remover: Remover, edit output: [i16]) {
@@ -94,4 +142,17 @@ pub fn flush_with_callback(edit remover: Remover, edit output: [i16]) {
   _ = remover.flush(edit output, digit => callback(digit), _ => {})
 }
 
+pub fn flush_with_result_callback(edit remover: Remover, edit output: [i16]) {
+  claim if succeeds { result_callback.calls.size == keytone.deliver.calls.size }
+
+  _ = remover.flush(edit output, _ => {}, outcome => result_callback(outcome))
+}
+
+pub fn cancel_with_result_callback(edit remover: Remover) {
+  claim result_callback.calls.size == keytone.deliver.calls.size
+
+  remover.cancel_entry(outcome => result_callback(outcome))
+}
+
 fn callback(_digit: Digit) {}
+fn result_callback(_outcome: EntryResult) {}

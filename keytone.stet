@@ -99,7 +99,6 @@ export fn Remover.cancel_entry(edit self, on_result: fn(EntryResult)) fails NoOp
   claim before deliver(outcome) { canceled.has_gained(old @account(), outcome) }
   claim never panics
 
-  proof what_follows(@entries, @account())
   outcome = @entries.abandon(:canceled, @line.received) else fail NoOpenEntry {}
   proof asking_settles(@call(), canceled, @entries)
   @asked = proof_only(canceled)
@@ -110,7 +109,6 @@ export fn Remover.cancel_entry(edit self, on_result: fn(EntryResult)) fails NoOp
 export fn Remover.entry_progress(self) -> Size? {
   claim result == @account().entry?.digits.size
 
-  proof what_follows(@entries, @account())
   @entries.progress()
 }
 
@@ -146,9 +144,11 @@ export fn Remover.push(
     // The output never overtakes the input, which is why they can share a buffer.
     invariant written <= taken <= audio.size
     invariant every i in taken..audio.size { audio[i] == (old audio)[i] }
-    invariant @line.released == old @line.released + written
     invariant @line.released == max(0, @line.received - @line.rate.delay())
     invariant @call() == (old @call()).plus((old audio)[..taken])
+
+    // What has come out stays right, since no later beep or entry reaches that far back.
+    invariant @line.released == old @line.released + written
     invariant every i in 0..written { audio[i] == @call().recorded(old @line.released + i) }
     invariant has_handed_over(first, @account())
     invariant @entries.follow(@account()) and @call().is_up_to_date()
@@ -290,7 +290,6 @@ fn release(
 
   start = line.released
   line.release(edit output)
-  proof what_follows(entries, account)
   entries.privacy.silence(edit output, start)
 }
 

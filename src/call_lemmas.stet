@@ -33,10 +33,6 @@ proof fn account_grows(before: Call, after: Call, pressed: Key?) {
 
   spec heard = before.asked.hearing(earlier, none)
   waits_add_up(heard, before.stream.samples.size, end - 1)
-  waits_add_up(heard, before.stream.samples.size, end)
-  if pressed is some(key) {
-    hearing_grows(before.asked, earlier, Keystroke { key, position: end }, none)
-  }
 }
 
 proof fn hearing_grows(account: Account, earlier: [Keystroke], last: Keystroke, end: Int?) {
@@ -44,8 +40,6 @@ proof fn hearing_grows(account: Account, earlier: [Keystroke], last: Keystroke, 
 
   spec press = Keystroke { key: last.key, position: end else last.position }
   claim account.hearing(earlier + [last], end) == account.hearing(earlier, end).heard(press)
-
-  prove (earlier + [last])[..earlier.size] == earlier
 }
 
 // Later audio only adds to what a call has handed over.
@@ -68,17 +62,11 @@ pub proof fn account_is_kept(start: Call, whole: Call) {
     spec pressed = whole.stream.keystrokes().get(shorter.stream.keystrokes().size)?.key
     account_grows(shorter, whole, pressed)
     listening_only_adds(shorter.account(), pressed, whole.stream.samples.size)
-  } else {
-    prove start == whole
   }
 }
 
 proof fn listening_only_adds(account: Account, pressed: Key?, end: Int) {
   claim account.leads_to(account.listened(pressed, end))
-}
-
-proof fn hearing_only_adds(account: Account, press: Keystroke) {
-  claim account.leads_to(account.heard(press))
 }
 
 // So do later keystrokes.
@@ -91,10 +79,6 @@ proof fn hearing_is_kept(account: Account, start: [Keystroke], whole: [Keystroke
   if start.size < whole.size {
     spec shorter = whole[..whole.size - 1]
     hearing_is_kept(account, start, shorter, end)
-    spec press = Keystroke { key: whole[whole.size - 1].key, position: end }
-    hearing_only_adds(account.hearing(shorter, end), press)
-  } else {
-    prove start == whole
   }
 }
 
@@ -115,7 +99,6 @@ pub proof fn call_grows(before: Call, after: Call, pressed: Key?, entries: Entri
     }
   }
 
-  what_follows(entries, before.account())
   account_grows(before, after, pressed)
   the_past_is_kept(before.account(), pressed, end)
 }
@@ -145,8 +128,6 @@ pub proof fn asking_settles(call: Call, asked: Account, entries: Entries) {
   require asked.now == call.account().now and asked.presses == call.account().presses
 
   claim call.asking(asked).account() == asked and call.asking(asked).is_up_to_date()
-
-  what_follows(entries, asked)
 }
 
 // What a flush needs to know of each block of its silence.

@@ -123,7 +123,7 @@ pub fn Entries.press(edit self, key: Key, position: Size) -> EntryResult? {
 
 // Ends the open entry and returns its result, if its wait has run out by this position.
 pub fn Entries.wait_until(edit self, position: Int) -> EntryResult? {
-  require position <= 1 << 56
+  require position <= 1 << 56  // So a deadline that it has passed is a Size.
 
   claim every account: Account {
     next = account.waited(position)
@@ -149,26 +149,6 @@ pub fn Entries.abandon(edit self, reason: Reason, position: Size) -> EntryResult
   @end(reason, Number {}, position)
 }
 
-pub proof fn a_press_passes_by(entries: Entries, account: Account, press: Keystroke) {
-  require entries.follow(account) and account.entry is none and account.now <= press.position
-
-  claim entries.follow(account.pressed(press))
-}
-
-pub proof fn what_follows(entries: Entries, account: Account) {
-  require entries.follow(account)
-
-  claim entries.is_open() == (account.entry is not none)
-  claim entries.progress() == account.entry?.digits.size
-  claim account.shares_out_presses()
-  claim if account.entry is some(open) { account.now < open.deadline and open.wait > 0 }
-  claim every position: Int {
-    if position >= max(0, account.now - 8000) {
-      entries.privacy.covers(position) == account.is_private(position)
-    }
-  }
-}
-
 fn Entries.end(edit self, reason: Reason, number: Number, position: Size) -> EntryResult? {
   entry = try @entry
   @entry = none
@@ -177,4 +157,28 @@ fn Entries.end(edit self, reason: Reason, number: Number, position: Size) -> Ent
   // A second more hides the rest of the last press, and its echo.
   @privacy.end_at(position + @rate.hz)
   EntryResult { reason, number, opened: entry.opened, ended: position }
+}
+
+// A press for the digit callback changes the account, and not the entries.
+pub proof fn a_press_passes_by(entries: Entries, account: Account, press: Keystroke) {
+  require entries.follow(account) and account.entry is none and account.now <= press.position
+
+  claim entries.follow(account.pressed(press))
+}
+
+// What callers need of `follow`.
+pub proof fn what_follows(entries: Entries, account: Account) {
+  require entries.follow(account)
+
+  claim entries.is_open() == (account.entry is not none)
+  claim entries.progress() == account.entry?.digits.size
+  claim account.shares_out_presses()
+  claim if account.entry is some(open) { account.now < open.deadline and open.wait > 0 }
+
+  // That's a second at the lowest rate, and more than a delay line holds at any.
+  claim every position: Int {
+    if position >= max(0, account.now - 8000) {
+      entries.privacy.covers(position) == account.is_private(position)
+    }
+  }
 }

@@ -58,7 +58,6 @@ pub proof fn last_sample_adds_a_keystroke(stream: Stream) {
 
   spec before = stream.without_last(1)
   spec (size, block_size) = (stream.samples.size, stream.rate.block_size())
-  prove before.plus(stream.samples[size - 1..]) == stream
   if before.samples.size % block_size + 1 < block_size {
     part_of_a_block(before, stream.samples[size - 1..])
   } else {

@@ -141,7 +141,7 @@ static void *test_call(void *context) {
   return NULL;
 }
 
-typedef struct { int count; keytone_EntryResult last; } Results;
+typedef struct { int count, later_digits; keytone_EntryResult last; } Results;
 
 static void keep_result(void *context, const keytone_EntryResult *result) {
   Results *results = context;
@@ -193,6 +193,28 @@ static void test_longest_entry(void) {
   keytone_drop_Remover(&remover);
 }
 
+static void count_later_digit(void *context, const keytone_Digit *digit) {
+  Results *results = context;
+  EXPECT(results->count == 1 && digit->position > results->last.ended);
+  results->later_digits++;
+}
+
+// A result comes before the later digits of the same push.
+static void test_order_of_callbacks(void) {
+  int16_t audio[3200];
+  for (long i = 0; i < 3200; i++) audio[i] = i % 1600 < 800 ? key_sample(i / 1600, i, 8000) : 0;
+
+  keytone_Remover remover;
+  keytone_Remover_new(keytone_Rate_khz8, &remover);
+  EXPECT(keytone_Remover_open_entry(&remover, 1, 1000).kind == keytone_NothingOrRefusal_ok);
+
+  Results results = {0};
+  keytone_MutableI16Slice packet = {audio, 3200};
+  keytone_Remover_push(&remover, packet, count_later_digit, &results, keep_result, &results);
+  EXPECT(results.later_digits == 1);
+  keytone_drop_Remover(&remover);
+}
+
 int main(void) {
   static Call calls[] = {
     {.hz = 8000, .seconds = MAX_SECONDS, .seed = 1},
@@ -206,5 +228,6 @@ int main(void) {
   pthread_t threads[CALLS];
   for (int i = 0; i < CALLS; i++) EXPECT(!pthread_create(&threads[i], NULL, test_call, &calls[i]));
   test_longest_entry();
+  test_order_of_callbacks();
   for (int i = 0; i < CALLS; i++) EXPECT(!pthread_join(threads[i], NULL));
 }

@@ -1,6 +1,8 @@
 # keytone
 A library for C that finds telephone keypad tones (DTMF) in live audio. It hands over each digit by
-callback, and returns the audio 100 ms later with each press replaced by a 400 Hz beep.
+callback, and returns the audio 100 ms later with each press replaced by a 400 Hz beep. When
+the daemon asks for a number, it can open an *entry*, which collects the digits and keeps that part
+of the call out of the recording.
 
 ## Try it
 ```sh
@@ -14,6 +16,15 @@ out/dial '42#' | out/scrub 8000 out/recording.raw
 2 at 0.330 s
 # at 0.530 s
 ```
+This opens an entry at 250 ms, for up to 16 digits, with a wait of 5,000 ms:
+```sh
+out/dial '742#9' | out/scrub 8000 out/recording.raw 250 16 5000
+```
+```text
+7 at 0.130 s
+entry "42" from 0.250 to 0.730 s: hash
+9 at 0.930 s
+```
 
 ## Call it
 [hosts/c/scrub.c](hosts/c/scrub.c) is a whole caller to start from, and out/keytone.h documents
@@ -23,13 +34,41 @@ each call.
 |-|-|
 | `keytone_Rate_from_hz(hz)` | Finds the rate: 8, 16, 24, 32 or 48 kHz. |
 | `keytone_Remover_new(rate, &remover)` | Sets up a remover, in memory of yours. |
-| `keytone_Remover_push(&remover, audio, on_digit, context)` | Takes any number of mono 16-bit linear samples, overwrites them with the output, and returns its size. That's smaller than the input during the first 100 ms. |
-| `keytone_Remover_flush(&remover, output, on_digit, context)` | Writes the last 100 ms, and leaves the remover as new. Room for `keytone_max_delay` samples is always enough. |
+| `keytone_Remover_push(&remover, audio, on_digit, context, on_result, context)` | Takes any number of mono 16-bit linear samples, overwrites them with the output, and returns its size. That's smaller than the input during the first 100 ms. |
+| `keytone_Remover_flush(&remover, output, on_digit, context, on_result, context)` | Writes the last 100 ms, and leaves the remover as new. Room for `keytone_max_delay` samples is always enough. |
+| `keytone_Remover_open_entry(&remover, max_digits, wait_ms)` | Opens an entry for 1 to 32 digits, with a wait of 1,000 to 60,000 ms. It refuses other values, or a second entry while one is open, and says why. |
+| `keytone_Remover_entry_progress(&remover)` | Returns how many digits the open entry holds, or none if no entry is open. |
+| `keytone_Remover_cancel_entry(&remover, on_result, context)` | Ends the open entry, or fails if there isn't one. |
 
 - Give each direction of a call its own remover, before any mixing.
 - Push silence in place of a lost packet.
 - Removers share nothing, so each can be on its own thread. A callback can't be null, and mustn't
   use the remover that called it.
+
+## Take a number in private
+An entry opens before or between pushes, at the current position, which is the count of samples that
+have come in. Presses that are recognized while it's open go to it, and not to `on_digit`. 0 to 9
+add a digit, `*` clears the digits, and A to D add nothing. Every press starts the wait again.
+
+| Reason | Where it ends | Digits handed over |
+|-|-|-|
+| `full` | where its last digit is recognized | all |
+| `hash` | where `#` is recognized | all, perhaps none |
+| `timed_out` | one wait after its opening or latest press | all, perhaps none |
+| `canceled` | where the daemon cancels it | none |
+| `hung_up` | at the flush | none |
+
+A press that's recognized just where the wait runs out still counts, and so does one that the flush
+recognizes. The call that ends an entry passes its result to `on_result`, once: the reason, the
+digits, and the positions where it opened and ended. Later presses go to `on_digit` again.
+
+A *private stretch* runs from an entry's opening until 1 s after its end, or to the call's end. Each
+of its samples comes out as zero, so it has no talk, echo or beeps. Every other sample comes out as
+it would with no entry. The recording still shows how long an entry took.
+
+**Talk can still make a number wrong.** An entry recognizes presses no better than the rest of the
+call, so talk can hide a press, double it or pass for one, at the rates below. Check the number, as
+by a card's check digit, before you use it.
 
 ## What counts as a press
 | | Accepted | Refused |
@@ -52,7 +91,8 @@ An hour at 8 kHz takes about 0.25 s of one core, or 0.4 s if half its packets ar
 is held under loud noise, it runs at 1.2 s an hour.
 
 ## When tones stay in the recording
-These rates come from one-off runs on synthetic audio. Real voices haven't been tried.
+No tones stay in a private stretch, but the missed and extra digits below befall entries too. These
+rates come from one-off runs on synthetic audio. Real voices haven't been tried.
 
 - **Talk over a press can hide it.** No press of 100 ms was missed in 4,000 when it was 15 dB louder
   than the talk. At 10 dB, under 1% were missed, at 5 dB 10%, and at the same level 31%. Longer
@@ -84,20 +124,24 @@ These rates come from one-off runs on synthetic audio. Real voices haven't been 
   ms of one that outlasts its press by under 15 ms.
 
 ## What a recording can still hint at
-A beep's ends are found from the audio, so they can move by a block of 5 ms with the tones'
-waveform. Two keys differed in that way for 0.3% of presses at 50 dB above the noise, 14% at 18 dB,
-and 6% after a telephone's band filter. With talk right beside the press it was 23%, since a beep
-goes on while the talk has the key's own frequencies.
+Outside private stretches, a beep's ends are found from the audio, so they can move by a block of
+5 ms with the tones' waveform. Two keys differed in that way for 0.3% of presses at 50 dB above the
+noise, 14% at 18 dB, and 6% after a telephone's band filter. With talk right beside the press it was
+23%, since a beep goes on while the talk has the key's own frequencies.
 
 ## What's proved
 The library takes a reading of the audio each 5 ms. The proofs cover what it does about its
 readings. **Whether a reading hears a key's tones, or quiet, is only tested.**
 
 - The output lags by 100 ms, and after a flush as many samples have come out as went in.
-- The recording and the digits depend only on the rate and the samples, and not on how those are cut
-  into packets. Nothing of a flushed call reaches the next.
-- A sample comes out as the beep's if a beep covers it, and otherwise as it went in. The beep's
-  sample depends only on the rate and the position.
+- The recording, the digits and the entries' results depend only on the rate, the samples and where
+  the daemon opens and cancels which entries, and not on how the samples are cut into packets.
+  Nothing of a flushed call reaches the next.
+- A sample in a private stretch comes out as zero, whatever the audio holds. Any other comes out as
+  the beep's if a beep covers it, and otherwise as it went in. The beep's sample depends only on the
+  rate and the position.
+- Entries change neither which presses are recognized nor where the beeps fall. What follows about
+  beeps is before any is silenced, and a digit there is any press, wherever it goes.
 - Every digit has a beep. It starts with the 20 ms of the first reading that has a trace of the key,
   looking back up to 100 ms and across up to four readings without one. Only quiet at the start of
   those 20 ms is left out.
@@ -108,21 +152,25 @@ readings. **Whether a reading hears a key's tones, or quiet, is only tested.**
   Finding them is only tested.
 - If the last beep ended up to 20 ms before a new one would start, that may start from there. Pushes
   beep nothing else, so until they've given a digit they change no sample that isn't by brief tones.
-- The callback is called exactly once for each press that's recognized. Four clear sightings of a
-  key in a row are enough, unless it's the key of the press under way. No fewer will do, except for
-  a short press that was put together from its pieces.
+- Four clear sightings of a key in a row are enough to recognize a press, unless it's the key of the
+  press under way. No fewer will do, except for a short press that was put together from its pieces.
+- Each press that's recognized goes to the open entry, or else to `on_digit` exactly once.
+- An entry starts empty, takes its keys and ends as "Take a number in private" says, to the sample.
+  `on_result` is called exactly once for it, by the call that ends it, and is given no digit that
+  was cleared, canceled or hung up on. Its progress is its count of digits.
+- Opening and canceling are refused in just the cases above, and a refusal changes nothing.
 - A key that counts as held isn't given again, and none is given twice running within 30 ms. Unless
   another key is pressed, it stays held while its tones are heard. It's let go once six readings
   have surely lacked them, or 520 ms after they were last heard, which is 500 ms and a reading's
   length. Under a louder sound it takes a spell of 60 or 450 ms to hear them, and they count as
   heard at its start. Its echo is listened for until six readings in a row have lacked that too.
 - A flush ends the call as if silence followed. It fails only if its buffer is too small, and then
-  changes nothing and gives no digit.
-- Making a remover, pushing and flushing don't panic, unless a stream passes 2^56 samples. The rate
-  that C passes is checked at run time, and a bad one aborts.
+  changes nothing and gives no digit or result.
+- Making a remover, pushing, flushing, opening and canceling don't panic, unless a stream passes
+  2^56 samples. The rate that C passes is checked at run time, and a bad one aborts.
 
-[src/stream.stet](src/stream.stet) defines what a stream should give, and
-[proved.stet](proved.stet) has the laws of whole streams.
+[src/stream.stet](src/stream.stet) defines what a stream should give, [src/call.stet](src/call.stet)
+adds its entries, and [proved.stet](proved.stet) has the laws of whole streams.
 
 ## What's only tested
 - Everything about what the audio holds: that presses give the right digits and talk gives none,
@@ -133,8 +181,12 @@ readings. **Whether a reading hears a key's tones, or quiet, is only tested.**
 - That hiding brief tones changes no digit.
 - The extra beep that a flush adds for tones that the end of the call cut off: when there is one,
   and where it starts.
-- That the callback's digit has its key's symbol and its position, and that the beep is 400 Hz.
+- Which symbol each key has, that the callbacks are passed their digit and result unaltered, and
+  that the beep is 400 Hz.
+- That an entry's result comes before any later digit of the same push.
 - That the built library uses no heap.
 
 [hosts/c/tests.c](hosts/c/tests.c) tests the built library on an hour's call with G.711 distortion
-and lost packets, and test/hosts.sh builds and runs it.
+and lost packets, and on the longest number with the longest waits. test/hosts.sh builds and runs
+it. [tests/entry_model.tests](tests/entry_model.tests) compares generated calls with a model of
+entries.

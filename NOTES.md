@@ -1,9 +1,13 @@
 # Notes
 
 ## Open questions about the spec
-- **What if a call ends on the very sample where an entry's wait runs out?** Chosen: the push that
-  brings that sample times the entry out, since it can't know that a flush is next. A press that
-  only the flush recognizes then goes to the digit callback.
+- **What fills a loss in or just after a press?** The ticket repeats what came in 20 ms before, but
+  that would put a press's tones back in the recording, against rule 1. Chosen: a beep covers lost
+  samples as it does any others, and where the earlier sample was beeped, the beep is what's
+  repeated. So a loss just after a press can draw out its beep, or repeat the end of it, for 60 ms.
+- **May a loss repeat the end of a private stretch?** Chosen: yes, since rule 9 and the ticket both
+  call for it. A loss within 20 ms of a stretch's end lets out up to the last 20 ms of it, as they'd
+  be recorded with no entry. That's 980 ms or more after the entry ended.
 - **What audio does the daemon have?** Assumed: one direction of a call, as mono 16-bit linear
   samples at 8, 16, 24, 32 or 48 kHz. The daemon decodes G.711 and the like.
 - **How long is "slightly delayed"?** Chosen: 100 ms. Less would let out the start of a press that
@@ -21,19 +25,27 @@
    because its tones were brief or loud.
 2. The beep sounds the same whichever key was pressed.
 3. A held key gives one digit, even if the line drops out briefly.
-4. Audio outside the beeps and the private stretches comes out exactly as it went in, and in the
-   same place.
-5. After the final flush, as many samples have come out as went in.
+4. Pushed audio outside the beeps and the private stretches comes out exactly as it went in, and in
+   the same place. That goes for silence too.
+5. After the final flush, as many samples have come out as were pushed or reported lost.
 6. Talking isn't taken for typing.
-7. No audio can crash the daemon, and the way it's cut into packets changes nothing.
+7. No audio can crash the daemon. The way it's cut into packets changes nothing, and nor does the
+   way a loss is cut into reports.
 8. A private stretch is silent, whatever the audio holds. It runs from an entry's opening until 1 s
    after its end, or to the call's end if that's sooner.
 9. Outside private stretches, the recording is what it would be with no entry.
 10. Each press goes to one entry or to the digit callback, never both and never neither.
 11. The daemon gets each entry's result exactly once, by the time the call that ended it returns.
     Nothing of an entry reaches the next entry or call.
+12. Digits, entries' results and every sample that wasn't lost are as if silence had been pushed for
+    each loss.
 
 ## Other rules
+- Outside beeps and private stretches, the first 60 ms of a loss repeat the recording of 20 ms
+  before, as it would be with no entry, and the rest is zeros. Only a pushed sample ends a loss.
+- If a call ends on the very sample where an entry's wait runs out, the push or the report that
+  brings that sample times the entry out. A press that only the flush recognizes then goes to the
+  digit callback.
 - An entry that's refused for several reasons gives the first of these: its count of digits, its
   wait, and that one is open.
 - A to D and `*` start an entry's wait again, as digits do. So an entry has no longest length.

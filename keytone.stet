@@ -139,6 +139,34 @@ export fn Remover.push(
 
   claim never panics except [stream_is_too_long]
 
+  @take_in(edit audio, false, on_digit, on_result)
+}
+
+// Takes the place of a push when samples were lost. `output` has room for just as many as were, and
+// what it holds is ignored. The output, its size, the digits and the results come as from a push of
+// that much silence, except that the recording fills the first 60 ms of the loss by repeating the
+// 20 ms before it. Reports with no sample pushed between them are one loss.
+export fn Remover.report_loss(
+  edit self,
+  edit output: [i16],
+  on_digit: fn(Digit),
+  on_result: fn(EntryResult),
+) -> Size {
+  output.fill(0)
+  @take_in(edit output, true, on_digit, on_result)
+}
+
+// Does the work of a push, or of a report, whose lost samples are given as silence.
+fn Remover.take_in(
+  edit self,
+  edit audio: [i16],
+  is_lost: Bool,
+  on_digit: fn(Digit),
+  on_result: fn(EntryResult),
+) -> Size {
+  spec first = old @account()
+  spec whole = (old @call()).plus(old audio)
+
   var taken: Size = 0, written: Size = 0
   while taken < audio.size {
     // The output never overtakes the input, which is why they can share a buffer.
@@ -158,7 +186,7 @@ export fn Remover.push(
 
     spec before = Call { stream: @detector.stream, asked: @asked }
     end = min(audio.size, taken + @detector.room())
-    @line.receive(audio[taken..end])
+    if is_lost { @line.fill_in(end - taken) } else { @line.receive(audio[taken..end]) }
     verdict = @detector.listen(audio[taken..end])
     proof recording_grows(before.stream, audio[taken..end], verdict)
     spec after = Call { stream: @detector.stream, asked: @asked }

@@ -7,11 +7,16 @@ import ./rate { Rate, max_block_size, max_delay }
 // A block comes in before the one that it displaces goes out.
 pub const capacity = max_delay + max_block_size
 
+// A lost sample repeats the one of 20 ms before, but only for 60 ms, since a longer repeat buzzes.
+const repeated_blocks = 4
+const filled_blocks = 12
+
 pub type DelayLine {
   ring: [i16; capacity],
   pub readonly rate: Rate,
   pub readonly received: Size = 0,
   pub readonly released: Size = 0,
+  pub readonly lost_from: Size = 0,  // Every sample from here on was lost.
 } where released <= received <= released + capacity
 
 pub fn DelayLine.new(rate: Rate) -> DelayLine { DelayLine { ring: [0; capacity], rate } }
@@ -22,7 +27,7 @@ pub spec fn DelayLine.at(self, position: Size) -> i16 { @ring[position % capacit
 pub fn DelayLine.held(self) -> Size { @received - @released }
 
 pub fn DelayLine.receive(edit self, audio: [i16]) {
-  require @held() + audio.size <= capacity
+  require not audio.is_empty() and @held() + audio.size <= capacity
 
   claim @received == old @received + audio.size
   claim every position in @released..old @received { @at(position) == (old self).at(position) }
@@ -37,6 +42,23 @@ pub fn DelayLine.receive(edit self, audio: [i16]) {
   @ring[start..start + before_wrap].copy_from(audio[..before_wrap])
   @ring[..audio.size - before_wrap].copy_from(audio[before_wrap..])
   @received = Size.of(@received + audio.size) else stream_is_too_long()
+  @lost_from = @received
+}
+
+// Takes in samples that were lost. It repeats what's held, and not what came in, so that a press's
+// tones can't outlast their beep.
+pub fn DelayLine.fill_in(edit self, count: Size) {
+  require @held() + count <= capacity
+
+  lag = repeated_blocks * @rate.block_size()
+  limit = @lost_from + filled_blocks * @rate.block_size()
+  end = Size.of(@received + count) else stream_is_too_long()
+  for position in @received..end {
+    is_filled = lag <= position < limit
+    @ring[position % capacity] = if is_filled { @ring[(position - lag) % capacity] } else { 0 }
+  }
+
+  @received = end
 }
 
 // Replaces every held sample whose position is `from` or later.

@@ -1,4 +1,4 @@
-// Plays a daemon that opens entries partway through a call. Times are in milliseconds.
+// Plays a daemon that opens entries and reports losses during a call. Times are in milliseconds.
 
 import /keytone { Remover }
 import /src/entry { EntryResult, Number, Reason }
@@ -44,6 +44,13 @@ pub fn Daemon.push_to(edit self, position: Size) {
 
 pub fn Daemon.push_until(edit self, time: Int) { @push_to(time * @ms) }
 
+// Pushes up to one position, and reports the samples from there up to another as lost.
+pub fn Daemon.lose(edit self, from: Size, to: Size) {
+  @push_to(from)
+  @got.lose(edit @remover, to - from)
+  @position = to
+}
+
 pub fn Daemon.open_at(edit self, time: Int, max_digits: Int, wait: Int = 5000) {
   @push_until(time)
   @remover.open_entry(max_digits, wait)
@@ -70,6 +77,10 @@ pub fn Daemon.expect_private(self, spans: [(Int, Int)]) {
   var expected = run(@input, Rate.from_hz(1000 * @ms) else panic("no such rate")).audio
   for (from, to) in spans { expected[from * @ms..to * @ms].fill(0) }
 
+  @expect_audio(expected)
+}
+
+pub fn Daemon.expect_audio(self, expected: [i16]) {
   expect @got.audio.size == expected.size
   for i, sample in @got.audio { expect (i, sample) == (i, expected[i]) }
 }

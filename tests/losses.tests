@@ -3,8 +3,8 @@
 import /keytone { Digit }
 import /src/rate { Rate }
 import /src/signals { Mix }
-import ./calls { Outcome, run }
-import ./daemon { Daemon, typing }
+import ./calls { Outcome, beep_sample, run }
+import ./daemon { Daemon, press, typing }
 
 // Half a second in which each sample's value is its position.
 fn ramp(rate: Rate = :khz8) -> Mix {
@@ -116,4 +116,50 @@ test "an entry's wait runs out during a loss" {
   reported.lose(edit daemon.remover, 16_000)
   expect reported
     == Outcome { audio: zeros(16_000), results: [daemon.entry(:timed_out, "", 0, 1000)] }
+}
+
+test "a loss in or after a press or brief tones repeats none of their tones" {
+  (length, rate) = (each(15, 100), each(Rate.khz8, :khz48))
+  var line = typing("", 0, 400, rate)
+  press(edit line, each('1', 'D'), 102, length)
+  var daemon = Daemon.new(line)
+  from = (102 + length + each(-4, 0, 1, 5, 10, 15, 19)) * daemon.ms
+  daemon.lose(from, from + each(20, 60, 100) * daemon.ms)
+  daemon.finish()
+  expect daemon.got.digits.size == if length == 100 { 1 } else { 0 }
+  for i, sample in daemon.got.audio { expect sample == 0 or sample == beep_sample(i, rate.hz) }
+}
+
+test "a packet that's lost during a press leaves one digit and an unbroken beep" {
+  var daemon = Daemon.new(typing("5", 100, 400))
+  from = each(110, 120, 140, 170) * 8
+  daemon.lose(from, from + 160)
+  daemon.finish()
+  expect daemon.got.typed() == "5"
+  daemon.expect_beep(100, 200)
+}
+
+test "a loss at the end of a press draws out its beep" {
+  var daemon = Daemon.new(typing("5", 100, 400))
+  daemon.lose(200 * 8, 300 * 8)
+  daemon.finish()
+  daemon.expect_beep(100, 260)
+  expect daemon.got.audio[260 * 8..] == zeros(140 * 8)
+}
+
+test "a loss is silent in a private stretch, and outside it is as with no entry" {
+  var line = ramp()
+  line.values += ramp().values + ramp().values
+  var daemon = Daemon.new(line)
+  daemon.lose(720, 800)
+  daemon.open_at(100, 4)
+  daemon.lose(800, 880)
+  daemon.cancel_at(200)
+  daemon.lose(9520, 9760)
+  daemon.finish()
+  expect_filled(daemon, [
+    (720, counting(560, 640)),
+    (800, zeros(8800)),
+    (9600, counting(1440, 1520) + counting(1360, 1440)),
+  ])
 }

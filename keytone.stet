@@ -8,8 +8,9 @@ import ./src/delay_line { DelayLine, stream_is_too_long }
 import ./src/detector { Detector }
 import ./src/entry { Entries, EntryResult, Refusal, a_press_passes_by, what_follows }
 import ./src/keypad { Key }
+import ./src/loss { Losses, filling_grows, run_goes_on, what_is_filled }
 import ./src/rate { Rate, max_block_size }
-import ./src/stream { Keystroke, Stream, recording_grows }
+import ./src/stream { Keystroke, Stream }
 import ./src/window { window_blocks }
 
 // One press of a key.
@@ -29,14 +30,17 @@ pub type Remover {
   line: DelayLine,
   detector: Detector,
   entries: Entries,
+  losses: ProofOnly<Losses>,
   asked: ProofOnly<Account>,
 }
   // Everything but the last 100 ms has come out.
   claim @line.released == max(0, @line.received - @line.rate.delay())
   claim @line.rate == @detector.stream.rate and @line.received == @detector.stream.samples.size
   claim every position in @line.released..@line.received {
-    @line.at(position) == @detector.stream.recorded(position)
+    @line.at(position) == @losses.recorded(@detector.stream, position)
   }
+
+  claim @losses.marks.size == @line.received and @losses.run_from(@line.lost_from)
 
   // The entries are as they should be after all of the stream's samples and keystrokes.
   claim @entries.follow(@account()) and @call().is_up_to_date()
@@ -45,7 +49,11 @@ pub type Remover {
   claim @account().shares_out_presses()
 
 spec fn Remover.stream(self) -> Stream { @detector.stream }
-spec fn Remover.call(self) -> Call { Call { stream: @detector.stream, asked: @asked } }
+
+spec fn Remover.call(self) -> Call {
+  Call { stream: @detector.stream, losses: @losses, asked: @asked }
+}
+
 spec fn Remover.account(self) -> Account { @call().account() }
 
 // Makes a remover for mono 16-bit linear audio at this rate.
@@ -58,6 +66,7 @@ export fn Remover.new(rate: Rate) -> Remover {
     line: DelayLine.new(rate),
     detector: Detector.new(rate),
     entries: Entries.new(rate),
+    losses: proof_only(Losses {}),
     asked: proof_only(Account { rate }),
   }
 }
@@ -122,24 +131,24 @@ export fn Remover.push(
   on_digit: fn(Digit),
   on_result: fn(EntryResult),
 ) -> Size {
-  claim @call() == (old @call()).plus(old audio)
+  claim @call() == (old @call()).plus(old audio, is_lost: false)
   claim @line.released == old @line.released + result
 
   // A sample is zero if it's private, or else the beep's if the stream has a beep there, and
-  // otherwise it's the one that came in.
+  // otherwise it's the one that came in, or what src/loss.stet says if it was lost.
   claim every i in 0..result { audio[i] == @call().recorded(old @line.released + i) }
   claim every i in result..audio.size { audio[i] == 0 }
 
   // Each new keystroke that no entry takes is given once, in order, and so is each new result.
   spec first = old @account()
-  spec whole = (old @call()).plus(old audio)
+  spec whole = (old @call()).plus(old audio, is_lost: false)
   claim has_handed_over(first, whole.account())
   claim before announce(key, position) { is_next_digit(first, whole.account(), key, position) }
   claim before deliver(outcome) { is_next_result(first, whole.account(), outcome) }
 
   claim never panics except [stream_is_too_long]
 
-  @take_in(edit audio, false, on_digit, on_result)
+  @take_in(edit audio, on_digit, on_result, is_lost: false)
 }
 
 // Takes the place of a push when samples were lost. `output` has room for just as many as were, and
@@ -152,20 +161,42 @@ export fn Remover.report_loss(
   on_digit: fn(Digit),
   on_result: fn(EntryResult),
 ) -> Size {
+  spec whole = (old @call()).plus_loss(old output.size)
+  claim @call() == whole and @line.released == old @line.released + result
+  claim every i in 0..result { output[i] == @call().recorded(old @line.released + i) }
+  claim every i in result..output.size { output[i] == 0 }
+
+  spec first = old @account()
+  claim has_handed_over(first, whole.account())
+  claim before announce(key, position) { is_next_digit(first, whole.account(), key, position) }
+  claim before deliver(outcome) { is_next_result(first, whole.account(), outcome) }
+
+  claim never panics except [stream_is_too_long]
+
   output.fill(0)
-  @take_in(edit output, true, on_digit, on_result)
+  prove @call().plus(output, is_lost: true) == whole
+  @take_in(edit output, on_digit, on_result, is_lost: true)
 }
 
 // Does the work of a push, or of a report, whose lost samples are given as silence.
 fn Remover.take_in(
   edit self,
   edit audio: [i16],
-  is_lost: Bool,
   on_digit: fn(Digit),
   on_result: fn(EntryResult),
+  is_lost: Bool,
 ) -> Size {
+  proved require not is_lost or every sample in audio { sample == 0 }
+
+  spec whole = (old @call()).plus(old audio, is_lost)
+  claim @call() == whole and @line.released == old @line.released + result
+  claim every i in 0..result { audio[i] == @call().recorded(old @line.released + i) }
+  claim every i in result..audio.size { audio[i] == 0 }
+
   spec first = old @account()
-  spec whole = (old @call()).plus(old audio)
+  claim has_handed_over(first, whole.account())
+  claim before announce(key, position) { is_next_digit(first, whole.account(), key, position) }
+  claim before deliver(outcome) { is_next_result(first, whole.account(), outcome) }
 
   var taken: Size = 0, written: Size = 0
   while taken < audio.size {
@@ -173,7 +204,8 @@ fn Remover.take_in(
     invariant written <= taken <= audio.size
     invariant every i in taken..audio.size { audio[i] == (old audio)[i] }
     invariant @line.released == max(0, @line.received - @line.rate.delay())
-    invariant @call() == (old @call()).plus((old audio)[..taken])
+    invariant @call() == (old @call()).plus((old audio)[..taken], is_lost)
+    invariant @losses.run_from(@line.lost_from)
 
     // What has come out stays right, since no later beep or entry reaches that far back.
     invariant @line.released == old @line.released + written
@@ -181,15 +213,18 @@ fn Remover.take_in(
     invariant has_handed_over(first, @account())
     invariant @entries.follow(@account()) and @call().is_up_to_date()
     invariant every position in @line.released..@line.received {
-      @line.at(position) == @detector.stream.recorded(position)
+      @line.at(position) == @losses.recorded(@detector.stream, position)
     }
 
-    spec before = Call { stream: @detector.stream, asked: @asked }
+    spec before = Call { stream: @detector.stream, losses: @losses, asked: @asked }
     end = min(audio.size, taken + @detector.room())
+    proof what_is_filled(@losses, @line.rate, @line.lost_from, end - taken, is_lost)
+    proof run_goes_on(@losses, @line.lost_from, end - taken, is_lost)
+    @losses = proof_only(@losses.plus(end - taken, is_lost))
     if is_lost { @line.fill_in(end - taken) } else { @line.receive(audio[taken..end]) }
     verdict = @detector.listen(audio[taken..end])
-    proof recording_grows(before.stream, audio[taken..end], verdict)
-    spec after = Call { stream: @detector.stream, asked: @asked }
+    proof filling_grows(before.losses, before.stream, @losses, audio[taken..end], verdict)
+    spec after = Call { stream: @detector.stream, losses: @losses, asked: @asked }
     proof call_grows(before, after, verdict.pressed, @entries)
     proof account_is_kept(after, whole)
     @line.beep_from(@line.received - verdict.reach)
@@ -247,7 +282,7 @@ export fn Remover.flush(
     invariant padded == (old @stream()).padding_size(count)
     invariant @detector.stream == (old @stream()).plus_silence(padded)
     invariant every position in @line.released..@line.received {
-      @line.at(position) == @detector.stream.recorded(position)
+      @line.at(position) == @losses.recorded(@detector.stream, position)
     }
 
     spec account = call.account_after(@detector.stream)
@@ -262,7 +297,7 @@ export fn Remover.flush(
     prove padded <= call.stream.padding_size(window_blocks)
     verdict = @detector.listen(padding)
     prove @detector.stream == call.stream.plus_silence(padded)
-    proof recording_grows(before, padding, verdict)
+    proof filling_grows(@losses, before, @losses, padding, verdict)
     proof flush_goes_on(call, before, padded, verdict, @entries)
     @line.beep_from(@line.received + padded - verdict.reach)
     hand_over(edit @entries, verdict, @line.received, on_digit, on_result, proof_only(account))
@@ -314,6 +349,7 @@ fn release(
 
   claim line.released == old line.released + output.size
   claim line.received == old line.received and line.rate == old line.rate
+  claim line.lost_from == old line.lost_from
   claim every position: Size { line.at(position) == (old line).at(position) }
 
   start = line.released

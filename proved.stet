@@ -5,6 +5,7 @@
 import ./keytone { Digit, Remover }
 import ./src/call { Account, Call }
 import ./src/entry { EntryResult }
+import ./src/loss { Losses }
 import ./src/stream { Keystroke, Stream, keystrokes_are_kept }
 
 // Says that a position is in some brief tones that were found, with their margins, or at most this
@@ -84,13 +85,13 @@ pub proof fn no_digit_is_doubled(stream: Stream) {
 }
 
 // With no entry, a call is recorded as its stream is, and each press goes to the digit callback.
-pub proof fn no_entry_changes_nothing(stream: Stream, position: Size) {
-  spec call = Call { stream, asked: Account { rate: stream.rate } }
+pub proof fn no_entry_changes_nothing(stream: Stream, losses: Losses, position: Size) {
+  spec call = Call { stream, losses, asked: Account { rate: stream.rate } }
   spec ended = stream.with_silence()
   spec last = call.last_account()
 
-  claim call.recorded(position) == stream.recorded(position)
-  claim call.recorded_at_end(position) == ended.recorded_at_end(position)
+  claim call.recorded(position) == losses.recorded(stream, position)
+  claim call.recorded_at_end(position) == losses.recorded_at_end(ended, position)
   claim call.account().passed == stream.keystrokes() and last.results.size == 0
   claim last.passed.size == ended.keystrokes().size
   claim every i in stream.keystrokes().size..last.passed.size {

@@ -7,6 +7,7 @@ part call_lemmas
 import ./analyzer { Verdict }
 import ./entry { Entries, EntryResult, Reason, what_follows }
 import ./keypad { Key }
+import ./loss { Losses }
 import ./rate { Rate }
 import ./stream {
   Keystroke, Stream, keystrokes_are_kept, keystrokes_of, last_sample_adds_a_keystroke,
@@ -128,18 +129,24 @@ pub spec fn Account.hearing(self, keystrokes: [Keystroke], end: Int?) -> Account
   @hearing(keystrokes[..keystrokes.size - 1], end).heard(press)
 }
 
-// A call's samples, and its account as the daemon's latest opening or canceling left it.
-pub spec data Call { stream: Stream, asked: Account }
+// A call's samples, which of them were lost, and its account as the daemon's latest opening or
+// canceling left it.
+pub spec data Call { stream: Stream, losses: Losses, asked: Account }
 
 pub spec fn Call.new(rate: Rate) -> Call {
-  Call { stream: Stream { rate, samples: [] }, asked: Account { rate } }
+  Call { stream: Stream { rate, samples: [] }, losses: Losses {}, asked: Account { rate } }
 }
 
-pub spec fn Call.plus(self, audio: [i16]) -> Call {
-  Call { stream: @stream.plus(audio), asked: @asked }
+pub spec fn Call.plus(self, audio: [i16], is_lost: Bool) -> Call {
+  Call { stream: @stream.plus(audio), losses: @losses.plus(audio.size, is_lost), asked: @asked }
 }
 
-pub spec fn Call.asking(self, asked: Account) -> Call { Call { stream: @stream, asked } }
+// The stream gets silence in place of lost samples.
+pub spec fn Call.plus_loss(self, count: Int) -> Call {
+  Call { stream: @stream.plus_silence(count), losses: @losses.plus(count, true), asked: @asked }
+}
+
+pub spec fn Call.asking(self, asked: Account) -> Call { Call { ..self, asked } }
 
 pub spec fn Call.account(self) -> Account {
   opaque
@@ -164,7 +171,7 @@ pub spec fn Call.last_account(self) -> Account {
 
 // The sample that the recording should have at a position.
 pub spec fn Call.recorded(self, position: Size) -> i16 {
-  if @account().is_private(position) { 0 } else { @stream.recorded(position) }
+  if @account().is_private(position) { 0 } else { @losses.recorded(@stream, position) }
 }
 
 // The same, for the samples that a flush gives.
@@ -172,6 +179,6 @@ pub spec fn Call.recorded_at_end(self, position: Size) -> i16 {
   if @last_account().is_private(position) {
     0
   } else {
-    @stream.with_silence().recorded_at_end(position)
+    @losses.recorded_at_end(@stream.with_silence(), position)
   }
 }

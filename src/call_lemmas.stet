@@ -55,7 +55,7 @@ pub proof fn account_is_kept(start: Call, whole: Call) {
   decreases whole.stream.samples.size
 
   if size < whole.stream.samples.size {
-    spec shorter = Call { stream: whole.stream.without_last(1), asked: whole.asked }
+    spec shorter = Call { ..whole, stream: whole.stream.without_last(1) }
     account_is_kept(start, shorter)
     keystrokes_are_kept(start.stream, shorter.stream)
     last_sample_adds_a_keystroke(whole.stream)

@@ -35,7 +35,7 @@ pub fn DelayLine.receive(edit self, audio: [i16]) {
     @at(position) == audio[position - old @received]
   }
 
-  claim @released == old @released and @rate == old @rate
+  claim @released == old @released and @rate == old @rate and @lost_from == @received
 
   start = @received % capacity
   before_wrap = min(audio.size, capacity - start)
@@ -48,12 +48,35 @@ pub fn DelayLine.receive(edit self, audio: [i16]) {
 // Takes in samples that were lost. It repeats what's held, and not what came in, so that a press's
 // tones can't outlast their beep.
 pub fn DelayLine.fill_in(edit self, count: Size) {
-  require @held() + count <= capacity
+  require count <= @rate.block_size() and @held() + count <= capacity
+
+  spec start = old @received
+  spec ms = old @rate.hz / 1000
+  claim every position in @released..start { @at(position) == (old self).at(position) }
+  claim every position in start..@received {
+    @at(position)
+      == if 20 * ms <= position < @lost_from + 60 * ms {
+        (old self).at(position - 20 * ms)
+      } else {
+        0
+      }
+  }
+
+  claim @received == start + count and @lost_from == old @lost_from
+  claim @released == old @released and @rate == old @rate
 
   lag = repeated_blocks * @rate.block_size()
   limit = @lost_from + filled_blocks * @rate.block_size()
   end = Size.of(@received + count) else stream_is_too_long()
   for position in @received..end {
+    invariant every kept in start + count - capacity..start {
+      if kept >= 0 { @at(kept) == (old self).at(kept) }
+    }
+
+    invariant every done in start..position {
+      @at(done) == if lag <= done < limit { (old self).at(done - lag) } else { 0 }
+    }
+
     is_filled = lag <= position < limit
     @ring[position % capacity] = if is_filled { @ring[(position - lag) % capacity] } else { 0 }
   }
@@ -69,6 +92,7 @@ pub fn DelayLine.beep_from(edit self, from: Int) {
   }
 
   claim @received == old @received and @released == old @released and @rate == old @rate
+  claim @lost_from == old @lost_from
 
   for position in max(from, @released)..@received {
     @ring[position % capacity] = beep.sample(@rate, position)

@@ -72,7 +72,7 @@ pub spec fn Stream.is_beeped(self, position: Int) -> Bool {
   any stretch in @analysis().beeps { stretch.from <= position < stretch.to }
 }
 
-// The sample that the recording should have at a position.
+// The sample that the recording should have at a position, if there's no entry or loss.
 pub spec fn Stream.recorded(self, position: Size) -> i16 {
   opaque
   if @is_beeped(position) { beep.sample(@rate, position) } else { @samples.get(position) else 0 }
@@ -90,9 +90,3 @@ pub spec fn Stream.plus_silence(self, count: Int) -> Stream {
 }
 
 pub spec fn Stream.with_silence(self) -> Stream { @plus_silence(@padding_size(window_blocks)) }
-
-// Like `recorded`, for a stream that has ended, where tones that were cut off are beeped too.
-pub spec fn Stream.recorded_at_end(self, position: Size) -> i16 {
-  cut_off = @samples.size - @analysis().analyzer.cut_off_reach(@rate)
-  if position >= cut_off { beep.sample(@rate, position) } else { @recorded(position) }
-}

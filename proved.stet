@@ -1,8 +1,9 @@
-// Laws of whole streams. Pushes and flushes are proved to give just what src/stream.stet and
-// src/call.stet define, so these hold of what a caller gets, apart from what an entry silences or
-// takes. Nothing calls them.
+// Laws of whole streams. Pushes, reports and flushes are proved to give just what src/stream.stet,
+// src/loss.stet and src/call.stet define, so these hold of what a caller gets, apart from what a
+// loss fills and what an entry silences or takes. Nothing calls them.
 
 import ./keytone { Digit, Remover }
+import ./src/beep
 import ./src/call { Account, Call }
 import ./src/entry { EntryResult }
 import ./src/loss { Losses }
@@ -84,7 +85,7 @@ pub proof fn no_digit_is_doubled(stream: Stream) {
   if stream.samples.size > 0 { no_digit_is_doubled(stream.earlier()) }
 }
 
-// With no entry, a call is recorded as its stream is, and each press goes to the digit callback.
+// With no entry, nothing of a call is silenced, and each press goes to the digit callback.
 pub proof fn no_entry_changes_nothing(stream: Stream, losses: Losses, position: Size) {
   spec call = Call { stream, losses, asked: Account { rate: stream.rate } }
   spec ended = stream.with_silence()
@@ -122,9 +123,59 @@ proof fn every_press_passes(account: Account, keystrokes: [Keystroke], end: Int?
   }
 }
 
-// The claims on a push, a flush and a cancel count calls of `announce` and `deliver`, as they can't
-// name their callbacks. These show that the callbacks are called just as often. Each takes one
-// callback, since a proof of both together runs into the prover's limit.
+// A report gives the stream that a push of silence would.
+pub proof fn a_loss_is_heard_as_silence(call: Call, silence: [i16]) {
+  require every sample in silence { sample == 0 }
+
+  spec pushed = call.plus(silence, is_lost: false)
+  claim call.plus_loss(silence.size)
+    == Call { ..pushed, losses: call.losses.plus(silence.size, true) }
+}
+
+// Which samples were lost changes no digit, no result and no sample that wasn't.
+pub proof fn only_lost_samples_change(call: Call, position: Size) {
+  spec silent = Call { ..call, losses: Losses {}.plus(call.losses.marks.size, false) }
+
+  claim call.account() == silent.account() and call.last_account() == silent.last_account()
+  claim if not call.losses.has(position) {
+    call.recorded(position) == silent.recorded(position)
+      and call.recorded_at_end(position) == silent.recorded_at_end(position)
+      and call.losses.recorded(call.stream, position) == call.stream.recorded(position)
+  }
+}
+
+// How a loss is cut into reports changes nothing, and nor does an empty report or an empty push.
+pub proof fn reports_add_up(call: Call, first: Size, second: Size) {
+  claim call.plus_loss(first).plus_loss(second) == call.plus_loss(first + second)
+  claim call.plus_loss(0) == call and call.plus([], is_lost: false) == call
+}
+
+// Filling never brings back what a beep hides. Two streams that differ only under their beeps, as
+// when other keys were pressed, are recorded the same whichever samples were lost.
+pub proof fn no_loss_reveals_a_key(one: Stream, other: Stream, losses: Losses, position: Size) {
+  require one.rate == other.rate
+  require every earlier in 0..=position {
+    one.is_beeped(earlier) == other.is_beeped(earlier)
+      and (one.is_beeped(earlier) or one.samples.get(earlier) == other.samples.get(earlier))
+  }
+
+  claim losses.recorded(one, position) == losses.recorded(other, position)
+  decreases position
+
+  spec source = position - 20 * one.rate.hz / 1000
+  if source >= 0 { no_loss_reveals_a_key(one, other, losses, source) }
+}
+
+// Nor does it put a hole in a beep.
+pub proof fn no_loss_breaks_a_beep(stream: Stream, losses: Losses, position: Size) {
+  claim if stream.is_beeped(position) {
+    losses.recorded(stream, position) == beep.sample(stream.rate, position)
+  }
+}
+
+// The claims on a push, a report, a flush and a cancel count calls of `announce` and `deliver`, as
+// they can't name their callbacks. These show that the callbacks are called just as often. Each
+// takes one callback, since a proof of both together runs into the prover's limit.
 pub fn push_with_callback(edit remover: Remover, edit audio: [i16]) {
   claim callback.calls.size == keytone.announce.calls.size
 
@@ -135,6 +186,18 @@ pub fn push_with_result_callback(edit remover: Remover, edit audio: [i16]) {
   claim result_callback.calls.size == keytone.deliver.calls.size
 
   _ = remover.push(edit audio, _ => {}, outcome => result_callback(outcome))
+}
+
+pub fn report_with_callback(edit remover: Remover, edit output: [i16]) {
+  claim callback.calls.size == keytone.announce.calls.size
+
+  _ = remover.report_loss(edit output, digit => callback(digit), _ => {})
+}
+
+pub fn report_with_result_callback(edit remover: Remover, edit output: [i16]) {
+  claim result_callback.calls.size == keytone.deliver.calls.size
+
+  _ = remover.report_loss(edit output, _ => {}, outcome => result_callback(outcome))
 }
 
 pub fn flush_with_callback(edit remover: Remover, edit output: [i16]) {

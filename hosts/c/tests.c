@@ -1,5 +1,5 @@
 // Tests the built library from C: long calls on several threads at once, over a G.711 line that
-// loses packets, and the longest number that an entry can take.
+// loses packets, the longest number that an entry can take, and a long loss.
 #include <pthread.h>
 #include <stdio.h>
 #include <stdlib.h>
@@ -215,6 +215,30 @@ static void test_order_of_callbacks(void) {
   keytone_drop_Remover(&remover);
 }
 
+// Reports an hour's loss at once, in a buffer that still holds old audio, while an entry times out.
+static void test_long_loss(void) {
+  enum { HZ = 8000, PACKET = HZ / 50, DELAY = HZ / 10, LOST = MAX_SECONDS * HZ };
+  static int16_t audio[LOST];
+  keytone_Remover remover;
+  keytone_Remover_new(keytone_Rate_khz8, &remover);
+
+  Results results = {0};
+  for (long i = 0; i < LOST; i++) audio[i] = 1 + i % PACKET;
+  keytone_MutableI16Slice packet = {audio, PACKET}, room = {audio, 2 * PACKET};
+  EXPECT(!keytone_Remover_push(&remover, packet, no_digit, NULL, no_result, NULL));
+  EXPECT(!keytone_Remover_report_loss(&remover, room, no_digit, NULL, no_result, NULL));
+
+  // The entry silences the last 20 ms that would be filled.
+  EXPECT(keytone_Remover_open_entry(&remover, 4, 60000).kind == keytone_NothingOrRefusal_ok);
+  room.size = LOST;
+  long count = keytone_Remover_report_loss(&remover, room, no_digit, NULL, keep_result, &results);
+  EXPECT(count == 3 * PACKET + LOST - DELAY);
+  for (long i = 0; i < LOST; i++) EXPECT(audio[i] == (i < 3 * PACKET ? 1 + i % PACKET : 0));
+  EXPECT(results.count == 1 && results.last.reason == keytone_Reason_timed_out);
+  EXPECT(results.last.opened == 3 * PACKET && results.last.ended == 3 * PACKET + 60 * HZ);
+  keytone_drop_Remover(&remover);
+}
+
 int main(void) {
   static Call calls[] = {
     {.hz = 8000, .seconds = MAX_SECONDS, .seed = 1},
@@ -229,5 +253,6 @@ int main(void) {
   for (int i = 0; i < CALLS; i++) EXPECT(!pthread_create(&threads[i], NULL, test_call, &calls[i]));
   test_longest_entry();
   test_order_of_callbacks();
+  test_long_loss();
   for (int i = 0; i < CALLS; i++) EXPECT(!pthread_join(threads[i], NULL));
 }

@@ -174,7 +174,6 @@ export fn Remover.report_loss(
   claim never panics except [stream_is_too_long]
 
   output.fill(0)
-  prove @call().plus(output, is_lost: true) == whole
   @take_in(edit output, on_digit, on_result, is_lost: true)
 }
 

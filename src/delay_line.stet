@@ -69,12 +69,9 @@ pub fn DelayLine.fill_in(edit self, count: Size) {
   limit = @lost_from + filled_blocks * @rate.block_size()
   end = Size.of(@received + count) else stream_is_too_long()
   for position in @received..end {
+    // What's still to be repeated isn't overwritten.
     invariant every kept in start + count - capacity..start {
       if kept >= 0 { @at(kept) == (old self).at(kept) }
-    }
-
-    invariant every done in start..position {
-      @at(done) == if lag <= done < limit { (old self).at(done - lag) } else { 0 }
     }
 
     is_filled = lag <= position < limit

@@ -6,7 +6,7 @@ part loss_lemmas
 import ./analyzer { Verdict }
 import ./beep
 import ./rate { Rate }
-import ./stream { Stream, beeps_of, recording_grows }
+import ./stream { Stream, beeps_of }
 
 // For each sample of a stream, whether it was lost.
 pub spec data Losses { marks: List<Bool> = [] }

@@ -29,10 +29,8 @@ proof fn old_sample_stays(
 
   decreases position
 
-  recording_grows(before, audio, verdict)
   spec source = position - 20 * before.rate.hz / 1000
   prove later.is_filled(before.rate, position) == losses.is_filled(before.rate, position)
-  prove after.is_beeped(position) == before.is_beeped(position)
   if source >= 0 {
     old_sample_stays(losses, before, later, audio, verdict, source)
   }
@@ -69,7 +67,6 @@ pub proof fn filling_grows(
     }
   }
 
-  recording_grows(before, audio, verdict)
   prove every position: Size {
     if position < min(before.samples.size, after.samples.size - verdict.reach) {
       later.recorded(after, position) == losses.recorded(before, position)
@@ -87,6 +84,4 @@ pub proof fn what_is_filled(losses: Losses, rate: Rate, start: Int, count: Int, 
   claim every position in losses.marks.size..losses.marks.size + count {
     later.is_filled(rate, position) == (is_lost and position < start + 60 * rate.hz / 1000)
   }
-
-  prove not later.has(start - 1)
 }

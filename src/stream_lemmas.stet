@@ -1,26 +1,6 @@
-// How a stream's analysis and its recording change as audio is added.
+// How a stream's analysis changes as audio is added.
 
 part of stream
-
-// A verdict beeps out the samples that it reaches, and leaves the rest of the recording alone.
-pub proof fn recording_grows(before: Stream, audio: [i16], verdict: Verdict) {
-  spec after = before.plus(audio)
-
-  require after.analysis().beeps == before.analysis().beeps + beeps_of(verdict, after.samples.size)
-
-  claim every position: Size {
-    if position < after.samples.size {
-      after.recorded(position)
-        == if position >= after.samples.size - verdict.reach {
-          beep.sample(before.rate, position)
-        } else if position >= before.samples.size {
-          audio[position - before.samples.size]
-        } else {
-          before.recorded(position)
-        }
-    }
-  }
-}
 
 // Later audio only adds to a stream's keystrokes.
 pub proof fn keystrokes_are_kept(start: Stream, whole: Stream) {

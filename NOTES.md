@@ -5,6 +5,10 @@
   that would put a press's tones back in the recording, against rule 1. Chosen: a beep covers lost
   samples as it does any others, and where the earlier sample was beeped, the beep is what's
   repeated. So a loss just after a press can draw out its beep, or repeat the end of it, for 60 ms.
+- **Should a loss repeat a key's tones that no beep covers?** Chosen: yes, as the ticket says. Such
+  a scrap is in the recording already, and rule 12 leaves it there. But repeating it can make it long
+  enough for an ordinary decoder to read, and README.md says how often. Holding back whatever looks
+  like a key would leave some holes in talk, and still miss the shortest scraps.
 - **May a loss repeat the end of a private stretch?** Chosen: yes, since rule 9 and the ticket both
   call for it. A loss within 20 ms of a stretch's end lets out up to the last 20 ms of it, as they'd
   be recorded with no entry. That's 980 ms or more after the entry ended.

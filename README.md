@@ -2,7 +2,7 @@
 A library for C that finds telephone keypad tones (DTMF) in live audio. It hands over each digit by
 callback, and returns the audio 100 ms later with each press replaced by a 400 Hz beep. When
 the daemon asks for a number, it can open an *entry*, which collects the digits and keeps that part
-of the call out of the recording.
+of the call out of the recording. When it reports a lost packet, the recording fills in the hole.
 
 ## Try it
 ```sh
@@ -35,20 +35,40 @@ each call.
 | `keytone_Rate_from_hz(hz)` | Finds the rate: 8, 16, 24, 32 or 48 kHz. |
 | `keytone_Remover_new(rate, &remover)` | Sets up a remover, in memory of yours. |
 | `keytone_Remover_push(&remover, audio, on_digit, context, on_result, context)` | Takes any number of mono 16-bit linear samples, overwrites them with the output, and returns its size. That's smaller than the input during the first 100 ms. |
+| `keytone_Remover_report_loss(&remover, output, on_digit, context, on_result, context)` | Takes the place of a push for lost samples, as many as the size of `output`. It writes the output there, and returns its size. |
 | `keytone_Remover_flush(&remover, output, on_digit, context, on_result, context)` | Writes the last 100 ms, and leaves the remover as new. Room for `keytone_max_delay` samples is always enough. |
 | `keytone_Remover_open_entry(&remover, max_digits, wait_ms)` | Opens an entry for 1 to 32 digits, with a wait of 1,000 to 60,000 ms. It refuses other values, or a second entry while one is open, and says why. |
 | `keytone_Remover_entry_progress(&remover)` | Returns how many digits the open entry holds, or none if no entry is open. |
 | `keytone_Remover_cancel_entry(&remover, on_result, context)` | Ends the open entry, or fails if there isn't one. |
 
 - Give each direction of a call its own remover, before any mixing.
-- Push silence in place of a lost packet.
 - Removers share nothing, so each can be on its own thread. A callback can't be null, and mustn't
   use the remover that called it.
 
+## Report a lost packet
+Call `report_loss` where you would have pushed the packet. The buffer's size is the count of lost
+samples, and what it holds is ignored.
+```c
+int16_t audio[160];  // 20 ms at 8 kHz
+keytone_MutableI16Slice lost = {audio, 160};
+int64_t count = keytone_Remover_report_loss(&remover, lost, on_digit, call, on_result, call);
+fwrite(audio, sizeof *audio, count, recording);
+```
+Lost samples count toward the position and an entry's wait. The digits, the results and every other
+sample are as if you had pushed silence. Reports with no sample pushed between them are one loss, so
+a long one can go through a small buffer.
+
+For the first 60 ms of a loss, each sample repeats the one of 20 ms before, and the rest are zeros.
+Silence that you push isn't filled. Beeps and private stretches cover lost samples as they do any
+others. Where the earlier sample was beeped, the beep is repeated and not the key's tones. A loss
+just after a private stretch repeats what would be recorded with no entry, which can be that
+stretch's last 20 ms.
+
 ## Take a number in private
 An entry opens before or between pushes, at the current position, which is the count of samples that
-have come in. Presses that are recognized while it's open go to it, and not to `on_digit`. 0 to 9
-add a digit, `*` clears the digits, and A to D add nothing. Every press starts the wait again.
+were pushed or lost. Presses that are recognized while it's open go to it, and not to `on_digit`.
+0 to 9 add a digit, `*` clears the digits, and A to D add nothing. Every press starts the wait
+again.
 
 | Reason | Where it ends | Digits handed over |
 |-|-|-|
@@ -122,6 +142,11 @@ rates come from one-off runs on synthetic audio. Real voices haven't been tried.
   of presses with a dropout at 18 dB above noise, nearly always for a scrap of under 3 ms, and 11%
   at 15 dB above talk. Scraps of an echo are missed too, even on a silent line, and so are up to 5
   ms of one that outlasts its press by under 15 ms.
+- **A reported loss repeats any tones that stayed just before it.** That can stretch the unbeeped
+  start of a press until an ordinary decoder reads its key. With a voice-like buzz right up to each
+  press and 3% of packets lost, this library read the key back from 0.2% of recordings. When a loss
+  of 40 to 100 ms fell on the press, it did from about 10%. On a silent line both were under 0.1%,
+  and with silence pushed for the losses it read none.
 
 ## What a recording can still hint at
 Outside private stretches, a beep's ends are found from the audio, so they can move by a block of
@@ -134,12 +159,17 @@ The library takes a reading of the audio each 5 ms. The proofs cover what it doe
 readings. **Whether a reading hears a key's tones, or quiet, is only tested.**
 
 - The output lags by 100 ms, and after a flush as many samples have come out as went in.
-- The recording, the digits and the entries' results depend only on the rate, the samples and where
-  the daemon opens and cancels which entries, and not on how the samples are cut into packets.
-  Nothing of a flushed call reaches the next.
+- The recording, the digits and the entries' results depend only on the rate, the samples, which of
+  them were lost, and where the daemon opens and cancels which entries. They don't depend on how the
+  samples are cut into packets, or a loss into reports. Nothing of a flushed call reaches the next.
 - A sample in a private stretch comes out as zero, whatever the audio holds. Any other comes out as
-  the beep's if a beep covers it, and otherwise as it went in. The beep's sample depends only on the
-  rate and the position.
+  the beep's if a beep covers it, and otherwise as it went in, unless it was lost. The beep's sample
+  depends only on the rate and the position.
+- Outside beeps and private stretches, a sample in the first 60 ms of a loss comes out as the one of
+  20 ms before would with no entry, or as zero if the call hadn't begun. Any later lost one is zero.
+  So filling brings back nothing that a beep hid.
+- The digits, the results, the beeps, the count of samples and every sample that wasn't lost are as
+  if silence had been pushed for each loss.
 - Entries change neither which presses are recognized nor where the beeps fall. What follows about
   beeps is before any is silenced, and a digit there is any press, wherever it goes.
 - Every digit has a beep. It starts with the 20 ms of the first reading that has a trace of the key,
@@ -151,7 +181,8 @@ readings. **Whether a reading hears a key's tones, or quiet, is only tested.**
   beep starts one block before their first loud one, or two if that block has a trace of them.
   Finding them is only tested.
 - If the last beep ended up to 20 ms before a new one would start, that may start from there. Pushes
-  beep nothing else, so until they've given a digit they change no sample that isn't by brief tones.
+  and reports beep nothing else, so until they've given a digit they change no pushed sample that
+  isn't by brief tones.
 - Four clear sightings of a key in a row are enough to recognize a press, unless it's the key of the
   press under way. No fewer will do, except for a short press that was put together from its pieces.
 - Each press that's recognized goes to the open entry, or else to `on_digit` exactly once.
@@ -166,11 +197,12 @@ readings. **Whether a reading hears a key's tones, or quiet, is only tested.**
   heard at its start. Its echo is listened for until six readings in a row have lacked that too.
 - A flush ends the call as if silence followed. It fails only if its buffer is too small, and then
   changes nothing and gives no digit or result.
-- Making a remover, pushing, flushing, opening and canceling don't panic, unless a stream passes
-  2^56 samples. The rate that C passes is checked at run time, and a bad one aborts.
+- Making a remover, pushing, reporting a loss, flushing, opening and canceling don't panic, unless a
+  stream passes 2^56 samples. The rate that C passes is checked at run time, and a bad one aborts.
 
-[src/stream.stet](src/stream.stet) defines what a stream should give, [src/call.stet](src/call.stet)
-adds its entries, and [proved.stet](proved.stet) has the laws of whole streams.
+[src/stream.stet](src/stream.stet) defines what a stream should give, [src/loss.stet](src/loss.stet)
+adds its losses, [src/call.stet](src/call.stet) adds its entries, and [proved.stet](proved.stet) has
+the laws of whole streams.
 
 ## What's only tested
 - Everything about what the audio holds: that presses give the right digits and talk gives none,
@@ -187,6 +219,7 @@ adds its entries, and [proved.stet](proved.stet) has the laws of whole streams.
 - That the built library uses no heap.
 
 [hosts/c/tests.c](hosts/c/tests.c) tests the built library on an hour's call with G.711 distortion
-and lost packets, and on the longest number with the longest waits. test/hosts.sh builds and runs
-it. [tests/entry_model.tests](tests/entry_model.tests) compares generated calls with a model of
-entries.
+and lost packets, on the longest number with the longest waits, and on an hour's loss. test/hosts.sh
+builds and runs it. [tests/entry_model.tests](tests/entry_model.tests) and
+[tests/loss_model.tests](tests/loss_model.tests) compare generated calls with models of entries and
+of losses.

@@ -151,10 +151,10 @@ export fn Remover.push(
   @take_in(edit audio, on_digit, on_result, is_lost: false)
 }
 
-// Takes the place of a push when samples were lost. `output` has room for just as many as were, and
-// what it holds is ignored. The output, its size, the digits and the results come as from a push of
-// that much silence, except that the recording fills the first 60 ms of the loss by repeating the
-// 20 ms before it. Reports with no sample pushed between them are one loss.
+// Takes the place of a push when samples were lost. The size of `output` says how many, and what it
+// holds is ignored. The output, its size, the digits and the results come as from a push of that
+// much silence, except that the recording fills the first 60 ms of the loss by repeating the 20 ms
+// before it. Reports with no sample pushed between them are one loss.
 export fn Remover.report_loss(
   edit self,
   edit output: [i16],

@@ -155,48 +155,59 @@ noise, 14% at 18 dB, and 6% after a telephone's band filter. With talk right bes
 23%, since a beep goes on while the talk has the key's own frequencies.
 
 ## What's proved
-The library takes a reading of the audio each 5 ms. The proofs cover what it does about its
-readings. **Whether a reading hears a key's tones, or quiet, is only tested.**
+Each 5 ms, the library takes a *reading* of the last 20 ms of audio. The proofs cover what it does
+about what it hears there. **Hearing keys, brief tones and quiet is only tested,** and a library
+that never recognized a press would meet every claim. So only a private stretch is proved to have no
+tones, and no digit is proved to be the one that was typed.
 
-- The output lags by 100 ms, and after a flush as many samples have come out as went in.
-- The recording, the digits and the entries' results depend only on the rate, the samples, which of
-  them were lost, and where the daemon opens and cancels which entries. They don't depend on how the
-  samples are cut into packets, or a loss into reports. Nothing of a flushed call reaches the next.
-- A sample in a private stretch comes out as zero, whatever the audio holds. Any other comes out as
-  the beep's if a beep covers it, and otherwise as it went in, unless it was lost. The beep's sample
-  depends only on the rate and the position.
-- Outside beeps and private stretches, a sample in the first 60 ms of a loss comes out as the one of
-  20 ms before would with no entry, or as zero if the call hadn't begun. Any later lost one is zero.
-  So filling brings back nothing that a beep hid.
-- The digits, the results, the beeps, the count of samples and every sample that wasn't lost are as
-  if silence had been pushed for each loss.
-- Entries change neither which presses are recognized nor where the beeps fall. What follows about
-  beeps is before any is silenced, and a digit there is any press, wherever it goes.
-- Every digit has a beep. It starts with the 20 ms of the first reading that has a trace of the key,
-  looking back up to 100 ms and across up to four readings without one. Only quiet at the start of
-  those 20 ms is left out.
-- Each later reading that has the held key's tones or their echo extends that beep with no hole,
-  unless its last 10 ms are quiet. So does one that may have them, for 500 ms after they were heard.
-- Brief tones that are found are always beeped, up to the block of 5 ms that they're found in. Their
-  beep starts one block before their first loud one, or two if that block has a trace of them.
-  Finding them is only tested.
-- If the last beep ended up to 20 ms before a new one would start, that may start from there. Pushes
-  and reports beep nothing else, so until they've given a digit they change no pushed sample that
-  isn't by brief tones.
-- Four clear sightings of a key in a row are enough to recognize a press, unless it's the key of the
-  press under way. No fewer will do, except for a short press that was put together from its pieces.
-- Each press that's recognized goes to the open entry, or else to `on_digit` exactly once.
+### The recording
+- The output lags by 100 ms, and after a flush as many samples have come out as were pushed or lost.
+- A sample in a private stretch comes out as zero, whatever the audio holds.
+- Elsewhere, a pushed sample comes out as it went in, unless a beep covers it. A beep's samples
+  depend only on the rate and the position.
+- Outside beeps and private stretches, the first 60 ms of a loss repeat the recording of 20 ms
+  before, as it would be with no entry. The rest is zeros, and so is anything from before the call's
+  start. So filling brings back nothing that a beep hid.
+- A loss changes only its own samples. The other samples, the beeps, the digits and the entries'
+  results are as if silence had been pushed.
+
+### Beeps
+A private stretch silences any of these.
+- Every recognized press has a beep. That reaches back to the first reading with a trace of the key,
+  less any quiet at that reading's start. It goes back 100 ms at most, and crosses gaps of up to
+  four readings.
+- The beep goes on while the key is heard, apart from quiet at its end. While another sound may be
+  hiding the key, it goes on for up to 500 ms. When it resumes, it covers the gap, up to 100 ms.
+- Brief tones that are found are always beeped, from 5 or 10 ms before they turn loud until they're
+  found.
+- A beep may start up to 20 ms early, to join the last one.
+- Pushes and reports beep nothing else, except for a key's echo.
+
+### Digits
+- Four readings in a row that clearly show a key are a press, unless that key is still held or
+  echoing.
+- A key that counts as held isn't given again, and none is given twice running within 30 ms.
+- A key counts as held while it's heard, unless another is pressed. It's let go once six readings
+  have surely lacked it, or after 520 ms unheard. Under a louder sound, hearing it takes 60 or
+  450 ms of audio, and the 520 ms run from the start of that.
+- Each recognized press goes to the open entry, or else to `on_digit` exactly once.
+
+### Entries
 - An entry starts empty, takes its keys and ends as "Take a number in private" says, to the sample.
-  `on_result` is called exactly once for it, by the call that ends it, and is given no digit that
-  was cleared, canceled or hung up on. Its progress is its count of digits.
-- Opening and canceling are refused in just the cases above, and a refusal changes nothing.
-- A key that counts as held isn't given again, and none is given twice running within 30 ms. Unless
-  another key is pressed, it stays held while its tones are heard. It's let go once six readings
-  have surely lacked them, or 520 ms after they were last heard, which is 500 ms and a reading's
-  length. Under a louder sound it takes a spell of 60 or 450 ms to hear them, and they count as
-  heard at its start. Its echo is listened for until six readings in a row have lacked that too.
-- A flush ends the call as if silence followed. It fails only if its buffer is too small, and then
-  changes nothing and gives no digit or result.
+  Its progress is its count of digits.
+- The call that ends an entry calls `on_result` exactly once. The result has no digit that was
+  cleared, canceled or hung up on.
+- Opening and canceling are refused in just the cases that "Call it" gives, and a refusal changes
+  nothing.
+- Entries change neither which presses are recognized nor where the beeps fall.
+
+### Whole calls
+- The recording, the digits and the results depend only on the rate, the samples, which of them were
+  lost, and the entries that the daemon opens and cancels. How the audio is cut into packets, or a
+  loss into reports, changes nothing.
+- A flush ends the call as if 15 to 20 ms of silence followed, and may also beep tones that the end
+  cut off. Nothing of that call reaches the next. A flush fails only if its buffer is too small, and
+  then changes nothing and gives no digit or result.
 - Making a remover, pushing, reporting a loss, flushing, opening and canceling don't panic, unless a
   stream passes 2^56 samples. The rate that C passes is checked at run time, and a bad one aborts.
 
@@ -210,7 +221,9 @@ the laws of whole streams.
   the same recording. The limits in the table are tried at every rate, and together in generated
   calls. Other generated calls hold a key under louder sounds, follow it with noise, put sounds
   around brief tones, and compare the recordings of two numbers.
-- That hiding brief tones changes no digit.
+- That a held key gives just one digit. It's proved only for as long as the key counts as held.
+- That tones of 20 ms or less give no digit, and that hiding them changes no other.
+- That a key's echo is listened for once the key is let go, so that it's beeped and gives no digit.
 - The extra beep that a flush adds for tones that the end of the call cut off: when there is one,
   and where it starts.
 - Which symbol each key has, that the callbacks are passed their digit and result unaltered, and

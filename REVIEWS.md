@@ -74,3 +74,67 @@ In a scratch copy I made two slips together, and `stet prove` still proved all 1
 README.md now names both gaps.
 - The tracker is given no sighting, so that no press is ever recognized.
 - A key is forgotten as soon as it's let go, so that its echo isn't listened for.
+
+## 2027-01-08, a second review, at 3cc2ae3
+The code is the same, so the four bugs above still stand. I drove the C release from callers that
+aren't committed, on synthetic audio, mostly at 8 kHz. I tried what that review didn't: a line's own
+tones, buzz and chords, sound above 4 kHz, echoes, changes of gain, harmonics, jumps of phase,
+dropouts that aren't zeros, and many dropouts in one press. No real voices or music were tried.
+
+These showed no fault: 16,000 numbers of 16 digits across the table's limits, half with a dropout
+in every press; eight threads at once; a caller with floating-point traps on and another rounding
+mode; an entry across sample 2^32; and a search of the remover's memory for an ended entry's digits.
+Nothing panicked. The slowest audio that I could make took 4.7 s an hour.
+
+Calls are set up as above. Each bug's input gave the same at all five rates, unless it names one.
+
+### Bugs, worst first
+1. **One faint, steady tone leaves whole presses of some keys in the recording, and loses their
+   digits.**
+   - Input: 425 Hz, a common dial and ringing tone, at -16 dBm0 throughout a call of 1,400 ms. Key 0
+     sounds in tune from 200 to 1,200 ms, with each tone at -10 dBm0.
+   - Right: 0 once, and a beep over the press. It's within every limit of README.md's table, there's
+     no talk, and rule 1 applies. With white noise of that power at 8 kHz, all 16 keys are found.
+   - Seen: no digit, and the recording equals the input. So too for 9, `*` and `#`, but for no other
+     key. Unlike the hum above, this is 6 dB below each tone. Key 9, 1.2% sharp, is lost with the
+     425 Hz at -25 dBm0, which is 15 dB below.
+   - At -16 dBm0, 440 Hz loses 9, 1,400 Hz loses 1, A and D, and 400 Hz, the beep's own pitch, loses
+     5, 9, `*`, 0 and `#` (tried at 8 and 48 kHz).
+   - With a tone anywhere from 300 to 3,400 Hz, and presses of 100 ms tuned within 1.5%, 14% of
+     8,000 were lost at 6 dB below, 4% at 12 dB, 2% at 15 dB, and none at 18 dB.
+2. **A steady sound after a press keeps its beep going without end, and swallows the key's next
+   press.**
+   - Input: in a call of 20 s, key 4 sounds from 100 to 200 ms, with each tone at -25 dBm0. A chord
+     of 262, 330 and 392 Hz sounds from 200 ms to the end. Each note has its first eight harmonics,
+     the nth at -15 dBm0 less 20 log10(n) dB.
+   - Right: the beep ends by about 720 ms, and the rest is unchanged. NOTES.md gives a hidden key
+     500 ms, and rule 4 applies. The chord is no key: alone, it gives no digit and comes out
+     unchanged.
+   - Seen: one beep from 95 ms to the call's end, so 19 s of the recording are lost. So too for 5.
+     At 8 kHz, B's beep does the same and the other 13 end by 700 ms, which also hints at the key.
+   - At 8 kHz, add key 4 from 10,000 to 10,100 ms at -5 dBm0. The right answer is 4 twice, and it
+     gives 4 once. Without the first press, it does find the second.
+   - A buzz does the same: key 7 at -30 dBm0, and then harmonics 3 to 28 of 120 Hz at -33 dBm0 each.
+     The sound has to be louder than the key, and come within 40 ms of its end.
+3. **A short press is lost whole if a dropout in it isn't plain silence.** In each case the right
+   answer is the digit and a beep, since the press lasts 40 ms or more and a dropout of up to 20 ms
+   is bridged. Each gave no digit, and the recording equals the input. Each tone is at -10 dBm0.
+   - A gateway has filled a lost packet by repeating the one before. At 8 kHz, key 2 sounds from 120
+     to 170 ms, 1% flat, and the samples from 140 to 160 ms are a copy of those from 120 to 140 ms.
+     So too for 0 and `#`. With zeros there, all three are found and beeped. It befell 3% of presses
+     of 50 ms with a repeated packet, 2% at 55 ms, and hardly any at 60 ms.
+   - The level only dips. Key `*` sounds in tune from 104 to 144 ms, and the samples from 114 to
+     134 ms are divided by 4. With zeros there, it's found. This is rare: 5 of 3,200 such dips.
+   - The tones start afresh after the dropout. Key 6, 1.4% flat, sounds from 100 to 130 ms and from
+     131 to 140 ms. With a dropout of 2 ms, it's found. This is rarer: 7 of 32,000 presses of 40 ms.
+
+### For the owner to decide
+- **A late echo doubles every digit.** A key at -10 dBm0 from 100 to 200 ms, with an echo 30 dB down
+  from 300 to 400 ms, gives its digit twice, for all 16 keys. NOTES.md says so, but README.md's
+  warning on wrong numbers names only talk, and a long line can have such an echo.
+- **A tone that starts well before its partner stays in the recording.** With the low tone from
+  100 ms and the high one from 250 ms, the digit is right, but 80 ms of the low tone stay, which
+  tells the key's row. A lead of 40 ms left nothing. It follows from the delay of 100 ms.
+- **`keytone_drop_Remover` doesn't wipe an open entry's digits.** They stay as text in the daemon's
+  memory, and so in a core dump. Ending the entry or flushing does wipe them. README.md doesn't tell
+  a daemon to flush a call that it abandons.

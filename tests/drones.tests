@@ -1,7 +1,7 @@
 // Presses on a line that has mains hum or a steady tone. Times are in milliseconds.
 
 import /src/rate { Rate }
-import /src/signals { Mix, symbols, tones_of }
+import /src/signals { Mix, Tones, amplitude, symbols, tones_of }
 import ./calls { expect_beeps, run_mix }
 
 // Expects these digits, a beep over each span, and the rest of the line unchanged.
@@ -33,4 +33,96 @@ test "a number is removed under hum that's 10 dB louder, and the hum alone is le
   }
 
   expect_removed(line, spans, "5599")
+}
+
+type KeyNumber = Int where 0 <= it < 16
+type Permille = Int where -15 <= it <= 15
+type Twist = Int where -8 <= it <= 6
+type Level = Int where -34 <= it <= -14
+type Percent = Int where 0 <= it <= 100
+type Length = Int where 40 <= it <= 120
+type Brief = Int where 10 <= it <= 20
+type Gap = Int where 2 <= it <= 20
+type Bass = Int where 300 <= it <= 500
+type Treble = Int where 1800 <= it <= 3400
+
+// How many dB a drone is below the loudest that README.md allows.
+type Margin = Int where 0 <= it <= 20
+
+type Drone = hum_50 | hum_60 | bass(Bass) | treble(Treble)
+
+// A lost packet takes the drone with it, and a contact that bounces doesn't.
+data Dropout { length: Gap, place: Percent, is_lost: Bool }
+
+type Stroke = press(Length, Dropout?) | too_short(Brief)
+
+data Touch { pause: Length, key: KeyNumber, detuning: [Permille; 2], stroke: Stroke }
+
+type Touches = List<Touch> where it.size <= 4
+
+data Line { rate: Rate, level: Level, twist: Twist, offset: Percent, has_hiss: Bool }
+
+// Returns a line that has no keys yet.
+fn Line.with_drone(self, drone: Drone, margin: Margin, length: Int) -> Mix {
+  weaker = F64(@level + min(@twist, 0))
+  (hz, db) = match drone {
+    :hum_50 => (50, 10)
+    :hum_60 => (60, 10)
+    :bass(hz) => (Int(hz), -6)
+    :treble(hz) => (Int(hz), -6)
+  }
+
+  var mix = Mix.new(length * @rate.hz / 1000, @rate.hz)
+  mix.add_sine(0, mix.values.size, F64(hz), weaker + F64(db - margin))
+  mix.add_offset(amplitude(weaker) * F64(@offset) / 100.0)
+  if @has_hiss { mix.add_noise(weaker - 30.0, @level) }
+  mix
+}
+
+fn Line.tones(self, key: KeyNumber, detuning: [Permille; 2]) -> Tones {
+  tones = Tones { ..tones_of(symbols.char_list()[key], F64(@level)), high_db: F64(@level + @twist) }
+  tones.detuned(F64(detuning[0]) / 10.0, F64(detuning[1]) / 10.0)
+}
+
+test "a drone changes no digit, and hides no press or brief tones from the beep" (
+  line: Line,
+  drone: Drone,
+  margin: Margin,
+  touches: Touches,
+) {
+  ms = line.rate.hz / 1000
+  var mix = line.with_drone(drone, margin, 100 + 240 * touches.size), to = 20
+  var spans = List<(Int, Int)>(), typed = ""
+  for touch in touches {
+    (from, before) = (to + touch.pause, copy mix.values)
+    to = from + match touch.stroke {
+      :press(length, _) => Int(length)
+      :too_short(length) => Int(length)
+    }
+
+    mix.add_tones(from * ms, to * ms, line.tones(touch.key, touch.detuning))
+    spans.push((from, to))
+    :press(length, dropout) = touch.stroke else continue
+    typed.push_char(symbols.char_list()[touch.key])
+    gap = dropout else continue
+
+    // NOTES.md says that noise can bury a scrap of up to 5 ms.
+    start = from + 5 + (length - gap.length - 10) * gap.place / 100
+    for i in start * ms..(start + gap.length) * ms {
+      mix.values[i] = if gap.is_lost { 0.0 } else { before[i] }
+    }
+  }
+
+  expect_removed(mix, spans, typed)
+}
+
+test "a drone doesn't hide the shortest press, even if they start together" (
+  line: Line,
+  drone: Drone,
+  key: KeyNumber,
+  detuning: [Permille; 2],
+) {
+  var mix = line.with_drone(drone, 0, 100)
+  mix.add_tones(0, 40 * mix.hz / 1000, line.tones(key, detuning))
+  expect_removed(mix, [(0, 40)], "{symbols.char_list()[key]}")
 }

@@ -26,7 +26,7 @@
 
 ## Rules that must always hold
 1. A recording has none of a press's tones, not even at its edges. A key can't be read from it just
-   because its tones were brief or loud.
+   because its tones were brief or loud, or because the line hums.
 2. The beep sounds the same whichever key was pressed.
 3. A held key gives one digit, even if the line drops out briefly.
 4. Pushed audio outside the beeps and the private stretches comes out exactly as it went in, and in
@@ -56,6 +56,8 @@
 - A press that's recognized at the very position where the daemon opens or cancels an entry comes
   first, unless it's the flush that recognizes it.
 - Tones below -45 dBm0 each, or 2.5% out of tune, are no press. Nor are two keys at once.
+- A drone counts as quiet, once it has sounded for up to 60 ms with little else, or for 20 ms with
+  only a key. Until then it's a sound like any other. A line may have hum and a tone at once.
 - One key may follow another with no pause. While the first one's tones may still be there, the
   second needs 85% of the power, so that talk isn't taken for it.
 - A pause of under 30 ms between two keys is beeped with them, and one of up to 40 ms may be. That

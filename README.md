@@ -101,8 +101,11 @@ by a card's check digit, before you use it.
 A dropout of up to 20 ms is bridged, and counts toward a press's length, so 10 ms of tones on each
 side of a lost packet is a press. Such a short one gives its digit up to 10 ms after it ends, or
 10.5 ms above 8 kHz. A pause of 40 ms starts a new press. A beep usually reaches 5 to 15 ms beyond
-each end of its press. A constant offset as large as the tones does no harm. [NOTES.md](NOTES.md)
-has the finer rules.
+each end of its press. [NOTES.md](NOTES.md) has the finer rules.
+
+A constant offset as large as the tones does no harm, and nor does a *drone*. That's hum of 50 or
+60 Hz, up to 10 dB above each tone, or one steady tone of 300 to 500 Hz or 1,800 to 3,400 Hz, at
+least 6 dB below each. The recording keeps a drone, outside the beeps.
 
 Tones that would be a press but for their length are beeped in the same way, and give no digit. They
 have to last 10 ms, and have 20 ms of quiet on each side.
@@ -114,6 +117,9 @@ is held under loud noise, it runs at 1.2 s an hour.
 No tones stay in a private stretch, but the missed and extra digits below befall entries too. These
 rates come from one-off runs on synthetic audio. Real voices haven't been tried.
 
+- **A steady tone of 500 to 1,800 Hz has to be 18 dB below each of a key's tones.** There, no press
+  was missed in 20,000. At 15 dB, 0.1% were, at 12 dB 2%, and at 6 dB 8%. Hum's harmonics aren't
+  allowed for either: with its third 6 dB below each tone, 2% of presses were missed.
 - **Talk over a press can hide it.** No press of 100 ms was missed in 4,000 when it was 15 dB louder
   than the talk. At 10 dB, under 1% were missed, at 5 dB 10%, and at the same level 31%. Longer
   presses were all found, but about as often too late to beep their start. A key that's 1.5% out

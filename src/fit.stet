@@ -58,13 +58,18 @@ pub fn Phasor.times(self, other: Phasor) -> Phasor {
   Phasor { re: @re * other.re - @im * other.im, im: @re * other.im + @im * other.re }
 }
 
-fn Phasor.power(self) -> F32 { (@re * @re + @im * @im) / 2.0 }
+// Returns how far this is turned beyond another, from -π to π.
+pub fn Phasor.angle_from(self, other: Phasor) -> F32 {
+  turn = @times(Phasor { ..other, im: -other.im })
+  turn.im.atan2(turn.re)
+}
+
+pub fn Phasor.power(self) -> F32 { (@re * @re + @im * @im) / 2.0 }
 
 // Returns how far a tone is from `hz`, given its phase at two points that are `lag` samples apart.
 fn offset_hz(earlier: Phasor, later: Phasor, lag: Int, hz: F32) -> F32 {
   seconds = F32(lag) / F32(window_hz)
-  turn = later.times(Phasor { ..earlier, im: -earlier.im })
-  extra_turns = turn.im.atan2(turn.re) / F32(tau) - hz * seconds
+  extra_turns = later.angle_from(earlier) / F32(tau) - hz * seconds
   (extra_turns - extra_turns.round()) / seconds
 }
 
@@ -93,7 +98,7 @@ fn sines_at(samples: [F32], low_hz: F32, high_hz: F32) -> Sines {
   }
 }
 
-fn radians_per_sample(hz: F32) -> F32 { F32(tau) * hz / F32(window_hz) }
+pub fn radians_per_sample(hz: F32) -> F32 { F32(tau) * hz / F32(window_hz) }
 
 // The sums of products that give the mix of two waves, a and b, that's nearest to a third, x.
 type Regression { aa: F32 = 0.0, ab: F32 = 0.0, bb: F32 = 0.0, ax: F32 = 0.0, bx: F32 = 0.0 }

@@ -1,9 +1,11 @@
 // Measures the strength and the exact frequency of the keypad's tones, once for each block.
 
 import math { tau }
+import ./drones { Drones }
 import ./keypad { HighTone, Key, LowTone, Tone, tone_hz }
 import ./narrowband { Downsampler }
 import ./rate { Rate, blocks_per_second }
+import ./sighting { tuned_pair }
 import ./window { Phasors, Window, block_power, window_blocks }
 
 // The powers in one window.
@@ -54,30 +56,51 @@ pub data Peak { hz: F32, power: F32 }
 
 pub type Meter {
   downsampler: Downsampler,
-  pub readonly window: Window,
+  pub readonly line: Window,  // As it came in.
+  pub readonly drones: Drones,
+  pub readonly window: Window,  // Without the drones.
   pub readonly reading: Reading = Reading {},
   pub readonly phasors: Phasors = Phasors {},
   previous: Phasors = Phasors {},
 }
 
 pub fn Meter.new() -> Meter {
-  Meter { downsampler: Downsampler.new(), window: Window.new() }
+  Meter {
+    downsampler: Downsampler.new(),
+    line: Window.new(),
+    drones: Drones.new(),
+    window: Window.new(),
+  }
 }
 
 pub fn Meter.measure(edit self, block: [i16], rate: Rate) {
   require block.size == rate.block_size()
 
   narrowband = @downsampler.convert(block, rate)
-  @window.slide(narrowband.filtered)
-  @previous = replace(edit @phasors, @window.phasors())
+  @line.slide(narrowband.filtered)
+  @previous = @phasors
+  @read(@line)
+  @drones.follow(@line, tuned_pair(self))
+
+  var power = block_power(narrowband.averaged)
+  if @drones.are_heard() {
+    @read(Window { samples: @drones.removed_from(@line.samples) })
+    power = block_power(@window.newest_block())
+  }
+
+  @reading.blocks.copy_items(1, 0, window_blocks - 1)
+  @reading.blocks[window_blocks - 1] = power
+}
+
+fn Meter.read(edit self, window: Window) {
+  @window = window
+  @phasors = @window.phasors()
   for tone in 0..8 {
     (re, im) = (@phasors.re[tone], @phasors.im[tone])
     @reading.tones[tone] = 2.0 * (re * re + im * im)
   }
 
   @reading.total = @window.power()
-  @reading.blocks.copy_items(1, 0, window_blocks - 1)
-  @reading.blocks[window_blocks - 1] = block_power(narrowband.averaged)
 }
 
 // Finds a tone's frequency from how far its phase has turned since the last block. That can tell

@@ -1,6 +1,8 @@
 // Keeps the latest audio, and finds in it the pieces of a sound that dropouts have broken up.
 
 import math
+import ./drones { Drones }
+import ./meter { Meter }
 import ./window { block_power, step, window_hz }
 
 // A millisecond, in the window's samples.
@@ -34,20 +36,21 @@ const quiet_ratio: F32 = 0.125
 pub type History {
   samples: [F32; history_size],
   powers: [F32; loudness_blocks],
+  drones: Drones,  // The samples still have these, since they may be measured late.
   oldest_block: Size = 0,
   oldest_power: Size = 0,
   kept: Size = 0,  // How many of the newest blocks count. The rest are taken for silence.
 } where oldest_block < history_blocks and oldest_power < loudness_blocks and kept <= history_blocks
 
 pub fn History.new() -> History {
-  History { samples: [0.0; history_size], powers: [0.0; loudness_blocks] }
+  History { samples: [0.0; history_size], powers: [0.0; loudness_blocks], drones: Drones.new() }
 }
 
-pub fn History.add(edit self, block: [F32]) {
-  require block.size == step
-
+pub fn History.add(edit self, meter: Meter) {
+  block = meter.line.newest_block()
+  @drones = meter.drones
   @samples[@oldest_block * step..(@oldest_block + 1) * step].copy_from(block)
-  @powers[@oldest_power] = block_power(block)
+  @powers[@oldest_power] = block_power(meter.window.newest_block())
   @oldest_block = (@oldest_block + 1) % history_blocks
   @oldest_power = (@oldest_power + 1) % loudness_blocks
   @kept = min(@kept + 1, history_blocks)
@@ -164,7 +167,8 @@ pub fn History.pieces_within(self, blocks: Size, floor: F32) -> Pieces? {
   split(samples, try last_loud_end(samples, history_size, history_size, floor), floor)
 }
 
-// Returns the samples in order, with silence in place of all but this many of the newest blocks.
+// Returns the samples in order, without the drones, and with silence in place of all but this many
+// of the newest blocks.
 fn History.last_blocks(self, blocks: Size) -> [F32; history_size] {
   require blocks <= history_blocks
 
@@ -173,7 +177,7 @@ fn History.last_blocks(self, blocks: Size) -> [F32; history_size] {
   samples[..history_size - wrap].copy_from(@samples[wrap..])
   samples[history_size - wrap..].copy_from(@samples[..wrap])
   samples[..history_size - blocks * step].fill(0.0)
-  samples
+  @drones.removed_from(samples)
 }
 
 // Follows a sound back from its end, a piece at a time.

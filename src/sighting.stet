@@ -51,14 +51,21 @@ const piece_share: F32 = 0.92
 // A vowel between two lost packets has quiet around it too, so one piece alone has to be purer yet.
 const brief_share: F32 = 0.98
 
-pub fn sight(meter: Meter) -> Sighting? {
+// Returns the strongest low tone and high one, if they'd be a key but for what else there is.
+pub fn tuned_pair(meter: Meter) -> (Peak, Peak)? {
   reading = meter.reading
   key = reading.strongest_key()
   if not stands_out(reading, key.low) or not stands_out(reading, key.high) { return none }
 
   (low, high) = (meter.peak(key.low), meter.peak(key.high))
-  if not are_levels_valid(low.power, high.power) { return none }
+  is_in_tune = max(detuning(low, key.low), detuning(high, key.high)) <= clear_detuning
+  if is_in_tune and are_levels_valid(low.power, high.power) { (low, high) } else { none }
+}
 
+pub fn sight(meter: Meter) -> Sighting? {
+  (low, high) = try tuned_pair(meter)
+  reading = meter.reading
+  key = reading.strongest_key()
   share = (low.power + high.power) / reading.total
   worst_detuning = max(detuning(low, key.low), detuning(high, key.high))
   grade = try grade_of(share, worst_detuning)

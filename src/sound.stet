@@ -12,6 +12,9 @@ pub const max_echo: F32 = 1.0 / 64.0  // -18 dB
 // The least strength that a scrap of about 1 ms has.
 const min_scrap: F32 = 1.0 / 4000.0
 
+// Less power than this is just the rounding of the samples.
+const min_audible: F32 = 1.0
+
 // A key, and the power of each of its tones.
 pub data Sound { key: Key, low: F32, high: F32 }
 
@@ -34,8 +37,8 @@ pub fn Sound.presence(self, reading: Reading) -> Presence {
   now = Sound.of(@key, reading)
   strength = @strength(reading)
   share = (now.low + now.high) / reading.total
-  is_pair =
-    reading.strongest_key() == @key and 32.0 * min(now.low, now.high) > max(now.low, now.high)
+  (weaker, stronger) = (min(now.low, now.high), max(now.low, now.high))
+  is_pair = reading.strongest_key() == @key and 32.0 * weaker > stronger and stronger > min_audible
 
   if is_pair and share >= 0.25 and strength >= max_echo {
     // Noise that's loud enough to hide a key can now and then put a quarter of its power there.

@@ -10,7 +10,7 @@ pub const window_hz = 8000
 pub const window_blocks = 4
 
 pub const step = window_hz / blocks_per_second
-const window_size = window_blocks * step
+pub const window_size = window_blocks * step
 const half = window_size / 2
 
 // A Hann window whose weights add up to 1.
@@ -45,7 +45,7 @@ fn fourier_kernel() -> [Phasors; half] {
 }
 
 // The oldest sample is first.
-pub type Window { samples: [F32; window_size] }
+pub data Window { samples: [F32; window_size] }
 
 pub fn Window.new() -> Window { Window { samples: [0.0; window_size] } }
 
@@ -108,8 +108,15 @@ pub simd fn Window.harmonic_powers(self, pitch_hz: F32) -> [F32; 16] {
 // Returns the power at all frequencies, apart from a constant offset.
 pub simd fn Window.power(self) -> F32 {
   mean = math.dot(weights, @samples)
-  mean_square = math.sum_of_pairs(weights, @samples, (weight, x) => weight * x * x)
-  mean_square - mean * mean
+  math.sum_of_pairs(weights, @samples, (weight, x) => weight * (x - mean) * (x - mean))
+}
+
+// Returns the mean product of two windows' samples, apart from their constant offsets.
+pub simd fn covariance(a: [F32; window_size], b: [F32; window_size]) -> F32 {
+  (a_mean, b_mean) = (math.dot(weights, a), math.dot(weights, b))
+  var products = [F32(0); window_size]
+  for i in 0..window_size { products[i] = (a[i] - a_mean) * (b[i] - b_mean) }
+  math.dot(weights, products)
 }
 
 pub fn Window.newest_block(self) -> [F32] { @samples[window_size - step..] }

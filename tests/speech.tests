@@ -73,6 +73,15 @@ test "a minute of talk gives no digit, and comes out unchanged" {
   expect outcome.audio == input
 }
 
+test "talk over hum or a dial tone gives no digit, and comes out unchanged" {
+  var mix = Mix.new(80_000)
+  add_speech(edit mix, 0, 80_000, -18.0, each(0..6))
+  mix.add_sine(0, 80_000, each(50.0, 425.0), -26.0)
+  outcome = run_mix(mix)
+  expect outcome.typed() == ""
+  expect outcome.audio == mix.samples()
+}
+
 // Raises audio from 8 kHz to a higher rate, by straight lines between its samples.
 fn upsampled(mix: Mix, hz: Int) -> Mix {
   factor = hz / mix.hz

@@ -1,0 +1,146 @@
+// Takes a line's drones out of the audio that's judged, though the recording keeps them. A drone is
+// mains hum, or one steady tone away from the keypad's, such as a dial tone.
+//
+// It's measured in a window that has little else, or only a key. It's then carried on by its phase,
+// through windows that have a press's edges, a dropout or talk.
+
+import ./fit { radians_per_sample }
+import ./meter { Peak }
+import ./sine { Sine, Waves, rough_hz }
+import ./window { Window, block_power, step, window_blocks }
+
+const mains = [Waves.at(50.0), Waves.at(60.0)]
+
+const min_power: F32 = 100.0  // -64 dBm0
+
+// How many times the power of what's left in its window a drone needs.
+const min_purity: F32 = 3.0
+
+// With a key, a tone could be the third harmonic of a voice, so much less may be left.
+const min_purity_with_key: F32 = 20.0
+
+// Unless there's a key, it's enough to look for drones once in this many blocks.
+const look_blocks = 8
+
+// A window with more zeros than this is taken to have some of a lost packet.
+const max_zeros = 16
+
+// A drone is forgotten once this many windows in a row have lacked it.
+const max_missed = 16
+
+data Drone {
+  sine: Sine,
+  age: F32 = 0.0,    // The samples since it was measured.
+  missed: Size = 0,  // It's only taken out while this is 0.
+} where missed < max_missed
+
+// The line's hum, and its tone.
+pub type Drones { slots: [Drone?; 2] = [none, none], waited: Size } where waited < look_blocks
+
+// The first look is at the first whole window.
+pub fn Drones.new() -> Drones { Drones { waited: look_blocks - window_blocks } }
+
+pub fn Drones.are_heard(self) -> Bool { @slots.any(drone => drone?.missed == 0) }
+
+// Takes the drones out of samples that end where the latest window does.
+pub fn Drones.removed_from<n>(self, samples: [F32; n]) -> [F32; n] {
+  var rest = samples
+  @subtract(edit rest, samples)
+  rest
+}
+
+fn Drones.subtract<n>(self, edit rest: [F32; n], line: [F32; n]) {
+  for slot in @slots {
+    if slot is some(drone) and drone.missed == 0 { drone.sine.subtract(edit rest, line) }
+  }
+}
+
+// Takes the next window as it came in, and the tones of any key that it seems to hold.
+pub fn Drones.follow(edit self, line: Window, key: (Peak, Peak)?) {
+  var rest = line
+  for edit slot in @slots {
+    if slot is some(drone) { slot = drone.carried_on(edit rest, line) }
+  }
+
+  @waited = (@waited + 1) % look_blocks
+  if key is not none or @waited == 0 { @look(line, key) }
+}
+
+// Returns the drone one block later. If it's still there, it's taken out of the rest.
+fn Drone.carried_on(self, edit rest: Window, line: Window) -> Drone? {
+  next = Drone { sine: @sine.one_block_later(), age: @age + F32(step) }
+  var without = rest
+  next.sine.subtract(edit without.samples, line.samples)
+
+  // The newest block shows at once that a loud one has stopped.
+  is_there = without.power() < rest.power()
+    and block_power(without.newest_block()) <= 2.0 * block_power(rest.newest_block())
+
+  if is_there {
+    rest = without
+    return next
+  }
+
+  if @missed + 1 < max_missed { Drone { ..next, missed: @missed + 1 } } else { none }
+}
+
+// Measures the drones afresh, and keeps those that account for the window better than the old ones.
+fn Drones.look(edit self, line: Window, key: (Peak, Peak)?) {
+  // On a line with an offset, the edge of a lost packet looks like hum.
+  if line.samples.count(sample => sample == 0.0) > max_zeros { return }
+
+  var rest = line, key_power = F32(0)
+  if key is some((low, high)) {
+    for peak in [low, high] { _ = Waves.at(peak.hz).take_out_near(edit rest) }
+    key_power = low.power + high.power
+  }
+
+  // What's 30 dB below a key may be just the error of measuring it.
+  floor = max(min_power, 0.001 * key_power)
+  var old_rest = copy rest
+  @subtract(edit old_rest.samples, line.samples)
+  if old_rest.power() < 0.1 * floor or rest.power() < floor { return }
+
+  hum = take_out_hum(edit rest)
+  tone = take_out_tone(edit rest)
+  left = rest.power()
+  if left > 0.7 * old_rest.power() { return }
+
+  if hum.power() > max(floor, min_purity * left) { @slots[0] = renewed(@slots[0], hum, 1.0) }
+  if tone is some(sine) and sine.power() > max(floor, min_purity * left) {
+    if key is none or min(sine.power(), 0.1 * key_power) > min_purity_with_key * left {
+      @slots[1] = renewed(@slots[1], sine, 5.0)
+    }
+  }
+}
+
+fn take_out_hum(edit rest: Window) -> Sine {
+  var other_rest = rest
+  (hum, other) = (mains[0].take_out(edit rest), mains[1].take_out(edit other_rest))
+  if rest.power() <= other_rest.power() { return hum }
+
+  rest = other_rest
+  other
+}
+
+// It's for 300 to 500 Hz and 1,800 to 3,400 Hz, with a margin.
+fn take_out_tone(edit rest: Window) -> Sine? {
+  var hz = try rough_hz(rest)
+  if 600.0 < hz < 1700.0 { return none }
+
+  for _ in 0..2 {
+    var scratch = copy rest
+    hz = Waves.at(hz).take_out_near(edit scratch)
+  }
+
+  if 250.0 < hz < 560.0 or 1750.0 < hz < 3700.0 { Waves.at(hz).take_out(edit rest) } else { none }
+}
+
+// How far a drone's phase has drifted since it was last measured gives its frequency far more
+// exactly than one window does, which may be out by `error_hz`.
+fn renewed(last: Drone?, sine: Sine, error_hz: F32) -> Drone {
+  drone = last else return Drone { sine }
+  drift = sine.phasor.angle_from(drone.sine.phasor)
+  hz = drone.sine.hz + drift / radians_per_sample(drone.age)
+  Drone { sine: if hz.is_near(sine.hz, error_hz) { Sine { ..sine, hz } } else { sine } }
+}

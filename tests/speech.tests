@@ -44,7 +44,7 @@ fn resonate(edit values: [F64], hz: F64, bandwidth: F64) {
 }
 
 // Adds syllables of 80 to 400 ms, each at the given level, with pauses of up to 100 ms.
-fn add_speech(edit mix: Mix, from: Int, to: Int, db: F64, seed: Int) {
+pub fn add_speech(edit mix: Mix, from: Int, to: Int, db: F64, seed: Int) {
   var rng = random.new(seed), at = from
   while at + 640 <= to {
     size = min(640 + rng.below(2560), to - at)

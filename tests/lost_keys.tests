@@ -1,6 +1,7 @@
 // Losses that come just after a key's tones, where no beep covers those. Times are in milliseconds.
 
-import /src/signals { Mix, symbols }
+import /src/rate { Rate }
+import /src/signals { Mix, Tones, symbols, tones_of }
 import ./calls { beep_sample, run }
 import ./daemon { Daemon, press }
 import ./speech { add_speech }
@@ -44,4 +45,62 @@ test "a loss doesn't repeat the start of a press that's under talk" {
   recording = recording_with_loss(line, 220, 300)
   expect_no_tones(recording, 220, 300)
   expect run(recording).typed() == ""
+}
+
+type KeyNumber = Int where 0 <= it < 16
+type Permille = Int where -15 <= it <= 15
+type Twist = Int where -8 <= it <= 6
+type Level = Int where -34 <= it <= -14
+type Length = Int where 8 <= it <= 30
+type Lull = Int where 0 <= it <= 12
+type Start = Int where 100 <= it <= 140
+type Loss = Int where 1 <= it <= 100
+type Pitch = Int where 300 <= it <= 3400
+
+// What keeps the tones from being beeped. The first four sound under them.
+type Cover = talk(u16) | noise(u16) | tone(Pitch) | hum | louder_tone_before(Pitch)
+
+// Some of a key's tones, and a loss that follows them after a lull.
+data Scrap {
+  rate: Rate,
+  key: KeyNumber,
+  level: Level,
+  twist: Twist,
+  detuning: Permille,
+  start: Start,
+  length: Length,
+  lull: Lull,
+  loss: Loss,
+}
+
+fn Scrap.line(self, cover: Cover) -> Mix {
+  hz = if cover is :talk(_) { 8000 } else { @rate.hz }
+  (ms, weaker, percent) = (hz / 1000, F64(@level + min(@twist, 0)), F64(@detuning) / 10.0)
+  var line = Mix.new(400 * ms, hz)
+  match cover {
+    :talk(seed) => add_speech(edit line, 0, 400 * ms, weaker - 8.0, seed)
+    :noise(seed) => line.add_noise(weaker - 8.0, seed)
+    :tone(pitch) => line.add_sine(0, 400 * ms, F64(pitch), weaker - 12.0)
+    :hum => line.add_sine(0, 400 * ms, 60.0, weaker + 10.0)
+    :louder_tone_before(pitch) => line.add_sine(0, @start * ms, F64(pitch), weaker + 10.0)
+  }
+
+  tones = Tones {
+    ..tones_of(symbols.char_list()[@key], F64(@level)),
+    high_db: F64(@level + @twist),
+  }
+
+  line.add_tones(@start * ms, (@start + @length) * ms, tones.detuned(percent, -percent))
+  line
+}
+
+test "a loss never repeats 8 ms of a key's tones" (scrap: Scrap, cover: Cover) {
+  line = scrap.line(cover)
+  (ms, end) = (line.hz / 1000, scrap.start + scrap.length)
+  (from, to) = (end + scrap.lull, end + scrap.lull + scrap.loss)
+  recording = recording_with_loss(line, from, to)
+
+  first = max(scrap.start, from - 20)
+  has_tones = recording[first * ms..end * ms] == line.samples()[first * ms..end * ms]
+  if has_tones { expect_no_tones(recording, from, to, line.hz) }
 }

@@ -1,17 +1,6 @@
 # Notes
 
 ## Open questions about the spec
-- **What fills a loss in or just after a press?** The ticket repeats what came in 20 ms before, but
-  that would put a press's tones back in the recording, against rule 1. Chosen: a beep covers lost
-  samples as it does any others, and where the earlier sample was beeped, the beep is what's
-  repeated. So a loss just after a press can draw out its beep, or repeat the end of it, for 60 ms.
-- **Should a loss repeat a key's tones that no beep covers?** Chosen: yes, as the ticket says. Such
-  a scrap is in the recording already, and rule 12 leaves it there. But repeating it can make it long
-  enough for an ordinary decoder to read, and README.md says how often. Holding back whatever looks
-  like a key would leave some holes in talk, and still miss the shortest scraps.
-- **May a loss repeat the end of a private stretch?** Chosen: yes, since rule 9 and the ticket both
-  call for it. A loss within 20 ms of a stretch's end lets out up to the last 20 ms of it, as they'd
-  be recorded with no entry. That's 980 ms or more after the entry ended.
 - **What audio does the daemon have?** Assumed: one direction of a call, as mono 16-bit linear
   samples at 8, 16, 24, 32 or 48 kHz. The daemon decodes G.711 and the like.
 - **How long is "slightly delayed"?** Chosen: 100 ms. Less would let out the start of a press that
@@ -26,7 +15,7 @@
 
 ## Rules that must always hold
 1. A recording has none of a press's tones, not even at its edges. A key can't be read from it just
-   because its tones were brief or loud, or because the line hums.
+   because its tones were brief or loud, because the line hums, or because a loss was reported.
 2. The beep sounds the same whichever key was pressed.
 3. A held key gives one digit, even if the line drops out briefly.
 4. Pushed audio outside the beeps and the private stretches comes out exactly as it went in, and in
@@ -46,7 +35,10 @@
 
 ## Other rules
 - Outside beeps and private stretches, the first 60 ms of a loss repeat the recording of 20 ms
-  before, as it would be with no entry, and the rest is zeros. Only a pushed sample ends a loss.
+  before, as it would be with no entry, and the rest is zeros. If the 20 ms before the loss may hold
+  a key, it's all zeros. Only a pushed sample ends a loss.
+- A beep covers lost samples and is repeated. So a loss just after a press can draw out its beep, or
+  repeat the end of it, for 60 ms.
 - If a call ends on the very sample where an entry's wait runs out, the push or the report that
   brings that sample times the entry out. A press that only the flush recognizes then goes to the
   digit callback.

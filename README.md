@@ -64,6 +64,11 @@ others. Where the earlier sample was beeped, the beep is repeated and not the ke
 just after a private stretch repeats what would be recorded with no entry, which can be that
 stretch's last 20 ms.
 
+**A loss isn't filled if the 20 ms of recording before it may hold a key.** They may if a low tone
+and a high one of the keypad have 72% of the power in any 8 ms of them, or in their last 2 to 7 ms
+if those are 6 dB louder than the rest. Some vowels pass for that, so about one lost packet of talk
+in nine is left as a hole.
+
 ## Take a number in private
 An entry opens before or between pushes, at the current position, which is the count of samples that
 were pushed or lost. Presses that are recognized while it's open go to it, and not to `on_digit`.
@@ -148,11 +153,12 @@ rates come from one-off runs on synthetic audio. Real voices haven't been tried.
   of presses with a dropout at 18 dB above noise, nearly always for a scrap of under 3 ms, and 11%
   at 15 dB above talk. Scraps of an echo are missed too, even on a silent line, and so are up to 5
   ms of one that outlasts its press by under 15 ms.
-- **A reported loss repeats any tones that stayed just before it.** That can stretch the unbeeped
-  start of a press until an ordinary decoder reads its key. With a voice-like buzz right up to each
-  press and 3% of packets lost, this library read the key back from 0.2% of recordings. When a loss
-  of 40 to 100 ms fell on the press, it did from about 10%. On a silent line both were under 0.1%,
-  and with silence pushed for the losses it read none.
+- **A reported loss can repeat tones that are too short or too buried to notice.** Under talk 8 dB
+  below each tone, no scrap of 4 ms or more was repeated in 20,000. At 3 dB, 2% of those of 4 ms
+  were, and 0.3% of those of 8 ms. At the same level, 18% and 7% were. When a loss of 40 to 100 ms
+  fell early in a press of 100 ms, this library read the key back from 0.1% of recordings at 8 dB,
+  and 0.3% at the same level. At 8 dB, that was from the press's own end, which talk had kept from
+  being beeped, with a repeated scrap before it.
 
 ## What a recording can still hint at
 Outside private stretches, a beep's ends are found from the audio, so they can move by a block of
@@ -174,6 +180,8 @@ tones, and no digit is proved to be the one that was typed.
 - Outside beeps and private stretches, the first 60 ms of a loss repeat the recording of 20 ms
   before, as it would be with no entry. The rest is zeros, and so is anything from before the call's
   start. So filling brings back nothing that a beep hid.
+- If the 20 ms of recording before a loss are judged to be perhaps a key's, the whole loss is zeros
+  or the beep. That judgment is only tested.
 - A loss changes only its own samples. The other samples, the beeps, the digits and the entries'
   results are as if silence had been pushed.
 

@@ -154,7 +154,7 @@ export fn Remover.push(
 // Takes the place of a push when samples were lost. The size of `output` says how many, and what it
 // holds is ignored. The output, its size, the digits and the results come as from a push of that
 // much silence, except that the recording fills the first 60 ms of the loss by repeating the 20 ms
-// before it. Reports with no sample pushed between them are one loss.
+// before it, unless those may hold a key. Reports with no sample pushed between them are one loss.
 export fn Remover.report_loss(
   edit self,
   edit output: [i16],
@@ -217,12 +217,17 @@ fn Remover.take_in(
 
     spec before = Call { stream: @detector.stream, losses: @losses, asked: @asked }
     end = min(audio.size, taken + @detector.room())
+    spec start = @line.lost_from
+    prove if @line.received < start + 60 * @line.rate.hz / 1000 {
+      @line.before_loss() == @losses.recorded_before(@detector.stream, start)
+    }
+
     proof what_is_filled(@losses, @line.rate, @line.lost_from, end - taken, is_lost)
     proof run_goes_on(@losses, @line.lost_from, end - taken, is_lost)
     @losses = proof_only(@losses.plus(end - taken, is_lost))
     if is_lost { @line.fill_in(end - taken) } else { @line.receive(audio[taken..end]) }
     verdict = @detector.listen(audio[taken..end])
-    proof filling_grows(before.losses, before.stream, @losses, audio[taken..end], verdict)
+    proof filling_grows(before.losses, before.stream, @losses, audio[taken..end], verdict, start)
     spec after = Call { stream: @detector.stream, losses: @losses, asked: @asked }
     proof call_grows(before, after, verdict.pressed, @entries)
     proof account_is_kept(after, whole)
@@ -296,7 +301,7 @@ export fn Remover.flush(
     prove padded <= call.stream.padding_size(window_blocks)
     verdict = @detector.listen(padding)
     prove @detector.stream == call.stream.plus_silence(padded)
-    proof filling_grows(@losses, before, @losses, padding, verdict)
+    proof filling_grows(@losses, before, @losses, padding, verdict, 0)
     proof flush_goes_on(call, before, padded, verdict, @entries)
     @line.beep_from(@line.received + padded - verdict.reach)
     hand_over(edit @entries, verdict, @line.received, on_digit, on_result, proof_only(account))

@@ -7,6 +7,7 @@ import ./src/beep
 import ./src/call { Account, Call }
 import ./src/entry { EntryResult }
 import ./src/loss { Losses }
+import ./src/scraps { may_hold_key }
 import ./src/stream { Keystroke, Stream, keystrokes_are_kept }
 
 // Says that a position is in some brief tones that were found, with their margins, or at most this
@@ -162,11 +163,33 @@ pub proof fn no_loss_reveals_a_key(one: Stream, other: Stream, losses: Losses, p
   claim losses.recorded(one, position) == losses.recorded(other, position)
   decreases position
 
-  spec source = position - 20 * one.rate.hz / 1000
-  if source >= 0 { no_loss_reveals_a_key(one, other, losses, source) }
+  prove every earlier in 0..position {
+    losses.recorded(one, earlier) == losses.recorded(other, earlier)
+  } by {
+    no_loss_reveals_a_key(one, other, losses, earlier)
+  }
+
+  spec start = losses.start_of(position)
+  prove losses.recorded_before(one, start) == losses.recorded_before(other, start)
 }
 
-// Nor does it put a hole in a beep.
+// If the 20 ms of recording before a loss may hold a key, none of that is repeated, however long
+// the loss is.
+pub proof fn no_loss_repeats_a_scrap(stream: Stream, losses: Losses, start: Size, position: Size) {
+  require start <= position and not losses.has(start - 1)
+  require every lost in start..=position { losses.has(lost) and stream.samples.get(lost) == 0 }
+  require may_hold_key(losses.recorded_before(stream, start), stream.rate)
+
+  claim losses.start_of(position) == start
+  claim losses.recorded(stream, position)
+    == if stream.is_beeped(position) { beep.sample(stream.rate, position) } else { 0 }
+
+  decreases position
+
+  if position > start { no_loss_repeats_a_scrap(stream, losses, start, position - 1) }
+}
+
+// Filling never puts a hole in a beep.
 pub proof fn no_loss_breaks_a_beep(stream: Stream, losses: Losses, position: Size) {
   claim if stream.is_beeped(position) {
     losses.recorded(stream, position) == beep.sample(stream.rate, position)

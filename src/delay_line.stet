@@ -3,6 +3,7 @@
 
 import ./beep
 import ./rate { Rate, max_block_size, max_delay }
+import ./scraps { may_hold_key }
 
 // A block comes in before the one that it displaces goes out.
 pub const capacity = max_delay + max_block_size
@@ -45,17 +46,36 @@ pub fn DelayLine.receive(edit self, audio: [i16]) {
   @lost_from = @received
 }
 
+// The 20 ms that are held from before the latest loss.
+pub spec fn DelayLine.before_loss(self) -> [i16] {
+  lag = 20 * @rate.hz / 1000
+  range_list(0, lag)
+    .map(i => if @lost_from - lag + i < 0 { i16(0) } else { @at(@lost_from - lag + i) })
+}
+
+// This is asked again for each part of a loss, since a beep may have covered the key by then.
+fn DelayLine.may_repeat_key(self) -> Bool {
+  claim result == may_hold_key(@before_loss(), @rate)
+
+  lag = repeated_blocks * @rate.block_size()
+  var before = [i16(0); repeated_blocks * max_block_size]
+  for i in max(0, lag - @lost_from)..lag { before[i] = @ring[(@lost_from - lag + i) % capacity] }
+  prove before[..lag] == @before_loss()
+  may_hold_key(before[..lag], @rate)
+}
+
 // Takes in samples that were lost. It repeats what's held, and not what came in, so that a press's
-// tones can't outlast their beep.
+// tones can't outlast their beep. If that may hold a key even so, it repeats nothing.
 pub fn DelayLine.fill_in(edit self, count: Size) {
   require count <= @rate.block_size() and @held() + count <= capacity
 
   spec start = old @received
   spec ms = old @rate.hz / 1000
+  spec may_be_key = may_hold_key((old self).before_loss(), old @rate)
   claim every position in @released..start { @at(position) == (old self).at(position) }
   claim every position in start..@received {
     @at(position)
-      == if 20 * ms <= position < @lost_from + 60 * ms {
+      == if 20 * ms <= position < @lost_from + 60 * ms and not may_be_key {
         (old self).at(position - 20 * ms)
       } else {
         0
@@ -67,6 +87,7 @@ pub fn DelayLine.fill_in(edit self, count: Size) {
 
   lag = repeated_blocks * @rate.block_size()
   limit = @lost_from + filled_blocks * @rate.block_size()
+  is_safe = @received < limit and not @may_repeat_key()
   end = Size.of(@received + count) else stream_is_too_long()
   for position in @received..end {
     // What's still to be repeated isn't overwritten.
@@ -74,7 +95,7 @@ pub fn DelayLine.fill_in(edit self, count: Size) {
       if kept >= 0 { @at(kept) == (old self).at(kept) }
     }
 
-    is_filled = lag <= position < limit
+    is_filled = is_safe and lag <= position < limit
     @ring[position % capacity] = if is_filled { @ring[(position - lag) % capacity] } else { 0 }
   }
 

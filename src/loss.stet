@@ -6,6 +6,7 @@ part loss_lemmas
 import ./analyzer { Verdict }
 import ./beep
 import ./rate { Rate }
+import ./scraps { may_hold_key }
 import ./stream { Stream, beeps_of }
 
 // For each sample of a stream, whether it was lost.
@@ -25,19 +26,51 @@ pub spec fn Losses.is_filled(self, rate: Rate, position: Int) -> Bool {
   @has(position) and any earlier in position - 60 * rate.hz / 1000..position { not @has(earlier) }
 }
 
+// Where the loss began that a lost sample is in.
+pub spec fn Losses.start_of(self, position: Int) -> Int {
+  claim result <= position and (result >= 0 or result == position)
+  decreases position
+
+  if @has(position - 1) { @start_of(position - 1) } else { position }
+}
+
 // The sample that the recording should have at a position, if there's no entry. Where it repeats
-// one that was beeped, it's the beep's, since what came in there may be a press's tones.
+// one that was beeped, it's the beep's, since what came in there may be a press's tones. If the
+// recording may hold a key just before the loss, nothing is repeated.
 pub spec fn Losses.recorded(self, stream: Stream, position: Size) -> i16 {
   opaque
 
-  decreases position
+  decreases 3 * position + 2
 
   source = position - 20 * stream.rate.hz / 1000
-  if @is_filled(stream.rate, position) and source >= 0 and not stream.is_beeped(position) {
+  if @is_filled(stream.rate, position)
+      and source >= 0
+      and not stream.is_beeped(position)
+      and not may_hold_key(@recorded_before(stream, @start_of(position)), stream.rate) {
     @recorded(stream, source)
   } else {
     stream.recorded(position)
   }
+}
+
+// The 20 ms of the recording that come before a position.
+pub spec fn Losses.recorded_before(self, stream: Stream, end: Size) -> [i16] {
+  decreases 3 * end + 1
+
+  @recorded_between(stream, end - 20 * stream.rate.hz / 1000, end)
+}
+
+// There are zeros before a call's start.
+spec fn Losses.recorded_between(self, stream: Stream, from: Int, to: Size) -> [i16] {
+  claim result.size == max(0, to - from)
+  claim every i, sample in result {
+    sample == if from + i < 0 { 0 } else { @recorded(stream, from + i) }
+  }
+
+  decreases 3 * to
+
+  if to <= max(from, 0) { return range_list(0, to - from).map(_ => i16(0)) }
+  @recorded_between(stream, from, to - 1) + [@recorded(stream, to - 1)]
 }
 
 // The same, for a stream that has ended, where tones that were cut off are beeped too.

@@ -126,7 +126,7 @@ fn Pieces.stands_out(self, index: Size, beyond: [F32]) -> Bool {
 }
 
 // It's taken over a millisecond at least, since one sample of noise can be as loud as a key.
-fn power_of(samples: [F32]) -> F32 { math.dot(samples, samples) / F32(max(samples.size, ms)) }
+pub fn power_of(samples: [F32]) -> F32 { math.dot(samples, samples) / F32(max(samples.size, ms)) }
 
 // Returns the short pieces of a sound that fell quiet before the newest block, but within this
 // many.

@@ -33,15 +33,20 @@ const kernel = fourier_kernel()
 
 fn fourier_kernel() -> [Phasors; half] {
   var rows = [Phasors {}; half]
-  for i in 0..half {
-    for tone, hz in tone_hz {
-      angle = tau * F64(hz) * (F64(i) + 0.5) / F64(window_hz)
-      rows[i].re[tone] = weights[half + i] * F32(angle.cos())
-      rows[i].im[tone] = -weights[half + i] * F32(angle.sin())
-    }
+  for i in 0..half { rows[i] = phasors_at(F64(i) + 0.5, weights[half + i]) }
+  rows
+}
+
+// Returns each tone's Fourier term for the sample at a time.
+pub fn phasors_at(time: F64, weight: F32) -> Phasors {
+  var row = Phasors {}
+  for tone, hz in tone_hz {
+    angle = tau * F64(hz) * time / F64(window_hz)
+    row.re[tone] = weight * F32(angle.cos())
+    row.im[tone] = -weight * F32(angle.sin())
   }
 
-  rows
+  row
 }
 
 // The oldest sample is first.

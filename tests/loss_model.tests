@@ -3,6 +3,7 @@
 
 import /keytone { Remover }
 import /src/rate { Rate }
+import /src/scraps { may_hold_key }
 import /src/signals { Mix, symbols }
 import ./calls { Outcome, PacketSize, beep_sample, run }
 import ./daemon { Daemon, press }
@@ -48,16 +49,22 @@ fn script_of(steps: [Step], rate: Rate) -> (Mix, List<Bool>) {
 }
 
 // Returns the recording with no entry. It tells a beep by its samples, as one fills whole blocks.
+// What may hold a key is tested in lost_keys.tests.
 fn filled_in(input: [i16], lost: [Bool], rate: Rate) -> List<i16> {
   ms = rate.hz / 1000
-  var recording = run(input, rate).audio, is_beeped = false, lost_so_far = 0
+  var recording = run(input, rate).audio, is_beeped = false, lost_so_far = 0, may_be_key = false
   for i, is_lost in lost {
     if i % (5 * ms) == 0 {
       is_beeped = recording[i..i + ms] == List.filled_by(ms, j => beep_sample(i + j, rate.hz))
     }
 
     lost_so_far = if is_lost { lost_so_far + 1 } else { 0 }
-    if 1 <= lost_so_far <= 60 * ms and not is_beeped {
+    if lost_so_far == 1 {
+      before = List.filled_by(20 * ms, j => recording.get(i - 20 * ms + j) else 0)
+      may_be_key = may_hold_key(before, rate)
+    }
+
+    if 1 <= lost_so_far <= 60 * ms and not is_beeped and not may_be_key {
       recording[i] = recording.get(i - 20 * ms) else 0
     }
   }

@@ -1,5 +1,6 @@
 // Losses that come just after a key's tones, where no beep covers those. Times are in milliseconds.
 
+import random
 import /src/rate { Rate }
 import /src/signals { Mix, Tones, symbols, tones_of }
 import ./calls { beep_sample, run }
@@ -45,6 +46,28 @@ test "a loss doesn't repeat the start of a press that's under talk" {
   recording = recording_with_loss(line, 220, 300)
   expect_no_tones(recording, 220, 300)
   expect run(recording).typed() == ""
+}
+
+test "in five minutes of talk, four in five lost packets still come out as the one before" {
+  var rng = random.new(0), lost = 0, copied = 0
+  for seed in 0..30 {
+    var line = Mix.new(80_000), starts = List<Int>()
+    add_speech(edit line, 0, 80_000, -18.0, seed)
+    var daemon = Daemon.new(line)
+    for from in 160..80_000 by 160 {
+      if rng.below(100) < 3 and from > daemon.position {
+        daemon.lose(from, from + 160)
+        starts.push(from)
+      }
+    }
+
+    daemon.finish()
+    audio = daemon.got.audio
+    lost += starts.size
+    copied += starts.count(from => audio[from..from + 160] == audio[from - 160..from])
+  }
+
+  expect lost > 400 and 5 * copied >= 4 * lost
 }
 
 type KeyNumber = Int where 0 <= it < 16
@@ -103,4 +126,12 @@ test "a loss never repeats 8 ms of a key's tones" (scrap: Scrap, cover: Cover) {
   first = max(scrap.start, from - 20)
   has_tones = recording[first * ms..end * ms] == line.samples()[first * ms..end * ms]
   if has_tones { expect_no_tones(recording, from, to, line.hz) }
+}
+
+test "a loss doesn't repeat the first few milliseconds of a press under talk" {
+  (seed, length) = (each(0..32), each(4..8))
+  var line = Mix.new(4800)
+  add_speech(edit line, 0, 4800, -18.0, seed)
+  press(edit line, symbols.char_list()[seed % 16], 200, 100)
+  expect_no_tones(recording_with_loss(line, 200 + length, 280), 200 + length, 280)
 }

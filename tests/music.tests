@@ -1,6 +1,7 @@
 // Steady sounds that follow a press, as hold music does. Times are in milliseconds.
 
-import /src/signals { Mix, symbols }
+import /src/rate { Rate }
+import /src/signals { Mix, Tones, symbols, tones_of }
 import ./calls { Outcome, expect_beeps, run_mix }
 import ./daemon { press }
 
@@ -60,4 +61,57 @@ test "a buzz after a press doesn't keep its beep going" {
   outcome = run_mix(line)
   expect outcome.typed() == "7"
   expect_beep_to_end(line, outcome, 100, 200)
+}
+
+type KeyNumber = Int where 0 <= it < 16
+type Permille = Int where -15 <= it <= 15
+type Twist = Int where -8 <= it <= 6
+type Level = Int where -34 <= it <= -26
+type Loudness = Int where -30 <= it <= 10
+type Overlap = Int where 0 <= it <= 800
+type Treble = Int where 1900 <= it <= 3400
+
+// How far a part of a sound is from one of the key's tones. README.md says that 1% is enough.
+type Apart = Int where -60 <= it <= -10 or 10 <= it <= 60
+type Near = Int where -60 <= it <= 60
+
+// A steady sound that has a part by each of a key's tones, and two more that make it no key. It
+// starts while the key is down, or as it's let go.
+data Lookalike {
+  rate: Rate,
+  key: KeyNumber,
+  level: Level,
+  twist: Twist,
+  detuning: [Permille; 2],
+  apart: Apart,
+  near: Near,
+  is_low_apart: Bool,
+  treble: Treble,
+  loudness: Loudness,
+  overlap: Overlap,
+}
+
+test "a beep ends within 520 ms, however like its key a steady sound is" (sound: Lookalike) {
+  (symbol, ms, level) = (symbols.char_list()[sound.key], sound.rate.hz / 1000, F64(sound.level))
+  tones = Tones { ..tones_of(symbol, level), high_db: level + F64(sound.twist) }.detuned(
+    F64(sound.detuning[0]) / 10.0,
+    F64(sound.detuning[1]) / 10.0,
+  )
+
+  (apart, near) = (F64(sound.apart) / 10.0, F64(sound.near) / 10.0)
+  parts = if sound.is_low_apart { tones.detuned(apart, near) } else { tones.detuned(near, apart) }
+  end = 150 + sound.overlap
+  var line = Mix.new((end + 1000) * ms, sound.rate.hz)
+  line.add_tones(50 * ms, end * ms, tones)
+  for hz in [parts.low_hz, parts.high_hz, F64(sound.treble), F64(sound.treble + 300)] {
+    line.add_sine(150 * ms, line.values.size, hz, level + F64(sound.loudness))
+  }
+
+  // The sound may beat with the key and hide it, so the beep is only expected before they meet.
+  (input, outcome) = (line.samples(), run_mix(line))
+  expect_beeps([(50 * ms, 150 * ms)], line.hz, input[..150 * ms], outcome.audio[..150 * ms])
+
+  // If both parts are in tune, the sound may be a key that's pressed under two whistles.
+  if run_mix(Mix { hz: line.hz, values: line.values[end * ms..] }).typed() != "" { return }
+  for i in (end + 520) * ms..input.size { expect (i, outcome.audio[i]) == (i, input[i]) }
 }

@@ -21,7 +21,7 @@
 4. Pushed audio outside the beeps and the private stretches comes out exactly as it went in, and in
    the same place. That goes for silence too.
 5. After the final flush, as many samples have come out as were pushed or reported lost.
-6. Talking isn't taken for typing.
+6. Talking isn't taken for typing, and no sound but a key's own keeps its beep going without end.
 7. No audio can crash the daemon. The way it's cut into packets changes nothing, and nor does the
    way a loss is cut into reports.
 8. A private stretch is silent, whatever the audio holds. It runs from an entry's opening until 1 s

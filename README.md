@@ -112,6 +112,11 @@ A constant offset as large as the tones does no harm, and nor does a *drone*. Th
 60 Hz, up to 10 dB above each tone, or one steady tone of 300 to 500 Hz or 1,800 to 3,400 Hz, at
 least 6 dB below each. The recording keeps a drone, outside the beeps.
 
+**A steady sound after a press can't keep its beep going past 520 ms, unless it has the press's own
+pitch.** For that it needs a part within about 1% of each tone as that really sounded, or has to be
+clear enough to be a press of the same key. It then counts as the held key, and is beeped for as
+long as it lasts. That befell 0.4% of presses that a louder chord or buzz followed.
+
 Tones that would be a press but for their length are beeped in the same way, and give no digit. They
 have to last 10 ms, and have 20 ms of quiet on each side.
 
@@ -201,9 +206,11 @@ A private stretch silences any of these.
 - Four readings in a row that clearly show a key are a press, unless that key is still held or
   echoing.
 - A key that counts as held isn't given again, and none is given twice running within 30 ms.
-- A key counts as held while it's heard, unless another is pressed. It's let go once six readings
-  have surely lacked it, or after 520 ms unheard. Under a louder sound, hearing it takes 60 or
-  450 ms of audio, and the 520 ms run from the start of that.
+- A key counts as held while it's heard, unless another is pressed or its pitch is missing. It's let
+  go once six readings have surely lacked it, or after 520 ms unheard. Under a louder sound, hearing
+  it takes 60 or 450 ms of audio, and the 520 ms run from the start of that.
+- Once a press hasn't been clearly sighted for 510 ms, its pitch is checked every 50 ms. If that's
+  missing, the key is let go and its echo is forgotten, whatever else is heard.
 - Each recognized press goes to the open entry, or else to `on_digit` exactly once.
 
 ### Entries

@@ -74,11 +74,12 @@ pub proof fn no_digit_is_doubled(stream: Stream) {
 
   // That's because the latest key is still held five blocks later.
   spec block_size = stream.rate.block_size()
+  spec tracker = stream.analysis().analyzer.tracker
   claim if keystrokes.last() is some(latest) {
     age = (stream.samples.size - latest.position) / block_size
     latest.position % block_size == 0
       and 0 <= latest.position <= stream.samples.size
-      and (age > 5 or stream.analysis().analyzer.tracker.has_heard(latest.key, age))
+      and (age > 5 or (tracker.has_heard(latest.key, age) and tracker.has_sighted(age)))
   }
 
   decreases stream.samples.size

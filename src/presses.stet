@@ -3,7 +3,7 @@
 import ./keypad { Key }
 import ./meter { Reading }
 import ./sighting { Grade, Sighting }
-import ./sound { Presence, Sound, max_gap }
+import ./sound { Pitch, Presence, Sound, max_gap }
 import ./trail { Spell, Trail }
 import ./window { window_blocks }
 
@@ -26,24 +26,36 @@ const max_hidden = 100
 // It takes another window to hear that it's back. Its beep waits for that, and then catches up.
 const max_unheard = max_hidden + window_blocks
 
+// Music can have steady parts near both of a key's tones. So once a press hasn't been clearly
+// sighted for 510 ms, it has to be found at its own pitch, and again every 50 ms.
+const max_unsighted = 102
+const pitch_check_blocks = 10
+
 // A key that has been sighted, but not yet for long enough.
-type Candidate { sound: Sound, was_clear: Bool, evidence: Size = 0, unseen: Size = 0 }
+type Candidate { sound: Sound, pitch: Pitch, was_clear: Bool, evidence: Size = 0, unseen: Size = 0 }
   where evidence < press_evidence and unseen <= max_unseen
 
 // The latest press. Once its key is let go, it's followed for as long as it echoes.
 type Press {
   sound: Sound,
-  is_held: Bool,
+  pitch: Pitch,
+  is_held: Bool = true,
   unheard: Size = 0,  // The blocks since it was last surely heard, or was let go.
   gap: Size = 0,      // How many it was surely missing from, since it last seemed to sound.
-} where gap <= max_gap and unheard < max_unheard and (is_held or unheard == gap)
+  // Those since it was clearly sighted, less some for each check of its pitch.
+  unsighted: Size = 0,
+}
+  where gap <= max_gap
+    and unheard < max_unheard
+    and (is_held or unheard == gap)
+    and unsighted < max_unsighted
 
 // Returns the press one block later, or none if it has died away.
 fn Press.after(self, presence: Presence, trail: Trail) -> Press? {
-  released = Press { sound: @sound, is_held: false }
+  released = Press { ..self, is_held: false, unheard: 0, gap: 0 }
   unheard = if @is_held { @unheard_after(presence, trail) } else { @unheard + 1 }
   match presence {
-    :sounding if @is_held => Press { sound: @sound, is_held: true }
+    :sounding if @is_held => Press { ..self, unheard: 0, gap: 0 }
     :echo if not @is_held => released
     _ if unheard == max_unheard => released
     :likely if @is_held => Press { ..self, unheard, gap: 0 }
@@ -52,6 +64,17 @@ fn Press.after(self, presence: Presence, trail: Trail) -> Press? {
     _ if @is_held => released
     else => none
   }
+}
+
+// Returns none if the press is due for a check of its pitch, and what sounds is something else.
+fn Press.checked(self, trail: Trail, sighting: Sighting?) -> Press? {
+  is_due = @unsighted + 1 == max_unsighted
+  if is_due and trail.lacks(@sound, @pitch) { return none }
+  if sighting is some(seen) and seen.sound.key == @sound.key and seen.grade is :clear {
+    return Press { ..self, pitch: @pitch.refined(seen.pitch), unsighted: 0 }
+  }
+
+  Press { ..self, unsighted: @unsighted + 1 - if is_due { pitch_check_blocks } else { 0 } }
 }
 
 // A key that's found in a spell counts as heard at its start, since it may have stopped after that.
@@ -92,11 +115,20 @@ pub spec fn Tracker.has_heard(self, key: Key, age: Int) -> Bool {
   @holds(key, age) and @press is some(press) and press.unheard <= age
 }
 
+// Says that the latest press was clearly sighted at most this many readings ago.
+pub spec fn Tracker.has_sighted(self, age: Int) -> Bool {
+  @press is some(press) and press.unsighted <= age
+}
+
 // Says that a key that was held before a reading stays held if it sounds. It's let go once it has
 // been missing from six readings, or hasn't been heard for 104, which is 500 ms and a window. Then
-// it's forgotten once six readings in a row have lacked its echo.
+// it's forgotten once six readings in a row have lacked its echo. Held or not, it's
+// forgotten at once if it fails a check of its pitch.
 pub spec fn Tracker.keeps_hold(self, before: Tracker, reading: Reading, trail: Trail) -> Bool {
   held = before.press else return @is_idle()
+  if held.unsighted == 101 and trail.lacks(held.sound, held.pitch) { return @is_idle() }
+  if not (@is_idle() or @has_sighted(held.unsighted + 1)) { return false }
+
   (key, presence) = (held.sound.key, held.sound.presence(reading))
   if not held.is_held {
     silent = if presence is :echo { 0 } else { held.gap + 1 }
@@ -159,9 +191,20 @@ pub fn Tracker.step(edit self, reading: Reading, trail: Trail, sighting: Sightin
     sighting?.sound.key == sound.key
       and not (old self).holds(sound.key, max_gap)
       and @holds(sound.key, 0)
+      and @has_sighted(0)
   }
 
   claim if result is not :pressed(_) { @keeps_hold(old self, reading, trail) }
+
+  // Its pitch is checked 102 readings after its last clear sighting, and then in every tenth.
+  claim if result is not :pressed(_) and old @press is some(last) and @press is some(now) {
+    if sighting?.sound.key == last.sound.key and sighting?.grade == :clear {
+      now.unsighted == 0
+    } else {
+      now.unsighted == (if last.unsighted == 101 { 92 } else { last.unsighted + 1 })
+        and identical(now.pitch, last.pitch)
+    }
+  }
 
   claim if result is not :pressed(_) { (result is :continued) == (old self).goes_on_in(reading) }
 
@@ -200,12 +243,16 @@ pub fn Tracker.step(edit self, reading: Reading, trail: Trail, sighting: Sightin
       if @candidate?.was_clear == false { @candidate = none }
     }
 
-    @press = press.after(presence, trail)
+    @press = if press.after(presence, trail) is some(next) {
+      next.checked(trail, sighting)
+    } else {
+      none
+    }
   }
 
-  sound = weigh(edit @candidate, news) else return finding
-  @press = Press { sound, is_held: true }
-  :pressed(sound)
+  press = weigh(edit @candidate, news) else return finding
+  @press = press
+  :pressed(press.sound)
 }
 
 // Returns the sound of a key that was sighted within this many blocks, but isn't yet a press. Talk
@@ -215,8 +262,8 @@ pub fn Tracker.unconfirmed(self, blocks: Size) -> Sound? {
   if candidate.was_clear and candidate.unseen <= blocks { candidate.sound } else { none }
 }
 
-// Adds a block to the evidence, and returns the key's sound once there's enough.
-fn weigh(edit candidate: Candidate?, sighting: Sighting?) -> Sound? {
+// Adds a block to the evidence, and returns the press once there's enough.
+fn weigh(edit candidate: Candidate?, sighting: Sighting?) -> Press? {
   seen = sighting else {
     last = try candidate
     candidate = if last.unseen < max_unseen {
@@ -229,17 +276,18 @@ fn weigh(edit candidate: Candidate?, sighting: Sighting?) -> Sound? {
   }
 
   sound = seen.sound
-  var evidence = evidence_of(seen.grade), was_clear = seen.grade is :clear
+  var evidence = evidence_of(seen.grade), was_clear = seen.grade is :clear, pitch = seen.pitch
   if candidate is some(last) and last.sound.key == sound.key {
     evidence += last.evidence
     was_clear = was_clear or last.was_clear
+    if seen.grade is not :complete { pitch = last.pitch.refined(pitch) }
   }
 
   if evidence < press_evidence {
-    candidate = Candidate { sound, was_clear, evidence }
+    candidate = Candidate { sound, pitch, was_clear, evidence }
     return none
   }
 
   candidate = none
-  sound
+  Press { sound, pitch }
 }

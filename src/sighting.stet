@@ -4,7 +4,7 @@ import ./fit { Fit, best_fit, fit_at }
 import ./keypad { Key, Tone, tone_hz }
 import ./meter { Meter, Peak, Reading }
 import ./pieces { History, Pieces, min_judged, ms }
-import ./sound { Sound }
+import ./sound { Pitch, Sound }
 import ./voice { is_voice }
 import ./window { window_blocks }
 
@@ -12,7 +12,7 @@ import ./window { window_blocks }
 // They're complete if they've been seen to last that long already.
 pub type Grade = clear | doubtful | complete
 
-pub data Sighting { sound: Sound, grade: Grade }
+pub data Sighting { sound: Sound, pitch: Pitch, grade: Grade }
 
 const min_power: F32 = 8200.0  // -45 dBm0
 
@@ -74,27 +74,24 @@ pub fn sight(meter: Meter) -> Sighting? {
   // length.
   if grade is :doubtful and reading.has_died_away() { return none }
 
-  sound = Sound.of(key, reading)
+  seen = Sighting { sound: Sound.of(key, reading), pitch: Pitch.of(low, high), grade }
 
   // What clipping adds to two tones falls where a voice's other harmonics would.
   is_clipped_key = max(1.0 - share, 0.0) < clipping_share(low, high)
-  if is_clipped_key or not is_voice(meter.window, reading.total, low, high) {
-    return Sighting { sound, grade }
-  }
+  if is_clipped_key or not is_voice(meter.window, reading.total, low, high) { return seen }
 
   may_be_distorted_key = share > max_voice_share and worst_detuning <= doubtful_detuning
-  if may_be_distorted_key { Sighting { sound, grade: :doubtful } } else { none }
+  if may_be_distorted_key { Sighting { ..seen, grade: :doubtful } } else { none }
 }
 
 // Judges a sound that has just ended, and that dropouts may have hidden from the windows.
 pub fn sight_pieces(history: History) -> Sighting? {
-  sound = try sound_of(try history.ended_pieces(2), min_length)
-  Sighting { sound, grade: :complete }
+  sighting_of(try history.ended_pieces(2), min_length)
 }
 
 // Looks for tones that the end of the stream cut short, once a window of silence has followed them.
 pub fn cut_off_sound(history: History) -> Sound? {
-  sound_of(try history.ended_pieces(window_blocks + 1), min_cut_off_length)
+  sighting_of(try history.ended_pieces(window_blocks + 1), min_cut_off_length)?.sound
 }
 
 // Returns whether the longest piece would be a press but for its length.
@@ -111,8 +108,8 @@ pub fn is_brief_key(pieces: Pieces) -> Bool {
   fit.share >= brief_share - clipped and key_of(fit, clear_detuning + clipped / 25.0) is not none
 }
 
-// Returns the key's sound that the pieces are made of, if they span at least this length.
-fn sound_of(pieces: Pieces, length: Size) -> Sound? {
+// Returns the key that the pieces are made of, if they span at least this length.
+fn sighting_of(pieces: Pieces, length: Size) -> Sighting? {
   if pieces.length() < length or pieces.longest().size < min_measured { return none }
 
   fit = best_fit(pieces.longest().first_items(max_measured))
@@ -121,7 +118,8 @@ fn sound_of(pieces: Pieces, length: Size) -> Sound? {
     if not is_made_of(pieces.get(index), fit.low, fit.high) { return none }
   }
 
-  Sound { key, low: fit.low.power, high: fit.high.power }
+  sound = Sound { key, low: fit.low.power, high: fit.high.power }
+  Sighting { sound, pitch: Pitch.of(fit.low, fit.high), grade: :complete }
 }
 
 // Returns the key that two tones are, if their tuning and their levels are within the limits.

@@ -1,7 +1,7 @@
 // Looks for the tones of a key that's already known, before and after it was recognized.
 
 import ./keypad { Key }
-import ./meter { Reading }
+import ./meter { Peak, Reading }
 
 // The most readings that a sound may be missing from in one press. A dropout of 20 ms silences up
 // to four, and a pause of 40 ms at least six.
@@ -20,6 +20,19 @@ pub data Sound { key: Key, low: F32, high: F32 }
 
 pub fn Sound.of(key: Key, reading: Reading) -> Sound {
   Sound { key, low: reading.tones[key.low], high: reading.tones[key.high] }
+}
+
+// The frequencies that a press's tones really have. A keypad may be out of tune, but it's steady.
+pub data Pitch { low_hz: F32, high_hz: F32 }
+
+pub fn Pitch.of(low: Peak, high: Peak) -> Pitch { Pitch { low_hz: low.hz, high_hz: high.hz } }
+
+// Averages in a later measurement.
+pub fn Pitch.refined(self, later: Pitch) -> Pitch {
+  Pitch {
+    low_hz: 0.75 * @low_hz + 0.25 * later.low_hz,
+    high_hz: 0.75 * @high_hz + 0.25 * later.high_hz,
+  }
 }
 
 // How a sound shows in a reading.

@@ -6,10 +6,13 @@ import ./fit { Phasor }
 import ./keypad { Tone, tone_hz }
 import ./rate { blocks_per_second }
 import ./sighting { clear_detuning }
-import ./sound { Sound, max_echo }
+import ./sound { Pitch, Sound, max_echo }
 import ./window { Phasors }
 
 const trail_size = 90
+
+// A press's own tones are looked for this far from where they were measured.
+const max_drift: F32 = 0.003
 
 // How many of the newest readings to judge together, and the part of the power around a key's tones
 // that has to be steady in them. Noise alone has that much about once in 50,000 long spells.
@@ -53,17 +56,40 @@ fn Trail.steady_share(self, tone: Tone, power: F32, spell: Spell) -> F32 {
     all += weight * 2.0 * (re * re + im * im)
   }
 
-  steady = power_in_step(phasors[..spell.readings], tone) / (weights * weights)
+  in_step = power_in_step(phasors[..spell.readings], tone_hz[tone], clear_detuning, spell.readings)
+  steady = in_step / (weights * weights)
   if steady > max_echo * power { steady * weights / all } else { 0.0 }
 }
 
-// Returns the power of the phasors' sum, at the tuning where they add up best. The more of them
-// there are, the more finely that has to be searched for.
-fn power_in_step(phasors: [Phasor], tone: Tone) -> F32 {
-  nominal = F32(tau) * tone_hz[tone] / F32(blocks_per_second)
+// Returns whether either of a press's tones has been missing from its own frequency for the long
+// spell, however much there was near it.
+pub fn Trail.lacks(self, sound: Sound, pitch: Pitch) -> Bool {
+  @lacks_tone(sound.key.low, sound.low, pitch.low_hz)
+    or @lacks_tone(sound.key.high, sound.high, pitch.high_hz)
+}
+
+// A tone is there if it's within 9 dB of its power, or has a quarter of all that's around it.
+fn Trail.lacks_tone(self, tone: Tone, power: F32, hz: F32) -> Bool {
+  // The weights taper, so that a louder tone nearby doesn't leak in.
+  var phasors = [Phasor {}; trail_size], all = F32(0)
+  for i in 0..trail_size {
+    mark = @marks[(@oldest + i) % trail_size]
+    weight = (1.0 - (F32(tau) * (F32(i) + 0.5) / F32(trail_size)).cos()) / F32(trail_size)
+    (re, im) = (mark.phasors.re[tone], mark.phasors.im[tone])
+    phasors[i] = Phasor { re: weight * re, im: weight * im }
+    all += weight * 2.0 * (re * re + im * im)
+  }
+
+  power_in_step(phasors, hz, max_drift, 4) < min(power / 8.0, all / 4.0)
+}
+
+// Returns the power of the phasors' sum, at the tuning where they add up best. That's searched for
+// in some steps each way, and the more phasors there are, the finer those have to be.
+fn power_in_step(phasors: [Phasor], hz: F32, detuning: F32, steps: Size) -> F32 {
+  nominal = F32(tau) * hz / F32(blocks_per_second)
   var best = F32(0)
-  for i in -phasors.size..=phasors.size {
-    turn = Phasor.at(nominal * (1.0 + clear_detuning * F32(i) / F32(phasors.size)))
+  for i in -steps..=steps {
+    turn = Phasor.at(nominal * (1.0 + detuning * F32(i) / F32(steps)))
     var sum = Phasor {}
     for phasor in phasors { sum = sum.times(turn).plus(phasor) }
     best = max(best, 2.0 * (sum.re * sum.re + sum.im * sum.im))

@@ -3,7 +3,7 @@
 
 import ./edges { Reach }
 import ./pieces { History }
-import ./sighting { is_brief_key }
+import ./sighting { has_brief_key }
 
 // Tones of 40 ms touch up to nine blocks, and a faint end may take another.
 const max_blocks = 10
@@ -34,9 +34,7 @@ data Burst { age: Size, floor: F32 } where 1 <= age <= max_blocks
 pub fn Bursts.brief_reach(self, history: History) -> Reach {
   // They're a burst that's made of a key's tones. Its beep starts a block early, or two if the
   // first of those has a trace of it.
-  claim if @ended() is some(burst)
-      and history.pieces_within(burst.age + 2, burst.floor) is some(pieces)
-      and is_brief_key(pieces) {
+  claim if @ended() is some(burst) and has_brief_key(history, burst.age + 2, burst.floor) {
     result == burst.age + if @has_trace(burst.age + 1, burst.age + 2) { 3 } else { 2 }
   } else {
     result == 0
@@ -44,8 +42,7 @@ pub fn Bursts.brief_reach(self, history: History) -> Reach {
 
   burst = @ended() else return 0
   margin = burst.age + 1
-  pieces = history.pieces_within(margin + 1, burst.floor) else return 0
-  if not is_brief_key(pieces) { return 0 }
+  if not has_brief_key(history, margin + 1, burst.floor) { return 0 }
 
   if @has_trace(margin, margin + 1) { margin + 2 } else { margin + 1 }
 }

@@ -22,7 +22,7 @@ const min_purity_with_key: F32 = 20.0
 // Unless there's a key, it's enough to look for drones once in this many blocks.
 const look_blocks = 8
 
-// A window with more zeros than this is taken to have some of a lost packet.
+// More zeros than this are taken for some of a lost packet.
 const max_zeros = 16
 
 // A drone is forgotten once this many windows in a row have lacked it.
@@ -72,11 +72,10 @@ fn Drone.carried_on(self, edit rest: Window, line: Window) -> Drone? {
   var without = rest
   next.sine.subtract(edit without.samples, line.samples)
 
-  // The newest block shows at once that a loud one has stopped.
-  is_there = without.power() < rest.power()
-    and block_power(without.newest_block()) <= 2.0 * block_power(rest.newest_block())
-
-  if is_there {
+  // The newest block shows at once that a loud one has stopped, unless little of it is left.
+  (before, after) = (block_power(rest.newest_block()), block_power(without.newest_block()))
+  has_stopped = after > 2.0 * before and not has_lost_samples(line.newest_block())
+  if without.power() < rest.power() and not has_stopped {
     rest = without
     return next
   }
@@ -84,10 +83,14 @@ fn Drone.carried_on(self, edit rest: Window, line: Window) -> Drone? {
   if @missed + 1 < max_missed { Drone { ..next, missed: @missed + 1 } } else { none }
 }
 
+simd fn has_lost_samples(samples: [F32]) -> Bool {
+  samples.count(sample => sample == 0.0) > max_zeros
+}
+
 // Measures the drones afresh, and keeps those that account for the window better than the old ones.
 fn Drones.look(edit self, line: Window, key: (Peak, Peak)?) {
   // On a line with an offset, the edge of a lost packet looks like hum.
-  if line.samples.count(sample => sample == 0.0) > max_zeros { return }
+  if has_lost_samples(line.samples) { return }
 
   var rest = line, key_power = F32(0)
   if key is some((low, high)) {

@@ -6,7 +6,7 @@ import ./keypad { HighTone, Key, LowTone, Tone, tone_hz }
 import ./narrowband { Downsampler }
 import ./rate { Rate, blocks_per_second }
 import ./sighting { tuned_pair }
-import ./window { Phasors, Window, block_power, window_blocks }
+import ./window { Phasors, Window, block_power, step, window_blocks }
 
 // The powers in one window.
 pub data Reading {
@@ -62,6 +62,7 @@ pub type Meter {
   pub readonly reading: Reading = Reading {},
   pub readonly phasors: Phasors = Phasors {},
   previous: Phasors = Phasors {},
+  line_blocks: [F32; window_blocks] = [0.0; window_blocks],  // With the drones.
 }
 
 pub fn Meter.new() -> Meter {
@@ -82,14 +83,16 @@ pub fn Meter.measure(edit self, block: [i16], rate: Rate) {
   @read(@line)
   @drones.follow(@line, tuned_pair(self))
 
-  var power = block_power(narrowband.averaged)
-  if @drones.are_heard() {
-    @read(Window { samples: @drones.removed_from(@line.samples) })
-    power = block_power(@window.newest_block())
-  }
+  @line_blocks.copy_items(1, 0, window_blocks - 1)
+  @line_blocks[window_blocks - 1] = block_power(narrowband.averaged)
+  @reading.blocks = @line_blocks
+  if not @drones.are_heard() { return }
 
-  @reading.blocks.copy_items(1, 0, window_blocks - 1)
-  @reading.blocks[window_blocks - 1] = power
+  // All four blocks are measured alike, or a drone's last one would look like a scrap.
+  @read(Window { samples: @drones.removed_from(@line.samples) })
+  for i in 0..window_blocks {
+    @reading.blocks[i] = block_power(@window.samples[i * step..(i + 1) * step])
+  }
 }
 
 fn Meter.read(edit self, window: Window) {

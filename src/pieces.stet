@@ -23,7 +23,7 @@ pub const min_judged = 2 * ms
 const surroundings = 15 * ms
 
 const max_pieces = 4
-const history_blocks = 18
+pub const history_blocks = 18
 const history_size = history_blocks * step
 
 // A sound's loudness is taken from enough blocks to reach back across a scrap and a dropout.
@@ -36,7 +36,7 @@ const quiet_ratio: F32 = 0.125
 pub type History {
   samples: [F32; history_size],
   powers: [F32; loudness_blocks],
-  drones: Drones,  // The samples still have these, since they may be measured late.
+  pub readonly drones: Drones,  // The samples still have these, since they may be measured late.
   oldest_block: Size = 0,
   oldest_power: Size = 0,
   kept: Size = 0,  // How many of the newest blocks count. The rest are taken for silence.
@@ -144,7 +144,7 @@ pub fn History.ended_pieces(self, blocks: Size) -> Pieces? {
   // Most quiet blocks stop here, as those before them hadn't half the energy of a loud millisecond.
   if 2.0 * F32(step) * recent <= F32(ms) * floor { return none }
 
-  var samples = @last_blocks(@kept)
+  var samples = @drones.removed_from(@last_blocks(@kept))
   remove_offset(edit samples)
 
   // The offset is measured anew for each block, so a faint end may have been loud a block ago.
@@ -159,16 +159,15 @@ pub fn History.ended_pieces(self, blocks: Size) -> Pieces? {
 
 // Returns the pieces that are louder than a floor in this many of the newest blocks, even if those
 // have been forgotten.
-pub fn History.pieces_within(self, blocks: Size, floor: F32) -> Pieces? {
+pub fn History.pieces_within(self, blocks: Size, floor: F32, drones: Drones) -> Pieces? {
   require blocks <= history_blocks
 
-  var samples = @last_blocks(blocks)
+  var samples = drones.removed_from(@last_blocks(blocks))
   remove_mean(edit samples)
   split(samples, try last_loud_end(samples, history_size, history_size, floor), floor)
 }
 
-// Returns the samples in order, without the drones, and with silence in place of all but this many
-// of the newest blocks.
+// Returns the samples in order, with silence in place of all but this many of the newest blocks.
 fn History.last_blocks(self, blocks: Size) -> [F32; history_size] {
   require blocks <= history_blocks
 
@@ -177,7 +176,7 @@ fn History.last_blocks(self, blocks: Size) -> [F32; history_size] {
   samples[..history_size - wrap].copy_from(@samples[wrap..])
   samples[history_size - wrap..].copy_from(@samples[..wrap])
   samples[..history_size - blocks * step].fill(0.0)
-  @drones.removed_from(samples)
+  samples
 }
 
 // Follows a sound back from its end, a piece at a time.

@@ -1,9 +1,10 @@
 // Judges whether one window holds a key's tones. The limits leave a margin around ITU-T Q.24's.
 
+import ./drones { Drones }
 import ./fit { Fit, best_fit, fit_at }
 import ./keypad { Key, Tone, tone_hz }
 import ./meter { Meter, Peak, Reading }
-import ./pieces { History, Pieces, min_judged, ms }
+import ./pieces { History, Pieces, history_blocks, min_judged, ms }
 import ./sound { Pitch, Sound }
 import ./voice { is_voice }
 import ./window { window_blocks }
@@ -94,8 +95,19 @@ pub fn cut_off_sound(history: History) -> Sound? {
   sighting_of(try history.ended_pieces(window_blocks + 1), min_cut_off_length)?.sound
 }
 
-// Returns whether the longest piece would be a press but for its length.
-pub fn is_brief_key(pieces: Pieces) -> Bool {
+// Returns whether some of the newest blocks hold tones that would be a press but for their length.
+// A drone that stopped just before them can't be told from one that lost a packet, so they're tried
+// both ways.
+pub fn has_brief_key(history: History, blocks: Size, floor: F32) -> Bool {
+  require blocks <= history_blocks
+
+  is_brief_key(history.pieces_within(blocks, floor, history.drones))
+    or (history.drones.are_heard()
+      and is_brief_key(history.pieces_within(blocks, floor, Drones.new())))
+}
+
+fn is_brief_key(found: Pieces?) -> Bool {
+  pieces = found else return false
   piece = pieces.longest()
   if piece.size < min_measured { return false }
 

@@ -150,6 +150,22 @@ test "20 ms of quiet is enough, whatever the level of the sounds beyond it" (
   }
 }
 
+test "a faint tone that has stopped isn't taken out of the brief tones that follow" {
+  var line = Mix.new(5600, 32_000)
+  line.add_sine(0, 1920, 400.0, each(-17.0, -14.0, -11.0))
+  line.add_tones(2560, 2904, Tones { ..tones_of(each(symbols.char_list()), -2.0), high_db: -5.0 })
+  expect_hidden(line, [(2560, 2904)])
+}
+
+test "a loud tone that stops 25 ms before a press isn't beeped as a scrap of it" {
+  var line = Mix.new(2400)
+  line.add_noise(-45.0)
+  stop = 800 + each(0..40)
+  line.add_sine(0, stop, 400.0, -12.0)
+  line.add_tones(stop + 200, stop + 800, tones_of('5', -15.0))
+  expect_hidden(line, [(stop + 200, stop + 800)], "5")
+}
+
 test "the end of a line's offset doesn't stretch the beep of brief tones across the hiss" {
   var line = Mix.new(746)
   line.add_tones(360, 440, Tones { ..tones_of('1', -9.0), high_db: -11.0 })

@@ -35,6 +35,17 @@ test "a number is removed under hum that's 10 dB louder, and the hum alone is le
   expect_removed(line, spans, "5599")
 }
 
+test "brief tones are beeped under a drone, wherever a lost packet cuts them off" {
+  var line = Mix.new(9600, 48_000)
+  line.add_sine(0, 9600, each(50.0, 344.0), -25.0)
+  end = 6240 - each(0..24)
+  line.add_tones(end - 720, end, tones_of(each('7', '*', '2', 'C'), -18.0))
+  line.lose(end, end + 960)
+  outcome = run_mix(line)
+  expect outcome.typed() == ""
+  expect_beeps([(end - 720, end)], line.hz, line.samples(), outcome.audio)
+}
+
 type KeyNumber = Int where 0 <= it < 16
 type Permille = Int where -15 <= it <= 15
 type Twist = Int where -8 <= it <= 6

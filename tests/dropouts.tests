@@ -138,3 +138,29 @@ test "a repeat with either tone or both 14 dB fainter is a press, wherever it dr
   from = 16 + (288 - length) * each(0..=20) / 20
   expect_repeat(symbol, first, second, (from, from + length), :khz8)
 }
+
+fn one_press(tones: Tones, from: Int, to: Int) -> Mix {
+  var press = Mix.new(3200)
+  press.add_tones(8 * from, 8 * to, tones)
+  press
+}
+
+test "a short press survives a packet that a gateway has repeated" {
+  symbol = each('2', '0', '#')
+  var press = one_press(tones_of(symbol).detuned(-1.0, -1.0), 120, 170)
+  press.values.copy_items(8 * 120, 8 * 140, 8 * 20)
+  expect_removed(press, symbol)
+}
+
+test "a short press survives a dip in its level" {
+  var press = one_press(tones_of('*'), 104, 144)
+  for edit value in press.values[8 * 114..8 * 134] { value /= 4.0 }
+  expect_removed(press, '*')
+}
+
+test "a short press survives tones that start afresh" {
+  tones = tones_of('6').detuned(-1.4, -1.4)
+  var press = one_press(tones, 100, 130)
+  press.add_tones(8 * 131, 8 * 140, tones)
+  expect_removed(press, '6')
+}

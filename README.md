@@ -104,9 +104,10 @@ by a card's check digit, before you use it.
 | The high tone, beside the low one | -8 to +6 dB | -12 or +10 dB |
 
 A dropout of up to 20 ms is bridged, and counts toward a press's length, so 10 ms of tones on each
-side of a lost packet is a press. Such a short one gives its digit up to 10 ms after it ends, or
-10.5 ms above 8 kHz. A pause of 40 ms starts a new press. A beep usually reaches 5 to 15 ms beyond
-each end of its press. [NOTES.md](NOTES.md) has the finer rules.
+side of a lost packet is a press. The dropout may be silence, a dip in level or a repeat of what
+came before, and the tones may start afresh after it. Such a short press gives its digit up to 10 ms
+after it ends, or 10.5 ms above 8 kHz. A pause of 40 ms starts a new press. A beep usually reaches 5
+to 15 ms beyond each end of its press. [NOTES.md](NOTES.md) has the finer rules.
 
 A constant offset as large as the tones does no harm, and nor does a *drone*. That's hum of 50 or
 60 Hz, up to 10 dB above each tone, or one steady tone of 300 to 500 Hz or 1,800 to 3,400 Hz, at
@@ -148,6 +149,9 @@ rates come from one-off runs on synthetic audio. Real voices haven't been tried.
   dropout, none in 16,000 was missed on a silent line, and under 0.1% at 18 dB above noise. With no
   pause between it and another key, about 40% were, and with a pause of 20 ms about 15%. Of presses
   of 50 to 100 ms with a dropout, 5 to 10% were missed at 10 dB above talk.
+- **One with a repeated packet needs more quiet still.** Of presses of 40 to 65 ms, none in 20,000
+  was missed through G.711, when clipped, or at 25 dB above noise. At 18 dB, 0.3% were. Where a drone
+  was repeated with them, 6% were, since that breaks the drone too.
 - **Brief tones can be too short or too noisy to judge.** Under 9.5 ms they may stay. So they may if
   over 2% of their power is something else, or if a sound within 15 dB of them comes less than 15 ms
   before them or 10 ms after. Of tones of 10 to 40 ms, none in 20,000 was missed on a silent line,

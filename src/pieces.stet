@@ -13,8 +13,12 @@ pub const ms = window_hz / 1000
 const min_dropout = 3 * ms / 2
 const max_dropout = 24 * ms
 
-// Anything longer fills enough windows to be judged by them.
-const max_piece = 45 * ms
+// How many pieces to look for, and how long each may be. Anything longer fills enough windows to be
+// judged by them. A dropout that isn't silent leaves one long piece, or a dip's peaks as many.
+pub table Dropout | max_count: Size | max_length: Size {
+  silent          | 4               | 45 * ms
+  filled          | max_pieces      | 70 * ms
+}
 
 // Anything shorter is a scrap, which is too short to tell what it's made of.
 pub const min_judged = 2 * ms
@@ -22,7 +26,7 @@ pub const min_judged = 2 * ms
 // This is longer than the time between a deep voice's pulses.
 const surroundings = 15 * ms
 
-const max_pieces = 4
+const max_pieces = 16
 pub const history_blocks = 18
 const history_size = history_blocks * step
 
@@ -93,6 +97,12 @@ pub fn Pieces.longest(self) -> [F32] {
   @get(best)
 }
 
+// Returns all of the pieces, and what's between them.
+pub fn Pieces.whole(self) -> [F32] {
+  (from, to) = (@spans[@count - 1].from, @spans[0].to)
+  if from + 2 <= to { @samples[from + 1..to - 1] } else { [] }
+}
+
 // Returns how many samples the sound lasts, with its dropouts.
 pub fn Pieces.length(self) -> Int {
   var from = history_size, to = 0
@@ -130,7 +140,7 @@ pub fn power_of(samples: [F32]) -> F32 { math.dot(samples, samples) / F32(max(sa
 
 // Returns the short pieces of a sound that fell quiet before the newest block, but within this
 // many.
-pub fn History.ended_pieces(self, blocks: Size) -> Pieces? {
+pub fn History.ended_pieces(self, blocks: Size, dropout: Dropout) -> Pieces? {
   require blocks <= loudness_blocks
 
   newest = @power_aged(0)
@@ -152,7 +162,7 @@ pub fn History.ended_pieces(self, blocks: Size) -> Pieces? {
   if end > history_size - step { return none }
 
   // If there's a much louder piece, that ended long ago, and the others are just the line's hiss.
-  pieces = try split(samples, end, floor)
+  pieces = try split(samples, end, floor, dropout)
   longest = pieces.longest()
   if math.dot(longest, longest) > 2.0 * loudness * F32(longest.size) { none } else { pieces }
 }
@@ -164,7 +174,7 @@ pub fn History.pieces_within(self, blocks: Size, floor: F32, drones: Drones) -> 
 
   var samples = drones.removed_from(@last_blocks(blocks))
   remove_mean(edit samples)
-  split(samples, try last_loud_end(samples, history_size, history_size, floor), floor)
+  split(samples, try last_loud_end(samples, history_size, history_size, floor), floor, :silent)
 }
 
 // Returns the samples in order, with silence in place of all but this many of the newest blocks.
@@ -180,12 +190,12 @@ fn History.last_blocks(self, blocks: Size) -> [F32; history_size] {
 }
 
 // Follows a sound back from its end, a piece at a time.
-fn split(samples: [F32; history_size], last_end: Size, floor: F32) -> Pieces? {
+fn split(samples: [F32; history_size], last_end: Size, floor: F32, dropout: Dropout) -> Pieces? {
   require last_end <= history_size
 
   var spans = [Span {}; max_pieces], count = 0, end = last_end
-  while count < max_pieces {
-    start = piece_start(samples, end, floor) else break
+  while count < dropout.max_count {
+    start = piece_start(samples, end, floor, dropout.max_length) else break
     spans[count] = Span { from: start, to: end }
     count += 1
     end = last_loud_end(samples, start, max_dropout, floor) else break
@@ -219,13 +229,13 @@ fn remove_mean(edit samples: [F32; history_size]) {
 }
 
 // Follows a sound back from its end to a dropout, unless it's too long for a piece.
-fn piece_start(samples: [F32], end: Size, floor: F32) -> Size? {
+fn piece_start(samples: [F32], end: Size, floor: F32, max_length: Size) -> Size? {
   require end <= samples.size
 
   claim if result is some(start) { start <= end }
 
   var start: Size = end
-  while start >= min_dropout and end - start <= max_piece {
+  while start >= min_dropout and end - start <= max_length {
     var earlier = start - min_dropout
     while earlier < start and not is_loud(samples, earlier, floor) { earlier += 1 }
     if earlier == start { return start }

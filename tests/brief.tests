@@ -53,6 +53,16 @@ test "a single tone, a click and a key that's out of tune are left alone" {
   expect_hidden(line, [])
 }
 
+test "brief tones are beeped though a contact bounces for 1 ms" {
+  (symbol, end) = (each(symbols.char_list()), 8 * each(120, 122, 126, 130))
+  var line = Mix.new(3200)
+  line.add_tones(800, end, tones_of(symbol))
+  line.lose(880, 888)
+  outcome = run_mix(line)
+  expect outcome.typed() == "" or (end > 960 and outcome.typed() == "{symbol}")
+  expect_beeps([(800, end)], line.hz, line.samples(), outcome.audio)
+}
+
 // Times are in ticks, which are samples at 8 kHz.
 const ms = 8
 

@@ -150,8 +150,8 @@ rates come from one-off runs on synthetic audio. Real voices haven't been tried.
   pause between it and another key, about 40% were, and with a pause of 20 ms about 15%. Of presses
   of 50 to 100 ms with a dropout, 5 to 10% were missed at 10 dB above talk.
 - **One with a repeated packet needs more quiet still.** Of presses of 40 to 65 ms, none in 20,000
-  was missed through G.711, when clipped, or at 25 dB above noise. At 18 dB, 0.3% were. Where a drone
-  was repeated with them, 6% were, since that breaks the drone too.
+  was missed through G.711 or at 25 dB above noise. At 18 dB, 0.3% were. So were 7% of those that
+  clipped, and 6% where a drone was repeated with them, which breaks the drone too.
 - **Brief tones can be too short or too noisy to judge.** Under 9.5 ms they may stay. So they may if
   over 2% of their power is something else, or if a sound within 15 dB of them comes less than 15 ms
   before them or 10 ms after. Of tones of 10 to 40 ms, none in 20,000 was missed on a silent line,

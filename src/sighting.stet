@@ -1,10 +1,11 @@
 // Judges whether one window holds a key's tones. The limits leave a margin around ITU-T Q.24's.
 
+import ./breaks { sight_across_break }
 import ./drones { Drones }
 import ./fit { Fit, best_fit, fit_at }
 import ./keypad { Key, Tone, tone_hz }
 import ./meter { Meter, Peak, Reading }
-import ./pieces { History, Pieces, history_blocks, min_judged, ms, power_of }
+import ./pieces { History, Pieces, history_blocks, min_judged, ms }
 import ./sound { Pitch, Sound }
 import ./voice { is_voice }
 import ./window { window_blocks }
@@ -51,11 +52,6 @@ const piece_share: F32 = 0.92
 
 // A vowel between two lost packets has quiet around it too, so one piece alone has to be purer yet.
 const brief_share: F32 = 0.98
-
-// Only one stretch of a press with a break is measured, so that has to be the purest of all.
-const broken_share: F32 = 0.992
-const min_broken_length = 36 * ms
-const max_broken_length = 80 * ms
 
 // Returns the strongest low tone and high one, if they'd be a key but for what else there is.
 pub fn tuned_pair(meter: Meter) -> (Peak, Peak)? {
@@ -123,7 +119,8 @@ fn is_brief_key(found: Pieces?) -> Bool {
 
   // A line or a gateway may have rounded off its ends.
   trim = min((piece.size - min_measured) / 2, ms)
-  pure_key(best_fit(piece[trim..piece.size - trim]), brief_share) is not none
+  fit = best_fit(piece[trim..piece.size - trim])
+  pure_key(fit, brief_share, clipping_share(fit.low, fit.high)) is not none
 }
 
 // Returns the key that the pieces are made of, if they span at least this length.
@@ -139,55 +136,14 @@ fn sighting_of(pieces: Pieces, length: Size) -> Sighting? {
   complete(key, fit)
 }
 
-// Returns the key of a short press whose dropout isn't plain silence. Its tones may jump in phase
-// or level at each edge of that. But they're whole in the press's last 10 ms, or else in the 10 ms
-// that begin 40 ms before its end.
-fn sight_across_break(pieces: Pieces) -> Sighting? {
-  sound = pieces.whole()
-  if not min_broken_length <= sound.size <= max_broken_length
-      or pieces.length() < min_broken_length {
-    return none
-  }
-
-  for before_end in [0, 30 * ms] {
-    stretch = sound[..sound.size - before_end].last_items(9 * ms)
-    if 2.0 * power_of(stretch) < power_of(sound) { continue }
-
-    fit = best_fit(stretch)
-    key = pure_key(fit, broken_share) else continue
-    if has_tones_at_ends(pieces, fit) { return complete(key, fit) }
-  }
-
-  none
-}
-
-// Each end has to be a short piece of the tones, or have 5 ms of them beyond any break. A scrap is
-// too short to tell, and counts unless there are more, as the peaks of a fainter sound would be.
-fn has_tones_at_ends(pieces: Pieces, fit: Fit) -> Bool {
-  (sound, first, last) = (pieces.whole(), pieces.get(pieces.count - 1), pieces.get(0))
-  var starts = if first.size < min_judged { pieces.count == 2 } else { has_tones(first, fit) }
-  var ends = if last.size < min_judged { pieces.count == 2 } else { has_tones(last, fit) }
-  for inset in 0..=6 * ms by ms {
-    starts = starts or has_tones(sound.first_items(inset + 5 * ms).last_items(5 * ms), fit)
-    ends = ends or has_tones(sound.last_items(inset + 5 * ms).first_items(5 * ms), fit)
-  }
-
-  starts and ends
-}
-
-fn has_tones(stretch: [F32], fit: Fit) -> Bool {
-  fit_at(stretch, fit.low.hz, fit.high.hz).share >= brief_share - clipping_share(fit.low, fit.high)
-}
-
-fn complete(key: Key, fit: Fit) -> Sighting {
+pub fn complete(key: Key, fit: Fit) -> Sighting {
   sound = Sound { key, low: fit.low.power, high: fit.high.power }
   Sighting { sound, pitch: Pitch.of(fit.low, fit.high), grade: :complete }
 }
 
-// Returns the key that a fit is, if it has this part of the power, apart from what clipping adds.
-fn pure_key(fit: Fit, min_share: F32) -> Key? {
+// Returns the key that a fit is, if it has this part of the power, less what clipping has added.
+pub fn pure_key(fit: Fit, min_share: F32, clipped: F32) -> Key? {
   // In so short a fit, what clipping adds can also pull a tone's frequency.
-  clipped = clipping_share(fit.low, fit.high)
   if fit.share >= min_share - clipped { key_of(fit, clear_detuning + clipped / 25.0) } else { none }
 }
 

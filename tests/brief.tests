@@ -109,6 +109,33 @@ test "brief tones are beeped anywhere in a call, on a line with hiss" (
   expect_hidden(line, [timing.span()])
 }
 
+type Gap = Int where 1 <= it <= 3 * ms
+type Percent = Int where 0 <= it <= 100
+
+// The tones may start afresh after it, or go on in phase.
+data Bounce { length: Gap, place: Percent, restarts: Bool }
+
+test "brief tones are beeped however short a gap they have" (
+  blip: Blip,
+  timing: Timing,
+  bounce: Bounce,
+) {
+  // README.md says that tones under 14 ms may leave too little on each side, and that clipping can
+  // hide a gap of under 1 ms.
+  longer = Timing { ..timing, length: max(timing.length, 16 * ms) }
+  clips = amplitude(blip.tones().low_db) + amplitude(blip.tones().high_db) > 32_767.0
+  gap = if clips { max(bounce.length, ms) } else { bounce.length }
+
+  (from, to) = longer.span()
+  tick = timing.rate.hz / 8000
+  start = from + (2 * ms + (longer.length - gap - 4 * ms) * bounce.place / 100) * tick
+  end = start + gap * tick
+  var line = longer.line(blip.tones())
+  line.lose(start, if bounce.restarts { to } else { end })
+  if bounce.restarts { line.add_tones(end, to, blip.tones()) }
+  expect_hidden(line, [(from, to)])
+}
+
 test "clipping doesn't put brief tones out of tune" {
   var line = Mix.new(82)
   line.add_tones(2, 82, Tones { ..tones_of('1', 1.0), high_db: 3.0 }.detuned(1.5, 0.4))

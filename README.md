@@ -119,7 +119,7 @@ clear enough to be a press of the same key. It then counts as the held key, and 
 long as it lasts. That befell 0.4% of presses that a louder chord or buzz followed.
 
 Tones that would be a press but for their length are beeped in the same way, and give no digit. They
-have to last 10 ms, and have 20 ms of quiet on each side.
+have to last 10 ms, or 14 ms if they have a gap of up to 3 ms, and have 20 ms of quiet on each side.
 
 An hour at 8 kHz takes about 0.25 s of one core, or 0.4 s if half its packets are lost. While a key
 is held under loud noise, it runs at 1.2 s an hour.
@@ -158,6 +158,9 @@ rates come from one-off runs on synthetic audio. Real voices haven't been tried.
   through G.711, when clipped, or at 25 dB above noise. At 18 dB two were. After a telephone's band
   filter 0.3% were, and 10% of those that fade in and out over 2 ms. The other way round, talk that
   lost packets had cut up got a brief beep about once in ten hours, or once an hour if it clipped.
+- **A gap can leave too little of them on each side.** With one of up to 2.5 ms, none in 80,000 of
+  20 ms was missed on a silent line. Under 0.1% of those of 14 ms were, 0.6% at 12 ms and a quarter
+  at 10 ms. Of those that clipped, 0.5% were missed, or 2% with hiss, mostly for a gap of under 1 ms.
 - **A scrap that a dropout cuts off can be missed,** though the digit is given. That befell about 2%
   of presses with a dropout at 18 dB above noise, nearly always for a scrap of under 3 ms, and 11%
   at 15 dB above talk. Scraps of an echo are missed too, even on a silent line, and so are up to 5

@@ -4,16 +4,22 @@
 
 import ./fit { Fit, best_fit, fit_at }
 import ./pieces { Pieces, min_judged, ms, power_of }
-import ./sighting { Sighting, complete, pure_key }
+import ./sighting { Sighting, clipping_share, complete, pure_key }
 
-// So little is measured that it has to be purer than in any other sighting. There's no allowance
-// for clipping, since a voice that clips would get it too.
-const measured_share: F32 = 0.992
+// So little is measured that it has to be purer than in any other sighting. A press gets no
+// allowance for clipping, since a voice that clips would get it too.
+pub const measured_share: F32 = 0.992
 const matched_share: F32 = 0.98
 
 // Anything longer fills enough windows to be judged by them.
 const min_length = 36 * ms
 const max_length = 80 * ms
+
+// A gap of up to this length may be left inside a piece.
+const max_bounce = 2 * ms
+
+// Any less is too short to measure.
+const min_half = 7 * ms / 2
 
 // Returns the key of a short press whose dropout isn't plain silence. Its tones are whole in its
 // last 10 ms, or else in the 10 ms that begin 40 ms before its end.
@@ -48,6 +54,50 @@ fn has_tones_at_ends(pieces: Pieces, fit: Fit) -> Bool {
   starts and ends
 }
 
-fn matches(stretch: [F32], fit: Fit) -> Bool {
-  fit_at(stretch, fit.low.hz, fit.high.hz).share >= matched_share
+// Returns whether brief tones are a key's on both sides of a short gap, as from a bouncing contact.
+pub fn has_bounced(pieces: Pieces) -> Bool {
+  if is_key_around(pieces.longest(), max_bounce) { return true }
+  if pieces.count != 2 { return false }
+
+  // A longer gap has cut the tones in two, and each piece may be too short by itself.
+  sound = pieces.whole()
+  is_key_around(sound, max(0, sound.size - pieces.get(0).size - pieces.get(1).size) + ms / 2)
+}
+
+// Wherever a gap of this length is, it leaves one half of the sound whole.
+fn is_key_around(sound: [F32], gap: Int) -> Bool {
+  require gap >= 0
+
+  half = min((sound.size - gap) / 2, 10 * ms)
+  if half < min_half { return false }
+
+  for stretch in [sound.first_items(half), sound.last_items(half)] {
+    fit = best_fit(stretch)
+    clipped = if fit.share < measured_share { clipping_share(fit.low, fit.high) } else { 0.0 }
+    if pure_key(fit, measured_share, clipped) is none { continue }
+
+    for at in 0..=sound.size - gap by ms / 2 {
+      sides = [sound[..at], sound[at + gap..]]
+      if not sides.all(side => side.size < min_judged or matches(side, fit, clipped)) { continue }
+
+      // A voice that clips gets that allowance too, so then the gap itself has to show.
+      is_hole = gap <= 2 * max_bounce and has_hole(sound[at..at + gap], power_of(sound))
+      if clipped == 0.0 or is_hole { return true }
+    }
+  }
+
+  false
+}
+
+// Returns whether half a millisecond is 24 dB below a power.
+fn has_hole(stretch: [F32], power: F32) -> Bool {
+  for end in ms / 2..=stretch.size {
+    if stretch[end - ms / 2..end].all(sample => sample * sample < 0.004 * power) { return true }
+  }
+
+  false
+}
+
+fn matches(stretch: [F32], fit: Fit, clipped: F32 = 0.0) -> Bool {
+  fit_at(stretch, fit.low.hz, fit.high.hz).share >= matched_share - clipped
 }

@@ -1,6 +1,6 @@
 // Judges whether one window holds a key's tones. The limits leave a margin around ITU-T Q.24's.
 
-import ./breaks { sight_across_break }
+import ./breaks { has_bounced, measured_share, sight_across_break }
 import ./drones { Drones }
 import ./fit { Fit, best_fit, fit_at }
 import ./keypad { Key, Tone, tone_hz }
@@ -115,12 +115,16 @@ pub fn has_brief_key(history: History, blocks: Size, floor: F32) -> Bool {
 fn is_brief_key(found: Pieces?) -> Bool {
   pieces = found else return false
   piece = pieces.longest()
-  if piece.size < min_measured { return false }
+  if piece.size < min_measured { return has_bounced(pieces) }
 
   // A line or a gateway may have rounded off its ends.
   trim = min((piece.size - min_measured) / 2, ms)
   fit = best_fit(piece[trim..piece.size - trim])
-  pure_key(fit, brief_share, clipping_share(fit.low, fit.high)) is not none
+  clipped = clipping_share(fit.low, fit.high)
+  if pure_key(fit, brief_share, clipped) is not none { return true }
+
+  // Tones that are pure and still no key have no gap to blame.
+  fit.share < measured_share - clipped and has_bounced(pieces)
 }
 
 // Returns the key that the pieces are made of, if they span at least this length.
@@ -180,7 +184,7 @@ fn are_levels_valid(low: F32, high: F32) -> Bool {
 
 // Returns the most that clipping can have added to two tones, as a part of all the power. It's
 // fitted to keys of up to +3 dBm0 a tone, closely enough that a clipped voice has more.
-fn clipping_share(low: Peak, high: Peak) -> F32 {
+pub fn clipping_share(low: Peak, high: Peak) -> F32 {
   excess = ((2.0 * low.power).sqrt() + (2.0 * high.power).sqrt()) / clip_level - 1.0
 
   // No clipping leaves more than this. A fit to something else may come out at any level.

@@ -190,7 +190,8 @@ pub fn Tracker.step(edit self, reading: Reading, trail: Trail, sighting: Sightin
   claim if result is :pressed(sound) {
     sighting?.sound.key == sound.key
       and not (old self).holds(sound.key, max_gap)
-      and @holds(sound.key, 0)
+      and @has_heard(sound.key, 0)
+      and identical(@held_sound(), some(sound))
       and @has_sighted(0)
   }
 

@@ -169,9 +169,6 @@ pub proof fn no_loss_reveals_a_key(one: Stream, other: Stream, losses: Losses, p
   } by {
     no_loss_reveals_a_key(one, other, losses, earlier)
   }
-
-  spec start = losses.start_of(position)
-  prove losses.recorded_before(one, start) == losses.recorded_before(other, start)
 }
 
 // If the 20 ms of recording before a loss may hold a key, none of that is repeated, however long

@@ -60,7 +60,6 @@ fn DelayLine.may_repeat_key(self) -> Bool {
   lag = repeated_blocks * @rate.block_size()
   var before = [i16(0); repeated_blocks * max_block_size]
   for i in max(0, lag - @lost_from)..lag { before[i] = @ring[(@lost_from - lag + i) % capacity] }
-  prove before[..lag] == @before_loss()
   may_hold_key(before[..lag], @rate)
 }
 

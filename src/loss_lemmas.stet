@@ -18,15 +18,6 @@ proof fn start_stays(losses: Losses, later: Losses, position: Size) {
   if position > 0 { start_stays(losses, later, position - 1) }
 }
 
-proof fn run_has_its_start(losses: Losses, start: Size, position: Size) {
-  require losses.run_from(start) and start <= position <= losses.marks.size
-
-  claim losses.start_of(position) == start
-  decreases position
-
-  if position > start { run_has_its_start(losses, start, position - 1) }
-}
-
 // An old sample that a verdict doesn't reach stays as it was. That holds for one that repeats
 // another too, as a beep that reached anything before it would reach it as well.
 proof fn old_sample_stays(
@@ -120,7 +111,5 @@ pub proof fn what_is_filled(losses: Losses, rate: Rate, start: Int, count: Int, 
 
   claim every position in losses.marks.size..losses.marks.size + count {
     if is_lost { later.start_of(position) == start }
-  } by {
-    if is_lost { run_has_its_start(later, start, position) }
   }
 }

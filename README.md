@@ -121,8 +121,8 @@ long as it lasts. That befell 0.4% of presses that a louder chord or buzz follow
 Tones that would be a press but for their length are beeped in the same way, and give no digit. They
 have to last 10 ms, or 14 ms if they have a gap of up to 3 ms, and have 20 ms of quiet on each side.
 
-An hour at 8 kHz takes about 0.25 s of one core, or 0.4 s if half its packets are lost. While a key
-is held under loud noise, it runs at 1.2 s an hour.
+An hour at 8 kHz takes about 0.25 s of one core on a quiet line, 0.5 s of nonstop talk, and 0.9 s
+under a drone. With half its packets lost, or a key held under loud noise, it takes 1 to 1.5 s.
 
 ## When tones stay in the recording
 No tones stay in a private stretch, but the missed and extra digits below befall entries too. These
@@ -153,14 +153,16 @@ rates come from one-off runs on synthetic audio. Real voices haven't been tried.
   was missed through G.711 or at 25 dB above noise. At 18 dB, 0.3% were. So were 7% of those that
   clipped, and 6% where a drone was repeated with them, which breaks the drone too.
 - **Brief tones can be too short or too noisy to judge.** Under 9.5 ms they may stay. So they may if
-  over 2% of their power is something else, or if a sound within 15 dB of them comes less than 15 ms
-  before them or 10 ms after. Of tones of 10 to 40 ms, none in 20,000 was missed on a silent line,
-  through G.711, when clipped, or at 25 dB above noise. At 18 dB two were. After a telephone's band
-  filter 0.3% were, and 10% of those that fade in and out over 2 ms. The other way round, talk that
-  lost packets had cut up got a brief beep about once in ten hours, or once an hour if it clipped.
+  over 2% of their power is something other than a drone, or if a sound within 15 dB of them comes
+  less than 15 ms before them or 10 ms after. Of tones of 10 to 40 ms, none in 20,000 was missed on
+  a silent line, through G.711, when clipped, or at 25 dB above noise. At 18 dB two were. After a
+  telephone's band filter 0.3% were, and 10% of those that fade in and out over 2 ms. The other way
+  round, talk that lost packets had cut up got a brief beep about once in ten hours, or once an hour
+  if it clipped.
 - **A gap can leave too little of them on each side.** With one of up to 2.5 ms, none in 80,000 of
   20 ms was missed on a silent line. Under 0.1% of those of 14 ms were, 0.6% at 12 ms and a quarter
-  at 10 ms. Of those that clipped, 0.5% were missed, or 2% with hiss, mostly for a gap of under 1 ms.
+  at 10 ms. Of those that clipped, 0.5% were missed, or 2% with hiss, mostly for a gap of under 1
+  ms.
 - **A scrap that a dropout cuts off can be missed,** though the digit is given. That befell about 2%
   of presses with a dropout at 18 dB above noise, nearly always for a scrap of under 3 ms, and 11%
   at 15 dB above talk. Scraps of an echo are missed too, even on a silent line, and so are up to 5
@@ -189,11 +191,11 @@ tones, and no digit is proved to be the one that was typed.
 - A sample in a private stretch comes out as zero, whatever the audio holds.
 - Elsewhere, a pushed sample comes out as it went in, unless a beep covers it. A beep's samples
   depend only on the rate and the position.
-- Outside beeps and private stretches, the first 60 ms of a loss repeat the recording of 20 ms
-  before, as it would be with no entry. The rest is zeros, and so is anything from before the call's
-  start. So filling brings back nothing that a beep hid.
-- If the 20 ms of recording before a loss are judged to be perhaps a key's, the whole loss is zeros
-  or the beep. That judgment is only tested.
+- Outside beeps and private stretches, a loss is all zeros if the 20 ms of recording before it are
+  judged to be perhaps a key's. That judgment is only tested.
+- Otherwise its first 60 ms repeat the recording of 20 ms before, as it would be with no entry. The
+  rest is zeros, and so is anything from before the call's start. So filling brings back nothing
+  that a beep hid, and doesn't depend on it.
 - A loss changes only its own samples. The other samples, the beeps, the digits and the entries'
   results are as if silence had been pushed.
 
@@ -202,8 +204,9 @@ A private stretch silences any of these.
 - Every recognized press has a beep. That reaches back to the first reading with a trace of the key,
   less any quiet at that reading's start. It goes back 100 ms at most, and crosses gaps of up to
   four readings.
-- The beep goes on while the key is heard, apart from quiet at its end. While another sound may be
-  hiding the key, it goes on for up to 500 ms. When it resumes, it covers the gap, up to 100 ms.
+- The beep goes on while the key is held and heard, apart from quiet at its end. While another sound
+  may be hiding the key, it goes on for up to 500 ms. When it resumes, it covers the gap, up to 100
+  ms.
 - Brief tones that are found are always beeped, from 5 or 10 ms before they turn loud until they're
   found.
 - A beep may start up to 20 ms early, to join the last one.
@@ -217,7 +220,8 @@ A private stretch silences any of these.
   go once six readings have surely lacked it, or after 520 ms unheard. Under a louder sound, hearing
   it takes 60 or 450 ms of audio, and the 520 ms run from the start of that.
 - Once a press hasn't been clearly sighted for 510 ms, its pitch is checked every 50 ms. If that's
-  missing, the key is let go and its echo is forgotten, whatever else is heard.
+  missing, the key is let go and its echo is forgotten, whatever else is heard. Telling that it's
+  missing is only tested.
 - Each recognized press goes to the open entry, or else to `on_digit` exactly once.
 
 ### Entries
@@ -248,7 +252,8 @@ the laws of whole streams.
   that a beep covers all of its press and little else, and that on a silent line every key leaves
   the same recording. The limits in the table are tried at every rate, and together in generated
   calls. Other generated calls hold a key under louder sounds, follow it with noise, put sounds
-  around brief tones, and compare the recordings of two numbers.
+  around brief tones, and compare the recordings of two numbers. Others add a drone, follow a key
+  with a steady sound that's like it, break its tones, or lose packets just after them.
 - That a held key gives just one digit. It's proved only for as long as the key counts as held.
 - That tones of 20 ms or less give no digit, and that hiding them changes no other.
 - That a key's echo is listened for once the key is let go, so that it's beeped and gives no digit.

@@ -60,9 +60,9 @@ a long one can go through a small buffer.
 
 For the first 60 ms of a loss, each sample repeats the one of 20 ms before, and the rest are zeros.
 Silence that you push isn't filled. Beeps and private stretches cover lost samples as they do any
-others. Where the earlier sample was beeped, the beep is repeated and not the key's tones. A loss
-just after a private stretch repeats what would be recorded with no entry, which can be that
-stretch's last 20 ms.
+others. Where the earlier sample was beeped, the beep is repeated and not the key's tones, so a
+loss just after a press can draw out its beep for 60 ms. A loss just after a private stretch repeats
+what would be recorded with no entry, which can be that stretch's last 20 ms.
 
 **A loss isn't filled if the 20 ms of recording before it may hold a key.** They may if a low tone
 and a high one of the keypad have 72% of the power in any 8 ms of them, or in their last 2 to 7 ms
@@ -73,7 +73,7 @@ in nine is left as a hole.
 An entry opens before or between pushes, at the current position, which is the count of samples that
 were pushed or lost. Presses that are recognized while it's open go to it, and not to `on_digit`.
 0 to 9 add a digit, `*` clears the digits, and A to D add nothing. Every press starts the wait
-again.
+again, so an entry has no longest length.
 
 | Reason | Where it ends | Digits handed over |
 |-|-|-|
@@ -175,7 +175,9 @@ rates come from one-off runs on synthetic audio. Real voices haven't been tried.
   being beeped, with a repeated scrap before it.
 
 ## What a recording can still hint at
-Outside private stretches, a beep's ends are found from the audio, so they can move by a block of
+Outside private stretches, a recording shows how many keys were pressed and for how long.
+
+A beep's ends are found from the audio, so they can move by a block of
 5 ms with the tones' waveform. Two keys differed in that way for 0.3% of presses at 50 dB above the
 noise, 14% at 18 dB, and 6% after a telephone's band filter. With talk right beside the press it was
 23%, since a beep goes on while the talk has the key's own frequencies.

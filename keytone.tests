@@ -1,4 +1,4 @@
-import ./src/signals { Mix, symbols, tones_of }
+import ./src/signals { KeyNumber, Mix, key_tones }
 import ./tests/calls { PacketSize, beep_sample, run, run_on }
 
 fn ramp(size: Size) -> List<i16> { List.filled_by(size, i => i16(i + 1)) }
@@ -23,7 +23,6 @@ test "a flush that doesn't fit can be tried again, and a second one has nothing"
   expect remover.flush(edit audio, _ => {}, _ => {}) == 0
 }
 
-type KeyNumber = Int where 0 <= it < 16
 type Samples = Int where 0 <= it <= 2000
 type Level = Int where -60 <= it <= 10
 
@@ -39,7 +38,7 @@ fn audio_of(parts: [Part], rate: Rate) -> List<i16> {
   parts.flat_map(part => match part {
     :tones(number, db, size) => {
       var mix = Mix.new(size, rate.hz)
-      mix.add_tones(0, size, tones_of(symbols.char_list()[number], F64(db)))
+      mix.add_tones(0, size, key_tones(number, db))
       mix.samples()
     }
     :noise(db, size) => {

@@ -21,6 +21,28 @@ pub fn Tones.detuned(self, low_percent: F64, high_percent: F64) -> Tones {
   Tones { ..self, low_hz, high_hz }
 }
 
+// What generated tests draw. The twist and the tuning span the limits in README.md. Each test has
+// its own range of levels, which leaves room for whatever else it puts on the line.
+pub type KeyNumber = Int where 0 <= it < 16
+pub type Twist = Int where -8 <= it <= 6  // The high tone beside the low one, in dB.
+pub type Permille = Int where -15 <= it <= 15
+pub type Detuning = [Permille; 2]  // The low tone's, and the high one's.
+pub type Percent = Int where 0 <= it <= 100
+pub type Nudge = Int where -1 <= it <= 1  // In samples.
+
+pub fn symbol_of(key: KeyNumber) -> Char { symbols.char_list()[key] }
+
+// The level is the low tone's.
+pub fn key_tones(
+  key: KeyNumber,
+  level: Int,
+  twist: Twist = 0,
+  detuning: Detuning = [0, 0],
+) -> Tones {
+  tones = Tones { ..tones_of(symbol_of(key), F64(level)), high_db: F64(level + twist) }
+  tones.detuned(F64(detuning[0]) / 10.0, F64(detuning[1]) / 10.0)
+}
+
 pub fn amplitude(db: F64) -> F64 { 32767.0 * F64(10).pow((db - 3.14) / 20.0) }
 
 // Audio that starts silent, and has sounds mixed into it. Positions are in samples.

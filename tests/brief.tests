@@ -1,7 +1,10 @@
 // Tones that are too brief for a press. At 8 kHz, a millisecond is 8 samples.
 
 import /src/rate { Rate }
-import /src/signals { Mix, Tones, amplitude, symbols, tones_of }
+import /src/signals {
+  Detuning, KeyNumber, Mix, Percent, Tones, Twist, amplitude, key_tones, symbol_of, symbols,
+  tones_of,
+}
 import ./calls { expect_beeps, run_mix }
 
 fn expect_hidden(line: Mix, spans: [(Int, Int)], typed: Str = "") {
@@ -66,20 +69,16 @@ test "brief tones are beeped though a contact bounces for 1 ms" {
 // Times are in ticks, which are samples at 8 kHz.
 const ms = 8
 
-type KeyNumber = Int where 0 <= it < 16
 type Length = Int where 10 * ms <= it <= 20 * ms
 type Lull = Int where 0 <= it <= 40 * ms
-type Permille = Int where -15 <= it <= 15
-type Twist = Int where -8 <= it <= 6
 type Level = Int where -42 <= it <= 3
 
 // Any tones that would be a press but for their length.
-data Blip { key: KeyNumber, level: Level, twist: Twist, detuning: [Permille; 2] }
+data Blip { key: KeyNumber, level: Level, twist: Twist, detuning: Detuning }
 
+// Neither tone goes beyond the limits of level.
 fn Blip.tones(self) -> Tones {
-  key = tones_of(symbols.char_list()[@key], F64(@level))
-  high_db = F64((@level + @twist).clamp(-42, 3))
-  Tones { ..key, high_db }.detuned(F64(@detuning[0]) / 10.0, F64(@detuning[1]) / 10.0)
+  key_tones(@key, @level, @twist.clamp(-42 - @level, 3 - @level), @detuning)
 }
 
 // The tones, and the silence before and after them, which is all that the call has.
@@ -110,7 +109,6 @@ test "brief tones are beeped anywhere in a call, on a line with hiss" (
 }
 
 type Gap = Int where 1 <= it <= 3 * ms
-type Percent = Int where 0 <= it <= 100
 
 // The tones may start afresh after it, or go on in phase.
 data Bounce { length: Gap, place: Percent, restarts: Bool }
@@ -163,7 +161,7 @@ test "a beep that ends just before the call does is the same for every key" {
 test "fainter noise that starts 20 ms after brief tones doesn't make them a press" {
   seed = each(0..32)
   var line = Mix.new(1600)
-  line.add_tones(410, 530, tones_of(symbols.char_list()[seed % 16]))
+  line.add_tones(410, 530, tones_of(symbol_of(seed % 16)))
   line.add_noise_between(690, 1600, -18.0, seed)
   expect_hidden(line, [(410, 530)])
 }

@@ -2,17 +2,13 @@
 // given, and where the beeps fall.
 
 import /src/rate { Rate }
-import /src/signals { Mix, Tones, amplitude, symbols, tones_of }
+import /src/signals { Detuning, KeyNumber, Mix, Percent, Twist, amplitude, key_tones, symbol_of }
 import ./calls { PacketSize, expect_beeps, run }
 
 // Times are in ticks, which are samples at 8 kHz.
 const ms = 8
 
-type KeyNumber = Int where 0 <= it < 16
 type Length = Int where 40 * ms <= it <= 150 * ms
-type Permille = Int where -15 <= it <= 15
-type Twist = Int where -8 <= it <= 6
-type Percent = Int where 0 <= it <= 100
 type Brief = Int where 2 * ms <= it <= 20 * ms
 type Lull = Int where 0 <= it <= 120 * ms
 
@@ -24,14 +20,7 @@ data Dropout { length: Brief, place: Percent }
 type Stroke = press(Length, Dropout?) | too_short(Brief) | out_of_tune(Length)
 
 // Tones, and the pause that comes before them.
-data Touch {
-  pause: Length,
-  key: KeyNumber,
-  low_detuning: Permille,
-  high_detuning: Permille,
-  twist: Twist,
-  stroke: Stroke,
-}
+data Touch { pause: Length, key: KeyNumber, detuning: Detuning, twist: Twist, stroke: Stroke }
 
 type Touches = List<Touch> where it.size <= 8
 
@@ -57,9 +46,7 @@ fn Script.wait(edit self, ticks: Int) -> Int {
 }
 
 fn Script.play(edit self, touch: Touch, call: Call) {
-  symbol = symbols.char_list()[touch.key]
-  key = Tones { ..tones_of(symbol, F64(call.level)), high_db: F64(call.level + touch.twist) }
-  tones = key.detuned(F64(touch.low_detuning) / 10.0, F64(touch.high_detuning) / 10.0)
+  tones = key_tones(touch.key, call.level, touch.twist, touch.detuning)
   from = @wait(touch.pause)
   match touch.stroke {
     :too_short(length) => {
@@ -70,12 +57,13 @@ fn Script.play(edit self, touch: Touch, call: Call) {
     :out_of_tune(length) => {
       // Any sooner after a press of the same key, it could be beeped as an echo.
       start = @wait(40 * ms)
-      @line.add_tones(start, @wait(length), key.detuned(3.5, -3.5))
+      in_tune = key_tones(touch.key, call.level, touch.twist)
+      @line.add_tones(start, @wait(length), in_tune.detuned(3.5, -3.5))
     }
     :press(length, dropout) => {
       to = @wait(length)
       @line.add_tones(from, to, tones)
-      @dialed.push(symbol)
+      @dialed.push(symbol_of(touch.key))
       @spans.push((from, to))
       @hidden.push((from, to))
       if dropout is some(lost) {

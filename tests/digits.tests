@@ -1,7 +1,7 @@
 // Which digits a call gives. At 8 kHz, a millisecond is 8 samples and a block is 40.
 
 import /src/rate { Rate }
-import /src/signals { Mix, Tones, symbols, tones_of }
+import /src/signals { Mix, Tones, symbol_of, symbols, tones_of }
 import ./calls { bursts, expect_beeps, run }
 
 fn typed(mix: Mix) -> Text { run(mix.samples()).typed() }
@@ -80,7 +80,7 @@ test "a held key gives one digit though a loud sound drowns it for a while" {
 
 test "noise that's too faint to hide a key doesn't join two presses of it" {
   seed = each(0..32)
-  symbol = symbols.char_list()[seed % 16]
+  symbol = symbol_of(seed % 16)
   var mix = Mix.new(3200)
   for from in [400, 2000] { mix.add_tones(from, from + 800, tones_of(symbol, -20.0)) }
   mix.add_noise_between(1200, 2000, -12.0, seed)

@@ -1,7 +1,9 @@
 // Presses on a line that has mains hum or a steady tone. Times are in milliseconds.
 
 import /src/rate { Rate }
-import /src/signals { Mix, Tones, amplitude, symbols, tones_of }
+import /src/signals {
+  Detuning, KeyNumber, Mix, Percent, Twist, amplitude, key_tones, symbol_of, symbols, tones_of,
+}
 import ./calls { expect_beeps, run_mix }
 
 // Expects these digits, a beep over each span, and the rest of the line unchanged.
@@ -46,11 +48,7 @@ test "brief tones are beeped under a drone, wherever a lost packet cuts them off
   expect_beeps([(end - 720, end)], line.hz, line.samples(), outcome.audio)
 }
 
-type KeyNumber = Int where 0 <= it < 16
-type Permille = Int where -15 <= it <= 15
-type Twist = Int where -8 <= it <= 6
 type Level = Int where -34 <= it <= -14
-type Percent = Int where 0 <= it <= 100
 type Length = Int where 40 <= it <= 120
 type Brief = Int where 10 <= it <= 20
 type Gap = Int where 2 <= it <= 20
@@ -67,7 +65,7 @@ data Dropout { length: Gap, place: Percent, is_lost: Bool }
 
 type Stroke = press(Length, Dropout?) | too_short(Brief)
 
-data Touch { pause: Length, key: KeyNumber, detuning: [Permille; 2], stroke: Stroke }
+data Touch { pause: Length, key: KeyNumber, detuning: Detuning, stroke: Stroke }
 
 type Touches = List<Touch> where it.size <= 4
 
@@ -90,11 +88,6 @@ fn Line.with_drone(self, drone: Drone, margin: Margin, length: Int) -> Mix {
   mix
 }
 
-fn Line.tones(self, key: KeyNumber, detuning: [Permille; 2]) -> Tones {
-  tones = Tones { ..tones_of(symbols.char_list()[key], F64(@level)), high_db: F64(@level + @twist) }
-  tones.detuned(F64(detuning[0]) / 10.0, F64(detuning[1]) / 10.0)
-}
-
 test "a drone changes no digit, and hides no press or brief tones from the beep" (
   line: Line,
   drone: Drone,
@@ -111,10 +104,10 @@ test "a drone changes no digit, and hides no press or brief tones from the beep"
       :too_short(length) => Int(length)
     }
 
-    mix.add_tones(from * ms, to * ms, line.tones(touch.key, touch.detuning))
+    mix.add_tones(from * ms, to * ms, key_tones(touch.key, line.level, line.twist, touch.detuning))
     spans.push((from, to))
     :press(length, dropout) = touch.stroke else continue
-    typed.push_char(symbols.char_list()[touch.key])
+    typed.push_char(symbol_of(touch.key))
     gap = dropout else continue
 
     // NOTES.md says that noise can bury a scrap of up to 5 ms.
@@ -131,9 +124,9 @@ test "a drone doesn't hide the shortest press, even if they start together" (
   line: Line,
   drone: Drone,
   key: KeyNumber,
-  detuning: [Permille; 2],
+  detuning: Detuning,
 ) {
   var mix = line.with_drone(drone, 0, 100)
-  mix.add_tones(0, 40 * mix.hz / 1000, line.tones(key, detuning))
-  expect_removed(mix, [(0, 40)], "{symbols.char_list()[key]}")
+  mix.add_tones(0, 40 * mix.hz / 1000, key_tones(key, line.level, line.twist, detuning))
+  expect_removed(mix, [(0, 40)], "{symbol_of(key)}")
 }

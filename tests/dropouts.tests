@@ -1,7 +1,9 @@
 // The shortest presses, with the longest dropouts in them.
 
 import /src/rate { Rate }
-import /src/signals { Mix, Tones, symbols, tones_of }
+import /src/signals {
+  Detuning, KeyNumber, Mix, Percent, Tones, Twist, key_tones, symbol_of, symbols, tones_of,
+}
 import ./calls { bursts, expect_beeped, expect_beeps, run_mix }
 
 fn expect_removed(press: Mix, symbol: Char) {
@@ -168,24 +170,12 @@ test "a short press survives tones that start afresh" {
 // Times are in ticks, which are samples at 8 kHz.
 const ms = 8
 
-type KeyNumber = Int where 0 <= it < 16
-type Permille = Int where -15 <= it <= 15
-type Twist = Int where -8 <= it <= 6
 type Level = Int where -34 <= it <= -9
-type Percent = Int where 0 <= it <= 100
 type Start = Int where 40 * ms <= it < 45 * ms
 type Length = Int where 40 * ms <= it <= 70 * ms
 type Gap = Int where 0 <= it <= 20 * ms
 
-data Stroke { rate: Rate, key: KeyNumber, level: Level, twist: Twist, detuning: [Permille; 2] }
-
-fn Stroke.tones(self) -> Tones {
-  key = tones_of(symbols.char_list()[@key], F64(@level))
-  Tones { ..key, high_db: F64(@level + @twist) }.detuned(
-    F64(@detuning[0]) / 10.0,
-    F64(@detuning[1]) / 10.0,
-  )
-}
+data Stroke { rate: Rate, key: KeyNumber, level: Level, twist: Twist, detuning: Detuning }
 
 // What a dropout has: what came just before it, a part of the tones' amplitude, or silence after
 // which they start afresh.
@@ -195,17 +185,18 @@ data Break { filling: Filling, length: Gap, place: Percent }
 
 // Returns tones that have a break in them, at least 2 ms from either end.
 fn Stroke.broken(self, start: Int, length: Int, gap: Break) -> Mix {
+  tones = key_tones(@key, @level, @twist, @detuning)
   tick = @rate.hz / 8000
   from = (start + 2 * ms + (length - gap.length - 4 * ms) * gap.place / 100) * tick
   (size, end) = (gap.length * tick, (start + length) * tick)
   var press = Mix.new(end + 50 * ms * tick, @rate.hz)
-  press.add_tones(start * tick, if gap.filling is :restart { from } else { end }, @tones())
+  press.add_tones(start * tick, if gap.filling is :restart { from } else { end }, tones)
   match gap.filling {
     :repeat => press.values.copy_items(from - size, from, size)
     :dip(percent) => {
       for edit value in press.values[from..from + size] { value *= F64(percent) / 100.0 }
     }
-    :restart => press.add_tones(from + size, end, @tones())
+    :restart => press.add_tones(from + size, end, tones)
   }
 
   press
@@ -220,6 +211,6 @@ test "a short press survives a dropout, whatever fills it" (
   // A whole packet is the likeliest length, and the hardest.
   for size in [gap.length, 20 * ms] {
     press = stroke.broken(start, length, Break { ..gap, length: size })
-    expect_removed(press, symbols.char_list()[stroke.key])
+    expect_removed(press, symbol_of(stroke.key))
   }
 }

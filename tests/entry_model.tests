@@ -4,13 +4,11 @@
 import /keytone { Digit, Remover }
 import /src/entry { EntryResult, Reason }
 import /src/rate { Rate }
-import /src/signals { Mix, symbols }
+import /src/signals { KeyNumber, Mix, Nudge, symbol_of }
 import ./calls { Outcome, PacketSize }
 import ./daemon { Daemon, number_of, press }
 
-type KeyNumber = Int where 0 <= it < 16
 type Choice = Int where 0 <= it < 6
-type Nudge = Int where -1 <= it <= 1
 type DigitCount = Int where 0 <= it <= 4
 
 // In milliseconds. These make a request, a press and the end of a wait or a stretch often meet.
@@ -38,7 +36,7 @@ fn script_of(call: Call) -> (Mix, List<(Int, Request)>) {
   var line = Mix.new(10_000 * ms, call.rate.hz), requests = List<(Int, Request)>(), time = 30
   for beat in call.beats {
     time += gaps[beat.gap]
-    press(edit line, symbols.char_list()[beat.key], time - 30, 60)
+    press(edit line, symbol_of(beat.key), time - 30, 60)
     for timed in beat.requests {
       requests.push((max(0, (time + offsets[timed.offset]) * ms + timed.nudge), timed.request))
     }

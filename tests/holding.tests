@@ -1,7 +1,7 @@
 // A key that's held while other things sound on the line.
 
 import /src/rate { Rate }
-import /src/signals { Mix, Tones, keypad_hz, symbols, tones_of }
+import /src/signals { KeyNumber, Mix, Permille, Twist, key_tones, keypad_hz, symbol_of, tones_of }
 import ./calls { expect_beeped, expect_beeps, run_mix }
 
 // Expects a press to give its digit once and have one unbroken beep, on a line with other sounds.
@@ -21,7 +21,7 @@ test "a key stays held and beeped through a second of a louder sound" {
 
 test "a key stays held and beeped through 400 ms of much louder noise" {
   seed = each(0..100)
-  symbol = symbols.char_list()[seed % 16]
+  symbol = symbol_of(seed % 16)
   var press = Mix.new(9600)
   press.add_tones(800, 8800, tones_of(symbol, -20.0))
   var line = copy press
@@ -49,7 +49,7 @@ test "a key that's heard under a whistle then stays held for 400 ms that hide it
 
 test "noise keeps a beep going for 520 ms at most" {
   seed = each(0..100)
-  symbol = symbols.char_list()[seed % 16]
+  symbol = symbol_of(seed % 16)
   var line = Mix.new(41_600)
   line.add_tones(800, 1600, tones_of(symbol, -30.0))
   line.add_noise_between(1600, 41_600, -10.0, seed)
@@ -59,9 +59,6 @@ test "noise keeps a beep going for 520 ms at most" {
   expect is_unchanged
 }
 
-type KeyNumber = Int where 0 <= it < 16
-type Permille = Int where -15 <= it <= 15
-type Twist = Int where -8 <= it <= 6
 type Level = Int where -34 <= it <= -28
 type Milliseconds = Int where 0 <= it <= 900
 type Loudness = Int where -20 <= it <= 20
@@ -106,14 +103,14 @@ fn Disturbance.milliseconds(self) -> Int {
 }
 
 fn expect_held(hold: Hold) {
-  (symbol, ms) = (symbols.char_list()[hold.key], hold.rate.hz / 1000)
-  (level, percent) = (F64(hold.level), F64(hold.detuning) / 10.0)
-  tones = Tones { ..tones_of(symbol, level), high_db: level + F64(hold.twist) }
+  (symbol, ms) = (symbol_of(hold.key), hold.rate.hz / 1000)
+  level = F64(hold.level)
+  tones = key_tones(hold.key, hold.level, hold.twist, [hold.detuning, -hold.detuning])
 
   // The key sounds alone for 50 ms at first, and for 20 ms after each disturbance.
   end = (100 + hold.disturbances.sum(disturbance => disturbance.milliseconds() + 20)) * ms
   var press = Mix.new(end + 50 * ms, hold.rate.hz)
-  press.add_tones(50 * ms, end, tones.detuned(percent, -percent))
+  press.add_tones(50 * ms, end, tones)
 
   var line = copy press, from = 100 * ms
   for disturbance in hold.disturbances {
@@ -148,7 +145,7 @@ test "noise of any level hides a key for 480 ms without ending its press" (
   key: KeyNumber,
   seed: Seed,
 ) {
-  symbol = symbols.char_list()[key]
+  symbol = symbol_of(key)
   var press = Mix.new(5600)
   press.add_tones(400, 5200, tones_of(symbol, -30.0))
   for db in -24..=0 by 2 {
@@ -162,11 +159,11 @@ test "noise of any level hides a key for 480 ms without ending its press" (
 data Outlasted { rate: Rate, key: KeyNumber, level: Level, overlap: Burst, seed: Seed }
 
 test "noise of any level ends a beep within 520 ms of its key" (call: Outlasted) {
-  (symbol, ms) = (symbols.char_list()[call.key], call.rate.hz / 1000)
+  (symbol, ms) = (symbol_of(call.key), call.rate.hz / 1000)
   end = (100 + call.overlap) * ms
   for db in 10..=25 by 5 {
     var line = Mix.new(end + 700 * ms, call.rate.hz)
-    line.add_tones(50 * ms, end, tones_of(symbol, F64(call.level)))
+    line.add_tones(50 * ms, end, key_tones(call.key, call.level))
     line.add_noise_between(100 * ms, line.values.size, F64(call.level + db), call.seed)
     outcome = run_mix(line)
     expect outcome.typed() == "{symbol}"
@@ -183,9 +180,9 @@ test "a key stays held and beeped through seconds of noise" (
   detuning: Permille,
   seed: Seed,
 ) {
-  (symbol, percent) = (symbols.char_list()[key], F64(detuning) / 10.0)
+  symbol = symbol_of(key)
   var press = Mix.new(18_000)
-  press.add_tones(400, 17_600, tones_of(symbol, -30.0).detuned(percent, -percent))
+  press.add_tones(400, 17_600, key_tones(key, -30, detuning: [detuning, -detuning]))
   for db in [-24.0, -20.0, -15.0] {
     var line = copy press
     line.add_noise_between(1200, 17_200, db, seed)

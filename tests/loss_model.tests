@@ -4,13 +4,11 @@
 import /keytone { Remover }
 import /src/rate { Rate }
 import /src/scraps { may_hold_key }
-import /src/signals { Mix, symbols }
+import /src/signals { KeyNumber, Mix, Nudge, symbol_of }
 import ./calls { Outcome, PacketSize, beep_sample, run }
 import ./daemon { Daemon, press }
 
-type KeyNumber = Int where 0 <= it < 16
 type Choice = Int where 0 <= it < 12
-type Nudge = Int where -1 <= it <= 1
 
 // In milliseconds. These often put a step's end at a limit of the filling, or of a private stretch.
 const lengths = [0, 0, 3, 10, 15, 20, 20, 40, 60, 73, 150, 980]
@@ -32,7 +30,7 @@ fn script_of(steps: [Step], rate: Rate) -> (Mix, List<Bool>) {
   var line = Mix.new(size + 1000 * ms, rate.hz), lost = List<Bool>()
   for step in steps {
     if step.event is :key(key, length) {
-      press(edit line, symbols.char_list()[key], lost.size / ms, lengths[length])
+      press(edit line, symbol_of(key), lost.size / ms, lengths[length])
     }
 
     lost.grow_by(step.size(rate), step.is_lost)

@@ -2,7 +2,7 @@
 
 import random
 import /src/rate { Rate }
-import /src/signals { Mix, Tones, symbols, tones_of }
+import /src/signals { KeyNumber, Mix, Permille, Twist, key_tones, symbol_of, symbols }
 import ./calls { beep_sample, run }
 import ./daemon { Daemon, press }
 import ./speech { add_speech }
@@ -42,7 +42,7 @@ test "a loss doesn't repeat the start of a press that's under talk" {
   seed = each(0..32)
   var line = Mix.new(4800)
   add_speech(edit line, 0, 4800, -18.0, seed)
-  press(edit line, symbols.char_list()[seed % 16], 200, 100)
+  press(edit line, symbol_of(seed % 16), 200, 100)
   recording = recording_with_loss(line, 220, 300)
   expect_no_tones(recording, 220, 300)
   expect run(recording).typed() == ""
@@ -70,9 +70,6 @@ test "in five minutes of talk, four in five lost packets still come out as the o
   expect lost > 400 and 5 * copied >= 4 * lost
 }
 
-type KeyNumber = Int where 0 <= it < 16
-type Permille = Int where -15 <= it <= 15
-type Twist = Int where -8 <= it <= 6
 type Level = Int where -34 <= it <= -14
 type Length = Int where 8 <= it <= 30
 type Lull = Int where 0 <= it <= 12
@@ -98,7 +95,7 @@ data Scrap {
 
 fn Scrap.line(self, cover: Cover) -> Mix {
   hz = if cover is :talk(_) { 8000 } else { @rate.hz }
-  (ms, weaker, percent) = (hz / 1000, F64(@level + min(@twist, 0)), F64(@detuning) / 10.0)
+  (ms, weaker) = (hz / 1000, F64(@level + min(@twist, 0)))
   var line = Mix.new(400 * ms, hz)
   match cover {
     :talk(seed) => add_speech(edit line, 0, 400 * ms, weaker - 8.0, seed)
@@ -108,12 +105,8 @@ fn Scrap.line(self, cover: Cover) -> Mix {
     :louder_tone_before(pitch) => line.add_sine(0, @start * ms, F64(pitch), weaker + 10.0)
   }
 
-  tones = Tones {
-    ..tones_of(symbols.char_list()[@key], F64(@level)),
-    high_db: F64(@level + @twist),
-  }
-
-  line.add_tones(@start * ms, (@start + @length) * ms, tones.detuned(percent, -percent))
+  tones = key_tones(@key, @level, @twist, [@detuning, -@detuning])
+  line.add_tones(@start * ms, (@start + @length) * ms, tones)
   line
 }
 
@@ -132,6 +125,6 @@ test "a loss doesn't repeat the first few milliseconds of a press under talk" {
   (seed, length) = (each(0..32), each(4..8))
   var line = Mix.new(4800)
   add_speech(edit line, 0, 4800, -18.0, seed)
-  press(edit line, symbols.char_list()[seed % 16], 200, 100)
+  press(edit line, symbol_of(seed % 16), 200, 100)
   expect_no_tones(recording_with_loss(line, 200 + length, 280), 200 + length, 280)
 }

@@ -1,7 +1,7 @@
 // Steady sounds that follow a press, as hold music does. Times are in milliseconds.
 
 import /src/rate { Rate }
-import /src/signals { Mix, Tones, symbols, tones_of }
+import /src/signals { Detuning, KeyNumber, Mix, Twist, key_tones, symbols }
 import ./calls { Outcome, expect_beeps, run_mix }
 import ./daemon { press }
 
@@ -63,9 +63,6 @@ test "a buzz after a press doesn't keep its beep going" {
   expect_beep_to_end(line, outcome, 100, 200)
 }
 
-type KeyNumber = Int where 0 <= it < 16
-type Permille = Int where -15 <= it <= 15
-type Twist = Int where -8 <= it <= 6
 type Level = Int where -34 <= it <= -26
 type Loudness = Int where -30 <= it <= 10
 type Overlap = Int where 0 <= it <= 800
@@ -82,7 +79,7 @@ data Lookalike {
   key: KeyNumber,
   level: Level,
   twist: Twist,
-  detuning: [Permille; 2],
+  detuning: Detuning,
   apart: Apart,
   near: Near,
   is_low_apart: Bool,
@@ -92,12 +89,8 @@ data Lookalike {
 }
 
 test "a beep ends within 520 ms, however like its key a steady sound is" (sound: Lookalike) {
-  (symbol, ms, level) = (symbols.char_list()[sound.key], sound.rate.hz / 1000, F64(sound.level))
-  tones = Tones { ..tones_of(symbol, level), high_db: level + F64(sound.twist) }.detuned(
-    F64(sound.detuning[0]) / 10.0,
-    F64(sound.detuning[1]) / 10.0,
-  )
-
+  (ms, level) = (sound.rate.hz / 1000, F64(sound.level))
+  tones = key_tones(sound.key, sound.level, sound.twist, sound.detuning)
   (apart, near) = (F64(sound.apart) / 10.0, F64(sound.near) / 10.0)
   parts = if sound.is_low_apart { tones.detuned(apart, near) } else { tones.detuned(near, apart) }
   end = 150 + sound.overlap

@@ -1,13 +1,11 @@
 // Two callers who type different numbers with the same timing leave the same recording.
 
 import /src/rate { Rate }
-import /src/signals { Mix, symbols, tones_of }
+import /src/signals { KeyNumber, Mix, key_tones, symbol_of }
 import ./calls { Outcome, run_mix }
 
 // Times are in ticks, which are samples at 8 kHz.
 const ms = 8
-
-type KeyNumber = Int where 0 <= it < 16
 
 // Tones of 20 ms or less give no digit. Any between that and 40 ms may go either way.
 type Length = Int where 10 * ms <= it <= 20 * ms or 40 * ms <= it <= 100 * ms
@@ -32,10 +30,9 @@ fn dial(beats: [Beat], caller: Int, rate: Rate) -> Outcome {
     }
 
     last = key
-    symbol = symbols.char_list()[key]
     is_brief = beat.length <= 20 * ms
     if not is_brief {
-      dialed.push_char(symbol)
+      dialed.push_char(symbol_of(key))
       last_pressed = key
     }
 
@@ -44,7 +41,7 @@ fn dial(beats: [Beat], caller: Int, rate: Rate) -> Outcome {
     was_brief = is_brief
     from = line.values.size + pause * tick
     line.values.grow_to(from + beat.length * tick, 0.0)
-    line.add_tones(from, line.values.size, tones_of(symbol, F64(beat.level)))
+    line.add_tones(from, line.values.size, key_tones(key, beat.level))
     line.mark_end(line.values.size)
   }
 

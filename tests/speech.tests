@@ -3,7 +3,7 @@
 
 import math { pi, tau }
 import random
-import /src/signals { Mix, amplitude, symbols, tones_of }
+import /src/signals { Mix, amplitude, symbol_of, symbols, tones_of }
 import ./calls { expect_beeped, run, run_mix }
 
 // The first three formants of some vowels, as men, women and children say them.
@@ -124,7 +124,7 @@ test "a sung note isn't a key, though its two strongest harmonics are a key's to
 
 test "talk just before and after a press is kept" {
   seed = each(0..32)
-  symbol = symbols.char_list()[seed % 16]
+  symbol = symbol_of(seed % 16)
   var press = Mix.new(4000)
   press.add_tones(1610, 2410, tones_of(symbol))
   var line = copy press
@@ -138,7 +138,7 @@ test "talk just before and after a press is kept" {
 
 test "a press is found and beeped under quieter talk" {
   seed = each(0..32)
-  symbol = symbols.char_list()[seed % 16]
+  symbol = symbol_of(seed % 16)
   var press = Mix.new(2400)
   press.add_tones(810, 1610, tones_of(symbol))
   var line = copy press
@@ -151,7 +151,7 @@ test "a press is found and beeped under quieter talk" {
 
 test "talk as loud as a held key neither repeats its digit nor breaks its beep" {
   seed = each(0..16)
-  symbol = symbols.char_list()[seed]
+  symbol = symbol_of(seed)
   var press = Mix.new(12_000)
   press.add_tones(410, 11_000, tones_of(symbol, -20.0))
   var line = copy press
@@ -164,7 +164,7 @@ test "talk as loud as a held key neither repeats its digit nor breaks its beep" 
 
 test "louder talk doesn't turn a held key into another of its row or column" {
   seed = each(9, 13, 44, 70, 102)
-  symbol = symbols.char_list()[seed % 16]
+  symbol = symbol_of(seed % 16)
   var line = Mix.new(5600)
   line.add_tones(400, 5200, tones_of(symbol, -20.0))
   add_speech(edit line, 900, 4700, -10.0, seed)

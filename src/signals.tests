@@ -86,6 +86,13 @@ pub fn Mix.mark_end(edit self, end: Int) {
   if @values[end - @hz / 8000..end].sum(value => value.round()) == 0.0 { @values[end - 1] += 1.0 }
 }
 
+// Returns the span from the first sound to the last.
+pub fn Mix.span(self) -> (Int, Int) {
+  first = @values.find_where(value => value != 0.0) else panic("there's no sound")
+  last = @values.find_last_where(value => value != 0.0) else panic("there's no sound")
+  (first, last + 1)
+}
+
 // Clips, as a real line does.
 pub fn Mix.samples(self) -> List<i16> {
   @values.map(value => i16(value.round().to_int_clamped(-32768, 32767)))

@@ -2,16 +2,13 @@
 
 import /src/rate { Rate }
 import /src/signals { Mix, Tones, symbols, tones_of }
-import ./calls { beep_sample, bursts, expect_beeped, expect_beeps, run, run_mix }
+import ./calls { beep_sample, bursts, expect_beeps, expect_removed, run, run_mix }
 
-// Expects a press to give one digit and be beeped out, on a silent line and on a noisy one.
-fn expect_removed(press: Mix, symbol: Char, rate: Rate = :khz8) {
+// Tries a press on a silent line, and on a noisy one.
+fn on_each_line(press: Mix) -> Mix {
   var line = copy press
   line.add_noise(each(-200.0, -30.0))
-  input = line.samples()
-  outcome = run(input, rate)
-  expect outcome.typed() == "{symbol}"
-  expect_beeped(press, input, outcome.audio)
+  line
 }
 
 test "a press is beeped from edge to edge at each rate, and the rest is unchanged" {
@@ -19,25 +16,28 @@ test "a press is beeped from edge to edge at each rate, and the rest is unchange
   symbol = each('1', '0', 'D')
   var press = Mix.new(rate.hz / 2, rate.hz)
   press.add_tones(rate.hz / 7, rate.hz / 3, tones_of(symbol))
-  expect_removed(press, symbol, rate)
+  expect_removed(on_each_line(press), "{symbol}", [press.span()])
 }
 
 test "a short press that's uneven and out of tune is beeped" {
   symbol = each(symbols.char_list())
   tones = Tones { ..tones_of(symbol).detuned(1.5, -1.5), high_db: each(-18.0, -6.0) }
-  expect_removed(bursts(tones, [(0, 40)]), symbol)
+  press = bursts(tones, [(0, 40)])
+  expect_removed(on_each_line(press), "{symbol}", [press.span()])
 }
 
 test "a press is beeped across its dropouts, with the scraps beyond them" {
   symbol = each(symbols.char_list())
-  expect_removed(bursts(tones_of(symbol), [(0, 10), (30, 80), (100, 150), (170, 180)]), symbol)
+  press = bursts(tones_of(symbol), [(0, 10), (30, 80), (100, 150), (170, 180)])
+  expect_removed(on_each_line(press), "{symbol}", [press.span()])
 }
 
 test "a scrap of a millisecond or two beyond a dropout is beeped" {
   symbol = each(symbols.char_list())
   scrap = each(1, 2, 4)
   spans = [(5 - scrap, 5), (25, 80), (100, 100 + scrap)]
-  expect_removed(bursts(tones_of(symbol, -4.0), spans), symbol)
+  press = bursts(tones_of(symbol, -4.0), spans)
+  expect_removed(on_each_line(press), "{symbol}", [press.span()])
 }
 
 test "a press's echo is beeped, and isn't a second digit" {
@@ -45,10 +45,7 @@ test "a press's echo is beeped, and isn't a second digit" {
   var press = Mix.new(2800)
   press.add_tones(410, 1210, tones_of(symbol))
   press.add_tones(1205, 2005, tones_of(symbol, each(-22.0, -35.0, -55.0)))
-  input = press.samples()
-  outcome = run(input)
-  expect outcome.typed() == "{symbol}"
-  expect_beeped(press, input, outcome.audio)
+  expect_removed(press, "{symbol}", [press.span()])
 }
 
 test "the pause before a fainter press of the same key isn't beeped" {
@@ -56,9 +53,7 @@ test "the pause before a fainter press of the same key isn't beeped" {
   var line = Mix.new(1800)
   line.add_tones(400, 720, tones_of(symbol))
   line.add_tones(second, second + 320, tones_of(symbol, -25.0))
-  outcome = run_mix(line)
-  expect outcome.typed() == "{symbol}{symbol}"
-  expect_beeps([(400, 720), (second, second + 320)], line.hz, line.samples(), outcome.audio)
+  expect_removed(line, "{symbol}{symbol}", [(400, 720), (second, second + 320)])
 }
 
 test "a pause of 40 ms isn't beeped, at any rate, though the line isn't quite silent" {
@@ -80,13 +75,13 @@ test "a press that fades in and out is beeped" {
     press.values[i] *= min(1.0, F64(min(i - from, to - i)) / 80.0)
   }
 
-  expect_removed(press, symbol)
+  expect_removed(on_each_line(press), "{symbol}", [press.span()])
 }
 
 test "a press at the very start of a call is beeped" {
   var press = Mix.new(1200)
   press.add_tones(0, 400, tones_of('9'))
-  expect_removed(press, '9')
+  expect_removed(on_each_line(press), "9", [press.span()])
 }
 
 test "under a louder sound, a beep goes on for 500 ms after its tones and no longer" {
@@ -113,10 +108,7 @@ test "under a louder sound, a beep goes on for 500 ms after its tones and no lon
 fn expect_cut_off(symbol: Char, tones: Tones, from: Int, ms: Int, rate: Rate) {
   var press = Mix.new(from + ms * rate.hz / 1000, rate.hz)
   press.add_tones(from, press.values.size, tones)
-  input = press.samples()
-  outcome = run(input, rate)
-  expect outcome.typed() == if ms < 40 { "" } else { "{symbol}" }
-  expect_beeped(press, input, outcome.audio)
+  expect_removed(press, if ms < 40 { "" } else { "{symbol}" }, [press.span()])
 }
 
 test "a press that's cut off by the end of the call is beeped, even if it gives no digit" {

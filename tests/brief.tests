@@ -5,19 +5,13 @@ import /src/signals {
   Detuning, KeyNumber, Mix, Percent, Tones, Twist, amplitude, key_tones, symbol_of, symbols,
   tones_of,
 }
-import ./calls { expect_beeps, run_mix }
-
-fn expect_hidden(line: Mix, spans: [(Int, Int)], typed: Str = "") {
-  outcome = run_mix(line)
-  expect outcome.typed() == typed
-  expect_beeps(spans, line.hz, line.samples(), outcome.audio)
-}
+import ./calls { expect_beeps, expect_removed, run_mix }
 
 test "a press of 40 ms that loses its first packet is beeped, and gives no digit" {
   var line = Mix.new(2400)
   line.add_tones(800, 1120, tones_of('5'))
   line.lose(800, 960)
-  expect_hidden(line, [(960, 1120)])
+  expect_removed(line, "", [(960, 1120)])
 }
 
 fn ten_milliseconds(symbol: Char, hz: Int) -> Mix {
@@ -29,7 +23,7 @@ fn ten_milliseconds(symbol: Char, hz: Int) -> Mix {
 test "10 ms of any key leaves the same beep, at each rate" {
   hz = each(Rate.all).hz
   line = ten_milliseconds(each(symbols.char_list()), hz)
-  expect_hidden(line, [(hz / 10, hz / 10 + hz / 100)])
+  expect_removed(line, "", [(hz / 10, hz / 10 + hz / 100)])
   is_same = run_mix(line) == run_mix(ten_milliseconds('1', hz))
   expect is_same
 }
@@ -38,14 +32,14 @@ test "a press's first 20 ms are beeped, though it loses the next two packets" {
   var line = Mix.new(3200)
   line.add_tones(800, 2400, tones_of('5'))
   line.lose(960, 1280)
-  expect_hidden(line, [(800, 960), (1280, 2400)], "5")
+  expect_removed(line, "5", [(800, 960), (1280, 2400)])
 }
 
 test "brief tones at the very start of a call are beeped, apart from the press that follows" {
   var line = Mix.new(2400)
   line.add_tones(0, 120, tones_of('7'))
   line.add_tones(800, 1600, tones_of('7'))
-  expect_hidden(line, [(0, 120), (800, 1600)], "7")
+  expect_removed(line, "7", [(0, 120), (800, 1600)])
 }
 
 test "a single tone, a click and a key that's out of tune are left alone" {
@@ -53,7 +47,7 @@ test "a single tone, a click and a key that's out of tune are left alone" {
   line.add_sine(800, 920, 770.0, -10.0)
   line.values[2400] = 16_000.0
   line.add_tones(4000, 4800, tones_of('5').detuned(3.5, 3.5))
-  expect_hidden(line, [])
+  expect_removed(line, "", [])
 }
 
 test "brief tones are beeped though a contact bounces for 1 ms" {
@@ -105,7 +99,7 @@ test "brief tones are beeped anywhere in a call, on a line with hiss" (
   tones = blip.tones()
   var line = timing.line(tones)
   line.add_noise(min(tones.low_db, tones.high_db) - 25.0, seed)
-  expect_hidden(line, [timing.span()])
+  expect_removed(line, "", [timing.span()])
 }
 
 type Gap = Int where 1 <= it <= 3 * ms
@@ -131,14 +125,14 @@ test "brief tones are beeped however short a gap they have" (
   var line = longer.line(blip.tones())
   line.lose(start, if bounce.restarts { to } else { end })
   if bounce.restarts { line.add_tones(end, to, blip.tones()) }
-  expect_hidden(line, [(from, to)])
+  expect_removed(line, "", [(from, to)])
 }
 
 test "clipping doesn't put brief tones out of tune" {
   var line = Mix.new(82)
   line.add_tones(2, 82, Tones { ..tones_of('1', 1.0), high_db: 3.0 }.detuned(1.5, 0.4))
   line.add_noise(-24.0, 30)
-  expect_hidden(line, [(2, 82)])
+  expect_removed(line, "", [(2, 82)])
 }
 
 test "on a silent line, a recording shows only when brief tones sounded" (
@@ -146,7 +140,7 @@ test "on a silent line, a recording shows only when brief tones sounded" (
   timing: Timing,
 ) {
   line = timing.line(blip.tones())
-  expect_hidden(line, [timing.span()])
+  expect_removed(line, "", [timing.span()])
   is_same = run_mix(line) == run_mix(timing.line(tones_of('1')))
   expect is_same
 }
@@ -163,7 +157,7 @@ test "fainter noise that starts 20 ms after brief tones doesn't make them a pres
   var line = Mix.new(1600)
   line.add_tones(410, 530, tones_of(symbol_of(seed % 16)))
   line.add_noise_between(690, 1600, -18.0, seed)
-  expect_hidden(line, [(410, 530)])
+  expect_removed(line, "", [(410, 530)])
 }
 
 test "20 ms of quiet is enough, whatever the level of the sounds beyond it" (
@@ -181,7 +175,7 @@ test "20 ms of quiet is enough, whatever the level of the sounds beyond it" (
     line.add_sine(0, from - 20 * ms * tick, 400.0, level)
     line.add_tones(from, to, tones)
     line.add_noise_between(to + 20 * ms * tick, line.values.size, level, seed)
-    expect_hidden(line, [(from, to)])
+    expect_removed(line, "", [(from, to)])
   }
 }
 
@@ -189,7 +183,7 @@ test "a faint tone that has stopped isn't taken out of the brief tones that foll
   var line = Mix.new(5600, 32_000)
   line.add_sine(0, 1920, 400.0, each(-17.0, -14.0, -11.0))
   line.add_tones(2560, 2904, Tones { ..tones_of(each(symbols.char_list()), -2.0), high_db: -5.0 })
-  expect_hidden(line, [(2560, 2904)])
+  expect_removed(line, "", [(2560, 2904)])
 }
 
 test "a loud tone that stops 25 ms before a press isn't beeped as a scrap of it" {
@@ -198,7 +192,7 @@ test "a loud tone that stops 25 ms before a press isn't beeped as a scrap of it"
   stop = 800 + each(0..40)
   line.add_sine(0, stop, 400.0, -12.0)
   line.add_tones(stop + 200, stop + 800, tones_of('5', -15.0))
-  expect_hidden(line, [(stop + 200, stop + 800)], "5")
+  expect_removed(line, "5", [(stop + 200, stop + 800)])
 }
 
 test "the end of a line's offset doesn't stretch the beep of brief tones across the hiss" {
@@ -206,7 +200,7 @@ test "the end of a line's offset doesn't stretch the beep of brief tones across 
   line.add_tones(360, 440, Tones { ..tones_of('1', -9.0), high_db: -11.0 })
   line.add_offset(-0.4 * amplitude(-9.0))
   line.add_noise(-34.0, each(0..8))
-  expect_hidden(line, [(360, 440)])
+  expect_removed(line, "", [(360, 440)])
 }
 
 test "a click 20 ms from brief tones doesn't make them a press, and is left alone" {
@@ -216,7 +210,7 @@ test "a click 20 ms from brief tones doesn't make them a press, and is left alon
   var line = Mix.new(hz / 4, hz)
   line.add_tones(from, to, tones_of(symbol, each(-10.0, -20.0)))
   line.values[each(from - hz / 50 - 1, to + hz / 50)] = 16_000.0
-  expect_hidden(line, [(from, to)])
+  expect_removed(line, "", [(from, to)])
 }
 
 test "brief tones are beeped between lost packets, on a line with a constant offset" {
@@ -226,7 +220,7 @@ test "brief tones are beeped between lost packets, on a line with a constant off
   line.add_offset(each(-1.0, 0.3) * amplitude(-40.0))
   line.lose(from - 160, from)
   line.lose(from + 80, from + 240)
-  expect_hidden(line, [(from, from + 80)])
+  expect_removed(line, "", [(from, from + 80)])
 }
 
 test "brief tones of two keys are both beeped, with only 20 ms between them" {

@@ -75,20 +75,21 @@ pub fn beep_sample(position: Int, hz: Int = 8000) -> i16 {
   i16(wave.round().to_int() else panic("a sine is finite"))
 }
 
-// Expects one unbroken beep over all of `press`, and the input itself beyond 15 ms from that.
-pub fn expect_beeped(press: Mix, input: [i16], output: [i16]) {
-  first = press.values.find_where(value => value != 0.0) else panic("there's no press")
-  last = press.values.find_last_where(value => value != 0.0) else panic("there's no press")
-  expect_beeps([(first, last + 1)], press.hz, input, output)
+// Expects a call to give just these digits, and to be beeped in just these spans.
+pub fn expect_removed(line: Mix, typed: Str, spans: [(Int, Int)]) {
+  outcome = run_mix(line)
+  expect outcome.typed() == typed
+  expect_beeps(spans, line.hz, line.samples(), outcome.audio)
 }
 
-// Expects the same of any number of presses, given as spans of samples in order.
-pub fn expect_beeps(presses: [(Int, Int)], hz: Int, input: [i16], output: [i16]) {
+// Expects an unbroken beep over each span, and the input itself beyond 15 ms from those. The spans
+// have to be in order.
+pub fn expect_beeps(spans: [(Int, Int)], hz: Int, input: [i16], output: [i16]) {
   margin = 15 * hz / 1000
   expect output.size == input.size
 
   var checked = 0
-  for (from, to) in presses {
+  for (from, to) in spans {
     for i in checked..from - margin { expect (i, output[i]) == (i, input[i]) }
     for i in from..to { expect (i, output[i]) == (i, beep_sample(i, hz)) }
     checked = to + margin

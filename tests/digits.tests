@@ -2,7 +2,7 @@
 
 import /src/rate { Rate }
 import /src/signals { Mix, Tones, symbol_of, symbols, tones_of }
-import ./calls { bursts, expect_beeps, run }
+import ./calls { bursts, expect_removed, run }
 
 fn typed(mix: Mix) -> Text { run(mix.samples()).typed() }
 
@@ -99,8 +99,5 @@ test "a louder press is a new one after 40 ms, and the pause isn't beeped, where
   var mix = Mix.new(1400)
   mix.add_tones(from, from + 320, tones_of(first, -40.0))
   mix.add_tones(from + 640, from + 960, tones_of(second, db))
-  input = mix.samples()
-  outcome = run(input)
-  expect outcome.typed() == "{first}{second}"
-  expect_beeps([(from, from + 320), (from + 640, from + 960)], mix.hz, input, outcome.audio)
+  expect_removed(mix, "{first}{second}", [(from, from + 320), (from + 640, from + 960)])
 }

@@ -4,15 +4,7 @@ import /src/rate { Rate }
 import /src/signals {
   Detuning, KeyNumber, Mix, Percent, Twist, amplitude, key_tones, symbol_of, symbols, tones_of,
 }
-import ./calls { expect_beeps, run_mix }
-
-// Expects these digits, a beep over each span, and the rest of the line unchanged.
-fn expect_removed(line: Mix, spans: [(Int, Int)], typed: Str) {
-  (ms, outcome) = (line.hz / 1000, run_mix(line))
-  expect outcome.typed() == typed
-  samples = spans.map(((from, to)) => (from * ms, to * ms))
-  expect_beeps(samples, line.hz, line.samples(), outcome.audio)
-}
+import ./calls { expect_removed }
 
 test "a held key is removed under a dial tone, at each rate" {
   (hz, symbol) = (each(Rate.all).hz, each(symbols.char_list()))
@@ -20,13 +12,13 @@ test "a held key is removed under a dial tone, at each rate" {
   var line = Mix.new(1400 * hz / 1000, hz)
   line.add_sine(0, line.values.size, drone_hz, -16.0)
   line.add_tones(200 * hz / 1000, 1200 * hz / 1000, tones_of(symbol).detuned(percent, percent))
-  expect_removed(line, [(200, 1200)], "{symbol}")
+  expect_removed(line, "{symbol}", [(200 * hz / 1000, 1200 * hz / 1000)])
 }
 
 test "a number is removed under hum that's 10 dB louder, and the hum alone is left" {
   var line = Mix.new(16_000)
   line.add_sine(0, 16_000, each(50.0, 60.0), -20.0)
-  expect_removed(line, [], "")
+  expect_removed(line, "", [])
 
   (spans, percent) = ([(200, 300), (400, 500), (600, 700), (800, 900)], each(0.0, 1.2))
   for i, symbol in "5599".char_list() {
@@ -34,7 +26,7 @@ test "a number is removed under hum that's 10 dB louder, and the hum alone is le
     line.add_tones(8 * spans[i].0, 8 * spans[i].1, tones)
   }
 
-  expect_removed(line, spans, "5599")
+  expect_removed(line, "5599", spans.map(((from, to)) => (8 * from, 8 * to)))
 }
 
 test "brief tones are beeped under a drone, wherever a lost packet cuts them off" {
@@ -43,9 +35,7 @@ test "brief tones are beeped under a drone, wherever a lost packet cuts them off
   end = 6240 - each(0..24)
   line.add_tones(end - 720, end, tones_of(each('7', '*', '2', 'C'), -18.0))
   line.lose(end, end + 960)
-  outcome = run_mix(line)
-  expect outcome.typed() == ""
-  expect_beeps([(end - 720, end)], line.hz, line.samples(), outcome.audio)
+  expect_removed(line, "", [(end - 720, end)])
 }
 
 type Level = Int where -34 <= it <= -14
@@ -105,7 +95,7 @@ test "a drone changes no digit, and hides no press or brief tones from the beep"
     }
 
     mix.add_tones(from * ms, to * ms, key_tones(touch.key, line.level, line.twist, touch.detuning))
-    spans.push((from, to))
+    spans.push((from * ms, to * ms))
     :press(length, dropout) = touch.stroke else continue
     typed.push_char(symbol_of(touch.key))
     gap = dropout else continue
@@ -117,7 +107,7 @@ test "a drone changes no digit, and hides no press or brief tones from the beep"
     }
   }
 
-  expect_removed(mix, spans, typed)
+  expect_removed(mix, typed, spans)
 }
 
 test "a drone doesn't hide the shortest press, even if they start together" (
@@ -128,5 +118,5 @@ test "a drone doesn't hide the shortest press, even if they start together" (
 ) {
   var mix = line.with_drone(drone, 0, 100)
   mix.add_tones(0, 40 * mix.hz / 1000, key_tones(key, line.level, line.twist, detuning))
-  expect_removed(mix, [(0, 40)], "{symbol_of(key)}")
+  expect_removed(mix, "{symbol_of(key)}", [(0, 40 * mix.hz / 1000)])
 }

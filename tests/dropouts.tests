@@ -4,16 +4,11 @@ import /src/rate { Rate }
 import /src/signals {
   Detuning, KeyNumber, Mix, Percent, Tones, Twist, key_tones, symbol_of, symbols, tones_of,
 }
-import ./calls { bursts, expect_beeped, expect_beeps, run_mix }
-
-fn expect_removed(press: Mix, symbol: Char) {
-  outcome = run_mix(press)
-  expect outcome.typed() == "{symbol}"
-  expect_beeped(press, press.samples(), outcome.audio)
-}
+import ./calls { bursts, expect_removed, run_mix }
 
 test "10 ms of a key, a dropout and 15 ms more are a press" {
-  expect_removed(bursts(tones_of('5'), [(0, 10), (30, 45)], each(Rate.all)), '5')
+  press = bursts(tones_of('5'), [(0, 10), (30, 45)], each(Rate.all))
+  expect_removed(press, "5", [press.span()])
 }
 
 test "a short press survives a lost packet, wherever it falls" {
@@ -23,12 +18,13 @@ test "a short press survives a lost packet, wherever it falls" {
   var press = Mix.new(1200)
   press.add_tones(410, 410 + length, tones_of(symbol))
   press.lose(lost, lost + 160)
-  expect_removed(press, symbol)
+  expect_removed(press, "{symbol}", [press.span()])
 }
 
 test "a press that's all short pieces gives one digit" {
   symbol = each(symbols.char_list())
-  expect_removed(bursts(tones_of(symbol), List.filled_by(6, i => (30 * i, 30 * i + 10))), symbol)
+  press = bursts(tones_of(symbol), List.filled_by(6, i => (30 * i, 30 * i + 10)))
+  expect_removed(press, "{symbol}", [press.span()])
 }
 
 test "pieces that are out of tune, faint or uneven are no press" {
@@ -44,8 +40,7 @@ test "pieces that are out of tune, faint or uneven are no press" {
   )
 
   mix = bursts(tones, [(0, 10), (30, 40)])
-  outcome = run_mix(mix)
-  expect outcome.typed() == "" and outcome.audio == mix.samples()
+  expect_removed(mix, "", [])
 }
 
 test "pieces are no press unless they're all of one key" {
@@ -80,8 +75,9 @@ fn with_scraps(symbol: Char, from: Int, dropout: Int) -> Mix {
 
 test "scraps beyond a dropout of any length are beeped, and alike for every key" {
   (from, dropout) = (each(203, 222, 237), 8 * each(2, 4, 7, 9, 10, 12, 20))
-  expect_removed(with_scraps('1', from, dropout), '1')
-  expected = run_mix(with_scraps('1', from, dropout)).audio
+  press = with_scraps('1', from, dropout)
+  expect_removed(press, "1", [press.span()])
+  expected = run_mix(press).audio
   for symbol in symbols.chars {
     is_same = run_mix(with_scraps(symbol, from, dropout)).audio == expected
     expect (symbol, is_same) == (symbol, true)
@@ -93,9 +89,7 @@ test "scraps are beeped on a line with some hiss" {
   press = with_scraps(symbol, 200 + 4 * each(0..10), each(56, 62, 68))
   var line = copy press
   line.add_noise(-35.0)
-  outcome = run_mix(line)
-  expect outcome.typed() == "{symbol}"
-  expect_beeped(press, line.samples(), outcome.audio)
+  expect_removed(line, "{symbol}", [press.span()])
 }
 
 test "a short press survives a lost packet on a line with a constant offset" {
@@ -103,9 +97,7 @@ test "a short press survives a lost packet on a line with a constant offset" {
   line.add_tones(410, 730, tones_of('5', -30.0))
   line.add_offset(each(-500.0, 500.0))
   line.lose(490, 650)
-  outcome = run_mix(line)
-  expect outcome.typed() == "5"
-  expect_beeps([(410, 730)], line.hz, line.samples(), outcome.audio)
+  expect_removed(line, "5", [(410, 730)])
 }
 
 // Presses a key twice for 40 ms, 40 ms apart, with a dropout in the second press.
@@ -116,9 +108,7 @@ fn expect_repeat(symbol: Char, first: Tones, second: Tones, lost: (Int, Int), ra
   line.add_tones(spans[0].0, spans[0].1, first)
   line.add_tones(spans[1].0, spans[1].1, second)
   line.lose((960 + lost.0) * tick, (960 + lost.1) * tick)
-  outcome = run_mix(line)
-  expect outcome.typed() == "{symbol}{symbol}"
-  expect_beeps(spans, line.hz, line.samples(), outcome.audio)
+  expect_removed(line, "{symbol}{symbol}", spans)
 }
 
 test "a dropout doesn't make a repeat with a fainter high tone into an echo" {
@@ -151,20 +141,20 @@ test "a short press survives a packet that a gateway has repeated" {
   symbol = each('2', '0', '#')
   var press = one_press(tones_of(symbol).detuned(-1.0, -1.0), 120, 170)
   press.values.copy_items(8 * 120, 8 * 140, 8 * 20)
-  expect_removed(press, symbol)
+  expect_removed(press, "{symbol}", [press.span()])
 }
 
 test "a short press survives a dip in its level" {
   var press = one_press(tones_of('*'), 104, 144)
   for edit value in press.values[8 * 114..8 * 134] { value /= 4.0 }
-  expect_removed(press, '*')
+  expect_removed(press, "*", [press.span()])
 }
 
 test "a short press survives tones that start afresh" {
   tones = tones_of('6').detuned(-1.4, -1.4)
   var press = one_press(tones, 100, 130)
   press.add_tones(8 * 131, 8 * 140, tones)
-  expect_removed(press, '6')
+  expect_removed(press, "6", [press.span()])
 }
 
 // Times are in ticks, which are samples at 8 kHz.
@@ -211,6 +201,6 @@ test "a short press survives a dropout, whatever fills it" (
   // A whole packet is the likeliest length, and the hardest.
   for size in [gap.length, 20 * ms] {
     press = stroke.broken(start, length, Break { ..gap, length: size })
-    expect_removed(press, symbol_of(stroke.key))
+    expect_removed(press, "{symbol_of(stroke.key)}", [press.span()])
   }
 }

@@ -2,21 +2,14 @@
 
 import /src/rate { Rate }
 import /src/signals { KeyNumber, Mix, Permille, Twist, key_tones, keypad_hz, symbol_of, tones_of }
-import ./calls { expect_beeped, expect_beeps, run_mix }
-
-// Expects a press to give its digit once and have one unbroken beep, on a line with other sounds.
-fn expect_one_press(press: Mix, line: Mix, symbol: Char) {
-  outcome = run_mix(line)
-  expect outcome.typed() == "{symbol}"
-  expect_beeped(press, line.samples(), outcome.audio)
-}
+import ./calls { expect_beeps, expect_removed, run_mix }
 
 test "a key stays held and beeped through a second of a louder sound" {
   var press = Mix.new(11_200)
   press.add_tones(400, 10_400, tones_of('4', -25.0))
   var line = copy press
   line.add_sine(1200, 9200, 500.0, -8.0)
-  expect_one_press(press, line, '4')
+  expect_removed(line, "4", [press.span()])
 }
 
 test "a key stays held and beeped through 400 ms of much louder noise" {
@@ -26,7 +19,7 @@ test "a key stays held and beeped through 400 ms of much louder noise" {
   press.add_tones(800, 8800, tones_of(symbol, -20.0))
   var line = copy press
   line.add_noise_between(3200, 6400, -2.0, seed)
-  expect_one_press(press, line, symbol)
+  expect_removed(line, "{symbol}", [press.span()])
 }
 
 test "scattered dips under noise don't add up to letting a key go" {
@@ -34,7 +27,7 @@ test "scattered dips under noise don't add up to letting a key go" {
   press.add_tones(400, 5200, tones_of('D', -30.0))
   var line = copy press
   line.add_noise_between(880, 4720, each(-20.0, -18.0, -16.0, -14.0), 21_057)
-  expect_one_press(press, line, 'D')
+  expect_removed(line, "D", [press.span()])
 }
 
 test "a key that's heard under a whistle then stays held for 400 ms that hide it" {
@@ -44,7 +37,7 @@ test "a key that's heard under a whistle then stays held for 400 ms that hide it
   hidden = 1200 + 400 * each(0..12)
   line.add_sine(1000, hidden, 2600.0, -15.0)
   line.add_noise_between(hidden, hidden + 3200, -8.0, hidden)
-  expect_one_press(press, line, '4')
+  expect_removed(line, "4", [press.span()])
 }
 
 test "noise keeps a beep going for 520 ms at most" {
@@ -129,7 +122,7 @@ fn expect_held(hold: Hold) {
     from = to + 20 * ms
   }
 
-  expect_one_press(press, line, symbol)
+  expect_removed(line, "{symbol}", [press.span()])
 }
 
 test "a held key gives one digit and one beep, whatever comes over it" (hold: Hold) {
@@ -151,7 +144,7 @@ test "noise of any level hides a key for 480 ms without ending its press" (
   for db in -24..=0 by 2 {
     var line = copy press
     line.add_noise_between(880, 4720, F64(db), seed)
-    expect_one_press(press, line, symbol)
+    expect_removed(line, "{symbol}", [press.span()])
   }
 }
 
@@ -186,7 +179,7 @@ test "a key stays held and beeped through seconds of noise" (
   for db in [-24.0, -20.0, -15.0] {
     var line = copy press
     line.add_noise_between(1200, 17_200, db, seed)
-    expect_one_press(press, line, symbol)
+    expect_removed(line, "{symbol}", [press.span()])
   }
 }
 
@@ -208,5 +201,5 @@ test "a key that's wholly hidden for just under 500 ms stays held and beeped" {
   var line = copy press
   from = 880 + each(0..40)
   line.add_noise_between(from, from + 8 * each(485, 495), -5.0, from)
-  expect_one_press(press, line, '9')
+  expect_removed(line, "9", [press.span()])
 }

@@ -2,7 +2,7 @@
 
 import /src/rate { Rate }
 import /src/signals { Mix, Tones, steady, symbols, tones_of }
-import ./calls { bursts, expect_beeped, expect_beeps, run_mix }
+import ./calls { bursts, expect_removed, run_mix }
 
 // Between them, these keys have all eight tones, and the closest and farthest pairs.
 fn each_symbol() -> Char { each('A', '6', '8', '*') }
@@ -24,12 +24,6 @@ fn each_accepted(symbol: Char) -> Tones {
   Tones { ..tones_of(symbol).detuned(low_percent, high_percent), low_db, high_db }
 }
 
-fn expect_ignored(mix: Mix) {
-  outcome = run_mix(mix)
-  expect outcome.typed() == ""
-  expect outcome.audio == mix.samples()
-}
-
 test "40 ms is a press at the limits of level and tuning, even if half of it drops out" {
   symbol = each_symbol()
   spans: List<(Int, Int)> = match each(0..4) {
@@ -38,18 +32,14 @@ test "40 ms is a press at the limits of level and tuning, even if half of it dro
   }
 
   press = bursts(each_accepted(symbol), spans, each(Rate.all))
-  outcome = run_mix(press)
-  expect outcome.typed() == "{symbol}"
-  expect_beeped(press, press.samples(), outcome.audio)
+  expect_removed(press, "{symbol}", [press.span()])
 }
 
 test "a press that clips is no voice, though it's out of tune" {
   (symbol, low_percent, high_percent) = each(('5', -1.5, 0.0), ('*', 1.0, -1.0))
   var press = Mix.new(2400)
   press.add_tones(800, 1600, tones_of(symbol, 3.0).detuned(low_percent, high_percent))
-  outcome = run_mix(press)
-  expect outcome.typed() == "{symbol}"
-  expect_beeped(press, press.samples(), outcome.audio)
+  expect_removed(press, "{symbol}", [press.span()])
 }
 
 test "every key is a press at any tuning, however hard it clips" {
@@ -58,19 +48,14 @@ test "every key is a press at any tuning, however hard it clips" {
   tones = Tones { ..tones_of(symbol), low_db, high_db }
   var press = Mix.new(1000)
   press.add_tones(210, 770, tones.detuned(F64(each(-3..=3)) / 2.0, F64(each(-3..=3)) / 2.0))
-  outcome = run_mix(press)
-  expect outcome.typed() == "{symbol}"
-  expect_beeped(press, press.samples(), outcome.audio)
+  expect_removed(press, "{symbol}", [press.span()])
 }
 
 test "20 ms is beeped but is no press, even twice with the shortest pause" {
   mix = bursts(each_accepted(each_symbol()), [(0, 20), (60, 80)], each(Rate.all))
-  outcome = run_mix(mix)
-  expect outcome.typed() == ""
-
-  (ms, from) = (mix.hz / 1000, mix.values.find_where(value => value != 0.0) else panic("no tones"))
+  (ms, from) = (mix.hz / 1000, mix.span().0)
   spans = [(from, from + 20 * ms - 1), (from + 60 * ms, from + 80 * ms - 1)]
-  expect_beeps(spans, mix.hz, mix.samples(), outcome.audio)
+  expect_removed(mix, "", spans)
 }
 
 test "a dropout of 20 ms is bridged, and a pause of 40 ms isn't" {
@@ -94,11 +79,11 @@ test "tones beyond any limit give no digit, and come out unchanged" {
     Tones { ..key, low_db: -20.0 },
   )
 
-  expect_ignored(bursts(tones, [(0, each(10, 20, 40, 80))], each(Rate.all)))
+  expect_removed(bursts(tones, [(0, each(10, 20, 40, 80))], each(Rate.all)), "", [])
 }
 
 test "two whistles near 7 kHz are no key" {
-  expect_ignored(bursts(Tones { low_hz: 7230.0, high_hz: 6664.0 }, [(0, 80)], :khz16))
+  expect_removed(bursts(Tones { low_hz: 7230.0, high_hz: 6664.0 }, [(0, 80)], :khz16), "", [])
 }
 
 // Returns each frequency above narrowband that a rate of some whole kHz would fold onto a tone.
@@ -115,7 +100,7 @@ test "no tone above 4 kHz stands in for one of a key's, however loud it is" {
     Tones { ..key, high_hz: each_image(key.high_hz, rate), high_db: -3.0 }
   }
 
-  expect_ignored(steady(tones, rate.hz))
+  expect_removed(steady(tones, rate.hz), "", [])
 }
 
 test "on a silent line, presses at the limits all leave the same recording" {

@@ -4,7 +4,7 @@
 import math { pi, tau }
 import random
 import /src/signals { Mix, amplitude, symbol_of, symbols, tones_of }
-import ./calls { expect_beeped, run, run_mix }
+import ./calls { expect_removed, run, run_mix }
 
 // The first three formants of some vowels, as men, women and children say them.
 const first_formants = [730, 850, 1030, 640, 760, 850, 660, 570, 530, 270, 300, 490]
@@ -130,10 +130,7 @@ test "talk just before and after a press is kept" {
   var line = copy press
   add_speech(edit line, 0, 1610, -20.0, seed)
   add_speech(edit line, 2410, 4000, -20.0, seed + 100)
-  input = line.samples()
-  outcome = run(input)
-  expect outcome.typed() == "{symbol}"
-  expect_beeped(press, input, outcome.audio)
+  expect_removed(line, "{symbol}", [press.span()])
 }
 
 test "a press is found and beeped under quieter talk" {
@@ -143,10 +140,7 @@ test "a press is found and beeped under quieter talk" {
   press.add_tones(810, 1610, tones_of(symbol))
   var line = copy press
   add_speech(edit line, 0, 2400, -22.0, seed)
-  input = line.samples()
-  outcome = run(input)
-  expect outcome.typed() == "{symbol}"
-  expect_beeped(press, input, outcome.audio)
+  expect_removed(line, "{symbol}", [press.span()])
 }
 
 test "talk as loud as a held key neither repeats its digit nor breaks its beep" {
@@ -156,10 +150,7 @@ test "talk as loud as a held key neither repeats its digit nor breaks its beep" 
   press.add_tones(410, 11_000, tones_of(symbol, -20.0))
   var line = copy press
   add_speech(edit line, 1000, 10_500, -17.0, seed)
-  input = line.samples()
-  outcome = run(input)
-  expect outcome.typed() == "{symbol}"
-  expect_beeped(press, input, outcome.audio)
+  expect_removed(line, "{symbol}", [press.span()])
 }
 
 test "louder talk doesn't turn a held key into another of its row or column" {

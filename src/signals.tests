@@ -77,8 +77,8 @@ pub fn Mix.add_offset(edit self, offset: F64) {
   for edit value in @values { value += offset }
 }
 
-// Silences a stretch, as the daemon does for a lost packet.
-pub fn Mix.lose(edit self, from: Int, to: Int) { @values[from..to].fill(0.0) }
+// Zeroes a stretch, as for a lost packet that nobody reports.
+pub fn Mix.silence(edit self, from: Int, to: Int) { @values[from..to].fill(0.0) }
 
 // Tones that happen to cancel in their last eighth of a millisecond would be a shorter sound. This
 // leaves something there.

@@ -97,7 +97,7 @@ test "under a louder sound, a beep goes on for 500 ms after its tones and no lon
   }
 
   // A lost packet doesn't add to the time.
-  line.lose(300 * ms, each(300, 320) * ms)
+  line.silence(300 * ms, each(300, 320) * ms)
   (input, outcome) = (line.samples(), run_mix(line))
   expect outcome.typed() == "{symbol}"
   for i in 50 * ms..650 * ms { expect (i, outcome.audio[i]) == (i, beep_sample(i, rate.hz)) }

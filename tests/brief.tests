@@ -10,7 +10,7 @@ import ./calls { expect_beeps, expect_removed, run_mix }
 test "a press of 40 ms that loses its first packet is beeped, and gives no digit" {
   var line = Mix.new(2400)
   line.add_tones(800, 1120, tones_of('5'))
-  line.lose(800, 960)
+  line.silence(800, 960)
   expect_removed(line, "", [(960, 1120)])
 }
 
@@ -31,7 +31,7 @@ test "10 ms of any key leaves the same beep, at each rate" {
 test "a press's first 20 ms are beeped, though it loses the next two packets" {
   var line = Mix.new(3200)
   line.add_tones(800, 2400, tones_of('5'))
-  line.lose(960, 1280)
+  line.silence(960, 1280)
   expect_removed(line, "5", [(800, 960), (1280, 2400)])
 }
 
@@ -54,7 +54,7 @@ test "brief tones are beeped though a contact bounces for 1 ms" {
   (symbol, end) = (each(symbols.char_list()), 8 * each(120, 122, 126, 130))
   var line = Mix.new(3200)
   line.add_tones(800, end, tones_of(symbol))
-  line.lose(880, 888)
+  line.silence(880, 888)
   outcome = run_mix(line)
   expect outcome.typed() == "" or (end > 960 and outcome.typed() == "{symbol}")
   expect_beeps([(800, end)], line.hz, line.samples(), outcome.audio)
@@ -123,7 +123,7 @@ test "brief tones are beeped however short a gap they have" (
   start = from + (2 * ms + (longer.length - gap - 4 * ms) * bounce.place / 100) * tick
   end = start + gap * tick
   var line = longer.line(blip.tones())
-  line.lose(start, if bounce.restarts { to } else { end })
+  line.silence(start, if bounce.restarts { to } else { end })
   if bounce.restarts { line.add_tones(end, to, blip.tones()) }
   expect_removed(line, "", [(from, to)])
 }
@@ -218,8 +218,8 @@ test "brief tones are beeped between lost packets, on a line with a constant off
   from = 800 + each(0, 13, 39)
   line.add_tones(from, from + 80, tones_of(each(symbols.char_list()), -40.0))
   line.add_offset(each(-1.0, 0.3) * amplitude(-40.0))
-  line.lose(from - 160, from)
-  line.lose(from + 80, from + 240)
+  line.silence(from - 160, from)
+  line.silence(from + 80, from + 240)
   expect_removed(line, "", [(from, from + 80)])
 }
 

@@ -41,7 +41,7 @@ pub fn Outcome.push(edit self, edit remover: Remover, input: [i16], packet_size:
 }
 
 // The buffer isn't silent, as a daemon's would still hold an earlier packet.
-pub fn Outcome.lose(edit self, edit remover: Remover, size: Size) {
+pub fn Outcome.report_loss(edit self, edit remover: Remover, size: Size) {
   var room = List.filled(size, i16(12_345))
   count =
     remover.report_loss(edit room, digit => @digits.push(digit), entry => @results.push(entry))

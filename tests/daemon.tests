@@ -45,9 +45,9 @@ pub fn Daemon.push_to(edit self, position: Size) {
 pub fn Daemon.push_until(edit self, time: Int) { @push_to(time * @ms) }
 
 // Pushes up to one position, and reports the samples from there up to another as lost.
-pub fn Daemon.lose(edit self, from: Size, to: Size) {
+pub fn Daemon.report_loss(edit self, from: Size, to: Size) {
   @push_to(from)
-  @got.lose(edit @remover, to - from)
+  @got.report_loss(edit @remover, to - from)
   @position = to
 }
 

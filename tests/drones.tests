@@ -34,7 +34,7 @@ test "brief tones are beeped under a drone, wherever a lost packet cuts them off
   line.add_sine(0, 9600, each(50.0, 344.0), -25.0)
   end = 6240 - each(0..24)
   line.add_tones(end - 720, end, tones_of(each('7', '*', '2', 'C'), -18.0))
-  line.lose(end, end + 960)
+  line.silence(end, end + 960)
   expect_removed(line, "", [(end - 720, end)])
 }
 

@@ -17,7 +17,7 @@ test "a short press survives a lost packet, wherever it falls" {
   lost = 410 + 32 + each(0..=6) * (length - 160 - 64) / 6
   var press = Mix.new(1200)
   press.add_tones(410, 410 + length, tones_of(symbol))
-  press.lose(lost, lost + 160)
+  press.silence(lost, lost + 160)
   expect_removed(press, "{symbol}", [press.span()])
 }
 
@@ -68,8 +68,8 @@ test "a short press and the pieces of its echo give one digit" {
 fn with_scraps(symbol: Char, from: Int, dropout: Int) -> Mix {
   var press = Mix.new(1200)
   press.add_tones(from, from + 640, tones_of(symbol))
-  press.lose(from + 16, from + 16 + dropout)
-  press.lose(from + 624 - dropout, from + 624)
+  press.silence(from + 16, from + 16 + dropout)
+  press.silence(from + 624 - dropout, from + 624)
   press
 }
 
@@ -96,7 +96,7 @@ test "a short press survives a lost packet on a line with a constant offset" {
   var line = Mix.new(1200)
   line.add_tones(410, 730, tones_of('5', -30.0))
   line.add_offset(each(-500.0, 500.0))
-  line.lose(490, 650)
+  line.silence(490, 650)
   expect_removed(line, "5", [(410, 730)])
 }
 
@@ -107,7 +107,7 @@ fn expect_repeat(symbol: Char, first: Tones, second: Tones, lost: (Int, Int), ra
   var line = Mix.new(1600 * tick, rate.hz)
   line.add_tones(spans[0].0, spans[0].1, first)
   line.add_tones(spans[1].0, spans[1].1, second)
-  line.lose((960 + lost.0) * tick, (960 + lost.1) * tick)
+  line.silence((960 + lost.0) * tick, (960 + lost.1) * tick)
   expect_removed(line, "{symbol}{symbol}", spans)
 }
 

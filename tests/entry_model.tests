@@ -30,7 +30,8 @@ type Beats = List<Beat> where it.size <= 6
 
 data Call { rate: Rate, beats: Beats, ending: Choice, nudge: Nudge }
 
-// Returns a call's audio, which has a hum to tell silence by, and its requests in order.
+// Returns a call's audio, and its requests in order. The audio has a constant offset, so that a
+// sample that's silenced shows.
 fn script_of(call: Call) -> (Mix, List<(Int, Request)>) {
   ms = call.rate.hz / 1000
   var line = Mix.new(10_000 * ms, call.rate.hz), requests = List<(Int, Request)>(), time = 30

@@ -116,7 +116,7 @@ fn expect_held(hold: Hold) {
         line.add_sine(from, to, F64(hz), level + F64(db))
       }
       :noise(db, seed, _) => line.add_noise_between(from, to, level + F64(db), seed)
-      :lost_packet => line.lose(from, to)
+      :lost_packet => line.silence(from, to)
     }
 
     from = to + 20 * ms

@@ -40,7 +40,7 @@ fn script_of(steps: [Step], rate: Rate) -> (Mix, List<Bool>) {
   line.values.truncate(size)
   line.add_noise(-50.0)
   for i, is_lost in lost {
-    if is_lost { line.lose(i, i + 1) }
+    if is_lost { line.silence(i, i + 1) }
   }
 
   (line, lost)
@@ -93,8 +93,11 @@ fn expect_as_modeled(edit remover: Remover, steps: [Step], rate: Rate, size: Pac
     end = silent.position + step.size(rate)
     silent.push_to(end)
     if step.is_lost {
-      while end - daemon.position > size { daemon.lose(daemon.position, daemon.position + size) }
-      daemon.lose(daemon.position, end)
+      while end - daemon.position > size {
+        daemon.report_loss(daemon.position, daemon.position + size)
+      }
+
+      daemon.report_loss(daemon.position, end)
     } else {
       daemon.push_to(end)
     }

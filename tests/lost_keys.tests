@@ -10,7 +10,7 @@ import ./speech { add_speech }
 // Reports one loss in a call, and returns the recording.
 fn recording_with_loss(line: Mix, from: Int, to: Int) -> List<i16> {
   var daemon = Daemon.new(line)
-  daemon.lose(from * daemon.ms, to * daemon.ms)
+  daemon.report_loss(from * daemon.ms, to * daemon.ms)
   daemon.finish()
   daemon.got.audio
 }
@@ -56,7 +56,7 @@ test "in five minutes of talk, four in five lost packets still come out as the o
     var daemon = Daemon.new(line)
     for from in 160..80_000 by 160 {
       if rng.below(100) < 3 and from > daemon.position {
-        daemon.lose(from, from + 160)
+        daemon.report_loss(from, from + 160)
         starts.push(from)
       }
     }

@@ -172,7 +172,7 @@ test "the distortion of a clipped press isn't taken for a voice" {
 test "talk that's loud enough to clip is left alone, even with lost packets" {
   var mix = Mix.new(80_000)
   add_speech(edit mix, 0, 80_000, 3.0, each(0..6))
-  for from in 0..each(0, 80_000) by 320 { mix.lose(from, from + 160) }
+  for from in 0..each(0, 80_000) by 320 { mix.silence(from, from + 160) }
   outcome = run_mix(mix)
   expect outcome.typed() == ""
   expect outcome.audio == mix.samples()
@@ -183,7 +183,7 @@ test "talk that lost packets have cut to pieces gives no digit, and comes out un
   var mix = Mix.new(80_000), rng = random.new(seed)
   add_speech(edit mix, 0, 80_000, -18.0, seed)
   for from in 0..80_000 by 160 {
-    if rng.below(4) == 0 { mix.lose(from, from + 160) }
+    if rng.below(4) == 0 { mix.silence(from, from + 160) }
   }
 
   input = mix.samples()

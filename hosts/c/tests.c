@@ -154,7 +154,8 @@ static void no_digit(void *context, const keytone_Digit *digit) {
   EXPECT(!"a digit that the entry should have taken");
 }
 
-// Types 32 digits over a hum at the highest rate, each just as the longest wait runs out.
+// Types 32 digits at the highest rate, each just as the longest wait runs out. The line has a
+// constant offset, so that a sample that isn't silenced shows.
 static void test_longest_entry(void) {
   enum { HZ = 48000, PACKET = HZ / 50, WAIT = 60 * HZ, RECOGNITION = 30 * HZ / 1000 };
   const char *keys = KEYS, *number = "40710123456789987654321055500918";

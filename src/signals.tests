@@ -45,10 +45,21 @@ pub fn key_tones(
 
 pub fn amplitude(db: F64) -> F64 { 32767.0 * F64(10).pow((db - 3.14) / 20.0) }
 
+// One sample at 8 kHz. Any whole number of ticks falls on a sample at every rate.
+pub const tick = 125us
+
+// From one time up to another, counted from the start of a call.
+pub type Span = (Duration, Duration)
+
+pub fn samples_in(time: Duration, hz: Int = 8000) -> Int { time.micros() * hz / 1_000_000 }
+
 // Audio that starts silent, and has sounds mixed into it. Positions are in samples.
 pub data Mix { hz: Int, values: List<F64> }
 
 pub fn Mix.new(size: Size, hz: Int = 8000) -> Mix { Mix { hz, values: List.filled(size, 0.0) } }
+
+// Returns the position of the sample at a time.
+pub fn Mix.at(self, time: Duration) -> Int { samples_in(time, @hz) }
 
 pub fn Mix.add_sine(edit self, from: Int, to: Int, hz: F64, db: F64) {
   peak = amplitude(db)

@@ -22,20 +22,20 @@ test "a press is beeped from edge to edge at each rate, and the rest is unchange
 test "a short press that's uneven and out of tune is beeped" {
   symbol = each(symbols.char_list())
   tones = Tones { ..tones_of(symbol).detuned(1.5, -1.5), high_db: each(-18.0, -6.0) }
-  press = bursts(tones, [(0, 40)])
+  press = bursts(tones, [(0ms, 40ms)])
   expect_removed(on_each_line(press), "{symbol}", [press.span()])
 }
 
 test "a press is beeped across its dropouts, with the scraps beyond them" {
   symbol = each(symbols.char_list())
-  press = bursts(tones_of(symbol), [(0, 10), (30, 80), (100, 150), (170, 180)])
+  press = bursts(tones_of(symbol), [(0ms, 10ms), (30ms, 80ms), (100ms, 150ms), (170ms, 180ms)])
   expect_removed(on_each_line(press), "{symbol}", [press.span()])
 }
 
 test "a scrap of a millisecond or two beyond a dropout is beeped" {
   symbol = each(symbols.char_list())
-  scrap = each(1, 2, 4)
-  spans = [(5 - scrap, 5), (25, 80), (100, 100 + scrap)]
+  scrap = each(1ms, 2ms, 4ms)
+  spans = [(5ms - scrap, 5ms), (25ms, 80ms), (100ms, 100ms + scrap)]
   press = bursts(tones_of(symbol, -4.0), spans)
   expect_removed(on_each_line(press), "{symbol}", [press.span()])
 }

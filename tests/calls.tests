@@ -4,7 +4,7 @@ import math { tau }
 import /keytone { Digit, Remover }
 import /src/entry { EntryResult }
 import /src/rate { Rate, max_delay }
-import /src/signals { Mix, Tones }
+import /src/signals { Mix, Span, Tones, samples_in }
 
 pub type PacketSize = Int where 1 <= it <= 6000
 
@@ -60,12 +60,14 @@ pub fn Outcome.flush(edit self, edit remover: Remover, room: Size = max_delay) {
   @audio.extend(rest[..count])
 }
 
-// Sounds the tones in each span of milliseconds, at each of several offsets from the blocks.
-pub fn bursts(tones: Tones, spans: [(Int, Int)], rate: Rate = :khz8) -> Mix {
-  ms = rate.hz / 1000
-  offset = 50 * ms + each(0..5) * (ms + 1)
-  var mix = Mix.new((spans[spans.size - 1].1 + 100) * ms, rate.hz)
-  for (from, to) in spans { mix.add_tones(offset + from * ms, offset + to * ms, tones) }
+// Sounds the tones in each span, at each of several offsets from the blocks.
+pub fn bursts(tones: Tones, spans: [Span], rate: Rate = :khz8) -> Mix {
+  var mix = Mix.new(samples_in(spans[spans.size - 1].1 + 100ms, rate.hz), rate.hz)
+  offset = mix.at(50ms) + each(0..5) * (mix.at(1ms) + 1)
+  for (from, to) in spans {
+    mix.add_tones(offset + mix.at(from), offset + mix.at(to), tones)
+  }
+
   mix
 }
 

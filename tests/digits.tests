@@ -23,15 +23,15 @@ test "40 ms is a press even when it's uneven, out of tune and noisy" {
   symbol = each(symbols.char_list())
   percent = each(-1.5, 1.5)
   tones = Tones { ..tones_of(symbol).detuned(percent, -percent), high_db: each(-18.0, -6.0) }
-  var mix = bursts(tones, [(0, 40)])
+  var mix = bursts(tones, [(0ms, 40ms)])
   mix.add_noise(-25.0)
   expect typed(mix) == "{symbol}"
 }
 
 test "20 ms is no press, however often it comes" {
   tones = tones_of(each(symbols.char_list()))
-  period = each(60, 65, 80)
-  var mix = bursts(tones, List.filled_by(3, i => (period * i, period * i + 20)))
+  period = each(60ms, 65ms, 80ms)
+  var mix = bursts(tones, List.filled_by(3, i => (period * i, period * i + 20ms)))
   mix.add_noise(each(-200.0, -25.0))
   expect typed(mix) == ""
 }
@@ -39,7 +39,7 @@ test "20 ms is no press, however often it comes" {
 test "tones that are 3.5% out of tune are no press, even at their edges" {
   (low, high) = each((-3.5, 0.0), (3.5, 0.0), (0.0, -3.5), (0.0, 3.5))
   tones = tones_of(each(symbols.char_list())).detuned(low, high)
-  expect typed(bursts(tones, [(0, 50), (70, 120)])) == ""
+  expect typed(bursts(tones, [(0ms, 50ms), (70ms, 120ms)])) == ""
 }
 
 test "a key that's held for 10 s gives one digit" {
@@ -50,18 +50,19 @@ test "a key that's held for 10 s gives one digit" {
 
 test "dropouts of up to 20 ms are bridged" {
   symbol = each(symbols.char_list())
-  gap = each(3, 10, 20)
-  expect typed(bursts(tones_of(symbol), [(0, 50), (50 + gap, 120), (120 + gap, 190)])) == "{symbol}"
+  gap = each(3ms, 10ms, 20ms)
+  spans = [(0ms, 50ms), (50ms + gap, 120ms), (120ms + gap, 190ms)]
+  expect typed(bursts(tones_of(symbol), spans)) == "{symbol}"
 }
 
 test "two halves that are each too short make one press" {
   symbol = each(symbols.char_list())
-  expect typed(bursts(tones_of(symbol), [(0, 22), (42, 64)])) == "{symbol}"
+  expect typed(bursts(tones_of(symbol), [(0ms, 22ms), (42ms, 64ms)])) == "{symbol}"
 }
 
 test "a pause of 40 ms separates two presses of one key" {
   symbol = each(symbols.char_list())
-  var mix = bursts(tones_of(symbol), [(0, 40), (80, 120)])
+  var mix = bursts(tones_of(symbol), [(0ms, 40ms), (80ms, 120ms)])
   mix.add_noise(each(-200.0, -22.0))
   expect typed(mix) == "{symbol}{symbol}"
 }
@@ -73,7 +74,7 @@ test "a held key gives one digit though its level dips" {
 }
 
 test "a held key gives one digit though a loud sound drowns it for a while" {
-  var mix = bursts(tones_of('4', -25.0), [(0, 600)])
+  var mix = bursts(tones_of('4', -25.0), [(0ms, 600ms)])
   mix.add_sine(800, 4000, 500.0, -5.0)
   expect typed(mix) == "4"
 }

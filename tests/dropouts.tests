@@ -7,7 +7,7 @@ import /src/signals {
 import ./calls { bursts, expect_removed, run_mix }
 
 test "10 ms of a key, a dropout and 15 ms more are a press" {
-  press = bursts(tones_of('5'), [(0, 10), (30, 45)], each(Rate.all))
+  press = bursts(tones_of('5'), [(0ms, 10ms), (30ms, 45ms)], each(Rate.all))
   expect_removed(press, "5", [press.span()])
 }
 
@@ -23,7 +23,7 @@ test "a short press survives a lost packet, wherever it falls" {
 
 test "a press that's all short pieces gives one digit" {
   symbol = each(symbols.char_list())
-  press = bursts(tones_of(symbol), List.filled_by(6, i => (30 * i, 30 * i + 10)))
+  press = bursts(tones_of(symbol), List.filled_by(6, i => (30ms * i, 30ms * i + 10ms)))
   expect_removed(press, "{symbol}", [press.span()])
 }
 
@@ -39,7 +39,7 @@ test "pieces that are out of tune, faint or uneven are no press" {
     Tones { ..key, low_db: -20.0 },
   )
 
-  mix = bursts(tones, [(0, 10), (30, 40)])
+  mix = bursts(tones, [(0ms, 10ms), (30ms, 40ms)])
   expect_removed(mix, "", [])
 }
 
@@ -52,7 +52,7 @@ test "pieces are no press unless they're all of one key" {
 }
 
 test "pieces that span only 20 ms, or that a pause of 40 ms separates, are no press" {
-  spans = each([(0, 10), (15, 20)], [(0, 10), (50, 60)])
+  spans = each([(0ms, 10ms), (15ms, 20ms)], [(0ms, 10ms), (50ms, 60ms)])
   expect run_mix(bursts(tones_of(each(symbols.char_list())), spans)).typed() == ""
 }
 

@@ -4,18 +4,18 @@
 import /keytone { Digit, Remover }
 import /src/entry { EntryResult, Reason }
 import /src/rate { Rate }
-import /src/signals { KeyNumber, Mix, Nudge, symbol_of }
+import /src/signals { KeyNumber, Mix, Nudge, samples_in, symbol_of }
 import ./calls { Outcome, PacketSize }
 import ./daemon { Daemon, number_of, press }
 
 type Choice = Int where 0 <= it < 6
 type DigitCount = Int where 0 <= it <= 4
 
-// In milliseconds. These make a request, a press and the end of a wait or a stretch often meet.
-const gaps = [100, 200, 300, 1000, 1005, 1100]
-const waits = [1000, 1000, 1005, 1100, 2000, 999]
-const offsets = [-1000, -100, -10, 0, 1000, 1040]
-const endings = [-5, 0, 50, 1000, 1050, 2100]
+// These make a request, a press and the end of a wait or a stretch often meet.
+const gaps = [100ms, 200ms, 300ms, 1000ms, 1005ms, 1100ms]
+const waits = [1000ms, 1000ms, 1005ms, 1100ms, 2000ms, 999ms]
+const offsets = [-1000ms, -100ms, -10ms, 0ms, 1000ms, 1040ms]
+const endings = [-5ms, 0ms, 50ms, 1000ms, 1050ms, 2100ms]
 
 type Request = open(DigitCount, Choice) | cancel
 
@@ -33,17 +33,18 @@ data Call { rate: Rate, beats: Beats, ending: Choice, nudge: Nudge }
 // Returns a call's audio, and its requests in order. The audio has a constant offset, so that a
 // sample that's silenced shows.
 fn script_of(call: Call) -> (Mix, List<(Int, Request)>) {
-  ms = call.rate.hz / 1000
-  var line = Mix.new(10_000 * ms, call.rate.hz), requests = List<(Int, Request)>(), time = 30
+  var line = Mix.new(10 * call.rate.hz, call.rate.hz)
+  var requests = List<(Int, Request)>()
+  var time = 30ms
   for beat in call.beats {
     time += gaps[beat.gap]
-    press(edit line, symbol_of(beat.key), time - 30, 60)
+    press(edit line, symbol_of(beat.key), time - 30ms, 60ms)
     for timed in beat.requests {
-      requests.push((max(0, (time + offsets[timed.offset]) * ms + timed.nudge), timed.request))
+      requests.push((max(0, line.at(time + offsets[timed.offset]) + timed.nudge), timed.request))
     }
   }
 
-  size = (time + endings[call.ending]) * ms + call.nudge
+  size = line.at(time + endings[call.ending]) + call.nudge
   line.values.truncate(size)
   line.add_offset(20.0)
   (line, requests.map(((at, request)) => (min(at, size), request)).sorted_by(((at, _)) => at))
@@ -92,15 +93,17 @@ fn Model.ask(edit self, request: Request) -> Bool {
     return was_open
   }
 
-  if @entry is not none or max_digits < 1 or waits[choice] < 1000 { return false }
-  wait = waits[choice] * @hz / 1000
+  if @entry is not none or max_digits < 1 or waits[choice] < 1s { return false }
+  wait = samples_in(waits[choice], @hz)
   @entry = Open { opened: @position, max_digits, wait, left: wait }
   true
 }
 
 fn Daemon.ask(edit self, request: Request) -> Bool {
   match request {
-    :open(max_digits, wait) => @remover.open_entry(max_digits, waits[wait]) catch _ { return false }
+    :open(max_digits, wait) => @remover.open_entry(max_digits, waits[wait].ms()) catch _ {
+      return false
+    }
     :cancel => @got.cancel(edit @remover) catch _ { return false }
   }
 

@@ -1,7 +1,7 @@
 // Each of README.md's limits, at every rate, alone and together.
 
 import /src/rate { Rate }
-import /src/signals { Mix, Tones, steady, symbols, tones_of }
+import /src/signals { Mix, Span, Tones, steady, symbols, tones_of }
 import ./calls { bursts, expect_removed, run_mix }
 
 // Between them, these keys have all eight tones, and the closest and farthest pairs.
@@ -26,9 +26,9 @@ fn each_accepted(symbol: Char) -> Tones {
 
 test "40 ms is a press at the limits of level and tuning, even if half of it drops out" {
   symbol = each_symbol()
-  spans: List<(Int, Int)> = match each(0..4) {
-    0 => [(0, 40)]
-    n => [(0, 8 * n - 6), (8 * n + 14, 40)]
+  spans: List<Span> = match each(0..4) {
+    0 => [(0ms, 40ms)]
+    n => [(0ms, 8ms * n - 6ms), (8ms * n + 14ms, 40ms)]
   }
 
   press = bursts(each_accepted(symbol), spans, each(Rate.all))
@@ -52,7 +52,7 @@ test "every key is a press at any tuning, however hard it clips" {
 }
 
 test "20 ms is beeped but is no press, even twice with the shortest pause" {
-  mix = bursts(each_accepted(each_symbol()), [(0, 20), (60, 80)], each(Rate.all))
+  mix = bursts(each_accepted(each_symbol()), [(0ms, 20ms), (60ms, 80ms)], each(Rate.all))
   (ms, from) = (mix.hz / 1000, mix.span().0)
   spans = [(from, from + 20 * ms - 1), (from + 60 * ms, from + 80 * ms - 1)]
   expect_removed(mix, "", spans)
@@ -60,8 +60,8 @@ test "20 ms is beeped but is no press, even twice with the shortest pause" {
 
 test "a dropout of 20 ms is bridged, and a pause of 40 ms isn't" {
   symbol = each_symbol()
-  (gap, count) = each((20, 1), (40, 2))
-  mix = bursts(each_accepted(symbol), [(0, 40), (40 + gap, 80 + gap)], each(Rate.all))
+  (gap, count) = each((20ms, 1), (40ms, 2))
+  mix = bursts(each_accepted(symbol), [(0ms, 40ms), (40ms + gap, 80ms + gap)], each(Rate.all))
   expect run_mix(mix).typed() == "{symbol}".repeat(count)
 }
 
@@ -79,11 +79,11 @@ test "tones beyond any limit give no digit, and come out unchanged" {
     Tones { ..key, low_db: -20.0 },
   )
 
-  expect_removed(bursts(tones, [(0, each(10, 20, 40, 80))], each(Rate.all)), "", [])
+  expect_removed(bursts(tones, [(0ms, each(10ms, 20ms, 40ms, 80ms))], each(Rate.all)), "", [])
 }
 
 test "two whistles near 7 kHz are no key" {
-  expect_removed(bursts(Tones { low_hz: 7230.0, high_hz: 6664.0 }, [(0, 80)], :khz16), "", [])
+  expect_removed(bursts(Tones { low_hz: 7230.0, high_hz: 6664.0 }, [(0ms, 80ms)], :khz16), "", [])
 }
 
 // Returns each frequency above narrowband that a rate of some whole kHz would fold onto a tone.

@@ -4,14 +4,14 @@
 import /keytone { Remover }
 import /src/rate { Rate }
 import /src/scraps { may_hold_key }
-import /src/signals { KeyNumber, Mix, Nudge, symbol_of }
+import /src/signals { KeyNumber, Mix, Nudge, samples_in, symbol_of }
 import ./calls { Outcome, PacketSize, beep_sample, run }
 import ./daemon { Daemon, press }
 
 type Choice = Int where 0 <= it < 12
 
-// In milliseconds. These often put a step's end at a limit of the filling, or of a private stretch.
-const lengths = [0, 0, 3, 10, 15, 20, 20, 40, 60, 73, 150, 980]
+// These often put a step's end at a limit of the filling, or of a private stretch.
+const lengths = [0ms, 0ms, 3ms, 10ms, 15ms, 20ms, 20ms, 40ms, 60ms, 73ms, 150ms, 980ms]
 
 // A key's tones start with its step, and go on through any that follow, lost or not.
 type Event = nothing | key(KeyNumber, Choice) | open | cancel
@@ -20,7 +20,7 @@ data Step { event: Event, is_lost: Bool, length: Choice, nudge: Nudge }
 
 type Steps = List<Step> where it.size <= 12
 
-fn Step.size(self, rate: Rate) -> Size { max(0, lengths[@length] * rate.hz / 1000 + @nudge) }
+fn Step.size(self, rate: Rate) -> Size { max(0, samples_in(lengths[@length], rate.hz) + @nudge) }
 
 // Returns a call's audio, with silence for its losses, and which samples those are. It has noise,
 // so that a repeat of the wrong sample shows, and it lasts a whole number of milliseconds.
@@ -30,7 +30,7 @@ fn script_of(steps: [Step], rate: Rate) -> (Mix, List<Bool>) {
   var line = Mix.new(size + 1000 * ms, rate.hz), lost = List<Bool>()
   for step in steps {
     if step.event is :key(key, length) {
-      press(edit line, symbol_of(key), lost.size / ms, lengths[length])
+      press(edit line, symbol_of(key), lost.size / ms * 1ms, lengths[length])
     }
 
     lost.grow_by(step.size(rate), step.is_lost)
@@ -93,11 +93,9 @@ fn expect_as_modeled(edit remover: Remover, steps: [Step], rate: Rate, size: Pac
     end = silent.position + step.size(rate)
     silent.push_to(end)
     if step.is_lost {
-      while end - daemon.position > size {
-        daemon.report_loss(daemon.position, daemon.position + size)
-      }
+      while end - daemon.position > size { daemon.report_loss_to(daemon.position + size) }
 
-      daemon.report_loss(daemon.position, end)
+      daemon.report_loss_to(end)
     } else {
       daemon.push_to(end)
     }

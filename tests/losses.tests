@@ -2,7 +2,7 @@
 
 import /keytone { Digit }
 import /src/rate { Rate }
-import /src/signals { Mix }
+import /src/signals { Mix, samples_in, tick }
 import ./calls { Outcome, beep_sample, run }
 import ./daemon { Daemon, press, typing }
 
@@ -11,23 +11,32 @@ fn ramp(rate: Rate = :khz8) -> Mix {
   Mix { hz: rate.hz, values: List.filled_by(rate.hz / 2, i => F64(i)) }
 }
 
-fn counting(from: Int, to: Int) -> List<i16> { List.filled_by(to - from, i => i16(from + i)) }
-fn zeros(count: Size) -> List<i16> { List.filled(count, i16(0)) }
+// Returns what a ramp holds from one time up to another.
+fn counting(from: Duration, to: Duration, hz: Int = 8000) -> List<i16> {
+  List.filled_by(samples_in(to - from, hz), i => i16(samples_in(from, hz) + i))
+}
 
-// Expects no digit, these samples at these positions, and elsewhere the input.
-fn expect_filled(daemon: Daemon, fills: [(Int, List<i16>)]) {
+fn zeros(length: Duration, hz: Int = 8000) -> List<i16> {
+  List.filled(samples_in(length, hz), i16(0))
+}
+
+// Expects no digit, these samples at these times, and elsewhere the input.
+fn expect_filled(daemon: Daemon, fills: [(Duration, List<i16>)]) {
   var expected = copy daemon.input
-  for (from, samples) in fills { expected[from..from + samples.size].copy_from(samples) }
+  for (time, samples) in fills {
+    expected[daemon.at(time)..][..samples.size].copy_from(samples)
+  }
+
   daemon.expect_audio(expected)
   expect daemon.got.digits == []
 }
 
 test "a lost packet comes out as the one before it" {
   var daemon = Daemon.new(ramp())
-  daemon.report_loss(1600, 1760)
+  daemon.report_loss(200ms, 220ms)
   daemon.finish()
   expect daemon.got.audio.size == 4000
-  expect_filled(daemon, [(1600, counting(1440, 1600))])
+  expect_filled(daemon, [(200ms, counting(180ms, 200ms))])
 }
 
 test "silence that's pushed isn't filled" {
@@ -35,131 +44,134 @@ test "silence that's pushed isn't filled" {
   line.silence(1600, 1760)
   var daemon = Daemon.new(line)
   daemon.finish()
-  expect_filled(daemon, [(1600, zeros(160))])
+  expect_filled(daemon, [(200ms, zeros(20ms))])
 }
 
 test "only 60 ms of a loss are filled, however it's cut into reports and empty pushes" {
-  size = each(800, 160, 1)
+  length = each(100ms, 20ms, tick)
   var daemon = Daemon.new(ramp())
-  for i in 0..800 / size {
-    daemon.report_loss(1600 + i * size, 1600 + (i + 1) * size)
+  for i in 0..100ms / length {
+    daemon.report_loss(200ms + i * length, 200ms + (i + 1) * length)
     expect daemon.remover.push(edit daemon.input[..0], _ => {}, _ => {}) == 0
   }
 
   daemon.finish()
-  packet = counting(1440, 1600)
-  expect_filled(daemon, [(1600, packet + packet + packet + zeros(320))])
+  packet = counting(180ms, 200ms)
+  expect_filled(daemon, [(200ms, packet + packet + packet + zeros(40ms))])
 }
 
 test "a loss soon after another repeats what filled that one" {
   var daemon = Daemon.new(ramp())
-  daemon.report_loss(1600, 1760)
-  daemon.report_loss(1840, 2000)
+  daemon.report_loss(200ms, 220ms)
+  daemon.report_loss(230ms, 250ms)
   daemon.finish()
-  second = counting(1520, 1600) + counting(1760, 1840)
-  expect_filled(daemon, [(1600, counting(1440, 1600)), (1840, second)])
+  second = counting(190ms, 200ms) + counting(220ms, 230ms)
+  expect_filled(daemon, [(200ms, counting(180ms, 200ms)), (230ms, second)])
 }
 
 test "one pushed sample ends a loss, and a report of no samples doesn't begin one" {
   var daemon = Daemon.new(ramp())
-  daemon.report_loss(1000, 1000)
-  daemon.report_loss(1600, 2240)
-  daemon.report_loss(2241, 2801)
+  daemon.report_loss(125ms, 125ms)
+  daemon.report_loss(200ms, 280ms)
+  daemon.report_loss(280ms + tick, 350ms + tick)
   daemon.finish()
-  (packet, blip) = (counting(1440, 1600), zeros(159) + counting(2240, 2241))
+  (packet, blip) = (counting(180ms, 200ms), zeros(20ms - tick) + counting(280ms, 280ms + tick))
   expect_filled(daemon, [
-    (1600, packet + packet + packet + zeros(160)),
-    (2241, blip + blip + blip + zeros(80)),
+    (200ms, packet + packet + packet + zeros(20ms)),
+    (280ms + tick, blip + blip + blip + zeros(10ms)),
   ])
 }
 
 test "there are only zeros before a call's start, and a flush gives a loss at its end" {
   var daemon = Daemon.new(ramp())
-  daemon.report_loss(80, 240)
-  daemon.report_loss(3840, 4000)
+  daemon.report_loss(10ms, 30ms)
+  daemon.report_loss(480ms, 500ms)
   expect daemon.got.audio.size == 3200
   daemon.finish()
-  expect_filled(daemon, [(80, zeros(80) + counting(0, 80)), (3840, counting(3680, 3840))])
+  expect_filled(daemon, [
+    (10ms, zeros(10ms) + counting(0ms, 10ms)),
+    (480ms, counting(460ms, 480ms)),
+  ])
 
   var next = Daemon { ..daemon, position: 0, got: Outcome {} }
-  next.report_loss(0, 160)
+  next.report_loss(0ms, 20ms)
   next.finish()
-  expect_filled(next, [(0, zeros(160))])
+  expect_filled(next, [(0ms, zeros(20ms))])
 }
 
 test "at 48 kHz too, 20 ms are repeated for 60 ms" {
   var daemon = Daemon.new(ramp(:khz48))
-  daemon.report_loss(9600, 13_440)
+  daemon.report_loss(200ms, 280ms)
   daemon.finish()
-  packet = counting(8640, 9600)
-  expect_filled(daemon, [(9600, packet + packet + packet + zeros(960))])
+  packet = counting(180ms, 200ms, 48_000)
+  expect_filled(daemon, [(200ms, packet + packet + packet + zeros(20ms, 48_000))])
 }
 
 test "a lost packet of talk is filled, and a later press is as with no loss" {
-  var line = typing("7", 1000, 1500)
+  var line = typing("7", 1000ms, 1500ms)
   line.add_sine(0, 4000, 440.0, -20.0)
   var daemon = Daemon.new(line)
-  daemon.report_loss(1600, 1760)
+  daemon.report_loss(200ms, 220ms)
   daemon.finish()
-  expect daemon.got.digits == [Digit { symbol: '7', position: 1030 * 8 }]
+  expect daemon.got.digits == [Digit { symbol: '7', position: daemon.at(1030ms) }]
 
   var expected = run(daemon.input).audio
-  expected[1600..1760].copy_from(daemon.input[1440..1600])
+  expected[line.at(200ms)..line.at(220ms)].copy_from(daemon.input[line.at(180ms)..line.at(200ms)])
   daemon.expect_audio(expected)
 }
 
 test "an entry's wait runs out during a loss" {
-  var daemon = Daemon.new(typing("", 0, 2500))
-  daemon.open_at(0, 4, 1000)
-  daemon.push_until(500)
+  var daemon = Daemon.new(typing("", 0ms, 2500ms))
+  daemon.open_at(0ms, 4, 1000ms)
+  daemon.push_until(500ms)
   var reported = Outcome {}
-  reported.report_loss(edit daemon.remover, 16_000)
+  reported.report_loss(edit daemon.remover, samples_in(2000ms))
   expect reported
-    == Outcome { audio: zeros(16_000), results: [daemon.entry(:timed_out, "", 0, 1000)] }
+    == Outcome { audio: zeros(2000ms), results: [daemon.entry(:timed_out, "", 0ms, 1000ms)] }
 }
 
 test "a loss in or after a press or brief tones repeats none of their tones" {
-  (length, rate) = (each(15, 100), each(Rate.khz8, :khz48))
-  var line = typing("", 0, 400, rate)
-  press(edit line, each('1', 'D'), 102, length)
+  (length, rate) = (each(15ms, 100ms), each(Rate.khz8, :khz48))
+  var line = typing("", 0ms, 400ms, rate)
+  press(edit line, each('1', 'D'), 102ms, length)
   var daemon = Daemon.new(line)
-  from = (102 + length + each(-4, 0, 1, 5, 10, 15, 19)) * daemon.ms
-  daemon.report_loss(from, from + each(20, 60, 100) * daemon.ms)
+  from = 102ms + length + each(-4ms, 0ms, 1ms, 5ms, 10ms, 15ms, 19ms)
+  daemon.report_loss(from, from + each(20ms, 60ms, 100ms))
   daemon.finish()
-  expect daemon.got.digits.size == if length == 100 { 1 } else { 0 }
+  expect daemon.got.digits.size == if length == 100ms { 1 } else { 0 }
   for i, sample in daemon.got.audio { expect sample == 0 or sample == beep_sample(i, rate.hz) }
 }
 
 test "a packet that's lost during a press leaves one digit and an unbroken beep" {
-  var daemon = Daemon.new(typing("5", 100, 400))
-  from = each(110, 120, 140, 170) * 8
-  daemon.report_loss(from, from + 160)
+  var daemon = Daemon.new(typing("5", 100ms, 400ms))
+  from = each(110ms, 120ms, 140ms, 170ms)
+  daemon.report_loss(from, from + 20ms)
   daemon.finish()
   expect daemon.got.typed() == "5"
-  daemon.expect_beep(100, 200)
+  daemon.expect_beep(100ms, 200ms)
 }
 
 test "a loss at the end of a press draws out its beep" {
-  var daemon = Daemon.new(typing("5", 100, 400))
-  daemon.report_loss(200 * 8, 300 * 8)
+  var daemon = Daemon.new(typing("5", 100ms, 400ms))
+  daemon.report_loss(200ms, 300ms)
   daemon.finish()
-  daemon.expect_beep(100, 260)
-  expect daemon.got.audio[260 * 8..] == zeros(140 * 8)
+  daemon.expect_beep(100ms, 260ms)
+  expect daemon.got.audio[daemon.at(260ms)..] == zeros(140ms)
 }
 
 test "a loss is silent in a private stretch, and outside it is as with no entry" {
   var line = ramp()
   line.values += ramp().values + ramp().values
   var daemon = Daemon.new(line)
-  daemon.report_loss(720, 800)
-  daemon.open_at(100, 4)
-  daemon.report_loss(800, 880)
-  daemon.cancel_at(200)
-  daemon.report_loss(9520, 9760)
+  daemon.report_loss(90ms, 100ms)
+  daemon.open_at(100ms, 4)
+  daemon.report_loss(100ms, 110ms)
+  daemon.cancel_at(200ms)
+  daemon.report_loss(1190ms, 1220ms)
   daemon.finish()
   expect_filled(daemon, [
-    (720, counting(560, 640)),
-    (800, zeros(8800)),
-    (9600, counting(1440, 1520) + counting(1360, 1440)),
+    (90ms, counting(70ms, 80ms)),
+    (100ms, zeros(1100ms)),
+    (1200ms, counting(180ms, 190ms) + counting(170ms, 180ms)),
   ])
 }

@@ -1,22 +1,22 @@
-// Losses that come just after a key's tones, where no beep covers those. Times are in milliseconds.
+// Losses that come just after a key's tones, where no beep covers those.
 
 import random
 import /src/rate { Rate }
-import /src/signals { KeyNumber, Mix, Permille, Twist, key_tones, symbol_of, symbols }
+import /src/signals { KeyNumber, Mix, Permille, Twist, key_tones, samples_in, symbol_of, symbols }
 import ./calls { beep_sample, run }
 import ./daemon { Daemon, press }
 import ./speech { add_speech }
 
 // Reports one loss in a call, and returns the recording.
-fn recording_with_loss(line: Mix, from: Int, to: Int) -> List<i16> {
+fn recording_with_loss(line: Mix, from: Duration, to: Duration) -> List<i16> {
   var daemon = Daemon.new(line)
-  daemon.report_loss(from * daemon.ms, to * daemon.ms)
+  daemon.report_loss(from, to)
   daemon.finish()
   daemon.got.audio
 }
 
-fn expect_no_tones(recording: [i16], from: Int, to: Int, hz: Int = 8000) {
-  for i in from * hz / 1000..to * hz / 1000 {
+fn expect_no_tones(recording: [i16], from: Duration, to: Duration, hz: Int = 8000) {
+  for i in samples_in(from, hz)..samples_in(to, hz) {
     if recording[i] != 0 { expect (i, recording[i]) == (i, beep_sample(i, hz)) }
   }
 }
@@ -26,13 +26,13 @@ test "a loss doesn't repeat the start of a press that's under or just after anot
   var line = Mix.new(4800)
   if is_under {
     line.add_sine(0, 4800, 440.0, -18.0)
-    press(edit line, symbol, 200, 100)
+    press(edit line, symbol, 200ms, 100ms)
   } else {
     line.add_sine(0, 185 * 8, 440.0, -20.0)
-    press(edit line, symbol, 185, 215)
+    press(edit line, symbol, 185ms, 215ms)
   }
 
-  (from, to) = if is_under { (220, 280) } else { (200, 240) }
+  (from, to) = if is_under { (220ms, 280ms) } else { (200ms, 240ms) }
   recording = recording_with_loss(line, from, to)
   expect_no_tones(recording, from, to)
   expect run(recording).typed() == ""
@@ -42,9 +42,9 @@ test "a loss doesn't repeat the start of a press that's under talk" {
   seed = each(0..32)
   var line = Mix.new(4800)
   add_speech(edit line, 0, 4800, -18.0, seed)
-  press(edit line, symbol_of(seed % 16), 200, 100)
-  recording = recording_with_loss(line, 220, 300)
-  expect_no_tones(recording, 220, 300)
+  press(edit line, symbol_of(seed % 16), 200ms, 100ms)
+  recording = recording_with_loss(line, 220ms, 300ms)
+  expect_no_tones(recording, 220ms, 300ms)
   expect run(recording).typed() == ""
 }
 
@@ -56,7 +56,8 @@ test "in five minutes of talk, four in five lost packets still come out as the o
     var daemon = Daemon.new(line)
     for from in 160..80_000 by 160 {
       if rng.below(100) < 3 and from > daemon.position {
-        daemon.report_loss(from, from + 160)
+        daemon.push_to(from)
+        daemon.report_loss_to(from + 160)
         starts.push(from)
       }
     }
@@ -112,19 +113,20 @@ fn Scrap.line(self, cover: Cover) -> Mix {
 
 test "a loss never repeats 8 ms of a key's tones" (scrap: Scrap, cover: Cover) {
   line = scrap.line(cover)
-  (ms, end) = (line.hz / 1000, scrap.start + scrap.length)
-  (from, to) = (end + scrap.lull, end + scrap.lull + scrap.loss)
+  end = (scrap.start + scrap.length) * 1ms
+  from = end + scrap.lull * 1ms
+  to = from + scrap.loss * 1ms
   recording = recording_with_loss(line, from, to)
 
-  first = max(scrap.start, from - 20)
-  has_tones = recording[first * ms..end * ms] == line.samples()[first * ms..end * ms]
+  (first, last) = (line.at(max(scrap.start * 1ms, from - 20ms)), line.at(end))
+  has_tones = recording[first..last] == line.samples()[first..last]
   if has_tones { expect_no_tones(recording, from, to, line.hz) }
 }
 
 test "a loss doesn't repeat the first few milliseconds of a press under talk" {
-  (seed, length) = (each(0..32), each(4..8))
+  (seed, from) = (each(0..32), 200ms + each(4..8) * 1ms)
   var line = Mix.new(4800)
   add_speech(edit line, 0, 4800, -18.0, seed)
-  press(edit line, symbol_of(seed % 16), 200, 100)
-  expect_no_tones(recording_with_loss(line, 200 + length, 280), 200 + length, 280)
+  press(edit line, symbol_of(seed % 16), 200ms, 100ms)
+  expect_no_tones(recording_with_loss(line, from, 280ms), from, 280ms)
 }

@@ -33,12 +33,12 @@ test "a chord after a press doesn't keep its beep going, or swallow its next pre
   chord = with_chord(20_000)
   for symbol in symbols.chars {
     var line = copy chord
-    press(edit line, symbol, 100, 100, -25.0)
+    press(edit line, symbol, 100ms, 100ms, -25.0)
     outcome = run_mix(line)
     expect outcome.typed() == "{symbol}"
     expect_beep_to_end(line, outcome, 100, 200)
 
-    press(edit line, symbol, 10_000, 100, -5.0)
+    press(edit line, symbol, 10_000ms, 100ms, -5.0)
     expect run_mix(line).typed() == "{symbol}{symbol}"
   }
 }
@@ -47,7 +47,7 @@ test "a key that's held under a chord gives one digit, and is beeped until it's 
   chord = with_chord(20_000)
   for symbol in symbols.chars {
     var line = copy chord
-    press(edit line, symbol, 100, 2900, -25.0)
+    press(edit line, symbol, 100ms, 2900ms, -25.0)
     outcome = run_mix(line)
     expect outcome.typed() == "{symbol}"
     expect_beep_to_end(line, outcome, 100, 3000)
@@ -56,7 +56,7 @@ test "a key that's held under a chord gives one digit, and is beeped until it's 
 
 test "a buzz after a press doesn't keep its beep going" {
   var line = Mix.new(160_000)
-  press(edit line, '7', 100, 100, -30.0)
+  press(edit line, '7', 100ms, 100ms, -30.0)
   for n in 3..=28 { line.add_sine(1600, 160_000, 120.0 * F64(n), -33.0) }
   outcome = run_mix(line)
   expect outcome.typed() == "7"

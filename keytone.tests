@@ -1,4 +1,4 @@
-import ./src/signals { KeyNumber, Mix, key_tones }
+import ./src/signals { KeyNumber, Mix, key_tones, time_of }
 import ./tests/calls { PacketSize, beep_sample, run, run_on }
 
 fn ramp(size: Size) -> List<i16> { List.filled_by(size, i => i16(i + 1)) }
@@ -37,12 +37,12 @@ type Parts = List<Part> where it.size <= 12
 fn audio_of(parts: [Part], rate: Rate) -> List<i16> {
   parts.flat_map(part => match part {
     :tones(number, db, size) => {
-      var mix = Mix.new(size, rate.hz)
-      mix.add_tones(0, size, key_tones(number, db))
+      var mix = Mix.new(time_of(size, rate.hz), rate.hz)
+      mix.add_tones(0ms, mix.length(), key_tones(number, db))
       mix.samples()
     }
     :noise(db, size) => {
-      var mix = Mix.new(size, rate.hz)
+      var mix = Mix.new(time_of(size, rate.hz), rate.hz)
       mix.add_noise(F64(db))
       mix.samples()
     }

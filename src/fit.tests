@@ -1,4 +1,4 @@
-import ./signals { Mix, Tones, amplitude, symbols, tones_of }
+import ./signals { Mix, Tones, amplitude, symbols, tick, tones_of }
 
 fn fitted(mix: Mix) -> Fit { best_fit(mix.values.map(value => F32(value))) }
 
@@ -11,9 +11,9 @@ test "8 ms is enough to measure tones that are uneven and out of tune" {
   percent = each(-3.5, 0.0, 3.5)
   nominal = Tones { ..tones_of(each(symbols.char_list())), high_db: each(-22.0, -10.0, 0.0) }
   tones = nominal.detuned(percent, -percent)
-  size = each(64, 81, 320)
-  var mix = Mix.new(size)
-  mix.add_tones(0, size, tones)
+  length = each(8ms, 10ms + tick, 40ms)
+  var mix = Mix.new(length)
+  mix.add_tones(0ms, length, tones)
 
   fit = fitted(mix)
   expect is_tone(fit.low, tones.low_hz, tones.low_db)
@@ -22,8 +22,8 @@ test "8 ms is enough to measure tones that are uneven and out of tune" {
 }
 
 test "a third tone takes its share of the power" {
-  var mix = Mix.new(160)
-  mix.add_tones(0, 160, tones_of('5'))
-  mix.add_sine(0, 160, 2500.0, -10.0)
+  var mix = Mix.new(20ms)
+  mix.add_tones(0ms, 20ms, tones_of('5'))
+  mix.add_sine(0ms, 20ms, 2500.0, -10.0)
   expect fitted(mix).share.is_near(2.0 / 3.0, 0.02)
 }

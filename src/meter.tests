@@ -32,8 +32,8 @@ test "the total power leaves out a constant offset" {
 }
 
 test "a sound shows in the power of its own block alone" {
-  var mix = Mix.new(160)
-  mix.add_sine(40, 80, 1000.0, -10.0)
+  var mix = Mix.new(20ms)
+  mix.add_sine(5ms, 10ms, 1000.0, -10.0)
   [first, second, third, fourth] = metered(mix).reading.blocks
   expect is_power_of(second, -10.0) and first + third + fourth == 0.0
 }

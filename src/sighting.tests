@@ -33,7 +33,7 @@ test "tones that are too faint or too uneven are no key" {
 
 test "two keys at once are no key" {
   var mix = steady(tones_of('1'))
-  mix.add_sine(0, 400, 1336.0, -10.0)
+  mix.add_sine(0ms, 50ms, 1336.0, -10.0)
   expect sighted(mix) is none
 }
 
@@ -44,7 +44,7 @@ test "tones with another loud sound are doubtful" {
 }
 
 test "silence and noise are no key" {
-  var mix = Mix.new(400)
+  var mix = Mix.new(50ms)
   mix.add_noise(each(-200.0, -10.0))
   expect sighted(mix) is none
 }

@@ -1,4 +1,7 @@
 // Makes audio for the tests. It has its own table of the keypad, and shares nothing with the code.
+//
+// In all of the tests, a time or a span is a Duration, and a position is a count of samples. A
+// generated length is a count of ticks or of milliseconds, which is multiplied by its unit.
 
 import math { tau }
 import random
@@ -53,34 +56,41 @@ pub type Span = (Duration, Duration)
 
 pub fn samples_in(time: Duration, hz: Int = 8000) -> Int { time.micros() * hz / 1_000_000 }
 
-// Audio that starts silent, and has sounds mixed into it. Positions are in samples.
+// Returns the earliest time that falls on the sample at a position.
+pub fn time_of(position: Int, hz: Int) -> Duration { (position * 1_000_000).ceil_div(hz) * 1us }
+
+// Audio that starts silent, and has sounds mixed into it.
 pub data Mix { hz: Int, values: List<F64> }
 
-pub fn Mix.new(size: Size, hz: Int = 8000) -> Mix { Mix { hz, values: List.filled(size, 0.0) } }
+pub fn Mix.new(length: Duration, hz: Int = 8000) -> Mix {
+  Mix { hz, values: List.filled(samples_in(length, hz), 0.0) }
+}
+
+pub fn Mix.length(self) -> Duration { time_of(@values.size, @hz) }
 
 // Returns the position of the sample at a time.
 pub fn Mix.at(self, time: Duration) -> Int { samples_in(time, @hz) }
 
-pub fn Mix.add_sine(edit self, from: Int, to: Int, hz: F64, db: F64) {
+pub fn Mix.between(self, from: Duration, to: Duration) -> edit [F64] { @values[@at(from)..@at(to)] }
+
+pub fn Mix.add_sine(edit self, from: Duration, to: Duration, hz: F64, db: F64) {
   peak = amplitude(db)
-  for i in from..to {
-    @values[i] += peak * (tau * hz * F64(i - from) / F64(@hz)).sin()
-  }
+  for i, edit value in @between(from, to) { value += peak * (tau * hz * F64(i) / F64(@hz)).sin() }
 }
 
-pub fn Mix.add_tones(edit self, from: Int, to: Int, tones: Tones) {
+pub fn Mix.add_tones(edit self, from: Duration, to: Duration, tones: Tones) {
   @add_sine(from, to, tones.low_hz, tones.low_db)
   @add_sine(from, to, tones.high_hz, tones.high_db)
 }
 
 pub fn Mix.add_noise(edit self, db: F64, seed: Int = 0) {
-  @add_noise_between(0, @values.size, db, seed)
+  @add_noise_between(0ms, @length(), db, seed)
 }
 
-pub fn Mix.add_noise_between(edit self, from: Int, to: Int, db: F64, seed: Int) {
+pub fn Mix.add_noise_between(edit self, from: Duration, to: Duration, db: F64, seed: Int) {
   var rng = random.new(seed)
   deviation = amplitude(db) / F64(2).sqrt()
-  for edit value in @values[from..to] { value += deviation * rng.normal() }
+  for edit value in @between(from, to) { value += deviation * rng.normal() }
 }
 
 // Shifts every sample, as a converter that's off center does.
@@ -89,19 +99,20 @@ pub fn Mix.add_offset(edit self, offset: F64) {
 }
 
 // Zeroes a stretch, as for a lost packet that nobody reports.
-pub fn Mix.silence(edit self, from: Int, to: Int) { @values[from..to].fill(0.0) }
+pub fn Mix.silence(edit self, from: Duration, to: Duration) { @between(from, to).fill(0.0) }
 
 // Tones that happen to cancel in their last eighth of a millisecond would be a shorter sound. This
 // leaves something there.
-pub fn Mix.mark_end(edit self, end: Int) {
-  if @values[end - @hz / 8000..end].sum(value => value.round()) == 0.0 { @values[end - 1] += 1.0 }
+pub fn Mix.mark_end(edit self, end: Duration) {
+  last = @at(end) - 1
+  if @between(end - tick, end).sum(value => value.round()) == 0.0 { @values[last] += 1.0 }
 }
 
 // Returns the span from the first sound to the last.
-pub fn Mix.span(self) -> (Int, Int) {
+pub fn Mix.span(self) -> Span {
   first = @values.find_where(value => value != 0.0) else panic("there's no sound")
   last = @values.find_last_where(value => value != 0.0) else panic("there's no sound")
-  (first, last + 1)
+  (time_of(first, @hz), time_of(last + 1, @hz))
 }
 
 // Clips, as a real line does.
@@ -111,7 +122,7 @@ pub fn Mix.samples(self) -> List<i16> {
 
 // Returns 50 ms of steady tones.
 pub fn steady(tones: Tones, hz: Int = 8000) -> Mix {
-  var mix = Mix.new(hz / 20, hz)
-  mix.add_tones(0, hz / 20, tones)
+  var mix = Mix.new(50ms, hz)
+  mix.add_tones(0ms, 50ms, tones)
   mix
 }

@@ -4,7 +4,7 @@ import math { tau }
 import /keytone { Digit, Remover }
 import /src/entry { EntryResult }
 import /src/rate { Rate, max_delay }
-import /src/signals { Mix, Span, Tones, samples_in }
+import /src/signals { Mix, Span, Tones, samples_in, time_of }
 
 pub type PacketSize = Int where 1 <= it <= 6000
 
@@ -62,11 +62,9 @@ pub fn Outcome.flush(edit self, edit remover: Remover, room: Size = max_delay) {
 
 // Sounds the tones in each span, at each of several offsets from the blocks.
 pub fn bursts(tones: Tones, spans: [Span], rate: Rate = :khz8) -> Mix {
-  var mix = Mix.new(samples_in(spans[spans.size - 1].1 + 100ms, rate.hz), rate.hz)
-  offset = mix.at(50ms) + each(0..5) * (mix.at(1ms) + 1)
-  for (from, to) in spans {
-    mix.add_tones(offset + mix.at(from), offset + mix.at(to), tones)
-  }
+  var mix = Mix.new(spans[spans.size - 1].1 + 100ms, rate.hz)
+  offset = 50ms + time_of(each(0..5) * (mix.at(1ms) + 1), rate.hz)
+  for (from, to) in spans { mix.add_tones(offset + from, offset + to, tones) }
 
   mix
 }
@@ -78,7 +76,7 @@ pub fn beep_sample(position: Int, hz: Int = 8000) -> i16 {
 }
 
 // Expects a call to give just these digits, and to be beeped in just these spans.
-pub fn expect_removed(line: Mix, typed: Str, spans: [(Int, Int)]) {
+pub fn expect_removed(line: Mix, typed: Str, spans: [Span]) {
   outcome = run_mix(line)
   expect outcome.typed() == typed
   expect_beeps(spans, line.hz, line.samples(), outcome.audio)
@@ -86,12 +84,13 @@ pub fn expect_removed(line: Mix, typed: Str, spans: [(Int, Int)]) {
 
 // Expects an unbroken beep over each span, and the input itself beyond 15 ms from those. The spans
 // have to be in order.
-pub fn expect_beeps(spans: [(Int, Int)], hz: Int, input: [i16], output: [i16]) {
-  margin = 15 * hz / 1000
+pub fn expect_beeps(spans: [Span], hz: Int, input: [i16], output: [i16]) {
+  margin = samples_in(15ms, hz)
   expect output.size == input.size
 
   var checked = 0
-  for (from, to) in spans {
+  for span in spans {
+    (from, to) = (samples_in(span.0, hz), samples_in(span.1, hz))
     for i in checked..from - margin { expect (i, output[i]) == (i, input[i]) }
     for i in from..to { expect (i, output[i]) == (i, beep_sample(i, hz)) }
     checked = to + margin

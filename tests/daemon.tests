@@ -8,7 +8,7 @@ import ./calls { Outcome, beep_sample, run }
 
 // Returns a silent line on which each key is pressed for 100 ms, 300 ms after the one before.
 pub fn typing(keys: Str, start: Duration, length: Duration, rate: Rate = :khz8) -> Mix {
-  var line = Mix.new(samples_in(length, rate.hz), rate.hz)
+  var line = Mix.new(length, rate.hz)
   for i, symbol in keys.char_list() { press(edit line, symbol, start + 300ms * i) }
   line
 }
@@ -20,7 +20,7 @@ pub fn press(
   length: Duration = 100ms,
   db: F64 = -10.0,
 ) {
-  line.add_tones(line.at(start), line.at(start + length), tones_of(symbol, db))
+  line.add_tones(start, start + length, tones_of(symbol, db))
 }
 
 pub fn number_of(typed: [u8]) -> Number {

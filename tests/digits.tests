@@ -1,14 +1,14 @@
-// Which digits a call gives. At 8 kHz, a millisecond is 8 samples and a block is 40.
+// Which digits a call gives.
 
 import /src/rate { Rate }
-import /src/signals { Mix, Tones, symbol_of, symbols, tones_of }
+import /src/signals { Mix, Tones, symbol_of, symbols, tick, tones_of }
 import ./calls { bursts, expect_removed, run }
 
 fn typed(mix: Mix) -> Text { run(mix.samples()).typed() }
 
 test "fast dialing gives every digit in order, with or without pauses" {
   rate = each(Rate.all)
-  (length, period) = (rate.hz * 40 / 1000, rate.hz * each(40, 80) / 1000)
+  (length, period) = (40ms, each(40ms, 80ms))
   var mix = Mix.new(16 * period, rate.hz)
   for i, symbol in symbols.char_list() {
     mix.add_tones(i * period, i * period + length, tones_of(symbol))
@@ -16,7 +16,9 @@ test "fast dialing gives every digit in order, with or without pauses" {
 
   outcome = run(mix.samples(), rate)
   expect outcome.typed() == symbols
-  for i, digit in outcome.digits { expect 0 < digit.position - i * period <= length }
+  for i, digit in outcome.digits {
+    expect 0 < digit.position - mix.at(i * period) <= mix.at(length)
+  }
 }
 
 test "40 ms is a press even when it's uneven, out of tune and noisy" {
@@ -43,8 +45,8 @@ test "tones that are 3.5% out of tune are no press, even at their edges" {
 }
 
 test "a key that's held for 10 s gives one digit" {
-  var mix = Mix.new(80_000)
-  mix.add_tones(0, 80_000, tones_of('7'))
+  var mix = Mix.new(10s)
+  mix.add_tones(0ms, 10s, tones_of('7'))
   expect typed(mix) == "7"
 }
 
@@ -68,37 +70,43 @@ test "a pause of 40 ms separates two presses of one key" {
 }
 
 test "a held key gives one digit though its level dips" {
-  var mix = Mix.new(2400)
-  for i, db in [-10.0, -25.0, -10.0] { mix.add_tones(800 * i, 800 * (i + 1), tones_of('4', db)) }
+  var mix = Mix.new(300ms)
+  for i, db in [-10.0, -25.0, -10.0] {
+    mix.add_tones(100ms * i, 100ms * (i + 1), tones_of('4', db))
+  }
+
   expect typed(mix) == "4"
 }
 
 test "a held key gives one digit though a loud sound drowns it for a while" {
   var mix = bursts(tones_of('4', -25.0), [(0ms, 600ms)])
-  mix.add_sine(800, 4000, 500.0, -5.0)
+  mix.add_sine(100ms, 500ms, 500.0, -5.0)
   expect typed(mix) == "4"
 }
 
 test "noise that's too faint to hide a key doesn't join two presses of it" {
   seed = each(0..32)
   symbol = symbol_of(seed % 16)
-  var mix = Mix.new(3200)
-  for from in [400, 2000] { mix.add_tones(from, from + 800, tones_of(symbol, -20.0)) }
-  mix.add_noise_between(1200, 2000, -12.0, seed)
+  var mix = Mix.new(400ms)
+  for from in [50ms, 250ms] { mix.add_tones(from, from + 100ms, tones_of(symbol, -20.0)) }
+  mix.add_noise_between(150ms, 250ms, -12.0, seed)
   expect typed(mix) == "{symbol}{symbol}"
 }
 
 test "an echo in the pause doesn't join two presses of one key" {
-  var mix = Mix.new(2400)
-  for i, db in [-10.0, -35.0, -10.0] { mix.add_tones(800 * i, 800 * (i + 1), tones_of('4', db)) }
+  var mix = Mix.new(300ms)
+  for i, db in [-10.0, -35.0, -10.0] {
+    mix.add_tones(100ms * i, 100ms * (i + 1), tones_of('4', db))
+  }
+
   expect typed(mix) == "44"
 }
 
 test "a louder press is a new one after 40 ms, and the pause isn't beeped, wherever it falls" {
   (first, second) = (each('1', '5', '9', 'D'), each('1', '5', '6', '8', 'D'))
-  (from, db) = (200 + each(0..40), each(-28.0, -20.0, -4.0))
-  var mix = Mix.new(1400)
-  mix.add_tones(from, from + 320, tones_of(first, -40.0))
-  mix.add_tones(from + 640, from + 960, tones_of(second, db))
-  expect_removed(mix, "{first}{second}", [(from, from + 320), (from + 640, from + 960)])
+  (from, db) = (25ms + each(0..40) * tick, each(-28.0, -20.0, -4.0))
+  var mix = Mix.new(175ms)
+  mix.add_tones(from, from + 40ms, tones_of(first, -40.0))
+  mix.add_tones(from + 80ms, from + 120ms, tones_of(second, db))
+  expect_removed(mix, "{first}{second}", [(from, from + 40ms), (from + 80ms, from + 120ms)])
 }

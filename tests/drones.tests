@@ -1,45 +1,47 @@
-// Presses on a line that has mains hum or a steady tone. Times are in milliseconds.
+// Presses on a line that has mains hum or a steady tone.
 
 import /src/rate { Rate }
 import /src/signals {
-  Detuning, KeyNumber, Mix, Percent, Twist, amplitude, key_tones, symbol_of, symbols, tones_of,
+  Detuning, KeyNumber, Mix, Percent, Span, Twist, amplitude, key_tones, symbol_of, symbols, time_of,
+  tones_of,
 }
 import ./calls { expect_removed }
 
 test "a held key is removed under a dial tone, at each rate" {
   (hz, symbol) = (each(Rate.all).hz, each(symbols.char_list()))
   (drone_hz, percent) = each((425.0, 0.0), (400.0, 0.0), (440.0, 0.0), (425.0, 1.2))
-  var line = Mix.new(1400 * hz / 1000, hz)
-  line.add_sine(0, line.values.size, drone_hz, -16.0)
-  line.add_tones(200 * hz / 1000, 1200 * hz / 1000, tones_of(symbol).detuned(percent, percent))
-  expect_removed(line, "{symbol}", [(200 * hz / 1000, 1200 * hz / 1000)])
+  var line = Mix.new(1400ms, hz)
+  line.add_sine(0ms, line.length(), drone_hz, -16.0)
+  line.add_tones(200ms, 1200ms, tones_of(symbol).detuned(percent, percent))
+  expect_removed(line, "{symbol}", [(200ms, 1200ms)])
 }
 
 test "a number is removed under hum that's 10 dB louder, and the hum alone is left" {
-  var line = Mix.new(16_000)
-  line.add_sine(0, 16_000, each(50.0, 60.0), -20.0)
+  var line = Mix.new(2s)
+  line.add_sine(0ms, 2s, each(50.0, 60.0), -20.0)
   expect_removed(line, "", [])
 
-  (spans, percent) = ([(200, 300), (400, 500), (600, 700), (800, 900)], each(0.0, 1.2))
+  spans = [(200ms, 300ms), (400ms, 500ms), (600ms, 700ms), (800ms, 900ms)]
+  percent = each(0.0, 1.2)
   for i, symbol in "5599".char_list() {
     tones = tones_of(symbol, -30.0).detuned(percent, percent)
-    line.add_tones(8 * spans[i].0, 8 * spans[i].1, tones)
+    line.add_tones(spans[i].0, spans[i].1, tones)
   }
 
-  expect_removed(line, "5599", spans.map(((from, to)) => (8 * from, 8 * to)))
+  expect_removed(line, "5599", spans)
 }
 
 test "brief tones are beeped under a drone, wherever a lost packet cuts them off" {
-  var line = Mix.new(9600, 48_000)
-  line.add_sine(0, 9600, each(50.0, 344.0), -25.0)
-  end = 6240 - each(0..24)
-  line.add_tones(end - 720, end, tones_of(each('7', '*', '2', 'C'), -18.0))
-  line.silence(end, end + 960)
-  expect_removed(line, "", [(end - 720, end)])
+  var line = Mix.new(200ms, 48_000)
+  line.add_sine(0ms, 200ms, each(50.0, 344.0), -25.0)
+  end = time_of(line.at(130ms) - each(0..24), line.hz)
+  line.add_tones(end - 15ms, end, tones_of(each('7', '*', '2', 'C'), -18.0))
+  line.silence(end, end + 20ms)
+  expect_removed(line, "", [(end - 15ms, end)])
 }
 
 type Level = Int where -34 <= it <= -14
-type Length = Int where 40 <= it <= 120
+type Length = Int where 40 <= it <= 120  // In milliseconds, as the next two are.
 type Brief = Int where 10 <= it <= 20
 type Gap = Int where 2 <= it <= 20
 type Bass = Int where 300 <= it <= 500
@@ -62,7 +64,7 @@ type Touches = List<Touch> where it.size <= 4
 data Line { rate: Rate, level: Level, twist: Twist, offset: Percent, has_hiss: Bool }
 
 // Returns a line that has no keys yet.
-fn Line.with_drone(self, drone: Drone, margin: Margin, length: Int) -> Mix {
+fn Line.with_drone(self, drone: Drone, margin: Margin, length: Duration) -> Mix {
   weaker = F64(@level + min(@twist, 0))
   (hz, db) = match drone {
     :hum_50 => (50, 10)
@@ -71,8 +73,8 @@ fn Line.with_drone(self, drone: Drone, margin: Margin, length: Int) -> Mix {
     :treble(hz) => (Int(hz), -6)
   }
 
-  var mix = Mix.new(length * @rate.hz / 1000, @rate.hz)
-  mix.add_sine(0, mix.values.size, F64(hz), weaker + F64(db - margin))
+  var mix = Mix.new(length, @rate.hz)
+  mix.add_sine(0ms, mix.length(), F64(hz), weaker + F64(db - margin))
   mix.add_offset(amplitude(weaker) * F64(@offset) / 100.0)
   if @has_hiss { mix.add_noise(weaker - 30.0, @level) }
   mix
@@ -84,25 +86,24 @@ test "a drone changes no digit, and hides no press or brief tones from the beep"
   margin: Margin,
   touches: Touches,
 ) {
-  ms = line.rate.hz / 1000
-  var mix = line.with_drone(drone, margin, 100 + 240 * touches.size), to = 20
-  var spans = List<(Int, Int)>(), typed = ""
+  var mix = line.with_drone(drone, margin, 100ms + 240ms * touches.size), to = 20ms
+  var spans = List<Span>(), typed = ""
   for touch in touches {
-    (from, before) = (to + touch.pause, copy mix.values)
+    (from, before) = (to + touch.pause * 1ms, copy mix.values)
     to = from + match touch.stroke {
-      :press(length, _) => Int(length)
-      :too_short(length) => Int(length)
+      :press(length, _) => length * 1ms
+      :too_short(length) => length * 1ms
     }
 
-    mix.add_tones(from * ms, to * ms, key_tones(touch.key, line.level, line.twist, touch.detuning))
-    spans.push((from * ms, to * ms))
+    mix.add_tones(from, to, key_tones(touch.key, line.level, line.twist, touch.detuning))
+    spans.push((from, to))
     :press(length, dropout) = touch.stroke else continue
     typed.push_char(symbol_of(touch.key))
     gap = dropout else continue
 
     // NOTES.md says that noise can bury a scrap of up to 5 ms.
-    start = from + 5 + (length - gap.length - 10) * gap.place / 100
-    for i in start * ms..(start + gap.length) * ms {
+    start = from + 5ms + (length - gap.length - 10) * gap.place / 100 * 1ms
+    for i in mix.at(start)..mix.at(start + gap.length * 1ms) {
       mix.values[i] = if gap.is_lost { 0.0 } else { before[i] }
     }
   }
@@ -116,7 +117,7 @@ test "a drone doesn't hide the shortest press, even if they start together" (
   key: KeyNumber,
   detuning: Detuning,
 ) {
-  var mix = line.with_drone(drone, 0, 100)
-  mix.add_tones(0, 40 * mix.hz / 1000, key_tones(key, line.level, line.twist, detuning))
-  expect_removed(mix, "{symbol_of(key)}", [(0, 40 * mix.hz / 1000)])
+  var mix = line.with_drone(drone, 0, 100ms)
+  mix.add_tones(0ms, 40ms, key_tones(key, line.level, line.twist, detuning))
+  expect_removed(mix, "{symbol_of(key)}", [(0ms, 40ms)])
 }

@@ -2,7 +2,8 @@
 
 import /src/rate { Rate }
 import /src/signals {
-  Detuning, KeyNumber, Mix, Percent, Tones, Twist, key_tones, symbol_of, symbols, tones_of,
+  Detuning, KeyNumber, Mix, Percent, Span, Tones, Twist, key_tones, symbol_of, symbols, tick,
+  tones_of,
 }
 import ./calls { bursts, expect_removed, run_mix }
 
@@ -13,11 +14,11 @@ test "10 ms of a key, a dropout and 15 ms more are a press" {
 
 test "a short press survives a lost packet, wherever it falls" {
   symbol = each(symbols.char_list())
-  length = each(320, 400)
-  lost = 410 + 32 + each(0..=6) * (length - 160 - 64) / 6
-  var press = Mix.new(1200)
-  press.add_tones(410, 410 + length, tones_of(symbol))
-  press.silence(lost, lost + 160)
+  (from, length) = (51.25ms, each(40ms, 50ms))
+  lost = from + 4ms + each(0..=6) * (length - 20ms - 8ms) / 6
+  var press = Mix.new(150ms)
+  press.add_tones(from, from + length, tones_of(symbol))
+  press.silence(lost, lost + 20ms)
   expect_removed(press, "{symbol}", [press.span()])
 }
 
@@ -44,10 +45,10 @@ test "pieces that are out of tune, faint or uneven are no press" {
 }
 
 test "pieces are no press unless they're all of one key" {
-  var mix = Mix.new(1200)
-  (key_at, other_at) = each((400, 680), (680, 400))
-  mix.add_tones(key_at, key_at + 120, tones_of('5'))
-  mix.add_tones(other_at, other_at + 100, tones_of(each('2', '4', '6', '8')))
+  var mix = Mix.new(150ms)
+  (key_at, other_at) = each((50ms, 85ms), (85ms, 50ms))
+  mix.add_tones(key_at, key_at + 15ms, tones_of('5'))
+  mix.add_tones(other_at, other_at + 12.5ms, tones_of(each('2', '4', '6', '8')))
   expect run_mix(mix).typed() == ""
 }
 
@@ -58,23 +59,23 @@ test "pieces that span only 20 ms, or that a pause of 40 ms separates, are no pr
 
 test "a short press and the pieces of its echo give one digit" {
   symbol = each(symbols.char_list())
-  var mix = Mix.new(1600)
-  mix.add_tones(400, 720, tones_of(symbol))
-  for from in [760, 1000] { mix.add_tones(from, from + 120, tones_of(symbol, -35.0)) }
+  var mix = Mix.new(200ms)
+  mix.add_tones(50ms, 90ms, tones_of(symbol))
+  for from in [95ms, 125ms] { mix.add_tones(from, from + 15ms, tones_of(symbol, -35.0)) }
   expect run_mix(mix).typed() == "{symbol}"
 }
 
 // A press of 80 ms, with 2 ms cut off from each end by a dropout.
-fn with_scraps(symbol: Char, from: Int, dropout: Int) -> Mix {
-  var press = Mix.new(1200)
-  press.add_tones(from, from + 640, tones_of(symbol))
-  press.silence(from + 16, from + 16 + dropout)
-  press.silence(from + 624 - dropout, from + 624)
+fn with_scraps(symbol: Char, from: Duration, dropout: Duration) -> Mix {
+  var press = Mix.new(150ms)
+  press.add_tones(from, from + 80ms, tones_of(symbol))
+  press.silence(from + 2ms, from + 2ms + dropout)
+  press.silence(from + 78ms - dropout, from + 78ms)
   press
 }
 
 test "scraps beyond a dropout of any length are beeped, and alike for every key" {
-  (from, dropout) = (each(203, 222, 237), 8 * each(2, 4, 7, 9, 10, 12, 20))
+  (from, dropout) = (25ms + each(3, 22, 37) * tick, each(2, 4, 7, 9, 10, 12, 20) * 1ms)
   press = with_scraps('1', from, dropout)
   expect_removed(press, "1", [press.span()])
   expected = run_mix(press).audio
@@ -86,35 +87,34 @@ test "scraps beyond a dropout of any length are beeped, and alike for every key"
 
 test "scraps are beeped on a line with some hiss" {
   symbol = each(symbols.char_list())
-  press = with_scraps(symbol, 200 + 4 * each(0..10), each(56, 62, 68))
+  press = with_scraps(symbol, 25ms + each(0..10) * 0.5ms, each(7ms, 7.75ms, 8.5ms))
   var line = copy press
   line.add_noise(-35.0)
   expect_removed(line, "{symbol}", [press.span()])
 }
 
 test "a short press survives a lost packet on a line with a constant offset" {
-  var line = Mix.new(1200)
-  line.add_tones(410, 730, tones_of('5', -30.0))
+  var line = Mix.new(150ms)
+  line.add_tones(51.25ms, 91.25ms, tones_of('5', -30.0))
   line.add_offset(each(-500.0, 500.0))
-  line.silence(490, 650)
-  expect_removed(line, "5", [(410, 730)])
+  line.silence(61.25ms, 81.25ms)
+  expect_removed(line, "5", [(51.25ms, 91.25ms)])
 }
 
 // Presses a key twice for 40 ms, 40 ms apart, with a dropout in the second press.
-fn expect_repeat(symbol: Char, first: Tones, second: Tones, lost: (Int, Int), rate: Rate) {
-  tick = rate.hz / 8000
-  spans = [(320 * tick, 640 * tick), (960 * tick, 1280 * tick)]
-  var line = Mix.new(1600 * tick, rate.hz)
+fn expect_repeat(symbol: Char, first: Tones, second: Tones, lost: Span, rate: Rate) {
+  spans = [(40ms, 80ms), (120ms, 160ms)]
+  var line = Mix.new(200ms, rate.hz)
   line.add_tones(spans[0].0, spans[0].1, first)
   line.add_tones(spans[1].0, spans[1].1, second)
-  line.silence((960 + lost.0) * tick, (960 + lost.1) * tick)
+  line.silence(spans[1].0 + lost.0, spans[1].0 + lost.1)
   expect_removed(line, "{symbol}{symbol}", spans)
 }
 
 test "a dropout doesn't make a repeat with a fainter high tone into an echo" {
   key = tones_of('2', -9.0)
   (first, second) = (Tones { ..key, high_db: -4.0 }, Tones { ..key, high_db: -17.0 })
-  expect_repeat('2', first, second, (60, 89), :khz24)
+  expect_repeat('2', first, second, (7.5ms, 11.125ms), :khz24)
 }
 
 test "a repeat with either tone or both 14 dB fainter is a press, wherever it drops out" {
@@ -126,67 +126,69 @@ test "a repeat with either tone or both 14 dB fainter is a press, wherever it dr
     (tones_of(symbol, -6.0), key),
   )
 
-  length = each(16, 29, 45, 70, 110, 160)
-  from = 16 + (288 - length) * each(0..=20) / 20
+  length = each(16, 29, 45, 70, 110, 160) * tick
+  from = 2ms + (36ms - length) * each(0..=20) / 20
   expect_repeat(symbol, first, second, (from, from + length), :khz8)
 }
 
-fn one_press(tones: Tones, from: Int, to: Int) -> Mix {
-  var press = Mix.new(3200)
-  press.add_tones(8 * from, 8 * to, tones)
+fn one_press(tones: Tones, from: Duration, to: Duration) -> Mix {
+  var press = Mix.new(400ms)
+  press.add_tones(from, to, tones)
   press
+}
+
+// Replaces a stretch with the one before it, as a gateway may for a lost packet.
+fn repeat_before(edit line: Mix, from: Duration, length: Duration) {
+  (position, size) = (line.at(from), line.at(length))
+  line.values.copy_items(position - size, position, size)
 }
 
 test "a short press survives a packet that a gateway has repeated" {
   symbol = each('2', '0', '#')
-  var press = one_press(tones_of(symbol).detuned(-1.0, -1.0), 120, 170)
-  press.values.copy_items(8 * 120, 8 * 140, 8 * 20)
+  var press = one_press(tones_of(symbol).detuned(-1.0, -1.0), 120ms, 170ms)
+  repeat_before(edit press, 140ms, 20ms)
   expect_removed(press, "{symbol}", [press.span()])
 }
 
 test "a short press survives a dip in its level" {
-  var press = one_press(tones_of('*'), 104, 144)
-  for edit value in press.values[8 * 114..8 * 134] { value /= 4.0 }
+  var press = one_press(tones_of('*'), 104ms, 144ms)
+  for edit value in press.between(114ms, 134ms) { value /= 4.0 }
   expect_removed(press, "*", [press.span()])
 }
 
 test "a short press survives tones that start afresh" {
   tones = tones_of('6').detuned(-1.4, -1.4)
-  var press = one_press(tones, 100, 130)
-  press.add_tones(8 * 131, 8 * 140, tones)
+  var press = one_press(tones, 100ms, 130ms)
+  press.add_tones(131ms, 140ms, tones)
   expect_removed(press, "6", [press.span()])
 }
 
-// Times are in ticks, which are samples at 8 kHz.
-const ms = 8
-
 type Level = Int where -34 <= it <= -9
-type Start = Int where 40 * ms <= it < 45 * ms
-type Length = Int where 40 * ms <= it <= 70 * ms
-type Gap = Int where 0 <= it <= 20 * ms
+type Start = Int where 40ms / tick <= it < 45ms / tick
+type Length = Int where 40ms / tick <= it <= 70ms / tick
+type Gap = Int where 0 <= it <= 20ms / tick
 
 data Stroke { rate: Rate, key: KeyNumber, level: Level, twist: Twist, detuning: Detuning }
 
 // What a dropout has: what came just before it, a part of the tones' amplitude, or silence after
 // which they start afresh.
-type Filling = repeat | dip(Percent) | restart
+type Content = repeat | dip(Percent) | restart
 
-data Break { filling: Filling, length: Gap, place: Percent }
+data Break { content: Content, length: Gap, place: Percent }
 
 // Returns tones that have a break in them, at least 2 ms from either end.
-fn Stroke.broken(self, start: Int, length: Int, gap: Break) -> Mix {
+fn Stroke.broken(self, start: Duration, length: Duration, gap: Break) -> Mix {
   tones = key_tones(@key, @level, @twist, @detuning)
-  tick = @rate.hz / 8000
-  from = (start + 2 * ms + (length - gap.length - 4 * ms) * gap.place / 100) * tick
-  (size, end) = (gap.length * tick, (start + length) * tick)
-  var press = Mix.new(end + 50 * ms * tick, @rate.hz)
-  press.add_tones(start * tick, if gap.filling is :restart { from } else { end }, tones)
-  match gap.filling {
-    :repeat => press.values.copy_items(from - size, from, size)
+  (gap_length, end) = (gap.length * tick, start + length)
+  from = start + 2ms + ((length - gap_length - 4ms) * gap.place / 100).round_down(tick)
+  var press = Mix.new(end + 50ms, @rate.hz)
+  press.add_tones(start, if gap.content is :restart { from } else { end }, tones)
+  match gap.content {
+    :repeat => repeat_before(edit press, from, gap_length)
     :dip(percent) => {
-      for edit value in press.values[from..from + size] { value *= F64(percent) / 100.0 }
+      for edit value in press.between(from, from + gap_length) { value *= F64(percent) / 100.0 }
     }
-    :restart => press.add_tones(from + size, end, tones)
+    :restart => press.add_tones(from + gap_length, end, tones)
   }
 
   press
@@ -199,8 +201,8 @@ test "a short press survives a dropout, whatever fills it" (
   gap: Break,
 ) {
   // A whole packet is the likeliest length, and the hardest.
-  for size in [gap.length, 20 * ms] {
-    press = stroke.broken(start, length, Break { ..gap, length: size })
+  for size in [gap.length, 20ms / tick] {
+    press = stroke.broken(start * tick, length * tick, Break { ..gap, length: size })
     expect_removed(press, "{symbol_of(stroke.key)}", [press.span()])
   }
 }

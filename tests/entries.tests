@@ -9,8 +9,8 @@ import ./daemon { Daemon, press, typing }
 test "an entry ends at its last digit, at each rate and in any packets" {
   (keys, rate) = (each("4071", "9935"), each(Rate.all))
   var line = typing(keys, 1000ms, 4000ms, rate)
-  line.add_sine(0, 800 * rate.hz / 1000, 440.0, -20.0)
-  line.add_sine(2500 * rate.hz / 1000, line.values.size, 440.0, -20.0)
+  line.add_sine(0ms, 800ms, 440.0, -20.0)
+  line.add_sine(2500ms, line.length(), 440.0, -20.0)
 
   var daemon = Daemon.new(line, each(1, line.values.size))
   daemon.open_at(500ms, 4)
@@ -86,7 +86,7 @@ test "a good flush hangs up on an entry, and nothing of it reaches the next call
   input = typing("3", 100ms, 500ms).samples()
   next = run_on(edit daemon.remover, input)
   expect next.typed() == "3" and next == run(input)
-  expect_beeps([(800, 1600)], 8000, input, next.audio)
+  expect_beeps([(100ms, 200ms)], 8000, input, next.audio)
 }
 
 test "a press that the flush recognizes goes to the entry" {
@@ -173,7 +173,7 @@ test "the push that brings a wait's last sample ends the entry, whatever the flu
 
 test "a canceled entry gives no digits, and can't be canceled again" {
   var line = typing("6", 200ms, 5000ms)
-  for hz in [350.0, 440.0] { line.add_sine(8000, 40_000, hz, -13.0) }
+  for hz in [350.0, 440.0] { line.add_sine(1000ms, 5s, hz, -13.0) }
   press(edit line, '2', 2000ms, db: -20.0)
 
   var daemon = Daemon.new(line)

@@ -33,7 +33,7 @@ data Call { rate: Rate, beats: Beats, ending: Choice, nudge: Nudge }
 // Returns a call's audio, and its requests in order. The audio has a constant offset, so that a
 // sample that's silenced shows.
 fn script_of(call: Call) -> (Mix, List<(Int, Request)>) {
-  var line = Mix.new(10 * call.rate.hz, call.rate.hz)
+  var line = Mix.new(10s, call.rate.hz)
   var requests = List<(Int, Request)>()
   var time = 30ms
   for beat in call.beats {

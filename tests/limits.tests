@@ -1,7 +1,7 @@
 // Each of README.md's limits, at every rate, alone and together.
 
 import /src/rate { Rate }
-import /src/signals { Mix, Span, Tones, steady, symbols, tones_of }
+import /src/signals { Mix, Span, Tones, steady, symbols, time_of, tones_of }
 import ./calls { bursts, expect_removed, run_mix }
 
 // Between them, these keys have all eight tones, and the closest and farthest pairs.
@@ -37,8 +37,8 @@ test "40 ms is a press at the limits of level and tuning, even if half of it dro
 
 test "a press that clips is no voice, though it's out of tune" {
   (symbol, low_percent, high_percent) = each(('5', -1.5, 0.0), ('*', 1.0, -1.0))
-  var press = Mix.new(2400)
-  press.add_tones(800, 1600, tones_of(symbol, 3.0).detuned(low_percent, high_percent))
+  var press = Mix.new(300ms)
+  press.add_tones(100ms, 200ms, tones_of(symbol, 3.0).detuned(low_percent, high_percent))
   expect_removed(press, "{symbol}", [press.span()])
 }
 
@@ -46,15 +46,18 @@ test "every key is a press at any tuning, however hard it clips" {
   symbol = each(symbols.char_list())
   (low_db, high_db) = each((3.0, 3.0), (3.0, -1.0), (0.0, 3.0), (0.0, 0.0))
   tones = Tones { ..tones_of(symbol), low_db, high_db }
-  var press = Mix.new(1000)
-  press.add_tones(210, 770, tones.detuned(F64(each(-3..=3)) / 2.0, F64(each(-3..=3)) / 2.0))
+  var press = Mix.new(125ms)
+  press.add_tones(26.25ms, 96.25ms, tones.detuned(F64(each(-3..=3)) / 2.0, F64(each(-3..=3)) / 2.0))
   expect_removed(press, "{symbol}", [press.span()])
 }
 
 test "20 ms is beeped but is no press, even twice with the shortest pause" {
   mix = bursts(each_accepted(each_symbol()), [(0ms, 20ms), (60ms, 80ms)], each(Rate.all))
-  (ms, from) = (mix.hz / 1000, mix.span().0)
-  spans = [(from, from + 20 * ms - 1), (from + 60 * ms, from + 80 * ms - 1)]
+
+  // Tones start at phase zero, so their first sound is their second sample.
+  from = mix.span().0
+  start = time_of(mix.at(from) - 1, mix.hz)
+  spans = [(from, start + 20ms), (from + 60ms, start + 80ms)]
   expect_removed(mix, "", spans)
 }
 
@@ -105,9 +108,9 @@ test "no tone above 4 kHz stands in for one of a key's, however loud it is" {
 
 test "on a silent line, presses at the limits all leave the same recording" {
   hz = each(Rate.all).hz
-  from = hz / 50 + each(1, 2, 4) * hz / 1000
-  var plain = Mix.new(hz / 10, hz), other = Mix.new(hz / 10, hz)
-  plain.add_tones(from, from + hz / 25, tones_of('1'))
-  other.add_tones(from, from + hz / 25, each_accepted(each_symbol()))
+  from = 20ms + each(1ms, 2ms, 4ms)
+  var plain = Mix.new(100ms, hz), other = Mix.new(100ms, hz)
+  plain.add_tones(from, from + 40ms, tones_of('1'))
+  other.add_tones(from, from + 40ms, each_accepted(each_symbol()))
   expect run_mix(other).audio == run_mix(plain).audio
 }

@@ -4,7 +4,7 @@
 import /keytone { Remover }
 import /src/rate { Rate }
 import /src/scraps { may_hold_key }
-import /src/signals { KeyNumber, Mix, Nudge, samples_in, symbol_of }
+import /src/signals { KeyNumber, Mix, Nudge, samples_in, symbol_of, time_of }
 import ./calls { Outcome, PacketSize, beep_sample, run }
 import ./daemon { Daemon, press }
 
@@ -27,7 +27,7 @@ fn Step.size(self, rate: Rate) -> Size { max(0, samples_in(lengths[@length], rat
 fn script_of(steps: [Step], rate: Rate) -> (Mix, List<Bool>) {
   ms = rate.hz / 1000
   size = steps.sum(step => step.size(rate)).round_up(ms)
-  var line = Mix.new(size + 1000 * ms, rate.hz), lost = List<Bool>()
+  var line = Mix.new(time_of(size, rate.hz) + 1s, rate.hz), lost = List<Bool>()
   for step in steps {
     if step.event is :key(key, length) {
       press(edit line, symbol_of(key), lost.size / ms * 1ms, lengths[length])
@@ -40,7 +40,7 @@ fn script_of(steps: [Step], rate: Rate) -> (Mix, List<Bool>) {
   line.values.truncate(size)
   line.add_noise(-50.0)
   for i, is_lost in lost {
-    if is_lost { line.silence(i, i + 1) }
+    if is_lost { line.values[i] = 0.0 }
   }
 
   (line, lost)

@@ -41,7 +41,7 @@ test "a lost packet comes out as the one before it" {
 
 test "silence that's pushed isn't filled" {
   var line = ramp()
-  line.silence(1600, 1760)
+  line.silence(200ms, 220ms)
   var daemon = Daemon.new(line)
   daemon.finish()
   expect_filled(daemon, [(200ms, zeros(20ms))])
@@ -109,7 +109,7 @@ test "at 48 kHz too, 20 ms are repeated for 60 ms" {
 
 test "a lost packet of talk is filled, and a later press is as with no loss" {
   var line = typing("7", 1000ms, 1500ms)
-  line.add_sine(0, 4000, 440.0, -20.0)
+  line.add_sine(0ms, 500ms, 440.0, -20.0)
   var daemon = Daemon.new(line)
   daemon.report_loss(200ms, 220ms)
   daemon.finish()

@@ -23,12 +23,12 @@ fn expect_no_tones(recording: [i16], from: Duration, to: Duration, hz: Int = 800
 
 test "a loss doesn't repeat the start of a press that's under or just after another sound" {
   (symbol, is_under) = (each(symbols.char_list()), each(true, false))
-  var line = Mix.new(4800)
+  var line = Mix.new(600ms)
   if is_under {
-    line.add_sine(0, 4800, 440.0, -18.0)
+    line.add_sine(0ms, 600ms, 440.0, -18.0)
     press(edit line, symbol, 200ms, 100ms)
   } else {
-    line.add_sine(0, 185 * 8, 440.0, -20.0)
+    line.add_sine(0ms, 185ms, 440.0, -20.0)
     press(edit line, symbol, 185ms, 215ms)
   }
 
@@ -40,8 +40,8 @@ test "a loss doesn't repeat the start of a press that's under or just after anot
 
 test "a loss doesn't repeat the start of a press that's under talk" {
   seed = each(0..32)
-  var line = Mix.new(4800)
-  add_speech(edit line, 0, 4800, -18.0, seed)
+  var line = Mix.new(600ms)
+  add_speech(edit line, 0ms, 600ms, -18.0, seed)
   press(edit line, symbol_of(seed % 16), 200ms, 100ms)
   recording = recording_with_loss(line, 220ms, 300ms)
   expect_no_tones(recording, 220ms, 300ms)
@@ -51,8 +51,8 @@ test "a loss doesn't repeat the start of a press that's under talk" {
 test "in five minutes of talk, four in five lost packets still come out as the one before" {
   var rng = random.new(0), lost = 0, copied = 0
   for seed in 0..30 {
-    var line = Mix.new(80_000), starts = List<Int>()
-    add_speech(edit line, 0, 80_000, -18.0, seed)
+    var line = Mix.new(10s), starts = List<Int>()
+    add_speech(edit line, 0ms, 10s, -18.0, seed)
     var daemon = Daemon.new(line)
     for from in 160..80_000 by 160 {
       if rng.below(100) < 3 and from > daemon.position {
@@ -72,7 +72,7 @@ test "in five minutes of talk, four in five lost packets still come out as the o
 }
 
 type Level = Int where -34 <= it <= -14
-type Length = Int where 8 <= it <= 30
+type Length = Int where 8 <= it <= 30  // In milliseconds, as the next three are.
 type Lull = Int where 0 <= it <= 12
 type Start = Int where 100 <= it <= 140
 type Loss = Int where 1 <= it <= 100
@@ -96,18 +96,18 @@ data Scrap {
 
 fn Scrap.line(self, cover: Cover) -> Mix {
   hz = if cover is :talk(_) { 8000 } else { @rate.hz }
-  (ms, weaker) = (hz / 1000, F64(@level + min(@twist, 0)))
-  var line = Mix.new(400 * ms, hz)
+  (start, weaker) = (@start * 1ms, F64(@level + min(@twist, 0)))
+  var line = Mix.new(400ms, hz)
   match cover {
-    :talk(seed) => add_speech(edit line, 0, 400 * ms, weaker - 8.0, seed)
+    :talk(seed) => add_speech(edit line, 0ms, 400ms, weaker - 8.0, seed)
     :noise(seed) => line.add_noise(weaker - 8.0, seed)
-    :tone(pitch) => line.add_sine(0, 400 * ms, F64(pitch), weaker - 12.0)
-    :hum => line.add_sine(0, 400 * ms, 60.0, weaker + 10.0)
-    :louder_tone_before(pitch) => line.add_sine(0, @start * ms, F64(pitch), weaker + 10.0)
+    :tone(pitch) => line.add_sine(0ms, 400ms, F64(pitch), weaker - 12.0)
+    :hum => line.add_sine(0ms, 400ms, 60.0, weaker + 10.0)
+    :louder_tone_before(pitch) => line.add_sine(0ms, start, F64(pitch), weaker + 10.0)
   }
 
   tones = key_tones(@key, @level, @twist, [@detuning, -@detuning])
-  line.add_tones(@start * ms, (@start + @length) * ms, tones)
+  line.add_tones(start, start + @length * 1ms, tones)
   line
 }
 
@@ -125,8 +125,8 @@ test "a loss never repeats 8 ms of a key's tones" (scrap: Scrap, cover: Cover) {
 
 test "a loss doesn't repeat the first few milliseconds of a press under talk" {
   (seed, from) = (each(0..32), 200ms + each(4..8) * 1ms)
-  var line = Mix.new(4800)
-  add_speech(edit line, 0, 4800, -18.0, seed)
+  var line = Mix.new(600ms)
+  add_speech(edit line, 0ms, 600ms, -18.0, seed)
   press(edit line, symbol_of(seed % 16), 200ms, 100ms)
   expect_no_tones(recording_with_loss(line, from, 280ms), from, 280ms)
 }

@@ -1,15 +1,12 @@
 // Two callers who type different numbers with the same timing leave the same recording.
 
 import /src/rate { Rate }
-import /src/signals { KeyNumber, Mix, key_tones, symbol_of }
+import /src/signals { KeyNumber, Mix, key_tones, symbol_of, tick }
 import ./calls { Outcome, run_mix }
 
-// Times are in ticks, which are samples at 8 kHz.
-const ms = 8
-
 // Tones of 20 ms or less give no digit. Any between that and 40 ms may go either way.
-type Length = Int where 10 * ms <= it <= 20 * ms or 40 * ms <= it <= 100 * ms
-type Pause = Int where 0 <= it <= 80 * ms
+type Length = Int where 10ms / tick <= it <= 20ms / tick or 40ms / tick <= it <= 100ms / tick
+type Pause = Int where 0 <= it <= 80ms / tick
 type Level = Int where -25 <= it <= -10
 
 // The timing and the level of a press, and each caller's key.
@@ -19,33 +16,33 @@ type Beats = List<Beat> where it.size <= 5
 
 // Plays one caller's keys on a silent line, and expects their digits.
 fn dial(beats: [Beat], caller: Int, rate: Rate) -> Outcome {
-  tick = rate.hz / 8000
-  var line = Mix.new(0, rate.hz), dialed = "", last = -1, last_pressed = -1, was_brief = false
+  var line = Mix.new(0ms, rate.hz), dialed = "", last = -1, last_pressed = -1, was_brief = false
   for beat in beats {
     // The same key so soon could be one press with a dropout. And two presses of one key need a
     // clean pause, so there mustn't be only brief tones between them.
     var key = beat.keys[caller]
-    while (key == last and beat.pause < 40 * ms) or (key == last_pressed and was_brief) {
+    while (key == last and beat.pause * tick < 40ms) or (key == last_pressed and was_brief) {
       key = (key + 1) % 16
     }
 
     last = key
-    is_brief = beat.length <= 20 * ms
+    is_brief = beat.length * tick <= 20ms
     if not is_brief {
       dialed.push_char(symbol_of(key))
       last_pressed = key
     }
 
     // Any closer, and NOTES.md says that brief tones can pass for a press with another key's tones.
-    pause = if is_brief or was_brief { max(beat.pause, 25 * ms) } else { beat.pause }
+    pause = if is_brief or was_brief { max(beat.pause * tick, 25ms) } else { beat.pause * tick }
     was_brief = is_brief
-    from = line.values.size + pause * tick
-    line.values.grow_to(from + beat.length * tick, 0.0)
-    line.add_tones(from, line.values.size, key_tones(key, beat.level))
-    line.mark_end(line.values.size)
+    from = line.length() + pause
+    to = from + beat.length * tick
+    line.values.grow_to(line.at(to), 0.0)
+    line.add_tones(from, to, key_tones(key, beat.level))
+    line.mark_end(to)
   }
 
-  line.values.grow_by(50 * ms * tick, 0.0)
+  line.values.grow_by(line.at(50ms), 0.0)
   outcome = run_mix(line)
   expect outcome.typed() == dialed
   outcome

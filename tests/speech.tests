@@ -44,10 +44,10 @@ fn resonate(edit values: [F64], hz: F64, bandwidth: F64) {
 }
 
 // Adds syllables of 80 to 400 ms, each at the given level, with pauses of up to 100 ms.
-pub fn add_speech(edit mix: Mix, from: Int, to: Int, db: F64, seed: Int) {
-  var rng = random.new(seed), at = from
-  while at + 640 <= to {
-    size = min(640 + rng.below(2560), to - at)
+pub fn add_speech(edit mix: Mix, from: Duration, to: Duration, db: F64, seed: Int) {
+  var rng = random.new(seed), at = mix.at(from)
+  while at + 640 <= mix.at(to) {
+    size = min(640 + rng.below(2560), mix.at(to) - at)
     var syllable = buzz(edit rng, size)
     scale = between(edit rng, 0.92, 1.08)
     vowel = rng.below(first_formants.size)
@@ -65,8 +65,8 @@ pub fn add_speech(edit mix: Mix, from: Int, to: Int, db: F64, seed: Int) {
 }
 
 test "a minute of talk gives no digit, and comes out unchanged" {
-  var mix = Mix.new(80_000)
-  add_speech(edit mix, 0, 80_000, -18.0, each(0..6))
+  var mix = Mix.new(10s)
+  add_speech(edit mix, 0ms, 10s, -18.0, each(0..6))
   input = mix.samples()
   outcome = run(input)
   expect outcome.typed() == ""
@@ -74,9 +74,9 @@ test "a minute of talk gives no digit, and comes out unchanged" {
 }
 
 test "talk over hum or a dial tone gives no digit, and comes out unchanged" {
-  var mix = Mix.new(80_000)
-  add_speech(edit mix, 0, 80_000, -18.0, each(0..6))
-  mix.add_sine(0, 80_000, each(50.0, 425.0), -26.0)
+  var mix = Mix.new(10s)
+  add_speech(edit mix, 0ms, 10s, -18.0, each(0..6))
+  mix.add_sine(0ms, 10s, each(50.0, 425.0), -26.0)
   outcome = run_mix(mix)
   expect outcome.typed() == ""
   expect outcome.audio == mix.samples()
@@ -94,8 +94,8 @@ fn upsampled(mix: Mix, hz: Int) -> Mix {
 }
 
 test "talk at the higher rates gives no digit, and comes out unchanged" {
-  var narrow = Mix.new(40_000)
-  add_speech(edit narrow, 0, 40_000, -18.0, each(0..3))
+  var narrow = Mix.new(5s)
+  add_speech(edit narrow, 0ms, 5s, -18.0, each(0..3))
   mix = upsampled(narrow, each(16_000, 24_000, 32_000, 48_000))
   outcome = run_mix(mix)
   expect outcome.typed() == ""
@@ -103,20 +103,20 @@ test "talk at the higher rates gives no digit, and comes out unchanged" {
 }
 
 test "talk that the end of the call cuts off comes out unchanged" {
-  var mix = Mix.new(4000)
-  add_speech(edit mix, 0, 4000, -18.0, each(0..16))
+  var mix = Mix.new(500ms)
+  add_speech(edit mix, 0ms, 500ms, -18.0, each(0..16))
   input = mix.samples()
   for end in 200..4000 by 190 { expect run(input[..end]).audio == input[..end] }
 }
 
 test "a sung note isn't a key, though its two strongest harmonics are a key's tones" {
   (pitch, low, high) = each((173.5, 4, 7), (191.5, 4, 7), (212.0, 4, 7), (234.0, 4, 7))
-  var mix = Mix.new(2400)
-  for number in [low, high] { mix.add_sine(400, 2000, pitch * F64(number), -15.0) }
+  var mix = Mix.new(300ms)
+  for number in [low, high] { mix.add_sine(50ms, 250ms, pitch * F64(number), -15.0) }
   expect run(mix.samples()).digits.size == 1
 
   for number in 1..=10 {
-    if number != low and number != high { mix.add_sine(400, 2000, pitch * F64(number), -29.0) }
+    if number != low and number != high { mix.add_sine(50ms, 250ms, pitch * F64(number), -29.0) }
   }
 
   expect run(mix.samples()).typed() == ""
@@ -125,54 +125,54 @@ test "a sung note isn't a key, though its two strongest harmonics are a key's to
 test "talk just before and after a press is kept" {
   seed = each(0..32)
   symbol = symbol_of(seed % 16)
-  var press = Mix.new(4000)
-  press.add_tones(1610, 2410, tones_of(symbol))
+  var press = Mix.new(500ms)
+  press.add_tones(201.25ms, 301.25ms, tones_of(symbol))
   var line = copy press
-  add_speech(edit line, 0, 1610, -20.0, seed)
-  add_speech(edit line, 2410, 4000, -20.0, seed + 100)
+  add_speech(edit line, 0ms, 201.25ms, -20.0, seed)
+  add_speech(edit line, 301.25ms, 500ms, -20.0, seed + 100)
   expect_removed(line, "{symbol}", [press.span()])
 }
 
 test "a press is found and beeped under quieter talk" {
   seed = each(0..32)
   symbol = symbol_of(seed % 16)
-  var press = Mix.new(2400)
-  press.add_tones(810, 1610, tones_of(symbol))
+  var press = Mix.new(300ms)
+  press.add_tones(101.25ms, 201.25ms, tones_of(symbol))
   var line = copy press
-  add_speech(edit line, 0, 2400, -22.0, seed)
+  add_speech(edit line, 0ms, 300ms, -22.0, seed)
   expect_removed(line, "{symbol}", [press.span()])
 }
 
 test "talk as loud as a held key neither repeats its digit nor breaks its beep" {
   seed = each(0..16)
   symbol = symbol_of(seed)
-  var press = Mix.new(12_000)
-  press.add_tones(410, 11_000, tones_of(symbol, -20.0))
+  var press = Mix.new(1500ms)
+  press.add_tones(51.25ms, 1375ms, tones_of(symbol, -20.0))
   var line = copy press
-  add_speech(edit line, 1000, 10_500, -17.0, seed)
+  add_speech(edit line, 125ms, 1312.5ms, -17.0, seed)
   expect_removed(line, "{symbol}", [press.span()])
 }
 
 test "louder talk doesn't turn a held key into another of its row or column" {
   seed = each(9, 13, 44, 70, 102)
   symbol = symbol_of(seed % 16)
-  var line = Mix.new(5600)
-  line.add_tones(400, 5200, tones_of(symbol, -20.0))
-  add_speech(edit line, 900, 4700, -10.0, seed)
+  var line = Mix.new(700ms)
+  line.add_tones(50ms, 650ms, tones_of(symbol, -20.0))
+  add_speech(edit line, 112.5ms, 587.5ms, -10.0, seed)
   expect run_mix(line).typed() == "{symbol}"
 }
 
 test "the distortion of a clipped press isn't taken for a voice" {
   symbol = each(symbols.char_list())
-  var press = Mix.new(1200)
-  press.add_tones(210, 690, tones_of(symbol, each(0.0, 3.0)))
+  var press = Mix.new(150ms)
+  press.add_tones(26.25ms, 86.25ms, tones_of(symbol, each(0.0, 3.0)))
   expect run(press.samples()).typed() == "{symbol}"
 }
 
 test "talk that's loud enough to clip is left alone, even with lost packets" {
-  var mix = Mix.new(80_000)
-  add_speech(edit mix, 0, 80_000, 3.0, each(0..6))
-  for from in 0..each(0, 80_000) by 320 { mix.silence(from, from + 160) }
+  var mix = Mix.new(10s)
+  add_speech(edit mix, 0ms, 10s, 3.0, each(0..6))
+  for i in 0..each(0, 250) { mix.silence(40ms * i, 40ms * i + 20ms) }
   outcome = run_mix(mix)
   expect outcome.typed() == ""
   expect outcome.audio == mix.samples()
@@ -180,10 +180,10 @@ test "talk that's loud enough to clip is left alone, even with lost packets" {
 
 test "talk that lost packets have cut to pieces gives no digit, and comes out unchanged" {
   seed = each(0..6)
-  var mix = Mix.new(80_000), rng = random.new(seed)
-  add_speech(edit mix, 0, 80_000, -18.0, seed)
-  for from in 0..80_000 by 160 {
-    if rng.below(4) == 0 { mix.silence(from, from + 160) }
+  var mix = Mix.new(10s), rng = random.new(seed)
+  add_speech(edit mix, 0ms, 10s, -18.0, seed)
+  for i in 0..500 {
+    if rng.below(4) == 0 { mix.silence(20ms * i, 20ms * (i + 1)) }
   }
 
   input = mix.samples()

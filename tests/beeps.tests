@@ -1,8 +1,10 @@
 // What a recording has in place of a press.
 
+import /keytone { Digit }
 import /src/rate { Rate }
 import /src/signals { Mix, Tones, samples_in, symbols, tick, time_of, tones_of }
 import ./calls { beep_sample, bursts, expect_beeps, expect_removed, run, run_mix }
+import ./daemon { Daemon }
 
 // Tries a press on a silent line, and on a noisy one.
 fn on_each_line(press: Mix) -> Mix {
@@ -46,6 +48,27 @@ test "a press's echo is beeped, and isn't a second digit" {
   press.add_tones(51.25ms, 151.25ms, tones_of(symbol))
   press.add_tones(150.625ms, 250.625ms, tones_of(symbol, each(-22.0, -35.0, -55.0)))
   expect_removed(press, "{symbol}", [press.span()])
+}
+
+test "an echo that starts 100 ms after its press is a second digit, and both are beeped" {
+  symbol = each(symbols.char_list())
+  (echo, count) = each((220ms, 1), (300ms, 2))
+  var line = Mix.new(700ms)
+  line.add_tones(100ms, 200ms, tones_of(symbol))
+  line.add_tones(echo, echo + 100ms, tones_of(symbol, -40.0))
+  expect_removed(line, "{symbol}".repeat(count), [(100ms, 200ms), (echo, echo + 100ms)])
+}
+
+test "a tone that starts 150 ms before its partner leaves 80 ms of itself" {
+  var line = Mix.new(700ms)
+  line.add_sine(100ms, 500ms, 770.0, -10.0)
+  line.add_sine(250ms, 500ms, 1336.0, -10.0)
+  var daemon = Daemon.new(line)
+  daemon.finish()
+  expect daemon.got.digits == [Digit { symbol: '5', position: daemon.at(280ms) }]
+  daemon.expect_unchanged(0ms, 180ms)
+  daemon.expect_beep(180ms, 505ms)
+  daemon.expect_unchanged(505ms, 700ms)
 }
 
 test "the pause before a fainter press of the same key isn't beeped" {

@@ -107,3 +107,11 @@ pub fn Daemon.expect_audio(self, expected: [i16]) {
 pub fn Daemon.expect_beep(self, from: Duration, to: Duration) {
   for i in @at(from)..@at(to) { expect (i, @got.audio[i]) == (i, beep_sample(i, @rate.hz)) }
 }
+
+pub fn Daemon.expect_unchanged(self, from: Duration, to: Duration) {
+  for i in @at(from)..@at(to) { expect (i, @got.audio[i]) == (i, @input[i]) }
+}
+
+pub fn Daemon.expect_zeros(self, from: Duration, to: Duration) {
+  for i in @at(from)..@at(to) { expect (i, @got.audio[i]) == (i, 0) }
+}

@@ -44,6 +44,12 @@ test "tones that are 3.5% out of tune are no press, even at their edges" {
   expect typed(bursts(tones, [(0ms, 50ms), (70ms, 120ms)])) == ""
 }
 
+test "two keys at once give no digit, and come out unchanged" {
+  var mix = Mix.new(400ms)
+  for symbol in each("15", "19", "3*").chars { mix.add_tones(100ms, 200ms, tones_of(symbol)) }
+  expect_removed(mix, "", [])
+}
+
 test "a key that's held for 10 s gives one digit" {
   var mix = Mix.new(10s)
   mix.add_tones(0ms, 10s, tones_of('7'))

@@ -1,11 +1,13 @@
 // Presses on a line that has mains hum or a steady tone.
 
+import /keytone { Digit }
 import /src/rate { Rate }
 import /src/signals {
   Detuning, KeyNumber, Mix, Percent, Span, Twist, amplitude, key_tones, symbol_of, symbols, time_of,
   tones_of,
 }
 import ./calls { expect_removed }
+import ./daemon { Daemon, press }
 
 test "a held key is removed under a dial tone, at each rate" {
   (hz, symbol) = (each(Rate.all).hz, each(symbols.char_list()))
@@ -29,6 +31,36 @@ test "a number is removed under hum that's 10 dB louder, and the hum alone is le
   }
 
   expect_removed(line, "5599", spans)
+}
+
+test "a press is removed under hum and a dial tone at once, and those alone are left" {
+  var line = Mix.new(600ms)
+  line.add_sine(0ms, 600ms, 50.0, -20.0)
+  line.add_sine(0ms, 600ms, 425.0, -31.0)
+  expect_removed(line, "", [])
+
+  symbol = each(symbols.char_list())
+  press(edit line, symbol, 200ms, db: -25.0)
+  expect_removed(line, "{symbol}", [(200ms, 300ms)])
+}
+
+test "an entry takes its number under hum, and silences the hum too" {
+  var line = Mix.new(3s)
+  line.add_sine(0ms, 3s, 60.0, -20.0)
+  for (symbol, start) in [('4', 500ms), ('2', 800ms), ('#', 1100ms), ('7', 2500ms)] {
+    press(edit line, symbol, start, db: -30.0)
+  }
+
+  var daemon = Daemon.new(line)
+  daemon.open_at(300ms, 16, 5000ms)
+  daemon.finish()
+  expect daemon.got.results == [daemon.entry(:hash, "42", 300ms, 1130ms)]
+  expect daemon.got.digits == [Digit { symbol: '7', position: daemon.at(2530ms) }]
+  daemon.expect_unchanged(0ms, 300ms)
+  daemon.expect_zeros(300ms, 2130ms)
+  daemon.expect_unchanged(2130ms, 2480ms)
+  daemon.expect_beep(2500ms, 2600ms)
+  daemon.expect_unchanged(2620ms, 3s)
 }
 
 test "brief tones are beeped under a drone, wherever a lost packet cuts them off" {

@@ -151,6 +151,19 @@ test "a packet that's lost during a press leaves one digit and an unbroken beep"
   daemon.expect_beep(100ms, 200ms)
 }
 
+test "two lost packets in a row double a digit, though they're reported, and one doesn't" {
+  var line = Mix.new(600ms)
+  press(edit line, '5', 100ms, 300ms)
+  var daemon = Daemon.new(line)
+  is_double = each(true, false)
+  daemon.report_loss(200ms, if is_double { 240ms } else { 220ms })
+  daemon.finish()
+
+  times: List<Duration> = if is_double { [130ms, 270ms] } else { [130ms] }
+  expect daemon.got.digits == times.map(time => Digit { symbol: '5', position: daemon.at(time) })
+  daemon.expect_beep(100ms, 400ms)
+}
+
 test "a loss at the end of a press draws out its beep" {
   var daemon = Daemon.new(typing("5", 100ms, 400ms))
   daemon.report_loss(200ms, 300ms)

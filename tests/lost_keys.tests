@@ -38,6 +38,17 @@ test "a loss doesn't repeat the start of a press that's under or just after anot
   expect run(recording).typed() == ""
 }
 
+test "a loss that ends the call doesn't repeat the tones before it" {
+  var line = Mix.new(260ms)
+  line.add_sine(0ms, 185ms, 440.0, -20.0)
+  press(edit line, '5', 185ms, 15ms)
+  var daemon = Daemon.new(line)
+  daemon.report_loss(200ms, 260ms)
+  daemon.finish()
+  expect daemon.got.digits == []
+  daemon.expect_zeros(200ms, 260ms)
+}
+
 test "a loss doesn't repeat the start of a press that's under talk" {
   seed = each(0..32)
   var line = Mix.new(600ms)

@@ -3,8 +3,10 @@
 // match that.
 
 import ./fit { Fit, best_fit, fit_at }
-import ./pieces { Pieces, min_judged, ms, power_of }
+import ./pieces { Pieces, min_judged }
+import ./rate { ms }
 import ./sighting { Sighting, clipping_share, complete, pure_key }
+import ./window { power_of }
 
 // So little is measured that it has to be purer than in any other sighting. A press gets no
 // allowance for clipping, since a voice that clips would get it too.

@@ -4,8 +4,7 @@
 // It's measured in a window that has little else, or only a key. It's then carried on by its phase,
 // through windows that have a press's edges, a dropout or talk.
 
-import ./fit { radians_per_sample }
-import ./meter { Peak }
+import ./phasor { Peak, radians_per_sample }
 import ./sine { Sine, Waves, rough_hz }
 import ./window { Window, block_power, step, window_blocks }
 

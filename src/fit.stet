@@ -2,9 +2,9 @@
 // can measure a key's tones from under half a window of them.
 
 import math { tau }
-import ./keypad { tone_hz }
-import ./meter { Peak, Reading }
-import ./window { window_hz }
+import ./keypad { Key, tone_hz }
+import ./phasor { Peak, Phasor, radians_per_sample }
+import ./rate { ms, window_hz }
 
 // Two tones, and the part of the stretch's power that they account for.
 pub data Fit { low: Peak, high: Peak, share: F32 }
@@ -13,15 +13,15 @@ pub data Fit { low: Peak, high: Peak, share: F32 }
 pub fn best_fit(samples: [F32]) -> Fit {
   // A tone that's out of tune would cancel itself over a long stretch, so the search starts on 8
   // ms. That may be strongest at a neighbor of the key, which is near enough.
-  head = samples.first_items(64)
-  var rough = Reading {}
+  head = samples.first_items(8 * ms)
+  var powers = [F32(0); 8]
   for row in 0..4 {
     fit = fit_at(head, tone_hz[row], tone_hz[4 + row])
-    rough.tones[row] = fit.low.power
-    rough.tones[4 + row] = fit.high.power
+    powers[row] = fit.low.power
+    powers[4 + row] = fit.high.power
   }
 
-  key = rough.strongest_key()
+  key = Key.strongest(powers)
   var hz = (tone_hz[key.low], tone_hz[key.high])
   for stretch in [head, head, samples] { hz = retuned(stretch, hz.0, hz.1) }
   fit_at(samples, hz.0, hz.1)
@@ -45,26 +45,6 @@ pub fn fit_at(samples: [F32], low_hz: F32, high_hz: F32) -> Fit {
     share: sines.energy / math.dot(samples, samples),
   }
 }
-
-pub data Phasor { re: F32 = 0.0, im: F32 = 0.0 }
-
-pub fn Phasor.at(angle: F32) -> Phasor { Phasor { re: angle.cos(), im: angle.sin() } }
-
-pub fn Phasor.plus(self, other: Phasor) -> Phasor {
-  Phasor { re: @re + other.re, im: @im + other.im }
-}
-
-pub fn Phasor.times(self, other: Phasor) -> Phasor {
-  Phasor { re: @re * other.re - @im * other.im, im: @re * other.im + @im * other.re }
-}
-
-// Returns how far this is turned beyond another, from -π to π.
-pub fn Phasor.angle_from(self, other: Phasor) -> F32 {
-  turn = @times(Phasor { ..other, im: -other.im })
-  turn.im.atan2(turn.re)
-}
-
-pub fn Phasor.power(self) -> F32 { (@re * @re + @im * @im) / 2.0 }
 
 // Returns how far a tone is from `hz`, given its phase at two points that are `lag` samples apart.
 fn offset_hz(earlier: Phasor, later: Phasor, lag: Int, hz: F32) -> F32 {
@@ -97,8 +77,6 @@ fn sines_at(samples: [F32], low_hz: F32, high_hz: F32) -> Sines {
     energy: re.energy + im.energy,
   }
 }
-
-pub fn radians_per_sample(hz: F32) -> F32 { F32(tau) * hz / F32(window_hz) }
 
 // The sums of products that give the mix of two waves, a and b, that's nearest to a third, x.
 type Regression { aa: F32 = 0.0, ab: F32 = 0.0, bb: F32 = 0.0, ax: F32 = 0.0, bx: F32 = 0.0 }

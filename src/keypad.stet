@@ -26,3 +26,14 @@ pub fn Key.nearest(low_hz: F32, high_hz: F32) -> Key {
 
   Key { low, high }
 }
+
+// Returns the key of the strongest low tone and the strongest high one, given each tone's power.
+pub fn Key.strongest(powers: [F32; 8]) -> Key {
+  var low: LowTone = 0, high: HighTone = 4
+  for i in 1..4 {
+    if powers[i] > powers[low] { low = i }
+    if powers[4 + i] > powers[high] { high = 4 + i }
+  }
+
+  Key { low, high }
+}

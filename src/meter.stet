@@ -2,28 +2,18 @@
 
 import math { tau }
 import ./drones { Drones }
-import ./keypad { HighTone, Key, LowTone, Tone, tone_hz }
+import ./keypad { Tone, tone_hz }
 import ./narrowband { Downsampler }
+import ./phasor { Peak, Phasors }
 import ./rate { Rate, blocks_per_second }
 import ./sighting { tuned_pair }
-import ./window { Phasors, Window, block_power, step, window_blocks }
+import ./window { Window, block_power, step, window_blocks }
 
 // The powers in one window.
 pub data Reading {
   tones: [F32; 8] = [0.0; 8],
   total: F32 = 0.0,
   blocks: [F32; window_blocks] = [0.0; window_blocks],  // The oldest is first.
-}
-
-// Returns the key of the strongest low tone and the strongest high one.
-pub fn Reading.strongest_key(self) -> Key {
-  var low: LowTone = 0, high: HighTone = 4
-  for i in 1..4 {
-    if @tones[i] > @tones[low] { low = i }
-    if @tones[4 + i] > @tones[high] { high = 4 + i }
-  }
-
-  Key { low, high }
 }
 
 // Returns whether a block has only the line's hiss: it's 30 dB below the whole window, and within
@@ -50,9 +40,6 @@ pub fn Reading.is_like_noise(self) -> Bool {
   noise = @noise()
   @tones.all(power => power < 8.0 * noise) and @tones.count(power => 8.0 * power > noise) >= 6
 }
-
-// A tone as it really sounds, which may be some way from its nominal frequency.
-pub data Peak { hz: F32, power: F32 }
 
 pub type Meter {
   downsampler: Downsampler,
@@ -98,20 +85,14 @@ pub fn Meter.measure(edit self, block: [i16], rate: Rate) {
 fn Meter.read(edit self, window: Window) {
   @window = window
   @phasors = @window.phasors()
-  for tone in 0..8 {
-    (re, im) = (@phasors.re[tone], @phasors.im[tone])
-    @reading.tones[tone] = 2.0 * (re * re + im * im)
-  }
-
+  @reading.tones = @phasors.powers()
   @reading.total = @window.power()
 }
 
 // Finds a tone's frequency from how far its phase has turned since the last block. That can tell
 // apart any within 100 Hz of the nominal one.
 pub fn Meter.peak(self, tone: Tone) -> Peak {
-  (re, im) = (@phasors.re[tone], @phasors.im[tone])
-  (last_re, last_im) = (@previous.re[tone], @previous.im[tone])
-  turns = (im * last_re - re * last_im).atan2(re * last_re + im * last_im) / F32(tau)
+  turns = @phasors.get(tone).angle_from(@previous.get(tone)) / F32(tau)
   extra_turns = turns - tone_hz[tone] / F32(blocks_per_second)
   offset_hz = (extra_turns - extra_turns.round()) * F32(blocks_per_second)
   Peak { hz: tone_hz[tone] + offset_hz, power: @reading.tones[tone] / response(offset_hz) }

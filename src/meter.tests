@@ -1,3 +1,4 @@
+import ./keypad { Key }
 import ./signals { Mix, amplitude, steady, symbols, tones_of }
 
 fn metered(mix: Mix, rate: Rate = :khz8) -> Meter {
@@ -17,7 +18,7 @@ test "each key's frequencies and powers are measured, at each rate" {
   tones = tones_of(symbol).detuned(percent, -percent)
   meter = metered(steady(tones, rate.hz), rate)
 
-  key = meter.reading.strongest_key()
+  key = Key.strongest(meter.reading.tones)
   expect key.symbol() == symbol
 
   (low, high) = (meter.peak(key.low), meter.peak(key.high))

@@ -3,10 +3,8 @@
 import math
 import ./drones { Drones }
 import ./meter { Meter }
-import ./window { block_power, step, window_hz }
-
-// A millisecond, in the window's samples.
-pub const ms = window_hz / 1000
+import ./rate { ms }
+import ./window { block_power, power_of, step }
 
 // A dropout is shorter than the pause between presses, and longer than the lull where a key's two
 // tones cancel.
@@ -134,9 +132,6 @@ fn Pieces.stands_out(self, index: Size, beyond: [F32]) -> Bool {
   power = power_of(@samples[@spans[index].from..@spans[index].to])
   @get(index).size >= min_judged or power * power > 3.0 * power_of(@longest()) * power_of(beyond)
 }
-
-// It's taken over a millisecond at least, since one sample of noise can be as loud as a key.
-pub fn power_of(samples: [F32]) -> F32 { math.dot(samples, samples) / F32(max(samples.size, ms)) }
 
 // Returns the short pieces of a sound that fell quiet before the newest block, but within this
 // many.

@@ -9,6 +9,12 @@ pub table Rate | hz: Int {
   khz48        | 48_000
 }
 
+// Every keypad tone fits in narrowband audio, so other rates are brought down to it to be measured.
+pub const window_hz = 8000
+
+// A millisecond, in the samples that are measured.
+pub const ms = window_hz / 1000
+
 pub const blocks_per_second = 200
 pub const max_block_size = 48_000 / blocks_per_second
 

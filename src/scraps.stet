@@ -1,10 +1,10 @@
 // Judges whether the audio that a loss would repeat may hold a scrap of a key. It asks far less
 // than a sighting does, since a mistake only leaves a hole in talk.
 
-import ./meter { Reading }
-import ./pieces { ms, power_of }
-import ./rate { Rate }
-import ./window { Phasors, phasors_at, window_blocks, window_size }
+import ./keypad { Key }
+import ./phasor { Phasor, Phasors }
+import ./rate { Rate, ms }
+import ./window { power_of, window_blocks, window_size }
 
 // Any stretch of this many milliseconds can be a scrap. In a shorter one, too many vowels would be.
 const scrap_ms = 8
@@ -26,7 +26,7 @@ const kernel = fourier_kernel()
 
 fn fourier_kernel() -> [Phasors; window_size] {
   var rows = [Phasors {}; window_size]
-  for i in 0..window_size { rows[i] = phasors_at(F64(i), 1.0) }
+  for i in 0..window_size { rows[i] = Phasors.fourier_terms(F64(i), 1.0) }
   rows
 }
 
@@ -53,27 +53,25 @@ pub simd fn may_hold_key(audio: [i16], rate: Rate) -> Bool {
   for start in 0..=window_ms - min_end_ms {
     end = min(start + scrap_ms, window_ms)
     size = F32((end - start) * ms)
-    var reading = Reading { total: power_of(samples[start * ms..end * ms]) }
+    total = power_of(samples[start * ms..end * ms])
+    var powers = [F32(0); 8]
     for tone in 0..8 {
       re = (sums[end].re[tone] - sums[start].re[tone]) / size
       im = (sums[end].im[tone] - sums[start].im[tone]) / size
-      reading.tones[tone] = 2.0 * (re * re + im * im)
+      powers[tone] = Phasor { re, im }.power()
     }
 
-    if not is_like_key(reading) { continue }
-    if end - start == scrap_ms or reading.total > min_rise * power_of(samples[..start * ms]) {
-      return true
-    }
+    if not is_like_key(powers, total) { continue }
+    if end - start == scrap_ms or total > min_rise * power_of(samples[..start * ms]) { return true }
   }
 
   false
 }
 
-fn is_like_key(reading: Reading) -> Bool {
-  key = reading.strongest_key()
-  (low, high) = (reading.tones[key.low], reading.tones[key.high])
-  min(low, high) > max(min_power, max(low, high) / max_twist)
-    and low + high > min_share * reading.total
+fn is_like_key(powers: [F32; 8], total: F32) -> Bool {
+  key = Key.strongest(powers)
+  (low, high) = (powers[key.low], powers[key.high])
+  min(low, high) > max(min_power, max(low, high) / max_twist) and low + high > min_share * total
 }
 
 // Brings audio down to the window's rate, and fades out what's below 200 Hz, such as hum.

@@ -4,8 +4,10 @@ import ./breaks { has_bounced, measured_share, sight_across_break }
 import ./drones { Drones }
 import ./fit { Fit, best_fit, fit_at }
 import ./keypad { Key, Tone, tone_hz }
-import ./meter { Meter, Peak, Reading }
-import ./pieces { History, Pieces, history_blocks, min_judged, ms }
+import ./meter { Meter, Reading }
+import ./phasor { Peak }
+import ./pieces { History, Pieces, history_blocks, min_judged }
+import ./rate { ms }
 import ./sound { Pitch, Sound }
 import ./voice { is_voice }
 import ./window { window_blocks }
@@ -56,7 +58,7 @@ const brief_share: F32 = 0.98
 // Returns the strongest low tone and high one, if they'd be a key but for what else there is.
 pub fn tuned_pair(meter: Meter) -> (Peak, Peak)? {
   reading = meter.reading
-  key = reading.strongest_key()
+  key = Key.strongest(reading.tones)
   if not stands_out(reading, key.low) or not stands_out(reading, key.high) { return none }
 
   (low, high) = (meter.peak(key.low), meter.peak(key.high))
@@ -67,7 +69,7 @@ pub fn tuned_pair(meter: Meter) -> (Peak, Peak)? {
 pub fn sight(meter: Meter) -> Sighting? {
   (low, high) = try tuned_pair(meter)
   reading = meter.reading
-  key = reading.strongest_key()
+  key = Key.strongest(reading.tones)
   share = (low.power + high.power) / reading.total
   worst_detuning = max(detuning(low, key.low), detuning(high, key.high))
   grade = try grade_of(share, worst_detuning)

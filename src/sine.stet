@@ -1,6 +1,6 @@
 // Measures one sine in a window, and takes it out. It can have any frequency.
 
-import ./fit { Phasor, radians_per_sample }
+import ./phasor { Phasor, radians_per_sample }
 import ./window { Window, covariance, step, window_size }
 
 // Its phasor is its amplitude and phase at the middle of the window.

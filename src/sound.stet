@@ -1,7 +1,8 @@
 // Looks for the tones of a key that's already known, before and after it was recognized.
 
 import ./keypad { Key }
-import ./meter { Peak, Reading }
+import ./meter { Reading }
+import ./phasor { Peak }
 
 // The most readings that a sound may be missing from in one press. A dropout of 20 ms silences up
 // to four, and a pause of 40 ms at least six.
@@ -51,7 +52,8 @@ pub fn Sound.presence(self, reading: Reading) -> Presence {
   strength = @strength(reading)
   share = (now.low + now.high) / reading.total
   (weaker, stronger) = (min(now.low, now.high), max(now.low, now.high))
-  is_pair = reading.strongest_key() == @key and 32.0 * weaker > stronger and stronger > min_audible
+  is_pair =
+    Key.strongest(reading.tones) == @key and 32.0 * weaker > stronger and stronger > min_audible
 
   if is_pair and share >= 0.25 and strength >= max_echo {
     // Noise that's loud enough to hide a key can now and then put a quarter of its power there.

@@ -2,12 +2,11 @@
 // have the key's own levels in any one reading, but it doesn't keep in step as a tone does.
 
 import math { tau }
-import ./fit { Phasor }
 import ./keypad { Tone, tone_hz }
+import ./phasor { Phasor, Phasors }
 import ./rate { blocks_per_second }
 import ./sighting { clear_detuning }
 import ./sound { Pitch, Sound, max_echo }
-import ./window { Phasors }
 
 const trail_size = 90
 
@@ -50,10 +49,9 @@ fn Trail.steady_share(self, tone: Tone, power: F32, spell: Spell) -> F32 {
     if mark.total < power { continue }
 
     weight = 1.0 / mark.total
-    (re, im) = (mark.phasors.re[tone], mark.phasors.im[tone])
-    phasors[i] = Phasor { re: weight * re, im: weight * im }
+    phasors[i] = mark.phasors.get(tone).scaled(weight)
     weights += weight
-    all += weight * 2.0 * (re * re + im * im)
+    all += weight * mark.phasors.get(tone).power()
   }
 
   in_step = power_in_step(phasors[..spell.readings], tone_hz[tone], clear_detuning, spell.readings)
@@ -75,9 +73,8 @@ fn Trail.lacks_tone(self, tone: Tone, power: F32, hz: F32) -> Bool {
   for i in 0..trail_size {
     mark = @marks[(@oldest + i) % trail_size]
     weight = (1.0 - (F32(tau) * (F32(i) + 0.5) / F32(trail_size)).cos()) / F32(trail_size)
-    (re, im) = (mark.phasors.re[tone], mark.phasors.im[tone])
-    phasors[i] = Phasor { re: weight * re, im: weight * im }
-    all += weight * 2.0 * (re * re + im * im)
+    phasors[i] = mark.phasors.get(tone).scaled(weight)
+    all += weight * mark.phasors.get(tone).power()
   }
 
   power_in_step(phasors, hz, max_drift, 4) < min(power / 8.0, all / 4.0)
@@ -92,7 +89,7 @@ fn power_in_step(phasors: [Phasor], hz: F32, detuning: F32, steps: Size) -> F32 
     turn = Phasor.at(nominal * (1.0 + detuning * F32(i) / F32(steps)))
     var sum = Phasor {}
     for phasor in phasors { sum = sum.times(turn).plus(phasor) }
-    best = max(best, 2.0 * (sum.re * sum.re + sum.im * sum.im))
+    best = max(best, sum.power())
   }
 
   best

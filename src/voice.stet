@@ -2,7 +2,7 @@
 // of the power. But then the rest of the power is in the other harmonics of the same pitch, while
 // whatever sounds along with a real key has nothing to do with its tones.
 
-import ./meter { Peak }
+import ./phasor { Peak }
 import ./window { Window }
 
 // The window can't tell closer harmonics apart. Such a deep voice has many in each formant, so two

@@ -1,12 +1,9 @@
-// The last 20 ms of audio, at 8 kHz, and what can be measured in it. A power is a mean of squared
-// samples, so a tone of amplitude a has the power a² / 2.
+// The last 20 ms of audio, at 8 kHz, and what can be measured in it.
 
 import math { tau }
-import ./keypad { tone_hz }
-import ./rate { blocks_per_second }
+import ./phasor { Phasors }
+import ./rate { blocks_per_second, ms, window_hz }
 
-// Every keypad tone fits in narrowband audio, so other rates are brought down to it.
-pub const window_hz = 8000
 pub const window_blocks = 4
 
 pub const step = window_hz / blocks_per_second
@@ -25,28 +22,16 @@ fn hann_weights() -> [F32; window_size] {
   all
 }
 
-// A complex number for each of the keypad's tones.
-pub data Phasors { re: [F32; 8] = [0.0; 8], im: [F32; 8] = [0.0; 8] }
-
 // The weighted Fourier terms, from the window's middle outward.
 const kernel = fourier_kernel()
 
 fn fourier_kernel() -> [Phasors; half] {
   var rows = [Phasors {}; half]
-  for i in 0..half { rows[i] = phasors_at(F64(i) + 0.5, weights[half + i]) }
-  rows
-}
-
-// Returns each tone's Fourier term for the sample at a time.
-pub fn phasors_at(time: F64, weight: F32) -> Phasors {
-  var row = Phasors {}
-  for tone, hz in tone_hz {
-    angle = tau * F64(hz) * time / F64(window_hz)
-    row.re[tone] = weight * F32(angle.cos())
-    row.im[tone] = -weight * F32(angle.sin())
+  for i in 0..half {
+    rows[i] = Phasors.fourier_terms(F64(i) + 0.5, weights[half + i])
   }
 
-  row
+  rows
 }
 
 // The oldest sample is first.
@@ -133,3 +118,7 @@ pub simd fn block_power(block: [F32]) -> F32 {
   mean = math.sum(block) / F32(step)
   math.sum_of(block, x => (x - mean) * (x - mean)) / F32(step)
 }
+
+// Returns the power of any stretch, with its offset. It's taken over a millisecond at least, since
+// one sample of noise can be as loud as a key.
+pub fn power_of(samples: [F32]) -> F32 { math.dot(samples, samples) / F32(max(samples.size, ms)) }

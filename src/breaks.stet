@@ -3,9 +3,10 @@
 // match that.
 
 import ./fit { Fit, best_fit, fit_at }
+import ./pair { clipping_share }
 import ./pieces { Pieces, min_judged }
 import ./rate { ms }
-import ./sighting { Sighting, clipping_share, complete, pure_key }
+import ./sighting { Sighting }
 import ./window { power_of }
 
 // So little is measured that it has to be purer than in any other sighting. A press gets no
@@ -35,8 +36,8 @@ pub fn sight_across_break(pieces: Pieces) -> Sighting? {
     if is_dip { continue }
 
     fit = best_fit(stretch)
-    key = pure_key(fit, measured_share, clipped: 0.0) else continue
-    if has_tones_at_ends(pieces, fit) { return complete(key, fit) }
+    pair = fit.pure_pair(measured_share, clipped: 0.0) else continue
+    if has_tones_at_ends(pieces, fit) { return Sighting.complete(pair) }
   }
 
   none
@@ -76,7 +77,7 @@ fn is_key_around(sound: [F32], gap: Int) -> Bool {
   for stretch in [sound.first_items(half), sound.last_items(half)] {
     fit = best_fit(stretch)
     clipped = if fit.share < measured_share { clipping_share(fit.low, fit.high) } else { 0.0 }
-    if pure_key(fit, measured_share, clipped) is none { continue }
+    if fit.pure_pair(measured_share, clipped) is none { continue }
 
     for at in 0..=sound.size - gap by ms / 2 {
       sides = [sound[..at], sound[at + gap..]]

@@ -4,7 +4,8 @@
 // It's measured in a window that has little else, or only a key. It's then carried on by its phase,
 // through windows that have a press's edges, a dropout or talk.
 
-import ./phasor { Peak, radians_per_sample }
+import ./pair { Pair }
+import ./phasor { radians_per_sample }
 import ./sine { Sine, Waves, rough_hz }
 import ./window { Window, block_power, step, window_blocks }
 
@@ -55,7 +56,7 @@ fn Drones.subtract<n>(self, edit rest: [F32; n], line: [F32; n]) {
 }
 
 // Takes the next window as it came in, and the tones of any key that it seems to hold.
-pub fn Drones.follow(edit self, line: Window, key: (Peak, Peak)?) {
+pub fn Drones.follow(edit self, line: Window, key: Pair?) {
   var rest = line
   for edit slot in @slots {
     if slot is some(drone) { slot = drone.carried_on(edit rest, line) }
@@ -87,14 +88,14 @@ simd fn has_lost_samples(samples: [F32]) -> Bool {
 }
 
 // Measures the drones afresh, and keeps those that account for the window better than the old ones.
-fn Drones.look(edit self, line: Window, key: (Peak, Peak)?) {
+fn Drones.look(edit self, line: Window, key: Pair?) {
   // On a line with an offset, the edge of a lost packet looks like hum.
   if has_lost_samples(line.samples) { return }
 
   var rest = line, key_power = F32(0)
-  if key is some((low, high)) {
-    for peak in [low, high] { _ = Waves.at(peak.hz).take_out_near(edit rest) }
-    key_power = low.power + high.power
+  if key is some(pair) {
+    for peak in [pair.low, pair.high] { _ = Waves.at(peak.hz).take_out_near(edit rest) }
+    key_power = pair.low.power + pair.high.power
   }
 
   // What's 30 dB below a key may be just the error of measuring it.

@@ -3,11 +3,23 @@
 
 import math { tau }
 import ./keypad { Key, tone_hz }
+import ./pair { Pair }
 import ./phasor { Peak, Phasor, radians_per_sample }
 import ./rate { ms, window_hz }
 
 // Two tones, and the part of the stretch's power that they account for.
 pub data Fit { low: Peak, high: Peak, share: F32 }
+
+// Returns the tones as the nearest key's, if they're within its limits.
+pub fn Fit.pair(self, slack: F32 = 0.0) -> Pair? {
+  Pair.of(Key.nearest(@low.hz, @high.hz), @low, @high, slack)
+}
+
+// The same, if they also have this part of the power, less what clipping has added.
+pub fn Fit.pure_pair(self, min_share: F32, clipped: F32) -> Pair? {
+  // In so short a fit, what clipping adds can also pull a tone's frequency.
+  if @share >= min_share - clipped { @pair(slack: clipped / 25.0) } else { none }
+}
 
 // Finds the strongest tones near the keypad's low ones and its high ones.
 pub fn best_fit(samples: [F32]) -> Fit {

@@ -2,12 +2,15 @@
 
 import math { tau }
 import ./drones { Drones }
-import ./keypad { Tone, tone_hz }
+import ./keypad { Key, Tone, tone_hz }
 import ./narrowband { Downsampler }
+import ./pair { Pair }
 import ./phasor { Peak, Phasors }
 import ./rate { Rate, blocks_per_second }
-import ./sighting { tuned_pair }
 import ./window { Window, block_power, step, window_blocks }
+
+// A tone has to be 6 dB above the others in its group.
+const min_lead: F32 = 4.0
 
 // The powers in one window.
 pub data Reading {
@@ -68,7 +71,7 @@ pub fn Meter.measure(edit self, block: [i16], rate: Rate) {
   @line.slide(narrowband.filtered)
   @previous = @phasors
   @read(@line)
-  @drones.follow(@line, tuned_pair(self))
+  @drones.follow(@line, @tuned_pair())
 
   @line_blocks.copy_items(1, 0, window_blocks - 1)
   @line_blocks[window_blocks - 1] = block_power(narrowband.averaged)
@@ -89,9 +92,24 @@ fn Meter.read(edit self, window: Window) {
   @reading.total = @window.power()
 }
 
+// Returns the strongest low tone and high one, if they'd be a key but for what else there is.
+pub fn Meter.tuned_pair(self) -> Pair? {
+  key = Key.strongest(@reading.tones)
+  if not stands_out(@reading.tones, key.low) or not stands_out(@reading.tones, key.high) {
+    return none
+  }
+
+  Pair.of(key, @peak(key.low), @peak(key.high))
+}
+
+fn stands_out(powers: [F32; 8], tone: Tone) -> Bool {
+  group = if tone < 4 { powers[..4] } else { powers[4..] }
+  group.count(power => power * min_lead < powers[tone]) == 3
+}
+
 // Finds a tone's frequency from how far its phase has turned since the last block. That can tell
 // apart any within 100 Hz of the nominal one.
-pub fn Meter.peak(self, tone: Tone) -> Peak {
+fn Meter.peak(self, tone: Tone) -> Peak {
   turns = @phasors.get(tone).angle_from(@previous.get(tone)) / F32(tau)
   extra_turns = turns - tone_hz[tone] / F32(blocks_per_second)
   offset_hz = (extra_turns - extra_turns.round()) * F32(blocks_per_second)

@@ -1,4 +1,3 @@
-import ./keypad { Key }
 import ./signals { Mix, amplitude, steady, symbols, tones_of }
 
 fn metered(mix: Mix, rate: Rate = :khz8) -> Meter {

@@ -3,9 +3,9 @@
 
 import math { tau }
 import ./keypad { Tone, tone_hz }
+import ./pair { max_detuning }
 import ./phasor { Phasor, Phasors }
 import ./rate { blocks_per_second }
-import ./sighting { clear_detuning }
 import ./sound { Pitch, Sound, max_echo }
 
 const trail_size = 90
@@ -54,7 +54,7 @@ fn Trail.steady_share(self, tone: Tone, power: F32, spell: Spell) -> F32 {
     all += weight * mark.phasors.get(tone).power()
   }
 
-  in_step = power_in_step(phasors[..spell.readings], tone_hz[tone], clear_detuning, spell.readings)
+  in_step = power_in_step(phasors[..spell.readings], tone_hz[tone], max_detuning, spell.readings)
   steady = in_step / (weights * weights)
   if steady > max_echo * power { steady * weights / all } else { 0.0 }
 }

@@ -7,7 +7,8 @@ import ./meter { Meter }
 import ./pieces { History }
 import ./presses { Tracker }
 import ./rate { Rate, delay_blocks }
-import ./sighting { cut_off_sound, sight, sight_pieces }
+import ./short_presses { cut_off_sound, sight_pieces }
+import ./sighting { sight }
 import ./trail { Trail }
 import ./window { window_blocks }
 

@@ -14,9 +14,9 @@ import ./window { power_of }
 pub const measured_share: F32 = 0.992
 const matched_share: F32 = 0.98
 
-// Anything longer fills enough windows to be judged by them.
-const min_length = 36 * ms
-const max_length = 80 * ms
+// How long a press with a break may be. Anything longer fills enough windows to be judged by them.
+const min_broken_length = 36 * ms
+const max_broken_length = 80 * ms
 
 // A gap of up to this length may be left inside a piece.
 const max_bounce = 2 * ms
@@ -28,7 +28,8 @@ const min_half = 7 * ms / 2
 // last 10 ms, or else in the 10 ms that begin 40 ms before its end.
 pub fn sight_across_break(pieces: Pieces) -> Sighting? {
   sound = pieces.whole()
-  if not min_length <= sound.size <= max_length or pieces.length() < min_length { return none }
+  if not min_broken_length <= sound.size <= max_broken_length { return none }
+  if pieces.length() < min_broken_length { return none }
 
   for before_end in [0, 30 * ms] {
     stretch = sound[..sound.size - before_end].last_items(9 * ms)

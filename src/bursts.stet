@@ -1,9 +1,9 @@
 // Finds a key's tones that are too brief for a press, by the quiet around them. It only reads the
 // history, so it can't change which presses are recognized, or when.
 
+import ./brief_tones { has_brief_key }
 import ./edges { Reach }
 import ./pieces { History }
-import ./sighting { has_brief_key }
 
 // Tones of 40 ms touch up to nine blocks, and a faint end may take another.
 const max_blocks = 10

@@ -7,6 +7,9 @@ import ./pair { Pair }
 import ./phasor { Peak, Phasor, radians_per_sample }
 import ./rate { ms, window_hz }
 
+// A piece has to be this long for a fit to be trusted.
+pub const min_measured = 8 * ms
+
 // Two tones, and the part of the stretch's power that they account for.
 pub data Fit { low: Peak, high: Peak, share: F32 }
 

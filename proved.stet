@@ -6,8 +6,8 @@ import ./keytone { Digit, Remover }
 import ./src/beep
 import ./src/call { Account, Call }
 import ./src/entry { EntryResult }
+import ./src/filling { may_hold_key }
 import ./src/loss { Losses }
-import ./src/scraps { may_hold_key }
 import ./src/stream { Keystroke, Stream, keystrokes_are_kept }
 
 // Says that a position is in some brief tones that were found, with their margins, or at most this
@@ -173,7 +173,12 @@ pub proof fn no_loss_reveals_a_key(one: Stream, other: Stream, losses: Losses, p
 
 // If the 20 ms of recording before a loss may hold a key, none of that is repeated, however long
 // the loss is.
-pub proof fn no_loss_repeats_a_scrap(stream: Stream, losses: Losses, start: Size, position: Size) {
+pub proof fn no_loss_repeats_a_possible_key(
+  stream: Stream,
+  losses: Losses,
+  start: Size,
+  position: Size,
+) {
   require start <= position and not losses.has(start - 1)
   require every lost in start..=position { losses.has(lost) and stream.samples.get(lost) == 0 }
   require may_hold_key(losses.recorded_before(stream, start), stream.rate)
@@ -184,7 +189,9 @@ pub proof fn no_loss_repeats_a_scrap(stream: Stream, losses: Losses, start: Size
 
   decreases position
 
-  if position > start { no_loss_repeats_a_scrap(stream, losses, start, position - 1) }
+  if position > start {
+    no_loss_repeats_a_possible_key(stream, losses, start, position - 1)
+  }
 }
 
 // Filling never puts a hole in a beep.

@@ -2,8 +2,8 @@
 // in the whole stream, counted from 0.
 
 import ./beep
+import ./filling { may_hold_key }
 import ./rate { Rate, max_block_size, max_delay }
-import ./scraps { may_hold_key }
 
 // A block comes in before the one that it displaces goes out.
 pub const capacity = max_delay + max_block_size

@@ -5,8 +5,8 @@ part loss_lemmas
 
 import ./analyzer { Verdict }
 import ./beep
+import ./filling { may_hold_key }
 import ./rate { Rate }
-import ./scraps { may_hold_key }
 import ./stream { Stream, beeps_of }
 
 // For each sample of a stream, whether it was lost.

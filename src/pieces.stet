@@ -15,7 +15,7 @@ const max_dropout = 24 * ms
 // judged by them. A dropout that isn't silent leaves one long piece, or a dip's peaks as many.
 pub table Dropout | max_count: Size | max_length: Size {
   silent          | 4               | 45 * ms
-  filled          | max_pieces      | 70 * ms
+  audible         | max_pieces      | 70 * ms
 }
 
 // Anything shorter is a scrap, which is too short to tell what it's made of.

@@ -28,7 +28,7 @@ pub fn sight_pieces(history: History) -> Sighting? {
     return seen
   }
 
-  sight_across_break(try history.ended_pieces(2, :filled))
+  sight_across_break(try history.ended_pieces(2, :audible))
 }
 
 // Looks for tones that the end of the stream cut short, once a window of silence has followed them.

@@ -2,8 +2,8 @@
 // the same call with silence pushed for each loss.
 
 import /keytone { Remover }
+import /src/filling { may_hold_key }
 import /src/rate { Rate }
-import /src/scraps { may_hold_key }
 import /src/signals { KeyNumber, Mix, Nudge, samples_in, symbol_of, time_of }
 import ./calls { Outcome, PacketSize, beep_sample, run }
 import ./daemon { Daemon, press }

@@ -93,7 +93,7 @@ type Pitch = Int where 300 <= it <= 3400
 type Cover = talk(u16) | noise(u16) | tone(Pitch) | hum | louder_tone_before(Pitch)
 
 // Some of a key's tones, and a loss that follows them after a lull.
-data Scrap {
+data CutTones {
   rate: Rate,
   key: KeyNumber,
   level: Level,
@@ -105,7 +105,7 @@ data Scrap {
   loss: Loss,
 }
 
-fn Scrap.line(self, cover: Cover) -> Mix {
+fn CutTones.line(self, cover: Cover) -> Mix {
   hz = if cover is :talk(_) { 8000 } else { @rate.hz }
   (start, weaker) = (@start * 1ms, F64(@level + min(@twist, 0)))
   var line = Mix.new(400ms, hz)
@@ -122,14 +122,14 @@ fn Scrap.line(self, cover: Cover) -> Mix {
   line
 }
 
-test "a loss never repeats 8 ms of a key's tones" (scrap: Scrap, cover: Cover) {
-  line = scrap.line(cover)
-  end = (scrap.start + scrap.length) * 1ms
-  from = end + scrap.lull * 1ms
-  to = from + scrap.loss * 1ms
+test "a loss never repeats 8 ms of a key's tones" (cut: CutTones, cover: Cover) {
+  line = cut.line(cover)
+  end = (cut.start + cut.length) * 1ms
+  from = end + cut.lull * 1ms
+  to = from + cut.loss * 1ms
   recording = recording_with_loss(line, from, to)
 
-  (first, last) = (line.at(max(scrap.start * 1ms, from - 20ms)), line.at(end))
+  (first, last) = (line.at(max(cut.start * 1ms, from - 20ms)), line.at(end))
   has_tones = recording[first..last] == line.samples()[first..last]
   if has_tones { expect_no_tones(recording, from, to, line.hz) }
 }

@@ -1,4 +1,4 @@
-// Judges whether the audio that a loss would repeat may hold a scrap of a key. It asks far less
+// Judges whether the audio that would fill a loss may hold some of a key's tones. It asks far less
 // than a sighting does, since a mistake only leaves a hole in talk.
 
 import ./keypad { Key }
@@ -6,8 +6,8 @@ import ./phasor { Phasor, Phasors }
 import ./rate { Rate, ms }
 import ./window { power_of, window_blocks, window_size }
 
-// Any stretch of this many milliseconds can be a scrap. In a shorter one, too many vowels would be.
-const scrap_ms = 8
+// Each stretch of this many milliseconds is judged. In a shorter one, too many vowels would pass.
+const stretch_ms = 8
 const window_ms = window_size / ms
 
 // A press may have only just begun. So a shorter stretch at the very end counts too, if it has this
@@ -51,7 +51,7 @@ pub simd fn may_hold_key(audio: [i16], rate: Rate) -> Bool {
   }
 
   for start in 0..=window_ms - min_end_ms {
-    end = min(start + scrap_ms, window_ms)
+    end = min(start + stretch_ms, window_ms)
     size = F32((end - start) * ms)
     total = power_of(samples[start * ms..end * ms])
     var powers = [F32(0); 8]
@@ -62,7 +62,9 @@ pub simd fn may_hold_key(audio: [i16], rate: Rate) -> Bool {
     }
 
     if not is_like_key(powers, total) { continue }
-    if end - start == scrap_ms or total > min_rise * power_of(samples[..start * ms]) { return true }
+    if end - start == stretch_ms or total > min_rise * power_of(samples[..start * ms]) {
+      return true
+    }
   }
 
   false

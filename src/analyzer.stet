@@ -72,7 +72,7 @@ pub fn Analyzer.step(edit self, block: [i16], rate: Rate) -> Verdict {
 
   @meter.measure(block, rate)
   @history.add(@meter)
-  @trail.add(@meter.phasors, @meter.reading.total)
+  @trail.add(@meter.spectrum.phasors, @meter.reading.total)
   @bursts.add(@meter.reading.blocks[window_blocks - 1])
   finding = @tracker.step(@meter.reading, @trail, sight_pieces(@history) else sight(@meter))
 

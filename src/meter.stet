@@ -1,22 +1,19 @@
-// Measures the strength and the exact frequency of the keypad's tones, once for each block.
+// Takes a reading of the last 20 ms once for each block, with the line's drones left out.
 
-import math { tau }
 import ./drones { Drones }
-import ./keypad { Key, Tone, tone_hz }
-import ./narrowband { Downsampler }
-import ./pair { Pair }
-import ./phasor { Peak, Phasors }
-import ./rate { Rate, blocks_per_second }
+import ./narrowband { Downsampler, Narrowband }
+import ./rate { Rate }
+import ./spectrum { Spectrum }
 import ./window { Window, block_power, step, window_blocks }
 
-// A tone has to be 6 dB above the others in its group.
-const min_lead: F32 = 4.0
+// The power of each block in a window. The oldest is first.
+pub type BlockPowers = [F32; window_blocks]
 
 // The powers in one window.
 pub data Reading {
   tones: [F32; 8] = [0.0; 8],
   total: F32 = 0.0,
-  blocks: [F32; window_blocks] = [0.0; window_blocks],  // The oldest is first.
+  blocks: BlockPowers = [0.0; window_blocks],
 }
 
 // Returns whether a block has only the line's hiss: it's 30 dB below the whole window, and within
@@ -44,78 +41,70 @@ pub fn Reading.is_like_noise(self) -> Bool {
   @tones.all(power => power < 8.0 * noise) and @tones.count(power => 8.0 * power > noise) >= 6
 }
 
+// The last 20 ms of a sound.
+pub data Frame { window: Window, blocks: BlockPowers = [0.0; window_blocks] }
+
+fn Frame.new() -> Frame { Frame { window: Window.new() } }
+
+// A block's power has to show where a sound starts and stops, which the filter would smear.
+fn Frame.slide(edit self, block: Narrowband) {
+  @window.slide(block.filtered)
+  @blocks.copy_items(1, 0, window_blocks - 1)
+  @blocks[window_blocks - 1] = block_power(block.averaged)
+}
+
+// All four blocks are measured again, or a drone's last one would look like a scrap.
+fn Frame.without(self, drones: Drones) -> Frame {
+  var rest = Frame { window: Window { samples: drones.removed_from(@window.samples) } }
+  for i in 0..window_blocks {
+    rest.blocks[i] = block_power(rest.window.samples[i * step..][..step])
+  }
+
+  rest
+}
+
 pub type Meter {
   downsampler: Downsampler,
-  pub readonly line: Window,  // As it came in.
+  pub readonly line: Frame,  // As it came in.
   pub readonly drones: Drones,
-  pub readonly window: Window,  // Without the drones.
+  cleaned: Frame,  // Without the drones, while any are heard.
+  pub readonly spectrum: Spectrum = Spectrum {},
   pub readonly reading: Reading = Reading {},
-  pub readonly phasors: Phasors = Phasors {},
-  previous: Phasors = Phasors {},
-  line_blocks: [F32; window_blocks] = [0.0; window_blocks],  // With the drones.
 }
 
 pub fn Meter.new() -> Meter {
   Meter {
     downsampler: Downsampler.new(),
-    line: Window.new(),
+    line: Frame.new(),
     drones: Drones.new(),
-    window: Window.new(),
+    cleaned: Frame.new(),
   }
+}
+
+// Returns the audio that the spectrum and the reading are of.
+pub fn Meter.judged(self) -> read Frame {
+  if @drones.are_heard() { @cleaned } else { @line }
 }
 
 pub fn Meter.measure(edit self, block: [i16], rate: Rate) {
   require block.size == rate.block_size()
 
-  narrowband = @downsampler.convert(block, rate)
-  @line.slide(narrowband.filtered)
-  @previous = @phasors
-  @read(@line)
-  @drones.follow(@line, @tuned_pair())
+  @line.slide(@downsampler.convert(block, rate))
 
-  @line_blocks.copy_items(1, 0, window_blocks - 1)
-  @line_blocks[window_blocks - 1] = block_power(narrowband.averaged)
-  @reading.blocks = @line_blocks
-  if not @drones.are_heard() { return }
-
-  // All four blocks are measured alike, or a drone's last one would look like a scrap.
-  @read(Window { samples: @drones.removed_from(@line.samples) })
-  for i in 0..window_blocks {
-    @reading.blocks[i] = block_power(@window.samples[i * step..(i + 1) * step])
-  }
-}
-
-fn Meter.read(edit self, window: Window) {
-  @window = window
-  @phasors = @window.phasors()
-  @reading.tones = @phasors.powers()
-  @reading.total = @window.power()
-}
-
-// Returns the strongest low tone and high one, if they'd be a key but for what else there is.
-pub fn Meter.tuned_pair(self) -> Pair? {
-  key = Key.strongest(@reading.tones)
-  if not stands_out(@reading.tones, key.low) or not stands_out(@reading.tones, key.high) {
-    return none
+  // A drone can't be measured under a key until the key's tones are known. So the spectrum is taken
+  // with the drones still there, and only has to be taken again if there are any.
+  previous = @spectrum.phasors
+  @spectrum = Spectrum.of(@line.window, previous)
+  @drones.follow(@line.window, @spectrum.pair)
+  if @drones.are_heard() {
+    @cleaned = @line.without(@drones)
+    @spectrum = Spectrum.of(@cleaned.window, previous)
   }
 
-  Pair.of(key, @peak(key.low), @peak(key.high))
+  judged = @judged()
+  @reading = Reading {
+    tones: @spectrum.phasors.powers(),
+    total: judged.window.power(),
+    blocks: judged.blocks,
+  }
 }
-
-fn stands_out(powers: [F32; 8], tone: Tone) -> Bool {
-  group = if tone < 4 { powers[..4] } else { powers[4..] }
-  group.count(power => power * min_lead < powers[tone]) == 3
-}
-
-// Finds a tone's frequency from how far its phase has turned since the last block. That can tell
-// apart any within 100 Hz of the nominal one.
-fn Meter.peak(self, tone: Tone) -> Peak {
-  turns = @phasors.get(tone).angle_from(@previous.get(tone)) / F32(tau)
-  extra_turns = turns - tone_hz[tone] / F32(blocks_per_second)
-  offset_hz = (extra_turns - extra_turns.round()) * F32(blocks_per_second)
-  Peak { hz: tone_hz[tone] + offset_hz, power: @reading.tones[tone] / response(offset_hz) }
-}
-
-// Returns the part of a tone's power that's measured from this far away. It's a Gaussian fit to the
-// window's main lobe.
-fn response(offset_hz: F32) -> F32 { (-0.00052 * offset_hz * offset_hz).exp() }

@@ -17,10 +17,10 @@ test "each key's frequencies and powers are measured, at each rate" {
   tones = tones_of(symbol).detuned(percent, -percent)
   meter = metered(steady(tones, rate.hz), rate)
 
-  key = Key.strongest(meter.reading.tones)
-  expect key.symbol() == symbol
+  pair = meter.spectrum.pair else panic("the tones are no key's")
+  expect pair.key.symbol() == symbol
 
-  (low, high) = (meter.peak(key.low), meter.peak(key.high))
+  (low, high) = (pair.low, pair.high)
   expect F64(low.hz).is_near(tones.low_hz, 1.0) and F64(high.hz).is_near(tones.high_hz, 1.0)
   expect is_power_of(low.power, -10.0) and is_power_of(high.power, -10.0)
 }

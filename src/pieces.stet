@@ -49,10 +49,10 @@ pub fn History.new() -> History {
 }
 
 pub fn History.add(edit self, meter: Meter) {
-  block = meter.line.newest_block()
+  block = meter.line.window.newest_block()
   @drones = meter.drones
   @samples[@oldest_block * step..(@oldest_block + 1) * step].copy_from(block)
-  @powers[@oldest_power] = block_power(meter.window.newest_block())
+  @powers[@oldest_power] = block_power(meter.judged().window.newest_block())
   @oldest_block = (@oldest_block + 1) % history_blocks
   @oldest_power = (@oldest_power + 1) % loudness_blocks
   @kept = min(@kept + 1, history_blocks)

@@ -26,7 +26,7 @@ const doubtful_detuning: F32 = 0.01
 const max_voice_share: F32 = 0.9
 
 pub fn sight(meter: Meter) -> Sighting? {
-  pair = try meter.tuned_pair()
+  pair = try meter.spectrum.pair
   (low, high, reading) = (pair.low, pair.high, meter.reading)
   share = (low.power + high.power) / reading.total
   grade = try grade_of(share, pair.detuning)
@@ -39,7 +39,7 @@ pub fn sight(meter: Meter) -> Sighting? {
 
   // What clipping adds to two tones falls where a voice's other harmonics would.
   is_clipped_key = max(1.0 - share, 0.0) < clipping_share(low, high)
-  if is_clipped_key or not is_voice(meter.window, reading.total, low, high) { return seen }
+  if is_clipped_key or not is_voice(meter.judged().window, reading.total, low, high) { return seen }
 
   may_be_distorted_key = share > max_voice_share and pair.detuning <= doubtful_detuning
   if may_be_distorted_key { Sighting { ..seen, grade: :doubtful } } else { none }

@@ -8,6 +8,7 @@ import ./pair { Pair }
 import ./phasor { radians_per_sample }
 import ./sine { Sine, Waves, rough_hz }
 import ./window { Window, block_power, step, window_blocks }
+import ./zeros { has_lost_samples }
 
 const mains = [Waves.at(50.0), Waves.at(60.0)]
 
@@ -38,9 +39,6 @@ const max_part_of_key: F32 = 0.1
 
 // Unless there's a key, it's enough to look for drones once in this many blocks.
 const look_blocks = 8
-
-// More zeros than this are taken for some of a lost packet.
-const max_zeros = 16
 
 // A drone is forgotten once this many windows in a row have lacked it.
 const max_missed = 16
@@ -96,10 +94,6 @@ fn Drone.carried_on(self, edit rest: Window, line: Window) -> Drone? {
   }
 
   if @missed + 1 < max_missed { Drone { ..next, missed: @missed + 1 } } else { none }
-}
-
-simd fn has_lost_samples(samples: [F32]) -> Bool {
-  samples.count(sample => sample == 0.0) > max_zeros
 }
 
 // Measures the drones afresh, and keeps those that account for the window better than the old ones.

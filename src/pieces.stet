@@ -5,6 +5,7 @@ import ./drones { Drones }
 import ./meter { Meter }
 import ./rate { ms }
 import ./window { block_power, power_of, step }
+import ./zeros { is_lost, may_be_lost, mean_without_lost }
 
 // A dropout is shorter than the pause between presses, and longer than the lull where a key's two
 // tones cancel.
@@ -199,27 +200,26 @@ fn split(samples: [F32; history_size], last_end: Size, floor: F32, dropout: Drop
   if count == 0 { none } else { Pieces { samples, spans, count } }
 }
 
-// Takes out the line's constant offset, which the newest block shows if it's quiet. Lost packets
-// are zeros, and have none.
+// Takes out the line's constant offset, which the newest block shows if it's quiet.
 fn remove_offset(edit samples: [F32]) {
   offset = math.sum(samples.last_items(step)) / F32(step)
 
   // Hum looks like an offset for one block, but not for all of them.
-  mean = math.sum(samples) / F32(samples.count(sample => sample != 0.0))
+  mean = mean_without_lost(samples)
   if not mean.is_near(offset, 0.5 * offset.abs()) { return }
 
   for edit sample in samples {
-    if sample != 0.0 { sample -= offset }
+    if not may_be_lost(sample) { sample -= offset }
   }
 }
 
-// Takes out the offset of a sound that may have nothing but lost packets around it. A zero that's
-// by itself is a part of the sound.
+// Takes out the offset of a sound that may have nothing but lost packets around it.
 fn remove_mean(edit samples: [F32; history_size]) {
-  mean = math.sum(samples) / F32(samples.count(sample => sample != 0.0))
+  mean = mean_without_lost(samples)
   for i in 1..history_size {
-    is_lost = samples[i] == 0.0 and (samples[i - 1] == 0.0 or samples.get(i + 1) == 0.0)
-    if not is_lost { samples[i] -= mean }
+    // The last sample has only one neighbor.
+    after = samples.get(i + 1) else samples[i - 1]
+    if not is_lost(samples[i - 1], samples[i], after) { samples[i] -= mean }
   }
 }
 

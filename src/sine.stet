@@ -2,6 +2,7 @@
 
 import ./phasor { Phasor, radians_per_sample }
 import ./window { Window, covariance, step, window_size }
+import ./zeros { is_lost, may_be_lost }
 
 // Its phasor is its amplitude and phase at the middle of the window.
 pub data Sine { hz: F32, phasor: Phasor }
@@ -35,17 +36,15 @@ simd fn Sine.samples<n>(self) -> [F32; n] {
   all
 }
 
-// Subtracts the sine, except where the line has a lost packet's zeros. A zero that's by itself is a
-// part of the sound.
+// Subtracts the sine, except where the line has a lost packet's zeros.
 pub simd fn Sine.subtract<n>(self, edit rest: [F32; n], line: [F32; n]) {
   wave = @samples<n>()
   for i in 1..n - 1 {
-    is_lost = line[i].abs() + min(line[i - 1].abs(), line[i + 1].abs()) == 0.0
-    rest[i] -= if is_lost { 0.0 } else { wave[i] }
+    rest[i] -= if is_lost(line[i - 1], line[i], line[i + 1]) { 0.0 } else { wave[i] }
   }
 
   for i in [0, n - 1] {
-    if line[i] != 0.0 { rest[i] -= wave[i] }
+    if not may_be_lost(line[i]) { rest[i] -= wave[i] }
   }
 }
 

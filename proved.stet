@@ -72,14 +72,15 @@ pub proof fn no_digit_is_doubled(stream: Stream) {
     }
   }
 
-  // That's because the latest key is still held five blocks later.
+  // That's because the latest key is still held five blocks later, and its pitch isn't checked
+  // until 102 blocks after its press.
   spec block_size = stream.rate.block_size()
   spec tracker = stream.analysis().analyzer.tracker
   claim if keystrokes.last() is some(latest) {
     age = (stream.samples.size - latest.position) / block_size
     latest.position % block_size == 0
       and 0 <= latest.position <= stream.samples.size
-      and (age > 5 or (tracker.has_heard(latest.key, age) and tracker.has_sighted(age)))
+      and (age > 5 or (tracker.has_heard(latest.key, age) and tracker.is_trusted_for(102 - age)))
   }
 
   decreases stream.samples.size

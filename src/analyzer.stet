@@ -42,7 +42,7 @@ pub fn Analyzer.step(edit self, block: [i16], rate: Rate) -> Verdict {
   claim if result.pressed is some(key) {
     (old @tracker).held_sound()?.key != key
       and @tracker.has_heard(key, 0)
-      and @tracker.has_sighted(0)
+      and @tracker.is_trusted_for(102)  // That's 510 ms.
       and @tracker.held_sound() is some(sound)
       and result.reach % rate.block_size() == 0
       and may_begin(

@@ -28,8 +28,8 @@ const max_unheard = max_hidden + window_blocks
 
 // Music can have steady parts near both of a key's tones. So once a press hasn't been clearly
 // sighted for 510 ms, it has to be found at its own pitch, and again every 50 ms.
-const max_unsighted = 102
-const pitch_check_blocks = 10
+const first_check_blocks = 102
+const recheck_blocks = 10
 
 // A key that has been sighted, but not yet for long enough.
 type Candidate { sound: Sound, pitch: Pitch, was_clear: Bool, evidence: Size = 0, unseen: Size = 0 }
@@ -41,14 +41,13 @@ type Press {
   pitch: Pitch,
   is_held: Bool = true,
   unheard: Size = 0,  // The blocks since it was last surely heard, or was let go.
-  gap: Size = 0,      // How many it was surely missing from, since it last seemed to sound.
-  // Those since it was clearly sighted, less some for each check of its pitch.
-  unsighted: Size = 0,
+  gap: Size = 0,  // How many it was surely missing from, since it last seemed to sound.
+  until_check: Size = first_check_blocks,  // The blocks until its pitch is checked.
 }
   where gap <= max_gap
     and unheard < max_unheard
     and (is_held or unheard == gap)
-    and unsighted < max_unsighted
+    and 1 <= until_check <= first_check_blocks
 
 // Returns the press one block later, or none if it has died away.
 fn Press.after(self, presence: Presence, trail: Trail) -> Press? {
@@ -68,13 +67,13 @@ fn Press.after(self, presence: Presence, trail: Trail) -> Press? {
 
 // Returns none if the press is due for a check of its pitch, and what sounds is something else.
 fn Press.checked(self, trail: Trail, sighting: Sighting?) -> Press? {
-  is_due = @unsighted + 1 == max_unsighted
+  is_due = @until_check == 1
   if is_due and trail.lacks(@sound, @pitch) { return none }
   if sighting is some(seen) and seen.sound.key == @sound.key and seen.grade is :clear {
-    return Press { ..self, pitch: @pitch.refined(seen.pitch), unsighted: 0 }
+    return Press { ..self, pitch: @pitch.refined(seen.pitch), until_check: first_check_blocks }
   }
 
-  Press { ..self, unsighted: @unsighted + 1 - if is_due { pitch_check_blocks } else { 0 } }
+  Press { ..self, until_check: if is_due { recheck_blocks } else { @until_check - 1 } }
 }
 
 // A key that's found in a spell counts as heard at its start, since it may have stopped after that.
@@ -115,9 +114,9 @@ pub spec fn Tracker.has_heard(self, key: Key, age: Int) -> Bool {
   @holds(key, age) and @press is some(press) and press.unheard <= age
 }
 
-// Says that the latest press was clearly sighted at most this many readings ago.
-pub spec fn Tracker.has_sighted(self, age: Int) -> Bool {
-  @press is some(press) and press.unsighted <= age
+// Says that the latest press has at least this many readings until its pitch is checked.
+pub spec fn Tracker.is_trusted_for(self, readings: Int) -> Bool {
+  @press is some(press) and press.until_check >= readings
 }
 
 // Says that a key that was held before a reading stays held if it sounds. It's let go once it has
@@ -126,8 +125,8 @@ pub spec fn Tracker.has_sighted(self, age: Int) -> Bool {
 // forgotten at once if it fails a check of its pitch.
 pub spec fn Tracker.keeps_hold(self, before: Tracker, reading: Reading, trail: Trail) -> Bool {
   held = before.press else return @is_idle()
-  if held.unsighted == 101 and trail.lacks(held.sound, held.pitch) { return @is_idle() }
-  if not (@is_idle() or @has_sighted(held.unsighted + 1)) { return false }
+  if held.until_check == 1 and trail.lacks(held.sound, held.pitch) { return @is_idle() }
+  if not (@is_idle() or @is_trusted_for(held.until_check - 1)) { return false }
 
   (key, presence) = (held.sound.key, held.sound.presence(reading))
   if not held.is_held {
@@ -135,7 +134,8 @@ pub spec fn Tracker.keeps_hold(self, before: Tracker, reading: Reading, trail: T
     return if @press is some(now) { not now.is_held and now.gap == silent < 6 } else { silent == 6 }
   }
 
-  // Under another sound, it's only heard in the last 12 readings together, or the last 90.
+  // Under another sound, it's only heard in the last 12 readings together, which are 60 ms, or the
+  // last 90. Those are only tried at 104, when it would otherwise be let go.
   unheard = if presence is :likely and trail.has(held.sound, :short) {
     min(held.unheard + 1, 12)
   } else if held.unheard + 1 == 104 and trail.has(held.sound, :long) {
@@ -152,6 +152,7 @@ pub spec fn Tracker.keeps_hold(self, before: Tracker, reading: Reading, trail: T
     held.gap + 1
   }
 
+  // 104 is the 100 readings of 500 ms, and the 4 of the window that it takes to hear it again.
   if presence is :sounding {
     @has_heard(key, 0)
   } else if gap < 6 and unheard < 104 {
@@ -187,22 +188,24 @@ spec fn Tracker.evidence_for(self, key: Key) -> Int {
 // Takes the next block's measurements.
 pub fn Tracker.step(edit self, reading: Reading, trail: Trail, sighting: Sighting?) -> Finding {
   // A digit is for a key that was just sighted and wasn't held, and it's held from then on.
+  // Its pitch is first checked 510 ms later, which is 102 readings.
   claim if result is :pressed(sound) {
     sighting?.sound.key == sound.key
       and not (old self).holds(sound.key, max_gap)
       and @has_heard(sound.key, 0)
       and identical(@held_sound(), some(sound))
-      and @has_sighted(0)
+      and @is_trusted_for(102)
   }
 
   claim if result is not :pressed(_) { @keeps_hold(old self, reading, trail) }
 
-  // Its pitch is checked 102 readings after its last clear sighting, and then in every tenth.
+  // Each clear sighting puts the check off for 510 ms again. After that, there's one every 50 ms,
+  // which is 10 readings.
   claim if result is not :pressed(_) and old @press is some(last) and @press is some(now) {
     if sighting?.sound.key == last.sound.key and sighting?.grade == :clear {
-      now.unsighted == 0
+      now.until_check == 102
     } else {
-      now.unsighted == (if last.unsighted == 101 { 92 } else { last.unsighted + 1 })
+      now.until_check == (if last.until_check == 1 { 10 } else { last.until_check - 1 })
         and identical(now.pitch, last.pitch)
     }
   }

@@ -49,8 +49,41 @@ type Press {
     and (is_held or unheard == gap)
     and 1 <= until_check <= first_check_blocks
 
-// Returns the press one block later, or none if it has died away.
-fn Press.after(self, presence: Presence, trail: Trail) -> Press? {
+// Returns whether the key's tones would be this press's own, and not a new one's.
+fn Press.owns_tones(self, presence: Presence) -> Bool { @is_held or presence is :echo }
+
+fn Press.keeps_beep_going(self, presence: Presence, reading: Reading) -> Bool {
+  has_trace = presence is not :absent or @sound.may_end_in(reading)
+  is_overdue = @unheard >= max_hidden and presence is not :sounding
+  @owns_tones(presence) and has_trace and not is_overdue
+}
+
+// Returns a sighting if it may count toward a new press, while this one lasts.
+fn Press.sift(
+  self,
+  sighting: Sighting?,
+  presence: Presence,
+  reading: Reading,
+  edit candidate: Candidate?,
+) -> Sighting? {
+  // With one of a held key's tones, a loud harmonic of a voice can pass for the key next to it. It
+  // beats with the other tone and hides that now and then, so doubtful evidence doesn't keep.
+  is_still_down = @is_held and @sound.may_be_undiminished(reading)
+  if is_still_down and (sighting is none or sighting?.grade == :doubtful) {
+    if candidate?.was_clear == false { candidate = none }
+    return none
+  }
+
+  if @owns_tones(presence) and sighting?.sound.key == @sound.key { none } else { sighting }
+}
+
+// Returns none if the press has died away, or what sounds has turned out to be something else.
+fn Press.one_block_later(self, presence: Presence, trail: Trail, sighting: Sighting?) -> Press? {
+  (try @aged(presence, trail)).checked(trail, sighting)
+}
+
+// Counts one more block in which it sounded or didn't, and returns none if it has died away.
+fn Press.aged(self, presence: Presence, trail: Trail) -> Press? {
   released = Press { ..self, is_held: false, unheard: 0, gap: 0 }
   unheard = if @is_held { @unheard_after(presence, trail) } else { @unheard + 1 }
   match presence {
@@ -233,25 +266,9 @@ pub fn Tracker.step(edit self, reading: Reading, trail: Trail, sighting: Sightin
   var finding = Finding.nothing, news = sighting
   if @press is some(press) {
     presence = press.sound.presence(reading)
-    is_same_press = press.is_held or presence is :echo
-    has_trace = presence is not :absent or press.sound.may_end_in(reading)
-    is_overdue = press.unheard >= max_hidden and presence is not :sounding
-    if is_same_press and has_trace and not is_overdue { finding = :continued }
-    if is_same_press and sighting?.sound.key == press.sound.key { news = none }
-
-    // With one of a held key's tones, a loud harmonic of a voice can pass for the key next to it.
-    // It beats with the other tone and hides that now and then, so doubtful evidence doesn't keep.
-    is_still_down = press.is_held and press.sound.may_be_undiminished(reading)
-    if is_still_down and (sighting is none or sighting?.grade == :doubtful) {
-      news = none
-      if @candidate?.was_clear == false { @candidate = none }
-    }
-
-    @press = if press.after(presence, trail) is some(next) {
-      next.checked(trail, sighting)
-    } else {
-      none
-    }
+    if press.keeps_beep_going(presence, reading) { finding = :continued }
+    news = press.sift(sighting, presence, reading, edit @candidate)
+    @press = press.one_block_later(presence, trail, sighting)
   }
 
   press = weigh(edit @candidate, news) else return finding

@@ -111,7 +111,7 @@ export fn Remover.cancel_entry(edit self, on_result: fn(EntryResult)) fails NoOp
   outcome = @entries.abandon(:canceled, @line.received) else fail NoOpenEntry {}
   proof asking_settles(@call(), canceled, @entries)
   @asked = proof_only(canceled)
-  report(outcome, on_result)
+  deliver_if_ended(outcome, on_result)
 }
 
 // Returns how many digits the open entry holds, or none if no entry is open.
@@ -301,7 +301,9 @@ export fn Remover.flush(
     prove padded <= call.stream.padding_size(window_blocks)
     verdict = @detector.listen(padding)
     prove @detector.stream == call.stream.plus_silence(padded)
-    proof filling_grows(@losses, before, @losses, padding, verdict, 0)
+
+    // None of the padding is lost, so there's no loss for it to continue, and any start will do.
+    proof filling_grows(@losses, before, @losses, padding, verdict, start: 0)
     proof flush_goes_on(call, before, padded, verdict, @entries)
     @line.beep_from(@line.received + padded - verdict.reach)
     hand_over(edit @entries, verdict, @line.received, on_digit, on_result, proof_only(account))
@@ -310,7 +312,7 @@ export fn Remover.flush(
   // A press that the hang-up cut short gives no digit, but would still reveal its key.
   @line.beep_from(@line.received + padded - @detector.cut_off_reach())
 
-  report(@entries.abandon(:hung_up, @line.received), on_result)
+  deliver_if_ended(@entries.abandon(:hung_up, @line.received), on_result)
   proof what_follows(@entries, last)
 
   release(edit @line, @entries, edit output[..needed], proof_only(last))
@@ -380,24 +382,26 @@ fn hand_over(
 
   if verdict.pressed is some(key) {
     // A wait may have run out since the last block. One that runs out just here takes the press.
-    report(entries.wait_until(position - 1), on_result)
+    deliver_if_ended(entries.wait_until(position - 1), on_result)
     spec waited = account.waited(position - 1)
     proof what_follows(entries, waited)
     if entries.is_open() {
-      report(entries.press(key, position), on_result)
+      deliver_if_ended(entries.press(key, position), on_result)
     } else {
       proof a_press_passes_by(entries, waited, Keystroke { key, position })
       announce(key, position, on_digit)
     }
   }
 
-  report(entries.wait_until(position), on_result)
+  deliver_if_ended(entries.wait_until(position), on_result)
 }
 
-fn report(outcome: EntryResult?, on_result: fn(EntryResult)) {
+fn deliver_if_ended(outcome: EntryResult?, on_result: fn(EntryResult)) {
   if outcome is some(ended) { deliver(ended, on_result) }
 }
 
+// A claim can't name a callback, so each has a function that does nothing but call it. The claims
+// count these functions' calls, and proved.stet shows that the callbacks get just as many.
 fn deliver(outcome: EntryResult, on_result: fn(EntryResult)) { on_result(outcome) }
 
 fn announce(key: Key, position: Size, on_digit: fn(Digit)) {

@@ -174,11 +174,8 @@ test "20 ms of quiet is enough, whatever the level of the sounds beyond it" (
 test "a faint tone that has stopped isn't taken out of the brief tones that follow" {
   var line = Mix.new(175ms, 32_000)
   line.add_sine(0ms, 60ms, 400.0, each(-17.0, -14.0, -11.0))
-  line.add_tones(80ms, 90.75ms, Tones {
-    ..tones_of(each(symbols.char_list()), -2.0),
-    high_db: -5.0,
-  })
-
+  tones = Tones { ..tones_of(each(symbols.char_list()), -2.0), high_db: -5.0 }
+  line.add_tones(80ms, 90.75ms, tones)
   expect_removed(line, "", [(80ms, 90.75ms)])
 }
 
